@@ -1,0 +1,101 @@
+// A hash table whose rows lie directly in one array, found by linear probing. A row moves when the
+// table grows or a neighbor is removed, so refer to one by its key and never by its position.
+
+import hint
+
+const initial_bits = 3
+
+// A row says for itself whether it's vacant, so that a slot needs no room for a tag.
+pub trait Row {
+  key(self) -> u64
+  is_vacant(self) -> Bool
+}
+
+// There are 2^bits slots, and at least a quarter of them are vacant, which ends every probe.
+pub type FlatTable<R: Row + Plain> {
+  pub readonly slots: List<R>,
+  pub readonly size: Size = 0,
+  bits: Bits = initial_bits,
+  vacant: R,
+  seed: u64,
+}
+
+type Bits = Int where initial_bits <= it <= 56
+
+pub fn FlatTable.new(vacant: R, seed: u64) -> FlatTable<R> {
+  require vacant.is_vacant()
+
+  FlatTable { slots: List.filled(1 << initial_bits, vacant), vacant, seed }
+}
+
+// The caller may edit the row, but mustn't change its key or make it vacant.
+pub fn FlatTable.get(self, key: u64) -> edit R? {
+  edit row = @slots[@probe(key)]
+  if row.is_vacant() { none } else { row }
+}
+
+// Returns the row that has the same key as `new_row`, after adding that one if there's none.
+pub inline fn FlatTable.get_or_insert(edit self, new_row: R) -> edit R {
+  var at = @probe(new_row.key())
+  if @slots[at].is_vacant() {
+    if @size >= @slots.size / 4 * 3 {
+      @grow()
+      at = @probe(new_row.key())
+    }
+
+    @slots[at] = new_row
+    @size += 1
+  }
+
+  @slots[at]
+}
+
+// Later rows move back to fill the gap, so removals leave nothing behind to slow a probe.
+pub fn FlatTable.remove(edit self, key: u64) {
+  var gap = @probe(key)
+  if @slots[gap].is_vacant() { return }
+
+  var at = @wrap(gap + 1)
+  while not @slots[at].is_vacant() {
+    // A row can move into the gap only if its probe passes through there.
+    if @wrap(at - @home(@slots[at].key())) >= @wrap(at - gap) {
+      @slots[gap] = @slots[at]
+      gap = at
+    }
+
+    at = @wrap(at + 1)
+  }
+
+  @slots[gap] = @vacant
+  @size -= 1
+}
+
+// Starts loading a key's slot into the cache.
+pub fn FlatTable.prefetch(self, key: u64) { @slots.prefetch(@home(key)) }
+
+// Returns the slot that holds a key, or else the vacant one where it would go.
+inline fn FlatTable.probe(self, key: u64) -> Int {
+  var at = @home(key)
+  while not @slots[at].is_vacant() and @slots[at].key() != key { at = @wrap(at + 1) }
+  at
+}
+
+// Keys are often two small numbers side by side, which one multiplication leaves in clusters. The
+// top bits choose the slot, so that growing reads and writes both arrays in order.
+fn FlatTable.home(self, key: u64) -> Int {
+  golden: u64 = 0x9e37_79b9_7f4a_7c15
+  seeded = key ^ @seed
+  mixed = (seeded *% golden) ^ seeded.mul_high(golden)
+  Int((mixed *% 0xd6e8_feb8_6659_fd93) >> (64 - @bits))
+}
+
+fn FlatTable.wrap(self, position: Int) -> Int { position & (@slots.size - 1) }
+
+fn FlatTable.grow(edit self) {
+  hint.no_inline()
+  @bits += 1
+  old_slots = replace(edit @slots, List.filled(1 << @bits, @vacant))
+  for row in old_slots {
+    if not row.is_vacant() { @slots[@probe(row.key())] = row }
+  }
+}
