@@ -1,4 +1,4 @@
-// What a precinct sends, and the rule for which of two reports stands.
+// What a precinct sends, and what can become of it.
 
 pub type PrecinctId = distinct u32
 pub type CandidateId = distinct u32
@@ -46,3 +46,10 @@ spec fn has_no_repeats(counts: [Count]) -> Bool {
     every j in 0..i { counts[i].candidate != counts[j].candidate }
   }
 }
+
+// What became of a report. Only one that's `applied` changes anything.
+pub type Outcome =
+  | applied
+  | stale     // The precinct already has a higher revision.
+  | repeat    // It already has this very report.
+  | conflict  // It already has this revision, but with other counts.

@@ -1,11 +1,150 @@
 // Election returns by precinct and candidate, with snapshots that never change.
+//
+// A writer calls `apply` with batches of reports. A reader calls `open`, asks its questions of that
+// snapshot, and calls `close`.
 
 pub module
 
+import ./readers { Readers }
 import ./reports
+import ./versioned_map { VersionedMap }
 
 pub type PrecinctId = reports.PrecinctId
 pub type CandidateId = reports.CandidateId
 pub type Count = reports.Count
 pub type Report = reports.Report
 pub type RepeatedCandidate = reports.RepeatedCandidate
+pub type Outcome = reports.Outcome
+pub type Snapshot = readers.Snapshot
+pub type NotOpen = readers.NotOpen
+
+// It's unique because a copy would take the original's snapshots for its own.
+pub unique type Results {
+  cells: VersionedMap<Cell>,      // By precinct and candidate.
+  headers: VersionedMap<Header>,  // By precinct.
+  readers: Readers<View>,
+}
+
+// A report's cells are linked in order of candidate, starting from its header, so which candidates
+// it has is versioned along with their votes. The last cell links to itself, which takes less room
+// than an optional.
+data Cell { votes: u32, next: CandidateId }
+
+// A header is never removed, since its revision is what keeps older reports out.
+data Header { revision: Int, first: CandidateId? }
+
+// The epoch that a snapshot has pinned in each map.
+data View { cells: Int, headers: Int }
+
+// Pass a random number for each table. It's how a table knows its own snapshots, and it keeps a
+// feed from choosing ids that collide in the hash table.
+pub fn Results.new(seed: Int) -> Results {
+  bits = u64.wrap(seed)
+  Results {
+    cells: VersionedMap.new(bits),
+    headers: VersionedMap.new(bits),
+    readers: Readers.new(bits),
+  }
+}
+
+// Applies the reports in order, and returns what became of each. A snapshot sees all that a batch
+// changed or none of it.
+pub fn Results.apply(edit self, batch: [Report]) -> List<Outcome> {
+  var outcomes = List<Outcome>()
+  for report in batch { outcomes.push(@apply_report(report)) }
+  outcomes
+}
+
+fn Results.apply_report(edit self, report: Report) -> Outcome {
+  standing = @headers.get(u64(report.precinct), @headers.now)
+  if standing is some(header) and report.revision <= header.revision {
+    if report.revision < header.revision { return :stale }
+    is_same = @counts_in(report.precinct, header, @cells.now) == report.counts
+    return if is_same { :repeat } else { :conflict }
+  }
+
+  @replace_counts(report, standing?.first)
+  header = Header { revision: report.revision, first: report.counts.first()?.candidate }
+  _ = @headers.put(u64(report.precinct), header)
+  :applied
+}
+
+// Goes through the old and new counts together, and removes the old ones that the report leaves
+// out.
+fn Results.replace_counts(edit self, report: Report, old_first: CandidateId?) {
+  var old_next = old_first
+  for i, count in report.counts {
+    while old_next is some(dropped) and dropped < count.candidate {
+      old_next = @remove_count(report.precinct, dropped)
+    }
+
+    next = report.counts.get(i + 1)?.candidate else count.candidate
+    before =
+      @cells.put(cell_key(report.precinct, count.candidate), Cell { votes: count.votes, next })
+    if before is some(cell) { old_next = cell.candidate_after(count.candidate) }
+  }
+
+  while old_next is some(dropped) { old_next = @remove_count(report.precinct, dropped) }
+}
+
+// Returns the candidate who came next in the old report.
+fn Results.remove_count(edit self, precinct: PrecinctId, candidate: CandidateId) -> CandidateId? {
+  cell = @cells.put(cell_key(precinct, candidate), none) else panic("a link leads to a cell")
+  cell.candidate_after(candidate)
+}
+
+// Opens a snapshot of the results as they are now, in constant time. Until it's closed, the table
+// keeps each value that it can see.
+pub fn Results.open(edit self) -> Snapshot {
+  @readers.open(View { cells: @cells.pin(), headers: @headers.pin() })
+}
+
+// Closes a snapshot, and reclaims the versions that only it could see.
+pub fn Results.close(edit self, snapshot: Snapshot) fails NotOpen {
+  view = @readers.close(snapshot)
+  @cells.unpin(view.cells)
+  @headers.unpin(view.headers)
+}
+
+// Returns none if the precinct hasn't reported, or its report doesn't list the candidate.
+pub fn Results.votes(self, snapshot: Snapshot, precinct: PrecinctId, candidate: CandidateId) -> u32?
+    fails NotOpen {
+  @cells.get(cell_key(precinct, candidate), @view(snapshot).cells)?.votes
+}
+
+// Returns the report that stands for a precinct, or none if it hasn't sent one.
+pub fn Results.report(self, snapshot: Snapshot, precinct: PrecinctId) -> Report? fails NotOpen {
+  view = @view(snapshot)
+  header = try @headers.get(u64(precinct), view.headers)
+  Report.new(precinct, header.revision, @counts_in(precinct, header, view.cells)) catch _ {
+    panic("a report's cells are for different candidates")
+  }
+}
+
+pub fn Results.open_snapshot_count(self) -> Int { @readers.size() }
+
+// Returns how many replaced values are being kept for open snapshots.
+pub fn Results.old_version_count(self) -> Int {
+  @cells.old_version_count() + @headers.old_version_count()
+}
+
+fn Results.view(self, snapshot: Snapshot) -> View { @readers.get(snapshot) else fail NotOpen {} }
+
+fn Results.counts_in(self, precinct: PrecinctId, header: Header, epoch: Int) -> List<Count> {
+  var counts = List<Count>(), next = header.first
+  while next is some(candidate) {
+    cell = @cells.get(cell_key(precinct, candidate), epoch) else panic("a link leads to a cell")
+    counts.push(Count { candidate, votes: cell.votes })
+    next = cell.candidate_after(candidate)
+  }
+
+  counts
+}
+
+fn Cell.candidate_after(self, own: CandidateId) -> CandidateId? {
+  if @next == own { none } else { @next }
+}
+
+fn cell_key(precinct: PrecinctId, candidate: CandidateId) -> u64 {
+  (u64(precinct) << 32) | u64(candidate)
+}

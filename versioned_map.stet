@@ -26,8 +26,8 @@ type Pin { epoch: Int, readers: Int = 1, kept: List<Link> = [] }
 pub type VersionedMap<V: Plain + Equal> {
   newest: FlatTable<Slot<V>>,
   history: SideArray<V>,
-  pins: List<Pin> = [],  // Oldest first.
-  now: Int = 0,          // The epoch that writes belong to, which is later than every pin.
+  pins: List<Pin> = [],       // Oldest first.
+  pub readonly now: Int = 0,  // The epoch that writes belong to, which is later than every pin.
 }
 
 pub fn VersionedMap.new(seed: u64) -> VersionedMap<V> {
@@ -39,7 +39,7 @@ pub fn VersionedMap.new(seed: u64) -> VersionedMap<V> {
 
 pub fn VersionedMap.old_version_count(self) -> Int { @history.size() }
 
-// Returns a key's value in an epoch that's pinned.
+// Returns a key's value in an epoch that's pinned, or in `now`.
 pub inline fn VersionedMap.get(self, key: u64, epoch: Int) -> V? {
   @value_in(try @newest.get(key), epoch)
 }
