@@ -18,10 +18,19 @@ pub type Outcome = reports.Outcome
 pub type Snapshot = readers.Snapshot
 pub type NotOpen = readers.NotOpen
 
+// `precincts` is how many precincts' reports list the candidate.
+pub data CandidateTotal { candidate: CandidateId, votes: Int, precincts: Int }
+pub data PrecinctTotal { precinct: PrecinctId, revision: Int, votes: Int }
+
+// A precinct is reporting if its report has at least one count.
+pub data Summary { votes: Int, precincts_reporting: Int }
+
 // It's unique because a copy would take the original's snapshots for its own.
 pub unique type Results {
   cells: VersionedMap<Cell>,      // By precinct and candidate.
   headers: VersionedMap<Header>,  // By precinct.
+  tallies: VersionedMap<Tally>,   // By candidate.
+  newest_summary: Summary = Summary { votes: 0, precincts_reporting: 0 },
   readers: Readers<View>,
 }
 
@@ -31,10 +40,13 @@ pub unique type Results {
 data Cell { votes: u32, next: CandidateId }
 
 // A header is never removed, since its revision is what keeps older reports out.
-data Header { revision: Int, first: CandidateId? }
+data Header { revision: Int, votes: Int, first: CandidateId? }
 
-// The epoch that a snapshot has pinned in each map.
-data View { cells: Int, headers: Int }
+// The sum of a candidate's cells, and their number. It's removed along with the last of them.
+data Tally { votes: Int, precincts: Int }
+
+// The epoch that a snapshot has pinned in each map, and the summary as it was then.
+data View { cells: Int, headers: Int, tallies: Int, summary: Summary }
 
 // Pass a random number for each table. It's how a table knows its own snapshots, and it keeps a
 // feed from choosing ids that collide in the hash table.
@@ -43,6 +55,7 @@ pub fn Results.new(seed: Int) -> Results {
   Results {
     cells: VersionedMap.new(bits),
     headers: VersionedMap.new(bits),
+    tallies: VersionedMap.new(bits),
     readers: Readers.new(bits),
   }
 }
@@ -64,8 +77,16 @@ fn Results.apply_report(edit self, report: Report) -> Outcome {
   }
 
   @replace_counts(report, standing?.first)
-  header = Header { revision: report.revision, first: report.counts.first()?.candidate }
+  header = Header {
+    revision: report.revision,
+    votes: report.counts.sum(count => Int(count.votes)),
+    first: report.counts.first()?.candidate,
+  }
+
   _ = @headers.put(u64(report.precinct), header)
+  @newest_summary.votes += header.votes - (standing?.votes else 0)
+  @newest_summary.precincts_reporting += Int(header.first is not none)
+    - Int(standing?.first is not none)
   :applied
 }
 
@@ -81,7 +102,12 @@ fn Results.replace_counts(edit self, report: Report, old_first: CandidateId?) {
     next = report.counts.get(i + 1)?.candidate else count.candidate
     before =
       @cells.put(cell_key(report.precinct, count.candidate), Cell { votes: count.votes, next })
-    if before is some(cell) { old_next = cell.candidate_after(count.candidate) }
+    if before is some(cell) {
+      @add_to_tally(count.candidate, Int(count.votes) - Int(cell.votes), precincts: 0)
+      old_next = cell.candidate_after(count.candidate)
+    } else {
+      @add_to_tally(count.candidate, count.votes, precincts: 1)
+    }
   }
 
   while old_next is some(dropped) { old_next = @remove_count(report.precinct, dropped) }
@@ -90,13 +116,27 @@ fn Results.replace_counts(edit self, report: Report, old_first: CandidateId?) {
 // Returns the candidate who came next in the old report.
 fn Results.remove_count(edit self, precinct: PrecinctId, candidate: CandidateId) -> CandidateId? {
   cell = @cells.put(cell_key(precinct, candidate), none) else panic("a link leads to a cell")
+  @add_to_tally(candidate, -Int(cell.votes), precincts: -1)
   cell.candidate_after(candidate)
+}
+
+fn Results.add_to_tally(edit self, candidate: CandidateId, votes: Int, precincts: Int) {
+  _ = @tallies.update(u64(candidate), before => {
+    tally = before else Tally { votes: 0, precincts: 0 }
+    after = Tally { votes: tally.votes + votes, precincts: tally.precincts + precincts }
+    if after.precincts == 0 { none } else { after }
+  })
 }
 
 // Opens a snapshot of the results as they are now, in constant time. Until it's closed, the table
 // keeps each value that it can see.
 pub fn Results.open(edit self) -> Snapshot {
-  @readers.open(View { cells: @cells.pin(), headers: @headers.pin() })
+  @readers.open(View {
+    cells: @cells.pin(),
+    headers: @headers.pin(),
+    tallies: @tallies.pin(),
+    summary: @newest_summary,
+  })
 }
 
 // Closes a snapshot, and reclaims the versions that only it could see.
@@ -104,6 +144,7 @@ pub fn Results.close(edit self, snapshot: Snapshot) fails NotOpen {
   view = @readers.close(snapshot)
   @cells.unpin(view.cells)
   @headers.unpin(view.headers)
+  @tallies.unpin(view.tallies)
 }
 
 // Returns none if the precinct hasn't reported, or its report doesn't list the candidate.
@@ -121,11 +162,50 @@ pub fn Results.report(self, snapshot: Snapshot, precinct: PrecinctId) -> Report?
   }
 }
 
+// Returns a candidate's votes in all precincts. Totals are kept up to date, so this is one lookup.
+pub fn Results.total(self, snapshot: Snapshot, candidate: CandidateId) -> Int fails NotOpen {
+  @tallies.get(u64(candidate), @view(snapshot).tallies)?.votes else 0
+}
+
+// Returns a total for each candidate that some report lists, in order of id.
+pub fn Results.candidate_totals(self, snapshot: Snapshot) -> List<CandidateTotal> fails NotOpen {
+  var totals = List<CandidateTotal>()
+  @tallies.each(@view(snapshot).tallies, (key, tally) => {
+    totals.push(CandidateTotal {
+      candidate: CandidateId(key),
+      votes: tally.votes,
+      precincts: tally.precincts,
+    })
+  })
+
+  totals.sort_by_int(total => Int(total.candidate))
+  totals
+}
+
+// Returns a total for each precinct that has sent a report, in order of id.
+pub fn Results.precinct_totals(self, snapshot: Snapshot) -> List<PrecinctTotal> fails NotOpen {
+  var totals = List<PrecinctTotal>()
+  @headers.each(@view(snapshot).headers, (key, header) => {
+    totals.push(PrecinctTotal {
+      precinct: PrecinctId(key),
+      revision: header.revision,
+      votes: header.votes,
+    })
+  })
+
+  totals.sort_by_int(total => Int(total.precinct))
+  totals
+}
+
+pub fn Results.summary(self, snapshot: Snapshot) -> Summary fails NotOpen {
+  @view(snapshot).summary
+}
+
 pub fn Results.open_snapshot_count(self) -> Int { @readers.size() }
 
-// Returns how many replaced values are being kept for open snapshots.
+// Returns how many replaced values are being kept for open snapshots, counting those of totals.
 pub fn Results.old_version_count(self) -> Int {
-  @cells.old_version_count() + @headers.old_version_count()
+  @cells.old_version_count() + @headers.old_version_count() + @tallies.old_version_count()
 }
 
 fn Results.view(self, snapshot: Snapshot) -> View { @readers.get(snapshot) else fail NotOpen {} }

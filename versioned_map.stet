@@ -48,6 +48,13 @@ fn VersionedMap.value_in(self, slot: Slot<V>, epoch: Int) -> V? {
   if slot.born <= epoch { slot.value } else { @history.value_in(slot.older, epoch) }
 }
 
+// Visits each key that has a value in an epoch that's pinned, in no particular order.
+pub fn VersionedMap.each(self, epoch: Int, visit: fn(u64, V)) {
+  for slot in @newest.slots {
+    if not slot.is_vacant() and @value_in(slot, epoch) is some(value) { visit(slot.id, value) }
+  }
+}
+
 // Sets a key's value, or removes it for none, and returns the one that it had.
 pub inline fn VersionedMap.put(edit self, key: u64, value: V?) -> V? { @update(key, _ => value) }
 

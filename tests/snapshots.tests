@@ -46,5 +46,9 @@ test "every question refuses a snapshot that's closed or another table's" {
   bad = each(own, other.open())
   expect results.votes(bad, 7, 1) fails NotOpen {}
   expect results.report(bad, 7) fails NotOpen {}
+  expect results.total(bad, 1) fails NotOpen {}
+  expect results.candidate_totals(bad) fails NotOpen {}
+  expect results.precinct_totals(bad) fails NotOpen {}
+  expect results.summary(bad) fails NotOpen {}
   expect results.close(bad) fails NotOpen {}
 }
