@@ -25,6 +25,9 @@ pub data PrecinctTotal { precinct: PrecinctId, revision: Int, votes: Int }
 // A precinct is reporting if its report has at least one count.
 pub data Summary { votes: Int, precincts_reporting: Int }
 
+// A count is none on the side where the precinct's report doesn't list the candidate.
+pub data Change { precinct: PrecinctId, candidate: CandidateId, before: u32?, after: u32? }
+
 // It's unique because a copy would take the original's snapshots for its own.
 pub unique type Results {
   cells: VersionedMap<Cell>,      // By precinct and candidate.
@@ -201,6 +204,23 @@ pub fn Results.summary(self, snapshot: Snapshot) -> Summary fails NotOpen {
   @view(snapshot).summary
 }
 
+// Returns the counts that differ between two snapshots, in order of precinct and then candidate.
+// `before` is the count in `from`, which may be the later of the two. The time that this takes
+// depends on what was written between them, and not on the size of the table.
+pub fn Results.changes(self, from: Snapshot, to: Snapshot) -> List<Change> fails NotOpen {
+  var changes = List<Change>()
+  @cells.each_change(@view(from).cells, @view(to).cells, (key, before, after) => {
+    // A cell also changes when only its link does.
+    if before?.votes != after?.votes {
+      (precinct, candidate) = split_cell_key(key)
+      changes.push(Change { precinct, candidate, before: before?.votes, after: after?.votes })
+    }
+  })
+
+  changes.sort_by(change => cell_key(change.precinct, change.candidate))
+  changes
+}
+
 pub fn Results.open_snapshot_count(self) -> Int { @readers.size() }
 
 // Returns how many replaced values are being kept for open snapshots, counting those of totals.
@@ -226,5 +246,12 @@ fn Cell.candidate_after(self, own: CandidateId) -> CandidateId? {
 }
 
 fn cell_key(precinct: PrecinctId, candidate: CandidateId) -> u64 {
+  // No two counts share a key, so one can't overwrite another.
+  claim split_cell_key(result) == (precinct, candidate)
+
   (u64(precinct) << 32) | u64(candidate)
+}
+
+fn split_cell_key(key: u64) -> (PrecinctId, CandidateId) {
+  (PrecinctId(key >> 32), CandidateId(key & 0xffff_ffff))
 }

@@ -55,6 +55,25 @@ pub fn VersionedMap.each(self, epoch: Int, visit: fn(u64, V)) {
   }
 }
 
+// Visits each key whose value differs between two pinned epochs, with its value in `from` and in
+// `to`, in no particular order. Either epoch may be the earlier.
+//
+// If a key was written between them, the version that the earlier one sees is kept by exactly one
+// pin from that epoch up to the later one. So keys that weren't written cost nothing.
+pub fn VersionedMap.each_change(self, from: Int, to: Int, visit: fn(u64, V?, V?)) {
+  (earlier, later) = (min(from, to), max(from, to))
+  for pin in @pins[@position_of_pin(earlier)..@position_of_pin(later)] {
+    for link in pin.kept {
+      Version { key, born, value, .. } = @history.versions[link]
+      if born > earlier { continue }
+
+      later_value = @get(key, later)
+      if later_value == value { continue }
+      if from < to { visit(key, value, later_value) } else { visit(key, later_value, value) }
+    }
+  }
+}
+
 // Sets a key's value, or removes it for none, and returns the one that it had.
 pub inline fn VersionedMap.put(edit self, key: u64, value: V?) -> V? { @update(key, _ => value) }
 

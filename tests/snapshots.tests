@@ -50,5 +50,8 @@ test "every question refuses a snapshot that's closed or another table's" {
   expect results.candidate_totals(bad) fails NotOpen {}
   expect results.precinct_totals(bad) fails NotOpen {}
   expect results.summary(bad) fails NotOpen {}
+  good = results.open()
+  expect results.changes(bad, good) fails NotOpen {}
+  expect results.changes(good, bad) fails NotOpen {}
   expect results.close(bad) fails NotOpen {}
 }
