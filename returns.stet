@@ -28,8 +28,9 @@ pub data Summary { votes: Int, precincts_reporting: Int }
 // A count is none on the side where the precinct's report doesn't list the candidate.
 pub data Change { precinct: PrecinctId, candidate: CandidateId, before: u32?, after: u32? }
 
-// It's unique because a copy would take the original's snapshots for its own.
-pub unique type Results {
+// It's unique because a copy would take the original's snapshots for its own. To share one between
+// tasks or cores, make a port of it, as in `locked port Night = Results`.
+pub unique port type Results {
   cells: VersionedMap<Cell>,      // By precinct and candidate.
   headers: VersionedMap<Header>,  // By precinct.
   tallies: VersionedMap<Tally>,   // By candidate.

@@ -1,0 +1,70 @@
+import cores
+import returns { PrecinctId, Results, Snapshot }
+import sim
+import tasks
+import ./helpers { report }
+
+locked port Night = Results
+
+// Each batch moves votes from one precinct to another, so only a torn one could change the totals.
+fn write(revisions: [u32]) {
+  for n in revisions {
+    _ = Night.apply([
+      report(1, n, [(1, 100 - n), (2, 50 + n)]),
+      report(2, n, [(1, n), (2, 50 - n)]),
+      report(PrecinctId(10 + n), 1, [(3, 0)]),  // New precincts make the table grow.
+    ])
+  }
+}
+
+// Returns the revision that it saw.
+fn read_page() -> Int {
+  snapshot = Night.open()
+  revision = Night.report(snapshot, 1)?.revision else panic("precinct 1 has reported")
+  n = u32(revision)
+  expect Night.votes(snapshot, 1, 1) == 100 - n and Night.votes(snapshot, 1, 2) == 50 + n
+  expect Night.votes(snapshot, 2, 1) == n and Night.votes(snapshot, 2, 2) == 50 - n
+  expect Night.total(snapshot, 1) == 100 and Night.summary(snapshot).votes == 200
+  Night.close(snapshot)
+  revision
+}
+
+test "readers on several cores each see one moment while two writers race" {
+  simulate(only: [], () => {
+    with Night = Results.new(1) {
+      write([0])
+      cores.each(4, core => match core {
+        0 => write([1, 3, 5])
+        1 => write([4, 6, 2])
+        else => {
+          first = read_page()
+          expect read_page() >= first
+        }
+      })
+
+      expect read_page() == 6
+      expect Night.old_version_count() == 0 and Night.open_snapshot_count() == 0
+    }
+  })
+}
+
+unique type Lease { snapshot: Snapshot } cleanup release(snapshot)
+
+fn release(snapshot: Snapshot) {
+  Night.close(snapshot) catch _ {}
+}
+
+test "a cleanup closes the snapshot of a reader that panics" {
+  sim.allow_panics(1)
+  with Night = Results.new(1) {
+    write([0])
+    tasks.isolated(() => {
+      lease = Lease { snapshot: Night.open() }
+      write([1])
+      if Night.total(lease.snapshot, 1) > 0 { panic("the chart is broken") }
+    }) catch tasks.StopReport(_) {}
+
+    expect Night.report(Night.open(), 1)?.revision == 1
+    expect Night.old_version_count() == 0 and Night.open_snapshot_count() == 1
+  }
+}
