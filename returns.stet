@@ -68,8 +68,18 @@ pub fn Results.new(seed: Int) -> Results {
 // changed or none of it.
 pub fn Results.apply(edit self, batch: [Report]) -> List<Outcome> {
   var outcomes = List<Outcome>()
-  for report in batch { outcomes.push(@apply_report(report)) }
+  for i, report in batch {
+    // Cache misses take most of the time, so a later report's slots load while this one is applied.
+    if batch.get(i + 2) is some(upcoming) { @prefetch(upcoming) }
+    outcomes.push(@apply_report(report))
+  }
+
   outcomes
+}
+
+fn Results.prefetch(self, report: Report) {
+  @headers.prefetch(u64(report.precinct))
+  for count in report.counts { @cells.prefetch(cell_key(report.precinct, count.candidate)) }
 }
 
 fn Results.apply_report(edit self, report: Report) -> Outcome {

@@ -44,6 +44,16 @@ pub inline fn VersionedMap.get(self, key: u64, epoch: Int) -> V? {
   @value_in(try @newest.get(key), epoch)
 }
 
+// Starts loading a key's slot into the cache.
+pub fn VersionedMap.prefetch(self, key: u64) { @newest.prefetch(key) }
+
+// In a large map, nearly every version and slot is a cache miss. A loop over `links` calls this as
+// it reaches `at`, so that the misses overlap. A version has to arrive before its key is known.
+fn VersionedMap.prefetch_ahead(self, links: [Link], at: Int) {
+  if links.get(at + 32) is some(link) { @history.versions.prefetch(link) }
+  if links.get(at + 16) is some(link) { @prefetch(@history.versions[link].key) }
+}
+
 fn VersionedMap.value_in(self, slot: Slot<V>, epoch: Int) -> V? {
   if slot.born <= epoch { slot.value } else { @history.value_in(slot.older, epoch) }
 }
@@ -63,7 +73,8 @@ pub fn VersionedMap.each(self, epoch: Int, visit: fn(u64, V)) {
 pub fn VersionedMap.each_change(self, from: Int, to: Int, visit: fn(u64, V?, V?)) {
   (earlier, later) = (min(from, to), max(from, to))
   for pin in @pins[@position_of_pin(earlier)..@position_of_pin(later)] {
-    for link in pin.kept {
+    for i, link in pin.kept {
+      @prefetch_ahead(pin.kept, i)
       Version { key, born, value, .. } = @history.versions[link]
       if born > earlier { continue }
 
@@ -119,7 +130,8 @@ pub fn VersionedMap.unpin(edit self, epoch: Int) {
   if @pins[at].readers > 0 { return }
 
   kept = @pins.remove(at).kept
-  for link in kept {
+  for i, link in kept {
+    @prefetch_ahead(kept, i)
     if at > 0 and @history.versions[link].born <= @pins[at - 1].epoch {
       @pins[at - 1].kept.push(link)
     } else {
