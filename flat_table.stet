@@ -5,6 +5,17 @@ import hint
 
 const initial_bits = 3
 
+// Keys that differ only in this many low bits, as a precinct's candidates often do, have adjacent
+// home slots, so reading them all takes few cache misses.
+const group_bits = 4
+
+// A probe steps over a whole group, or it would have to compare each of that group's keys. The step
+// is odd, so it reaches every slot.
+const probe_step = (1 << group_bits) + 1
+const probe_step_inverse: u64 = 0xf0f0_f0f0_f0f0_f0f1
+
+expect probe_step_inverse *% probe_step == 1
+
 // A row says for itself whether it's vacant, so that a slot needs no room for a tag.
 pub trait Row {
   key(self) -> u64
@@ -55,15 +66,15 @@ pub fn FlatTable.remove(edit self, key: u64) {
   var gap = @probe(key)
   if @slots[gap].is_vacant() { return }
 
-  var at = @wrap(gap + 1)
+  var at = @wrap(gap + probe_step)
   while not @slots[at].is_vacant() {
     // A row can move into the gap only if its probe passes through there.
-    if @wrap(at - @home(@slots[at].key())) >= @wrap(at - gap) {
+    if @steps_between(@home(@slots[at].key()), at) >= @steps_between(gap, at) {
       @slots[gap] = @slots[at]
       gap = at
     }
 
-    at = @wrap(at + 1)
+    at = @wrap(at + probe_step)
   }
 
   @slots[gap] = @vacant
@@ -76,17 +87,23 @@ pub fn FlatTable.prefetch(self, key: u64) { @slots.prefetch(@home(key)) }
 // Returns the slot that holds a key, or else the vacant one where it would go.
 inline fn FlatTable.probe(self, key: u64) -> Int {
   var at = @home(key)
-  while not @slots[at].is_vacant() and @slots[at].key() != key { at = @wrap(at + 1) }
+  while not @slots[at].is_vacant() and @slots[at].key() != key { at = @wrap(at + probe_step) }
   at
 }
 
 // Keys are often two small numbers side by side, which one multiplication leaves in clusters. The
-// top bits choose the slot, so that growing reads and writes both arrays in order.
+// top bits choose the slot, so that growing goes through both arrays nearly in order.
 fn FlatTable.home(self, key: u64) -> Int {
   golden: u64 = 0x9e37_79b9_7f4a_7c15
-  seeded = key ^ @seed
+  seeded = (key >> group_bits) ^ @seed
   mixed = (seeded *% golden) ^ seeded.mul_high(golden)
-  Int((mixed *% 0xd6e8_feb8_6659_fd93) >> (64 - @bits))
+  group_start = (mixed *% 0xd6e8_feb8_6659_fd93) >> (64 - @bits)
+  @wrap(Int(group_start + key % (1 << group_bits)))
+}
+
+// Returns how many steps a probe takes to get from one slot to another.
+fn FlatTable.steps_between(self, from: Int, to: Int) -> Int {
+  @wrap(Int.wrap(u64.wrap(to - from) *% probe_step_inverse))
 }
 
 fn FlatTable.wrap(self, position: Int) -> Int { position & (@slots.size - 1) }

@@ -12,7 +12,7 @@ fn empty_table(seed: u64) -> FlatTable<Entry> { FlatTable.new(Entry { id: 0, val
 fn FlatTable.longest_probe(self) -> Int {
   var longest = 0
   for at, row in @slots {
-    if not row.is_vacant() { longest = max(longest, @wrap(at - @home(row.key()))) }
+    if not row.is_vacant() { longest = max(longest, @steps_between(@home(row.key()), at)) }
   }
 
   longest
@@ -21,9 +21,10 @@ fn FlatTable.longest_probe(self) -> Int {
 // With few keys the table stays small and crowded, so probes often wrap around its end.
 test "it agrees with a Map through inserts, removals and growth" (seed: u64) {
   key_count = each(6, 40)
+  spacing: u64 = each(1, 7, 1 << 32)  // Keys that are close share a group, and may never collide.
   var rng = random.new(seed), flat = empty_table(seed), model = Map<u64, Int>()
   for value in 0..150 {
-    id = u64(rng.below(key_count))
+    id = u64(rng.below(key_count)) * spacing
     if rng.chance(0.7) {
       flat.get_or_insert(Entry { id, value }).value = value
       model[id] = value
@@ -33,7 +34,9 @@ test "it agrees with a Map through inserts, removals and growth" (seed: u64) {
     }
 
     expect flat.size == model.size
-    for key in 0..u64(key_count) { expect flat.get(key)?.value == model.get(key) }
+    for key in 0..u64(key_count) {
+      expect flat.get(key * spacing)?.value == model.get(key * spacing)
+    }
   }
 }
 

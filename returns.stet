@@ -228,7 +228,8 @@ pub fn Results.changes(self, from: Snapshot, to: Snapshot) -> List<Change> fails
     }
   })
 
-  changes.sort_by(change => cell_key(change.precinct, change.candidate))
+  // Flipping the top bit keeps the keys' order as Ints, which can have a radix sort.
+  changes.sort_by_int(change => Int.wrap(cell_key(change.precinct, change.candidate) ^ (1 << 63)))
   changes
 }
 
