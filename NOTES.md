@@ -2,7 +2,8 @@
 
 ## Open questions
 - **What makes one report newer than another?** SPEC.md doesn't say. Here each report carries a
-  revision number from its precinct, and the higher one is newer, whenever it arrives.
+  revision number from its precinct, and the higher one is newer, whenever it arrives. So if a
+  precinct sends too high a revision by mistake, its corrections have to go higher still.
 - **Is a correction a whole report, or only the counts that changed?** Here it's whole: a candidate
   whom it leaves out loses their count in that precinct. So a precinct with several races has to
   send them all in each report, or use a table for each race.
@@ -17,3 +18,19 @@
 5. The changes between two snapshots are exactly the counts that differ between them.
 6. A version is kept for as long as an open snapshot can see it, and no longer.
 7. Nothing that another reader does, even closing a snapshot twice, can close mine.
+
+## Other rules
+- A report that's left out doesn't hold up the rest of its batch.
+- A batch's reports are judged in order, so two revisions of one precinct can both be `applied`.
+  Only the higher one is ever seen.
+- A count of zero is a count: its precinct is reporting, and its arrival is a change.
+- A report with no counts withdraws the precinct's counts. The precinct is no longer reporting, but
+  it stays in `precinct_totals` with no votes, and its revision still keeps older reports out.
+- A candidate whom no report lists has a `total` of 0, and isn't in `candidate_totals`.
+- `changes` compares just the two snapshots, so a count that was changed and changed back isn't
+  listed. It takes them in either order, and lists by precinct and then candidate.
+- Copies of a snapshot are one snapshot. Two calls of `open` give two, even of the same moment.
+- Two tables that were given the same seed can't tell their snapshots apart.
+- `old_version_count` includes old totals and revisions, and the "no count yet" that a snapshot sees
+  for a count that arrived after it.
+- A side array holds 2^32 - 1 versions, which is over 100 GB. One more panics.
