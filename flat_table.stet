@@ -1,8 +1,6 @@
 // A hash table whose rows lie directly in one array, found by linear probing. A row moves when the
 // table grows or a neighbor is removed, so refer to one by its key and never by its position.
 
-import hint
-
 const initial_bits = 3
 
 // Keys that differ only in this many low bits, as a precinct's candidates often do, have adjacent
@@ -109,7 +107,6 @@ fn FlatTable.steps_between(self, from: Int, to: Int) -> Int {
 fn FlatTable.wrap(self, position: Int) -> Int { position & (@slots.size - 1) }
 
 fn FlatTable.grow(edit self) {
-  hint.no_inline()
   @bits += 1
   old_slots = replace(edit @slots, List.filled(1 << @bits, @vacant))
   for row in old_slots {
