@@ -1,0 +1,178 @@
+// The side array, which holds a table's replaced values for as long as a pinned epoch sees them.
+//
+// A key's newest version is in the table's own slot, and heads a chain that runs from newer to
+// older. A write moves the old version here only if a pin sees it, and the newest such pin then
+// keeps it. When that pin goes, the version passes to the pin before if that one sees it too, and
+// is discarded otherwise. No later pin can need it, since a new pin sees only the newest values.
+
+// Both are u32s so that a precinct's version fits in one cache line. See `renumber`.
+pub type Epoch = u32
+pub type Link = u32
+
+// A chain ends in one of these two. `unwritten` stands for the time before the key had a value,
+// and is kept and discarded like any other version, though it takes no room.
+pub const no_link: Link = 0xffff_ffff
+pub const unwritten: Link = 0xffff_fffe
+
+pub data Version<V: Plain> {
+  // In a slot this is the key. In the side array it's the link to the next newer version, or
+  // `no_link` if that one is in the slot.
+  owner: u32,
+  born: Epoch,  // The first epoch that had this value.
+  older: Link,
+  value: V,
+}
+
+// What a pin knows about a version that it keeps, so that it can be passed on without being loaded.
+pub data Kept { key: u32, born: Epoch, link: Link }
+
+type Pin { epoch: Epoch, readers: Int = 1, kept: List<Kept> = [] }
+
+pub type History<V: Plain> {
+  pub readonly versions: List<Version<V>> = [],
+  free: List<Link> = [],
+  pins: List<Pin> = [],         // Oldest first.
+  pub readonly now: Epoch = 0,  // The epoch that writes belong to, which is later than every pin.
+}
+
+pub fn History.new() -> History<V> { History {} }
+
+pub fn History.has_pins(self) -> Bool { not @pins.is_empty() }
+
+// Returns the version that a pinned epoch sees, or none if the key had no value yet.
+pub inline fn History.seen(self, slot: Version<V>, epoch: Epoch) -> read Version<V>? {
+  if slot.born <= epoch { return slot }
+
+  var link = slot.older
+  while link != unwritten {
+    if @versions[link].born <= epoch { return @versions[link] }
+    link = @versions[link].older
+  }
+
+  none
+}
+
+// Returns what goes in the slot of a key that's new.
+pub inline fn History.first_version(edit self, key: u32, value: V) -> Version<V> {
+  edit pin = @pins.last() else return Version { owner: key, born: @now, older: no_link, value }
+  pin.kept.push(Kept { key, born: 0, link: unwritten })
+  Version { owner: key, born: @now, older: unwritten, value }
+}
+
+// Call this before changing a slot's value. It returns whether a copy was kept for a pin.
+pub inline fn History.prepare_write(edit self, edit slot: Version<V>) -> Bool {
+  is_seen = @pins.last() is some(pin) and pin.epoch >= slot.born
+  if is_seen {
+    link = @store(slot)
+    @pins[@pins.size - 1].kept.push(Kept { key: slot.owner, born: slot.born, link })
+    slot.older = link
+  }
+
+  slot.born = @now
+  is_seen
+}
+
+inline fn History.store(edit self, slot: Version<V>) -> Link {
+  link = if @free.pop() is some(reused) {
+    @versions[reused] = slot
+    reused
+  } else {
+    if @versions.size >= unwritten { panic("the side array already has 2^32 - 2 versions") }
+    @versions.push(slot)
+    Link(@versions.size - 1)
+  }
+
+  @versions[link].owner = no_link
+  if slot.older < unwritten { @versions[slot.older].owner = link }
+  link
+}
+
+// Returns an epoch that has the present values, and keeps them until `unpin` is called with it.
+pub fn History.pin(edit self) -> Epoch {
+  // Any write since the newest pin would have given it a version to keep.
+  if edit @pins.last() is some(pin) and pin.kept.is_empty() {
+    pin.readers += 1
+    return pin.epoch
+  }
+
+  epoch = @now
+  @now += 1
+  @pins.push(Pin { epoch })
+  epoch
+}
+
+// Ends one call of `pin`. Returns the versions that nobody can see any more, which the caller has
+// to `discard`.
+pub fn History.unpin(edit self, epoch: Epoch) -> List<Kept> {
+  at = @position_of_pin(epoch)
+  @pins[at].readers -= 1
+  if @pins[at].readers > 0 { return [] }
+
+  var kept = @pins.remove(at).kept
+  if at > 0 {
+    edit before = @pins[at - 1]
+    kept.retain(version => {
+      if version.born <= before.epoch { before.kept.push(version) }
+      version.born > before.epoch
+    })
+  }
+
+  kept
+}
+
+// Takes a version out of its chain, and returns the link to the next newer one, or `no_link` if
+// that's the slot. The discarded version can still be read until the next write.
+pub inline fn History.discard(edit self, edit slot: Version<V>, link: Link) -> Link {
+  var newer = no_link, older = no_link
+  if link == unwritten {
+    // This walk happens at most once for each key.
+    var next = slot.older
+    while next != unwritten { (newer, next) = (next, @versions[next].older) }
+  } else {
+    (newer, older) = (@versions[link].owner, @versions[link].older)
+    if older < unwritten { @versions[older].owner = newer }
+    @free.push(link)
+  }
+
+  if newer == no_link { slot.older = older } else { @versions[newer].older = older }
+  newer
+}
+
+// The caller may change the value of a version, but nothing else about it.
+pub fn History.at(self, link: Link) -> edit Version<V> { @versions[link] }
+
+// Returns what the earlier of two pinned epochs sees of each key that was written between them.
+// Each such version is kept by exactly one pin from that epoch up to the later one.
+pub fn History.replaced_between(self, earlier: Epoch, later: Epoch) -> List<Kept> {
+  var replaced = List<Kept>()
+  for pin in @pins[@position_of_pin(earlier)..@position_of_pin(later)] {
+    for version in pin.kept {
+      if version.born <= earlier { replaced.push(version) }
+    }
+  }
+
+  replaced
+}
+
+// Returns what an epoch becomes in `renumber`.
+pub fn History.renumbered(self, epoch: Epoch) -> Epoch {
+  Epoch(@pins.partition_point(pin => pin.epoch < epoch))
+}
+
+// Numbers the pins from 0 again, which has to be done before `now` outgrows an Epoch.
+pub fn History.renumber(edit self, edit slots: [Version<V>]) {
+  for edit slot in slots { slot.born = @renumbered(slot.born) }
+  for link in 0..@versions.size { @versions[link].born = @renumbered(@versions[link].born) }
+  for at in 0..@pins.size {
+    for i in 0..@pins[at].kept.size { @pins[at].kept[i].born = @renumbered(@pins[at].kept[i].born) }
+  }
+
+  for at, edit pin in @pins { pin.epoch = Epoch(at) }
+  @now = Epoch(@pins.size)
+}
+
+fn History.position_of_pin(self, epoch: Epoch) -> Int {
+  at = @pins.partition_point(pin => pin.epoch < epoch)
+  if @pins.get(at)?.epoch != epoch { panic("the epoch isn't pinned") }
+  at
+}
