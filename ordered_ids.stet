@@ -1,0 +1,44 @@
+// A set of numbers in one sorted list, so that totals can be listed in order without a sort. Edits
+// wait in a second list, and are merged in once there's been enough other work to pay for it.
+
+import sorted/numbers { sort_u64s }
+
+// How many items a merge may move for each unit of other work.
+const moves_per_work = 16
+
+pub type OrderedIds { merged: List<u64> = [], toggled: List<u64> = [], work: Int = 0 }
+
+pub fn OrderedIds.new() -> OrderedIds { OrderedIds {} }
+
+// Adds a number that isn't in the set, or removes one that is.
+pub fn OrderedIds.toggle(edit self, id: u64) { @toggled.push(id) }
+
+// Merges the waiting edits, if the work that's been done since the last merge pays for it.
+pub fn OrderedIds.tidy(edit self, work: Int) {
+  if @toggled.is_empty() { return }
+
+  @work += work
+  if (@work + @toggled.size) * moves_per_work >= @merged.size {
+    @merged = merge(@merged, @toggled.take())
+    @work = 0
+  }
+}
+
+pub inline fn OrderedIds.with_sorted<T: Owned>(self, use: fn([u64]) -> T) -> T {
+  if @toggled.is_empty() { use(@merged) } else { use(merge(@merged, @toggled)) }
+}
+
+fn merge(sorted: [u64], take toggled: List<u64>) -> List<u64> {
+  sort_u64s(edit toggled)
+  var merged = List<u64>(), at = 0
+  merged.reserve_exact(sorted.size + toggled.size)
+  for id in toggled {
+    start = at
+    while at < sorted.size and sorted[at] <= id { at += 1 }
+    merged.extend(sorted[start..at])
+    if merged.last() == id { merged.pop() } else { merged.push(id) }
+  }
+
+  merged.extend(sorted[at..])
+  merged
+}
