@@ -47,6 +47,52 @@ spec fn has_no_repeats(counts: [Count]) -> Bool {
   }
 }
 
+// As many 16-bit counts as fit in a cache line, beside the rest of a precinct's slot.
+pub const lineup_capacity = 20
+
+pub type LineupSize = Int where 0 <= it <= lineup_capacity
+
+// The candidates of a short report. It remembers that they're in order, so the report can be put
+// together again without a check.
+pub type Lineup {
+  pub readonly size: LineupSize = 0,
+  pub readonly candidates: [CandidateId; lineup_capacity] = [0; lineup_capacity],
+}
+  claim every i in 1..@size { @candidates[i - 1] < @candidates[i] }
+
+pub fn Lineup.empty() -> Lineup { Lineup {} }
+
+// Returns none if the report is too long.
+pub fn Lineup.of(report: Report) -> Lineup? {
+  size = try LineupSize.of(report.counts.size)
+  var candidates = [CandidateId(0); lineup_capacity]
+  for i in 0..size { candidates[i] = report.counts[i].candidate }
+  Lineup { size, candidates }
+}
+
+pub inline fn Lineup.position_of(self, candidate: CandidateId) -> Int? {
+  var matches: u32 = 0
+  for i in 0..lineup_capacity {
+    matches |= if @candidates[i] == candidate { u32(1) << i } else { 0 }
+  }
+
+  first = matches.trailing_zeros()
+  if first < @size { first } else { none }
+}
+
+pub inline fn Lineup.report(
+  self,
+  precinct: PrecinctId,
+  revision: Int,
+  votes: [u16; lineup_capacity],
+) -> Report {
+  // Filling the whole capacity takes no branch on the size, which is still on its way from memory.
+  var counts =
+    List.filled_by(lineup_capacity, i => Count { candidate: @candidates[i], votes: votes[i] })
+  counts.truncate(@size)
+  Report { precinct, revision, counts }
+}
+
 // What became of a report. Only one that's `applied` changes anything.
 pub type Outcome =
   | applied
