@@ -1,0 +1,105 @@
+// A row is kept whole, though only some of its counts may have been replaced. Its marks say which
+// have been written since its next older version, and so how many old values that one stands for.
+//
+// Marks also hold on to their candidates' places, so that a total which came and went between two
+// snapshots isn't confused with a later candidate's.
+
+import masks { clear_first_set_bit, first_set_bit }
+import ./tallies { Place, Tallies }
+
+// This is a bit for each position in the row's ballot. From `first_list` on, it stands for a list
+// of places instead, which can cover a long report or a candidate who was dropped.
+pub type Marks = u32
+
+const first_list: Marks = 1 << 31
+
+// Each Marks has one owner, who gives it up by `release` or `join`.
+pub type MarkStore {
+  lists: List<List<Place>> = [],
+  free: List<Marks> = [],
+  pub readonly size: Int = 0,  // The number of counts in all Marks.
+}
+
+pub fn MarkStore.new() -> MarkStore { MarkStore {} }
+
+pub inline fn MarkStore.of_positions(edit self, bits: u32) -> Marks {
+  require bits < first_list
+
+  @size += bits.count_ones()
+  bits
+}
+
+// No place may be repeated.
+pub fn MarkStore.of_places(edit self, take places: List<Place>, edit tallies: Tallies) -> Marks {
+  if places.is_empty() { return 0 }
+
+  for place in places { tallies.retain(place) }
+  @size += places.size
+  if @free.pop() is some(marks) {
+    @lists[marks - first_list] = places
+    return marks
+  }
+
+  @lists.push(places)
+  first_list + Marks(@lists.size - 1)
+}
+
+pub inline fn MarkStore.release(edit self, marks: Marks, edit tallies: Tallies) {
+  if marks < first_list { @size -= marks.count_ones() } else { @release_list(marks, edit tallies) }
+}
+
+fn MarkStore.release_list(edit self, marks: Marks, edit tallies: Tallies) {
+  places = @lists[marks - first_list].take()
+  for place in places { tallies.release(place) }
+  @size -= places.size
+  @free.push(marks)
+}
+
+// A row's marks, with its ballot's id and places.
+pub data Marked { marks: Marks, ballot: u32, places: [Place] }
+
+// Returns what a row's marks become when its next older version is discarded.
+pub inline fn MarkStore.join(
+  edit self,
+  newer: Marked,
+  older: Marked,
+  edit tallies: Tallies,
+) -> Marks {
+  if newer.ballot != older.ballot or (newer.marks | older.marks) >= first_list {
+    return @join_as_lists(newer, older, edit tallies)
+  }
+
+  @size -= (newer.marks & older.marks).count_ones()
+  newer.marks | older.marks
+}
+
+fn MarkStore.join_as_lists(
+  edit self,
+  newer: Marked,
+  older: Marked,
+  edit tallies: Tallies,
+) -> Marks {
+  var places = @places(newer) + @places(older)
+  places.sort()
+  places.dedup()
+  joined = @of_places(places, edit tallies)
+  @release(newer.marks, edit tallies)
+  @release(older.marks, edit tallies)
+  joined
+}
+
+fn MarkStore.places(self, row: Marked) -> List<Place> {
+  if row.marks >= first_list { return @lists[row.marks - first_list] }
+
+  var places = List<Place>()
+  each_bit(row.marks, position => places.push(row.places[position]))
+  places
+}
+
+pub inline fn each_bit(bits: u32, visit: fn(Int)) {
+  var rest = u64(bits)
+  while rest != 0 {
+    visit(first_set_bit(rest))
+    rest = clear_first_set_bit(rest)
+  }
+}
