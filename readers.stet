@@ -36,6 +36,10 @@ pub fn Readers.open(edit self, value: T) -> Snapshot {
   Snapshot { table: @table, id: @held.add(value).number() }
 }
 
+pub fn Readers.edit_each(edit self, change: fn(edit T)) {
+  @held.each((_, edit value) => change(edit value))
+}
+
 // Returns what the snapshot held.
 pub fn Readers.close(edit self, snapshot: Snapshot) -> T fails NotOpen {
   claim fails == ((old self).get(snapshot) is none)

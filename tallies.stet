@@ -100,6 +100,8 @@ pub fn Tallies.unpin(edit self, epoch: Epoch) {
   }
 }
 
+pub fn Tallies.now(self) -> Epoch { @history.now }
+
 pub fn Tallies.renumbered(self, epoch: Epoch) -> Epoch { @history.renumbered(epoch) }
 
 pub fn Tallies.renumber(edit self) { @history.renumber(edit @pages) }
