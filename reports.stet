@@ -87,8 +87,8 @@ pub inline fn Lineup.report(
   votes: [u16; lineup_capacity],
 ) -> Report {
   // Filling the whole capacity takes no branch on the size, which is still on its way from memory.
-  var counts =
-    List.filled_by(lineup_capacity, i => Count { candidate: @candidates[i], votes: votes[i] })
+  var counts = List.filled(lineup_capacity, Count { candidate: 0, votes: 0 })
+  for i, edit count in counts { count = Count { candidate: @candidates[i], votes: votes[i] } }
   counts.truncate(@size)
   Report { precinct, revision, counts }
 }
