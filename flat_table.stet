@@ -1,5 +1,5 @@
-// A hash table whose slots lie directly in one array, in groups of 16. A slot moves when the table
-// grows, so refer to one by its key. Keys are never removed.
+// A hash table whose slots lie directly in one array, in groups of 16. A slot moves only when
+// the table grows. Keys are never removed.
 //
 // Each slot has a tag, which is a few bits of its key's hash. The tags are small enough to stay in
 // the cache, so a search usually loads only the slot that it wants, or none if the key is absent.
@@ -14,7 +14,7 @@ type Tag = u8
 // A group fills from its start, and a key goes on to the next group if its own is full.
 const vacant: Tag = 0
 
-// At least an eighth of the slots are vacant, which ends every search.
+// While any key is absent, some slot is vacant, which ends the search for it.
 pub type FlatTable<V: Plain> {
   pub slots: List<Version<V>>,  // Other modules may edit a slot, but not its key.
   tags: List<[Tag; group_size]>,
@@ -50,6 +50,10 @@ pub inline fn FlatTable.find(self, key: u32) -> Int? {
   }
 }
 
+pub inline fn FlatTable.position_of(self, key: u32) -> Int {
+  @find(key) else panic("the key has a slot")
+}
+
 // Returns where a key's slot most likely is or would go, without loading any slot.
 pub inline fn FlatTable.guess(self, key: u32) -> Int {
   (group, tag) = @home(key)
@@ -57,20 +61,27 @@ pub inline fn FlatTable.guess(self, key: u32) -> Int {
     + (@matches(group, tag) | @matches(group, vacant)).trailing_zeros() % group_size
 }
 
-// The key mustn't be in the table yet.
-pub inline fn FlatTable.insert(edit self, slot: Version<V>) {
-  if @size == @slots.size / 8 * 7 { @grow() }
-  @place(slot)
+// The table has to grow before another key is added. There's no need once every key has a slot, so
+// a position always fits in a u32.
+pub fn FlatTable.is_full(self) -> Bool { @size == @slots.size / 8 * 7 and @slots.size < 1 << 32 }
+
+// Returns the slot's position. Its key mustn't be in the table yet.
+pub inline fn FlatTable.insert(edit self, slot: Version<V>) -> Int {
+  require not @is_full()
+
   @size += 1
+  @place(slot)
 }
 
-inline fn FlatTable.place(edit self, slot: Version<V>) {
+inline fn FlatTable.place(edit self, slot: Version<V>) -> Int {
   (home, tag) = @home(slot.owner)
   var group = home
   while @tags[group][group_size - 1] != vacant { group = @group_after(group) }
   lane = @matches(group, vacant).trailing_zeros()
   @tags[group][lane] = tag
-  @slots[group * group_size + lane] = slot
+  at = group * group_size + lane
+  @slots[at] = slot
+  at
 }
 
 inline fn FlatTable.matches(self, group: Int, tag: Tag) -> u16 {
@@ -91,10 +102,10 @@ inline fn FlatTable.home(self, key: u32) -> (Int, Tag) {
   (Int(hash.mul_high(u64(@tags.size))), max(Tag.wrap(hash >> 16), 1))
 }
 
-simd fn FlatTable.grow(edit self) {
+pub simd fn FlatTable.grow(edit self) {
   old_tags = replace(edit @tags, List.filled(@tags.size * 2, [vacant; group_size]))
   old_slots = replace(edit @slots, List.filled(@slots.size * 2, @blank))
   for at, slot in old_slots {
-    if old_tags[at / group_size][at % group_size] != vacant { @place(slot) }
+    if old_tags[at / group_size][at % group_size] != vacant { _ = @place(slot) }
   }
 }

@@ -4,7 +4,8 @@ fn FlatTable.put(edit self, key: u32, value: V) {
   if @find(key) is some(at) {
     @slots[at].value = value
   } else {
-    @insert(Version { owner: key, born: 0, older: 0, value })
+    if @is_full() { @grow() }
+    _ = @insert(Version { owner: key, born: 0, older: 0, value })
   }
 }
 

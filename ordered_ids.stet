@@ -24,6 +24,12 @@ pub fn OrderedIds.tidy(edit self, work: Int) {
   }
 }
 
+// Replaces each number. That mustn't change their order.
+pub inline fn OrderedIds.update_all(edit self, update: fn(u64) -> u64) {
+  for edit id in @merged { id = update(id) }
+  for edit id in @toggled { id = update(id) }
+}
+
 pub inline fn OrderedIds.with_sorted<T: Owned>(self, use: fn([u64]) -> T) -> T {
   if @toggled.is_empty() { use(@merged) } else { use(merge(@merged, @toggled)) }
 }

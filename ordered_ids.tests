@@ -12,6 +12,15 @@ test "it agrees with a Set, whether or not its edits have been merged" (seed: u6
   }
 }
 
+test "an update reaches the edits that are still waiting" {
+  var ids = OrderedIds.new()
+  for id in [u64(10), 30] { ids.toggle(id) }
+  ids.tidy(0)
+  for id in [u64(30), 20] { ids.toggle(id) }
+  ids.update_all(id => id + 1)
+  expect ids.with_sorted(sorted => sorted.list()) == [11, 21]
+}
+
 test "one edit to a large set waits until there's been work to pay for a merge" {
   var ids = OrderedIds.new()
   for id in 0..u64(1600) { ids.toggle(id) }

@@ -119,9 +119,17 @@ inline fn Precincts.add_first(edit self, report: Report, edit tallies: Tallies) 
     }
   }
 
-  @newest.insert(@history.first_version(u32(report.precinct), row))
-  @order.toggle(u64(report.precinct))
+  if @newest.is_full() { @grow() }
+  at = @newest.insert(@history.first_version(u32(report.precinct), row))
+  @order.toggle(order_entry(u32(report.precinct), at))
 }
+
+simd fn Precincts.grow(edit self) {
+  @newest.grow()
+  @order.update_all(entry => order_entry(u32(entry >> 32), @newest.position_of(u32(entry >> 32))))
+}
+
+fn order_entry(key: u32, position: Int) -> u64 { (u64(key) << 32) | u64(u32(position)) }
 
 // Brings the totals from one of a precinct's rows to the next, and marks the counts that changed.
 inline fn Precincts.tally_changes(
@@ -235,7 +243,7 @@ pub simd fn Precincts.unpin(edit self, epoch: Epoch, edit tallies: Tallies) {
 }
 
 inline fn Precincts.discard(edit self, kept: Kept, edit tallies: Tallies) {
-  at = @position_of(kept.key)
+  at = @newest.position_of(kept.key)
   newer = @history.discard(edit @newest.slots[at], kept.link)
   heir = if newer == no_link { @newest.slots[at] } else { @history.versions[newer] }
   var marks: Marks = 0
@@ -250,10 +258,6 @@ inline fn Precincts.discard(edit self, kept: Kept, edit tallies: Tallies) {
   } else {
     @history.at(newer).value.marks = marks
   }
-}
-
-inline fn Precincts.position_of(self, key: u32) -> Int {
-  @newest.find(key) else panic("a precinct that has reported has a slot")
 }
 
 pub fn Precincts.now(self) -> Epoch { @history.now }
@@ -298,13 +302,13 @@ fn Precincts.spilled_report(self, precinct: PrecinctId, row: Row) -> Report {
 }
 
 pub simd fn Precincts.totals(self, epoch: Epoch) -> List<PrecinctTotal> {
-  @order.with_sorted(ids => {
+  @order.with_sorted(entries => {
     var totals = List<PrecinctTotal>()
-    totals.reserve_exact(ids.size)
-    for i, id in ids {
-      if ids.get(i + 32) is some(upcoming) { @prefetch(u32(upcoming)) }
-      precinct = PrecinctId(id)
-      row = @row(precinct, epoch) else continue
+    totals.reserve_exact(entries.size)
+    for i, entry in entries {
+      if entries.get(i + 48) is some(upcoming) { @newest.slots.prefetch(u32.wrap(upcoming)) }
+      precinct = PrecinctId(entry >> 32)
+      row = @history.seen(@newest.slots[u32.wrap(entry)], epoch)?.value else continue
       totals.push(PrecinctTotal { precinct, revision: row.revision(), votes: row.total() })
     }
 

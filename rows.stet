@@ -32,9 +32,12 @@ pub inline fn Row.revision(self) -> Int {
 pub inline fn Row.total(self) -> Int {
   if not @is_compact() { return @field(:total) }
 
-  var total: u32 = 0
-  for i in 0..lineup_capacity { total += u32(@lanes[i]) }
-  total
+  var sums = [u32(0); 4]
+  for start in 0..lineup_capacity by 4 {
+    for i in 0..4 { sums[i] += u32(@lanes[start + i]) }
+  }
+
+  sums[0] + sums[1] + sums[2] + sums[3]
 }
 
 // Returns a bit for each count that differs. Both rows have to be compact, and have one ballot.
