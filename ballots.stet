@@ -29,6 +29,11 @@ pub inline fn Ballots.candidates(self, id: BallotId) -> [CandidateId] {
 
 pub fn Ballots.places(self, id: BallotId) -> [Place] { @ballots[id].places }
 
+pub inline fn Ballots.prefetch(self, id: BallotId) {
+  @lineups.prefetch(id)
+  @ballots.prefetch(id)
+}
+
 pub inline fn Ballots.fits(self, id: BallotId, counts: [Count]) -> Bool {
   candidates = @candidates(id)
   if candidates.size != counts.size { return false }

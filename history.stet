@@ -82,6 +82,10 @@ inline fn History.store(edit self, slot: Version<V>) -> Link {
     Link(@versions.size - 1)
   }
 
+  // A store that misses the cache holds up all those after it, so a later call's room loads now.
+  @versions.prefetch(
+    if @free.get(@free.size - 4) is some(next) { next } else { @versions.size + 3 }
+  )
   @versions[link].owner = no_link
   if slot.older < unwritten { @versions[slot.older].owner = link }
   link
@@ -136,6 +140,25 @@ pub inline fn History.discard(edit self, edit slot: Version<V>, link: Link) -> L
 
   if newer == no_link { slot.older = older } else { @versions[newer].older = older }
   newer
+}
+
+// Starts loading the versions that `discard` will change, once `link`'s own has arrived.
+pub inline fn History.prefetch_neighbors(self, link: Link) {
+  version = @versions.get(link) else return
+  @prefetch(version.owner)
+  @prefetch(version.older)
+}
+
+// Starts loading the version that's some steps down a chain, once those before it have arrived.
+pub inline fn History.prefetch_down(self, head: Link, steps: Int) {
+  var link = head
+  for _ in 0..steps { link = @versions.get(link)?.older else return }
+  @prefetch(link)
+}
+
+pub inline fn History.prefetch(self, link: Link) {
+  // The end of a chain stands in for the first version, so that this needs no branch.
+  @versions.prefetch(if link < unwritten { link } else { 0 })
 }
 
 // The caller may change the value of a version, but nothing else about it.

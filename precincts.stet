@@ -6,7 +6,7 @@
 import sorted/numbers { sort_u64s }
 import ./ballots { BallotId, Ballots }
 import ./flat_table { FlatTable }
-import ./history { Epoch, History, Kept, no_link }
+import ./history { Epoch, History, Kept, no_link, unwritten }
 import ./marks { MarkStore, Marked, Marks, each_bit }
 import ./ordered_ids { OrderedIds }
 import ./reports { CandidateId, Count, Outcome, PrecinctId, Report }
@@ -46,6 +46,12 @@ pub simd fn Precincts.apply(edit self, batch: [Report], edit tallies: Tallies) -
   for i, report in batch {
     // Cache misses take most of the time, so a later report's slot loads while this one is applied.
     if batch.get(i + 8) is some(upcoming) { @prefetch(u32(upcoming.precinct)) }
+    if batch.get(i + 4) is some(upcoming) {
+      slot = @newest.slots[@newest.guess(u32(upcoming.precinct))]
+      @history.prefetch(slot.older)
+      @ballots.prefetch(slot.value.ballot)
+    }
+
     outcomes.push(@apply_report(report, edit tallies))
   }
 
@@ -231,15 +237,32 @@ pub fn Precincts.pin(edit self) -> Epoch { @history.pin() }
 pub simd fn Precincts.unpin(edit self, epoch: Epoch, edit tallies: Tallies) {
   unseen = @history.unpin(epoch)
   for i, kept in unseen {
-    if unseen.get(i + 8) is some(upcoming) {
+    if unseen.get(i + 24) is some(upcoming) {
       @prefetch(upcoming.key)
-      @history.versions.prefetch(upcoming.link)
+      @history.prefetch(upcoming.link)
+    }
+
+    if unseen.get(i + 16) is some(upcoming) { @prefetch_for_discard(upcoming, 0) }
+    if unseen.get(i + 10) is some(upcoming) and upcoming.link == unwritten {
+      @prefetch_for_discard(upcoming, 1)
+    }
+
+    if unseen.get(i + 5) is some(upcoming) and upcoming.link == unwritten {
+      @prefetch_for_discard(upcoming, 2)
     }
 
     @discard(kept, edit tallies)
   }
 
   @old_revision_count -= unseen.size
+}
+
+inline fn Precincts.prefetch_for_discard(self, kept: Kept, steps: Int) {
+  if kept.link == unwritten {
+    @history.prefetch_down(@newest.slots[@newest.guess(kept.key)].older, steps)
+  } else {
+    @history.prefetch_neighbors(kept.link)
+  }
 }
 
 inline fn Precincts.discard(edit self, kept: Kept, edit tallies: Tallies) {
