@@ -7,14 +7,15 @@
 import masks { bitmask_x16 }
 import ./history { Version }
 
-const group_size = 16
+const group_bits = 4
+const group_size = 1 << group_bits
 
 type Tag = u8
 
-// A group fills from its start, and a key goes on to the next group if its own is full.
 const vacant: Tag = 0
 
-// While any key is absent, some slot is vacant, which ends the search for it.
+// A key takes the first vacant slot of its group from its home on, or goes to the next group if its
+// own is full. While any key is absent, some slot is vacant, which ends the search for it.
 pub type FlatTable<V: Plain> {
   pub slots: List<Version<V>>,  // Other modules may edit a slot, but not its key.
   tags: List<[Tag; group_size]>,
@@ -36,7 +37,7 @@ pub fn FlatTable.new(blank: V, seed: u64) -> FlatTable<V> {
 // Returns the position of a key's slot.
 pub inline fn FlatTable.find(self, key: u32) -> Int? {
   (home, tag) = @home(key)
-  var group = home
+  var group = group_of(home)
   loop {
     var matches = @matches(group, tag)
     while matches != 0 {
@@ -45,7 +46,7 @@ pub inline fn FlatTable.find(self, key: u32) -> Int? {
       matches &= matches - 1
     }
 
-    if @tags[group][group_size - 1] == vacant { return none }
+    if @matches(group, vacant) != 0 { return none }
     group = @group_after(group)
   }
 }
@@ -54,11 +55,14 @@ pub inline fn FlatTable.position_of(self, key: u32) -> Int {
   @find(key) else panic("the key has a slot")
 }
 
-// Returns where a key's slot most likely is or would go, without loading any slot.
+// Starts loading a key's home slot, without waiting for the tags. Most keys are at home.
+pub inline fn FlatTable.prefetch_home(self, key: u32) { @slots.prefetch(@home(key).0) }
+
+// Returns where a key's slot nearly always is, or might go, without loading any slot.
 pub inline fn FlatTable.guess(self, key: u32) -> Int {
-  (group, tag) = @home(key)
-  group * group_size
-    + (@matches(group, tag) | @matches(group, vacant)).trailing_zeros() % group_size
+  (home, tag) = @home(key)
+  matches = @matches(group_of(home), tag)
+  if matches == 0 { home } else { group_of(home) * group_size + matches.trailing_zeros() }
 }
 
 // The table has to grow before another key is added. There's no need once every key has a slot, so
@@ -75,9 +79,11 @@ pub inline fn FlatTable.insert(edit self, slot: Version<V>) -> Int {
 
 inline fn FlatTable.place(edit self, slot: Version<V>) -> Int {
   (home, tag) = @home(slot.owner)
-  var group = home
-  while @tags[group][group_size - 1] != vacant { group = @group_after(group) }
-  lane = @matches(group, vacant).trailing_zeros()
+  var group = group_of(home)
+  while @matches(group, vacant) == 0 { group = @group_after(group) }
+
+  steps = @matches(group, vacant).rotate_right(home % group_size).trailing_zeros()
+  lane = (home + steps) % group_size
   @tags[group][lane] = tag
   at = group * group_size + lane
   @slots[at] = slot
@@ -89,17 +95,19 @@ inline fn FlatTable.matches(self, group: Int, tag: Tag) -> u16 {
   bitmask_x16(lane => tags[lane] == tag)
 }
 
+fn group_of(position: Int) -> Int { position >> group_bits }
+
 fn FlatTable.group_after(self, group: Int) -> Int {
   if group + 1 == @tags.size { 0 } else { group + 1 }
 }
 
-// Returns a key's first group and its tag. Ids are often two small numbers side by side, which one
-// multiplication leaves in clusters. The top bits choose the group, so that growing goes through
+// Returns a key's home slot and its tag. Ids are often two small numbers side by side, which one
+// multiplication leaves in clusters. The top bits choose the slot, so that growing goes through
 // both arrays nearly in order.
 inline fn FlatTable.home(self, key: u32) -> (Int, Tag) {
   mixed = (u64(key) ^ @seed) *% 0x9e37_79b9_7f4a_7c15
   hash = (mixed ^ (mixed >> 32)) *% 0xd6e8_feb8_6659_fd93
-  (Int(hash.mul_high(u64(@tags.size))), max(Tag.wrap(hash >> 16), 1))
+  (Int(hash.mul_high(u64(@slots.size))), max(Tag.wrap(hash >> 16), 1))
 }
 
 pub simd fn FlatTable.grow(edit self) {

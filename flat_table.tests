@@ -38,7 +38,7 @@ test "keys with the same tag and the last group for their home go on to the firs
   flat.grow()
   var keys = List<u32>(), key: u32 = 0
   while keys.size < 21 {
-    if flat.home(key) == (1, 1) { keys.push(key) }
+    if flat.home(key) == (group_size, 1) { keys.push(key) }
     key += 1
   }
 
@@ -54,5 +54,7 @@ test "a grid of keys is spread out" {
   for key in keys { flat.put(key, 1) }
 
   // Random keys would give about 13 in a table that's half full.
-  expect keys.count(key => (flat.find(key) else -group_size) / group_size != flat.home(key).0) < 64
+  expect keys.count(
+    key => (flat.find(key) else -group_size) / group_size != group_of(flat.home(key).0)
+  ) < 64
 }

@@ -289,6 +289,11 @@ pub fn Precincts.renumbered(self, epoch: Epoch) -> Epoch { @history.renumbered(e
 
 pub fn Precincts.renumber(edit self) { @history.renumber(edit @newest.slots) }
 
+// A read spends most of its time waiting for the slot, so it should call this before all else.
+pub inline fn Precincts.start_read(self, precinct: PrecinctId) {
+  @newest.prefetch_home(u32(precinct))
+}
+
 inline fn Precincts.row(self, precinct: PrecinctId, epoch: Epoch) -> read Row? {
   @history.seen(@newest.slots[try @newest.find(u32(precinct))], epoch)?.value
 }

@@ -85,12 +85,14 @@ pub simd fn Results.votes(
   precinct: PrecinctId,
   candidate: CandidateId,
 ) -> u32? fails NotOpen {
+  @precincts.start_read(precinct)
   @precincts.votes(precinct, candidate, @view(snapshot).precincts)
 }
 
 // Returns the report that stands for a precinct, or none if it hasn't sent one.
 pub simd fn Results.report(self, snapshot: Snapshot, precinct: PrecinctId) -> Report?
     fails NotOpen {
+  @precincts.start_read(precinct)
   @precincts.report(precinct, @view(snapshot).precincts)
 }
 
