@@ -32,6 +32,8 @@ pub fn Report.new(precinct: PrecinctId, revision: Int, take counts: List<Count>)
   claim if succeeds { result.precinct == precinct and result.revision == revision }
   claim if succeeds { is_permutation(result.counts, old counts) }
 
+  if is_ascending(counts) { return Report { precinct, revision, counts } }
+
   counts.sort_by_int(count => Int(count.candidate))
   for i in 1..counts.size {
     candidate = counts[i].candidate
@@ -39,6 +41,14 @@ pub fn Report.new(precinct: PrecinctId, revision: Int, take counts: List<Count>)
   }
 
   Report { precinct, revision, counts }
+}
+
+fn is_ascending(counts: [Count]) -> Bool {
+  for i in 1..counts.size {
+    if counts[i - 1].candidate >= counts[i].candidate { return false }
+  }
+
+  true
 }
 
 spec fn has_no_repeats(counts: [Count]) -> Bool {

@@ -1,7 +1,7 @@
 // Each candidate's total. A batch changes a good part of them, so they're versioned a page at a
 // time. A candidate has a numbered place in the pages, so that adding to a total needs no search.
 
-import ./history { Epoch, History, Version, no_link }
+import ./history { Epoch, History, Link, Version, no_link }
 import ./ordered_ids { OrderedIds }
 import ./reports { CandidateId }
 
@@ -88,7 +88,18 @@ fn Tallies.start_version(edit self, number: Int) {
 pub fn Tallies.pin(edit self) -> Epoch { @history.pin() }
 
 pub fn Tallies.unpin(edit self, epoch: Epoch) {
-  for kept in @history.unpin(epoch) {
+  unseen = @history.unpin(epoch)
+
+  // These loads don't depend on each other, so their cache misses overlap.
+  for kept in unseen { @prefetch_links(kept.link) }
+  for kept in unseen {
+    if @history.versions.get(kept.link) is some(version) {
+      @prefetch_links(version.owner)
+      @prefetch_links(version.older)
+    }
+  }
+
+  for kept in unseen {
     written = @history.versions.get(kept.link)?.value.written else 0
     newer = @history.discard(edit @pages[kept.key], kept.link)
     edit heir = if newer == no_link { @pages[kept.key] } else { @history.at(newer) }
@@ -98,6 +109,11 @@ pub fn Tallies.unpin(edit self, epoch: Epoch) {
       - merged.count_ones()
     heir.value.written = merged
   }
+}
+
+// Starts loading just the top of a page, which is where its links are.
+inline fn Tallies.prefetch_links(self, link: Link) {
+  if @history.versions.get(link) is some(version) { version.value.tallies.prefetch(0) }
 }
 
 pub fn Tallies.now(self) -> Epoch { @history.now }
