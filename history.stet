@@ -26,7 +26,33 @@ pub data Version<V: Plain> {
 // What a pin knows about a version that it keeps, so that it can be passed on without being loaded.
 pub data Kept { key: u32, born: Epoch, link: Link }
 
-type Pin { epoch: Epoch, readers: Int = 1, kept: List<Kept> = [] }
+// A pin that stays for long collects a great many versions. One list of them would have up to half
+// of its room unused, and leave a hole in the heap each time that it grew.
+const chunk_size = 1024
+
+type Pin {
+  epoch: Epoch,
+  readers: Int = 1,
+  full_chunks: List<List<Kept>> = [],
+  latest: List<Kept> = [],
+}
+
+inline fn Pin.keep(edit self, version: Kept) {
+  if @latest.size == chunk_size {
+    @full_chunks.push(@latest.take())
+    @latest.reserve_exact(chunk_size)
+  }
+
+  @latest.push(version)
+}
+
+inline fn Pin.each_kept(self, visit: fn(Kept)) {
+  for chunk in @full_chunks {
+    for version in chunk { visit(version) }
+  }
+
+  for version in @latest { visit(version) }
+}
 
 pub type History<V: Plain> {
   pub readonly versions: List<Version<V>> = [],
@@ -55,7 +81,7 @@ pub inline fn History.seen(self, slot: Version<V>, epoch: Epoch) -> read Version
 // Returns what goes in the slot of a key that's new.
 pub inline fn History.first_version(edit self, key: u32, value: V) -> Version<V> {
   edit pin = @pins.last() else return Version { owner: key, born: @now, older: no_link, value }
-  pin.kept.push(Kept { key, born: 0, link: unwritten })
+  pin.keep(Kept { key, born: 0, link: unwritten })
   Version { owner: key, born: @now, older: unwritten, value }
 }
 
@@ -64,7 +90,7 @@ pub inline fn History.prepare_write(edit self, edit slot: Version<V>) -> Bool {
   is_seen = @pins.last() is some(pin) and pin.epoch >= slot.born
   if is_seen {
     link = @store(slot)
-    @pins[@pins.size - 1].kept.push(Kept { key: slot.owner, born: slot.born, link })
+    @pins[@pins.size - 1].keep(Kept { key: slot.owner, born: slot.born, link })
     slot.older = link
   }
 
@@ -94,7 +120,7 @@ inline fn History.store(edit self, slot: Version<V>) -> Link {
 // Returns an epoch that has the present values, and keeps them until `unpin` is called with it.
 pub fn History.pin(edit self) -> Epoch {
   // Any write since the newest pin would have given it a version to keep.
-  if edit @pins.last() is some(pin) and pin.kept.is_empty() {
+  if edit @pins.last() is some(pin) and pin.latest.is_empty() {
     pin.readers += 1
     return pin.epoch
   }
@@ -112,16 +138,16 @@ pub fn History.unpin(edit self, epoch: Epoch) -> List<Kept> {
   @pins[at].readers -= 1
   if @pins[at].readers > 0 { return [] }
 
-  var kept = @pins.remove(at).kept
-  if at > 0 {
-    edit before = @pins[at - 1]
-    kept.retain(version => {
-      if version.born <= before.epoch { before.kept.push(version) }
-      version.born > before.epoch
-    })
-  }
+  var unseen = List<Kept>()
+  @pins.remove(at).each_kept(version => {
+    if at > 0 and version.born <= @pins[at - 1].epoch {
+      @pins[at - 1].keep(version)
+    } else {
+      unseen.push(version)
+    }
+  })
 
-  kept
+  unseen
 }
 
 // Takes a version out of its chain, and returns the link to the next newer one, or `no_link` if
@@ -169,9 +195,7 @@ pub fn History.at(self, link: Link) -> edit Version<V> { @versions[link] }
 pub fn History.replaced_between(self, earlier: Epoch, later: Epoch) -> List<Kept> {
   var replaced = List<Kept>()
   for pin in @pins[@position_of_pin(earlier)..@position_of_pin(later)] {
-    for version in pin.kept {
-      if version.born <= earlier { replaced.push(version) }
-    }
+    pin.each_kept(version => if version.born <= earlier { replaced.push(version) })
   }
 
   replaced
@@ -187,7 +211,9 @@ pub fn History.renumber(edit self, edit slots: [Version<V>]) {
   for edit slot in slots { slot.born = @renumbered(slot.born) }
   for link in 0..@versions.size { @versions[link].born = @renumbered(@versions[link].born) }
   for at in 0..@pins.size {
-    for i in 0..@pins[at].kept.size { @pins[at].kept[i].born = @renumbered(@pins[at].kept[i].born) }
+    var pin = Pin { epoch: @pins[at].epoch, readers: @pins[at].readers }
+    @pins[at].each_kept(version => pin.keep(Kept { ..version, born: @renumbered(version.born) }))
+    @pins[at] = pin
   }
 
   for at, edit pin in @pins { pin.epoch = Epoch(at) }
