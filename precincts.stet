@@ -346,15 +346,15 @@ pub simd fn Precincts.totals(self, epoch: Epoch) -> List<PrecinctTotal> {
 
 pub simd fn Precincts.changes(self, from: Epoch, to: Epoch) -> List<Change> {
   later = max(from, to)
-  var entries = @history.replaced_between(min(from, to), later)
-    .map(kept => { (u64(kept.key) << 32) | u64(kept.link) })
+  written = @history.replaced_between(min(from, to), later)
+  var entries = written.map(kept => (u64(kept.key) << 32) | u64(kept.link))
 
   sort_u64s(edit entries)
   var changes = List<Change>()
   for i, entry in entries {
     if entries.get(i + 8) is some(upcoming) {
       @prefetch(u32(upcoming >> 32))
-      @history.versions.prefetch(u32.wrap(upcoming))
+      @history.prefetch(u32.wrap(upcoming))
     }
 
     precinct = PrecinctId(entry >> 32)

@@ -109,6 +109,9 @@ pub fn Tallies.unpin(edit self, epoch: Epoch) {
       - merged.count_ones()
     heir.value.written = merged
   }
+
+  // Closing a snapshot may have released the last use of many candidates.
+  @order.tidy(0)
 }
 
 // Starts loading just the top of a page, which is where its links are.
