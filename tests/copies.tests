@@ -159,12 +159,9 @@ fn random_report(edit rng: Rng, world: World, model: Model, step: Int) -> Report
   Report.new(precinct, world.first_revision + step / 2 + rng.below(3), counts)
 }
 
-test "every answer is what a full copy would give, and just what's needed is kept" (seed: Int) {
-  set_time_limit(120s)
-  var rng = random.new(seed), results = Results.new(seed)
-  world = random_world(edit rng, pick(edit rng, [2, 3, 6, 20, 21, 31, 33, 70]))
-  var model = Model {}, readers = List<Reader>()
-  for step in 0..60 {
+fn compare_run(edit rng: Rng, world: World, steps: Int, max_batch: Int) {
+  var results = Results.new(rng.below(1 << 62)), model = Model {}, readers = List<Reader>()
+  for step in 0..steps {
     match rng.below(10) {
       0..=2 => readers.push(Reader { snapshot: results.open(), seen: model })
       3 | 4 => if readers.size > 0 {
@@ -172,7 +169,7 @@ test "every answer is what a full copy would give, and just what's needed is kep
       }
       else => {
         var batch = List<Report>(), expected = List<Outcome>()
-        for _ in 0..rng.below(4) {
+        for _ in 0..rng.below(max_batch + 1) {
           report = random_report(edit rng, world, model, step)
           expected.push(model.apply(report))
           batch.push(report)
@@ -192,4 +189,19 @@ test "every answer is what a full copy would give, and just what's needed is kep
 
   for reader in readers { results.close(reader.snapshot) }
   expect results.old_version_count() == 0
+}
+
+test "every answer is what a full copy would give, and just what's needed is kept" (seed: Int) {
+  set_time_limit(120s)
+  var rng = random.new(seed)
+  world = random_world(edit rng, pick(edit rng, [2, 3, 6, 20, 21, 31, 33, 70]))
+  compare_run(edit rng, world, steps: 60, max_batch: 3)
+}
+
+test "that holds for long batches too, and a table that grows under its readers" {
+  set_time_limit(120s)
+  var rng = random.new(each(1, 2))
+  precincts = random_ids(edit rng, 2000).map(id => PrecinctId(id))
+  world = World { ..random_world(edit rng, 5), precincts, first_revision: 0 }
+  compare_run(edit rng, world, steps: 30, max_batch: 1000)
 }
