@@ -9,6 +9,9 @@
   send them all in each report, or use a table for each race.
 - **Which wins if two different reports have the same revision?** Here the first stays, and the
   caller is told of the conflict.
+- **What is "the newest value in the hash slot"?** Here the key is a precinct, and the value is its
+  whole report, which is also what the side array keeps. A report that's too large for a slot has its
+  votes in a list that the slot points to.
 
 ## Rules that must always hold
 1. My snapshot's answers never change, whatever is reported later and however the table grows.
@@ -31,6 +34,8 @@
   listed. It takes them in either order, and lists by precinct and then candidate.
 - Copies of a snapshot are one snapshot. Two calls of `open` give two, even of the same moment.
 - Two tables that were given the same seed can't tell their snapshots apart.
-- `old_version_count` includes old totals and revisions, and the "no count yet" that a snapshot sees
-  for a count that arrived after it.
-- A side array holds 2^32 - 1 versions, which is over 100 GB. One more panics.
+- `old_version_count` counts replaced values, and not the reports that hold them. It includes old
+  totals and revisions, the "no count yet" that a snapshot sees for a count that arrived after it,
+  and a count whose next candidate in the report has changed.
+- The side array holds 2^32 - 2 reports, which is over 250 GB, and up to 2^31 of those may be too
+  large for a slot or have had their candidates changed. One more panics.

@@ -3,8 +3,8 @@
 A table of election returns, by precinct and candidate, whose readers each see one consistent
 moment. A page can draw its headline, map and tables from one snapshot while corrections arrive.
 
-It's a flat hash table. The newest count is in the hash slot, and an older one stays in a side array
-only while an open snapshot can see it. Opening a snapshot copies no counts.
+It's a flat hash table. A precinct's newest counts are in its hash slot, and older ones stay in a
+side array only while an open snapshot can see them. Opening a snapshot copies no counts.
 
 ## Using it
 Add it to your project with `stet add PATH/TO/THIS/FOLDER desk/returns`. It needs no grants.
@@ -57,35 +57,49 @@ the lock, and a snapshot stays open between calls. tests/sharing.tests shows tha
 that closes a snapshot even if its reader panics.
 
 ## Speed
-These are from bench/main.stet, with 200,000 precincts of 10 candidates, on one core of a virtual
-server. They vary by half from run to run.
+bench/night.stet runs a national election night: 180,000 precincts send five revisions each, and
+readers ask their questions after every batch, with 50 to 60 snapshots open. Build it with
+`stet build bench/night.stet -o tmp/night`. These times are from one core of a virtual server, and
+vary by half with the machine's load. The whole program peaks at 86 MB, of which about 8 are its own.
 
-| Job | Time |
-|-|-|
-| Load all 2,000,000 counts | 390 ms |
-| Correct them all, with a snapshot open | 210 ms |
-| Open and close a snapshot | 65 ns |
-| Look up a count at random, if it's the newest or has been replaced | 155 ns or 240 ns |
-| Read a precinct's report | 1.3 µs |
-| Apply 100 reports, open a snapshot, list its changes and close the last one | 135 µs |
+| Job | A night | Each |
+|-|-|-|
+| Make and apply 945,000 reports | 190 ms | 200 ns |
+| Open and close 4,700 snapshots, and reclaim their versions | 65 ms | 14 µs |
+| List 3,600 candidates' totals | 30 ms | 6 µs |
+| List the changes from a batch of 200 reports | 35 ms | 7 µs |
+| List up to 180,000 precincts' totals | 75 ms | 0.8 ms |
+| Look up a count, in any open snapshot | 270 ms | 57 ns |
+| Read a whole report, in any open snapshot | 490 ms | 105 ns |
+| All of it | 1.15 s | |
 
-Reading a replaced count takes a step for each newer version of it that's kept, and closing takes
-time for each version that the snapshot was the newest to see. Reclaimed room is reused, and isn't
-given back to the system.
+bench/main.stet times each call alone, and bench/unusual.stet times tables of other shapes.
+
+- A slot is one cache line. It holds a report of up to 20 counts, if each is below 65,536 and the
+  revision is from 0 to 2^32 - 2. Any other report keeps its votes in a list outside the slot, which
+  costs another cache miss.
+- Precincts that list the same candidates share that list.
+- A version is a precinct's whole report, or a page of 32 candidates' totals. So a snapshot that sees
+  one replaced count keeps its whole report, which matters if reports have thousands of counts.
+- Reading a replaced report or total takes a step for each newer version of it that's kept, and
+  closing takes time for each version that the snapshot was the newest to see.
+- Reclaimed room is reused, and most of it isn't given back to the system.
 
 ## What's proved
 - A report can be made exactly when no candidate is listed twice, and it has just the counts that it
   was given, in order of candidate.
-- No two pairs of a precinct and a candidate share a key.
-- In the list of open snapshots, opening or closing one leaves every other as it was, and closing
+- A report that's read from a snapshot has its counts in order of candidate, with nobody twice. That
+  they're the right counts is only tested.
+- In the list of open snapshots, adding or removing one leaves every other as it was, and closing
   fails exactly when the snapshot isn't open. One from a table with another seed is never open. That
-  the table then keeps the right versions is only tested.
+  the table then keeps the right versions is only tested, and so is renumbering them, which happens
+  after about four billion snapshots.
 
 ## What's only tested
 The hash table and its versions aren't proved, and their indexes and sums are checked at run time.
 
 | Rule | Tested by |
 |-|-|
-| A snapshot's answers never change. A report appears whole or not at all, and an older one never replaces a newer one. Totals and changes agree with the counts. | Random runs against a plain log of reports (tests/model.tests), and 2,000,000 counts that grow under open snapshots (test/large.stet) |
+| A snapshot's answers never change. A report appears whole or not at all, and an older one never replaces a newer one. Totals and changes agree with the counts. | Random runs against a plain log of reports (tests/model.tests) and against full copies (tests/copies.tests), 2,000,000 counts that grow under open snapshots (test/large.stet), and a checksum of a whole night's answers (test/night.sh) |
 | A batch appears whole, and readers don't disturb each other. | Readers and writers on several simulated cores (tests/sharing.tests) |
-| The versions that are kept are exactly those that an open snapshot can see. | Random runs against a full copy for each reader (versioned_map.tests), and 5,000 readers who leave in any order (test/large.stet) |
+| The versions that are kept are exactly those that an open snapshot can see. | Random runs against a full copy for each reader (history.tests and tests/copies.tests), and 5,000 readers who leave in any order (test/large.stet) |
