@@ -60,7 +60,8 @@ that closes a snapshot even if its reader panics.
 bench/night.stet runs a national election night: 180,000 precincts send five revisions each, and
 readers ask their questions after every batch, with 50 to 60 snapshots open. Build it with
 `stet build bench/night.stet -o tmp/night`. These times are from one core of a virtual server, and
-vary by half with the machine's load. The whole program peaks at 86 MB, of which about 8 are its own.
+vary by half with the machine's load. The program peaks at 86 MB, of which about 8 MB is the
+benchmark's own data.
 
 | Job | A night | Each |
 |-|-|-|
