@@ -1,4 +1,7 @@
 import random
+import ./precincts { audit_precincts }
+import ./tallies { audit_tallies }
+import ./tests/full_copies { compare_run, pick, random_world }
 
 fn report_of(precinct: Int, revision: Int) -> Report {
   count = Count { candidate: CandidateId(precinct * 40), votes: u32(revision) }
@@ -27,4 +30,18 @@ test "answers are the same in a table that keeps running out of epochs" (seed: I
       expect hasty.changes(snapshots[0].0, a) == steady.changes(snapshots[0].1, b)
     }
   }
+}
+
+// Checks the room that's really held, which `old_version_count` doesn't look at.
+fn audit(results: Results, snapshots: [Snapshot]) {
+  views = snapshots.map(snapshot => results.readers.get(snapshot) else panic("it's open"))
+  places = audit_precincts(results.precincts, views.map(view => view.precincts))
+  audit_tallies(results.tallies, places, views.map(view => view.tallies))
+}
+
+test "room is held only for what an open snapshot or a new one can see" (seed: Int) {
+  set_time_limit(120s)
+  var rng = random.new(seed)
+  world = random_world(edit rng, pick(edit rng, [2, 6, 21, 33, 70]))
+  compare_run(Results.new(seed), edit rng, world, steps: 60, max_batch: 3, inspect: audit)
 }

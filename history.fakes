@@ -1,0 +1,25 @@
+// Returns the versions in the side array, after checking its room: each one is in a slot's chain
+// and is seen by one of the readers' epochs, and all the rest of the room is free.
+pub fn audit_history<V: Plain>(
+  history: History<V>,
+  slots: [Version<V>],
+  epochs: [Epoch],
+) -> List<Version<V>> {
+  var held = List<Link>()
+  for slot in slots {
+    var newer = slot
+    while newer.older < unwritten {
+      version = history.versions[newer.older]
+      expect epochs.any(epoch => version.born <= epoch < newer.born)
+      held.push(newer.older)
+      newer = version
+    }
+
+    expect (newer.older == unwritten) == epochs.any(epoch => history.seen(slot, epoch) is none)
+  }
+
+  expect (held + history.free).sorted() == List.filled_by(history.versions.size, link => Link(link))
+  expect history.pins.flat_map(pin => List.filled(pin.readers, pin.epoch)) == epochs.sorted()
+  expect history.pins.all(pin => pin.readers > 0)
+  held.map(link => history.versions[link])
+}

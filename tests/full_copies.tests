@@ -1,0 +1,202 @@
+// A plain version that copies everything for each snapshot, and random runs that compare the
+// package with it.
+
+import random { Rng }
+import returns { CandidateId, CandidateTotal, Change, Count, Outcome, PrecinctId, PrecinctTotal }
+import returns { Report, Results, Snapshot }
+
+// The things that have versions.
+type Item = revision(PrecinctId) | count(PrecinctId, CandidateId) | total(CandidateId)
+
+type Model {
+  reports: Map<PrecinctId, Report> = Map(),
+  writes: Map<Item, Int> = Map(),  // How often each has changed, which names its version.
+}
+
+fn Model.counts(self, precinct: PrecinctId) -> List<Count> {
+  @reports.get(precinct)?.counts else []
+}
+
+fn votes_in(counts: [Count], candidate: CandidateId) -> u32? {
+  counts.first_where(count => count.candidate == candidate)?.votes
+}
+
+fn candidate_after(counts: [Count], candidate: CandidateId) -> CandidateId? {
+  at = try counts.find_where(count => count.candidate == candidate)
+  counts.get(at + 1)?.candidate
+}
+
+fn candidates_in(a: [Count], b: [Count]) -> List<CandidateId> {
+  Set.of(a.map(count => count.candidate) + b.map(count => count.candidate)).keys().sorted()
+}
+
+fn Model.apply(edit self, report: Report) -> Outcome {
+  if @reports.get(report.precinct) is some(standing) and report.revision <= standing.revision {
+    if report.revision < standing.revision { return :stale }
+    return if report == standing { :repeat } else { :conflict }
+  }
+
+  (before, after) = (@counts(report.precinct), report.counts)
+  @writes.increment(:revision(report.precinct))
+  for candidate in candidates_in(before, after) {
+    differs = votes_in(before, candidate) != votes_in(after, candidate)
+    if differs { @writes.increment(:total(candidate)) }
+    if differs or candidate_after(before, candidate) != candidate_after(after, candidate) {
+      @writes.increment(:count(report.precinct, candidate))
+    }
+  }
+
+  @reports[report.precinct] = report
+  :applied
+}
+
+type Reader { snapshot: Snapshot, seen: Model }
+
+fn versions_needed(readers: [Reader], newest: Model) -> Int {
+  var needed = 0
+  for item, writes in newest.writes {
+    var versions = readers.map(reader => reader.seen.writes.get(item) else 0).sorted()
+    versions.dedup()
+    needed += versions.count(version => version != writes)
+  }
+
+  needed
+}
+
+fn expect_answers(results: Results, reader: Reader, world: World) {
+  var by_candidate = Map<CandidateId, CandidateTotal>(), by_precinct = List<PrecinctTotal>()
+  for precinct in world.precincts {
+    expect results.report(reader.snapshot, precinct) == reader.seen.reports.get(precinct)
+    counts = reader.seen.counts(precinct)
+    for candidate in world.candidates {
+      expect results.votes(reader.snapshot, precinct, candidate) == votes_in(counts, candidate)
+    }
+
+    for Count { candidate, votes } in counts {
+      edit total =
+        by_candidate.get_or_insert(candidate, CandidateTotal { candidate, votes: 0, precincts: 0 })
+      total.votes += votes
+      total.precincts += 1
+    }
+
+    if reader.seen.reports.get(precinct) is some(report) {
+      votes = counts.sum(count => Int(count.votes))
+      by_precinct.push(PrecinctTotal { precinct, revision: report.revision, votes })
+    }
+  }
+
+  expect results.precinct_totals(reader.snapshot) == by_precinct
+  expect results.summary(reader.snapshot).votes == by_precinct.sum(total => total.votes)
+  expect results.candidate_totals(reader.snapshot)
+    == by_candidate.values().sorted_by(total => total.candidate)
+  for candidate in world.candidates {
+    expect results.total(reader.snapshot, candidate) == (by_candidate.get(candidate)?.votes else 0)
+  }
+}
+
+fn expect_changes(results: Results, from: Reader, to: Reader, world: World) {
+  var expected = List<Change>()
+  for precinct in world.precincts {
+    (earlier, later) = (from.seen.counts(precinct), to.seen.counts(precinct))
+    for candidate in candidates_in(earlier, later) {
+      (before, after) = (votes_in(earlier, candidate), votes_in(later, candidate))
+      if before != after { expected.push(Change { precinct, candidate, before, after }) }
+    }
+  }
+
+  expect results.changes(from.snapshot, to.snapshot) == expected
+}
+
+// What one run's reports are made of. The ids are in order.
+pub data World {
+  precincts: List<PrecinctId>,
+  candidates: List<CandidateId>,
+  votes: List<u32>,
+  first_revision: Int,
+}
+
+pub fn pick<T: Copy>(edit rng: Rng, choices: [T]) -> T { choices[rng.below(choices.size)] }
+
+// The ids include both ends of the range.
+pub fn random_ids(edit rng: Rng, size: Int) -> List<u32> {
+  var ids = Set.of([u32(0), 0xffff_ffff])
+  while ids.size < size { ids.add(u32(rng.below(1 << 32))) }
+  ids.keys().sorted()
+}
+
+pub fn random_world(edit rng: Rng, candidate_count: Int) -> World {
+  largest = pick(edit rng, [u32(9), 0xfffe, 0xffff, 0x1_0000, 0xffff_ffff])
+  World {
+    precincts: random_ids(edit rng, pick(edit rng, [2, 4, 20])).map(id => PrecinctId(id)),
+    candidates: random_ids(edit rng, candidate_count).map(id => CandidateId(id)),
+    votes: [0, 0, 0, 1, 1, 1, 2, 2, largest],
+    first_revision: pick(edit rng, [0, 0, -10, (1 << 31) - 10, (1 << 32) - 10, 1 << 62]),
+  }
+}
+
+// Most reports are small corrections, and few different votes are used, so that counts and lists of
+// candidates often go back to what they were.
+fn random_report(edit rng: Rng, world: World, model: Model, step: Int) -> Report {
+  precinct = pick(edit rng, world.precincts)
+  var counts = model.counts(precinct)
+  if counts.is_empty() or rng.chance(0.15) {
+    share = pick(edit rng, [0.0, 0.3, 0.9, 1.0, 1.0])
+    counts = world.candidates
+      .filter(_ => rng.chance(share))
+      .map(candidate => Count { candidate, votes: u32(rng.below(2)) })
+  }
+
+  for _ in 0..rng.below(3) {
+    count = Count {
+      candidate: pick(edit rng, world.candidates),
+      votes: pick(edit rng, world.votes),
+    }
+
+    counts.retain(other => other.candidate != count.candidate)
+    if rng.chance(0.75) { counts.push(count) }
+  }
+
+  Report.new(precinct, world.first_revision + step / 2 + rng.below(3), counts)
+}
+
+// The table has to be empty. After each step, `inspect` is given it and its open snapshots.
+pub fn compare_run(
+  take results: Results,
+  edit rng: Rng,
+  world: World,
+  steps: Int,
+  max_batch: Int,
+  inspect: fn(Results, [Snapshot]),
+) {
+  var model = Model {}, readers = List<Reader>()
+  for step in 0..steps {
+    match rng.below(10) {
+      0..=2 => readers.push(Reader { snapshot: results.open(), seen: model })
+      3 | 4 => if readers.size > 0 {
+        results.close(readers.remove(rng.below(readers.size)).snapshot)
+      }
+      else => {
+        var batch = List<Report>(), expected = List<Outcome>()
+        for _ in 0..rng.below(max_batch + 1) {
+          report = random_report(edit rng, world, model, step)
+          expected.push(model.apply(report))
+          batch.push(report)
+        }
+
+        expect results.apply(batch) == expected
+      }
+    }
+
+    inspect(results, readers.map(reader => reader.snapshot))
+    expect results.old_version_count() == versions_needed(readers, model)
+    if readers.size > 0 {
+      reader = readers[rng.below(readers.size)]
+      expect_answers(results, reader, world)
+      expect_changes(results, reader, readers[rng.below(readers.size)], world)
+    }
+  }
+
+  for reader in readers { results.close(reader.snapshot) }
+  inspect(results, [])
+  expect results.old_version_count() == 0
+}
