@@ -45,3 +45,42 @@ test "room is held only for what an open snapshot or a new one can see" (seed: I
   world = random_world(edit rng, pick(edit rng, [2, 6, 21, 33, 70]))
   compare_run(Results.new(seed), edit rng, world, steps: 60, max_batch: 3, inspect: audit)
 }
+
+test "every answer is a full copy's, and no room is lost, when epochs keep running out" (
+  seed: Int,
+) {
+  set_time_limit(120s)
+  var rng = random.new(seed), results = Results.new(seed)
+  results.last_epoch = pick(edit rng, [Epoch(0), 3, 8])
+  world = random_world(edit rng, pick(edit rng, [2, 6, 21, 33, 70]))
+  compare_run(results, edit rng, world, steps: 60, max_batch: 3, inspect: audit)
+}
+
+// A pin holds its versions in chunks of 1,024, and renumbering makes each of them again.
+test "renumbering reaches a reader's thousands of versions, in a table that has grown since" {
+  set_time_limit(120s)
+  var results = Results.new(1)
+  results.last_epoch = 0
+  batches = [1, 2, 3].map(revision => {
+    List.filled_by(1200 * revision, precinct => report_of(precinct, revision))
+  })
+
+  var snapshots = batches.map(batch => {
+    _ = results.apply(batch)
+    results.open()
+  })
+
+  results.close(snapshots.remove(1))
+  results.close(results.open())
+  expect results.precincts.now() == 2
+  audit(results, snapshots)
+  for i, latest in batches[2] {
+    (precinct, candidate) = (latest.precinct, latest.counts[0].candidate)
+    expect results.report(snapshots[0], precinct) == batches[0].get(i)
+    expect results.votes(snapshots[0], precinct, candidate) == if i < 1200 { 1 } else { none }
+    expect results.total(snapshots[0], candidate) == Int(i < 1200)
+    expect results.report(snapshots[1], precinct) == latest
+  }
+
+  expect results.changes(snapshots[0], snapshots[1]).size == 3600
+}
