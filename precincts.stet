@@ -33,6 +33,7 @@ pub type Precincts {
   old_revision_count: Int = 0,
   pub readonly summary: Summary = Summary { votes: 0, precincts_reporting: 0 },
 }
+  claim @newest.is_valid()
 
 pub fn Precincts.new(seed: u64) -> Precincts {
   Precincts { newest: FlatTable.new(Row.blank(), seed), ballots: Ballots.new(seed) }
@@ -110,6 +111,8 @@ fn Precincts.has_votes(self, row: Row, counts: [Count]) -> Bool {
 }
 
 inline fn Precincts.add_first(edit self, report: Report, edit tallies: Tallies) {
+  proved require @newest.positions.get(u32(report.precinct)) is none
+
   var row = @spill.pack(report, @ballots.acquire(report, edit tallies))
   places = @ballots.places(row.ballot)
   for i, count in report.counts { tallies.add(places[i], count.votes, precincts: 1) }
@@ -131,6 +134,10 @@ inline fn Precincts.add_first(edit self, report: Report, edit tallies: Tallies) 
 }
 
 simd fn Precincts.grow(edit self) {
+  proved require @newest.is_full()
+  claim not @newest.is_full()
+  claim every key: u32 { identical(@newest.slot_of(key), (old @newest).slot_of(key)) }
+
   @newest.grow()
   @order.update_all(entry => order_entry(u32(entry >> 32), @newest.position_of(u32(entry >> 32))))
 }
