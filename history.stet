@@ -20,6 +20,7 @@ pub data Version<V: Plain> {
   owner: u32,
   born: Epoch,  // The first epoch that had this value.
   older: Link,
+  written: u32 = 0,  // The table's own note of what has changed since the next older version.
   value: V,
 }
 
@@ -79,10 +80,10 @@ pub inline fn History.seen(self, slot: Version<V>, epoch: Epoch) -> read Version
 }
 
 // Returns what goes in the slot of a key that's new.
-pub inline fn History.first_version(edit self, key: u32, value: V) -> Version<V> {
-  edit pin = @pins.last() else return Version { owner: key, born: @now, older: no_link, value }
-  pin.keep(Kept { key, born: 0, link: unwritten })
-  Version { owner: key, born: @now, older: unwritten, value }
+pub inline fn History.first_version(edit self, key: u32, value: V, written: u32 = 0) -> Version<V> {
+  if edit @pins.last() is some(pin) { pin.keep(Kept { key, born: 0, link: unwritten }) }
+  older = if @has_pins() { unwritten } else { no_link }
+  Version { owner: key, born: @now, older, written, value }
 }
 
 // Call this before changing a slot's value. It returns whether a copy was kept for a pin.
@@ -187,8 +188,10 @@ pub inline fn History.prefetch(self, link: Link) {
   @versions.prefetch(if link < unwritten { link } else { 0 })
 }
 
-// The caller may change the value of a version, but nothing else about it.
-pub fn History.at(self, link: Link) -> edit Version<V> { @versions[link] }
+// This is all that a table can change about a version in the side array.
+pub inline fn History.set_written(edit self, link: Link, written: u32) {
+  @versions[link].written = written
+}
 
 // Returns what the earlier of two pinned epochs sees of each key that was written between them.
 // Each such version is kept by exactly one pin from that epoch up to the later one.

@@ -6,11 +6,10 @@ import ./rows { audit_spill }
 // Checks that room is held only for the newest rows, and for those that readers with these epochs
 // see. Returns the uses that all of those make of places.
 pub fn audit_precincts(precincts: Precincts, epochs: [Epoch]) -> List<Place> {
-  slots = precincts.order.with_sorted(
-    entries => entries.map(entry => precincts.newest.slots[u32.wrap(entry)])
-  )
-  rows = (slots + audit_history(precincts.history, slots, epochs)).map(version => version.value)
-  audit_spill(precincts.spill, rows)
-  audit_ballots(precincts.ballots, rows.map(row => row.ballot))
-    + audit_marks(precincts.marks, rows.map(row => row.marks))
+  positions = precincts.order.with_sorted(entries => entries.map(entry => u32.wrap(entry)))
+  slots = positions.map(at => precincts.newest.slots[at])
+  versions = slots + audit_history(precincts.history, slots, epochs)
+  audit_spill(precincts.spill, versions.map(version => version.value))
+  audit_ballots(precincts.ballots, versions.map(version => version.value.ballot))
+    + audit_marks(precincts.marks, versions.map(version => version.written))
 }

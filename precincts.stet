@@ -6,7 +6,7 @@
 import sorted/numbers { sort_u64s }
 import ./ballots { BallotId, Ballots }
 import ./flat_table { FlatTable }
-import ./history { Epoch, History, Kept, no_link, unwritten }
+import ./history { Epoch, History, Kept, Version, no_link, unwritten }
 import ./marks { MarkStore, Marked, Marks, each_bit }
 import ./ordered_ids { OrderedIds }
 import ./reports { CandidateId, Count, Outcome, PrecinctId, Report }
@@ -22,7 +22,8 @@ pub data Summary { votes: Int, precincts_reporting: Int }
 pub data Change { precinct: PrecinctId, candidate: CandidateId, before: u32?, after: u32? }
 
 // A slot is never removed, since its revision is what keeps older reports out. Each row, in a slot
-// or in the history, owns a use of its ballot, its marks and any spilled votes.
+// or in the history, owns a use of its ballot and any spilled votes. Its version's `written` is
+// its Marks.
 pub type Precincts {
   newest: FlatTable<Row>,
   history: History<Row> = History.new(),
@@ -88,17 +89,18 @@ inline fn Precincts.apply_report(edit self, report: Report, edit tallies: Tallie
     @ballots.acquire(report, edit tallies)
   }
 
-  var row = @spill.pack(report, ballot)
-  row.marks = @tally_changes(standing, row, edit tallies)
+  row = @spill.pack(report, ballot)
+  var marks = @tally_changes(standing, row, edit tallies)
   @summary.votes += row.total() - standing.total()
 
   if @history.prepare_write(edit @newest.slots[at]) {
     @old_revision_count += 1
   } else {
-    row.marks = @drop_row(standing, row, @history.has_pins(), edit tallies)
+    marks = @drop_row(@newest.slots[at], ballot, marks, @history.has_pins(), edit tallies)
   }
 
   @newest.slots[at].value = row
+  @newest.slots[at].written = marks
   :applied
 }
 
@@ -113,15 +115,16 @@ fn Precincts.has_votes(self, row: Row, counts: [Count]) -> Bool {
 inline fn Precincts.add_first(edit self, report: Report, edit tallies: Tallies) {
   proved require @newest.positions.get(u32(report.precinct)) is none
 
-  var row = @spill.pack(report, @ballots.acquire(report, edit tallies))
+  row = @spill.pack(report, @ballots.acquire(report, edit tallies))
   places = @ballots.places(row.ballot)
   for i, count in report.counts { tallies.add(places[i], count.votes, precincts: 1) }
   @summary.votes += row.total()
   @summary.precincts_reporting += Int(places.size > 0)
 
+  var marks: Marks = 0
   if @history.has_pins() {
     @old_revision_count += 1
-    row.marks = if row.is_compact() {
+    marks = if row.is_compact() {
       @marks.of_positions((1 << places.size) - 1)
     } else {
       @marks.of_places(places, edit tallies)
@@ -129,7 +132,7 @@ inline fn Precincts.add_first(edit self, report: Report, edit tallies: Tallies) 
   }
 
   if @newest.is_full() { @grow() }
-  at = @newest.insert(@history.first_version(u32(report.precinct), row))
+  at = @newest.insert(@history.first_version(u32(report.precinct), row, marks))
   @order.toggle(order_entry(u32(report.precinct), at))
 }
 
@@ -218,16 +221,19 @@ inline fn each_pair(left: [CandidateId], right: [CandidateId], visit: fn(Candida
 // `has_older` says whether a version from before both is still kept.
 inline fn Precincts.drop_row(
   edit self,
-  row: Row,
-  heir: Row,
+  version: Version<Row>,
+  heir_ballot: BallotId,
+  heir_marks: Marks,
   has_older: Bool,
   edit tallies: Tallies,
 ) -> Marks {
+  row = version.value
   var marks: Marks = 0
   if has_older {
-    marks = @marks.join(marked(heir, @ballots), marked(row, @ballots), edit tallies)
+    heir = marked(heir_marks, heir_ballot, @ballots)
+    marks = @marks.join(heir, marked(version.written, row.ballot, @ballots), edit tallies)
   } else {
-    @marks.release(heir.marks, edit tallies)
+    @marks.release(heir_marks, edit tallies)
   }
 
   @spill.release(row)
@@ -235,8 +241,8 @@ inline fn Precincts.drop_row(
   marks
 }
 
-inline fn marked(row: Row, ballots: Ballots) -> Marked {
-  Marked { marks: row.marks, ballot: row.ballot, places: ballots.places(row.ballot) }
+inline fn marked(marks: Marks, ballot: BallotId, ballots: Ballots) -> Marked {
+  Marked { marks, ballot, places: ballots.places(ballot) }
 }
 
 pub fn Precincts.pin(edit self) -> Epoch { @history.pin() }
@@ -278,15 +284,15 @@ inline fn Precincts.discard(edit self, kept: Kept, edit tallies: Tallies) {
   heir = if newer == no_link { @newest.slots[at] } else { @history.versions[newer] }
   var marks: Marks = 0
   if @history.versions.get(kept.link) is some(version) {
-    marks = @drop_row(version.value, heir.value, heir.older != no_link, edit tallies)
+    marks = @drop_row(version, heir.value.ballot, heir.written, heir.older != no_link, edit tallies)
   } else {
-    @marks.release(heir.value.marks, edit tallies)
+    @marks.release(heir.written, edit tallies)
   }
 
   if newer == no_link {
-    @newest.slots[at].value.marks = marks
+    @newest.slots[at].written = marks
   } else {
-    @history.at(newer).value.marks = marks
+    @history.set_written(newer, marks)
   }
 }
 

@@ -2,14 +2,12 @@
 // because of its length, a count or its revision, spills its votes into a list outside the slot.
 
 import ./ballots { BallotId }
-import ./marks { Marks }
 import ./reports { Report, lineup_capacity }
 
 pub type Lanes = [u16; lineup_capacity]
 
 pub type Row {
   pub readonly ballot: BallotId,
-  pub marks: Marks = 0,
   short_revision: u32,
   pub readonly lanes: Lanes,  // The votes in the ballot's order, and then zeros.
 }

@@ -14,8 +14,8 @@ data Tally { votes: Int = 0, precincts: Int = 0 }
 
 const page_size = 32
 
-// `written` has a bit for each tally that has changed since the next older version.
-data Page { written: u32 = 0, tallies: [Tally; page_size] = [Tally {}; page_size] }
+// Its version's `written` has a bit for each tally that has changed since the next older one.
+data Page { tallies: [Tally; page_size] = [Tally {}; page_size] }
 
 data Holder { candidate: CandidateId, users: Int }
 
@@ -77,12 +77,12 @@ pub inline fn Tallies.add(edit self, place: Place, votes: Int, precincts: Int) {
   tally.precincts += precincts
 
   bit = u32(page.older != no_link) << (place % page_size)
-  @old_version_count += Int(bit & ~page.value.written != 0)
-  page.value.written |= bit
+  @old_version_count += Int(bit & ~page.written != 0)
+  page.written |= bit
 }
 
 fn Tallies.start_version(edit self, number: Int) {
-  if @history.prepare_write(edit @pages[number]) { @pages[number].value.written = 0 }
+  if @history.prepare_write(edit @pages[number]) { @pages[number].written = 0 }
 }
 
 pub fn Tallies.pin(edit self) -> Epoch { @history.pin() }
@@ -100,14 +100,16 @@ pub fn Tallies.unpin(edit self, epoch: Epoch) {
   }
 
   for kept in unseen {
-    written = @history.versions.get(kept.link)?.value.written else 0
+    written = @history.versions.get(kept.link)?.written else 0
     newer = @history.discard(edit @pages[kept.key], kept.link)
-    edit heir = if newer == no_link { @pages[kept.key] } else { @history.at(newer) }
-    merged = if heir.older == no_link { 0 } else { heir.value.written | written }
-    @old_version_count -= written.count_ones()
-      + heir.value.written.count_ones()
-      - merged.count_ones()
-    heir.value.written = merged
+    heir = if newer == no_link { @pages[kept.key] } else { @history.versions[newer] }
+    merged = if heir.older == no_link { 0 } else { heir.written | written }
+    @old_version_count -= written.count_ones() + heir.written.count_ones() - merged.count_ones()
+    if newer == no_link {
+      @pages[kept.key].written = merged
+    } else {
+      @history.set_written(newer, merged)
+    }
   }
 
   // Closing a snapshot may have released the last use of many candidates.
