@@ -5,6 +5,8 @@
 // keeps it. When that pin goes, the version passes to the pin before if that one sees it too, and
 // is discarded otherwise. No later pin can need it, since a new pin sees only the newest values.
 
+part pins
+
 // Both are u32s so that a precinct's version fits in one cache line. See `renumber`.
 pub type Epoch = u32
 pub type Link = u32
@@ -22,37 +24,6 @@ pub data Version<V: Plain> {
   older: Link,
   written: u32 = 0,  // The table's own note of what has changed since the next older version.
   value: V,
-}
-
-// What a pin knows about a version that it keeps, so that it can be passed on without being loaded.
-pub data Kept { key: u32, born: Epoch, link: Link }
-
-// A pin that stays for long collects a great many versions. One list of them would have up to half
-// of its room unused, and leave a hole in the heap each time that it grew.
-const chunk_size = 1024
-
-type Pin {
-  epoch: Epoch,
-  readers: Int = 1,
-  full_chunks: List<List<Kept>> = [],
-  latest: List<Kept> = [],
-}
-
-inline fn Pin.keep(edit self, version: Kept) {
-  if @latest.size == chunk_size {
-    @full_chunks.push(@latest.take())
-    @latest.reserve_exact(chunk_size)
-  }
-
-  @latest.push(version)
-}
-
-inline fn Pin.each_kept(self, visit: fn(Kept)) {
-  for chunk in @full_chunks {
-    for version in chunk { visit(version) }
-  }
-
-  for version in @latest { visit(version) }
 }
 
 pub type History<V: Plain> {
@@ -139,15 +110,11 @@ pub fn History.unpin(edit self, epoch: Epoch) -> List<Kept> {
   @pins[at].readers -= 1
   if @pins[at].readers > 0 { return [] }
 
-  var unseen = List<Kept>()
-  @pins.remove(at).each_kept(version => {
-    if at > 0 and version.born <= @pins[at - 1].epoch {
-      @pins[at - 1].keep(version)
-    } else {
-      unseen.push(version)
-    }
-  })
+  pin = @pins.remove(at)
+  if at > 0 { return pin.pass_on(edit @pins[at - 1]) }
 
+  var unseen = List<Kept>()
+  pin.list_born_by(epoch, edit unseen)
   unseen
 }
 
@@ -198,33 +165,35 @@ pub inline fn History.set_written(edit self, link: Link, written: u32) {
 pub fn History.replaced_between(self, earlier: Epoch, later: Epoch) -> List<Kept> {
   var replaced = List<Kept>()
   for pin in @pins[@position_of_pin(earlier)..@position_of_pin(later)] {
-    pin.each_kept(version => if version.born <= earlier { replaced.push(version) })
+    pin.list_born_by(earlier, edit replaced)
   }
 
   replaced
 }
 
 // Returns what an epoch becomes in `renumber`.
-pub fn History.renumbered(self, epoch: Epoch) -> Epoch {
-  Epoch(@pins.partition_point(pin => pin.epoch < epoch))
-}
+pub fn History.renumbered(self, epoch: Epoch) -> Epoch { count_older(@pins, epoch) }
 
 // Numbers the pins from 0 again, which has to be done before `now` outgrows an Epoch.
 pub fn History.renumber(edit self, edit slots: [Version<V>]) {
-  for edit slot in slots { slot.born = @renumbered(slot.born) }
-  for link in 0..@versions.size { @versions[link].born = @renumbered(@versions[link].born) }
-  for at in 0..@pins.size {
-    var pin = Pin { epoch: @pins[at].epoch, readers: @pins[at].readers }
-    @pins[at].each_kept(version => pin.keep(Kept { ..version, born: @renumbered(version.born) }))
-    @pins[at] = pin
-  }
-
-  for at, edit pin in @pins { pin.epoch = Epoch(at) }
+  renumber_versions(edit slots, @pins)
+  renumber_versions(edit @versions, @pins)
+  @pins = @pins.map(pin => pin.renumbered(@pins))
   @now = Epoch(@pins.size)
 }
 
+fn renumber_versions<V: Plain>(edit versions: [Version<V>], pins: [Pin]) {
+  claim if are_in_order(pins) {
+    every i, before in old versions {
+      identical(versions[i], Version { ..before, born: rank(pins, before.born) })
+    }
+  }
+
+  for edit version in versions { version.born = count_older(pins, version.born) }
+}
+
 fn History.position_of_pin(self, epoch: Epoch) -> Int {
-  at = @pins.partition_point(pin => pin.epoch < epoch)
+  at = count_older(@pins, epoch)
   if @pins.get(at)?.epoch != epoch { panic("the epoch isn't pinned") }
   at
 }

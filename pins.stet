@@ -1,0 +1,145 @@
+// A pin stands for the readers of one epoch, and lists the versions that it's the newest to see.
+
+part of history
+
+// What a pin knows about a version that it keeps, so that it can be passed on without being loaded.
+pub data Kept { key: u32, born: Epoch, link: Link }
+
+// A pin that stays for long collects a great many versions. One list of them would have up to half
+// of its room unused, and leave a hole in the heap each time that it grew.
+const chunk_size = 1024
+
+type Pin {
+  epoch: Epoch,
+  readers: Int = 1,
+  full_chunks: List<List<Kept>> = [],
+  latest: List<Kept> = [],
+  kept: ProofOnly<List<Kept>> = proof_only([]),
+}
+  claim @kept == @full_chunks.flat_map(chunk => chunk) + @latest
+  claim @kept.is_empty() == @latest.is_empty()
+
+inline fn Pin.keep(edit self, version: Kept) {
+  claim @kept == old @kept + [version] and @epoch == old @epoch and @readers == old @readers
+
+  if @latest.size == chunk_size {
+    @full_chunks.push(@latest.take())
+    @latest.reserve_exact(chunk_size)
+  }
+
+  @latest.push(version)
+  @kept = proof_only(@kept + [version])
+}
+
+// `visited` is how the caller's invariant says which versions are done.
+inline fn Pin.each_kept(self, edit visited: ProofOnly<List<Kept>>, visit: fn(Kept)) {
+  proved require visited.is_empty()
+  claim visited == @kept
+
+  for number, chunk in @full_chunks {
+    invariant visited == @full_chunks[..number].flat_map(full => full)
+
+    for i, version in chunk {
+      invariant visited == @full_chunks[..number].flat_map(full => full) + chunk[..i]
+
+      visit(version)
+      visited = proof_only(visited + [version])
+    }
+  }
+
+  for i, version in @latest {
+    invariant visited == @full_chunks.flat_map(full => full) + @latest[..i]
+
+    visit(version)
+    visited = proof_only(visited + [version])
+  }
+}
+
+// Gives the pin before this one the versions that it sees too, and returns the rest.
+inline fn Pin.pass_on(self, edit heir: Pin) -> List<Kept> {
+  claim heir.epoch == old heir.epoch and heir.readers == old heir.readers
+  claim heir.kept.size >= old heir.kept.size
+  claim every kept: Kept {
+    heir.kept.count_of(kept)
+      == (old heir.kept).count_of(kept)
+        + if kept.born <= heir.epoch { @kept.count_of(kept) } else { 0 }
+  }
+
+  claim every kept: Kept {
+    result.count_of(kept) == if kept.born <= heir.epoch { 0 } else { @kept.count_of(kept) }
+  }
+
+  spec before = heir
+  var unseen = List<Kept>(), visited: ProofOnly<List<Kept>> = proof_only([])
+  @each_kept(edit visited, version => {
+    invariant heir.epoch == before.epoch and heir.readers == before.readers
+    invariant heir.kept == before.kept + visited.filter(kept => kept.born <= before.epoch)
+    invariant unseen == visited.filter(kept => kept.born > before.epoch)
+
+    if version.born <= heir.epoch { heir.keep(version) } else { unseen.push(version) }
+  })
+
+  unseen
+}
+
+// Adds the versions that were already there in an epoch.
+inline fn Pin.list_born_by(self, epoch: Epoch, edit found: List<Kept>) {
+  claim every kept: Kept {
+    found.count_of(kept)
+      == (old found).count_of(kept) + if kept.born <= epoch { @kept.count_of(kept) } else { 0 }
+  }
+
+  spec before = found
+  var visited: ProofOnly<List<Kept>> = proof_only([])
+  @each_kept(edit visited, version => {
+    invariant found == before + visited.filter(kept => kept.born <= epoch)
+
+    if version.born <= epoch { found.push(version) }
+  })
+}
+
+spec fn are_in_order(pins: [Pin]) -> Bool {
+  pins.size <= Epoch.max_value() and every j in 0..pins.size {
+    every i in 0..j { pins[i].epoch < pins[j].epoch }
+  }
+}
+
+// The number of pins that are older than an epoch.
+spec fn rank(pins: [Pin], epoch: Epoch) -> Epoch {
+  opaque
+
+  claim result <= pins.size
+  claim if are_in_order(pins) {
+    every i in 0..pins.size { (pins[i].epoch < epoch) == (i < result) }
+  }
+
+  Epoch(min(pins.find_where(pin => pin.epoch >= epoch) else pins.size, Epoch.max_value()))
+}
+
+fn count_older(pins: [Pin], epoch: Epoch) -> Epoch {
+  claim if are_in_order(pins) { result == rank(pins, epoch) }
+
+  Epoch(pins.partition_point(pin => pin.epoch < epoch))
+}
+
+// Returns the pin as it is once each epoch is replaced by its rank.
+fn Pin.renumbered(self, pins: [Pin]) -> Pin {
+  claim result.readers == @readers
+  claim if are_in_order(pins) {
+    result.epoch == rank(pins, @epoch)
+      and result.kept == @kept.map(kept => Kept { ..kept, born: rank(pins, kept.born) })
+  }
+
+  epoch = count_older(pins, @epoch)
+  var pin = Pin { epoch, readers: @readers }, visited: ProofOnly<List<Kept>> = proof_only([])
+  @each_kept(edit visited, version => {
+    invariant pin.epoch == epoch and pin.readers == @readers
+    invariant if are_in_order(pins) {
+      pin.kept == visited.map(kept => Kept { ..kept, born: rank(pins, kept.born) })
+    }
+
+    pin.keep(Kept { ..version, born: count_older(pins, version.born) })
+  })
+
+  pin
+}
