@@ -5,7 +5,7 @@
 // keeps it. When that pin goes, the version passes to the pin before if that one sees it too, and
 // is discarded otherwise. No later pin can need it, since a new pin sees only the newest values.
 
-part pins
+part pins, proofs/history
 
 // Both are u32s so that a precinct's version fits in one cache line. See `renumber`.
 pub type Epoch = u32
@@ -31,18 +31,221 @@ pub type History<V: Plain> {
   free: List<Link> = [],
   pins: List<Pin> = [],         // Oldest first.
   pub readonly now: Epoch = 0,  // The epoch that writes belong to, which is later than every pin.
+  heads: ProofOnly<SpecMap<u32, Head<V>>> = proof_only(SpecMap<u32, Head<V>>()),
+  pub readonly unseen: ProofOnly<List<Kept>> = proof_only([]),  // Those yet to be discarded.
+  spans: ProofOnly<List<Span>> = proof_only([]),
+  copies: ProofOnly<SpecMap<Epoch, FullCopy<V>>> = proof_only(SpecMap<Epoch, FullCopy<V>>()),
+}
+  // Each place in the side array is either in use, or listed once as free.
+  claim @spans.size == @versions.size and @versions.size <= unwritten
+  claim every link: Link {
+    @free.count_of(link) == Int(link < @spans.size and not @spans[link].is_live)
+  }
+  // The chains are linked both ways.
+  claim every key: u32 {
+    if @heads.get(key) is some(head) {
+      is_linked(@versions, @spans, key, no_link, head.older)
+        and head.born <= @now
+        and head.first <= @now
+    }
+  }
+  claim every link, span in @spans {
+    if span.is_live {
+      is_linked(@versions, @spans, span.key, link, @versions[link].older)
+        and @versions[link].born <= span.until <= @now
+        and @heads.get(span.key) is not none
+    }
+  }
+  claim every link, span in @spans {
+    newer = @versions[link].owner
+    if span.is_live and @heads.get(span.key) is some(head) {
+      if newer == no_link {
+        head.older == link
+      } else {
+        is_live(@spans, newer) and @versions[newer].older == link
+      }
+    }
+  }
+  // Each pin has a copy.
+  claim are_in_order(@pins) and @pins.size <= @now
+  claim every pin in @pins {
+    pin.epoch < @now and pin.readers > 0 and @readers_of(pin.epoch) == pin.readers
+  }
+  claim every epoch: Epoch {
+    if @is_pinned(epoch) {
+      any pin in @pins { pin.epoch == epoch }
+    }
+  }
+  // No pin is in a gap that a discarded version left.
+  claim every epoch: Epoch {
+    every key: u32 {
+      if @is_pinned(epoch) and @heads.get(key) is some(head) and epoch < head.born {
+        epoch < end_of(@spans, head.first, head.older)
+      }
+    }
+  }
+  claim every epoch: Epoch {
+    every link, span in @spans {
+      if @is_pinned(epoch)
+          and span.is_live
+          and epoch < @versions[link].born
+          and @heads.get(span.key) is some(head) {
+        epoch < end_of(@spans, head.first, @versions[link].older)
+      }
+    }
+  }
+  // Each version is what the copies from its time have.
+  claim every epoch: Epoch {
+    every key: u32 {
+      if @is_pinned(epoch) and @heads.get(key) is some(head) and head.born <= epoch {
+        identical(@value_in(epoch, key), some(head.value))
+      }
+    }
+  }
+  claim every epoch: Epoch {
+    every key: u32 {
+      if @value_in(epoch, key) is not none { @heads.get(key) is some(head) and head.first <= epoch }
+    }
+  }
+  claim every epoch: Epoch {
+    every link, span in @spans {
+      if @is_pinned(epoch) and span.is_live and @versions[link].born <= epoch < span.until {
+        identical(@value_in(epoch, span.key), some(@versions[link].value))
+      }
+    }
+  }
+  // A pin keeps just the replaced versions that it's the newest to see, and each of those once.
+  claim every at, pin in @pins {
+    every kept: Kept {
+      pin.kept.count_of(kept)
+        == Int(kept.born <= pin.epoch < @until(kept) <= epoch_after(@pins, @now, at))
+    }
+  }
+  // If it keeps none, there's been no write since.
+  claim every at, pin in @pins {
+    if pin.kept.is_empty() { at == @pins.size - 1 }
+  }
+  claim every pin in @pins {
+    every key: u32 {
+      if pin.kept.is_empty() and @heads.get(key) is some(head) { head.born <= pin.epoch }
+    }
+  }
+  // A version is held only if a pin needs it, or it's about to be discarded, and never both.
+  claim every link: Link {
+    if @kept_at(link) is some(kept) { @is_needed(kept) or @unseen.count_of(kept) > 0 }
+  }
+  claim every kept: Kept {
+    @unseen.count_of(kept) <= Int(@until(kept) > 0 and not @is_needed(kept))
+  }
+  claim every method except [unpin, remove_pin, discard] { @unseen == old @unseen }
+  // What a pinned epoch sees never changes.
+  claim every pub method except [pin, unpin, renumber] { @has_pins_of(old self) }
+
+// The value that's in a key's slot.
+pub spec fn History.newest(self, key: u32) -> V? { @heads.get(key)?.value }
+
+// The value that was in a key's slot when an epoch was pinned.
+pub spec fn History.value_in(self, epoch: Epoch, key: u32) -> V? {
+  if @copies.get(epoch) is some(full) { full.heads.get(key)?.value } else { none }
 }
 
-pub fn History.new() -> History<V> { History {} }
+pub spec fn History.is_pinned(self, epoch: Epoch) -> Bool { @copies.get(epoch) is not none }
+
+pub spec fn History.readers_of(self, epoch: Epoch) -> Int {
+  if @copies.get(epoch) is some(full) { full.readers } else { 0 }
+}
+
+// The same epochs are pinned, by as many readers, and they see the same values.
+pub spec fn History.has_pins_of(self, other: History<V>) -> Bool {
+  identical(@copies, other.copies) and @now == other.now
+}
+
+// This is what the key's slot has to hold.
+pub spec fn History.is_head(self, slot: Version<V>) -> Bool {
+  @heads.get(slot.owner) is some(head)
+    and head.born == slot.born
+    and head.older == slot.older
+    and identical(head.value, slot.value)
+}
+
+pub spec fn History.has_other_heads_of(self, other: History<V>, changed: u32) -> Bool {
+  every key: u32 {
+    key == changed or identical(@heads.get(key), other.heads.get(key))
+  }
+}
+
+pub spec fn History.has_versions_of(self, other: History<V>) -> Bool {
+  identical(@heads, other.heads) and @spans == other.spans and identical(@versions, other.versions)
+}
+
+// The key and the value at a link, or none if that room is free.
+pub spec fn History.stored_at(self, link: Link) -> (u32, V)? {
+  if is_live(@spans, link) and link < @versions.size {
+    (@spans[link].key, @versions[link].value)
+  } else {
+    none
+  }
+}
+
+// The epoch in which a version was replaced, or 0 if there's no such version.
+pub spec fn History.until(self, kept: Kept) -> Epoch {
+  if kept.link == unwritten {
+    if kept.born == 0 and @heads.get(kept.key) is some(head) { head.first } else { 0 }
+  } else if is_live(@spans, kept.link)
+      and kept.link < @versions.size
+      and @spans[kept.link].key == kept.key
+      and @versions[kept.link].born == kept.born {
+    @spans[kept.link].until
+  } else {
+    0
+  }
+}
+
+// Some pinned epoch sees this replaced version.
+pub spec fn History.is_needed(self, kept: Kept) -> Bool {
+  any epoch: Epoch { @is_pinned(epoch) and kept.born <= epoch < @until(kept) }
+}
+
+// The version at a link, or none if that room is free.
+pub spec fn History.kept_at(self, link: Link) -> Kept? {
+  if @stored_at(link) is some((key, _)) {
+    Kept { key, born: @versions[link].born, link }
+  } else {
+    none
+  }
+}
+
+pub fn History.new() -> History<V> {
+  claim result.unseen.is_empty()
+  claim every key: u32 { result.newest(key) is none }
+  claim every link: Link { result.stored_at(link) is none }
+  claim every epoch: Epoch { not result.is_pinned(epoch) }
+
+  History {}
+}
 
 pub fn History.has_pins(self) -> Bool { not @pins.is_empty() }
 
 // Returns the version that a pinned epoch sees, or none if the key had no value yet.
 pub inline fn History.seen(self, slot: Version<V>, epoch: Epoch) -> read Version<V>? {
+  claim if @is_head(slot) and @is_pinned(epoch) {
+    identical(result?.value, @value_in(epoch, slot.owner))
+  }
+
+  claim if @is_head(slot) and @is_pinned(epoch) and result is some(version) {
+    identical(version, slot)
+      or any at: Link { identical(@stored_at(at), some((slot.owner, version.value))) }
+  }
+
   if slot.born <= epoch { return slot }
 
   var link = slot.older
   while link != unwritten {
+    invariant if @is_head(slot) and @is_pinned(epoch) and @heads.get(slot.owner) is some(head) {
+      epoch < end_of(@spans, head.first, link)
+        and (link == unwritten or (@stored_at(link) is some((key, _)) and key == slot.owner))
+    }
+
     if @versions[link].born <= epoch { return @versions[link] }
     link = @versions[link].older
   }
@@ -52,87 +255,257 @@ pub inline fn History.seen(self, slot: Version<V>, epoch: Epoch) -> read Version
 
 // Returns what goes in the slot of a key that's new.
 pub inline fn History.first_version(edit self, key: u32, value: V, written: u32 = 0) -> Version<V> {
-  if edit @pins.last() is some(pin) { pin.keep(Kept { key, born: 0, link: unwritten }) }
+  proved require @newest(key) is none
+  claim @is_head(result) and result.owner == key and identical(result.value, value)
+  claim @has_other_heads_of(old self, key)
+  claim every at: Link { identical(@stored_at(at), (old self).stored_at(at)) }
+
   older = if @has_pins() { unwritten } else { no_link }
+  if edit @pins.last() is some(pin) { pin.keep(Kept { key, born: 0, link: unwritten }) }
+  @heads = proof_only(@heads.with_entry(key, Head { born: @now, older, first: @now, value }))
   Version { owner: key, born: @now, older, written, value }
 }
 
-// Call this before changing a slot's value. It returns whether a copy was kept for a pin.
+// Call this before changing a slot's value, and `finish_write` after. It returns whether a copy was
+// kept for a pin.
 pub inline fn History.prepare_write(edit self, edit slot: Version<V>) -> Bool {
-  is_seen = @pins.last() is some(pin) and pin.epoch >= slot.born
-  if is_seen {
-    link = @store(slot)
-    @pins[@pins.size - 1].keep(Kept { key: slot.owner, born: slot.born, link })
-    slot.older = link
+  proved require @is_head(slot)
+  claim @is_head(slot) and identical(slot, Version { ..old slot, born: @now, older: slot.older })
+  claim @has_other_heads_of(old self, slot.owner)
+  claim every at: Link {
+    if result and at == slot.older {
+      (old self).stored_at(at) is none and identical(@stored_at(at), some((slot.owner, slot.value)))
+    } else {
+      identical(@stored_at(at), (old self).stored_at(at))
+    }
   }
 
-  slot.born = @now
+  is_seen = @pins.last() is some(pin) and pin.epoch >= slot.born
+  if is_seen {
+    @keep_copy(edit slot)
+  } else {
+    slot.born = @now
+    @heads = proof_only(with_slot(@heads, slot))
+  }
+
   is_seen
 }
 
-inline fn History.store(edit self, slot: Version<V>) -> Link {
-  link = if @free.pop() is some(reused) {
-    @versions[reused] = slot
+// This only tells the proofs what the slot's new value is.
+pub inline fn History.finish_write(edit self, slot: Version<V>) {
+  proved require slot.born == @now
+  proved require @newest(slot.owner) is some(value) and @is_head(Version { ..slot, value })
+  claim @is_head(slot) and @has_other_heads_of(old self, slot.owner)
+  claim every at: Link { identical(@stored_at(at), (old self).stored_at(at)) }
+
+  @heads = proof_only(with_slot(@heads, slot))
+}
+
+inline fn History.keep_copy(edit self, edit slot: Version<V>) {
+  proved require @is_head(slot) and @pins.last() is some(pin) and pin.epoch >= slot.born
+  claim @is_head(slot) and identical(slot, Version { ..old slot, born: @now, older: slot.older })
+  claim @has_other_heads_of(old self, slot.owner) and @has_pins_of(old self)
+  claim (old self).stored_at(slot.older) is none
+  claim identical(@stored_at(slot.older), some((slot.owner, slot.value)))
+  claim every at: Link {
+    at == slot.older or identical(@stored_at(at), (old self).stored_at(at))
+  }
+
+  spec before = self
+  link = store(edit @versions, edit @free, slot)
+  prove not is_live(@spans, link)
+  version = Kept { key: slot.owner, born: slot.born, link }
+  @pins[@pins.size - 1].keep(version)
+  (slot.born, slot.older) = (@now, link)
+
+  spec span = Span { key: slot.owner, until: @now, is_live: true }
+  @spans =
+    proof_only(if link < @spans.size { @spans.with_item_at(link, span) } else { @spans + [span] })
+  @heads = proof_only(with_slot(@heads, slot))
+  prove before.until(version) == 0
+  prove every kept: Kept {
+    @until(kept) == if kept == version { @now } else { before.until(kept) }
+  }
+
+  prove @is_pinned(@pins[@pins.size - 1].epoch)
+  prove @is_needed(version)
+}
+
+inline fn store<V: Plain>(
+  edit versions: List<Version<V>>,
+  edit free: List<Link>,
+  slot: Version<V>,
+) -> Link {
+  claim if (old free).is_empty() {
+    result == old versions.size
+      and result < unwritten
+      and versions.size == result + 1
+      and free.is_empty()
+  } else {
+    old free == free + [result] and result < versions.size and versions.size == old versions.size
+  }
+
+  claim slot.older == result or identical(versions[result], Version { ..slot, owner: no_link })
+  claim every at, was in old versions {
+    at == result
+      or identical(
+        versions[at],
+        if at == slot.older and at < unwritten { Version { ..was, owner: result } } else { was },
+      )
+  }
+
+  link = if free.pop() is some(reused) {
+    versions[reused] = slot
     reused
   } else {
-    if @versions.size >= unwritten { panic("the side array already has 2^32 - 2 versions") }
-    @versions.push(slot)
-    Link(@versions.size - 1)
+    if versions.size >= unwritten { panic("the side array already has 2^32 - 2 versions") }
+    versions.push(slot)
+    Link(versions.size - 1)
   }
 
   // A store that misses the cache holds up all those after it, so a later call's room loads now.
-  @versions.prefetch(
-    if @free.get(@free.size - 4) is some(next) { next } else { @versions.size + 3 }
-  )
-  @versions[link].owner = no_link
-  if slot.older < unwritten { @versions[slot.older].owner = link }
+  versions.prefetch(if free.get(free.size - 4) is some(next) { next } else { versions.size + 3 })
+  versions[link].owner = no_link
+  if slot.older < unwritten { versions[slot.older].owner = link }
   link
 }
 
 // Returns an epoch that has the present values, and keeps them until `unpin` is called with it.
 pub fn History.pin(edit self) -> Epoch {
+  claim @is_pinned(result) and @has_versions_of(old self)
+  claim every key: u32 { identical(@value_in(result, key), @newest(key)) }
+  claim every other: Epoch {
+    @readers_of(other) == (old self).readers_of(other) + Int(other == result)
+  }
+
+  claim every other: Epoch {
+    every key: u32 {
+      if (old self).is_pinned(other) {
+        identical(@value_in(other, key), (old self).value_in(other, key))
+      }
+    }
+  }
+
   // Any write since the newest pin would have given it a version to keep.
   if edit @pins.last() is some(pin) and pin.latest.is_empty() {
     pin.readers += 1
+    @copies = proof_only(with_readers(@copies, pin))
     return pin.epoch
   }
 
   epoch = @now
   @now += 1
   @pins.push(Pin { epoch })
+  @copies = proof_only(@copies.with_entry(epoch, FullCopy { readers: 1, heads: @heads }))
   epoch
 }
 
 // Ends one call of `pin`. Returns the versions that nobody can see any more, which the caller has
 // to `discard`.
 pub fn History.unpin(edit self, epoch: Epoch) -> List<Kept> {
+  proved require @unseen.is_empty()
+  claim @unseen == result
+  claim @has_versions_of(old self)
+  claim every other: Epoch {
+    @readers_of(other) == (old self).readers_of(other) - Int(other == epoch)
+  }
+
+  claim every other: Epoch {
+    every key: u32 {
+      if @is_pinned(other) {
+        identical(@value_in(other, key), (old self).value_in(other, key))
+      }
+    }
+  }
+
+  // It lists, once each, exactly the versions that were needed and no longer are.
+  claim every kept: Kept {
+    result.count_of(kept) == Int((old self).is_needed(kept) and not @is_needed(kept))
+  }
+
   at = @position_of_pin(epoch)
+  if @pins[at].readers == 1 { return @remove_pin(at) }
+
   @pins[at].readers -= 1
-  if @pins[at].readers > 0 { return [] }
+  @copies = proof_only(with_readers(@copies, @pins[at]))
+  []
+}
 
-  pin = @pins.remove(at)
-  if at > 0 { return pin.pass_on(edit @pins[at - 1]) }
+inline fn History.remove_pin(edit self, at: Int) -> List<Kept> {
+  proved require 0 <= at < @pins.size and @unseen.is_empty()
+  claim @unseen == result
+  claim @has_versions_of(old self)
+    and identical(@copies, (old @copies).without((old @pins)[at].epoch))
+  claim every kept: Kept {
+    result.count_of(kept) == Int((old self).is_needed(kept) and not @is_needed(kept))
+  }
 
-  var unseen = List<Kept>()
-  pin.list_born_by(epoch, edit unseen)
+  spec before = self
+  spec gone = @pins[at]
+  unseen = remove_and_pass_on(edit @pins, at)
+  @copies = proof_only(@copies.without(gone.epoch))
+  @unseen = proof_only(unseen)
+
+  // A version that this pin saw is still needed just if one of its two neighbors sees it.
+  prove before.is_pinned(gone.epoch)
+  prove at == 0 or @is_pinned(before.pins[at - 1].epoch)
+  prove at == @pins.size or @is_pinned(before.pins[at + 1].epoch)
+  prove every epoch: Epoch {
+    if @is_pinned(epoch) {
+      (at > 0 and epoch <= before.pins[at - 1].epoch)
+        or (at < @pins.size and epoch >= before.pins[at + 1].epoch)
+    }
+  }
+
+  prove every kept: Kept { @until(kept) == before.until(kept) and @until(kept) <= @now }
   unseen
 }
 
 // Takes a version out of its chain, and returns the link to the next newer one, or `no_link` if
 // that's the slot. The discarded version can still be read until the next write.
-pub inline fn History.discard(edit self, edit slot: Version<V>, link: Link) -> Link {
+pub inline fn History.discard(edit self, edit slot: Version<V>, kept: Kept) -> Link {
+  proved require @is_head(slot) and kept.key == slot.owner and @unseen.first() == kept
+
+  // A version is discarded only when no pinned epoch sees it.
+  claim not (old self).is_needed(kept) and @unseen == (old @unseen)[1..]
+  claim @is_head(slot) and identical(slot, Version { ..old slot, older: slot.older })
+  claim @has_other_heads_of(old self, slot.owner)
+  claim @stored_at(kept.link) is none
+  claim identical(@versions.get(kept.link)?.value, (old self).stored_at(kept.link)?.1)
+  claim every at: Link {
+    at == kept.link or identical(@stored_at(at), (old self).stored_at(at))
+  }
+
+  spec before = self
+  link = kept.link
+  prove @unseen == [kept] + @unseen[1..] and @unseen.count_of(kept) > 0
   var newer = no_link, older = no_link
   if link == unwritten {
     // This walk happens at most once for each key.
     var next = slot.older
-    while next != unwritten { (newer, next) = (next, @versions[next].older) }
+    while next != unwritten {
+      invariant if newer == no_link {
+        next == slot.older
+      } else {
+        is_live(@spans, newer) and @spans[newer].key == kept.key and next == @versions[newer].older
+      }
+
+      (newer, next) = (next, @versions[next].older)
+    }
   } else {
     (newer, older) = (@versions[link].owner, @versions[link].older)
     if older < unwritten { @versions[older].owner = newer }
     @free.push(link)
+    @spans = proof_only(@spans.with_item_at(link, Span { ..@spans[link], is_live: false }))
   }
 
   if newer == no_link { slot.older = older } else { @versions[newer].older = older }
+  @heads = proof_only(with_slot(@heads, slot))
+  @unseen = proof_only(@unseen[1..])
+  prove every other: Kept {
+    @until(other) == if other == kept and link != unwritten { 0 } else { before.until(other) }
+  }
+
   newer
 }
 
@@ -157,30 +530,95 @@ pub inline fn History.prefetch(self, link: Link) {
 
 // This is all that a table can change about a version in the side array.
 pub inline fn History.set_written(edit self, link: Link, written: u32) {
+  claim every slot: Version<V> { @is_head(slot) == (old self).is_head(slot) }
+  claim every key: u32 { identical(@newest(key), (old self).newest(key)) }
+  claim every at: Link { identical(@stored_at(at), (old self).stored_at(at)) }
+
   @versions[link].written = written
 }
 
 // Returns what the earlier of two pinned epochs sees of each key that was written between them.
 // Each such version is kept by exactly one pin from that epoch up to the later one.
 pub fn History.replaced_between(self, earlier: Epoch, later: Epoch) -> List<Kept> {
+  claim every kept: Kept {
+    result.count_of(kept) == Int(kept.born <= earlier < @until(kept) <= later)
+  }
+
   var replaced = List<Kept>()
-  for pin in @pins[@position_of_pin(earlier)..@position_of_pin(later)] {
-    pin.list_born_by(earlier, edit replaced)
+  (first, end) = (@position_of_pin(earlier), @position_of_pin(later))
+  for at in first..end {
+    invariant at < @pins.size and every kept: Kept {
+      replaced.count_of(kept) == Int(kept.born <= earlier < @until(kept) <= @pins[at].epoch)
+    }
+
+    @pins[at].list_born_by(earlier, edit replaced)
   }
 
   replaced
 }
 
+pub spec fn History.rank_of(self, epoch: Epoch) -> Epoch { rank(@pins, epoch) }
+
 // Returns what an epoch becomes in `renumber`.
-pub fn History.renumbered(self, epoch: Epoch) -> Epoch { count_older(@pins, epoch) }
+pub fn History.renumbered(self, epoch: Epoch) -> Epoch {
+  claim result == @rank_of(epoch)
+
+  count_older(@pins, epoch)
+}
 
 // Numbers the pins from 0 again, which has to be done before `now` outgrows an Epoch.
 pub fn History.renumber(edit self, edit slots: [Version<V>]) {
+  spec before = old self
+
+  proved require @unseen.is_empty()
+
+  // Each pinned epoch gets a number of its own, with the same readers and the same values.
+  claim @is_renumbering_of(before)
+  claim every i, was in old slots {
+    identical(slots[i], Version { ..was, born: slots[i].born })
+      and (@is_head(slots[i]) or not before.is_head(was))
+  }
+
+  claim every key: u32 { identical(@newest(key), (old self).newest(key)) }
+  claim every at: Link { identical(@stored_at(at), (old self).stored_at(at)) }
+
   renumber_versions(edit slots, @pins)
   renumber_versions(edit @versions, @pins)
+  @heads = proof_only(renumbered_heads(@heads, @pins, 1 << 32))
+  @spans = proof_only(@spans.map(span => Span { ..span, until: rank(@pins, span.until) }))
+  @copies = proof_only(renumbered_copies(@copies, @pins, @pins.size))
   @pins = @pins.map(pin => pin.renumbered(@pins))
   @now = Epoch(@pins.size)
+  prove every at, pin in before.pins { before.rank_of(pin.epoch) == at }
+  prove every at, pin in @pins { pin.epoch == at and before.is_pinned(before.pins[at].epoch) }
+  prove every at, pin in @pins {
+    every kept: Kept {
+      pin.kept.count_of(kept)
+        == Int(kept.born <= pin.epoch < @until(kept) <= epoch_after(@pins, @now, at))
+    }
+  } by {
+    was = Kept { ..kept, born: before.versions.get(kept.link)?.born else 0 }
+    listed = before.pins[at].kept
+    prove every other in listed { listed.count_of(other) > 0 and before.until(other) > 0 }
+    count_renumbered(listed, before.pins, kept, was.born)
+    prove @until(kept)
+      == if before.rank_of(was.born) == kept.born { before.rank_of(before.until(was)) } else { 0 }
+  }
 }
+
+pub spec fn History.is_renumbering_of(self, before: History<V>) -> Bool {
+  every epoch: Epoch {
+    if before.is_pinned(epoch) {
+      @readers_of(before.rank_of(epoch)) == before.readers_of(epoch)
+        and before.epoch_of_rank(before.rank_of(epoch)) == epoch
+        and every key: u32 {
+          identical(@value_in(before.rank_of(epoch), key), before.value_in(epoch, key))
+        }
+    }
+  }
+}
+
+pub spec fn History.epoch_of_rank(self, at: Epoch) -> Epoch? { @pins.get(at)?.epoch }
 
 fn renumber_versions<V: Plain>(edit versions: [Version<V>], pins: [Pin]) {
   claim if are_in_order(pins) {
@@ -193,6 +631,8 @@ fn renumber_versions<V: Plain>(edit versions: [Version<V>], pins: [Pin]) {
 }
 
 fn History.position_of_pin(self, epoch: Epoch) -> Int {
+  claim 0 <= result < @pins.size and @pins[result].epoch == epoch
+
   at = count_older(@pins, epoch)
   if @pins.get(at)?.epoch != epoch { panic("the epoch isn't pinned") }
   at

@@ -9,6 +9,7 @@ fn Table.put(edit self, key: Int, value: Int) {
   } else {
     _ = @history.prepare_write(edit @slots[key])
     @slots[key].value = value
+    @history.finish_write(@slots[key])
   }
 }
 
@@ -17,7 +18,7 @@ fn Table.get(self, key: Int, epoch: Epoch) -> Int? {
 }
 
 fn Table.unpin(edit self, epoch: Epoch) {
-  for kept in @history.unpin(epoch) { _ = @history.discard(edit @slots[kept.key], kept.link) }
+  for kept in @history.unpin(epoch) { _ = @history.discard(edit @slots[kept.key], kept) }
 }
 
 fn Table.stored(self) -> Int { @history.versions.size - @history.free.size }

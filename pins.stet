@@ -98,6 +98,42 @@ inline fn Pin.list_born_by(self, epoch: Epoch, edit found: List<Kept>) {
   })
 }
 
+// Returns those of the removed pin's versions that the pin before it doesn't see.
+inline fn remove_and_pass_on(edit pins: List<Pin>, at: Int) -> List<Kept> {
+  spec before = old pins
+
+  proved require 0 <= at < pins.size
+  claim pins.size == before.size - 1
+  claim every i, pin in pins {
+    i == at - 1 or identical(pin, before[if i < at { i } else { i + 1 }])
+  }
+
+  claim every i, was in before {
+    i == at or pins[if i < at { i } else { i - 1 }].epoch == was.epoch
+  }
+
+  claim if at > 0 {
+    pins[at - 1].readers == before[at - 1].readers
+      and pins[at - 1].kept.size >= before[at - 1].kept.size
+  }
+
+  claim every kept: Kept {
+    is_passed_on = at > 0 and kept.born <= before[at - 1].epoch
+    count = before[at].kept.count_of(kept)
+    result.count_of(kept) == (if is_passed_on { 0 } else { count })
+      and (at == 0
+        or pins[at - 1].kept.count_of(kept)
+          == before[at - 1].kept.count_of(kept) + (if is_passed_on { count } else { 0 }))
+  }
+
+  gone = pins.remove(at)
+  if at > 0 { return gone.pass_on(edit pins[at - 1]) }
+
+  var unseen = List<Kept>()
+  gone.list_born_by(Epoch.max_value(), edit unseen)
+  unseen
+}
+
 spec fn are_in_order(pins: [Pin]) -> Bool {
   pins.size <= Epoch.max_value() and every j in 0..pins.size {
     every i in 0..j { pins[i].epoch < pins[j].epoch }

@@ -35,6 +35,19 @@ pub type Precincts {
   pub readonly summary: Summary = Summary { votes: 0, precincts_reporting: 0 },
 }
   claim @newest.is_valid()
+  claim every key: u32 {
+    if @newest.slot_of(key) is some(slot) {
+      @history.is_head(slot)
+    } else {
+      @history.newest(key) is none
+    }
+  }
+  claim every pub method {
+    if (old self).is_tidy() { @is_tidy() }
+  }
+
+// No old row is left that no pin needs.
+pub spec fn Precincts.is_tidy(self) -> Bool { @history.unseen.is_empty() }
 
 pub fn Precincts.new(seed: u64) -> Precincts {
   Precincts { newest: FlatTable.new(Row.blank(), seed), ballots: Ballots.new(seed) }
@@ -101,6 +114,7 @@ inline fn Precincts.apply_report(edit self, report: Report, edit tallies: Tallie
 
   @newest.slots[at].value = row
   @newest.slots[at].written = marks
+  @history.finish_write(@newest.slots[at])
   :applied
 }
 
@@ -248,8 +262,12 @@ inline fn marked(marks: Marks, ballot: BallotId, ballots: Ballots) -> Marked {
 pub fn Precincts.pin(edit self) -> Epoch { @history.pin() }
 
 pub simd fn Precincts.unpin(edit self, epoch: Epoch, edit tallies: Tallies) {
+  proved require @is_tidy()
+
   unseen = @history.unpin(epoch)
   for i, kept in unseen {
+    invariant @history.unseen == unseen[i..]
+
     if unseen.get(i + 24) is some(upcoming) {
       @prefetch(upcoming.key)
       @history.prefetch(upcoming.link)
@@ -279,8 +297,11 @@ inline fn Precincts.prefetch_for_discard(self, kept: Kept, steps: Int) {
 }
 
 inline fn Precincts.discard(edit self, kept: Kept, edit tallies: Tallies) {
+  proved require @history.unseen.first() == kept
+  claim @history.unseen == (old @history.unseen)[1..]
+
   at = @newest.position_of(kept.key)
-  newer = @history.discard(edit @newest.slots[at], kept.link)
+  newer = @history.discard(edit @newest.slots[at], kept)
   heir = if newer == no_link { @newest.slots[at] } else { @history.versions[newer] }
   var marks: Marks = 0
   if @history.versions.get(kept.link) is some(version) {
@@ -300,7 +321,11 @@ pub fn Precincts.now(self) -> Epoch { @history.now }
 
 pub fn Precincts.renumbered(self, epoch: Epoch) -> Epoch { @history.renumbered(epoch) }
 
-pub fn Precincts.renumber(edit self) { @history.renumber(edit @newest.slots) }
+pub fn Precincts.renumber(edit self) {
+  proved require @is_tidy()
+
+  @history.renumber(edit @newest.slots)
+}
 
 // A read spends most of its time waiting for the slot, so it should call this before all else.
 pub inline fn Precincts.start_read(self, precinct: PrecinctId) {

@@ -28,6 +28,10 @@ pub type Tallies {
   order: OrderedIds = OrderedIds.new(),
   pub readonly old_version_count: Int = 0,
 }
+  claim every number, page in @pages { page.owner == number and @history.is_head(page) }
+  claim every number: u32 { number < @pages.size or @history.newest(number) is none }
+  // No old page is left that no pin needs.
+  claim @history.unseen.is_empty()
 
 pub fn Tallies.new() -> Tallies { Tallies {} }
 
@@ -79,6 +83,7 @@ pub inline fn Tallies.add(edit self, place: Place, votes: Int, precincts: Int) {
   bit = u32(page.older != no_link) << (place % page_size)
   @old_version_count += Int(bit & ~page.written != 0)
   page.written |= bit
+  @history.finish_write(page)
 }
 
 fn Tallies.start_version(edit self, number: Int) {
@@ -91,17 +96,21 @@ pub fn Tallies.unpin(edit self, epoch: Epoch) {
   unseen = @history.unpin(epoch)
 
   // These loads don't depend on each other, so their cache misses overlap.
-  for kept in unseen { @prefetch_links(kept.link) }
+  for kept in unseen { prefetch_links(@history, kept.link) }
   for kept in unseen {
     if @history.versions.get(kept.link) is some(version) {
-      @prefetch_links(version.owner)
-      @prefetch_links(version.older)
+      prefetch_links(@history, version.owner)
+      prefetch_links(@history, version.older)
     }
   }
 
-  for kept in unseen {
+  for i, kept in unseen {
+    invariant @history.unseen == unseen[i..]
+    invariant every number, page in @pages { page.owner == number and @history.is_head(page) }
+    invariant every number: u32 { number < @pages.size or @history.newest(number) is none }
+
     written = @history.versions.get(kept.link)?.written else 0
-    newer = @history.discard(edit @pages[kept.key], kept.link)
+    newer = @history.discard(edit @pages[kept.key], kept)
     heir = if newer == no_link { @pages[kept.key] } else { @history.versions[newer] }
     merged = if heir.older == no_link { 0 } else { heir.written | written }
     @old_version_count -= written.count_ones() + heir.written.count_ones() - merged.count_ones()
@@ -117,8 +126,8 @@ pub fn Tallies.unpin(edit self, epoch: Epoch) {
 }
 
 // Starts loading just the top of a page, which is where its links are.
-inline fn Tallies.prefetch_links(self, link: Link) {
-  if @history.versions.get(link) is some(version) { version.value.tallies.prefetch(0) }
+inline fn prefetch_links(history: History<Page>, link: Link) {
+  if history.versions.get(link) is some(version) { version.value.tallies.prefetch(0) }
 }
 
 pub fn Tallies.now(self) -> Epoch { @history.now }

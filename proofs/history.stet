@@ -1,0 +1,110 @@
+// What a History remembers for its proofs, and how its chains and pins agree with that.
+
+part of history
+
+// What's in a key's slot, and the epoch in which the key was first written.
+data Head<V: Plain> { born: Epoch, older: Link, first: Epoch, value: V }
+
+// Whose version is at a link, and the epoch in which it was replaced.
+data Span { key: u32, until: Epoch, is_live: Bool }
+
+// A full copy of the table, from when an epoch was pinned.
+spec data FullCopy<V: Plain> { readers: Int, heads: SpecMap<u32, Head<V>> }
+
+spec fn with_slot<V: Plain>(
+  heads: SpecMap<u32, Head<V>>,
+  slot: Version<V>,
+) -> SpecMap<u32, Head<V>> {
+  first = heads.get(slot.owner)?.first else 0
+  heads.with_entry(slot.owner, Head {
+    born: slot.born,
+    older: slot.older,
+    first,
+    value: slot.value,
+  })
+}
+
+spec fn with_readers<V: Plain>(
+  copies: SpecMap<Epoch, FullCopy<V>>,
+  pin: Pin,
+) -> SpecMap<Epoch, FullCopy<V>> {
+  full = copies.get(pin.epoch) else return copies
+  copies.with_entry(pin.epoch, FullCopy { ..full, readers: pin.readers })
+}
+
+spec fn is_live(spans: [Span], link: Int) -> Bool { 0 <= link < spans.size and spans[link].is_live }
+
+// The version at `newer` ends its chain, or has an older one of its key that links back to it.
+spec fn is_linked<V: Plain>(
+  versions: [Version<V>],
+  spans: [Span],
+  key: u32,
+  newer: Int,
+  older: Link,
+) -> Bool {
+  older >= unwritten
+    or (is_live(spans, older)
+      and older < versions.size
+      and spans[older].key == key
+      and versions[older].owner == newer)
+}
+
+// The epoch in which the version at a link was replaced.
+spec fn end_of(spans: [Span], first: Epoch, link: Link) -> Epoch {
+  if link == unwritten { first } else if link < spans.size { spans[link].until } else { 0 }
+}
+
+spec fn epoch_after(pins: [Pin], now: Epoch, at: Int) -> Epoch {
+  if 0 <= at + 1 < pins.size { pins[at + 1].epoch } else { now }
+}
+
+spec fn renumbered_heads<V: Plain>(
+  heads: SpecMap<u32, Head<V>>,
+  pins: [Pin],
+  key_count: Int,
+) -> SpecMap<u32, Head<V>> {
+  require key_count <= 1 << 32
+  claim every key: u32 {
+    if key < key_count and heads.get(key) is some(head) {
+      identical(
+        result.get(key),
+        some(Head { ..head, born: rank(pins, head.born), first: rank(pins, head.first) }),
+      )
+    } else {
+      result.get(key) is none
+    }
+  }
+
+  if key_count <= 0 { return SpecMap<u32, Head<V>>() }
+  last = u32(key_count - 1)
+  rest = renumbered_heads(heads, pins, key_count - 1)
+  was = heads.get(last) else return rest
+  rest.with_entry(last, Head { ..was, born: rank(pins, was.born), first: rank(pins, was.first) })
+}
+
+spec fn renumbered_copies<V: Plain>(
+  copies: SpecMap<Epoch, FullCopy<V>>,
+  pins: [Pin],
+  pin_count: Int,
+) -> SpecMap<Epoch, FullCopy<V>> {
+  require pin_count <= pins.size, pin_count <= 1 << 32
+  claim every at: Epoch {
+    if at < pin_count {
+      identical(result.get(at), copies.get(pins[at].epoch))
+    } else {
+      result.get(at) is none
+    }
+  }
+
+  if pin_count <= 0 { return SpecMap<Epoch, FullCopy<V>>() }
+  rest = renumbered_copies(copies, pins, pin_count - 1)
+  last = copies.get(pins[pin_count - 1].epoch) else return rest
+  rest.with_entry(Epoch(pin_count - 1), last)
+}
+
+// Renumbering can't make two of a pin's versions the same, since each has its own link.
+proof fn count_renumbered(listed: [Kept], pins: [Pin], kept: Kept, born: Epoch) {
+  require every other in listed { other.link != kept.link or other.born == born }
+  claim listed.map(other => Kept { ..other, born: rank(pins, other.born) }).count_of(kept)
+    == if rank(pins, born) == kept.born { listed.count_of(Kept { ..kept, born }) } else { 0 }
+}
