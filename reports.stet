@@ -16,6 +16,15 @@ pub type Report {
 
 Report is Equal
 
+// No two reports that a table has applied have the same one.
+pub data ReportId { precinct: PrecinctId, revision: Int }
+
+pub spec fn Report.id(self) -> ReportId { ReportId { precinct: @precinct, revision: @revision } }
+
+pub spec fn Report.blank() -> Report { Report { precinct: 0, revision: 0, counts: [] } }
+
+pub spec fn Report.total(self) -> Int { @counts.sum(count => Int(count.votes)) }
+
 pub data RepeatedCandidate { precinct: PrecinctId, candidate: CandidateId }
 
 RepeatedCandidate is Shown {

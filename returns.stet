@@ -11,6 +11,8 @@ import ./readers { Readers }
 import ./reports
 import ./tallies { Tallies }
 
+pub type ReportId = reports.ReportId
+
 pub type PrecinctId = reports.PrecinctId
 pub type CandidateId = reports.CandidateId
 pub type Count = reports.Count
