@@ -160,6 +160,32 @@ pub spec fn History.has_pins_of(self, other: History<V>) -> Bool {
   identical(@copies, other.copies) and @now == other.now
 }
 
+// The epoch has one more reader and sees the newest values, and all others are as they were.
+pub spec fn History.adds_reader_to(self, before: History<V>, epoch: Epoch) -> Bool {
+  @is_pinned(epoch)
+    and @shows_same_as(before)
+    and (every key: u32 { identical(@value_in(epoch, key), @newest(key)) })
+    and every other: Epoch {
+      @readers_of(other) == before.readers_of(other) + Int(other == epoch)
+    }
+}
+
+pub spec fn History.removes_reader_from(self, before: History<V>, epoch: Epoch) -> Bool {
+  @shows_same_as(before) and every other: Epoch {
+    @readers_of(other) == before.readers_of(other) - Int(other == epoch)
+  }
+}
+
+spec fn History.shows_same_as(self, other: History<V>) -> Bool {
+  every epoch: Epoch {
+    every key: u32 {
+      if @is_pinned(epoch) and other.is_pinned(epoch) {
+        identical(@value_in(epoch, key), other.value_in(epoch, key))
+      }
+    }
+  }
+}
+
 // This is what the key's slot has to hold.
 pub spec fn History.is_head(self, slot: Version<V>) -> Bool {
   @heads.get(slot.owner) is some(head)
@@ -372,19 +398,7 @@ inline fn store<V: Plain>(
 
 // Returns an epoch that has the present values, and keeps them until `unpin` is called with it.
 pub fn History.pin(edit self) -> Epoch {
-  claim @is_pinned(result) and @has_versions_of(old self)
-  claim every key: u32 { identical(@value_in(result, key), @newest(key)) }
-  claim every other: Epoch {
-    @readers_of(other) == (old self).readers_of(other) + Int(other == result)
-  }
-
-  claim every other: Epoch {
-    every key: u32 {
-      if (old self).is_pinned(other) {
-        identical(@value_in(other, key), (old self).value_in(other, key))
-      }
-    }
-  }
+  claim @adds_reader_to(old self, result) and @has_versions_of(old self)
 
   // Any write since the newest pin would have given it a version to keep.
   if edit @pins.last() is some(pin) and pin.latest.is_empty() {
@@ -406,17 +420,7 @@ pub fn History.unpin(edit self, epoch: Epoch) -> List<Kept> {
   proved require @unseen.is_empty()
   claim @unseen == result
   claim @has_versions_of(old self)
-  claim every other: Epoch {
-    @readers_of(other) == (old self).readers_of(other) - Int(other == epoch)
-  }
-
-  claim every other: Epoch {
-    every key: u32 {
-      if @is_pinned(other) {
-        identical(@value_in(other, key), (old self).value_in(other, key))
-      }
-    }
-  }
+  claim @removes_reader_from(old self, epoch)
 
   // It lists, once each, exactly the versions that were needed and no longer are.
   claim every kept: Kept {

@@ -10,18 +10,18 @@ pub type Place = u32
 // `precincts` is how many precincts' reports list the candidate.
 pub data CandidateTotal { candidate: CandidateId, votes: Int, precincts: Int }
 
-data Tally { votes: Int = 0, precincts: Int = 0 }
+pub data Tally { votes: Int = 0, precincts: Int = 0 }
 
 const page_size = 32
 
 // Its version's `written` has a bit for each tally that has changed since the next older one.
-data Page { tallies: [Tally; page_size] = [Tally {}; page_size] }
+pub data Page { tallies: [Tally; page_size] = [Tally {}; page_size] }
 
 data Holder { candidate: CandidateId, users: Int }
 
 pub type Tallies {
   pages: List<Version<Page>> = [],
-  history: History<Page> = History.new(),
+  pub readonly history: History<Page> = History.new(),
   places: Map<CandidateId, Place> = Map(),
   holders: List<Holder> = [],  // By place.
   free_places: List<Place> = [],
@@ -32,12 +32,88 @@ pub type Tallies {
   claim every number: u32 { number < @pages.size or @history.newest(number) is none }
   // No old page is left that no pin needs.
   claim @history.unseen.is_empty()
+  claim every method except [pin, unpin, renumber] { @history.has_pins_of(old @history) }
+  claim every method except [add] { @has_totals_of(old self) }
+  claim every method except [acquire, retain, release] { @has_places_of(old self) }
 
-pub fn Tallies.new() -> Tallies { Tallies {} }
+spec fn tally_on(page: Page?, place: Place) -> Tally {
+  if page is some(found) { found.tallies[place % page_size] } else { Tally {} }
+}
+
+pub spec fn Tallies.newest(self, place: Place) -> Tally {
+  tally_on(@history.newest(place / page_size), place)
+}
+
+// The total that was at a place when an epoch was pinned.
+pub spec fn Tallies.tally_in(self, epoch: Epoch, place: Place) -> Tally {
+  tally_on(@history.value_in(epoch, place / page_size), place)
+}
+
+pub spec fn Tallies.has_totals_of(self, other: Tallies) -> Bool {
+  every place: Place { @newest(place) == other.newest(place) }
+}
+
+pub spec fn Tallies.users_of(self, place: Place) -> Int { @holders.get(place)?.users else 0 }
+
+// The last candidate who was given this place.
+pub spec fn Tallies.holder_of(self, place: Place) -> CandidateId? { @holders.get(place)?.candidate }
+
+pub spec fn Tallies.place_of(self, candidate: CandidateId) -> Place? { @places.get(candidate) }
+
+pub spec fn Tallies.has_places_of(self, other: Tallies) -> Bool {
+  identical(@places, other.places)
+    and @holders == other.holders
+    and @free_places == other.free_places
+}
+
+pub spec fn Tallies.has_holders_of(self, other: Tallies) -> Bool {
+  every place: Place { @holder_of(place) == other.holder_of(place) }
+}
+
+// Candidates and the places that are in use match one to one, and the other places are free.
+pub spec fn Tallies.is_valid(self) -> Bool {
+  (every candidate: CandidateId {
+    if @place_of(candidate) is some(place) {
+      @users_of(place) > 0 and @holder_of(place) == candidate
+    }
+  })
+    and (every place: Place {
+      if @users_of(place) != 0 {
+        @holder_of(place) is some(candidate) and @place_of(candidate) == place
+      }
+    })
+    and every place: Place {
+      @free_places.count_of(place) == Int(place < @holders.size and @users_of(place) == 0)
+    }
+}
+
+pub fn Tallies.new() -> Tallies {
+  claim result.is_valid() and every epoch: Epoch { not result.history.is_pinned(epoch) }
+  claim every place: Place {
+    result.users_of(place) == 0 and result.newest(place) == Tally {}
+  }
+
+  Tallies {}
+}
 
 // Returns a candidate's place, which is theirs until each use of it has been released. It has to
 // be held for as long as any open snapshot can see a count of theirs.
 pub fn Tallies.acquire(edit self, candidate: CandidateId) -> Place {
+  spec before = old self
+
+  claim if before.is_valid() { @is_valid() and @holder_of(result) == candidate }
+  claim every other: Place {
+    if before.is_valid() {
+      @users_of(other) == before.users_of(other) + Int(other == result)
+    }
+  }
+
+  claim every other: Place {
+    if before.is_valid() and before.users_of(other) > 0 {
+      @holder_of(other) == before.holder_of(other)
+    }
+  }
+
   if @places.get(candidate) is some(place) {
     @retain(place)
     return place
@@ -55,9 +131,25 @@ pub fn Tallies.acquire(edit self, candidate: CandidateId) -> Place {
   place
 }
 
-pub fn Tallies.retain(edit self, place: Place) { @holders[place].users += 1 }
+pub fn Tallies.retain(edit self, place: Place) {
+  claim if (old self).is_valid() and (old self).users_of(place) > 0 { @is_valid() }
+  claim every other: Place {
+    @users_of(other) == (old self).users_of(other) + Int(other == place)
+  }
+
+  claim @has_holders_of(old self)
+
+  @holders[place].users += 1
+}
 
 pub fn Tallies.release(edit self, place: Place) {
+  claim if (old self).is_valid() and (old self).users_of(place) > 0 { @is_valid() }
+  claim every other: Place {
+    @users_of(other) == (old self).users_of(other) - Int(other == place)
+  }
+
+  claim @has_holders_of(old self)
+
   edit holder = @holders[place]
   holder.users -= 1
   if holder.users == 0 {
@@ -73,6 +165,10 @@ pub fn Tallies.tidy(edit self, work: Int) { @order.tidy(work) }
 
 // At least one of `votes` and `precincts` isn't 0.
 pub inline fn Tallies.add(edit self, place: Place, votes: Int, precincts: Int) {
+  claim @newest(place).votes == (old self).newest(place).votes + votes
+  claim @newest(place).precincts == (old self).newest(place).precincts + precincts
+  claim every other: Place { other == place or @newest(other) == (old self).newest(other) }
+
   if @pages[place / page_size].born != @history.now { @start_version(place / page_size) }
 
   edit page = @pages[place / page_size]
@@ -87,13 +183,22 @@ pub inline fn Tallies.add(edit self, place: Place, votes: Int, precincts: Int) {
 }
 
 fn Tallies.start_version(edit self, number: Int) {
+  claim 0 <= number < @pages.size and @pages[number].born == @history.now
+
   if @history.prepare_write(edit @pages[number]) { @pages[number].written = 0 }
 }
 
-pub fn Tallies.pin(edit self) -> Epoch { @history.pin() }
+pub fn Tallies.pin(edit self) -> Epoch {
+  claim @history.adds_reader_to(old @history, result)
+
+  @history.pin()
+}
 
 pub fn Tallies.unpin(edit self, epoch: Epoch) {
+  claim @history.removes_reader_from(old @history, epoch)
+
   unseen = @history.unpin(epoch)
+  spec unpinned = self
 
   // These loads don't depend on each other, so their cache misses overlap.
   for kept in unseen { prefetch_links(@history, kept.link) }
@@ -106,6 +211,7 @@ pub fn Tallies.unpin(edit self, epoch: Epoch) {
 
   for i, kept in unseen {
     invariant @history.unseen == unseen[i..]
+    invariant @history.has_pins_of(unpinned.history) and @has_totals_of(unpinned)
     invariant every number, page in @pages { page.owner == number and @history.is_head(page) }
     invariant every number: u32 { number < @pages.size or @history.newest(number) is none }
 
@@ -132,11 +238,23 @@ inline fn prefetch_links(history: History<Page>, link: Link) {
 
 pub fn Tallies.now(self) -> Epoch { @history.now }
 
-pub fn Tallies.renumbered(self, epoch: Epoch) -> Epoch { @history.renumbered(epoch) }
+pub fn Tallies.renumbered(self, epoch: Epoch) -> Epoch {
+  claim result == @history.rank_of(epoch)
 
-pub fn Tallies.renumber(edit self) { @history.renumber(edit @pages) }
+  @history.renumbered(epoch)
+}
+
+pub fn Tallies.renumber(edit self) {
+  claim @history.is_renumbering_of(old @history)
+
+  @history.renumber(edit @pages)
+}
 
 pub fn Tallies.total(self, candidate: CandidateId, epoch: Epoch) -> Int {
+  claim if @history.is_pinned(epoch) {
+    result == if @place_of(candidate) is some(own) { @tally_in(epoch, own).votes } else { 0 }
+  }
+
   place = @places.get(candidate) else return 0
   page = @history.seen(@pages[place / page_size], epoch) else return 0
   page.value.tallies[place % page_size].votes
