@@ -8,7 +8,7 @@ test "reports with the same candidates share a ballot until the last one goes" {
   report = report_of(0, size)
   id = ballots.acquire(report, edit tallies)
   expect ballots.acquire(report, edit tallies) == id
-  ballots.release(id, edit tallies)
+  ballots.release(id, proof_only(report), edit tallies)
   expect ballots.acquire(report_of(0, size + 1), edit tallies) != id
   expect ballots.candidates(id) == report.counts.map(count => count.candidate)
   expect ballots.places(id) == report.counts.map(count => tallies.acquire(count.candidate))
@@ -20,7 +20,7 @@ test "ballots that come and go need no more room, nor do their candidates" {
     report = report_of(n * 100, n % 30)
     id = ballots.acquire(report, edit tallies)
     expect ballots.fits(id, report.counts) and ballots.places(id).all(place => place < 30)
-    ballots.release(id, edit tallies)
+    ballots.release(id, proof_only(report), edit tallies)
   }
 
   expect ballots.ballots.size == 1 and ballots.by_hash.is_empty()
@@ -30,7 +30,7 @@ test "two ballots with the same hash are kept apart" {
   var ballots = Ballots.new(1), tallies = Tallies.new()
   (first, second) = (report_of(0, 2), report_of(1, 2))
   id = ballots.acquire(first, edit tallies)
-  ballots.by_hash[ballots.hash(second.counts, count => count.candidate)] = id
+  ballots.by_hash[hash_candidates(second.counts, ballots.seed, count => count.candidate)] = id
   other = ballots.acquire(second, edit tallies)
   expect ballots.candidates(id) == [0, 1] and ballots.candidates(other) == [1, 2]
 }

@@ -95,7 +95,7 @@ inline fn Precincts.apply_report(edit self, report: Report, edit tallies: Tallie
     }
   }
 
-  if has_same_candidates { @ballots.retain(standing.ballot) }
+  if has_same_candidates { @ballots.retain(standing.ballot, proof_only(report)) }
   ballot = if has_same_candidates {
     standing.ballot
   } else {
@@ -251,7 +251,7 @@ inline fn Precincts.drop_row(
   }
 
   @spill.release(row)
-  @ballots.release(row.ballot, edit tallies)
+  @ballots.release(row.ballot, row.report, edit tallies)
   marks
 }
 

@@ -23,6 +23,8 @@ pub spec fn Report.id(self) -> ReportId { ReportId { precinct: @precinct, revisi
 
 pub spec fn Report.blank() -> Report { Report { precinct: 0, revision: 0, counts: [] } }
 
+pub spec fn Report.candidates(self) -> [CandidateId] { @counts.map(count => count.candidate) }
+
 pub spec fn Report.total(self) -> Int { @counts.sum(count => Int(count.votes)) }
 
 pub data RepeatedCandidate { precinct: PrecinctId, candidate: CandidateId }
@@ -79,10 +81,14 @@ pub type Lineup {
 }
   claim every i in 1..@size { @candidates[i - 1] < @candidates[i] }
 
+pub spec fn Lineup.listed(self) -> [CandidateId] { @candidates[..@size] }
+
 pub fn Lineup.empty() -> Lineup { Lineup {} }
 
 // Returns none if the report is too long.
 pub fn Lineup.of(report: Report) -> Lineup? {
+  claim if result is some(lineup) { lineup.listed() == report.candidates() }
+
   size = try LineupSize.of(report.counts.size)
   var candidates = [CandidateId(0); lineup_capacity]
   for i in 0..size { candidates[i] = report.counts[i].candidate }
@@ -90,6 +96,12 @@ pub fn Lineup.of(report: Report) -> Lineup? {
 }
 
 pub inline fn Lineup.position_of(self, candidate: CandidateId) -> Int? {
+  claim if result is some(at) {
+    @listed().get(at) == candidate
+  } else {
+    not @listed().has(candidate)
+  }
+
   var matches: u32 = 0
   for i in 0..lineup_capacity {
     matches |= if @candidates[i] == candidate { u32(1) << i } else { 0 }
@@ -105,6 +117,11 @@ pub inline fn Lineup.report(
   revision: Int,
   votes: [u16; lineup_capacity],
 ) -> Report {
+  claim result.precinct == precinct and result.revision == revision and result.counts.size == @size
+  claim every i in 0..@size {
+    result.counts[i] == Count { candidate: @candidates[i], votes: votes[i] }
+  }
+
   // Filling the whole capacity takes no branch on the size, which is still on its way from memory.
   var counts = List.filled(lineup_capacity, Count { candidate: 0, votes: 0 })
   for i, edit count in counts { count = Count { candidate: @candidates[i], votes: votes[i] } }

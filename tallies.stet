@@ -34,7 +34,7 @@ pub type Tallies {
   claim @history.unseen.is_empty()
   claim every method except [pin, unpin, renumber] { @history.has_pins_of(old @history) }
   claim every method except [add] { @has_totals_of(old self) }
-  claim every method except [acquire, retain, release] { @has_places_of(old self) }
+  claim every method except [acquire, retain, release, release_all] { @has_places_of(old self) }
 
 spec fn tally_on(page: Page?, place: Place) -> Tally {
   if page is some(found) { found.tallies[place % page_size] } else { Tally {} }
@@ -51,6 +51,11 @@ pub spec fn Tallies.tally_in(self, epoch: Epoch, place: Place) -> Tally {
 
 pub spec fn Tallies.has_totals_of(self, other: Tallies) -> Bool {
   every place: Place { @newest(place) == other.newest(place) }
+}
+
+// No total has changed, now or in any pinned epoch.
+pub spec fn Tallies.shows_same_as(self, other: Tallies) -> Bool {
+  @has_totals_of(other) and @history.has_pins_of(other.history)
 }
 
 pub spec fn Tallies.users_of(self, place: Place) -> Int { @holders.get(place)?.users else 0 }
@@ -156,6 +161,31 @@ pub fn Tallies.release(edit self, place: Place) {
     _ = @places.swap_remove(holder.candidate)
     @order.toggle(order_entry(holder.candidate, place))
     @free_places.push(place)
+  }
+}
+
+pub fn Tallies.release_all(edit self, places: [Place]) {
+  spec before = old self
+  spec was_sound = before.is_valid()
+    and every place: Place { places.count_of(place) <= before.users_of(place) }
+
+  claim if was_sound { @is_valid() }
+  claim every place: Place {
+    @users_of(place) == before.users_of(place) - places.count_of(place)
+  }
+
+  claim @has_holders_of(before)
+
+  for i, released in places {
+    invariant if was_sound { @is_valid() }
+    invariant every place: Place {
+      @users_of(place) == before.users_of(place) - places[..i].count_of(place)
+    }
+
+    invariant @has_holders_of(before) and @shows_same_as(before)
+
+    prove places[..i].count_of(released) < places.count_of(released)
+    @release(released)
   }
 }
 
