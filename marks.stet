@@ -20,10 +20,43 @@ pub type MarkStore {
   pub readonly size: Int = 0,  // The number of counts in all Marks.
 }
 
-pub fn MarkStore.new() -> MarkStore { MarkStore {} }
+pub spec fn MarkStore.uses_of(self, place: Place) -> Int {
+  opaque
+
+  claim result >= 0 and every places in @lists { places.count_of(place) <= result }
+
+  @lists.sum(places => places.count_of(place))
+}
+
+pub spec fn MarkStore.is_backed_by(self, tallies: Tallies) -> Bool {
+  tallies.is_valid() and every place: Place { @uses_of(place) <= tallies.users_of(place) }
+}
+
+// The marks haven't released anyone else's use of a place, or changed whose place it is.
+pub spec fn MarkStore.leaves_others(
+  self,
+  tallies: Tallies,
+  before: MarkStore,
+  tallies_before: Tallies,
+) -> Bool {
+  tallies.is_valid()
+    and tallies.has_holders_of(tallies_before)
+    and tallies.shows_same_as(tallies_before)
+    and every place: Place {
+      tallies.users_of(place) - @uses_of(place)
+        >= tallies_before.users_of(place) - before.uses_of(place)
+    }
+}
+
+pub fn MarkStore.new() -> MarkStore {
+  claim every place: Place { result.uses_of(place) == 0 }
+
+  MarkStore {}
+}
 
 pub inline fn MarkStore.of_positions(edit self, bits: u32) -> Marks {
   require bits < first_list
+  claim every place: Place { @uses_of(place) == (old self).uses_of(place) }
 
   @size += bits.count_ones()
   bits
@@ -31,9 +64,13 @@ pub inline fn MarkStore.of_positions(edit self, bits: u32) -> Marks {
 
 // No place may be repeated.
 pub fn MarkStore.of_places(edit self, take places: List<Place>, edit tallies: Tallies) -> Marks {
+  claim if (old self).is_backed_by(old tallies) and (old tallies).are_in_use(places) {
+    @leaves_others(tallies, old self, old tallies)
+  }
+
   if places.is_empty() { return 0 }
 
-  for place in places { tallies.retain(place) }
+  tallies.retain_all(places)
   @size += places.size
   if @free.pop() is some(marks) {
     @lists[marks - first_list] = places
@@ -45,12 +82,16 @@ pub fn MarkStore.of_places(edit self, take places: List<Place>, edit tallies: Ta
 }
 
 pub inline fn MarkStore.release(edit self, marks: Marks, edit tallies: Tallies) {
+  claim if (old self).is_backed_by(old tallies) { @leaves_others(tallies, old self, old tallies) }
+
   if marks < first_list { @size -= marks.count_ones() } else { @release_list(marks, edit tallies) }
 }
 
 fn MarkStore.release_list(edit self, marks: Marks, edit tallies: Tallies) {
+  claim if (old self).is_backed_by(old tallies) { @leaves_others(tallies, old self, old tallies) }
+
   places = @lists[marks - first_list].take()
-  for place in places { tallies.release(place) }
+  tallies.release_all(places)
   @size -= places.size
   @free.push(marks)
 }
@@ -65,6 +106,12 @@ pub inline fn MarkStore.join(
   older: Marked,
   edit tallies: Tallies,
 ) -> Marks {
+  claim if (old self).is_backed_by(old tallies)
+      and (old tallies).are_in_use(newer.places)
+      and (old tallies).are_in_use(older.places) {
+    @leaves_others(tallies, old self, old tallies)
+  }
+
   if newer.ballot != older.ballot or (newer.marks | older.marks) >= first_list {
     return @join_as_lists(newer, older, edit tallies)
   }
@@ -79,6 +126,12 @@ fn MarkStore.join_as_lists(
   older: Marked,
   edit tallies: Tallies,
 ) -> Marks {
+  claim if (old self).is_backed_by(old tallies)
+      and (old tallies).are_in_use(newer.places)
+      and (old tallies).are_in_use(older.places) {
+    @leaves_others(tallies, old self, old tallies)
+  }
+
   var places = @places(newer) + @places(older)
   places.sort()
   places.dedup()
@@ -89,6 +142,8 @@ fn MarkStore.join_as_lists(
 }
 
 fn MarkStore.places(self, row: Marked) -> List<Place> {
+  claim every place in result { row.places.has(place) or @uses_of(place) > 0 }
+
   if row.marks >= first_list { return @lists[row.marks - first_list] }
 
   var places = List<Place>()

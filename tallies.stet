@@ -34,7 +34,9 @@ pub type Tallies {
   claim @history.unseen.is_empty()
   claim every method except [pin, unpin, renumber] { @history.has_pins_of(old @history) }
   claim every method except [add] { @has_totals_of(old self) }
-  claim every method except [acquire, retain, release, release_all] { @has_places_of(old self) }
+  claim every method except [acquire, retain, retain_all, release, release_all] {
+    @has_places_of(old self)
+  }
 
 spec fn tally_on(page: Page?, place: Place) -> Tally {
   if page is some(found) { found.tallies[place % page_size] } else { Tally {} }
@@ -59,6 +61,10 @@ pub spec fn Tallies.shows_same_as(self, other: Tallies) -> Bool {
 }
 
 pub spec fn Tallies.users_of(self, place: Place) -> Int { @holders.get(place)?.users else 0 }
+
+pub spec fn Tallies.are_in_use(self, places: [Place]) -> Bool {
+  every place in places { @users_of(place) > 0 }
+}
 
 // The last candidate who was given this place.
 pub spec fn Tallies.holder_of(self, place: Place) -> CandidateId? { @holders.get(place)?.candidate }
@@ -145,6 +151,28 @@ pub fn Tallies.retain(edit self, place: Place) {
   claim @has_holders_of(old self)
 
   @holders[place].users += 1
+}
+
+pub fn Tallies.retain_all(edit self, places: [Place]) {
+  spec before = old self
+
+  claim if before.is_valid() and before.are_in_use(places) { @is_valid() }
+  claim every place: Place {
+    @users_of(place) == before.users_of(place) + places.count_of(place)
+  }
+
+  claim @has_holders_of(before)
+
+  for i, retained in places {
+    invariant if before.is_valid() and before.are_in_use(places) { @is_valid() }
+    invariant every place: Place {
+      @users_of(place) == before.users_of(place) + places[..i].count_of(place)
+    }
+
+    invariant @has_holders_of(before) and @shows_same_as(before)
+
+    @retain(retained)
+  }
 }
 
 pub fn Tallies.release(edit self, place: Place) {
