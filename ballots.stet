@@ -123,7 +123,26 @@ pub spec fn Ballots.other_uses(self, tallies: Tallies, place: Place) -> Int {
   tallies.users_of(place) - @uses_of(place)
 }
 
+pub proof fn ballot_is_in_use(ballots: Ballots, id: BallotId, report: Report) {
+  require ballots.holds(id, report)
+  claim ballots.is_in_use(id)
+
+  prove ballots.ballots[id].reports.without(report.id()).size() >= 0
+}
+
+pub proof fn ballot_has_places(ballots: Ballots, id: BallotId, report: Report, tallies: Tallies) {
+  spec places = ballots.places_of(id)
+
+  require ballots.is_backed_by(tallies), ballots.holds(id, report)
+
+  claim tallies.are_in_use(places) and places.size == report.counts.size
+  claim every i, count in report.counts { tallies.holder_of(places[i]) == count.candidate }
+
+  prove every place in places { 0 < places.count_of(place) <= ballots.uses_of(place) }
+}
+
 pub fn Ballots.new(seed: u64) -> Ballots {
+  claim every tallies: Tallies { result.has_places_in(tallies) }
   claim result.is_valid() and every report: ReportId { not result.is_used_by(report) }
   claim every place: Place { result.uses_of(place) == 0 }
 

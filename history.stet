@@ -475,6 +475,8 @@ pub inline fn History.discard(edit self, edit slot: Version<V>, kept: Kept) -> L
   claim @is_head(slot) and identical(slot, Version { ..old slot, older: slot.older })
   claim @has_other_heads_of(old self, slot.owner)
   claim @stored_at(kept.link) is none
+  claim result == no_link
+    or identical((old self).stored_at(result)?.1, some(@versions[result].value))
   claim identical(@versions.get(kept.link)?.value, (old self).stored_at(kept.link)?.1)
   claim every at: Link {
     at == kept.link or identical(@stored_at(at), (old self).stored_at(at))

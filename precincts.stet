@@ -3,14 +3,17 @@
 //
 // Every change to a count is also made to the Tallies that's passed in.
 
+part proofs/precincts
+
 import sorted/numbers { sort_u64s }
-import ./ballots { BallotId, Ballots }
+import ./ballots { BallotId, Ballots, ballot_has_places, ballot_is_in_use }
 import ./flat_table { FlatTable }
-import ./history { Epoch, History, Kept, Version, no_link, unwritten }
+import ./history { Epoch, History, Kept, Link, Version, no_link, unwritten }
 import ./marks { MarkStore, Marked, Marks, each_bit }
 import ./ordered_ids { OrderedIds }
-import ./reports { CandidateId, Count, Outcome, PrecinctId, Report }
+import ./reports { CandidateId, Count, Outcome, PrecinctId, Report, ReportId }
 import ./rows { Row, Spill }
+import ./standings { Standings, outcome_of }
 import ./tallies { Place, Tallies }
 
 pub data PrecinctTotal { precinct: PrecinctId, revision: Int, votes: Int }
@@ -26,13 +29,15 @@ pub data Change { precinct: PrecinctId, candidate: CandidateId, before: u32?, af
 // its Marks.
 pub type Precincts {
   newest: FlatTable<Row>,
-  history: History<Row> = History.new(),
+  pub readonly history: History<Row> = History.new(),
   ballots: Ballots,
   spill: Spill = Spill.new(),
   marks: MarkStore = MarkStore.new(),
   order: OrderedIds = OrderedIds.new(),
   old_revision_count: Int = 0,
   pub readonly summary: Summary = Summary { votes: 0, precincts_reporting: 0 },
+  pub readonly standings: ProofOnly<Standings> = proof_only(Standings {}),
+  rows: ProofOnly<SpecMap<ReportId, Row>> = proof_only(SpecMap<ReportId, Row>()),
 }
   claim @newest.is_valid()
   claim every key: u32 {
@@ -42,23 +47,91 @@ pub type Precincts {
       @history.newest(key) is none
     }
   }
-  claim every pub method {
-    if (old self).is_tidy() { @is_tidy() }
+  claim every key: u32 { identical(@history.newest(key), @standings.rows.get(key)) }
+  claim are_whole(@rows, @ballots, @spill)
+  claim every key: u32 {
+    if @history.newest(key) is some(row) { @owns(row) and u32(row.report.precinct) == key }
   }
+  // A report in the side array is older than the one in its slot, and is there only once.
+  claim every link: Link {
+    if @history.stored_at(link) is some((key, row)) {
+      @owns(row)
+        and u32(row.report.precinct) == key
+        and @history.newest(key) is some(newest)
+        and row.report.revision < newest.report.revision
+    }
+  }
+  claim every link: Link {
+    every other: Link {
+      if @history.stored_at(link) is some((_, a)) and @history.stored_at(other) is some((_, b)) {
+        link == other or a.report.id() != b.report.id()
+      }
+    }
+  }
+  claim every method except [pin, unpin, renumber] { @history.has_pins_of(old @history) }
+  claim every method except [unpin, discard, unlink] { @history.unseen == old @history.unseen }
 
-// No old row is left that no pin needs.
-pub spec fn Precincts.is_tidy(self) -> Bool { @history.unseen.is_empty() }
+spec fn Precincts.is_backed_by(self, tallies: Tallies) -> Bool {
+  are_backed(@ballots, @marks, tallies)
+}
+
+// Every row that has left the table has been dropped.
+spec fn Precincts.has_no_lost_rows(self) -> Bool {
+  every id: ReportId {
+    if @rows.get(id) is not none { is_held(@history, id) }
+  }
+}
+
+// What holds between calls.
+pub spec fn Precincts.agrees_with(self, tallies: Tallies) -> Bool {
+  @is_backed_by(tallies) and @is_tidy()
+}
+
+// No row is left that's neither a precinct's newest nor needed by a pin.
+pub spec fn Precincts.is_tidy(self) -> Bool { @history.unseen.is_empty() and @has_no_lost_rows() }
 
 pub fn Precincts.new(seed: u64) -> Precincts {
+  claim every tallies: Tallies {
+    if tallies.is_new() { result.agrees_with(tallies) }
+  }
+
+  claim every epoch: Epoch { not result.history.is_pinned(epoch) }
+  claim every precinct: PrecinctId { result.standings.report(precinct) is none }
+
   Precincts { newest: FlatTable.new(Row.blank(), seed), ballots: Ballots.new(seed) }
 }
 
 pub fn Precincts.old_version_count(self) -> Int { @old_revision_count + @marks.size }
 
 pub simd fn Precincts.apply(edit self, batch: [Report], edit tallies: Tallies) -> List<Outcome> {
+  proved require @agrees_with(tallies)
+  claim @agrees_with(tallies) and tallies.history.has_pins_of(old tallies.history)
+  claim result.size == batch.size
+  claim every i, report in batch {
+    result[i] == outcome_of(report, (old @standings).report_after(batch[..i], report.precinct))
+  }
+
+  claim every precinct: PrecinctId {
+    identical(@standings.report(precinct), (old @standings).report_after(batch, precinct))
+  }
+
   var outcomes = List<Outcome>()
   outcomes.reserve_exact(batch.size)
   for i, report in batch {
+    invariant @agrees_with(tallies) and outcomes.size == i
+    invariant @history.has_pins_of(old @history)
+      and tallies.history.has_pins_of(old tallies.history)
+    invariant every done in 0..i {
+      outcomes[done] == outcome_of(
+        batch[done],
+        (old @standings).report_after(batch[..done], batch[done].precinct),
+      )
+    }
+
+    invariant every precinct: PrecinctId {
+      identical(@standings.report(precinct), (old @standings).report_after(batch[..i], precinct))
+    }
+
     // Cache misses take most of the time, so a later report's slot loads while this one is applied.
     if batch.get(i + 8) is some(upcoming) { @prefetch(u32(upcoming.precinct)) }
     if batch.get(i + 4) is some(upcoming) {
@@ -78,12 +151,23 @@ pub simd fn Precincts.apply(edit self, batch: [Report], edit tallies: Tallies) -
 inline fn Precincts.prefetch(self, key: u32) { @newest.slots.prefetch(@newest.guess(key)) }
 
 inline fn Precincts.apply_report(edit self, report: Report, edit tallies: Tallies) -> Outcome {
+  proved require @agrees_with(tallies)
+  claim @agrees_with(tallies) and tallies.history.has_pins_of(old tallies.history)
+  claim result == outcome_of(report, (old @standings).report(report.precinct))
+  claim if result is :applied {
+    @has_applied(report, old self)
+  } else {
+    identical(self, old self) and identical(tallies, old tallies)
+  }
+
   at = @newest.find(u32(report.precinct)) else {
     @add_first(report, edit tallies)
     return :applied
   }
 
   standing = @newest.slots[at].value
+  prove @newest.slot_of(u32(report.precinct)) is not none and @owns(standing)
+  proof row_has_places(standing, self, tallies)
   if report.revision < standing.revision() { return :stale }
 
   has_same_candidates = @ballots.fits(standing.ballot, report.counts)
@@ -95,30 +179,121 @@ inline fn Precincts.apply_report(edit self, report: Report, edit tallies: Tallie
     }
   }
 
-  if has_same_candidates { @ballots.retain(standing.ballot, proof_only(report)) }
-  ballot = if has_same_candidates {
-    standing.ballot
-  } else {
-    @ballots.acquire(report, edit tallies)
-  }
-
-  row = @spill.pack(report, ballot)
-  var marks = @tally_changes(standing, row, edit tallies)
-  @summary.votes += row.total() - standing.total()
-
-  if @history.prepare_write(edit @newest.slots[at]) {
-    @old_revision_count += 1
-  } else {
-    marks = @drop_row(@newest.slots[at], ballot, marks, @history.has_pins(), edit tallies)
-  }
-
-  @newest.slots[at].value = row
-  @newest.slots[at].written = marks
-  @history.finish_write(@newest.slots[at])
+  @correct(at, report, has_same_candidates, edit tallies)
   :applied
 }
 
+inline fn Precincts.correct(
+  edit self,
+  at: Int,
+  report: Report,
+  has_same_candidates: Bool,
+  edit tallies: Tallies,
+) {
+  proved require @newest.positions.get(u32(report.precinct)) == at
+  proved require @standings.report(report.precinct) is some(standing)
+    and standing.revision < report.revision
+    and has_same_candidates == (standing.candidates() == report.candidates())
+  proved require @agrees_with(tallies)
+  claim @agrees_with(tallies) and tallies.history.has_pins_of(old tallies.history)
+  claim @has_applied(report, old self)
+
+  replaced = @newest.slots[at]
+  prove identical(@newest.slot_of(u32(report.precinct)), some(replaced)) and @owns(replaced.value)
+  row = if has_same_candidates {
+    @make_row_like(replaced.value, report)
+  } else {
+    @make_row(report, edit tallies)
+  }
+
+  var marks = @tally_changes(replaced.value, row, edit tallies)
+  @summary.votes += row.total() - replaced.value.total()
+
+  if @overwrite(at, row) {
+    @old_revision_count += 1
+  } else {
+    marks = @drop_row(replaced, row, marks, @history.has_pins(), edit tallies)
+  }
+
+  @set_marks(at, no_link, marks)
+}
+
+// Returns whether the row that was in the slot has been kept for a pin.
+inline fn Precincts.overwrite(edit self, at: Int, row: Row) -> Bool {
+  spec replaced = (old @standings).report(row.report.precinct) else row.report
+
+  proved require @newest.positions.get(u32(row.report.precinct)) == at and @owns(row)
+  proved require replaced.revision < row.report.revision
+  claim identical(@standings, (old @standings).with_row(row)) and @has_rows_of(old self)
+  claim every id: ReportId {
+    is_held(@history, id)
+      == if id == replaced.id() {
+        result
+      } else {
+        id == row.report.id() or is_held(old @history, id)
+      }
+  }
+
+  prove @newest.slot_of(u32(row.report.precinct)) is not none
+  edit slot = @newest.slots[at]
+  is_kept = @history.prepare_write(edit slot)
+  slot.value = row
+  @history.finish_write(slot)
+  prove if is_kept {
+    @history.stored_at(slot.older) is some((_, kept)) and kept.report.id() == replaced.id()
+  }
+
+  @standings = proof_only(@standings.with_row(row))
+  is_kept
+}
+
+// Sets the marks of the version at a link, or of the slot if that's `no_link`.
+inline fn Precincts.set_marks(edit self, at: Int, link: Link, marks: Marks) {
+  claim identical(@standings, old @standings) and @has_rows_of(old self)
+  claim every id: ReportId { is_held(@history, id) == is_held(old @history, id) }
+
+  if link == no_link {
+    @newest.slots[at].written = marks
+  } else {
+    @history.set_written(link, marks)
+  }
+}
+
+inline fn Precincts.make_row(edit self, report: Report, edit tallies: Tallies) -> Row {
+  proved require @is_backed_by(tallies) and @rows.get(report.id()) is none
+  claim @has_made(result, report, old self)
+  claim @is_backed_by(tallies) and tallies.shows_same_as(old tallies)
+
+  var row = @spill.pack(report, @ballots.acquire(report, edit tallies))
+  row.places = proof_only(@ballots.places_of(row.ballot))
+  @rows = proof_only(@rows.with_entry(report.id(), row))
+  row
+}
+
+// The two have the same candidates, so this needn't look for a ballot.
+inline fn Precincts.make_row_like(edit self, model: Row, report: Report) -> Row {
+  proved require @owns(model) and model.report.candidates() == report.candidates()
+  proved require @rows.get(report.id()) is none
+  claim @has_made(result, report, old self)
+  claim every tallies: Tallies {
+    if (old self).is_backed_by(tallies) { @is_backed_by(tallies) }
+  }
+
+  prove @ballots.is_valid() and @ballots.holds(model.ballot, model.report)
+  prove not @ballots.is_used_by(report.id())
+  proof ballot_is_in_use(@ballots, model.ballot, model.report)
+  @ballots.retain(model.ballot, proof_only(report))
+  var row = @spill.pack(report, model.ballot)
+  row.places = proof_only(@ballots.places_of(row.ballot))
+  @rows = proof_only(@rows.with_entry(report.id(), row))
+  row
+}
+
 fn Precincts.has_votes(self, row: Row, counts: [Count]) -> Bool {
+  proved require @spill.holds(row)
+    and row.report.candidates() == counts.map(count => count.candidate)
+  claim result == (row.report.counts == counts)
+
   for i, count in counts {
     if count.votes != @spill.votes_at(row, i) { return false }
   }
@@ -127,32 +302,66 @@ fn Precincts.has_votes(self, row: Row, counts: [Count]) -> Bool {
 }
 
 inline fn Precincts.add_first(edit self, report: Report, edit tallies: Tallies) {
-  proved require @newest.positions.get(u32(report.precinct)) is none
+  proved require @standings.report(report.precinct) is none
+  proved require @agrees_with(tallies)
+  claim @agrees_with(tallies) and tallies.history.has_pins_of(old tallies.history)
+  claim @has_applied(report, old self)
 
-  row = @spill.pack(report, @ballots.acquire(report, edit tallies))
+  row = @make_row(report, edit tallies)
+  marks = @tally_first(row, report, edit tallies)
+  @insert(u32(report.precinct), row, marks)
+}
+
+// Adds a precinct's first report to the totals, and marks its counts if a pin saw none.
+inline fn Precincts.tally_first(
+  edit self,
+  row: Row,
+  report: Report,
+  edit tallies: Tallies,
+) -> Marks {
+  proved require @is_backed_by(tallies) and @owns(row) and identical(row.report, report)
+  claim @has_only_tallied(tallies, old self, old tallies)
+
   places = @ballots.places(row.ballot)
-  for i, count in report.counts { tallies.add(places[i], count.votes, precincts: 1) }
+  for i, count in report.counts {
+    invariant tallies.has_places_of(old tallies)
+      and tallies.history.has_pins_of(old tallies.history)
+
+    tallies.add(places[i], count.votes, precincts: 1)
+  }
+
   @summary.votes += row.total()
   @summary.precincts_reporting += Int(places.size > 0)
+  if not @history.has_pins() { return 0 }
 
-  var marks: Marks = 0
-  if @history.has_pins() {
-    @old_revision_count += 1
-    marks = if row.is_compact() {
-      @marks.of_positions((1 << places.size) - 1)
-    } else {
-      @marks.of_places(places, edit tallies)
-    }
+  @old_revision_count += 1
+  proof row_has_places(row, self, tallies)
+  if row.is_compact() {
+    @marks.of_positions((1 << places.size) - 1)
+  } else {
+    @marks.of_places(places, edit tallies)
+  }
+}
+
+inline fn Precincts.insert(edit self, key: u32, row: Row, marks: Marks) {
+  proved require @standings.report(row.report.precinct) is none and @owns(row)
+  proved require key == u32(row.report.precinct)
+  claim identical(@standings, (old @standings).with_row(row)) and @has_rows_of(old self)
+  claim every id: ReportId {
+    is_held(@history, id) == (id == row.report.id() or is_held(old @history, id))
   }
 
   if @newest.is_full() { @grow() }
-  at = @newest.insert(@history.first_version(u32(report.precinct), row, marks))
-  @order.toggle(order_entry(u32(report.precinct), at))
+  prove @newest.slot_of(key) is none
+  at = @newest.insert(@history.first_version(key, row, marks))
+  @order.toggle(order_entry(key, at))
+  @standings = proof_only(@standings.with_row(row))
 }
 
 simd fn Precincts.grow(edit self) {
   proved require @newest.is_full()
   claim not @newest.is_full()
+  claim identical(self, Precincts { ..old self, newest: @newest, order: @order })
   claim every key: u32 { identical(@newest.slot_of(key), (old @newest).slot_of(key)) }
 
   @newest.grow()
@@ -168,11 +377,17 @@ inline fn Precincts.tally_changes(
   after: Row,
   edit tallies: Tallies,
 ) -> Marks {
+  proved require @is_backed_by(tallies) and @owns(before) and @owns(after)
+  claim @has_only_tallied(tallies, old self, old tallies)
+
   if not are_alike(before, after) { return @tally_any_changes(before, after, edit tallies) }
 
   places = @ballots.places(after.ballot)
   changed = before.differences(after)
+  spec at_first = tallies
   each_bit(changed, i => {
+    invariant tallies.has_places_of(at_first) and tallies.history.has_pins_of(at_first.history)
+
     tallies.add(places[i], Int(after.lanes[i]) - Int(before.lanes[i]), precincts: 0)
   })
 
@@ -183,9 +398,21 @@ inline fn Precincts.tally_changes(
 fn are_alike(a: Row, b: Row) -> Bool { a.ballot == b.ballot and a.is_compact() and b.is_compact() }
 
 fn Precincts.tally_any_changes(edit self, before: Row, after: Row, edit tallies: Tallies) -> Marks {
+  proved require @is_backed_by(tallies) and @owns(before) and @owns(after)
+  claim @has_only_tallied(tallies, old self, old tallies)
+
   (old_places, new_places) = (@ballots.places(before.ballot), @ballots.places(after.ballot))
   var written = List<Place>()
+  spec at_first = tallies
+  proof {
+    row_has_places(before, self, tallies)
+    row_has_places(after, self, tallies)
+  }
+
   each_pair(@ballots.candidates(before.ballot), @ballots.candidates(after.ballot), (_, i, j) => {
+    invariant tallies.has_places_of(at_first) and tallies.history.has_pins_of(at_first.history)
+    invariant at_first.are_in_use(written)
+
     (old_votes, new_votes) = (@votes_at(before, i), @votes_at(after, j))
     place = if j is some(at) {
       new_places[at]
@@ -236,37 +463,81 @@ inline fn each_pair(left: [CandidateId], right: [CandidateId], visit: fn(Candida
 inline fn Precincts.drop_row(
   edit self,
   version: Version<Row>,
-  heir_ballot: BallotId,
+  heir: Row,
   heir_marks: Marks,
   has_older: Bool,
   edit tallies: Tallies,
 ) -> Marks {
+  proved require @is_backed_by(tallies) and @owns(version.value) and @owns(heir)
+  proved require not is_held(@history, version.value.report.id())
+  claim @is_backed_by(tallies) and tallies.shows_same_as(old tallies)
+  claim identical(@rows, (old @rows).without(version.value.report.id()))
+  claim @has_versions_of(old self) and @summary == old @summary
+
   row = version.value
+  proof {
+    row_has_places(row, self, tallies)
+    row_has_places(heir, self, tallies)
+  }
+
   var marks: Marks = 0
   if has_older {
-    heir = marked(heir_marks, heir_ballot, @ballots)
-    marks = @marks.join(heir, marked(version.written, row.ballot, @ballots), edit tallies)
+    newer = marked(heir_marks, heir.ballot, @ballots)
+    marks = @marks.join(newer, marked(version.written, row.ballot, @ballots), edit tallies)
   } else {
     @marks.release(heir_marks, edit tallies)
   }
 
+  @release_row(row, edit tallies)
+  marks
+}
+
+inline fn Precincts.release_row(edit self, row: Row, edit tallies: Tallies) {
+  proved require @is_backed_by(tallies) and @owns(row) and not is_held(@history, row.report.id())
+  claim @is_backed_by(tallies) and tallies.shows_same_as(old tallies)
+  claim identical(@rows, (old @rows).without(row.report.id()))
+  claim @has_versions_of(old self) and @summary == old @summary
+
+  spec before = self
+  prove is_whole(row, @ballots, @spill) and @spill.is_valid() and @ballots.is_backed_by(tallies)
   @spill.release(row)
   @ballots.release(row.ballot, row.report, edit tallies)
-  marks
+  prove every id: ReportId {
+    if @rows.get(id) is some(other) and id != row.report.id() {
+      other.report.id() == id
+        and is_whole(other, before.ballots, before.spill)
+        and is_whole(other, @ballots, @spill)
+    }
+  }
+
+  @rows = proof_only(@rows.without(row.report.id()))
 }
 
 inline fn marked(marks: Marks, ballot: BallotId, ballots: Ballots) -> Marked {
   Marked { marks, ballot, places: ballots.places(ballot) }
 }
 
-pub fn Precincts.pin(edit self) -> Epoch { @history.pin() }
+pub fn Precincts.pin(edit self) -> Epoch {
+  claim every tallies: Tallies {
+    if (old self).agrees_with(tallies) { @agrees_with(tallies) }
+  }
+
+  claim identical(@standings, old @standings) and @history.adds_reader_to(old @history, result)
+
+  @history.pin()
+}
 
 pub simd fn Precincts.unpin(edit self, epoch: Epoch, edit tallies: Tallies) {
-  proved require @is_tidy()
+  proved require @agrees_with(tallies)
+  claim @agrees_with(tallies) and tallies.shows_same_as(old tallies)
+  claim identical(@standings, old @standings) and @history.removes_reader_from(old @history, epoch)
 
   unseen = @history.unpin(epoch)
+  spec unpinned = @history
   for i, kept in unseen {
-    invariant @history.unseen == unseen[i..]
+    invariant @history.unseen == unseen[i..] and @history.has_pins_of(unpinned)
+    invariant @is_backed_by(tallies) and @has_no_lost_rows() and tallies.shows_same_as(old tallies)
+    invariant identical(@standings, old @standings) and @summary == old @summary
 
     if unseen.get(i + 24) is some(upcoming) {
       @prefetch(upcoming.key)
@@ -297,32 +568,57 @@ inline fn Precincts.prefetch_for_discard(self, kept: Kept, steps: Int) {
 }
 
 inline fn Precincts.discard(edit self, kept: Kept, edit tallies: Tallies) {
-  proved require @history.unseen.first() == kept
+  proved require @history.unseen.first() == kept and @is_backed_by(tallies) and @has_no_lost_rows()
   claim @history.unseen == (old @history.unseen)[1..]
+  claim @is_backed_by(tallies) and @has_no_lost_rows() and tallies.shows_same_as(old tallies)
+  claim identical(@standings, old @standings) and @summary == old @summary
 
   at = @newest.position_of(kept.key)
-  newer = @history.discard(edit @newest.slots[at], kept)
+  newer = @unlink(at, kept)
   heir = if newer == no_link { @newest.slots[at] } else { @history.versions[newer] }
   var marks: Marks = 0
   if @history.versions.get(kept.link) is some(version) {
-    marks = @drop_row(version, heir.value.ballot, heir.written, heir.older != no_link, edit tallies)
+    marks = @drop_row(version, heir.value, heir.written, heir.older != no_link, edit tallies)
   } else {
     @marks.release(heir.written, edit tallies)
   }
 
-  if newer == no_link {
-    @newest.slots[at].written = marks
-  } else {
-    @history.set_written(newer, marks)
+  @set_marks(at, newer, marks)
+}
+
+// Returns the link to the next newer version, or `no_link` if that's the slot.
+inline fn Precincts.unlink(edit self, at: Int, kept: Kept) -> Link {
+  proved require @history.unseen.first() == kept and @newest.positions.get(kept.key) == at
+  claim @history.unseen == (old @history.unseen)[1..]
+  claim identical(@standings, old @standings) and @has_rows_of(old self)
+  claim @owns(
+    if result == no_link { @newest.slots[at].value } else { @history.versions[result].value }
+  )
+  claim if @history.versions.get(kept.link) is some(version) { @owns(version.value) }
+  claim every id: ReportId {
+    is_held(@history, id)
+      == (is_held(old @history, id) and @history.versions.get(kept.link)?.value.report.id() != id)
   }
+
+  prove @newest.slot_of(kept.key) is not none
+  @history.discard(edit @newest.slots[at], kept)
 }
 
 pub fn Precincts.now(self) -> Epoch { @history.now }
 
-pub fn Precincts.renumbered(self, epoch: Epoch) -> Epoch { @history.renumbered(epoch) }
+pub fn Precincts.renumbered(self, epoch: Epoch) -> Epoch {
+  claim result == @history.rank_of(epoch)
+
+  @history.renumbered(epoch)
+}
 
 pub fn Precincts.renumber(edit self) {
   proved require @is_tidy()
+  claim every tallies: Tallies {
+    if (old self).agrees_with(tallies) { @agrees_with(tallies) }
+  }
+
+  claim identical(@standings, old @standings) and @history.is_renumbering_of(old @history)
 
   @history.renumber(edit @newest.slots)
 }

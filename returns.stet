@@ -34,7 +34,7 @@ pub unique port type Results {
   readers: Readers<View>,
   last_epoch: Epoch = Epoch.max_value(),  // A test lowers this.
 }
-  claim @precincts.is_tidy()
+  claim @precincts.agrees_with(@tallies)
 
 // The epochs that a snapshot has pinned, and the summary as it was then.
 data View { precincts: Epoch, tallies: Epoch, summary: Summary }

@@ -3,14 +3,16 @@
 
 import ./ballots { BallotId }
 import ./reports { Report, ReportId, lineup_capacity }
+import ./tallies { Place }
 
 pub type Lanes = [u16; lineup_capacity]
 
 pub type Row {
   pub readonly ballot: BallotId,
   short_revision: u32,
-  pub readonly lanes: Lanes,               // The votes in the ballot's order, and then zeros.
+  pub readonly lanes: Lanes,  // The votes in the ballot's order, and then zeros.
   pub readonly report: ProofOnly<Report>,  // What was packed.
+  pub places: ProofOnly<List<Place>> = proof_only([]),  // Where its candidates' totals are.
 }
   claim if @short_revision != spilled {
     @short_revision == @report.revision and are_lanes_of(@lanes, @report)

@@ -98,11 +98,12 @@ pub spec fn Tallies.is_valid(self) -> Bool {
     }
 }
 
+pub spec fn Tallies.is_new(self) -> Bool {
+  @is_valid() and every place: Place { @users_of(place) == 0 and @newest(place) == Tally {} }
+}
+
 pub fn Tallies.new() -> Tallies {
-  claim result.is_valid() and every epoch: Epoch { not result.history.is_pinned(epoch) }
-  claim every place: Place {
-    result.users_of(place) == 0 and result.newest(place) == Tally {}
-  }
+  claim result.is_new() and every epoch: Epoch { not result.history.is_pinned(epoch) }
 
   Tallies {}
 }

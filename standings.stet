@@ -1,0 +1,29 @@
+// What the table's answers mean, said plainly. Only claims use this, and none of it is built.
+
+import ./reports { Outcome, PrecinctId, Report }
+import ./rows { Row }
+
+// The report that stands for each precinct at one moment.
+pub spec data Standings { rows: SpecMap<u32, Row> = SpecMap<u32, Row>() }
+
+pub spec fn Standings.report(self, precinct: PrecinctId) -> Report? {
+  if @rows.get(u32(precinct)) is some(row) { some(row.report) } else { none }
+}
+
+pub spec fn Standings.with_row(self, row: Row) -> Standings {
+  Standings { rows: @rows.with_entry(u32(row.report.precinct), row) }
+}
+
+pub spec fn outcome_of(report: Report, standing: Report?) -> Outcome {
+  current = standing else return :applied
+  if report.revision > current.revision { return :applied }
+  if report.revision < current.revision { return :stale }
+  if report.counts == current.counts { :repeat } else { :conflict }
+}
+
+// The report that stands for a precinct once a batch has been judged, in order.
+pub spec fn Standings.report_after(self, batch: [Report], precinct: PrecinctId) -> Report? {
+  last = batch.last() else return @report(precinct)
+  standing = @report_after(batch[..batch.size - 1], precinct)
+  if last.precinct == precinct and outcome_of(last, standing) is :applied { last } else { standing }
+}
