@@ -65,9 +65,10 @@ pub fn Results.open(edit self) -> Snapshot {
 
 // Epochs run out after some four billion snapshots, and this starts them again.
 fn Results.renumber(edit self) {
-  @readers.edit_each((edit view) => {
-    view.precincts = @precincts.renumbered(view.precincts)
-    view.tallies = @tallies.renumbered(view.tallies)
+  @readers.edit_each(view => View {
+    ..view,
+    precincts: @precincts.renumbered(view.precincts),
+    tallies: @tallies.renumbered(view.tallies),
   })
 
   @precincts.renumber()
