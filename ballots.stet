@@ -1,7 +1,7 @@
 // A ballot is the list of candidates in a report. A district's precincts list the same ones, so
 // their reports share a ballot, which is small enough to stay in the cache, and store only votes.
 
-import ./reports { CandidateId, Count, Lineup, Report, ReportId }
+import ./reports { CandidateId, Count, Lineup, Report, ReportId, lineup_capacity }
 import ./tallies { Place, Tallies }
 
 pub type BallotId = u32
@@ -15,7 +15,7 @@ type Ballot {
 }
 
 pub type Ballots {
-  pub readonly lineups: List<Lineup> = [],  // By id, and apart from the rest, for readers' sake.
+  lineups: List<Lineup> = [],  // By id, and apart from the rest, for readers' sake.
   ballots: List<Ballot> = [],
   free: List<BallotId> = [],
   by_hash: Map<u64, BallotId> = Map(),
@@ -35,12 +35,11 @@ pub spec fn Ballots.is_valid(self) -> Bool {
         and if ballot.users == 0 {
           ballot.listed.is_empty() and ballot.long_candidates.is_empty()
         } else {
-          ballot.listed
-            == if @lineups[id].size > 0 {
-              @lineups[id].listed()
-            } else {
-              ballot.long_candidates[..]
-            }
+          if ballot.listed.size <= lineup_capacity {
+            @lineups[id].listed() == ballot.listed and ballot.long_candidates.is_empty()
+          } else {
+            @lineups[id].size == 0 and ballot.long_candidates == ballot.listed
+          }
         }
     })
     and (every id: BallotId {
@@ -156,6 +155,16 @@ pub inline fn Ballots.candidates(self, id: BallotId) -> [CandidateId] {
 
   lineup = @lineups[id]
   if lineup.size > 0 { lineup.candidates[..lineup.size] } else { @ballots[id].long_candidates }
+}
+
+pub inline fn Ballots.lineup(self, id: BallotId) -> read Lineup {
+  claim every report: Report {
+    if @is_valid() and @holds(id, report) and report.counts.size <= lineup_capacity {
+      result.listed() == report.candidates()
+    }
+  }
+
+  @lineups[id]
 }
 
 pub fn Ballots.places(self, id: BallotId) -> [Place] { @ballots[id].places }

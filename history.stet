@@ -613,15 +613,21 @@ pub fn History.renumber(edit self, edit slots: [Version<V>]) {
 }
 
 pub spec fn History.is_renumbering_of(self, before: History<V>) -> Bool {
-  every epoch: Epoch {
+  (every epoch: Epoch {
+    at = before.rank_of(epoch)
     if before.is_pinned(epoch) {
-      @readers_of(before.rank_of(epoch)) == before.readers_of(epoch)
-        and before.epoch_of_rank(before.rank_of(epoch)) == epoch
-        and every key: u32 {
-          identical(@value_in(before.rank_of(epoch), key), before.value_in(epoch, key))
-        }
+      @is_pinned(at)
+        and before.epoch_of_rank(at) == epoch
+        and every key: u32 { identical(@value_in(at, key), before.value_in(epoch, key)) }
     }
-  }
+  })
+    and every at: Epoch {
+      if before.epoch_of_rank(at) is some(epoch) {
+        before.rank_of(epoch) == at and @readers_of(at) == before.readers_of(epoch)
+      } else {
+        @readers_of(at) == 0
+      }
+    }
 }
 
 pub spec fn History.epoch_of_rank(self, at: Epoch) -> Epoch? { @pins.get(at)?.epoch }

@@ -82,6 +82,17 @@ spec fn Precincts.has_no_lost_rows(self) -> Bool {
   }
 }
 
+// The epoch is pinned, and sees these reports.
+pub spec fn Precincts.shows(self, epoch: Epoch, standings: Standings) -> Bool {
+  @history.is_pinned(epoch) and every key: u32 {
+    identical(@history.value_in(epoch, key), standings.rows.get(key))
+  }
+}
+
+pub spec fn Precincts.report_in(self, epoch: Epoch, precinct: PrecinctId) -> Report? {
+  if @history.value_in(epoch, u32(precinct)) is some(row) { some(row.report) } else { none }
+}
+
 // What holds between calls.
 pub spec fn Precincts.agrees_with(self, tallies: Tallies) -> Bool {
   @is_backed_by(tallies) and @is_tidy()
@@ -629,7 +640,13 @@ pub inline fn Precincts.start_read(self, precinct: PrecinctId) {
 }
 
 inline fn Precincts.row(self, precinct: PrecinctId, epoch: Epoch) -> read Row? {
-  @history.seen(@newest.slots[try @newest.find(u32(precinct))], epoch)?.value
+  proved require @history.is_pinned(epoch)
+  claim identical(result, @history.value_in(epoch, u32(precinct)))
+  claim if result is some(row) { @owns(row) and row.report.precinct == precinct }
+
+  slot = @newest.slots[try @newest.find(u32(precinct))]
+  prove identical(@newest.slot_of(u32(precinct)), some(slot))
+  @history.seen(slot, epoch)?.value
 }
 
 pub inline fn Precincts.votes(
@@ -638,9 +655,14 @@ pub inline fn Precincts.votes(
   candidate: CandidateId,
   epoch: Epoch,
 ) -> u32? {
+  proved require @history.is_pinned(epoch)
+  claim result
+    == if @report_in(epoch, precinct) is some(report) { report.votes_for(candidate) } else { none }
+
   row = try @row(precinct, epoch)
+  prove is_whole(row, @ballots, @spill) and @ballots.is_valid()
   if row.is_compact() {
-    return row.lanes[try @ballots.lineups[row.ballot].position_of(candidate)]
+    return row.lanes[try @ballots.lineup(row.ballot).position_of(candidate)]
   }
 
   candidates = @ballots.candidates(row.ballot)
@@ -649,12 +671,21 @@ pub inline fn Precincts.votes(
 }
 
 pub inline fn Precincts.report(self, precinct: PrecinctId, epoch: Epoch) -> Report? {
+  proved require @history.is_pinned(epoch)
+  claim result == @report_in(epoch, precinct)
+
   row = try @row(precinct, epoch)
+  prove is_whole(row, @ballots, @spill) and @ballots.is_valid()
   if not row.is_compact() { return @spilled_report(precinct, row) }
-  @ballots.lineups[row.ballot].report(precinct, row.revision(), row.lanes)
+  @ballots.lineup(row.ballot).report(precinct, row.revision(), row.lanes)
 }
 
 fn Precincts.spilled_report(self, precinct: PrecinctId, row: Row) -> Report {
+  proved require is_whole(row, @ballots, @spill)
+    and @ballots.is_valid()
+    and row.report.precinct == precinct
+  claim result == row.report
+
   candidates = @ballots.candidates(row.ballot)
   counts = List.filled_by(candidates.size, i => {
     Count { candidate: candidates[i], votes: @spill.votes_at(row, i) }
@@ -679,6 +710,8 @@ pub simd fn Precincts.totals(self, epoch: Epoch) -> List<PrecinctTotal> {
 }
 
 pub simd fn Precincts.changes(self, from: Epoch, to: Epoch) -> List<Change> {
+  proved require @history.is_pinned(from) and @history.is_pinned(to)
+
   later = max(from, to)
   written = @history.replaced_between(min(from, to), later)
   var entries = written.map(kept => (u64(kept.key) << 32) | u64(kept.link))

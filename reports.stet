@@ -25,6 +25,15 @@ pub spec fn Report.blank() -> Report { Report { precinct: 0, revision: 0, counts
 
 pub spec fn Report.candidates(self) -> [CandidateId] { @counts.map(count => count.candidate) }
 
+pub spec fn Report.votes_for(self, candidate: CandidateId) -> u32? {
+  opaque
+
+  claim every count in @counts { count.candidate != candidate or result == count.votes }
+  claim result is none or any count in @counts { count.candidate == candidate }
+
+  @counts.first_where(count => count.candidate == candidate)?.votes
+}
+
 pub spec fn Report.total(self) -> Int { @counts.sum(count => Int(count.votes)) }
 
 pub data RepeatedCandidate { precinct: PrecinctId, candidate: CandidateId }
@@ -42,6 +51,7 @@ pub fn Report.new(precinct: PrecinctId, revision: Int, take counts: List<Count>)
   claim succeeds == has_no_repeats(old counts)
   claim if succeeds { result.precinct == precinct and result.revision == revision }
   claim if succeeds { is_permutation(result.counts, old counts) }
+  claim if succeeds and is_ascending(old counts) { result.counts == old counts }
 
   if is_ascending(counts) { return Report { precinct, revision, counts } }
 

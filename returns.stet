@@ -5,11 +5,17 @@
 
 pub module
 
-import ./history { Epoch }
+import ./history { Epoch, renumbering_keeps_readers }
 import ./precincts { Precincts }
 import ./readers { Readers }
 import ./reports
+import ./standings { outcome_of }
 import ./tallies { Tallies }
+import ./rows
+
+pub type Row = rows.Row
+
+pub type Standings = standings.Standings
 
 pub type ReportId = reports.ReportId
 
@@ -35,13 +41,39 @@ pub unique port type Results {
   last_epoch: Epoch = Epoch.max_value(),  // A test lowers this.
 }
   claim @precincts.agrees_with(@tallies)
+  // An epoch is pinned once for each open snapshot of it, and so only while there is one.
+  claim every epoch: Epoch {
+    @precincts.history.readers_of(epoch) == @readers.values().count(view => view.precincts == epoch)
+  }
+  claim every epoch: Epoch {
+    @tallies.history.readers_of(epoch) == @readers.values().count(view => view.tallies == epoch)
+  }
+  claim every view in @readers.values() { @precincts.shows(view.precincts, view.standings) }
+  // What a snapshot sees never changes, and only `close` can end it.
+  claim every method except [close] {
+    every snapshot: Snapshot {
+      if (old self).seen_by(snapshot) is some(seen) { identical(@seen_by(snapshot), some(seen)) }
+    }
+  }
+  // Only `apply` changes which reports stand.
+  claim every method except [apply] { identical(@latest(), (old self).latest()) }
+
+// The reports that stand now.
+pub spec fn Results.latest(self) -> Standings { @precincts.standings }
+
+// The reports that stood when a snapshot was opened, or none if it isn't open.
+pub spec fn Results.seen_by(self, snapshot: Snapshot) -> Standings? {
+  if @readers.get(snapshot) is some(view) { some(view.standings) } else { none }
+}
 
 // The epochs that a snapshot has pinned, and the summary as it was then.
-data View { precincts: Epoch, tallies: Epoch, summary: Summary }
+data View { precincts: Epoch, tallies: Epoch, summary: Summary, standings: ProofOnly<Standings> }
 
 // Pass a random number for each table. It's how a table knows its own snapshots, and it keeps a
 // feed from choosing ids that collide in the hash table.
 pub fn Results.new(seed: Int) -> Results {
+  claim every precinct: PrecinctId { result.latest().report(precinct) is none }
+
   bits = u64.wrap(seed)
   Results { precincts: Precincts.new(bits), readers: Readers.new(bits) }
 }
@@ -49,22 +81,57 @@ pub fn Results.new(seed: Int) -> Results {
 // Applies the reports in order, and returns what became of each. A snapshot sees all that a batch
 // changed or none of it.
 pub fn Results.apply(edit self, batch: [Report]) -> List<Outcome> {
+  spec before = (old self).latest()
+
+  claim result.size == batch.size
+  claim every i, report in batch {
+    result[i] == outcome_of(report, before.report_after(batch[..i], report.precinct))
+  }
+
+  claim every precinct: PrecinctId {
+    @latest().report(precinct) == before.report_after(batch, precinct)
+  }
+
+  // An older report never replaces a newer one, and a newer one is never lost.
+  claim every precinct: PrecinctId {
+    if before.report(precinct) is some(was) {
+      @latest().report(precinct) is some(now) and (now == was or now.revision > was.revision)
+    }
+  }
+
+  claim every sent in batch {
+    @latest().report(sent.precinct) is some(now) and now.revision >= sent.revision
+  }
+
+  // A precinct's report is one that it sent, whole, and never a mixture.
+  claim every precinct: PrecinctId {
+    if @latest().report(precinct) is some(now) {
+      before.report(precinct) == now or (batch.has(now) and now.precinct == precinct)
+    }
+  }
+
   @precincts.apply(batch, edit @tallies)
 }
 
 // Opens a snapshot of the results as they are now, in constant time. Until it's closed, the table
 // keeps each value that it can see.
 pub fn Results.open(edit self) -> Snapshot {
+  claim (old self).seen_by(result) is none and identical(@seen_by(result), some(@latest()))
+
   if max(@precincts.now(), @tallies.now()) >= @last_epoch { @renumber() }
   @readers.open(View {
     precincts: @precincts.pin(),
     tallies: @tallies.pin(),
     summary: @precincts.summary,
+    standings: @precincts.standings,
   })
 }
 
 // Epochs run out after some four billion snapshots, and this starts them again.
 fn Results.renumber(edit self) {
+  claim every snapshot: Snapshot { identical(@seen_by(snapshot), (old self).seen_by(snapshot)) }
+
+  spec before = self
   @readers.edit_each(view => View {
     ..view,
     precincts: @precincts.renumbered(view.precincts),
@@ -73,10 +140,33 @@ fn Results.renumber(edit self) {
 
   @precincts.renumber()
   @tallies.renumber()
+  proof {
+    (was, now) = (before.readers.values(), @readers.values())
+    renumbering_keeps_readers(
+      before.precincts.history,
+      @precincts.history,
+      was,
+      now,
+      view => view.precincts,
+    )
+    renumbering_keeps_readers(
+      before.tallies.history,
+      @tallies.history,
+      was,
+      now,
+      view => view.tallies,
+    )
+  }
 }
 
 // Closes a snapshot, and reclaims the versions that only it could see.
 pub fn Results.close(edit self, snapshot: Snapshot) fails NotOpen {
+  claim fails == ((old self).seen_by(snapshot) is none)
+  claim @seen_by(snapshot) is none
+  claim every other: Snapshot {
+    other == snapshot or identical(@seen_by(other), (old self).seen_by(other))
+  }
+
   view = @readers.close(snapshot)
   @precincts.unpin(view.precincts, edit @tallies)
   @tallies.unpin(view.tallies)
@@ -89,6 +179,12 @@ pub simd fn Results.votes(
   precinct: PrecinctId,
   candidate: CandidateId,
 ) -> u32? fails NotOpen {
+  claim if @seen_by(snapshot) is some(seen) {
+    succeeds and result == seen.votes(precinct, candidate)
+  } else {
+    fails
+  }
+
   @precincts.start_read(precinct)
   @precincts.votes(precinct, candidate, @view(snapshot).precincts)
 }
@@ -96,6 +192,12 @@ pub simd fn Results.votes(
 // Returns the report that stands for a precinct, or none if it hasn't sent one.
 pub simd fn Results.report(self, snapshot: Snapshot, precinct: PrecinctId) -> Report?
     fails NotOpen {
+  claim if @seen_by(snapshot) is some(seen) {
+    succeeds and result == seen.report(precinct)
+  } else {
+    fails
+  }
+
   @precincts.start_read(precinct)
   @precincts.report(precinct, @view(snapshot).precincts)
 }

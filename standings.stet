@@ -1,6 +1,6 @@
 // What the table's answers mean, said plainly. Only claims use this, and none of it is built.
 
-import ./reports { Outcome, PrecinctId, Report }
+import ./reports { CandidateId, Outcome, PrecinctId, Report }
 import ./rows { Row }
 
 // The report that stands for each precinct at one moment.
@@ -8,6 +8,10 @@ pub spec data Standings { rows: SpecMap<u32, Row> = SpecMap<u32, Row>() }
 
 pub spec fn Standings.report(self, precinct: PrecinctId) -> Report? {
   if @rows.get(u32(precinct)) is some(row) { some(row.report) } else { none }
+}
+
+pub spec fn Standings.votes(self, precinct: PrecinctId, candidate: CandidateId) -> u32? {
+  if @report(precinct) is some(report) { report.votes_for(candidate) } else { none }
 }
 
 pub spec fn Standings.with_row(self, row: Row) -> Standings {
@@ -23,6 +27,18 @@ pub spec fn outcome_of(report: Report, standing: Report?) -> Outcome {
 
 // The report that stands for a precinct once a batch has been judged, in order.
 pub spec fn Standings.report_after(self, batch: [Report], precinct: PrecinctId) -> Report? {
+  claim if @report(precinct) is some(was) {
+    result is some(now) and (now == was or now.revision > was.revision)
+  }
+
+  claim every sent in batch {
+    if sent.precinct == precinct { result is some(now) and now.revision >= sent.revision }
+  }
+
+  claim if result is some(now) {
+    @report(precinct) == now or (batch.has(now) and now.precinct == precinct)
+  }
+
   last = batch.last() else return @report(precinct)
   standing = @report_after(batch[..batch.size - 1], precinct)
   if last.precinct == precinct and outcome_of(last, standing) is :applied { last } else { standing }

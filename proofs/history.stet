@@ -108,3 +108,46 @@ proof fn count_renumbered(listed: [Kept], pins: [Pin], kept: Kept, born: Epoch) 
   claim listed.map(other => Kept { ..other, born: rank(pins, other.born) }).count_of(kept)
     == if rank(pins, born) == kept.born { listed.count_of(Kept { ..kept, born }) } else { 0 }
 }
+
+// If each reader renumbers their own epoch, the pins still have just those readers.
+pub proof fn renumbering_keeps_readers<V: Plain, R: Exact>(
+  before: History<V>,
+  after: History<V>,
+  was: [R],
+  now: [R],
+  epoch_of: fn(R) -> Epoch,
+) {
+  require after.is_renumbering_of(before)
+  require every epoch: Epoch {
+    before.readers_of(epoch) == was.count(reader => epoch_of(reader) == epoch)
+  }
+
+  require now.size == was.size,
+    every i, reader in was { epoch_of(now[i]) == before.rank_of(epoch_of(reader)) }
+  claim every at: Epoch {
+    after.readers_of(at) == now.count(reader => epoch_of(reader) == at)
+  }
+
+  prove every reader in was { before.readers_of(epoch_of(reader)) > 0 }
+  prove every at: Epoch {
+    after.readers_of(at) == now.count(reader => epoch_of(reader) == at)
+  } by {
+    prove every i, reader in was {
+      (epoch_of(now[i]) == at) == (before.epoch_of_rank(at) == epoch_of(reader))
+    }
+
+    if before.epoch_of_rank(at) is some(epoch) { counts_match(was, epoch, now, at, epoch_of) }
+  }
+}
+
+proof fn counts_match<R: Exact>(
+  left: [R],
+  a: Epoch,
+  right: [R],
+  b: Epoch,
+  epoch_of: fn(R) -> Epoch,
+) {
+  require left.size == right.size,
+    every i in 0..left.size { (epoch_of(left[i]) == a) == (epoch_of(right[i]) == b) }
+  claim left.count(reader => epoch_of(reader) == a) == right.count(reader => epoch_of(reader) == b)
+}
