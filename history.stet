@@ -114,6 +114,14 @@ pub type History<V: Plain> {
       }
     }
   }
+  // Whatever an epoch saw that has since been replaced is still held.
+  claim every epoch: Epoch {
+    every key: u32 {
+      if @is_pinned(epoch) and @heads.get(key) is some(head) and epoch < head.born {
+        any kept: Kept { kept.key == key and kept.born <= epoch < @until(kept) }
+      }
+    }
+  }
   // A pin keeps just the replaced versions that it's the newest to see, and each of those once.
   claim every at, pin in @pins {
     every kept: Kept {
@@ -597,6 +605,12 @@ pub fn History.renumber(edit self, edit slots: [Version<V>]) {
   @now = Epoch(@pins.size)
   prove every at, pin in before.pins { before.rank_of(pin.epoch) == at }
   prove every at, pin in @pins { pin.epoch == at and before.is_pinned(before.pins[at].epoch) }
+  prove every kept: Kept {
+    if before.until(kept) > 0 {
+      @until(Kept { ..kept, born: before.rank_of(kept.born) }) == before.rank_of(before.until(kept))
+    }
+  }
+
   prove every at, pin in @pins {
     every kept: Kept {
       pin.kept.count_of(kept)

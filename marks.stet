@@ -146,15 +146,24 @@ fn MarkStore.places(self, row: Marked) -> List<Place> {
 
   if row.marks >= first_list { return @lists[row.marks - first_list] }
 
-  var places = List<Place>()
-  each_bit(row.marks, position => places.push(row.places[position]))
+  var places = List<Place>(), next: ProofOnly<Int> = proof_only(0)
+  each_bit(row.marks, edit next, position => places.push(row.places[position]))
   places
 }
 
-pub inline fn each_bit(bits: u32, visit: fn(Int)) {
+// Visits the bits that are set, in order. To the caller's invariant, those below `next` are done.
+pub inline fn each_bit(bits: u32, edit next: ProofOnly<Int>, visit: fn(Int)) {
+  proved require next == 0
+  claim every bit in 0..32 { bit < next or not has_bit32(bits, bit) }
+
   var rest = u64(bits)
   while rest != 0 {
+    invariant every bit in 0..64 {
+      has_bit(rest, bit) == (next <= bit < 32 and has_bit32(bits, bit))
+    }
+
     visit(first_set_bit(rest))
+    next = proof_only(first_set_bit(rest) + 1)
     rest = clear_first_set_bit(rest)
   }
 }

@@ -8,18 +8,23 @@ part proofs/precincts
 import sorted/numbers { sort_u64s }
 import ./ballots { BallotId, Ballots, ballot_has_places, ballot_is_in_use }
 import ./flat_table { FlatTable }
-import ./history { Epoch, History, Kept, Link, Version, no_link, unwritten }
+import ./history { Epoch, History, Kept, Link, Version, no_link, seen_value_is_held, unwritten }
 import ./marks { MarkStore, Marked, Marks, each_bit }
 import ./ordered_ids { OrderedIds }
 import ./reports { CandidateId, Count, Outcome, PrecinctId, Report, ReportId }
 import ./rows { Row, Spill }
 import ./standings { Standings, outcome_of }
-import ./tallies { Place, Tallies }
+import ./tallies { Place, Tallies, Tally }
 
 pub data PrecinctTotal { precinct: PrecinctId, revision: Int, votes: Int }
 
 // A precinct is reporting if its report has at least one count.
 pub data Summary { votes: Int, precincts_reporting: Int }
+
+pub spec fn is_summary_of(summary: Summary, standings: Standings) -> Bool {
+  summary.votes == standings.all_votes()
+    and summary.precincts_reporting == standings.precincts_reporting()
+}
 
 // A count is none on the side where the precinct's report doesn't list the candidate.
 pub data Change { precinct: PrecinctId, candidate: CandidateId, before: u32?, after: u32? }
@@ -95,7 +100,10 @@ pub spec fn Precincts.report_in(self, epoch: Epoch, precinct: PrecinctId) -> Rep
 
 // What holds between calls.
 pub spec fn Precincts.agrees_with(self, tallies: Tallies) -> Bool {
-  @is_backed_by(tallies) and @is_tidy()
+  @is_backed_by(tallies)
+    and @is_tidy()
+    and are_totals_of(tallies, @standings)
+    and is_summary_of(@summary, @standings)
 }
 
 // No row is left that's neither a precinct's newest nor needed by a pin.
@@ -218,6 +226,7 @@ inline fn Precincts.correct(
   }
 
   var marks = @tally_changes(replaced.value, row, edit tallies)
+  proof totals_stay_right(@standings, row, old tallies, tallies)
   @summary.votes += row.total() - replaced.value.total()
 
   if @overwrite(at, row) {
@@ -320,6 +329,7 @@ inline fn Precincts.add_first(edit self, report: Report, edit tallies: Tallies) 
 
   row = @make_row(report, edit tallies)
   marks = @tally_first(row, report, edit tallies)
+  proof totals_stay_right(@standings, row, old tallies, tallies)
   @insert(u32(report.precinct), row, marks)
 }
 
@@ -332,9 +342,19 @@ inline fn Precincts.tally_first(
 ) -> Marks {
   proved require @is_backed_by(tallies) and @owns(row) and identical(row.report, report)
   claim @has_only_tallied(tallies, old self, old tallies)
+  claim totals_follow(old tallies, tallies, none, row)
+  claim @summary.votes == old @summary.votes + report.total()
+  claim @summary.precincts_reporting
+    == old @summary.precincts_reporting + Int(report.counts.size > 0)
 
+  proof row_has_places(row, self, tallies)
   places = @ballots.places(row.ballot)
   for i, count in report.counts {
+    invariant every place: Place {
+      share = if row.position_of(place) is some(at) and at < i { row.share_of(place) } else { none }
+      follows((old tallies).newest(place), tallies.newest(place), none, share)
+    }
+
     invariant tallies.has_places_of(old tallies)
       and tallies.history.has_pins_of(old tallies.history)
 
@@ -389,6 +409,9 @@ inline fn Precincts.tally_changes(
   edit tallies: Tallies,
 ) -> Marks {
   proved require @is_backed_by(tallies) and @owns(before) and @owns(after)
+  claim totals_follow(old tallies, tallies, before, after) and @summary.votes == old @summary.votes
+  claim @summary.precincts_reporting - old @summary.precincts_reporting
+    == Int(after.report.counts.size > 0) - Int(before.report.counts.size > 0)
   claim @has_only_tallied(tallies, old self, old tallies)
 
   if not are_alike(before, after) { return @tally_any_changes(before, after, edit tallies) }
@@ -396,7 +419,23 @@ inline fn Precincts.tally_changes(
   places = @ballots.places(after.ballot)
   changed = before.differences(after)
   spec at_first = tallies
-  each_bit(changed, i => {
+  proof {
+    row_has_places(before, self, tallies)
+    row_has_places(after, self, tallies)
+  }
+
+  var next: ProofOnly<Int> = proof_only(0)
+  each_bit(changed, edit next, i => {
+    invariant every place: Place {
+      is_done = after.position_of(place) is some(at) and at < next
+      follows(
+        at_first.newest(place),
+        tallies.newest(place),
+        before.share_of(place),
+        if is_done { after.share_of(place) } else { before.share_of(place) },
+      )
+    }
+
     invariant tallies.has_places_of(at_first) and tallies.history.has_pins_of(at_first.history)
 
     tallies.add(places[i], Int(after.lanes[i]) - Int(before.lanes[i]), precincts: 0)
@@ -410,17 +449,48 @@ fn are_alike(a: Row, b: Row) -> Bool { a.ballot == b.ballot and a.is_compact() a
 
 fn Precincts.tally_any_changes(edit self, before: Row, after: Row, edit tallies: Tallies) -> Marks {
   proved require @is_backed_by(tallies) and @owns(before) and @owns(after)
+  claim totals_follow(old tallies, tallies, before, after) and @summary.votes == old @summary.votes
+  claim @summary.precincts_reporting - old @summary.precincts_reporting
+    == Int(after.report.counts.size > 0) - Int(before.report.counts.size > 0)
   claim @has_only_tallied(tallies, old self, old tallies)
 
+  proof {
+    row_has_places(before, self, tallies)
+    row_has_places(after, self, tallies)
+  }
+
+  written = @tally_pairs(before, after, edit tallies)
   (old_places, new_places) = (@ballots.places(before.ballot), @ballots.places(after.ballot))
-  var written = List<Place>()
+  @summary.precincts_reporting += Int(new_places.size > 0) - Int(old_places.size > 0)
+  @marks.of_places(written, edit tallies)
+}
+
+// Returns the places of the counts that changed.
+inline fn Precincts.tally_pairs(
+  self,
+  before: Row,
+  after: Row,
+  edit tallies: Tallies,
+) -> List<Place> {
+  proved require @is_backed_by(tallies) and @owns(before) and @owns(after)
+  claim totals_follow(old tallies, tallies, before, after) and (old tallies).are_in_use(result)
+  claim tallies.has_places_of(old tallies) and tallies.history.has_pins_of(old tallies.history)
+
+  (old_places, new_places) = (@ballots.places(before.ballot), @ballots.places(after.ballot))
+  var written = List<Place>(), next: ProofOnly<Int> = proof_only(0)
   spec at_first = tallies
   proof {
     row_has_places(before, self, tallies)
     row_has_places(after, self, tallies)
   }
 
-  each_pair(@ballots.candidates(before.ballot), @ballots.candidates(after.ballot), (_, i, j) => {
+  each_pair(@candidates(before), @candidates(after), edit next, (_candidate, i, j) => {
+    invariant every at: Place {
+      is_done = at_first.holder_of(at) is some(holder) and Int(holder) < next
+      share = if is_done { after.share_of(at) } else { before.share_of(at) }
+      follows(at_first.newest(at), tallies.newest(at), before.share_of(at), share)
+    }
+
     invariant tallies.has_places_of(at_first) and tallies.history.has_pins_of(at_first.history)
     invariant at_first.are_in_use(written)
 
@@ -429,6 +499,21 @@ fn Precincts.tally_any_changes(edit self, before: Row, after: Row, edit tallies:
       new_places[at]
     } else {
       old_places[i else panic("one side lists them")]
+    }
+
+    prove old_votes == before.report.votes_for(_candidate)
+    prove new_votes == after.report.votes_for(_candidate)
+    prove every other: Place {
+      (at_first.users_of(other) > 0 and at_first.holder_of(other) == _candidate) == (other == place)
+    }
+
+    prove old_votes == before.share_of(place) and new_votes == after.share_of(place)
+    prove every other: Place {
+      if other != place
+          and at_first.holder_of(other) is some(holder)
+          and next <= Int(holder) <= Int(_candidate) {
+        before.share_of(other) is none and after.share_of(other) is none
+      }
     }
 
     if old_votes != new_votes {
@@ -443,26 +528,56 @@ fn Precincts.tally_any_changes(edit self, before: Row, after: Row, edit tallies:
     }
   })
 
-  @summary.precincts_reporting += Int(new_places.size > 0) - Int(old_places.size > 0)
-  @marks.of_places(written, edit tallies)
+  written
+}
+
+inline fn Precincts.candidates(self, row: Row) -> [CandidateId] {
+  claim if @owns(row) { result == row.report.candidates() and are_ascending(result) }
+
+  @ballots.candidates(row.ballot)
 }
 
 inline fn Precincts.votes_at(self, row: Row, position: Int?) -> u32? {
+  claim (result is none) == (position is none)
+  claim if @owns(row) and position is some(at) and row.report.counts.get(at) is some(count) {
+    result == count.votes
+  }
+
   @spill.votes_at(row, try position)
 }
 
-// Visits each candidate who is in either sorted list, in order, with their position in each.
-inline fn each_pair(left: [CandidateId], right: [CandidateId], visit: fn(CandidateId, Int?, Int?)) {
+// Visits each candidate who is in either sorted list, in order, with their position in each. To the
+// caller's invariant, those below `next` are done.
+inline fn each_pair(
+  left: [CandidateId],
+  right: [CandidateId],
+  edit next: ProofOnly<Int>,
+  visit: fn(CandidateId, Int?, Int?),
+) {
+  spec are_sorted = are_ascending(left) and are_ascending(right)
+
+  proved require next == 0
+  claim if are_sorted {
+    are_done_before(left, left.size, next) and are_done_before(right, right.size, next)
+  }
+
   var i = 0, j = 0
   while i < left.size or j < right.size {
+    invariant if are_sorted {
+      are_done_before(left, i, next) and are_done_before(right, j, next)
+    }
+
     if j == right.size or (i < left.size and left[i] < right[j]) {
       visit(left[i], i, none)
+      next = proof_only(Int(left[i]) + 1)
       i += 1
     } else if i == left.size or right[j] < left[i] {
       visit(right[j], none, j)
+      next = proof_only(Int(right[j]) + 1)
       j += 1
     } else {
       visit(left[i], i, j)
+      next = proof_only(Int(left[i]) + 1)
       i += 1
       j += 1
     }
@@ -755,8 +870,9 @@ inline fn Precincts.list_changes(
   edit changes: List<Change>,
 ) {
   candidates = @ballots.candidates(new_row.ballot)
+  var next: ProofOnly<Int> = proof_only(0)
   if are_alike(old_row, new_row) {
-    each_bit(old_row.differences(new_row), i => {
+    each_bit(old_row.differences(new_row), edit next, i => {
       changes.push(Change {
         precinct,
         candidate: candidates[i],
@@ -765,7 +881,7 @@ inline fn Precincts.list_changes(
       })
     })
   } else {
-    each_pair(@ballots.candidates(old_row.ballot), candidates, (candidate, i, j) => {
+    each_pair(@ballots.candidates(old_row.ballot), candidates, edit next, (candidate, i, j) => {
       (before, after) = (@votes_at(old_row, i), @votes_at(new_row, j))
       if before != after { changes.push(Change { precinct, candidate, before, after }) }
     })

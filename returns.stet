@@ -6,12 +6,14 @@
 pub module
 
 import ./history { Epoch, renumbering_keeps_readers }
-import ./precincts { Precincts }
+import ./precincts { Precincts, is_summary_of, total_is_at_place }
 import ./readers { Readers }
 import ./reports
 import ./standings { outcome_of }
-import ./tallies { Tallies }
+import ./tallies { Place, Tallies }
 import ./rows
+
+pub type Tally = tallies.Tally
 
 pub type Row = rows.Row
 
@@ -43,12 +45,19 @@ pub unique port type Results {
   claim @precincts.agrees_with(@tallies)
   // An epoch is pinned once for each open snapshot of it, and so only while there is one.
   claim every epoch: Epoch {
-    @precincts.history.readers_of(epoch) == @readers.values().count(view => view.precincts == epoch)
+    @precincts.history.readers_of(epoch) == precinct_readers(@readers.values(), epoch)
   }
   claim every epoch: Epoch {
-    @tallies.history.readers_of(epoch) == @readers.values().count(view => view.tallies == epoch)
+    @tallies.history.readers_of(epoch) == tally_readers(@readers.values(), epoch)
   }
   claim every view in @readers.values() { @precincts.shows(view.precincts, view.standings) }
+  claim every view in @readers.values() { is_summary_of(view.summary, view.standings) }
+  claim every view in @readers.values() {
+    every place: Place {
+      view.standings.add_up_to(@tallies.tally_in(view.tallies, place), place)
+    }
+  }
+  claim every view in @readers.values() { @tallies.history.is_pinned(view.tallies) }
   // What a snapshot sees never changes, and only `close` can end it.
   claim every method except [close] {
     every snapshot: Snapshot {
@@ -167,9 +176,27 @@ pub fn Results.close(edit self, snapshot: Snapshot) fails NotOpen {
     other == snapshot or identical(@seen_by(other), (old self).seen_by(other))
   }
 
+  spec before = self
   view = @readers.close(snapshot)
+  proof one_reader_leaves(before.readers.values(), @readers.values(), view)
   @precincts.unpin(view.precincts, edit @tallies)
   @tallies.unpin(view.tallies)
+  prove every other in @readers.values() {
+    any held in before.readers.values() { identical(held, other) }
+  }
+
+  prove every other in @readers.values() {
+    @precincts.history.readers_of(other.precincts) > 0
+      and @tallies.history.readers_of(other.tallies) > 0
+  }
+
+  prove every epoch: Epoch {
+    every place: Place {
+      if @tallies.history.is_pinned(epoch) {
+        @tallies.tally_in(epoch, place) == before.tallies.tally_in(epoch, place)
+      }
+    }
+  }
 }
 
 // Returns none if the precinct hasn't reported, or its report doesn't list the candidate.
@@ -204,7 +231,15 @@ pub simd fn Results.report(self, snapshot: Snapshot, precinct: PrecinctId) -> Re
 
 // Returns a candidate's votes in all precincts. Totals are kept up to date, so this is one lookup.
 pub fn Results.total(self, snapshot: Snapshot, candidate: CandidateId) -> Int fails NotOpen {
-  @tallies.total(candidate, @view(snapshot).tallies)
+  claim if @seen_by(snapshot) is some(seen) {
+    succeeds and result == seen.total(candidate)
+  } else {
+    fails
+  }
+
+  view = @view(snapshot)
+  proof total_is_at_place(@precincts, @tallies, view.precincts, view.standings, candidate)
+  @tallies.total(candidate, view.tallies)
 }
 
 // Returns a total for each candidate that some report lists, in order of id.
@@ -218,6 +253,12 @@ pub fn Results.precinct_totals(self, snapshot: Snapshot) -> List<PrecinctTotal> 
 }
 
 pub fn Results.summary(self, snapshot: Snapshot) -> Summary fails NotOpen {
+  claim if @seen_by(snapshot) is some(seen) {
+    succeeds and is_summary_of(result, seen)
+  } else {
+    fails
+  }
+
   @view(snapshot).summary
 }
 
@@ -236,3 +277,26 @@ pub fn Results.old_version_count(self) -> Int {
 }
 
 fn Results.view(self, snapshot: Snapshot) -> View { @readers.get(snapshot) else fail NotOpen {} }
+
+spec fn precinct_readers(views: [View], epoch: Epoch) -> Int {
+  views.count(view => view.precincts == epoch)
+}
+
+spec fn tally_readers(views: [View], epoch: Epoch) -> Int {
+  views.count(view => view.tallies == epoch)
+}
+
+proof fn one_reader_leaves(was: [View], now: [View], gone: View) {
+  require is_permutation(now + [gone], was)
+  claim every epoch: Epoch {
+    precinct_readers(now, epoch) == precinct_readers(was, epoch) - Int(gone.precincts == epoch)
+  }
+
+  claim every epoch: Epoch {
+    tally_readers(now, epoch) == tally_readers(was, epoch) - Int(gone.tallies == epoch)
+  }
+
+  claim every view in now {
+    precinct_readers(now, view.precincts) > 0 and tally_readers(now, view.tallies) > 0
+  }
+}

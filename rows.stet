@@ -33,6 +33,13 @@ const spilled: u32 = 0xffff_ffff
 
 type Field = start | size | revision | total
 
+pub spec fn Row.position_of(self, place: Place) -> Int? { @places.find(place) }
+
+// What the row adds to the total at a place.
+pub spec fn Row.share_of(self, place: Place) -> u32? {
+  @report.counts.get(try @position_of(place))?.votes
+}
+
 pub fn Row.blank() -> Row {
   Row {
     ballot: 0,

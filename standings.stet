@@ -2,6 +2,7 @@
 
 import ./reports { CandidateId, Outcome, PrecinctId, Report }
 import ./rows { Row }
+import ./tallies { Place, Tally }
 
 // The report that stands for each precinct at one moment.
 pub spec data Standings { rows: SpecMap<u32, Row> = SpecMap<u32, Row>() }
@@ -14,7 +15,39 @@ pub spec fn Standings.votes(self, precinct: PrecinctId, candidate: CandidateId) 
   if @report(precinct) is some(report) { report.votes_for(candidate) } else { none }
 }
 
+pub spec fn Standings.total(self, candidate: CandidateId) -> Int {
+  @rows.entry_list().sum(entry => Int(entry.value.report.votes_for(candidate) else 0))
+}
+
+pub spec fn Standings.precincts_listing(self, candidate: CandidateId) -> Int {
+  @rows.entry_list().count(entry => entry.value.report.votes_for(candidate) is not none)
+}
+
+pub spec fn Standings.all_votes(self) -> Int {
+  @rows.entry_list().sum(entry => entry.value.report.total())
+}
+
+pub spec fn Standings.precincts_reporting(self) -> Int {
+  @rows.entry_list().count(entry => entry.value.report.counts.size > 0)
+}
+
+// A place may pass from one candidate to another, but a row's share of it never changes. So the
+// proofs follow each total by its place.
+pub spec fn Standings.add_up_to(self, tally: Tally, place: Place) -> Bool {
+  opaque
+
+  tally.votes == @rows.entry_list().sum(entry => Int(entry.value.share_of(place) else 0))
+    and tally.precincts
+      == @rows.entry_list().count(entry => entry.value.share_of(place) is not none)
+}
+
 pub spec fn Standings.with_row(self, row: Row) -> Standings {
+  spec replaced = @report(row.report.precinct) else Report.blank()
+
+  claim result.all_votes() == @all_votes() + row.report.total() - replaced.total()
+  claim result.precincts_reporting()
+    == @precincts_reporting() + Int(row.report.counts.size > 0) - Int(replaced.counts.size > 0)
+
   Standings { rows: @rows.with_entry(u32(row.report.precinct), row) }
 }
 

@@ -151,3 +151,10 @@ proof fn counts_match<R: Exact>(
     every i in 0..left.size { (epoch_of(left[i]) == a) == (epoch_of(right[i]) == b) }
   claim left.count(reader => epoch_of(reader) == a) == right.count(reader => epoch_of(reader) == b)
 }
+
+pub proof fn seen_value_is_held<V: Plain>(history: History<V>, epoch: Epoch, key: u32) {
+  claim if history.value_in(epoch, key) is some(value) {
+    identical(history.newest(key), some(value))
+      or any link: Link { identical(history.stored_at(link), some((key, value))) }
+  }
+}

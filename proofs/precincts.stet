@@ -87,6 +87,80 @@ proof fn row_has_places(row: Row, precincts: Precincts, tallies: Tallies) {
   claim precincts.marks.is_backed_by(tallies)
   claim tallies.are_in_use(row.places) and row.places.size == row.report.counts.size
   claim every i, count in row.report.counts { tallies.holder_of(row.places[i]) == count.candidate }
+  claim every i, place in row.places { row.position_of(place) == i }
+  claim every place: Place {
+    row.share_of(place)
+      == if tallies.users_of(place) > 0 and tallies.holder_of(place) is some(holder) {
+        row.report.votes_for(holder)
+      } else {
+        none
+      }
+  }
 
   ballot_has_places(precincts.ballots, row.ballot, row.report, tallies)
+}
+
+// A total has changed as much as one of its counts has.
+spec fn follows(was: Tally, now: Tally, before: u32?, after: u32?) -> Bool {
+  now.votes - was.votes == Int(after else 0) - Int(before else 0)
+    and now.precincts - was.precincts == Int(after is not none) - Int(before is not none)
+}
+
+spec fn totals_follow(was: Tallies, now: Tallies, before: Row?, after: Row) -> Bool {
+  every place: Place {
+    share = if before is some(row) { row.share_of(place) } else { none }
+    follows(was.newest(place), now.newest(place), share, after.share_of(place))
+  }
+}
+
+spec fn are_totals_of(tallies: Tallies, standings: Standings) -> Bool {
+  every place: Place { standings.add_up_to(tallies.newest(place), place) }
+}
+
+proof fn totals_stay_right(standings: Standings, row: Row, was: Tallies, now: Tallies) {
+  require are_totals_of(was, standings)
+  require totals_follow(was, now, standings.rows.get(u32(row.report.precinct)), row)
+  claim are_totals_of(now, standings.with_row(row))
+}
+
+// A candidate's counts are the shares of their place, and one who has no place has no counts.
+pub proof fn total_is_at_place(
+  precincts: Precincts,
+  tallies: Tallies,
+  epoch: Epoch,
+  seen: Standings,
+  candidate: CandidateId,
+) {
+  require precincts.agrees_with(tallies), precincts.shows(epoch, seen)
+  claim if tallies.place_of(candidate) is some(place) {
+    every tally: Tally {
+      if seen.add_up_to(tally, place) {
+        tally.votes == seen.total(candidate)
+          and tally.precincts == seen.precincts_listing(candidate)
+      }
+    }
+  } else {
+    seen.total(candidate) == 0 and seen.precincts_listing(candidate) == 0
+  }
+
+  prove tallies.is_valid()
+  prove every entry in seen.rows.entry_list() {
+    entry.value.report.votes_for(candidate)
+      == if tallies.place_of(candidate) is some(place) { entry.value.share_of(place) } else { none }
+  } by {
+    prove identical(precincts.history.value_in(epoch, entry.key), some(entry.value))
+    seen_value_is_held(precincts.history, epoch, entry.key)
+    row_has_places(entry.value, precincts, tallies)
+  }
+}
+
+spec fn are_ascending(candidates: [CandidateId]) -> Bool {
+  every j in 0..candidates.size {
+    every i in 0..j { candidates[i] < candidates[j] }
+  }
+}
+
+spec fn are_done_before(candidates: [CandidateId], position: Int, next: Int) -> Bool {
+  0 <= position <= candidates.size
+    and every i, candidate in candidates { (Int(candidate) < next) == (i < position) }
 }
