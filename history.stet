@@ -122,6 +122,15 @@ pub type History<V: Plain> {
       }
     }
   }
+  // No two versions of a key are from the same time.
+  claim every kept: Kept {
+    if @heads.get(kept.key) is some(head) { @until(kept) <= head.born }
+  }
+  claim every a: Kept {
+    every b: Kept {
+      a == b or a.key != b.key or @until(a) <= b.born or @until(b) <= a.born
+    }
+  }
   // A pin keeps just the replaced versions that it's the newest to see, and each of those once.
   claim every at, pin in @pins {
     every kept: Kept {
@@ -551,11 +560,28 @@ pub inline fn History.set_written(edit self, link: Link, written: u32) {
   @versions[link].written = written
 }
 
+// The epoch sees the value at this link, or no value if that's `unwritten`.
+pub spec fn History.is_seen_at(self, link: Link, epoch: Epoch, key: u32) -> Bool {
+  if @versions.get(link) is some(version) {
+    identical(@value_in(epoch, key), some(version.value))
+      and identical(@stored_at(link), some((key, version.value)))
+  } else {
+    @value_in(epoch, key) is none
+  }
+}
+
 // Returns what the earlier of two pinned epochs sees of each key that was written between them.
 // Each such version is kept by exactly one pin from that epoch up to the later one.
 pub fn History.replaced_between(self, earlier: Epoch, later: Epoch) -> List<Kept> {
+  proved require earlier <= later
   claim every kept: Kept {
     result.count_of(kept) == Int(kept.born <= earlier < @until(kept) <= later)
+  }
+
+  claim every kept in result { @is_seen_at(kept.link, earlier, kept.key) }
+  claim every key: u32 {
+    times = result.count(kept => kept.key == key)
+    times == 1 or (times == 0 and identical(@value_in(earlier, key), @value_in(later, key)))
   }
 
   var replaced = List<Kept>()
@@ -568,6 +594,7 @@ pub fn History.replaced_between(self, earlier: Epoch, later: Epoch) -> List<Kept
     @pins[at].list_born_by(earlier, edit replaced)
   }
 
+  proof replaced_are_the_changes(self, earlier, later, replaced)
   replaced
 }
 
@@ -605,6 +632,18 @@ pub fn History.renumber(edit self, edit slots: [Version<V>]) {
   @now = Epoch(@pins.size)
   prove every at, pin in before.pins { before.rank_of(pin.epoch) == at }
   prove every at, pin in @pins { pin.epoch == at and before.is_pinned(before.pins[at].epoch) }
+  prove every a: Epoch {
+    every b: Epoch {
+      if a <= b { before.rank_of(a) <= before.rank_of(b) }
+    }
+  }
+
+  prove every kept: Kept {
+    was = before.with_own_birth(kept)
+    @until(kept)
+      == if before.rank_of(was.born) == kept.born { before.rank_of(before.until(was)) } else { 0 }
+  }
+
   prove every kept: Kept {
     if before.until(kept) > 0 {
       @until(Kept { ..kept, born: before.rank_of(kept.born) }) == before.rank_of(before.until(kept))
@@ -617,7 +656,7 @@ pub fn History.renumber(edit self, edit slots: [Version<V>]) {
         == Int(kept.born <= pin.epoch < @until(kept) <= epoch_after(@pins, @now, at))
     }
   } by {
-    was = Kept { ..kept, born: before.versions.get(kept.link)?.born else 0 }
+    was = before.with_own_birth(kept)
     listed = before.pins[at].kept
     prove every other in listed { listed.count_of(other) > 0 and before.until(other) > 0 }
     count_renumbered(listed, before.pins, kept, was.born)

@@ -3,6 +3,17 @@
 
 import sorted/numbers { sort_u64s }
 
+// Two numbers in one, which sorts by the first.
+pub inline fn pair(high: u32, low: u32) -> u64 {
+  claim high_half(result) == high and low_half(result) == low
+
+  (u64(high) << 32) | u64(low)
+}
+
+pub inline fn high_half(entry: u64) -> u32 { u32(entry >> 32) }
+
+pub inline fn low_half(entry: u64) -> u32 { u32.wrap(entry) }
+
 // How many items a merge may move for each unit of other work.
 const moves_per_work = 16
 

@@ -3,17 +3,17 @@
 //
 // Every change to a count is also made to the Tallies that's passed in.
 
-part proofs/precincts
+part changes, proofs/precincts
 
 import sorted/numbers { sort_u64s }
 import ./ballots { BallotId, Ballots, ballot_has_places, ballot_is_in_use }
 import ./flat_table { FlatTable }
 import ./history { Epoch, History, Kept, Link, Version, no_link, seen_value_is_held, unwritten }
 import ./marks { MarkStore, Marked, Marks, each_bit }
-import ./ordered_ids { OrderedIds }
+import ./ordered_ids { OrderedIds, high_half, low_half, pair }
 import ./reports { CandidateId, Count, Outcome, PrecinctId, Report, ReportId }
 import ./rows { Row, Spill }
-import ./standings { Standings, outcome_of }
+import ./standings { Standings, outcome_of, votes_in }
 import ./tallies { Place, Tallies, Tally }
 
 pub data PrecinctTotal { precinct: PrecinctId, revision: Int, votes: Int }
@@ -399,7 +399,7 @@ simd fn Precincts.grow(edit self) {
   @order.update_all(entry => order_entry(u32(entry >> 32), @newest.position_of(u32(entry >> 32))))
 }
 
-fn order_entry(key: u32, position: Int) -> u64 { (u64(key) << 32) | u64(u32(position)) }
+fn order_entry(key: u32, position: Int) -> u64 { pair(key, u32(position)) }
 
 // Brings the totals from one of a precinct's rows to the next, and marks the counts that changed.
 inline fn Precincts.tally_changes(
@@ -771,8 +771,7 @@ pub inline fn Precincts.votes(
   epoch: Epoch,
 ) -> u32? {
   proved require @history.is_pinned(epoch)
-  claim result
-    == if @report_in(epoch, precinct) is some(report) { report.votes_for(candidate) } else { none }
+  claim result == votes_in(@report_in(epoch, precinct), candidate)
 
   row = try @row(precinct, epoch)
   prove is_whole(row, @ballots, @spill) and @ballots.is_valid()
@@ -822,68 +821,4 @@ pub simd fn Precincts.totals(self, epoch: Epoch) -> List<PrecinctTotal> {
 
     totals
   })
-}
-
-pub simd fn Precincts.changes(self, from: Epoch, to: Epoch) -> List<Change> {
-  proved require @history.is_pinned(from) and @history.is_pinned(to)
-
-  later = max(from, to)
-  written = @history.replaced_between(min(from, to), later)
-  var entries = written.map(kept => (u64(kept.key) << 32) | u64(kept.link))
-
-  sort_u64s(edit entries)
-  var changes = List<Change>()
-  for i, entry in entries {
-    if entries.get(i + 8) is some(upcoming) {
-      @prefetch(u32(upcoming >> 32))
-      @history.prefetch(u32.wrap(upcoming))
-    }
-
-    precinct = PrecinctId(entry >> 32)
-    new_row = @row(precinct, later) else panic("a precinct that was written has a row")
-    if @history.versions.get(u32.wrap(entry)) is some(replaced) {
-      @list_changes(precinct, replaced.value, new_row, edit changes)
-    } else {
-      for at, candidate in @ballots.candidates(new_row.ballot) {
-        changes.push(Change {
-          precinct,
-          candidate,
-          before: none,
-          after: @spill.votes_at(new_row, at),
-        })
-      }
-    }
-  }
-
-  if to < from {
-    for edit change in changes { swap(edit change.before, edit change.after) }
-  }
-
-  changes
-}
-
-inline fn Precincts.list_changes(
-  self,
-  precinct: PrecinctId,
-  old_row: Row,
-  new_row: Row,
-  edit changes: List<Change>,
-) {
-  candidates = @ballots.candidates(new_row.ballot)
-  var next: ProofOnly<Int> = proof_only(0)
-  if are_alike(old_row, new_row) {
-    each_bit(old_row.differences(new_row), edit next, i => {
-      changes.push(Change {
-        precinct,
-        candidate: candidates[i],
-        before: old_row.lanes[i],
-        after: new_row.lanes[i],
-      })
-    })
-  } else {
-    each_pair(@ballots.candidates(old_row.ballot), candidates, edit next, (candidate, i, j) => {
-      (before, after) = (@votes_at(old_row, i), @votes_at(new_row, j))
-      if before != after { changes.push(Change { precinct, candidate, before, after }) }
-    })
-  }
 }

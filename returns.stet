@@ -6,10 +6,10 @@
 pub module
 
 import ./history { Epoch, renumbering_keeps_readers }
-import ./precincts { Precincts, is_summary_of, total_is_at_place }
+import ./precincts { Precincts, is_change, is_summary_of, total_is_at_place }
 import ./readers { Readers }
 import ./reports
-import ./standings { outcome_of }
+import ./standings { outcome_of, votes_in }
 import ./tallies { Place, Tallies }
 import ./rows
 
@@ -207,7 +207,7 @@ pub simd fn Results.votes(
   candidate: CandidateId,
 ) -> u32? fails NotOpen {
   claim if @seen_by(snapshot) is some(seen) {
-    succeeds and result == seen.votes(precinct, candidate)
+    succeeds and result == votes_in(seen.report(precinct), candidate)
   } else {
     fails
   }
@@ -266,6 +266,16 @@ pub fn Results.summary(self, snapshot: Snapshot) -> Summary fails NotOpen {
 // `before` is the count in `from`, which may be the later of the two. The time that this takes
 // depends on what was written between them, and not on the size of the table.
 pub fn Results.changes(self, from: Snapshot, to: Snapshot) -> List<Change> fails NotOpen {
+  // Each count that differs is listed once, and nothing else is.
+  claim if @seen_by(from) is some(before) and @seen_by(to) is some(after) {
+    succeeds and every change: Change {
+      result.count_of(change)
+        == Int(is_change(change, before.report(change.precinct), after.report(change.precinct)))
+    }
+  } else {
+    fails
+  }
+
   @precincts.changes(@view(from).precincts, @view(to).precincts)
 }
 

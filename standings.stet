@@ -11,8 +11,8 @@ pub spec fn Standings.report(self, precinct: PrecinctId) -> Report? {
   if @rows.get(u32(precinct)) is some(row) { some(row.report) } else { none }
 }
 
-pub spec fn Standings.votes(self, precinct: PrecinctId, candidate: CandidateId) -> u32? {
-  if @report(precinct) is some(report) { report.votes_for(candidate) } else { none }
+pub spec fn votes_in(report: Report?, candidate: CandidateId) -> u32? {
+  (try report).votes_for(candidate)
 }
 
 pub spec fn Standings.total(self, candidate: CandidateId) -> Int {

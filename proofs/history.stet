@@ -102,6 +102,10 @@ spec fn renumbered_copies<V: Plain>(
   rest.with_entry(Epoch(pin_count - 1), last)
 }
 
+spec fn History.with_own_birth(self, kept: Kept) -> Kept {
+  Kept { ..kept, born: @versions.get(kept.link)?.born else 0 }
+}
+
 // Renumbering can't make two of a pin's versions the same, since each has its own link.
 proof fn count_renumbered(listed: [Kept], pins: [Pin], kept: Kept, born: Epoch) {
   require every other in listed { other.link != kept.link or other.born == born }
@@ -157,4 +161,35 @@ pub proof fn seen_value_is_held<V: Plain>(history: History<V>, epoch: Epoch, key
     identical(history.newest(key), some(value))
       or any link: Link { identical(history.stored_at(link), some((key, value))) }
   }
+}
+
+proof fn replaced_are_the_changes<V: Plain>(
+  history: History<V>,
+  earlier: Epoch,
+  later: Epoch,
+  replaced: [Kept],
+) {
+  require earlier <= later, history.is_pinned(earlier), history.is_pinned(later)
+  require every kept: Kept {
+    replaced.count_of(kept) == Int(kept.born <= earlier < history.until(kept) <= later)
+  }
+
+  claim every kept in replaced { history.is_seen_at(kept.link, earlier, kept.key) }
+  claim every key: u32 {
+    times = replaced.count(kept => kept.key == key)
+    times == 1
+      or (times == 0 and identical(history.value_in(earlier, key), history.value_in(later, key)))
+  } by {
+    if replaced.first_where(kept => kept.key == key) is some(found) {
+      prove every kept in replaced { (kept.key == key) == (kept == found) }
+      prove replaced.count(kept => kept.key == key) == replaced.count_of(found)
+    } else {
+      prove every kept: Kept { kept.key != key or replaced.count_of(kept) == 0 }
+      prove every kept: Kept {
+        kept.key != key or not (kept.born <= earlier < history.until(kept) <= later)
+      }
+    }
+  }
+
+  prove every kept in replaced { replaced.count_of(kept) > 0 }
 }

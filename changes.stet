@@ -1,0 +1,255 @@
+// The counts that differ between two pinned epochs, found from the versions that their pins keep.
+
+part of precincts
+
+pub spec fn is_change(change: Change, before: Report?, after: Report?) -> Bool {
+  change.before != change.after
+    and change.before == votes_in(before, change.candidate)
+    and change.after == votes_in(after, change.candidate)
+}
+
+pub spec fn Precincts.has_change(self, change: Change, from: Epoch, to: Epoch) -> Bool {
+  is_change(change, @report_in(from, change.precinct), @report_in(to, change.precinct))
+}
+
+pub simd fn Precincts.changes(self, from: Epoch, to: Epoch) -> List<Change> {
+  proved require @history.is_pinned(from) and @history.is_pinned(to)
+  claim every change: Change {
+    result.count_of(change) == Int(@has_change(change, from, to))
+  }
+
+  var changes = @changes_forward(min(from, to), max(from, to))
+  if to < from { flip_all(edit changes) }
+  changes
+}
+
+inline fn Precincts.changes_forward(self, earlier: Epoch, later: Epoch) -> List<Change> {
+  proved require @history.is_pinned(earlier) and @history.is_pinned(later) and earlier <= later
+  claim every change: Change {
+    result.count_of(change) == Int(@has_change(change, earlier, later))
+  }
+
+  entries = @written_between(earlier, later)
+  var changes = List<Change>()
+  for i, entry in entries {
+    invariant every change: Change {
+      changes.count_of(change)
+        == if @has_change(change, earlier, later) {
+          times_listed(entries[..i], u32(change.precinct))
+        } else {
+          0
+        }
+    }
+
+    if entries.get(i + 8) is some(upcoming) {
+      @prefetch(high_half(upcoming))
+      @history.prefetch(low_half(upcoming))
+    }
+
+    @list_changes_at(
+      PrecinctId(high_half(entry)),
+      low_half(entry),
+      proof_only(earlier),
+      later,
+      edit changes,
+    )
+  }
+
+  changes
+}
+
+// Returns each precinct that was written, in order, paired with the link to its earlier row.
+inline fn Precincts.written_between(self, earlier: Epoch, later: Epoch) -> List<u64> {
+  proved require earlier <= later
+  claim every entry in result {
+    @history.is_seen_at(low_half(entry), earlier, high_half(entry))
+  }
+
+  claim every key: u32 {
+    times = times_listed(result, key)
+    times == 1
+      or (times == 0 and identical(@history.value_in(earlier, key), @history.value_in(later, key)))
+  }
+
+  written = @history.replaced_between(earlier, later)
+  var entries = written.map(kept => pair(kept.key, kept.link))
+  prove every key: u32 {
+    times_listed(entries, key) == written.count(kept => kept.key == key)
+  }
+
+  prove every entry in entries {
+    @history.is_seen_at(low_half(entry), earlier, high_half(entry))
+  }
+
+  sort_u64s(edit entries)
+  entries
+}
+
+spec fn times_listed(entries: [u64], key: u32) -> Int {
+  entries.count(entry => high_half(entry) == key)
+}
+
+inline fn Precincts.list_changes_at(
+  self,
+  precinct: PrecinctId,
+  link: Link,
+  earlier: ProofOnly<Epoch>,
+  later: Epoch,
+  edit changes: List<Change>,
+) {
+  proved require @history.is_seen_at(link, earlier, u32(precinct)) and @history.is_pinned(later)
+  claim adds_changes(
+    old changes,
+    changes,
+    precinct,
+    @report_in(earlier, precinct),
+    @report_in(later, precinct),
+    past_all,
+  )
+
+  new_row = @row(precinct, later) else panic("a precinct that was written has a row")
+  if @history.versions.get(link) is some(replaced) {
+    if are_alike(replaced.value, new_row) {
+      @list_lane_changes(precinct, replaced.value, new_row, edit changes)
+    } else {
+      @list_any_changes(precinct, replaced.value, new_row, edit changes)
+    }
+  } else {
+    @list_first_counts(precinct, new_row, edit changes)
+  }
+}
+
+const past_all = 1 << 32
+
+// The list has gained the precinct's changes for the candidates below `end`, and nothing else.
+spec fn adds_changes(
+  was: [Change],
+  now: [Change],
+  precinct: PrecinctId,
+  before: Report?,
+  after: Report?,
+  end: Int,
+) -> Bool {
+  every change: Change {
+    is_added = change.precinct == precinct
+      and Int(change.candidate) < end
+      and is_change(change, before, after)
+    now.count_of(change) == was.count_of(change) + Int(is_added)
+  }
+}
+
+inline fn Precincts.list_first_counts(
+  self,
+  precinct: PrecinctId,
+  row: Row,
+  edit changes: List<Change>,
+) {
+  proved require @owns(row)
+  claim adds_changes(old changes, changes, precinct, none, some(row.report), past_all)
+
+  prove @spill.holds(row)
+  candidates = @candidates(row)
+  for at, candidate in candidates {
+    spec end = if at < candidates.size { Int(candidates[at]) } else { past_all }
+
+    invariant adds_changes(old changes, changes, precinct, none, some(row.report), end)
+
+    changes.push(Change { precinct, candidate, before: none, after: @spill.votes_at(row, at) })
+  }
+}
+
+inline fn Precincts.list_lane_changes(
+  self,
+  precinct: PrecinctId,
+  old_row: Row,
+  new_row: Row,
+  edit changes: List<Change>,
+) {
+  spec was = old changes
+
+  proved require @owns(old_row) and @owns(new_row) and are_alike(old_row, new_row)
+  claim adds_changes(was, changes, precinct, some(old_row.report), some(new_row.report), past_all)
+
+  candidates = @candidates(new_row)
+  changed = old_row.differences(new_row)
+  prove candidates == old_row.report.candidates()
+  prove every i, candidate in candidates {
+    old_row.report.votes_for(candidate) == u32(old_row.lanes[i])
+      and new_row.report.votes_for(candidate) == u32(new_row.lanes[i])
+  }
+
+  prove every i, candidate in candidates { candidates.find(candidate) == i }
+  prove every change: Change {
+    is_change(change, some(old_row.report), some(new_row.report))
+      == (candidates.find(change.candidate) is some(at)
+        and has_bit32(changed, at)
+        and change.before == u32(old_row.lanes[at])
+        and change.after == u32(new_row.lanes[at]))
+  }
+
+  var next: ProofOnly<Int> = proof_only(0)
+  each_bit(changed, edit next, i => {
+    invariant every change: Change {
+      is_done =
+        change.precinct == precinct and candidates.find(change.candidate) is some(at) and at < next
+      changes.count_of(change)
+        == was.count_of(change)
+          + Int(is_done and is_change(change, some(old_row.report), some(new_row.report)))
+    }
+
+    changes.push(Change {
+      precinct,
+      candidate: candidates[i],
+      before: old_row.lanes[i],
+      after: new_row.lanes[i],
+    })
+  })
+}
+
+inline fn Precincts.list_any_changes(
+  self,
+  precinct: PrecinctId,
+  old_row: Row,
+  new_row: Row,
+  edit changes: List<Change>,
+) {
+  spec was = old changes
+
+  proved require @owns(old_row) and @owns(new_row)
+  claim adds_changes(was, changes, precinct, some(old_row.report), some(new_row.report), past_all)
+
+  var next: ProofOnly<Int> = proof_only(0)
+  each_pair(@candidates(old_row), @candidates(new_row), edit next, (candidate, i, j) => {
+    invariant adds_changes(was, changes, precinct, some(old_row.report), some(new_row.report), next)
+
+    (before, after) = (@votes_at(old_row, i), @votes_at(new_row, j))
+    prove before == old_row.report.votes_for(candidate)
+    prove after == new_row.report.votes_for(candidate)
+    prove every skipped: CandidateId {
+      if next <= Int(skipped) < Int(candidate) {
+        old_row.report.votes_for(skipped) is none and new_row.report.votes_for(skipped) is none
+      }
+    }
+
+    if before != after { changes.push(Change { precinct, candidate, before, after }) }
+  })
+}
+
+inline fn flip_all(edit changes: List<Change>) {
+  claim every change: Change {
+    changes.count_of(change) == (old changes).count_of(flipped(change))
+  } by {
+    count_flipped(old changes, changes, change)
+  }
+
+  for edit listed in changes { swap(edit listed.before, edit listed.after) }
+}
+
+spec fn flipped(change: Change) -> Change {
+  Change { ..change, before: change.after, after: change.before }
+}
+
+proof fn count_flipped(was: [Change], now: [Change], change: Change) {
+  require now.size == was.size, every i, listed in was { now[i] == flipped(listed) }
+  claim now.count_of(change) == was.count_of(flipped(change))
+}
