@@ -85,10 +85,6 @@ inline fn Precincts.written_between(self, earlier: Epoch, later: Epoch) -> List<
   entries
 }
 
-spec fn times_listed(entries: [u64], key: u32) -> Int {
-  entries.count(entry => high_half(entry) == key)
-}
-
 inline fn Precincts.list_changes_at(
   self,
   precinct: PrecinctId,

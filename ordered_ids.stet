@@ -19,13 +19,53 @@ const moves_per_work = 16
 
 pub type OrderedIds { merged: List<u64> = [], toggled: List<u64> = [], work: Int = 0 }
 
-pub fn OrderedIds.new() -> OrderedIds { OrderedIds {} }
+// A number is in the set if it's here an odd number of times.
+pub spec fn OrderedIds.entries(self) -> [u64] { @merged + @toggled }
+
+pub spec fn OrderedIds.has(self, id: u64) -> Bool { @entries().count_of(id) % 2 == 1 }
+
+pub spec fn OrderedIds.is_valid(self) -> Bool { is_ascending(@merged) }
+
+pub spec fn OrderedIds.is_listed_by(self, ids: [u64]) -> Bool {
+  is_ascending(ids) and every id: u64 { ids.count_of(id) == Int(@has(id)) }
+}
+
+pub spec fn is_ascending(ids: [u64]) -> Bool {
+  every j in 0..ids.size {
+    every i in 0..j { ids[i] < ids[j] }
+  }
+}
+
+pub spec fn times_listed(entries: [u64], key: u32) -> Int {
+  entries.count(entry => high_half(entry) == key)
+}
+
+pub fn OrderedIds.new() -> OrderedIds {
+  claim result.is_valid() and result.entries().is_empty()
+
+  OrderedIds {}
+}
 
 // Adds a number that isn't in the set, or removes one that is.
-pub fn OrderedIds.toggle(edit self, id: u64) { @toggled.push(id) }
+pub fn OrderedIds.toggle(edit self, id: u64) {
+  claim @entries() == (old self).entries() + [id] and @is_valid() == (old self).is_valid()
+  claim every other: u64 { @has(other) == ((old self).has(other) != (other == id)) }
+
+  @toggled.push(id)
+}
 
 // Merges the waiting edits, if the work that's been done since the last merge pays for it.
 pub fn OrderedIds.tidy(edit self, work: Int) {
+  spec before = old self
+
+  claim if before.is_valid() {
+    @is_valid() and every id: u64 { @has(id) == before.has(id) }
+  }
+
+  claim every id: u64 {
+    if before.is_valid() { @entries().count_of(id) <= before.entries().count_of(id) }
+  }
+
   if @toggled.is_empty() { return }
 
   @work += work
@@ -46,10 +86,31 @@ pub inline fn OrderedIds.with_sorted<T: Owned>(self, use: fn([u64]) -> T) -> T {
 }
 
 fn merge(sorted: [u64], take toggled: List<u64>) -> List<u64> {
+  claim if is_ascending(sorted) {
+    is_ascending(result) and every id: u64 {
+      result.count_of(id) == (sorted.count_of(id) + toggled.count_of(id)) % 2
+    }
+  }
+
   sort_u64s(edit toggled)
   var merged = List<u64>(), at = 0
   merged.reserve_exact(sorted.size + toggled.size)
-  for id in toggled {
+  for i, id in toggled {
+    invariant 0 <= at <= sorted.size
+    invariant if is_ascending(sorted) { is_ascending(merged) }
+    invariant every done in merged {
+      if is_ascending(sorted) {
+        (at == sorted.size or done < sorted[at]) and (i == toggled.size or done <= toggled[i])
+      }
+    }
+
+    invariant every other: u64 {
+      if is_ascending(sorted) {
+        merged.count_of(other) % 2
+          == (sorted[..at].count_of(other) + toggled[..i].count_of(other)) % 2
+      }
+    }
+
     start = at
     while at < sorted.size and sorted[at] <= id { at += 1 }
     merged.extend(sorted[start..at])
@@ -57,5 +118,11 @@ fn merge(sorted: [u64], take toggled: List<u64>) -> List<u64> {
   }
 
   merged.extend(sorted[at..])
+  proof if is_ascending(sorted) { none_is_repeated(merged) }
   merged
+}
+
+proof fn none_is_repeated(ids: [u64]) {
+  require is_ascending(ids)
+  claim every id: u64 { ids.count_of(id) <= 1 }
 }

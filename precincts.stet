@@ -10,7 +10,7 @@ import ./ballots { BallotId, Ballots, ballot_has_places, ballot_is_in_use }
 import ./flat_table { FlatTable }
 import ./history { Epoch, History, Kept, Link, Version, no_link, seen_value_is_held, unwritten }
 import ./marks { MarkStore, Marked, Marks, each_bit }
-import ./ordered_ids { OrderedIds, high_half, low_half, pair }
+import ./ordered_ids { OrderedIds, high_half, low_half, pair, times_listed }
 import ./reports { CandidateId, Count, Outcome, PrecinctId, Report, ReportId }
 import ./rows { Row, Spill }
 import ./standings { Standings, outcome_of, votes_in }
