@@ -5,6 +5,10 @@ import sorted/numbers { sort_u64s }
 
 // Two numbers in one, which sorts by the first.
 pub inline fn pair(high: u32, low: u32) -> u64 {
+  claim every entry: u64 {
+    (entry == result) == (high_half(entry) == high and low_half(entry) == low)
+  }
+
   claim high_half(result) == high and low_half(result) == low
 
   (u64(high) << 32) | u64(low)
@@ -40,6 +44,10 @@ pub spec fn times_listed(entries: [u64], key: u32) -> Int {
   entries.count(entry => high_half(entry) == key)
 }
 
+pub spec fn has_no_key_twice(entries: [u64]) -> Bool {
+  every key: u32 { times_listed(entries, key) <= 1 }
+}
+
 pub fn OrderedIds.new() -> OrderedIds {
   claim result.is_valid() and result.entries().is_empty()
 
@@ -62,8 +70,14 @@ pub fn OrderedIds.tidy(edit self, work: Int) {
     @is_valid() and every id: u64 { @has(id) == before.has(id) }
   }
 
-  claim every id: u64 {
-    if before.is_valid() { @entries().count_of(id) <= before.entries().count_of(id) }
+  claim if before.is_valid() and has_no_key_twice(before.entries()) {
+    is_permutation(@entries(), before.entries())
+  } by {
+    prove every id: u64 {
+      before.entries().count_of(id) <= times_listed(before.entries(), high_half(id))
+    }
+
+    prove every id: u64 { @entries().count_of(id) == before.entries().count_of(id) }
   }
 
   if @toggled.is_empty() { return }
@@ -125,4 +139,14 @@ fn merge(sorted: [u64], take toggled: List<u64>) -> List<u64> {
 proof fn none_is_repeated(ids: [u64]) {
   require is_ascending(ids)
   claim every id: u64 { ids.count_of(id) <= 1 }
+}
+
+pub proof fn pairs_sort_by_halves() {
+  claim every a: u64 {
+    every b: u64 {
+      (a < b)
+        == (high_half(a) < high_half(b)
+          or (high_half(a) == high_half(b) and low_half(a) < low_half(b)))
+    }
+  }
 }

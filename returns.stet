@@ -244,7 +244,26 @@ pub fn Results.total(self, snapshot: Snapshot, candidate: CandidateId) -> Int fa
 
 // Returns a total for each candidate that some report lists, in order of id.
 pub fn Results.candidate_totals(self, snapshot: Snapshot) -> List<CandidateTotal> fails NotOpen {
-  @tallies.totals(@view(snapshot).tallies)
+  claim if succeeds {
+    every i in 1..result.size { result[i - 1].candidate < result[i].candidate }
+  }
+
+  claim if @seen_by(snapshot) is some(seen) {
+    succeeds
+      and every total: CandidateTotal { result.has(total) == seen.has_candidate_total(total) }
+  } else {
+    fails
+  }
+
+  view = @view(snapshot)
+  prove @tallies.is_valid() and @precincts.shows(view.precincts, view.standings)
+  prove every total: CandidateTotal {
+    @tallies.is_total_in(total, view.tallies) == view.standings.has_candidate_total(total)
+  } by {
+    total_is_at_place(@precincts, @tallies, view.precincts, view.standings, total.candidate)
+  }
+
+  @tallies.totals(view.tallies)
 }
 
 // Returns a total for each precinct that has sent a report, in order of id.

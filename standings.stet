@@ -2,7 +2,7 @@
 
 import ./reports { CandidateId, Outcome, PrecinctId, Report }
 import ./rows { Row }
-import ./tallies { Place, Tally }
+import ./tallies { CandidateTotal, Place, Tally }
 
 // The report that stands for each precinct at one moment.
 pub spec data Standings { rows: SpecMap<u32, Row> = SpecMap<u32, Row>() }
@@ -21,6 +21,12 @@ pub spec fn Standings.total(self, candidate: CandidateId) -> Int {
 
 pub spec fn Standings.precincts_listing(self, candidate: CandidateId) -> Int {
   @rows.entry_list().count(entry => entry.value.report.votes_for(candidate) is not none)
+}
+
+pub spec fn Standings.has_candidate_total(self, total: CandidateTotal) -> Bool {
+  total.votes == @total(total.candidate)
+    and total.precincts == @precincts_listing(total.candidate)
+    and total.precincts > 0
 }
 
 pub spec fn Standings.all_votes(self) -> Int {

@@ -2,7 +2,7 @@
 // time. A candidate has a numbered place in the pages, so that adding to a total needs no search.
 
 import ./history { Epoch, History, Link, Version, no_link }
-import ./ordered_ids { OrderedIds }
+import ./ordered_ids { OrderedIds, high_half, low_half, pair, pairs_sort_by_halves }
 import ./reports { CandidateId }
 
 pub type Place = u32
@@ -75,19 +75,29 @@ pub spec fn Tallies.has_places_of(self, other: Tallies) -> Bool {
   identical(@places, other.places)
     and @holders == other.holders
     and @free_places == other.free_places
+    and (is_order_of(@order, @places) or not is_order_of(other.order, other.places))
 }
 
 pub spec fn Tallies.has_holders_of(self, other: Tallies) -> Bool {
   every place: Place { @holder_of(place) == other.holder_of(place) }
 }
 
+spec fn is_order_of(order: OrderedIds, places: Map<CandidateId, Place>) -> Bool {
+  opaque
+
+  order.is_valid() and every entry: u64 {
+    order.has(entry) == (places.get(CandidateId(high_half(entry))) == low_half(entry))
+  }
+}
+
 // Candidates and the places that are in use match one to one, and the other places are free.
 pub spec fn Tallies.is_valid(self) -> Bool {
-  (every candidate: CandidateId {
-    if @place_of(candidate) is some(place) {
-      @users_of(place) > 0 and @holder_of(place) == candidate
-    }
-  })
+  is_order_of(@order, @places)
+    and (every candidate: CandidateId {
+      if @place_of(candidate) is some(place) {
+        @users_of(place) > 0 and @holder_of(place) == candidate
+      }
+    })
     and (every place: Place {
       if @users_of(place) != 0 {
         @holder_of(place) is some(candidate) and @place_of(candidate) == place
@@ -218,7 +228,7 @@ pub fn Tallies.release_all(edit self, places: [Place]) {
   }
 }
 
-fn order_entry(candidate: CandidateId, place: Place) -> u64 { (u64(candidate) << 32) | u64(place) }
+fn order_entry(candidate: CandidateId, place: Place) -> u64 { pair(u32(candidate), place) }
 
 pub fn Tallies.tidy(edit self, work: Int) { @order.tidy(work) }
 
@@ -323,8 +333,33 @@ const blank_page = Page {}
 
 // Returns a total for each candidate that some report lists, in order of id.
 pub fn Tallies.totals(self, epoch: Epoch) -> List<CandidateTotal> {
+  proved require @is_valid() and @history.is_pinned(epoch)
+  claim @are_totals_in(result, epoch)
+
+  @order.with_sorted(entries => @list_totals(entries, epoch))
+}
+
+pub spec fn Tallies.are_totals_in(self, totals: [CandidateTotal], epoch: Epoch) -> Bool {
+  (every i in 1..totals.size { totals[i - 1].candidate < totals[i].candidate })
+    and every total: CandidateTotal { totals.has(total) == @is_total_in(total, epoch) }
+}
+
+pub spec fn Tallies.is_total_in(self, total: CandidateTotal, epoch: Epoch) -> Bool {
+  total.precincts > 0
+    and @place_of(total.candidate) is some(place)
+    and @tally_in(epoch, place) == Tally { votes: total.votes, precincts: total.precincts }
+}
+
+inline fn Tallies.pages_seen(self, epoch: Epoch) -> List<[Tally]> {
+  proved require @history.is_pinned(epoch)
+  claim result.size == @pages.size
+    and every number, seen in result { @is_page_in(seen, number, epoch) }
+
   var seen = List<[Tally]>()
-  for page in @pages {
+  for number, page in @pages {
+    invariant seen.size == number
+      and every done in 0..number { @is_page_in(seen[done], done, epoch) }
+
     if @history.seen(page, epoch) is some(version) {
       seen.push(version.value.tallies[..])
     } else {
@@ -332,17 +367,56 @@ pub fn Tallies.totals(self, epoch: Epoch) -> List<CandidateTotal> {
     }
   }
 
-  @order.with_sorted(entries => {
-    var totals = List<CandidateTotal>()
-    totals.reserve_exact(entries.size)
-    for entry in entries {
-      place = Place.wrap(entry)
-      Tally { votes, precincts } = seen[place / page_size][place % page_size]
-      if precincts > 0 {
-        totals.push(CandidateTotal { candidate: CandidateId(entry >> 32), votes, precincts })
-      }
+  seen
+}
+
+spec fn Tallies.is_page_in(self, tallies: [Tally], number: Int, epoch: Epoch) -> Bool {
+  key = u32.of(number) else return false
+  if @history.value_in(epoch, key) is some(page) {
+    tallies == page.tallies
+  } else {
+    every tally in tallies { tally == Tally {} }
+  }
+}
+
+inline fn Tallies.list_totals(self, entries: [u64], epoch: Epoch) -> List<CandidateTotal> {
+  proved require is_order_of(@order, @places)
+    and @order.is_listed_by(entries)
+    and @history.is_pinned(epoch)
+  claim @are_totals_in(result, epoch)
+
+  prove every entry: u64 {
+    entries.has(entry) == (@place_of(CandidateId(high_half(entry))) == low_half(entry))
+  } by {
+    prove entries.has(entry) == (entries.count_of(entry) > 0)
+  }
+
+  prove every j in 0..entries.size {
+    every i in 0..j { high_half(entries[i]) < high_half(entries[j]) }
+  } by {
+    pairs_sort_by_halves()
+  }
+
+  seen = @pages_seen(epoch)
+  var totals = List<CandidateTotal>()
+  totals.reserve_exact(entries.size)
+  for at, entry in entries {
+    invariant every i in 1..totals.size { totals[i - 1].candidate < totals[i].candidate }
+    invariant every total in totals {
+      at == entries.size or u32(total.candidate) < high_half(entries[at])
     }
 
-    totals
-  })
+    invariant every total: CandidateTotal {
+      totals.has(total)
+        == (@is_total_in(total, epoch)
+          and entries[..at].has(order_entry(total.candidate, @place_of(total.candidate) else 0)))
+    }
+
+    (candidate, place) = (CandidateId(high_half(entry)), low_half(entry))
+    Tally { votes, precincts } = seen[place / page_size][place % page_size]
+    prove @place_of(candidate) == place and @tally_in(epoch, place) == Tally { votes, precincts }
+    if precincts > 0 { totals.push(CandidateTotal { candidate, votes, precincts }) }
+  }
+
+  totals
 }
