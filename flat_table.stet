@@ -94,17 +94,14 @@ pub fn FlatTable.new(blank: V, seed: u64) -> FlatTable<V> {
 
 // Returns the position of a key's slot.
 pub inline fn FlatTable.find(self, key: u32) -> Int? {
-  proved require @is_valid()
-
   // It finds the key's own slot, and finds nothing only if the key was never added.
-  claim result == @positions.get(key)
+  claim if @is_valid() { result == @positions.get(key) }
   claim if result is some(at) { 0 <= at < @slots.size and @slots[at].owner == key }
 
   (home, tag) = @home(key)
   var group = group_of(home)
   loop {
-    invariant 0 <= group < @tags.size
-    invariant if @positions.get(key) is some(own) {
+    invariant if @is_valid() and @positions.get(key) is some(own) {
       group == own / group_size or is_on_the_way(group, home / group_size, own / group_size)
     }
 
@@ -114,7 +111,7 @@ pub inline fn FlatTable.find(self, key: u32) -> Int? {
         if has_lane(matches, lane) { @tags[group][lane] == tag }
       }
 
-      invariant if @positions.get(key) is some(own) and own / group_size == group {
+      invariant if @is_valid() and @positions.get(key) is some(own) and own / group_size == group {
         has_lane(matches, own % group_size)
       }
 
@@ -130,8 +127,8 @@ pub inline fn FlatTable.find(self, key: u32) -> Int? {
 }
 
 pub inline fn FlatTable.position_of(self, key: u32) -> Int {
-  proved require @is_valid()
-  claim @positions.get(key) == result and 0 <= result < @slots.size and @slots[result].owner == key
+  claim if @is_valid() { @positions.get(key) == result }
+  claim 0 <= result < @slots.size and @slots[result].owner == key
 
   @find(key) else panic("the key has a slot")
 }

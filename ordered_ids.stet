@@ -48,6 +48,12 @@ pub spec fn has_no_key_twice(entries: [u64]) -> Bool {
   every key: u32 { times_listed(entries, key) <= 1 }
 }
 
+pub spec fn has_same_order(was: [u64], now: [u64]) -> Bool {
+  now.size == was.size and every i in 0..was.size {
+    every j in 0..was.size { was[i] >= was[j] or now[i] < now[j] }
+  }
+}
+
 pub fn OrderedIds.new() -> OrderedIds {
   claim result.is_valid() and result.entries().is_empty()
 
@@ -56,6 +62,11 @@ pub fn OrderedIds.new() -> OrderedIds {
 
 // Adds a number that isn't in the set, or removes one that is.
 pub fn OrderedIds.toggle(edit self, id: u64) {
+  claim every key: u32 {
+    times_listed(@entries(), key)
+      == times_listed((old self).entries(), key) + Int(high_half(id) == key)
+  }
+
   claim @entries() == (old self).entries() + [id] and @is_valid() == (old self).is_valid()
   claim every other: u64 { @has(other) == ((old self).has(other) != (other == id)) }
 
@@ -90,7 +101,13 @@ pub fn OrderedIds.tidy(edit self, work: Int) {
 }
 
 // Replaces each number. That mustn't change their order.
-pub inline fn OrderedIds.update_all(edit self, update: fn(u64) -> u64) {
+pub inline fn OrderedIds.update_all(edit self, update: pure fn(u64) -> u64) {
+  spec before = (old self).entries()
+
+  claim @entries().size == before.size
+  claim every i, id in before { @entries()[i] == update(id) }
+  claim if (old self).is_valid() and has_same_order(before, @entries()) { @is_valid() }
+
   for edit id in @merged { id = update(id) }
   for edit id in @toggled { id = update(id) }
 }
@@ -149,4 +166,27 @@ pub proof fn pairs_sort_by_halves() {
           or (high_half(a) == high_half(b) and low_half(a) < low_half(b)))
     }
   }
+}
+
+// If no key is listed twice, the low halves don't affect the order.
+pub proof fn keys_decide_order(was: [u64], now: [u64]) {
+  require has_no_key_twice(was),
+    now.size == was.size,
+    every i, entry in was { high_half(now[i]) == high_half(entry) }
+  claim has_same_order(was, now)
+  claim every key: u32 { times_listed(now, key) == times_listed(was, key) } by {
+    keys_match(was, now, key)
+  }
+
+  pairs_sort_by_halves()
+  prove every j in 0..was.size {
+    every i in 0..j { high_half(was[i]) != high_half(was[j]) }
+  } by {
+    prove times_listed(was, high_half(was[j])) <= 1
+  }
+}
+
+proof fn keys_match(was: [u64], now: [u64], key: u32) {
+  require now.size == was.size, every i, entry in was { high_half(now[i]) == high_half(entry) }
+  claim times_listed(now, key) == times_listed(was, key)
 }

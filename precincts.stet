@@ -10,13 +10,19 @@ import ./ballots { BallotId, Ballots, ballot_has_places, ballot_is_in_use }
 import ./flat_table { FlatTable }
 import ./history { Epoch, History, Kept, Link, Version, no_link, seen_value_is_held, unwritten }
 import ./marks { MarkStore, Marked, Marks, each_bit }
-import ./ordered_ids { OrderedIds, high_half, low_half, pair, times_listed }
+import ./ordered_ids {
+  OrderedIds, high_half, keys_decide_order, low_half, pair, pairs_sort_by_halves, times_listed,
+}
 import ./reports { CandidateId, Count, Outcome, PrecinctId, Report, ReportId }
 import ./rows { Row, Spill }
 import ./standings { Standings, outcome_of, votes_in }
 import ./tallies { Place, Tallies, Tally }
 
 pub data PrecinctTotal { precinct: PrecinctId, revision: Int, votes: Int }
+
+pub spec fn is_total_of(total: PrecinctTotal, standing: Report?) -> Bool {
+  standing is some(report) and total.revision == report.revision and total.votes == report.total()
+}
 
 // A precinct is reporting if its report has at least one count.
 pub data Summary { votes: Int, precincts_reporting: Int }
@@ -53,6 +59,7 @@ pub type Precincts {
     }
   }
   claim every key: u32 { identical(@history.newest(key), @standings.rows.get(key)) }
+  claim is_order_of(@order, @newest.positions)
   claim are_whole(@rows, @ballots, @spill)
   claim every key: u32 {
     if @history.newest(key) is some(row) { @owns(row) and u32(row.report.precinct) == key }
@@ -384,6 +391,10 @@ inline fn Precincts.insert(edit self, key: u32, row: Row, marks: Marks) {
 
   if @newest.is_full() { @grow() }
   prove @newest.slot_of(key) is none
+  prove every other: u32 {
+    times_listed(@order.entries(), other) == Int(@newest.positions.get(other) is not none)
+  }
+
   at = @newest.insert(@history.first_version(key, row, marks))
   @order.toggle(order_entry(key, at))
   @standings = proof_only(@standings.with_row(row))
@@ -395,11 +406,22 @@ simd fn Precincts.grow(edit self) {
   claim identical(self, Precincts { ..old self, newest: @newest, order: @order })
   claim every key: u32 { identical(@newest.slot_of(key), (old @newest).slot_of(key)) }
 
+  spec before = self
   @newest.grow()
-  @order.update_all(entry => order_entry(u32(entry >> 32), @newest.position_of(u32(entry >> 32))))
+  @order.update_all(entry => order_entry(high_half(entry), @newest.position_of(high_half(entry))))
+  proof keys_decide_order(before.order.entries(), @order.entries())
+  prove every key: u32 {
+    (@newest.positions.get(key) is none) == (before.newest.positions.get(key) is none)
+  } by {
+    prove identical(@newest.slot_of(key), before.newest.slot_of(key))
+  }
 }
 
-fn order_entry(key: u32, position: Int) -> u64 { pair(key, u32(position)) }
+fn order_entry(key: u32, position: Int) -> u64 {
+  claim high_half(result) == key and low_half(result) == position
+
+  pair(key, u32(position))
+}
 
 // Brings the totals from one of a precinct's rows to the next, and marks the counts that changed.
 inline fn Precincts.tally_changes(
@@ -809,16 +831,45 @@ fn Precincts.spilled_report(self, precinct: PrecinctId, row: Row) -> Report {
 }
 
 pub simd fn Precincts.totals(self, epoch: Epoch) -> List<PrecinctTotal> {
-  @order.with_sorted(entries => {
-    var totals = List<PrecinctTotal>()
-    totals.reserve_exact(entries.size)
-    for i, entry in entries {
-      if entries.get(i + 48) is some(upcoming) { @newest.slots.prefetch(u32.wrap(upcoming)) }
-      precinct = PrecinctId(entry >> 32)
-      row = @history.seen(@newest.slots[u32.wrap(entry)], epoch)?.value else continue
-      totals.push(PrecinctTotal { precinct, revision: row.revision(), votes: row.total() })
+  proved require @history.is_pinned(epoch)
+  claim @are_totals_in(result, epoch)
+
+  @order.with_sorted(entries => @list_totals(entries, epoch))
+}
+
+pub spec fn Precincts.are_totals_in(self, totals: [PrecinctTotal], epoch: Epoch) -> Bool {
+  (every i in 1..totals.size { totals[i - 1].precinct < totals[i].precinct })
+    and every total: PrecinctTotal {
+      totals.has(total) == is_total_of(total, @report_in(epoch, total.precinct))
+    }
+}
+
+inline fn Precincts.list_totals(self, entries: [u64], epoch: Epoch) -> List<PrecinctTotal> {
+  proved require @history.is_pinned(epoch) and @order.is_listed_by(entries)
+  claim @are_totals_in(result, epoch)
+
+  proof order_lists_slots(@order, @newest.positions, entries)
+  var totals = List<PrecinctTotal>()
+  totals.reserve_exact(entries.size)
+  for i, entry in entries {
+    invariant every at in 1..totals.size { totals[at - 1].precinct < totals[at].precinct }
+    invariant every total in totals {
+      i == entries.size or u32(total.precinct) < high_half(entries[i])
     }
 
-    totals
-  })
+    invariant every total: PrecinctTotal {
+      totals.has(total)
+        == (is_total_of(total, @report_in(epoch, total.precinct))
+          and times_listed(entries[..i], u32(total.precinct)) > 0)
+    }
+
+    if entries.get(i + 48) is some(upcoming) { @newest.slots.prefetch(low_half(upcoming)) }
+    precinct = PrecinctId(high_half(entry))
+    slot = @newest.slots[low_half(entry)]
+    prove identical(@newest.slot_of(u32(precinct)), some(slot))
+    row = @history.seen(slot, epoch)?.value else continue
+    totals.push(PrecinctTotal { precinct, revision: row.revision(), votes: row.total() })
+  }
+
+  totals
 }

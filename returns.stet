@@ -6,7 +6,7 @@
 pub module
 
 import ./history { Epoch, renumbering_keeps_readers }
-import ./precincts { Precincts, is_change, is_summary_of, total_is_at_place }
+import ./precincts { Precincts, is_change, is_summary_of, is_total_of, total_is_at_place }
 import ./readers { Readers }
 import ./reports
 import ./standings { outcome_of, votes_in }
@@ -268,6 +268,18 @@ pub fn Results.candidate_totals(self, snapshot: Snapshot) -> List<CandidateTotal
 
 // Returns a total for each precinct that has sent a report, in order of id.
 pub fn Results.precinct_totals(self, snapshot: Snapshot) -> List<PrecinctTotal> fails NotOpen {
+  claim if succeeds {
+    every i in 1..result.size { result[i - 1].precinct < result[i].precinct }
+  }
+
+  claim if @seen_by(snapshot) is some(seen) {
+    succeeds and every total: PrecinctTotal {
+      result.has(total) == is_total_of(total, seen.report(total.precinct))
+    }
+  } else {
+    fails
+  }
+
   @precincts.totals(@view(snapshot).precincts)
 }
 

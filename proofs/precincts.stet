@@ -15,6 +15,40 @@ spec fn are_whole(rows: SpecMap<ReportId, Row>, ballots: Ballots, spill: Spill) 
   }
 }
 
+// The order lists each precinct once, with its slot's position.
+spec fn is_order_of(order: OrderedIds, positions: SpecMap<u32, Int>) -> Bool {
+  opaque
+
+  order.is_valid()
+    and (every key: u32 {
+      times_listed(order.entries(), key) == Int(positions.get(key) is not none)
+    })
+    and every entry in order.entries() { positions.get(high_half(entry)) == Int(low_half(entry)) }
+}
+
+spec fn are_slots_in_order(entries: [u64], positions: SpecMap<u32, Int>) -> Bool {
+  (every j in 0..entries.size {
+    every i in 0..j { high_half(entries[i]) < high_half(entries[j]) }
+  })
+    and (every entry in entries { positions.get(high_half(entry)) == Int(low_half(entry)) })
+    and every key: u32 { positions.get(key) is none or times_listed(entries, key) > 0 }
+}
+
+proof fn order_lists_slots(order: OrderedIds, positions: SpecMap<u32, Int>, entries: [u64]) {
+  require is_order_of(order, positions), order.is_listed_by(entries)
+  claim are_slots_in_order(entries, positions)
+
+  pairs_sort_by_halves()
+  prove every entry in entries { entries.count_of(entry) > 0 and order.entries().has(entry) }
+  prove every entry in entries { positions.get(high_half(entry)) == Int(low_half(entry)) }
+  prove every key: u32 { positions.get(key) is none or times_listed(entries, key) > 0 } by {
+    if order.entries().first_where(entry => high_half(entry) == key) is some(entry) {
+      prove 0 < order.entries().count_of(entry) <= times_listed(order.entries(), key)
+      prove entries.has(entry)
+    }
+  }
+}
+
 spec fn is_whole(row: Row, ballots: Ballots, spill: Spill) -> Bool {
   spill.holds(row)
     and ballots.holds(row.ballot, row.report)
