@@ -484,6 +484,8 @@ fn Precincts.tally_any_changes(edit self, before: Row, after: Row, edit tallies:
   written = @tally_pairs(before, after, edit tallies)
   (old_places, new_places) = (@ballots.places(before.ballot), @ballots.places(after.ballot))
   @summary.precincts_reporting += Int(new_places.size > 0) - Int(old_places.size > 0)
+  prove @is_backed_by(tallies)  // Without this, the proof needs a long search.
+  proof row_has_places(after, self, tallies)
   @marks.of_places(written, edit tallies)
 }
 

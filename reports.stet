@@ -19,7 +19,9 @@ Report is Equal
 // No two reports that a table has applied have the same one.
 pub data ReportId { precinct: PrecinctId, revision: Int }
 
-pub spec fn Report.id(self) -> ReportId { ReportId { precinct: @precinct, revision: @revision } }
+internal spec fn Report.id(self) -> ReportId {
+  ReportId { precinct: @precinct, revision: @revision }
+}
 
 pub spec fn Report.blank() -> Report { Report { precinct: 0, revision: 0, counts: [] } }
 

@@ -5,21 +5,14 @@
 
 pub module
 
+part proofs/returns
+
 import ./history { Epoch, renumbering_keeps_readers }
 import ./precincts { Precincts, is_change, is_summary_of, is_total_of, total_is_at_place }
 import ./readers { Readers }
 import ./reports
-import ./standings { outcome_of, votes_in }
+import ./standings { Standings, outcome_of, votes_in }
 import ./tallies { Place, Tallies }
-import ./rows
-
-pub type Tally = tallies.Tally
-
-pub type Row = rows.Row
-
-pub type Standings = standings.Standings
-
-pub type ReportId = reports.ReportId
 
 pub type PrecinctId = reports.PrecinctId
 pub type CandidateId = reports.CandidateId
@@ -42,6 +35,7 @@ pub unique port type Results {
   readers: Readers<View>,
   last_epoch: Epoch = Epoch.max_value(),  // A test lowers this.
 }
+  // The totals are those of the newest reports, and no older one is held that no pin needs.
   claim @precincts.agrees_with(@tallies)
   // An epoch is pinned once for each open snapshot of it, and so only while there is one.
   claim every epoch: Epoch {
@@ -50,6 +44,7 @@ pub unique port type Results {
   claim every epoch: Epoch {
     @tallies.history.readers_of(epoch) == tally_readers(@readers.values(), epoch)
   }
+  // Its pins show each open snapshot the reports that stood when it was opened, and their totals.
   claim every view in @readers.values() { @precincts.shows(view.precincts, view.standings) }
   claim every view in @readers.values() { is_summary_of(view.summary, view.standings) }
   claim every view in @readers.values() {
@@ -68,14 +63,14 @@ pub unique port type Results {
   claim every method except [apply] { identical(@latest(), (old self).latest()) }
 
 // The reports that stand now.
-pub spec fn Results.latest(self) -> Standings { @precincts.standings }
+spec fn Results.latest(self) -> Standings { @precincts.standings }
 
 // The reports that stood when a snapshot was opened, or none if it isn't open.
-pub spec fn Results.seen_by(self, snapshot: Snapshot) -> Standings? {
+spec fn Results.seen_by(self, snapshot: Snapshot) -> Standings? {
   if @readers.get(snapshot) is some(view) { some(view.standings) } else { none }
 }
 
-// The epochs that a snapshot has pinned, and the summary as it was then.
+// The epochs that a snapshot has pinned, and the summary and the reports as they were then.
 data View { precincts: Epoch, tallies: Epoch, summary: Summary, standings: ProofOnly<Standings> }
 
 // Pass a random number for each table. It's how a table knows its own snapshots, and it keeps a
@@ -318,26 +313,3 @@ pub fn Results.old_version_count(self) -> Int {
 }
 
 fn Results.view(self, snapshot: Snapshot) -> View { @readers.get(snapshot) else fail NotOpen {} }
-
-spec fn precinct_readers(views: [View], epoch: Epoch) -> Int {
-  views.count(view => view.precincts == epoch)
-}
-
-spec fn tally_readers(views: [View], epoch: Epoch) -> Int {
-  views.count(view => view.tallies == epoch)
-}
-
-proof fn one_reader_leaves(was: [View], now: [View], gone: View) {
-  require is_permutation(now + [gone], was)
-  claim every epoch: Epoch {
-    precinct_readers(now, epoch) == precinct_readers(was, epoch) - Int(gone.precincts == epoch)
-  }
-
-  claim every epoch: Epoch {
-    tally_readers(now, epoch) == tally_readers(was, epoch) - Int(gone.tallies == epoch)
-  }
-
-  claim every view in now {
-    precinct_readers(now, view.precincts) > 0 and tally_readers(now, view.tallies) > 0
-  }
-}
