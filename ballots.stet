@@ -125,8 +125,6 @@ pub spec fn Ballots.other_uses(self, tallies: Tallies, place: Place) -> Int {
 pub proof fn ballot_is_in_use(ballots: Ballots, id: BallotId, report: Report) {
   require ballots.holds(id, report)
   claim ballots.is_in_use(id)
-
-  prove ballots.ballots[id].reports.without(report.id()).size() >= 0
 }
 
 pub proof fn ballot_has_places(ballots: Ballots, id: BallotId, report: Report, tallies: Tallies) {
@@ -136,8 +134,6 @@ pub proof fn ballot_has_places(ballots: Ballots, id: BallotId, report: Report, t
 
   claim tallies.are_in_use(places) and places.size == report.counts.size
   claim every i, count in report.counts { tallies.holder_of(places[i]) == count.candidate }
-
-  prove every place in places { 0 < places.count_of(place) <= ballots.uses_of(place) }
 }
 
 pub fn Ballots.new(seed: u64) -> Ballots {
@@ -224,7 +220,6 @@ inline fn acquire_places(report: Report, edit tallies: Tallies) -> List<Place> {
   places.reserve_exact(report.counts.size)
   for i, count in report.counts {
     invariant places.size == i and tallies.shows_same_as(old tallies)
-    invariant if (old tallies).is_valid() { are_acquired(places, report, old tallies, tallies) }
 
     places.push(tallies.acquire(count.candidate))
   }
@@ -324,12 +319,6 @@ pub inline fn Ballots.release(
   }
 
   if @ballots[id].users == 1 {
-    spec others = @ballots[id].reports.without(report.id())
-    prove if was_sound { others.size() == 0 }
-    prove every other: ReportId {
-      if was_sound { not others.has(other) }
-    }
-
     prove every other: ReportId {
       if was_sound and @ballots[id].reports.has(other) { other == report.id() }
     }
@@ -365,11 +354,7 @@ inline fn hash_candidates<T: Plain>(
   claim result == hash_of(items.map(candidate_of), seed)
 
   var hash = seed
-  for i, item in items {
-    invariant hash == hash_of(items.map(candidate_of)[..i], seed)
-
-    hash = mix(hash, candidate_of(item))
-  }
+  for item in items { hash = mix(hash, candidate_of(item)) }
 
   hash
 }

@@ -115,7 +115,6 @@ pub inline fn FlatTable.find(self, key: u32) -> Int? {
         has_lane(matches, own % group_size)
       }
 
-      proof first_lane(matches)
       at = group * group_size + matches.trailing_zeros()
       if @slots[at].owner == key { return at }
       matches &= matches - 1
@@ -175,7 +174,6 @@ inline fn FlatTable.place(edit self, slot: Version<V>) -> Int {
   (home, tag) = @home(slot.owner)
   var group = group_of(home)
   while @matches(group, vacant) == 0 {
-    invariant 0 <= group < @tags.size
     invariant every passed in 0..@tags.size {
       if is_on_the_way(passed, home / group_size, group) { is_packed(@tags[passed]) }
     }
@@ -206,14 +204,6 @@ inline fn FlatTable.matches(self, group: Int, tag: Tag) -> u16 {
 
 spec fn has_lane(mask: u16, lane: Int) -> Bool {
   0 <= lane < group_size and (u64(mask) >> lane) & 1 == 1
-}
-
-proof fn first_lane(mask: u16) {
-  require mask != 0
-  claim has_lane(mask, mask.trailing_zeros())
-  claim every lane in 0..16 {
-    has_lane(mask & (mask - 1), lane) == (has_lane(mask, lane) and lane != mask.trailing_zeros())
-  }
 }
 
 proof fn first_lane_from(mask: u16, start: Int) {

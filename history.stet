@@ -370,7 +370,6 @@ inline fn History.keep_copy(edit self, edit slot: Version<V>) {
     @until(kept) == if kept == version { @now } else { before.until(kept) }
   }
 
-  prove @is_pinned(@pins[@pins.size - 1].epoch)
   prove @is_needed(version)
 }
 

@@ -87,8 +87,6 @@ pub fn OrderedIds.tidy(edit self, work: Int) {
     prove every id: u64 {
       before.entries().count_of(id) <= times_listed(before.entries(), high_half(id))
     }
-
-    prove every id: u64 { @entries().count_of(id) == before.entries().count_of(id) }
   }
 
   if @toggled.is_empty() { return }
@@ -174,19 +172,11 @@ pub proof fn keys_decide_order(was: [u64], now: [u64]) {
     now.size == was.size,
     every i, entry in was { high_half(now[i]) == high_half(entry) }
   claim has_same_order(was, now)
-  claim every key: u32 { times_listed(now, key) == times_listed(was, key) } by {
-    keys_match(was, now, key)
-  }
+  claim every key: u32 { times_listed(now, key) == times_listed(was, key) }
 
-  pairs_sort_by_halves()
   prove every j in 0..was.size {
     every i in 0..j { high_half(was[i]) != high_half(was[j]) }
   } by {
     prove times_listed(was, high_half(was[j])) <= 1
   }
-}
-
-proof fn keys_match(was: [u64], now: [u64], key: u32) {
-  require now.size == was.size, every i, entry in was { high_half(now[i]) == high_half(entry) }
-  claim times_listed(now, key) == times_listed(was, key)
 }

@@ -169,7 +169,6 @@ fn Pin.renumbered(self, pins: [Pin]) -> Pin {
   epoch = count_older(pins, @epoch)
   var pin = Pin { epoch, readers: @readers }, visited: ProofOnly<List<Kept>> = proof_only([])
   @each_kept(edit visited, version => {
-    invariant pin.epoch == epoch and pin.readers == @readers
     invariant if are_in_order(pins) {
       pin.kept == visited.map(kept => Kept { ..kept, born: rank(pins, kept.born) })
     }

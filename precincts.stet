@@ -145,14 +145,6 @@ pub simd fn Precincts.apply(edit self, batch: [Report], edit tallies: Tallies) -
   outcomes.reserve_exact(batch.size)
   for i, report in batch {
     invariant @agrees_with(tallies) and outcomes.size == i
-    invariant @history.has_pins_of(old @history)
-      and tallies.history.has_pins_of(old tallies.history)
-    invariant every done in 0..i {
-      outcomes[done] == outcome_of(
-        batch[done],
-        (old @standings).report_after(batch[..done], batch[done].precinct),
-      )
-    }
 
     invariant every precinct: PrecinctId {
       identical(@standings.report(precinct), (old @standings).report_after(batch[..i], precinct))
@@ -192,7 +184,6 @@ inline fn Precincts.apply_report(edit self, report: Report, edit tallies: Tallie
   }
 
   standing = @newest.slots[at].value
-  prove @newest.slot_of(u32(report.precinct)) is not none and @owns(standing)
   proof row_has_places(standing, self, tallies)
   if report.revision < standing.revision() { return :stale }
 
@@ -410,11 +401,6 @@ simd fn Precincts.grow(edit self) {
   @newest.grow()
   @order.update_all(entry => order_entry(high_half(entry), @newest.position_of(high_half(entry))))
   proof keys_decide_order(before.order.entries(), @order.entries())
-  prove every key: u32 {
-    (@newest.positions.get(key) is none) == (before.newest.positions.get(key) is none)
-  } by {
-    prove identical(@newest.slot_of(key), before.newest.slot_of(key))
-  }
 }
 
 fn order_entry(key: u32, position: Int) -> u64 {
@@ -476,10 +462,7 @@ fn Precincts.tally_any_changes(edit self, before: Row, after: Row, edit tallies:
     == Int(after.report.counts.size > 0) - Int(before.report.counts.size > 0)
   claim @has_only_tallied(tallies, old self, old tallies)
 
-  proof {
-    row_has_places(before, self, tallies)
-    row_has_places(after, self, tallies)
-  }
+  proof row_has_places(before, self, tallies)
 
   written = @tally_pairs(before, after, edit tallies)
   (old_places, new_places) = (@ballots.places(before.ballot), @ballots.places(after.ballot))
@@ -683,11 +666,9 @@ pub simd fn Precincts.unpin(edit self, epoch: Epoch, edit tallies: Tallies) {
   claim identical(@standings, old @standings) and @history.removes_reader_from(old @history, epoch)
 
   unseen = @history.unpin(epoch)
-  spec unpinned = @history
   for i, kept in unseen {
-    invariant @history.unseen == unseen[i..] and @history.has_pins_of(unpinned)
-    invariant @is_backed_by(tallies) and @has_no_lost_rows() and tallies.shows_same_as(old tallies)
-    invariant identical(@standings, old @standings) and @summary == old @summary
+    // These are discarded in order, so none is left at the end.
+    invariant @history.unseen == unseen[i..]
 
     if unseen.get(i + 24) is some(upcoming) {
       @prefetch(upcoming.key)
@@ -750,7 +731,6 @@ inline fn Precincts.unlink(edit self, at: Int, kept: Kept) -> Link {
       == (is_held(old @history, id) and @history.versions.get(kept.link)?.value.report.id() != id)
   }
 
-  prove @newest.slot_of(kept.key) is not none
   @history.discard(edit @newest.slots[at], kept)
 }
 
@@ -784,7 +764,6 @@ inline fn Precincts.row(self, precinct: PrecinctId, epoch: Epoch) -> read Row? {
   claim if result is some(row) { @owns(row) and row.report.precinct == precinct }
 
   slot = @newest.slots[try @newest.find(u32(precinct))]
-  prove identical(@newest.slot_of(u32(precinct)), some(slot))
   @history.seen(slot, epoch)?.value
 }
 

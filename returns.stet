@@ -251,7 +251,6 @@ pub fn Results.candidate_totals(self, snapshot: Snapshot) -> List<CandidateTotal
   }
 
   view = @view(snapshot)
-  prove @tallies.is_valid() and @precincts.shows(view.precincts, view.standings)
   prove every total: CandidateTotal {
     @tallies.is_total_in(total, view.tallies) == view.standings.has_candidate_total(total)
   } by {

@@ -69,8 +69,6 @@ pub inline fn Row.total(self) -> Int {
 
   var sums = [u32(0); 4]
   for start in 0..lineup_capacity by 4 {
-    invariant sums[0] + sums[1] + sums[2] + sums[3] == @lanes[..start].sum()
-
     for i in 0..4 { sums[i] += u32(@lanes[start + i]) }
   }
 
@@ -187,12 +185,6 @@ pub inline fn Spill.pack(edit self, report: Report, ballot: BallotId) -> Row {
   if report.counts.size <= lineup_capacity and 0 <= report.revision < spilled {
     var lanes = [u16(0); lineup_capacity], all_bits: u32 = 0
     for i, count in report.counts {
-      invariant every done in 0..i {
-        lanes[done] == u16.wrap(report.counts[done].votes) and report.counts[done].votes <= all_bits
-      }
-
-      invariant every rest in i..lineup_capacity { lanes[rest] == 0 }
-
       lanes[i] = u16.wrap(count.votes)
       all_bits |= count.votes
     }

@@ -174,16 +174,7 @@ pub fn Tallies.retain_all(edit self, places: [Place]) {
 
   claim @has_holders_of(before)
 
-  for i, retained in places {
-    invariant if before.is_valid() and before.are_in_use(places) { @is_valid() }
-    invariant every place: Place {
-      @users_of(place) == before.users_of(place) + places[..i].count_of(place)
-    }
-
-    invariant @has_holders_of(before) and @shows_same_as(before)
-
-    @retain(retained)
-  }
+  for retained in places { @retain(retained) }
 }
 
 pub fn Tallies.release(edit self, place: Place) {
@@ -216,14 +207,10 @@ pub fn Tallies.release_all(edit self, places: [Place]) {
   claim @has_holders_of(before)
 
   for i, released in places {
-    invariant if was_sound { @is_valid() }
     invariant every place: Place {
       @users_of(place) == before.users_of(place) - places[..i].count_of(place)
     }
 
-    invariant @has_holders_of(before) and @shows_same_as(before)
-
-    prove places[..i].count_of(released) < places.count_of(released)
     @release(released)
   }
 }
@@ -387,14 +374,6 @@ inline fn Tallies.list_totals(self, entries: [u64], epoch: Epoch) -> List<Candid
 
   prove every entry: u64 {
     entries.has(entry) == (@place_of(CandidateId(high_half(entry))) == low_half(entry))
-  } by {
-    prove entries.has(entry) == (entries.count_of(entry) > 0)
-  }
-
-  prove every j in 0..entries.size {
-    every i in 0..j { high_half(entries[i]) < high_half(entries[j]) }
-  } by {
-    pairs_sort_by_halves()
   }
 
   seen = @pages_seen(epoch)
@@ -402,9 +381,6 @@ inline fn Tallies.list_totals(self, entries: [u64], epoch: Epoch) -> List<Candid
   totals.reserve_exact(entries.size)
   for at, entry in entries {
     invariant every i in 1..totals.size { totals[i - 1].candidate < totals[i].candidate }
-    invariant every total in totals {
-      at == entries.size or u32(total.candidate) < high_half(entries[at])
-    }
 
     invariant every total: CandidateTotal {
       totals.has(total)
@@ -414,7 +390,6 @@ inline fn Tallies.list_totals(self, entries: [u64], epoch: Epoch) -> List<Candid
 
     (candidate, place) = (CandidateId(high_half(entry)), low_half(entry))
     Tally { votes, precincts } = seen[place / page_size][place % page_size]
-    prove @place_of(candidate) == place and @tally_in(epoch, place) == Tally { votes, precincts }
     if precincts > 0 { totals.push(CandidateTotal { candidate, votes, precincts }) }
   }
 

@@ -132,28 +132,13 @@ pub proof fn renumbering_keeps_readers<V: Plain, R: Exact>(
     after.readers_of(at) == now.count(reader => epoch_of(reader) == at)
   }
 
-  prove every reader in was { before.readers_of(epoch_of(reader)) > 0 }
   prove every at: Epoch {
     after.readers_of(at) == now.count(reader => epoch_of(reader) == at)
   } by {
     prove every i, reader in was {
       (epoch_of(now[i]) == at) == (before.epoch_of_rank(at) == epoch_of(reader))
     }
-
-    if before.epoch_of_rank(at) is some(epoch) { counts_match(was, epoch, now, at, epoch_of) }
   }
-}
-
-proof fn counts_match<R: Exact>(
-  left: [R],
-  a: Epoch,
-  right: [R],
-  b: Epoch,
-  epoch_of: fn(R) -> Epoch,
-) {
-  require left.size == right.size,
-    every i in 0..left.size { (epoch_of(left[i]) == a) == (epoch_of(right[i]) == b) }
-  claim left.count(reader => epoch_of(reader) == a) == right.count(reader => epoch_of(reader) == b)
 }
 
 pub proof fn seen_value_is_held<V: Plain>(history: History<V>, epoch: Epoch, key: u32) {
@@ -185,11 +170,6 @@ proof fn replaced_are_the_changes<V: Plain>(
       prove replaced.count(kept => kept.key == key) == replaced.count_of(found)
     } else {
       prove every kept: Kept { kept.key != key or replaced.count_of(kept) == 0 }
-      prove every kept: Kept {
-        kept.key != key or not (kept.born <= earlier < history.until(kept) <= later)
-      }
     }
   }
-
-  prove every kept in replaced { replaced.count_of(kept) > 0 }
 }

@@ -38,13 +38,9 @@ proof fn order_lists_slots(order: OrderedIds, positions: SpecMap<u32, Int>, entr
   require is_order_of(order, positions), order.is_listed_by(entries)
   claim are_slots_in_order(entries, positions)
 
-  pairs_sort_by_halves()
-  prove every entry in entries { entries.count_of(entry) > 0 and order.entries().has(entry) }
-  prove every entry in entries { positions.get(high_half(entry)) == Int(low_half(entry)) }
   prove every key: u32 { positions.get(key) is none or times_listed(entries, key) > 0 } by {
     if order.entries().first_where(entry => high_half(entry) == key) is some(entry) {
       prove 0 < order.entries().count_of(entry) <= times_listed(order.entries(), key)
-      prove entries.has(entry)
     }
   }
 }
@@ -203,7 +199,6 @@ pub proof fn total_is_at_place(
     entry.value.report.votes_for(candidate)
       == if tallies.place_of(candidate) is some(place) { entry.value.share_of(place) } else { none }
   } by {
-    prove identical(precincts.history.value_in(epoch, entry.key), some(entry.value))
     seen_value_is_held(precincts.history, epoch, entry.key)
     row_has_places(entry.value, precincts, tallies)
   }
