@@ -171,7 +171,9 @@ pub inline fn Ballots.prefetch(self, id: BallotId) {
 }
 
 pub inline fn Ballots.fits(self, id: BallotId, counts: [Count]) -> Bool {
-  claim result == (@candidates(id) == counts.map(count => count.candidate))
+  claim if @is_valid() and @is_in_use(id) {
+    result == (@listed(id) == counts.map(count => count.candidate))
+  }
 
   candidates = @candidates(id)
   if candidates.size != counts.size { return false }

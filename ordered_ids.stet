@@ -98,16 +98,23 @@ pub fn OrderedIds.tidy(edit self, work: Int) {
   }
 }
 
-// Replaces each number. That mustn't change their order.
-pub inline fn OrderedIds.update_all(edit self, update: pure fn(u64) -> u64) {
+// Entries include the edits that are still waiting.
+pub inline fn OrderedIds.entry_count(self) -> Int { @merged.size + @toggled.size }
+
+pub inline fn OrderedIds.entry_at(self, at: Int) -> u64 {
+  claim @entries().get(at) == result
+
+  if at < @merged.size { @merged[at] } else { @toggled[at - @merged.size] }
+}
+
+// This mustn't change the order of the numbers.
+pub inline fn OrderedIds.replace_entry(edit self, at: Int, id: u64) {
   spec before = (old self).entries()
 
-  claim @entries().size == before.size
-  claim every i, id in before { @entries()[i] == update(id) }
+  claim 0 <= at < before.size and @entries() == before.with_item_at(at, id)
   claim if (old self).is_valid() and has_same_order(before, @entries()) { @is_valid() }
 
-  for edit id in @merged { id = update(id) }
-  for edit id in @toggled { id = update(id) }
+  if at < @merged.size { @merged[at] = id } else { @toggled[at - @merged.size] = id }
 }
 
 pub inline fn OrderedIds.with_sorted<T: Owned>(self, use: fn([u64]) -> T) -> T {

@@ -17,7 +17,7 @@ test "an update reaches the edits that are still waiting" {
   for id in [u64(10), 30] { ids.toggle(id) }
   ids.tidy(0)
   for id in [u64(30), 20] { ids.toggle(id) }
-  ids.update_all(id => id + 1)
+  for at in 0..ids.entry_count() { ids.replace_entry(at, ids.entry_at(at) + 1) }
   expect ids.with_sorted(sorted => sorted.list()) == [11, 21]
 }
 

@@ -11,7 +11,8 @@ import ./flat_table { FlatTable }
 import ./history { Epoch, History, Kept, Link, Version, no_link, seen_value_is_held, unwritten }
 import ./marks { MarkStore, Marked, Marks, each_bit }
 import ./ordered_ids {
-  OrderedIds, high_half, keys_decide_order, low_half, pair, pairs_sort_by_halves, times_listed,
+  OrderedIds, has_no_key_twice, high_half, keys_decide_order, low_half, pair, pairs_sort_by_halves,
+  times_listed,
 }
 import ./reports { CandidateId, Count, Outcome, PrecinctId, Report, ReportId }
 import ./rows { Row, Spill }
@@ -399,8 +400,42 @@ simd fn Precincts.grow(edit self) {
 
   spec before = self
   @newest.grow()
-  @order.update_all(entry => order_entry(high_half(entry), @newest.position_of(high_half(entry))))
-  proof keys_decide_order(before.order.entries(), @order.entries())
+  prove has_no_key_twice(@order.entries())
+  update_positions(edit @order, @newest)
+  prove every key: u32 {
+    (@newest.positions.get(key) is none) == (before.newest.positions.get(key) is none)
+  } by {
+    prove identical(@newest.slot_of(key), before.newest.slot_of(key))
+  }
+}
+
+inline fn update_positions(edit order: OrderedIds, table: FlatTable<Row>) {
+  spec before = (old order).entries()
+
+  proved require table.is_valid() and order.is_valid() and has_no_key_twice(before)
+  claim order.is_valid() and every key: u32 {
+    times_listed(order.entries(), key) == times_listed(before, key)
+  }
+
+  claim every entry in order.entries() {
+    table.positions.get(high_half(entry)) == Int(low_half(entry))
+  }
+
+  for at in 0..order.entry_count() {
+    invariant order.is_valid() and order.entries().size == before.size
+    invariant every other: u32 {
+      times_listed(order.entries(), other) == times_listed(before, other)
+    }
+
+    invariant every i, entry in order.entries() {
+      i >= at or table.positions.get(high_half(entry)) == Int(low_half(entry))
+    }
+
+    spec was = order.entries()
+    key = high_half(order.entry_at(at))
+    order.replace_entry(at, order_entry(key, table.position_of(key)))
+    proof keys_decide_order(was, order.entries())
+  }
 }
 
 fn order_entry(key: u32, position: Int) -> u64 {

@@ -42,9 +42,25 @@ pub spec fn Standings.precincts_reporting(self) -> Int {
 pub spec fn Standings.add_up_to(self, tally: Tally, place: Place) -> Bool {
   opaque
 
-  tally.votes == @rows.entry_list().sum(entry => Int(entry.value.share_of(place) else 0))
-    and tally.precincts
-      == @rows.entry_list().count(entry => entry.value.share_of(place) is not none)
+  tally.votes == @votes_at(place) and tally.precincts == @precincts_at(place)
+}
+
+spec fn tally_of(row: Row, place: Place) -> Tally {
+  opaque
+
+  if row.share_of(place) is some(votes) { Tally { votes, precincts: 1 } } else { Tally {} }
+}
+
+spec fn Standings.share_at(self, precinct: PrecinctId, place: Place) -> Tally {
+  if @rows.get(u32(precinct)) is some(row) { tally_of(row, place) } else { Tally {} }
+}
+
+spec fn Standings.votes_at(self, place: Place) -> Int {
+  @rows.entry_list().sum(entry => tally_of(entry.value, place).votes)
+}
+
+spec fn Standings.precincts_at(self, place: Place) -> Int {
+  @rows.entry_list().sum(entry => tally_of(entry.value, place).precincts)
 }
 
 pub spec fn Standings.with_row(self, row: Row) -> Standings {
@@ -53,6 +69,18 @@ pub spec fn Standings.with_row(self, row: Row) -> Standings {
   claim result.all_votes() == @all_votes() + row.report.total() - replaced.total()
   claim result.precincts_reporting()
     == @precincts_reporting() + Int(row.report.counts.size > 0) - Int(replaced.counts.size > 0)
+
+  claim every place: Place {
+    result.votes_at(place)
+      == @votes_at(place) + tally_of(row, place).votes - @share_at(row.report.precinct, place).votes
+  }
+
+  claim every place: Place {
+    result.precincts_at(place)
+      == @precincts_at(place)
+        + tally_of(row, place).precincts
+        - @share_at(row.report.precinct, place).precincts
+  }
 
   Standings { rows: @rows.with_entry(u32(row.report.precinct), row) }
 }

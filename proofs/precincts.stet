@@ -147,30 +147,13 @@ spec fn are_totals_of(tallies: Tallies, standings: Standings) -> Bool {
   every place: Place { standings.add_up_to(tallies.newest(place), place) }
 }
 
-proof fn total_stays_right(standings: Standings, row: Row, place: Place, was: Tally, now: Tally) {
-  spec replaced = standings.rows.get(u32(row.report.precinct))
-
-  require standings.add_up_to(was, place)
-  require follows(
-    was,
-    now,
-    if replaced is some(before) { before.share_of(place) } else { none },
-    row.share_of(place),
-  )
-
-  claim standings.with_row(row).add_up_to(now, place)
-
-  unfold standings.add_up_to(was, place)
-  unfold standings.with_row(row).add_up_to(now, place)
-}
-
 proof fn totals_stay_right(standings: Standings, row: Row, was: Tallies, now: Tallies) {
   require are_totals_of(was, standings)
   require totals_follow(was, now, standings.rows.get(u32(row.report.precinct)), row)
   claim are_totals_of(now, standings.with_row(row))
 
   prove every place: Place { standings.with_row(row).add_up_to(now.newest(place), place) } by {
-    total_stays_right(standings, row, place, was.newest(place), now.newest(place))
+    prove standings.add_up_to(was.newest(place), place)
   }
 }
 
