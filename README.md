@@ -87,20 +87,41 @@ bench/main.stet times each call alone, and bench/unusual.stet times tables of ot
 - Reclaimed room is reused, and most of it isn't given back to the system.
 
 ## What's proved
+These hold after any sequence of calls, however the table grows, and through the renumbering that
+happens after about four billion snapshots. The claims are in returns.stet, in terms that
+standings.stet defines, and those about versions are in history.stet.
+
+- **A snapshot's answers never change.** `votes` and `report` give exactly what stood when it was
+  opened.
+- **Totals agree with the counts.** `total`, `candidate_totals`, `precinct_totals` and `summary` give
+  the sums of that snapshot's counts. Both lists are complete, and in order of id.
+- **`changes` lists each count that differs, once, and nothing else.** Its order is only tested.
+- **A report appears whole or not at all, and an older one never replaces a newer one.** A report is
+  `applied` if it's the precinct's first or has a higher revision, and `stale` if it has a lower one.
+  Otherwise it's a `repeat` if its counts are the same, and a `conflict` if they aren't. Only an
+  applied one changes what stands, and only for its own precinct.
+- **A version is discarded only when no open snapshot needs it,** and the `close` that ends the need
+  discards it. That the room outside its slot is freed too is only tested.
+- **Only its own `close` ends a snapshot.** A call fails with `NotOpen` exactly when its snapshot
+  isn't open, and one from a table with another seed never is. That a closed one stays closed as
+  others are opened is only tested.
 - A report can be made exactly when no candidate is listed twice, and it has just the counts that it
   was given, in order of candidate.
-- A report that's read from a snapshot has its counts in order of candidate, with nobody twice. That
-  they're the right counts is only tested.
-- In the list of open snapshots, adding or removing one leaves every other as it was, and closing
-  fails exactly when the snapshot isn't open. One from a table with another seed is never open. That
-  the table then keeps the right versions is only tested, and so is renumbering them, which happens
-  after about four billion snapshots.
+- No two precincts share a slot. Once the hash table has grown, it has at most 16 slots for every 7
+  precincts, and until it has 2^32 slots, at least an eighth of them are vacant.
+
+The proofs are about calls that return or fail. That every call ends, and doesn't panic, is only
+tested, and indexes and sums are checked at run time. The proofs also assume the claims of Stet's
+own libraries.
+
+`stet prove` in a program that imports this package proves many of these again, which takes about 40
+seconds on four cores the first time. slow/import.sh tries that, so run it after changing a proof.
 
 ## What's only tested
-The hash table and its versions aren't proved, and their indexes and sums are checked at run time.
-
 | Rule | Tested by |
 |-|-|
-| A snapshot's answers never change. A report appears whole or not at all, and an older one never replaces a newer one. Totals and changes agree with the counts. | Random runs against a plain log of reports (tests/model.tests) and against full copies (tests/copies.tests), 2,000,000 counts that grow under open snapshots (test/large.stet), and a checksum of a whole night's answers (test/night.sh) |
-| A batch appears whole, and readers don't disturb each other. | Readers and writers on several simulated cores (tests/sharing.tests) |
-| The versions that are kept are exactly those that an open snapshot can see. | Random runs against a full copy for each reader (history.tests and tests/copies.tests), and 5,000 readers who leave in any order (test/large.stet) |
+| Calls end without a panic, and `changes` is in order. | Random runs against a plain log of reports (tests/model.tests) and against full copies (tests/copies.tests), the same with epochs that keep running out (returns.tests), 2,000,000 counts that grow under open snapshots (test/large.stet), and a checksum of a whole night's answers (test/night.sh) |
+| A closed snapshot stays closed, and `open_snapshot_count` is right. | tests/model.tests |
+| A batch appears whole to readers on other cores, and they don't disturb each other. | Readers and writers on several simulated cores (tests/sharing.tests) |
+| No room is lost. Each block of votes outside a slot, list of candidates, list of marks and place for a total is either in use or free to be used again. | An audit after each step of a random run (returns.tests, with each module's part in its .fakes file) |
+| `old_version_count` is the number of replaced values that open snapshots can see. | Random runs against full copies (tests/copies.tests), and 5,000 readers who leave in any order (test/large.stet) |
