@@ -32,6 +32,18 @@ test "answers are the same in a table that keeps running out of epochs" (seed: I
   }
 }
 
+test "candidates who come and go behind an open snapshot leave nothing behind" {
+  var results = Results.new(1)
+  first = results.open()
+  for revision in 0..100 {
+    _ = results.apply([
+      Report.new(7, revision, [Count { candidate: CandidateId(revision), votes: 1 }]),
+    ])
+  }
+
+  expect results.tallies.holders.size == 2 and results.candidate_totals(first).is_empty()
+}
+
 // Checks the room that's really held, which `old_version_count` doesn't look at.
 fn audit(results: Results, snapshots: [Snapshot]) {
   views = snapshots.map(snapshot => results.readers.get(snapshot) else panic("it's open"))

@@ -1,5 +1,5 @@
 // Tries sizes that the generated tests never reach: a large table that grows under its readers, a
-// crowd of readers who leave in any order, and a very long report.
+// crowd of readers who leave in any order, a very long report, and corrections without end.
 
 import random
 import returns { CandidateId, Count, PrecinctId, Report, Results }
@@ -80,8 +80,27 @@ fn withdraw_long_report() {
   verify(results.old_version_count() == 0, "a version wasn't reclaimed")
 }
 
+// A correction's time mustn't depend on what came before it. These take a fraction of a second, and
+// minutes if each one goes through the long report or the earlier corrections.
+fn correct_behind_reader(first_size: Int, candidate_of: fn(Int) -> Int) {
+  var results = Results.new(4)
+  first = report_of(7, 0, first_size)
+  _ = results.apply([first])
+  early = results.open()
+  start = Clock.monotonic()
+  for revision in 1..400_000 {
+    count = Count { candidate: CandidateId(candidate_of(revision)), votes: u32(revision) }
+    _ = results.apply([Report.new(7, revision, [count])])
+    verify(Clock.monotonic() - start < 15s, "corrections are slow while a snapshot is open")
+  }
+
+  verify(results.report(early, 7) == first, "a report changed")
+}
+
 fn main() {
   grow_under_readers()
   leave_in_any_order()
   withdraw_long_report()
+  correct_behind_reader(200_000, _ => 0)
+  correct_behind_reader(1, revision => revision)
 }
