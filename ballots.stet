@@ -136,6 +136,25 @@ pub proof fn ballot_has_places(ballots: Ballots, id: BallotId, report: Report, t
   claim every i, count in report.counts { tallies.holder_of(places[i]) == count.candidate }
 }
 
+// One of the reports whose ballot has a place.
+pub spec fn Ballots.user_of(self, place: Place) -> ReportId? {
+  (try @ballots.first_where(ballot => ballot.places.has(place))).reports.keys().first()
+}
+
+pub proof fn place_has_user(ballots: Ballots, place: Place) {
+  require ballots.is_valid(), ballots.uses_of(place) > 0
+  claim ballots.user_of(place) is some(user) and ballots.is_used_by(user)
+  claim every id: BallotId {
+    every report: Report {
+      if ballots.user_of(place) == report.id() and ballots.holds(id, report) {
+        ballots.places_of(id).has(place)
+      }
+    }
+  }
+
+  prove ballots.ballots.any(ballot => ballot.places.has(place))
+}
+
 pub fn Ballots.new(seed: u64) -> Ballots {
   claim every tallies: Tallies { result.has_places_in(tallies) }
   claim result.is_valid() and every report: ReportId { not result.is_used_by(report) }

@@ -6,9 +6,11 @@
 part changes, proofs/precincts
 
 import sorted/numbers { sort_u64s }
-import ./ballots { BallotId, Ballots, ballot_has_places, ballot_is_in_use }
+import ./ballots { BallotId, Ballots, ballot_has_places, ballot_is_in_use, place_has_user }
 import ./flat_table { FlatTable }
-import ./history { Epoch, History, Kept, Link, Version, no_link, seen_value_is_held, unwritten }
+import ./history {
+  Epoch, History, Kept, Link, Version, held_value_is_seen, no_link, seen_value_is_held, unwritten,
+}
 import ./marks { MarkStore, Marked, Marks, each_bit }
 import ./ordered_ids {
   OrderedIds, has_no_key_twice, high_half, keys_decide_order, low_half, pair, pairs_sort_by_halves,

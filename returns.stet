@@ -8,7 +8,9 @@ pub module
 part proofs/returns
 
 import ./history { Epoch, renumbering_keeps_readers }
-import ./precincts { Precincts, is_change, is_summary_of, is_total_of, total_is_at_place }
+import ./precincts {
+  Precincts, is_change, is_summary_of, is_total_of, place_is_for_a_reader, total_is_at_place,
+}
 import ./readers { Readers }
 import ./reports
 import ./standings { Standings, outcome_of, votes_in }
@@ -312,3 +314,19 @@ pub fn Results.old_version_count(self) -> Int {
 }
 
 fn Results.view(self, snapshot: Snapshot) -> View { @readers.get(snapshot) else fail NotOpen {} }
+
+// A candidate takes up room only while the newest reports, or an open snapshot's, list them.
+internal proof fn unseen_candidates_take_no_room(results: Results, candidate: CandidateId) {
+  claim results.tallies.place_of(candidate) is none
+    or results.latest().lists(candidate)
+    or any view in results.readers.values() { view.standings.lists(candidate) }
+
+  place_is_for_a_reader(results.precincts, results.tallies, candidate)
+  prove every epoch: Epoch {
+    if results.precincts.history.is_pinned(epoch) {
+      any view in results.readers.values() { view.precincts == epoch }
+    }
+  } by {
+    prove precinct_readers(results.readers.values(), epoch) > 0
+  }
+}

@@ -15,6 +15,10 @@ pub spec fn votes_in(report: Report?, candidate: CandidateId) -> u32? {
   (try report).votes_for(candidate)
 }
 
+pub spec fn Standings.lists(self, candidate: CandidateId) -> Bool {
+  any precinct: PrecinctId { votes_in(@report(precinct), candidate) is not none }
+}
+
 pub spec fn Standings.total(self, candidate: CandidateId) -> Int {
   @rows.entry_list().sum(entry => Int(entry.value.report.votes_for(candidate) else 0))
 }

@@ -173,3 +173,14 @@ proof fn replaced_are_the_changes<V: Plain>(
     }
   }
 }
+
+pub proof fn held_value_is_seen<V: Plain>(history: History<V>) {
+  require history.unseen.is_empty()
+  claim every link: Link {
+    if history.stored_at(link) is some((key, value)) {
+      any epoch: Epoch { identical(history.value_in(epoch, key), some(value)) }
+    }
+  } by {
+    prove history.kept_at(link) is none or history.stored_at(link) is not none
+  }
+}

@@ -187,6 +187,34 @@ pub proof fn total_is_at_place(
   }
 }
 
+// A candidate who has a place is in a precinct's newest report, or in one that a pin sees.
+pub proof fn place_is_for_a_reader(precincts: Precincts, tallies: Tallies, candidate: CandidateId) {
+  require precincts.agrees_with(tallies)
+  claim tallies.place_of(candidate) is none
+    or precincts.standings.lists(candidate)
+    or any epoch: Epoch {
+      any precinct: PrecinctId {
+        votes_in(precincts.report_in(epoch, precinct), candidate) is not none
+      }
+    }
+
+  if tallies.place_of(candidate) is some(place) {
+    place_has_user(precincts.ballots, place)
+    held_value_is_seen(precincts.history)
+    if precincts.ballots.user_of(place) is some(id) {
+      prove precincts.rows.get(id) is not none
+      if precincts.rows.get(id) is some(row) {
+        row_has_places(row, precincts, tallies)
+        prove row.places.has(place)
+        prove row.report.votes_for(candidate) is not none
+        prove is_held(precincts.history, id)
+        prove precincts.standings.report(id.precinct) == row.report
+          or any epoch: Epoch { precincts.report_in(epoch, id.precinct) == row.report }
+      }
+    }
+  }
+}
+
 spec fn are_ascending(candidates: [CandidateId]) -> Bool {
   every j in 0..candidates.size {
     every i in 0..j { candidates[i] < candidates[j] }
