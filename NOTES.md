@@ -34,8 +34,7 @@
   listed. It takes them in either order, and lists by precinct and then candidate.
 - Copies of a snapshot are one snapshot. Two calls of `open` give two, even of the same moment.
 - Two tables that were given the same seed can't tell their snapshots apart.
-- `old_version_count` counts replaced values, and not the reports that hold them. It includes old
-  totals and revisions, the "no count yet" that a snapshot sees for a count that arrived after it,
-  and a count whose next candidate in the report has changed.
-- The side array holds 2^32 - 2 reports, which is over 250 GB, and up to 2^31 of those may be too
-  large for a slot or have had their candidates changed. One more panics.
+- `old_version_count` counts replaced reports, however many counts each has. It includes the "no
+  report yet" that a snapshot sees for a precinct that first reported after it, and leaves out old
+  totals, which are only kept along with an old report.
+- The side array holds 2^32 - 2 reports, which is over 250 GB. One more panics.

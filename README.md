@@ -47,7 +47,7 @@ demo/main.stet draws a front page while a correction arrives. Build it with
 | `candidate_totals(snapshot)`, `precinct_totals(snapshot)` | Every total, in order of id. |
 | `summary(snapshot)` | All votes, and the number of precincts reporting. |
 | `changes(from, to)` | The counts that differ between two open snapshots, found without scanning the table. |
-| `open_snapshot_count()`, `old_version_count()` | What's being held, so that you can spot a snapshot that was never closed. |
+| `open_snapshot_count()`, `old_version_count()` | How many snapshots are open, and how many replaced reports are kept for them, so that you can spot one that was never closed. |
 
 A report replaces its precinct's earlier one entirely, so a candidate whom it leaves out loses their
 count there. A call with a snapshot that's closed, or is another table's, fails with `NotOpen`.
@@ -101,7 +101,8 @@ standings.stet defines, and those about versions are in history.stet.
   Otherwise it's a `repeat` if its counts are the same, and a `conflict` if they aren't. Only an
   applied one changes what stands, and only for its own precinct.
 - **A version is discarded only when no open snapshot needs it,** and the `close` that ends the need
-  discards it. That the room outside its slot is freed too is only tested.
+  discards it. A candidate has a place among the totals only while the newest reports, or an open
+  snapshot's, list them. That a version's other room outside its slot is freed is only tested.
 - **Only its own `close` ends a snapshot.** A call fails with `NotOpen` exactly when its snapshot
   isn't open, and one from a table with another seed never is. That a closed one stays closed as
   others are opened is only tested.
@@ -123,5 +124,6 @@ seconds on four cores the first time. slow/import.sh tries that, so run it after
 | Calls end without a panic, and `changes` is in order. | Random runs against a plain log of reports (tests/model.tests) and against full copies (tests/copies.tests), the same with epochs that keep running out (returns.tests), 2,000,000 counts that grow under open snapshots (test/large.stet), and a checksum of a whole night's answers (test/night.sh) |
 | A closed snapshot stays closed, and `open_snapshot_count` is right. | tests/model.tests |
 | A batch appears whole to readers on other cores, and they don't disturb each other. | Readers and writers on several simulated cores (tests/sharing.tests) |
-| No room is lost. Each block of votes outside a slot, list of candidates, list of marks and place for a total is either in use or free to be used again. | An audit after each step of a random run (returns.tests, with each module's part in its .fakes file) |
-| `old_version_count` is the number of replaced values that open snapshots can see. | Random runs against full copies (tests/copies.tests), and 5,000 readers who leave in any order (test/large.stet) |
+| No room is lost. Each block of votes outside a slot, list of candidates and place for a total is either in use or free to be used again. | An audit after each step of a random run (returns.tests, with each module's part in its .fakes file) |
+| `old_version_count` is the number of replaced reports that open snapshots can see. | Random runs against full copies (tests/copies.tests), and 5,000 readers who leave in any order (test/large.stet) |
+| A correction's time doesn't depend on the reports that came before the one it replaces. | 400,000 corrections behind an open snapshot (test/large.stet) |

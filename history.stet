@@ -22,7 +22,6 @@ pub data Version<V: Plain> {
   owner: u32,
   born: Epoch,  // The first epoch that had this value.
   older: Link,
-  written: u32 = 0,  // The table's own note of what has changed since the next older version.
   value: V,
 }
 
@@ -297,7 +296,7 @@ pub inline fn History.seen(self, slot: Version<V>, epoch: Epoch) -> read Version
 }
 
 // Returns what goes in the slot of a key that's new.
-pub inline fn History.first_version(edit self, key: u32, value: V, written: u32 = 0) -> Version<V> {
+pub inline fn History.first_version(edit self, key: u32, value: V) -> Version<V> {
   proved require @newest(key) is none
   claim @is_head(result) and result.owner == key and identical(result.value, value)
   claim @has_other_heads_of(old self, key)
@@ -306,7 +305,7 @@ pub inline fn History.first_version(edit self, key: u32, value: V, written: u32 
   older = if @has_pins() { unwritten } else { no_link }
   if edit @pins.last() is some(pin) { pin.keep(Kept { key, born: 0, link: unwritten }) }
   @heads = proof_only(@heads.with_entry(key, Head { born: @now, older, first: @now, value }))
-  Version { owner: key, born: @now, older, written, value }
+  Version { owner: key, born: @now, older, value }
 }
 
 // Call this before changing a slot's value, and `finish_write` after. It returns whether a copy was
@@ -481,9 +480,8 @@ inline fn History.remove_pin(edit self, at: Int) -> List<Kept> {
   unseen
 }
 
-// Takes a version out of its chain, and returns the link to the next newer one, or `no_link` if
-// that's the slot. The discarded version can still be read until the next write.
-pub inline fn History.discard(edit self, edit slot: Version<V>, kept: Kept) -> Link {
+// Takes a version out of its chain. It can still be read until the next write.
+pub inline fn History.discard(edit self, edit slot: Version<V>, kept: Kept) {
   proved require @is_head(slot) and kept.key == slot.owner and @unseen.first() == kept
 
   // A version is discarded only when no pinned epoch sees it.
@@ -491,8 +489,6 @@ pub inline fn History.discard(edit self, edit slot: Version<V>, kept: Kept) -> L
   claim @is_head(slot) and identical(slot, Version { ..old slot, older: slot.older })
   claim @has_other_heads_of(old self, slot.owner)
   claim @stored_at(kept.link) is none
-  claim result == no_link
-    or identical((old self).stored_at(result)?.1, some(@versions[result].value))
   claim identical(@versions.get(kept.link)?.value, (old self).stored_at(kept.link)?.1)
   claim every at: Link {
     at == kept.link or identical(@stored_at(at), (old self).stored_at(at))
@@ -527,8 +523,6 @@ pub inline fn History.discard(edit self, edit slot: Version<V>, kept: Kept) -> L
   prove every other: Kept {
     @until(other) == if other == kept and link != unwritten { 0 } else { before.until(other) }
   }
-
-  newer
 }
 
 // Starts loading the versions that `discard` will change, once `link`'s own has arrived.
@@ -548,15 +542,6 @@ pub inline fn History.prefetch_down(self, head: Link, steps: Int) {
 pub inline fn History.prefetch(self, link: Link) {
   // The end of a chain stands in for the first version, so that this needs no branch.
   @versions.prefetch(if link < unwritten { link } else { 0 })
-}
-
-// This is all that a table can change about a version in the side array.
-pub inline fn History.set_written(edit self, link: Link, written: u32) {
-  claim every slot: Version<V> { @is_head(slot) == (old self).is_head(slot) }
-  claim every key: u32 { identical(@newest(key), (old self).newest(key)) }
-  claim every at: Link { identical(@stored_at(at), (old self).stored_at(at)) }
-
-  @versions[link].written = written
 }
 
 // The epoch sees the value at this link, or no value if that's `unwritten`.

@@ -18,7 +18,7 @@ fn Table.get(self, key: Int, epoch: Epoch) -> Int? {
 }
 
 fn Table.unpin(edit self, epoch: Epoch) {
-  for kept in @history.unpin(epoch) { _ = @history.discard(edit @slots[kept.key], kept) }
+  for kept in @history.unpin(epoch) { @history.discard(edit @slots[kept.key], kept) }
 }
 
 fn Table.stored(self) -> Int { @history.versions.size - @history.free.size }

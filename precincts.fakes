@@ -1,6 +1,5 @@
 import ./ballots { audit_ballots }
 import ./history { audit_history }
-import ./marks { audit_marks }
 import ./rows { audit_spill }
 
 // Checks that room is held only for the newest rows, and for those that readers with these epochs
@@ -11,5 +10,4 @@ pub fn audit_precincts(precincts: Precincts, epochs: [Epoch]) -> List<Place> {
   versions = slots + audit_history(precincts.history, slots, epochs)
   audit_spill(precincts.spill, versions.map(version => version.value))
   audit_ballots(precincts.ballots, versions.map(version => version.value.ballot))
-    + audit_marks(precincts.marks, versions.map(version => version.written))
 }

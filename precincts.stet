@@ -6,18 +6,15 @@
 part changes, proofs/precincts
 
 import sorted/numbers { sort_u64s }
-import ./ballots { BallotId, Ballots, ballot_has_places, ballot_is_in_use, place_has_user }
+import ./ballots { Ballots, ballot_has_places, ballot_is_in_use, place_has_user }
 import ./flat_table { FlatTable }
-import ./history {
-  Epoch, History, Kept, Link, Version, held_value_is_seen, no_link, seen_value_is_held, unwritten,
-}
-import ./marks { MarkStore, Marked, Marks, each_bit }
+import ./history { Epoch, History, Kept, Link, held_value_is_seen, seen_value_is_held, unwritten }
 import ./ordered_ids {
   OrderedIds, has_no_key_twice, high_half, keys_decide_order, low_half, pair, pairs_sort_by_halves,
   times_listed,
 }
 import ./reports { CandidateId, Count, Outcome, PrecinctId, Report, ReportId }
-import ./rows { Row, Spill }
+import ./rows { Row, Spill, each_bit }
 import ./standings { Standings, outcome_of, votes_in }
 import ./tallies { Place, Tallies, Tally }
 
@@ -39,16 +36,14 @@ pub spec fn is_summary_of(summary: Summary, standings: Standings) -> Bool {
 pub data Change { precinct: PrecinctId, candidate: CandidateId, before: u32?, after: u32? }
 
 // A slot is never removed, since its revision is what keeps older reports out. Each row, in a slot
-// or in the history, owns a use of its ballot and any spilled votes. Its version's `written` is
-// its Marks.
+// or in the history, owns a use of its ballot and any spilled votes.
 pub type Precincts {
   newest: FlatTable<Row>,
   pub readonly history: History<Row> = History.new(),
   ballots: Ballots,
   spill: Spill = Spill.new(),
-  marks: MarkStore = MarkStore.new(),
   order: OrderedIds = OrderedIds.new(),
-  old_revision_count: Int = 0,
+  pub readonly old_version_count: Int = 0,
   pub readonly summary: Summary = Summary { votes: 0, precincts_reporting: 0 },
   pub readonly standings: ProofOnly<Standings> = proof_only(Standings {}),
   rows: ProofOnly<SpecMap<ReportId, Row>> = proof_only(SpecMap<ReportId, Row>()),
@@ -86,9 +81,7 @@ pub type Precincts {
   claim every method except [pin, unpin, renumber] { @history.has_pins_of(old @history) }
   claim every method except [unpin, discard, unlink] { @history.unseen == old @history.unseen }
 
-spec fn Precincts.is_backed_by(self, tallies: Tallies) -> Bool {
-  are_backed(@ballots, @marks, tallies)
-}
+spec fn Precincts.is_backed_by(self, tallies: Tallies) -> Bool { are_backed(@ballots, tallies) }
 
 // Every row that has left the table has been dropped.
 spec fn Precincts.has_no_lost_rows(self) -> Bool {
@@ -129,8 +122,6 @@ pub fn Precincts.new(seed: u64) -> Precincts {
 
   Precincts { newest: FlatTable.new(Row.blank(), seed), ballots: Ballots.new(seed) }
 }
-
-pub fn Precincts.old_version_count(self) -> Int { @old_revision_count + @marks.size }
 
 pub simd fn Precincts.apply(edit self, batch: [Report], edit tallies: Tallies) -> List<Outcome> {
   proved require @agrees_with(tallies)
@@ -226,17 +217,15 @@ inline fn Precincts.correct(
     @make_row(report, edit tallies)
   }
 
-  var marks = @tally_changes(replaced.value, row, edit tallies)
+  @tally_changes(replaced.value, row, edit tallies)
   proof totals_stay_right(@standings, row, old tallies, tallies)
   @summary.votes += row.total() - replaced.value.total()
 
   if @overwrite(at, row) {
-    @old_revision_count += 1
+    @old_version_count += 1
   } else {
-    marks = @drop_row(replaced, row, marks, @history.has_pins(), edit tallies)
+    @drop_row(replaced.value, edit tallies)
   }
-
-  @set_marks(at, no_link, marks)
 }
 
 // Returns whether the row that was in the slot has been kept for a pin.
@@ -266,18 +255,6 @@ inline fn Precincts.overwrite(edit self, at: Int, row: Row) -> Bool {
 
   @standings = proof_only(@standings.with_row(row))
   is_kept
-}
-
-// Sets the marks of the version at a link, or of the slot if that's `no_link`.
-inline fn Precincts.set_marks(edit self, at: Int, link: Link, marks: Marks) {
-  claim identical(@standings, old @standings) and @has_rows_of(old self)
-  claim every id: ReportId { is_held(@history, id) == is_held(old @history, id) }
-
-  if link == no_link {
-    @newest.slots[at].written = marks
-  } else {
-    @history.set_written(link, marks)
-  }
 }
 
 inline fn Precincts.make_row(edit self, report: Report, edit tallies: Tallies) -> Row {
@@ -329,18 +306,14 @@ inline fn Precincts.add_first(edit self, report: Report, edit tallies: Tallies) 
   claim @has_applied(report, old self)
 
   row = @make_row(report, edit tallies)
-  marks = @tally_first(row, report, edit tallies)
+  @tally_first(row, report, edit tallies)
   proof totals_stay_right(@standings, row, old tallies, tallies)
-  @insert(u32(report.precinct), row, marks)
+  @insert(u32(report.precinct), row)
+  @old_version_count += Int(@history.has_pins())
 }
 
-// Adds a precinct's first report to the totals, and marks its counts if a pin saw none.
-inline fn Precincts.tally_first(
-  edit self,
-  row: Row,
-  report: Report,
-  edit tallies: Tallies,
-) -> Marks {
+// Adds a precinct's first report to the totals.
+inline fn Precincts.tally_first(edit self, row: Row, report: Report, edit tallies: Tallies) {
   proved require @is_backed_by(tallies) and @owns(row) and identical(row.report, report)
   claim @has_only_tallied(tallies, old self, old tallies)
   claim totals_follow(old tallies, tallies, none, row)
@@ -364,18 +337,9 @@ inline fn Precincts.tally_first(
 
   @summary.votes += row.total()
   @summary.precincts_reporting += Int(places.size > 0)
-  if not @history.has_pins() { return 0 }
-
-  @old_revision_count += 1
-  proof row_has_places(row, self, tallies)
-  if row.is_compact() {
-    @marks.of_positions((1 << places.size) - 1)
-  } else {
-    @marks.of_places(places, edit tallies)
-  }
 }
 
-inline fn Precincts.insert(edit self, key: u32, row: Row, marks: Marks) {
+inline fn Precincts.insert(edit self, key: u32, row: Row) {
   proved require @standings.report(row.report.precinct) is none and @owns(row)
   proved require key == u32(row.report.precinct)
   claim identical(@standings, (old @standings).with_row(row)) and @has_rows_of(old self)
@@ -389,7 +353,7 @@ inline fn Precincts.insert(edit self, key: u32, row: Row, marks: Marks) {
     times_listed(@order.entries(), other) == Int(@newest.positions.get(other) is not none)
   }
 
-  at = @newest.insert(@history.first_version(key, row, marks))
+  at = @newest.insert(@history.first_version(key, row))
   @order.toggle(order_entry(key, at))
   @standings = proof_only(@standings.with_row(row))
 }
@@ -446,20 +410,18 @@ fn order_entry(key: u32, position: Int) -> u64 {
   pair(key, u32(position))
 }
 
-// Brings the totals from one of a precinct's rows to the next, and marks the counts that changed.
-inline fn Precincts.tally_changes(
-  edit self,
-  before: Row,
-  after: Row,
-  edit tallies: Tallies,
-) -> Marks {
+// Brings the totals from one of a precinct's rows to the next.
+inline fn Precincts.tally_changes(edit self, before: Row, after: Row, edit tallies: Tallies) {
   proved require @is_backed_by(tallies) and @owns(before) and @owns(after)
   claim totals_follow(old tallies, tallies, before, after) and @summary.votes == old @summary.votes
   claim @summary.precincts_reporting - old @summary.precincts_reporting
     == Int(after.report.counts.size > 0) - Int(before.report.counts.size > 0)
   claim @has_only_tallied(tallies, old self, old tallies)
 
-  if not are_alike(before, after) { return @tally_any_changes(before, after, edit tallies) }
+  if not are_alike(before, after) {
+    @tally_any_changes(before, after, edit tallies)
+    return
+  }
 
   places = @ballots.places(after.ballot)
   changed = before.differences(after)
@@ -485,14 +447,12 @@ inline fn Precincts.tally_changes(
 
     tallies.add(places[i], Int(after.lanes[i]) - Int(before.lanes[i]), precincts: 0)
   })
-
-  @marks.of_positions(changed)
 }
 
 // Says whether two rows can be compared lane by lane.
 fn are_alike(a: Row, b: Row) -> Bool { a.ballot == b.ballot and a.is_compact() and b.is_compact() }
 
-fn Precincts.tally_any_changes(edit self, before: Row, after: Row, edit tallies: Tallies) -> Marks {
+fn Precincts.tally_any_changes(edit self, before: Row, after: Row, edit tallies: Tallies) {
   proved require @is_backed_by(tallies) and @owns(before) and @owns(after)
   claim totals_follow(old tallies, tallies, before, after) and @summary.votes == old @summary.votes
   claim @summary.precincts_reporting - old @summary.precincts_reporting
@@ -501,27 +461,20 @@ fn Precincts.tally_any_changes(edit self, before: Row, after: Row, edit tallies:
 
   proof row_has_places(before, self, tallies)
 
-  written = @tally_pairs(before, after, edit tallies)
+  @tally_pairs(before, after, edit tallies)
   (old_places, new_places) = (@ballots.places(before.ballot), @ballots.places(after.ballot))
   @summary.precincts_reporting += Int(new_places.size > 0) - Int(old_places.size > 0)
   prove @is_backed_by(tallies)  // Without this, the proof needs a long search.
   proof row_has_places(after, self, tallies)
-  @marks.of_places(written, edit tallies)
 }
 
-// Returns the places of the counts that changed.
-inline fn Precincts.tally_pairs(
-  self,
-  before: Row,
-  after: Row,
-  edit tallies: Tallies,
-) -> List<Place> {
+inline fn Precincts.tally_pairs(self, before: Row, after: Row, edit tallies: Tallies) {
   proved require @is_backed_by(tallies) and @owns(before) and @owns(after)
-  claim totals_follow(old tallies, tallies, before, after) and (old tallies).are_in_use(result)
+  claim totals_follow(old tallies, tallies, before, after)
   claim tallies.has_places_of(old tallies) and tallies.history.has_pins_of(old tallies.history)
 
   (old_places, new_places) = (@ballots.places(before.ballot), @ballots.places(after.ballot))
-  var written = List<Place>(), next: ProofOnly<Int> = proof_only(0)
+  var next: ProofOnly<Int> = proof_only(0)
   spec at_first = tallies
   proof {
     row_has_places(before, self, tallies)
@@ -536,7 +489,6 @@ inline fn Precincts.tally_pairs(
     }
 
     invariant tallies.has_places_of(at_first) and tallies.history.has_pins_of(at_first.history)
-    invariant at_first.are_in_use(written)
 
     (old_votes, new_votes) = (@votes_at(before, i), @votes_at(after, j))
     place = if j is some(at) {
@@ -563,16 +515,8 @@ inline fn Precincts.tally_pairs(
     if old_votes != new_votes {
       precincts = Int(j is not none) - Int(i is not none)
       tallies.add(place, Int(new_votes else 0) - Int(old_votes else 0), precincts)
-      written.push(place)
-    } else if i is some(old_at)
-        and j is some(new_at)
-        and old_places.get(old_at + 1) != new_places.get(new_at + 1) {
-      // `old_version_count` takes a count to be replaced when the candidate after it changes.
-      written.push(place)
     }
   })
-
-  written
 }
 
 inline fn Precincts.candidates(self, row: Row) -> [CandidateId] {
@@ -628,41 +572,8 @@ inline fn each_pair(
   }
 }
 
-// Releases a row that nobody can see, and returns the new marks of the row that came after it.
-// `has_older` says whether a version from before both is still kept.
-inline fn Precincts.drop_row(
-  edit self,
-  version: Version<Row>,
-  heir: Row,
-  heir_marks: Marks,
-  has_older: Bool,
-  edit tallies: Tallies,
-) -> Marks {
-  proved require @is_backed_by(tallies) and @owns(version.value) and @owns(heir)
-  proved require not is_held(@history, version.value.report.id())
-  claim @is_backed_by(tallies) and tallies.shows_same_as(old tallies)
-  claim identical(@rows, (old @rows).without(version.value.report.id()))
-  claim @has_versions_of(old self) and @summary == old @summary
-
-  row = version.value
-  proof {
-    row_has_places(row, self, tallies)
-    row_has_places(heir, self, tallies)
-  }
-
-  var marks: Marks = 0
-  if has_older {
-    newer = marked(heir_marks, heir.ballot, @ballots)
-    marks = @marks.join(newer, marked(version.written, row.ballot, @ballots), edit tallies)
-  } else {
-    @marks.release(heir_marks, edit tallies)
-  }
-
-  @release_row(row, edit tallies)
-  marks
-}
-
-inline fn Precincts.release_row(edit self, row: Row, edit tallies: Tallies) {
+// Releases a row that nobody can see.
+inline fn Precincts.drop_row(edit self, row: Row, edit tallies: Tallies) {
   proved require @is_backed_by(tallies) and @owns(row) and not is_held(@history, row.report.id())
   claim @is_backed_by(tallies) and tallies.shows_same_as(old tallies)
   claim identical(@rows, (old @rows).without(row.report.id()))
@@ -681,10 +592,6 @@ inline fn Precincts.release_row(edit self, row: Row, edit tallies: Tallies) {
   }
 
   @rows = proof_only(@rows.without(row.report.id()))
-}
-
-inline fn marked(marks: Marks, ballot: BallotId, ballots: Ballots) -> Marked {
-  Marked { marks, ballot, places: ballots.places(ballot) }
 }
 
 pub fn Precincts.pin(edit self) -> Epoch {
@@ -724,7 +631,7 @@ pub simd fn Precincts.unpin(edit self, epoch: Epoch, edit tallies: Tallies) {
     @discard(kept, edit tallies)
   }
 
-  @old_revision_count -= unseen.size
+  @old_version_count -= unseen.size
 }
 
 inline fn Precincts.prefetch_for_discard(self, kept: Kept, steps: Int) {
@@ -741,27 +648,14 @@ inline fn Precincts.discard(edit self, kept: Kept, edit tallies: Tallies) {
   claim @is_backed_by(tallies) and @has_no_lost_rows() and tallies.shows_same_as(old tallies)
   claim identical(@standings, old @standings) and @summary == old @summary
 
-  at = @newest.position_of(kept.key)
-  newer = @unlink(at, kept)
-  heir = if newer == no_link { @newest.slots[at] } else { @history.versions[newer] }
-  var marks: Marks = 0
-  if @history.versions.get(kept.link) is some(version) {
-    marks = @drop_row(version, heir.value, heir.written, heir.older != no_link, edit tallies)
-  } else {
-    @marks.release(heir.written, edit tallies)
-  }
-
-  @set_marks(at, newer, marks)
+  @unlink(@newest.position_of(kept.key), kept)
+  if @history.versions.get(kept.link) is some(version) { @drop_row(version.value, edit tallies) }
 }
 
-// Returns the link to the next newer version, or `no_link` if that's the slot.
-inline fn Precincts.unlink(edit self, at: Int, kept: Kept) -> Link {
+inline fn Precincts.unlink(edit self, at: Int, kept: Kept) {
   proved require @history.unseen.first() == kept and @newest.positions.get(kept.key) == at
   claim @history.unseen == (old @history.unseen)[1..]
   claim identical(@standings, old @standings) and @has_rows_of(old self)
-  claim @owns(
-    if result == no_link { @newest.slots[at].value } else { @history.versions[result].value }
-  )
   claim if @history.versions.get(kept.link) is some(version) { @owns(version.value) }
   claim every id: ReportId {
     is_held(@history, id)

@@ -308,10 +308,9 @@ pub fn Results.changes(self, from: Snapshot, to: Snapshot) -> List<Change> fails
 
 pub fn Results.open_snapshot_count(self) -> Int { @readers.size() }
 
-// Returns how many replaced values are being kept for open snapshots, counting those of totals.
-pub fn Results.old_version_count(self) -> Int {
-  @precincts.old_version_count() + @tallies.old_version_count
-}
+// Returns how many replaced reports are being kept for open snapshots. "No report yet" counts as
+// one, if a snapshot sees that for a precinct that has reported since.
+pub fn Results.old_version_count(self) -> Int { @precincts.old_version_count }
 
 fn Results.view(self, snapshot: Snapshot) -> View { @readers.get(snapshot) else fail NotOpen {} }
 

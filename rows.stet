@@ -1,6 +1,7 @@
 // A precinct's report, packed so that its whole slot is one cache line. A report that doesn't fit,
 // because of its length, a count or its revision, spills its votes into a list outside the slot.
 
+import masks { clear_first_set_bit, first_set_bit }
 import ./ballots { BallotId }
 import ./reports { Report, ReportId, lineup_capacity }
 import ./tallies { Place }
@@ -10,6 +11,7 @@ pub type Lanes = [u16; lineup_capacity]
 pub type Row {
   pub readonly ballot: BallotId,
   short_revision: u32,
+  padding: u32 = 0,  // Without this a slot has 60 bytes, and most would span two cache lines.
   pub readonly lanes: Lanes,  // The votes in the ballot's order, and then zeros.
   pub readonly report: ProofOnly<Report>,  // What was packed.
   pub places: ProofOnly<List<Place>> = proof_only([]),  // Where its candidates' totals are.
@@ -87,6 +89,23 @@ pub inline fn Row.differences(self, other: Row) -> u32 {
   }
 
   bits
+}
+
+// Visits the bits that are set, in order. To the caller's invariant, those below `next` are done.
+pub inline fn each_bit(bits: u32, edit next: ProofOnly<Int>, visit: fn(Int)) {
+  proved require next == 0
+  claim every bit in 0..32 { bit < next or not has_bit32(bits, bit) }
+
+  var rest = u64(bits)
+  while rest != 0 {
+    invariant every bit in 0..64 {
+      has_bit(rest, bit) == (next <= bit < 32 and has_bit32(bits, bit))
+    }
+
+    visit(first_set_bit(rest))
+    next = proof_only(first_set_bit(rest) + 1)
+    rest = clear_first_set_bit(rest)
+  }
 }
 
 inline fn Row.field(self, field: Field) -> Int { field_of(@lanes, field) }

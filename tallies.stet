@@ -1,7 +1,7 @@
 // Each candidate's total. A batch changes a good part of them, so they're versioned a page at a
 // time. A candidate has a numbered place in the pages, so that adding to a total needs no search.
 
-import ./history { Epoch, History, Link, Version, no_link }
+import ./history { Epoch, History, Link, Version }
 import ./ordered_ids { OrderedIds, high_half, low_half, pair, pairs_sort_by_halves }
 import ./reports { CandidateId }
 
@@ -14,7 +14,6 @@ pub data Tally { votes: Int = 0, precincts: Int = 0 }
 
 const page_size = 32
 
-// Its version's `written` has a bit for each tally that has changed since the next older one.
 pub data Page { tallies: [Tally; page_size] = [Tally {}; page_size] }
 
 data Holder { candidate: CandidateId, users: Int }
@@ -26,7 +25,6 @@ pub type Tallies {
   holders: List<Holder> = [],  // By place.
   free_places: List<Place> = [],
   order: OrderedIds = OrderedIds.new(),
-  pub readonly old_version_count: Int = 0,
 }
   claim every number, page in @pages { page.owner == number and @history.is_head(page) }
   claim every number: u32 { number < @pages.size or @history.newest(number) is none }
@@ -34,9 +32,7 @@ pub type Tallies {
   claim @history.unseen.is_empty()
   claim every method except [pin, unpin, renumber] { @history.has_pins_of(old @history) }
   claim every method except [add] { @has_totals_of(old self) }
-  claim every method except [acquire, retain, retain_all, release, release_all] {
-    @has_places_of(old self)
-  }
+  claim every method except [acquire, retain, release, release_all] { @has_places_of(old self) }
 
 spec fn tally_on(page: Page?, place: Place) -> Tally {
   if page is some(found) { found.tallies[place % page_size] } else { Tally {} }
@@ -153,7 +149,7 @@ pub fn Tallies.acquire(edit self, candidate: CandidateId) -> Place {
   place
 }
 
-pub fn Tallies.retain(edit self, place: Place) {
+fn Tallies.retain(edit self, place: Place) {
   claim if (old self).is_valid() and (old self).users_of(place) > 0 { @is_valid() }
   claim every other: Place {
     @users_of(other) == (old self).users_of(other) + Int(other == place)
@@ -162,19 +158,6 @@ pub fn Tallies.retain(edit self, place: Place) {
   claim @has_holders_of(old self)
 
   @holders[place].users += 1
-}
-
-pub fn Tallies.retain_all(edit self, places: [Place]) {
-  spec before = old self
-
-  claim if before.is_valid() and before.are_in_use(places) { @is_valid() }
-  claim every place: Place {
-    @users_of(place) == before.users_of(place) + places.count_of(place)
-  }
-
-  claim @has_holders_of(before)
-
-  for retained in places { @retain(retained) }
 }
 
 pub fn Tallies.release(edit self, place: Place) {
@@ -219,7 +202,6 @@ fn order_entry(candidate: CandidateId, place: Place) -> u64 { pair(u32(candidate
 
 pub fn Tallies.tidy(edit self, work: Int) { @order.tidy(work) }
 
-// At least one of `votes` and `precincts` isn't 0.
 pub inline fn Tallies.add(edit self, place: Place, votes: Int, precincts: Int) {
   claim @newest(place).votes == (old self).newest(place).votes + votes
   claim @newest(place).precincts == (old self).newest(place).precincts + precincts
@@ -231,17 +213,13 @@ pub inline fn Tallies.add(edit self, place: Place, votes: Int, precincts: Int) {
   edit tally = page.value.tallies[place % page_size]
   tally.votes += votes
   tally.precincts += precincts
-
-  bit = u32(page.older != no_link) << (place % page_size)
-  @old_version_count += Int(bit & ~page.written != 0)
-  page.written |= bit
   @history.finish_write(page)
 }
 
 fn Tallies.start_version(edit self, number: Int) {
   claim 0 <= number < @pages.size and @pages[number].born == @history.now
 
-  if @history.prepare_write(edit @pages[number]) { @pages[number].written = 0 }
+  _ = @history.prepare_write(edit @pages[number])
 }
 
 pub fn Tallies.pin(edit self) -> Epoch {
@@ -271,16 +249,7 @@ pub fn Tallies.unpin(edit self, epoch: Epoch) {
     invariant every number, page in @pages { page.owner == number and @history.is_head(page) }
     invariant every number: u32 { number < @pages.size or @history.newest(number) is none }
 
-    written = @history.versions.get(kept.link)?.written else 0
-    newer = @history.discard(edit @pages[kept.key], kept)
-    heir = if newer == no_link { @pages[kept.key] } else { @history.versions[newer] }
-    merged = if heir.older == no_link { 0 } else { heir.written | written }
-    @old_version_count -= written.count_ones() + heir.written.count_ones() - merged.count_ones()
-    if newer == no_link {
-      @pages[kept.key].written = merged
-    } else {
-      @history.set_written(newer, merged)
-    }
+    @history.discard(edit @pages[kept.key], kept)
   }
 
   // Closing a snapshot may have released the last use of many candidates.

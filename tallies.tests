@@ -16,7 +16,9 @@ test "totals are listed in order of id, across pages, as each pin saw them" {
   expect tallies.totals(late).size == 99 and tallies.total(901, late) == 100
 }
 
-test "old versions are counted by total, and not by page" {
+fn Tallies.old_page_count(self) -> Int { @history.versions.size - @history.free.size }
+
+test "a page is kept once for each pin that sees it, however often it's written" {
   var tallies = Tallies.new()
   (a, b) = (tallies.acquire(1), tallies.acquire(2))
   tallies.add(a, 5, 1)
@@ -26,12 +28,12 @@ test "old versions are counted by total, and not by page" {
   second = tallies.pin()
   tallies.add(a, 1, 0)
   tallies.add(b, 1, 1)
-  expect tallies.old_version_count == 3
+  expect tallies.old_page_count() == 2
   (leaving, staying) = each((first, second), (second, first))
   tallies.unpin(leaving)
-  expect tallies.old_version_count == 2
+  expect tallies.old_page_count() == 1
   tallies.unpin(staying)
-  expect tallies.old_version_count == 0
+  expect tallies.old_page_count() == 0
 }
 
 test "a place is reused once its last user has released it" {

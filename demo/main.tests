@@ -26,7 +26,7 @@ test "the first page isn't touched by the correction that arrives halfway throug
       Market, Alder: no count -> 405
       Market, Birch: no count -> 388
 
-    Closing its snapshot took old versions from 8 to 0.
+    Closing its snapshot took old versions from 2 to 0.
 
     """
 }

@@ -51,11 +51,11 @@ spec fn is_whole(row: Row, ballots: Ballots, spill: Spill) -> Bool {
     and ballots.places_of(row.ballot) == row.places
 }
 
-spec fn are_backed(ballots: Ballots, marks: MarkStore, tallies: Tallies) -> Bool {
+// The ballots are the only users of places.
+spec fn are_backed(ballots: Ballots, tallies: Tallies) -> Bool {
   opaque
 
-  ballots.is_backed_by(tallies)
-    and every place: Place { marks.uses_of(place) <= ballots.other_uses(tallies, place) }
+  ballots.is_backed_by(tallies) and every place: Place { ballots.other_uses(tallies, place) == 0 }
 }
 
 // The row has been made, and hasn't been dropped.
@@ -76,10 +76,7 @@ spec fn Precincts.has_versions_of(self, other: Precincts) -> Bool {
 }
 
 spec fn Precincts.has_rows_of(self, other: Precincts) -> Bool {
-  identical(@rows, other.rows)
-    and identical(@ballots, other.ballots)
-    and identical(@marks, other.marks)
-    and @summary == other.summary
+  identical(@rows, other.rows) and identical(@ballots, other.ballots) and @summary == other.summary
 }
 
 spec fn Precincts.has_made(self, row: Row, report: Report, before: Precincts) -> Bool {
@@ -114,7 +111,6 @@ spec fn Precincts.has_applied(self, report: Report, before: Precincts) -> Bool {
 proof fn row_has_places(row: Row, precincts: Precincts, tallies: Tallies) {
   require precincts.owns(row), precincts.is_backed_by(tallies)
   claim is_whole(row, precincts.ballots, precincts.spill) and precincts.ballots.is_valid()
-  claim precincts.marks.is_backed_by(tallies)
   claim tallies.are_in_use(row.places) and row.places.size == row.report.counts.size
   claim every i, count in row.report.counts { tallies.holder_of(row.places[i]) == count.candidate }
   claim every i, place in row.places { row.position_of(place) == i }

@@ -60,9 +60,7 @@ fn leave_in_any_order() {
   while readers.pop() is some((snapshot, revision)) {
     verify(results.report(snapshot, 7) == report_of(7, revision, 2), "a report changed")
     results.close(snapshot)
-
-    // A reader needs a header, two counts and two totals.
-    verify(results.old_version_count() == 5 * readers.size, "the wrong versions are kept")
+    verify(results.old_version_count() == readers.size, "the wrong versions are kept")
   }
 }
 

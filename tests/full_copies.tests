@@ -5,13 +5,7 @@ import random { Rng }
 import returns { CandidateId, CandidateTotal, Change, Count, Outcome, PrecinctId, PrecinctTotal }
 import returns { Report, Results, Snapshot }
 
-// The things that have versions.
-type Item = revision(PrecinctId) | count(PrecinctId, CandidateId) | total(CandidateId)
-
-type Model {
-  reports: Map<PrecinctId, Report> = Map(),
-  writes: Map<Item, Int> = Map(),  // How often each has changed, which names its version.
-}
+type Model { reports: Map<PrecinctId, Report> = Map() }
 
 fn Model.counts(self, precinct: PrecinctId) -> List<Count> {
   @reports.get(precinct)?.counts else []
@@ -19,11 +13,6 @@ fn Model.counts(self, precinct: PrecinctId) -> List<Count> {
 
 fn votes_in(counts: [Count], candidate: CandidateId) -> u32? {
   counts.first_where(count => count.candidate == candidate)?.votes
-}
-
-fn candidate_after(counts: [Count], candidate: CandidateId) -> CandidateId? {
-  at = try counts.find_where(count => count.candidate == candidate)
-  counts.get(at + 1)?.candidate
 }
 
 fn candidates_in(a: [Count], b: [Count]) -> List<CandidateId> {
@@ -36,28 +25,18 @@ fn Model.apply(edit self, report: Report) -> Outcome {
     return if report == standing { :repeat } else { :conflict }
   }
 
-  (before, after) = (@counts(report.precinct), report.counts)
-  @writes.increment(:revision(report.precinct))
-  for candidate in candidates_in(before, after) {
-    differs = votes_in(before, candidate) != votes_in(after, candidate)
-    if differs { @writes.increment(:total(candidate)) }
-    if differs or candidate_after(before, candidate) != candidate_after(after, candidate) {
-      @writes.increment(:count(report.precinct, candidate))
-    }
-  }
-
   @reports[report.precinct] = report
   :applied
 }
 
 type Reader { snapshot: Snapshot, seen: Model }
 
+// A revision names a precinct's version, and none stands for the time before its first.
 fn versions_needed(readers: [Reader], newest: Model) -> Int {
   var needed = 0
-  for item, writes in newest.writes {
-    var versions = readers.map(reader => reader.seen.writes.get(item) else 0).sorted()
-    versions.dedup()
-    needed += versions.count(version => version != writes)
+  for precinct, report in newest.reports {
+    seen = Set.of(readers.map(reader => reader.seen.reports.get(precinct)?.revision))
+    needed += seen.count(revision => revision != report.revision)
   }
 
   needed
