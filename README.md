@@ -95,7 +95,8 @@ standings.stet defines, and those about versions are in history.stet.
   opened.
 - **Totals agree with the counts.** `total`, `candidate_totals`, `precinct_totals` and `summary` give
   the sums of that snapshot's counts. Both lists are complete, and in order of id.
-- **`changes` lists each count that differs, once, and nothing else.** Its order is only tested.
+- **`changes` lists each count that differs, once, and nothing else,** in order of precinct and then
+  candidate.
 - **A report appears whole or not at all, and an older one never replaces a newer one.** A report is
   `applied` if it's the precinct's first or has a higher revision, and `stale` if it has a lower one.
   Otherwise it's a `repeat` if its counts are the same, and a `conflict` if they aren't. Only an
@@ -121,7 +122,7 @@ seconds on four cores the first time. slow/import.sh tries that, so run it after
 ## What's only tested
 | Rule | Tested by |
 |-|-|
-| Calls end without a panic, and `changes` is in order. | Random runs against a plain log of reports (tests/model.tests) and against full copies (tests/copies.tests), the same with epochs that keep running out (returns.tests), 2,000,000 counts that grow under open snapshots (test/large.stet), and a checksum of a whole night's answers (test/night.sh) |
+| Calls end without a panic. | Random runs against a plain log of reports (tests/model.tests) and against full copies (tests/copies.tests), the same with epochs that keep running out (returns.tests), 2,000,000 counts that grow under open snapshots (test/large.stet), and a checksum of a whole night's answers (test/night.sh) |
 | A closed snapshot stays closed, and `open_snapshot_count` is right. | tests/model.tests |
 | A batch appears whole to readers on other cores, and they don't disturb each other. | Readers and writers on several simulated cores (tests/sharing.tests) |
 | No room is lost. Each block of votes outside a slot, list of candidates and place for a total is either in use or free to be used again. | An audit after each step of a random run (returns.tests, with each module's part in its .fakes file) |

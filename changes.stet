@@ -8,12 +8,29 @@ pub spec fn is_change(change: Change, before: Report?, after: Report?) -> Bool {
     and change.after == votes_in(after, change.candidate)
 }
 
+pub spec fn are_in_order(changes: [Change]) -> Bool {
+  every i in 1..changes.size {
+    comes_before(changes[i - 1], Int(changes[i].precinct), Int(changes[i].candidate))
+  }
+}
+
+spec fn comes_before(change: Change, precinct: Int, candidate: Int) -> Bool {
+  Int(change.precinct) < precinct
+    or (Int(change.precinct) == precinct and Int(change.candidate) < candidate)
+}
+
+spec fn are_in_order_before(changes: [Change], precinct: Int, candidate: Int) -> Bool {
+  are_in_order(changes)
+    and (changes.is_empty() or comes_before(changes[changes.size - 1], precinct, candidate))
+}
+
 pub spec fn Precincts.has_change(self, change: Change, from: Epoch, to: Epoch) -> Bool {
   is_change(change, @report_in(from, change.precinct), @report_in(to, change.precinct))
 }
 
 pub simd fn Precincts.changes(self, from: Epoch, to: Epoch) -> List<Change> {
   proved require @history.is_pinned(from) and @history.is_pinned(to)
+  claim are_in_order(result)
   claim every change: Change {
     result.count_of(change) == Int(@has_change(change, from, to))
   }
@@ -25,6 +42,7 @@ pub simd fn Precincts.changes(self, from: Epoch, to: Epoch) -> List<Change> {
 
 inline fn Precincts.changes_forward(self, earlier: Epoch, later: Epoch) -> List<Change> {
   proved require @history.is_pinned(earlier) and @history.is_pinned(later) and earlier <= later
+  claim are_in_order(result)
   claim every change: Change {
     result.count_of(change) == Int(@has_change(change, earlier, later))
   }
@@ -32,6 +50,9 @@ inline fn Precincts.changes_forward(self, earlier: Epoch, later: Epoch) -> List<
   entries = @written_between(earlier, later)
   var changes = List<Change>()
   for i, entry in entries {
+    spec upcoming_id = if i < entries.size { Int(high_half(entries[i])) } else { past_all }
+
+    invariant are_in_order_before(changes, upcoming_id, 0)
     invariant every change: Change {
       changes.count_of(change)
         == if @has_change(change, earlier, later) {
@@ -61,6 +82,7 @@ inline fn Precincts.changes_forward(self, earlier: Epoch, later: Epoch) -> List<
 // Returns each precinct that was written, in order, paired with the link to its earlier row.
 inline fn Precincts.written_between(self, earlier: Epoch, later: Epoch) -> List<u64> {
   proved require earlier <= later
+  claim every i in 1..result.size { high_half(result[i - 1]) < high_half(result[i]) }
   claim every entry in result {
     @history.is_seen_at(low_half(entry), earlier, high_half(entry))
   }
@@ -82,6 +104,7 @@ inline fn Precincts.written_between(self, earlier: Epoch, later: Epoch) -> List<
   }
 
   sort_u64s(edit entries)
+  proof sorted_keys_ascend(entries)
   entries
 }
 
@@ -117,7 +140,12 @@ inline fn Precincts.list_changes_at(
 
 const past_all = 1 << 32
 
-// The list has gained the precinct's changes for the candidates below `end`, and nothing else.
+spec fn id_at(candidates: [CandidateId], at: Int) -> Int {
+  if candidates.get(at) is some(candidate) { Int(candidate) } else { past_all }
+}
+
+// The list has gained the precinct's changes for the candidates below `end`, in order, and nothing
+// else.
 spec fn adds_changes(
   was: [Change],
   now: [Change],
@@ -126,12 +154,16 @@ spec fn adds_changes(
   after: Report?,
   end: Int,
 ) -> Bool {
-  every change: Change {
+  keeps_order(was, now, precinct, end) and every change: Change {
     is_added = change.precinct == precinct
       and Int(change.candidate) < end
       and is_change(change, before, after)
     now.count_of(change) == was.count_of(change) + Int(is_added)
   }
+}
+
+spec fn keeps_order(was: [Change], now: [Change], precinct: PrecinctId, end: Int) -> Bool {
+  are_in_order_before(now, Int(precinct), end) or not are_in_order_before(was, Int(precinct), 0)
 }
 
 inline fn Precincts.list_first_counts(
@@ -146,7 +178,7 @@ inline fn Precincts.list_first_counts(
   prove @spill.holds(row)
   candidates = @candidates(row)
   for at, candidate in candidates {
-    spec end = if at < candidates.size { Int(candidates[at]) } else { past_all }
+    spec end = id_at(candidates, at)
 
     invariant adds_changes(old changes, changes, precinct, none, some(row.report), end)
 
@@ -185,6 +217,7 @@ inline fn Precincts.list_lane_changes(
 
   var next: ProofOnly<Int> = proof_only(0)
   each_bit(changed, edit next, i => {
+    invariant keeps_order(was, changes, precinct, id_at(candidates, next))
     invariant every change: Change {
       is_done =
         change.precinct == precinct and candidates.find(change.candidate) is some(at) and at < next
@@ -232,6 +265,7 @@ inline fn Precincts.list_any_changes(
 }
 
 inline fn flip_all(edit changes: List<Change>) {
+  claim if are_in_order(old changes) { are_in_order(changes) }
   claim every change: Change {
     changes.count_of(change) == (old changes).count_of(flipped(change))
   } by {

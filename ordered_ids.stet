@@ -187,3 +187,10 @@ pub proof fn keys_decide_order(was: [u64], now: [u64]) {
     prove times_listed(was, high_half(was[j])) <= 1
   }
 }
+
+pub proof fn sorted_keys_ascend(entries: [u64]) {
+  require has_no_key_twice(entries), entries.is_sorted()
+  claim every i in 1..entries.size { high_half(entries[i - 1]) < high_half(entries[i]) } by {
+    prove times_listed(entries, high_half(entries[i])) <= 1
+  }
+}

@@ -11,7 +11,7 @@ import ./flat_table { FlatTable }
 import ./history { Epoch, History, Kept, Link, held_value_is_seen, seen_value_is_held, unwritten }
 import ./ordered_ids {
   OrderedIds, has_no_key_twice, high_half, keys_decide_order, low_half, pair, pairs_sort_by_halves,
-  times_listed,
+  sorted_keys_ascend, times_listed,
 }
 import ./reports { CandidateId, Count, Outcome, PrecinctId, Report, ReportId }
 import ./rows { Row, Spill, each_bit }

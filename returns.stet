@@ -9,7 +9,8 @@ part proofs/returns
 
 import ./history { Epoch, renumbering_keeps_readers }
 import ./precincts {
-  Precincts, is_change, is_summary_of, is_total_of, place_is_for_a_reader, total_is_at_place,
+  Precincts, are_in_order, is_change, is_summary_of, is_total_of, place_is_for_a_reader,
+  total_is_at_place,
 }
 import ./readers { Readers }
 import ./reports
@@ -293,6 +294,8 @@ pub fn Results.summary(self, snapshot: Snapshot) -> Summary fails NotOpen {
 // `before` is the count in `from`, which may be the later of the two. The time that this takes
 // depends on what was written between them, and not on the size of the table.
 pub fn Results.changes(self, from: Snapshot, to: Snapshot) -> List<Change> fails NotOpen {
+  claim if succeeds { are_in_order(result) }
+
   // Each count that differs is listed once, and nothing else is.
   claim if @seen_by(from) is some(before) and @seen_by(to) is some(after) {
     succeeds and every change: Change {
