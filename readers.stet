@@ -7,6 +7,8 @@ pub type Snapshot { table: u64, id: u64 }
 
 Snapshot is Equal
 
+internal spec fn Snapshot.seed(self) -> Int { Int.wrap(@table) }
+
 // The snapshot has been closed, or came from another table.
 pub data NotOpen {}
 
@@ -14,13 +16,14 @@ NotOpen is Shown {
   fn text(self) -> Text { "the snapshot is closed, or belongs to another table" }
 }
 
-pub type Readers<T: Plain> { table: u64, held: IdMap<T> }
+pub type Readers<T: Plain> { pub readonly table: u64, held: IdMap<T> }
+  claim every method { @table == old @table }
 
 // What the open snapshots hold, in no particular order.
 pub spec fn Readers.values(self) -> [T] { @held.values }
 
 pub fn Readers.new(table: u64) -> Readers<T> {
-  claim result.values().is_empty()
+  claim result.table == table and result.values().is_empty()
 
   Readers { table, held: IdMap.new() }
 }

@@ -62,8 +62,13 @@ pub unique port type Results {
       if (old self).seen_by(snapshot) is some(seen) { identical(@seen_by(snapshot), some(seen)) }
     }
   }
+  // Only a snapshot with the table's own seed can be open in it.
+  claim every snapshot: Snapshot { @seen_by(snapshot) is none or snapshot.seed() == @seed() }
+  claim every method { @seed() == (old self).seed() }
   // Only `apply` changes which reports stand.
   claim every method except [apply] { identical(@latest(), (old self).latest()) }
+
+spec fn Results.seed(self) -> Int { Int.wrap(@readers.table) }
 
 // The reports that stand now.
 spec fn Results.latest(self) -> Standings { @precincts.standings }
@@ -79,6 +84,7 @@ data View { precincts: Epoch, tallies: Epoch, summary: Summary, standings: Proof
 // Pass a random number for each table. It's how a table knows its own snapshots, and it keeps a
 // feed from choosing ids that collide in the hash table.
 pub fn Results.new(seed: Int) -> Results {
+  claim result.seed() == seed and every snapshot: Snapshot { result.seen_by(snapshot) is none }
   claim every precinct: PrecinctId { result.latest().report(precinct) is none }
 
   bits = u64.wrap(seed)
