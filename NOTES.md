@@ -1,6 +1,15 @@
 # Notes
 
 ## Open questions
+- **May the package use `Random`, to tell tables apart?** It knows a table by its seed. If two get
+  the same seed, each takes the other's snapshots for its own: a read gives the wrong table's
+  answer, and a `close` ends someone else's snapshot, against rule 7. Drawing an id in `Results.new`
+  would end that, but every program that imports the package would have to grant `may use Random`.
+- **Will tens of thousands of different moments be open at once?** The table is built for up to a
+  few thousand. Closing the oldest, or reading it, takes a step for each newer one, as README.md
+  says. Doing better would take a tree of pins and an index on each chain of versions.
+- **Should `old_version_count` count reports, or single counts?** Here it's reports, which are what
+  the table keeps. Counting the counts that differ would mean comparing reports in `close`.
 - **What makes one report newer than another?** SPEC.md doesn't say. Here each report carries a
   revision number from its precinct, and the higher one is newer, whenever it arrives. So if a
   precinct sends too high a revision by mistake, its corrections have to go higher still.
@@ -33,7 +42,6 @@
 - `changes` compares just the two snapshots, so a count that was changed and changed back isn't
   listed. It takes them in either order, and lists by precinct and then candidate.
 - Copies of a snapshot are one snapshot. Two calls of `open` give two, even of the same moment.
-- Two tables that were given the same seed can't tell their snapshots apart.
 - `old_version_count` counts replaced reports, however many counts each has. It includes the "no
   report yet" that a snapshot sees for a precinct that first reported after it, and leaves out old
   totals, which are only kept along with an old report.

@@ -51,6 +51,7 @@ demo/main.stet draws a front page while a correction arrives. Build it with
 
 A report replaces its precinct's earlier one entirely, so a candidate whom it leaves out loses their
 count there. A call with a snapshot that's closed, or is another table's, fails with `NotOpen`.
+But two tables with the same seed can't tell their snapshots apart, so never reuse one.
 
 To share a table between tasks or cores, declare `locked port Night = Results`. Each call then takes
 the lock, and a snapshot stays open between calls. tests/sharing.tests shows that, and a cleanup
@@ -84,6 +85,8 @@ bench/main.stet times each call alone, and bench/unusual.stet times tables of ot
   one replaced count keeps its whole report, which matters if reports have thousands of counts.
 - Reading a replaced report or total takes a step for each newer version of it that's kept, and
   closing takes time for each version that the snapshot was the newest to see.
+- Closing also takes a short step for each later moment that's open. Closing 10,000 snapshots of
+  different moments, oldest first, takes 50 ms in all, and closing 100,000 takes 8 s.
 - Reclaimed room is reused, and most of it isn't given back to the system.
 
 ## What's proved

@@ -82,7 +82,8 @@ spec fn Results.seen_by(self, snapshot: Snapshot) -> Standings? {
 data View { precincts: Epoch, tallies: Epoch, summary: Summary, standings: ProofOnly<Standings> }
 
 // Pass a random number for each table. It's how a table knows its own snapshots, and it keeps a
-// feed from choosing ids that collide in the hash table.
+// feed from choosing ids that collide in the hash table. Two tables with the same seed would read
+// and close each other's snapshots.
 pub fn Results.new(seed: Int) -> Results {
   claim result.seed() == seed and every snapshot: Snapshot { result.seen_by(snapshot) is none }
   claim every precinct: PrecinctId { result.latest().report(precinct) is none }
@@ -298,7 +299,8 @@ pub fn Results.summary(self, snapshot: Snapshot) -> Summary fails NotOpen {
 
 // Returns the counts that differ between two snapshots, in order of precinct and then candidate.
 // `before` is the count in `from`, which may be the later of the two. The time that this takes
-// depends on what was written between them, and not on the size of the table.
+// depends on what was written between them, and on how many newer versions of that are kept, but
+// not on the size of the table.
 pub fn Results.changes(self, from: Snapshot, to: Snapshot) -> List<Change> fails NotOpen {
   claim if succeeds { are_in_order(result) }
 
