@@ -151,8 +151,6 @@ pub proof fn place_has_user(ballots: Ballots, place: Place) {
       }
     }
   }
-
-  prove ballots.ballots.any(ballot => ballot.places.has(place))
 }
 
 pub fn Ballots.new(seed: u64) -> Ballots {

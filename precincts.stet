@@ -329,9 +329,6 @@ inline fn Precincts.tally_first(edit self, row: Row, report: Report, edit tallie
       follows((old tallies).newest(place), tallies.newest(place), none, share)
     }
 
-    invariant tallies.has_places_of(old tallies)
-      and tallies.history.has_pins_of(old tallies.history)
-
     tallies.add(places[i], count.votes, precincts: 1)
   }
 
@@ -364,15 +361,8 @@ simd fn Precincts.grow(edit self) {
   claim identical(self, Precincts { ..old self, newest: @newest, order: @order })
   claim every key: u32 { identical(@newest.slot_of(key), (old @newest).slot_of(key)) }
 
-  spec before = self
   @newest.grow()
-  prove has_no_key_twice(@order.entries())
   update_positions(edit @order, @newest)
-  prove every key: u32 {
-    (@newest.positions.get(key) is none) == (before.newest.positions.get(key) is none)
-  } by {
-    prove identical(@newest.slot_of(key), before.newest.slot_of(key))
-  }
 }
 
 inline fn update_positions(edit order: OrderedIds, table: FlatTable<Row>) {
@@ -388,11 +378,6 @@ inline fn update_positions(edit order: OrderedIds, table: FlatTable<Row>) {
   }
 
   for at in 0..order.entry_count() {
-    invariant order.is_valid() and order.entries().size == before.size
-    invariant every other: u32 {
-      times_listed(order.entries(), other) == times_listed(before, other)
-    }
-
     invariant every i, entry in order.entries() {
       i >= at or table.positions.get(high_half(entry)) == Int(low_half(entry))
     }
@@ -465,7 +450,6 @@ fn Precincts.tally_any_changes(edit self, before: Row, after: Row, edit tallies:
   (old_places, new_places) = (@ballots.places(before.ballot), @ballots.places(after.ballot))
   @summary.precincts_reporting += Int(new_places.size > 0) - Int(old_places.size > 0)
   prove @is_backed_by(tallies)  // Without this, the proof needs a long search.
-  proof row_has_places(after, self, tallies)
 }
 
 inline fn Precincts.tally_pairs(self, before: Row, after: Row, edit tallies: Tallies) {

@@ -232,7 +232,6 @@ pub fn Tallies.unpin(edit self, epoch: Epoch) {
   claim @history.removes_reader_from(old @history, epoch)
 
   unseen = @history.unpin(epoch)
-  spec unpinned = self
 
   // These loads don't depend on each other, so their cache misses overlap.
   for kept in unseen { prefetch_links(@history, kept.link) }
@@ -245,9 +244,6 @@ pub fn Tallies.unpin(edit self, epoch: Epoch) {
 
   for i, kept in unseen {
     invariant @history.unseen == unseen[i..]
-    invariant @history.has_pins_of(unpinned.history) and @has_totals_of(unpinned)
-    invariant every number, page in @pages { page.owner == number and @history.is_head(page) }
-    invariant every number: u32 { number < @pages.size or @history.newest(number) is none }
 
     @history.discard(edit @pages[kept.key], kept)
   }

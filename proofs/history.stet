@@ -180,7 +180,5 @@ pub proof fn held_value_is_seen<V: Plain>(history: History<V>) {
     if history.stored_at(link) is some((key, value)) {
       any epoch: Epoch { identical(history.value_in(epoch, key), some(value)) }
     }
-  } by {
-    prove history.kept_at(link) is none or history.stored_at(link) is not none
   }
 }

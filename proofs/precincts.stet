@@ -197,16 +197,13 @@ pub proof fn place_is_for_a_reader(precincts: Precincts, tallies: Tallies, candi
   if tallies.place_of(candidate) is some(place) {
     place_has_user(precincts.ballots, place)
     held_value_is_seen(precincts.history)
-    if precincts.ballots.user_of(place) is some(id) {
-      prove precincts.rows.get(id) is not none
-      if precincts.rows.get(id) is some(row) {
-        row_has_places(row, precincts, tallies)
-        prove row.places.has(place)
-        prove row.report.votes_for(candidate) is not none
-        prove is_held(precincts.history, id)
-        prove precincts.standings.report(id.precinct) == row.report
-          or any epoch: Epoch { precincts.report_in(epoch, id.precinct) == row.report }
-      }
+    if precincts.ballots.user_of(place) is some(id) and precincts.rows.get(id) is some(row) {
+      row_has_places(row, precincts, tallies)
+      prove row.places.has(place)
+      prove row.report.votes_for(candidate) is not none
+      prove is_held(precincts.history, id)
+      prove precincts.standings.report(id.precinct) == row.report
+        or any epoch: Epoch { precincts.report_in(epoch, id.precinct) == row.report }
     }
   }
 }
