@@ -126,7 +126,7 @@ seconds on four cores the first time. slow/import.sh tries that, so run it after
 | Rule | Tested by |
 |-|-|
 | Calls end without a panic. | Random runs against a plain log of reports (tests/model.tests) and against full copies (tests/copies.tests), the same with epochs that keep running out (returns.tests), 2,000,000 counts that grow under open snapshots (test/large.stet), and a checksum of a whole night's answers (test/night.sh) |
-| A closed snapshot stays closed, and `open_snapshot_count` is right. | tests/model.tests |
+| A closed snapshot stays closed, and `open_snapshot_count` is right. | tests/model.tests, and for the first, over 2^32 snapshots of one table (slow/billions.stet, which is run by hand) |
 | A batch appears whole to readers on other cores, and they don't disturb each other. | Readers and writers on several simulated cores (tests/sharing.tests) |
 | No room is lost. Each block of votes outside a slot, list of candidates and place for a total is either in use or free to be used again. | An audit after each step of a random run (returns.tests, with each module's part in its .fakes file) |
 | `old_version_count` is the number of replaced reports that open snapshots can see. | Random runs against full copies (tests/copies.tests), and 5,000 readers who leave in any order (test/large.stet) |
