@@ -1,37 +1,38 @@
 # Notes
 
 ## Open questions
-- **May the package use `Random`, to tell tables apart?** It knows a table by its seed. If two get
-  the same seed, each takes the other's snapshots for its own: a read gives the wrong table's
-  answer, and a `close` ends someone else's snapshot, against rule 7. Drawing an id in `Results.new`
-  would end that, but every program that imports the package would have to grant `may use Random`.
-- **Will tens of thousands of different moments be open at once?** The table is built for up to a
-  few thousand. Closing the oldest, or reading it, takes a step for each newer one, as README.md
-  says. Doing better would take a tree of pins and an index on each chain of versions.
-- **Should `old_version_count` count reports, or single counts?** Here it's reports, which are what
-  the table keeps. Counting the counts that differ would mean comparing reports in `close`.
-- **What makes one report newer than another?** SPEC.md doesn't say. Here each report carries a
-  revision number from its precinct, and the higher one is newer, whenever it arrives. So if a
-  precinct sends too high a revision by mistake, its corrections have to go higher still.
-- **Is a correction a whole report, or only the counts that changed?** Here it's whole: a candidate
-  whom it leaves out loses their count in that precinct. So a precinct with several races has to
-  send them all in each report, or use a table for each race.
-- **Which wins if two different reports have the same revision?** Here the first stays, and the
-  caller is told of the conflict.
-- **What is "the newest value in the hash slot"?** Here the key is a precinct, and the value is its
-  whole report, which is also what the side array keeps. A report that's too large for a slot has its
-  votes in a list that the slot points to.
+None.
 
 ## Rules that must always hold
-1. My snapshot's answers never change, whatever is reported later and however the table grows.
-2. I see a precinct's report whole or not at all, and the same goes for a batch of them.
+1. My snapshot's answers never change, whatever is reported later, however the table grows, and even
+   when areas are redrawn or removed.
+2. I see a precinct's report whole or not at all, and the same goes for a batch of reports or of
+   area definitions.
 3. An older report never replaces a newer one.
 4. The map, the headline and the tables agree: in one snapshot, each total is the sum of its counts.
 5. The changes between two snapshots are exactly the counts that differ between them.
 6. A version is kept for as long as an open snapshot can see it, and no longer.
-7. Nothing that another reader does, even closing a snapshot twice, can close mine.
+7. Nothing that another reader does, even closing a snapshot twice, can close mine, so long as each
+   table has its own seed. Giving it one is the caller's duty.
+8. In any snapshot, an area's figures are exactly the sums of that snapshot's counts over the
+   precincts that the area had at that moment.
+9. An area's old lists and totals are kept only while an open snapshot can see them.
 
 ## Other rules
+The owner has settled these seven:
+- The package needs no grants, so it knows a table only by the seed that the caller gives it.
+- A few thousand different moments open at once are enough. Closing the oldest, or reading it, may
+  take a step for each newer one.
+- `old_version_count` counts replaced reports, and not single counts.
+- Each report carries a revision number from its precinct, and the higher one is newer, whenever it
+  arrives. So after too high a revision, a precinct's corrections have to go higher still.
+- A correction is a whole report, and a candidate whom it leaves out loses their count there.
+- If two different reports have the same revision, the first stays, and the caller is told of the
+  conflict.
+- "The newest value in the hash slot" is a precinct's whole report, which is also what the side array
+  keeps. A report that's too large for a slot has its votes in a list that the slot points to.
+
+Reports and snapshots:
 - A report that's left out doesn't hold up the rest of its batch.
 - A batch's reports are judged in order, so two revisions of one precinct can both be `applied`.
   Only the higher one is ever seen.
@@ -42,7 +43,24 @@
 - `changes` compares just the two snapshots, so a count that was changed and changed back isn't
   listed. It takes them in either order, and lists by precinct and then candidate.
 - Copies of a snapshot are one snapshot. Two calls of `open` give two, even of the same moment.
-- `old_version_count` counts replaced reports, however many counts each has. It includes the "no
-  report yet" that a snapshot sees for a precinct that first reported after it, and leaves out old
-  totals, which are only kept along with an old report.
+- `old_version_count` includes the "no report yet" that a snapshot sees for a precinct that first
+  reported after it. It leaves out old totals, and old versions of areas.
 - The side array holds 2^32 - 2 reports, which is over 250 GB. One more panics.
+
+Areas:
+- An area has a 32-bit id and a list of precincts, which needn't have reported. A precinct may be in
+  any number of areas, or in none.
+- A definition replaces its area's whole list, and an empty one removes the area, if there is one. If
+  a batch defines an area twice, the later stands.
+- A definition that lists a precinct twice can't be made, and the failure names the lowest such one.
+- Reports that already stand count in an area as soon as it's defined. Defining areas changes no
+  answer about precincts or the whole table.
+- A read of one area gives none if the snapshot doesn't have it. A snapshot that isn't open fails
+  first, whatever the area.
+- The changed areas are just those whose summary or candidate totals differ, or that only one of the
+  two snapshots has. So corrections that cancel out don't list an area, and nor does swapping one
+  of its precincts for another with the same counts, or with none.
+- An area's summary and totals take no longer to read for having more precincts, and finding the
+  changed areas takes no time for those that nothing touched in between.
+- A table without areas pays nothing for them, and definitions that no snapshot saw leave nothing
+  behind.
