@@ -1,6 +1,6 @@
 // Returns the versions in the side array, after checking its room: each one is in a slot's chain
 // and is seen by one of the readers' epochs, and all the rest of the room is free.
-pub fn audit_history<V: Plain>(
+pub fn audit_history<V: Owned + Copy>(
   history: History<V>,
   slots: [Version<V>],
   epochs: [Epoch],

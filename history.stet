@@ -16,7 +16,7 @@ pub type Link = u32
 pub const no_link: Link = 0xffff_ffff
 pub const unwritten: Link = 0xffff_fffe
 
-pub data Version<V: Plain> {
+pub data Version<V: Owned + Copy> {
   // In a slot this is the key. In the side array it's the link to the next newer version, or
   // `no_link` if that one is in the slot.
   owner: u32,
@@ -25,7 +25,7 @@ pub data Version<V: Plain> {
   value: V,
 }
 
-pub type History<V: Plain> {
+pub type History<V: Owned + Copy> {
   pub readonly versions: List<Version<V>> = [],
   free: List<Link> = [],
   pins: List<Pin> = [],         // Oldest first.
@@ -372,7 +372,7 @@ inline fn History.keep_copy(edit self, edit slot: Version<V>) {
   prove @is_needed(version)
 }
 
-inline fn store<V: Plain>(
+inline fn store<V: Owned + Copy>(
   edit versions: List<Version<V>>,
   edit free: List<Link>,
   slot: Version<V>,
@@ -525,6 +525,16 @@ pub inline fn History.discard(edit self, edit slot: Version<V>, kept: Kept) {
   }
 }
 
+// A value that owns memory has to be cleared once it's discarded, or it lasts until its room is
+// used again.
+pub fn History.clear(edit self, link: Link, take blank: V) {
+  proved require @stored_at(link) is none
+  claim identical(@heads, old @heads)
+  claim every at: Link { identical(@stored_at(at), (old self).stored_at(at)) }
+
+  if link < unwritten { @versions[link].value = blank }
+}
+
 // Starts loading the versions that `discard` will change, once `link`'s own has arrived.
 pub inline fn History.prefetch_neighbors(self, link: Link) {
   version = @versions.get(link) else return
@@ -669,7 +679,7 @@ pub spec fn History.is_renumbering_of(self, before: History<V>) -> Bool {
 
 pub spec fn History.epoch_of_rank(self, at: Epoch) -> Epoch? { @pins.get(at)?.epoch }
 
-fn renumber_versions<V: Plain>(edit versions: [Version<V>], pins: [Pin]) {
+fn renumber_versions<V: Owned + Copy>(edit versions: [Version<V>], pins: [Pin]) {
   claim if are_in_order(pins) {
     every i, before in old versions {
       identical(versions[i], Version { ..before, born: rank(pins, before.born) })

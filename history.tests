@@ -61,6 +61,23 @@ test "overlapping readers reuse the side array's room" {
   expect table.history.versions.size <= 3
 }
 
+test "a value that owns memory is kept apart from its successor, until it's cleared" {
+  var history = History<List<Int>>.new()
+  var slot = history.first_version(0, [1, 2])
+  epoch = history.pin()
+  _ = history.prepare_write(edit slot)
+  slot.value.push(3)
+  history.finish_write(slot)
+  expect history.seen(slot, epoch)?.value == [1, 2].list()
+
+  for kept in history.unpin(epoch) {
+    history.discard(edit slot, kept)
+    history.clear(kept.link, [])
+  }
+
+  expect history.versions.map(version => version.value.size) == [0] and slot.value == [1, 2, 3]
+}
+
 // The model copies everything for each reader. No value is written twice, so each names a version.
 data Reader { epoch: Epoch, seen: List<Int> }
 

@@ -3,15 +3,15 @@
 part of history
 
 // What's in a key's slot, and the epoch in which the key was first written.
-data Head<V: Plain> { born: Epoch, older: Link, first: Epoch, value: V }
+data Head<V: Owned + Copy> { born: Epoch, older: Link, first: Epoch, value: V }
 
 // Whose version is at a link, and the epoch in which it was replaced.
 data Span { key: u32, until: Epoch, is_live: Bool }
 
 // A full copy of the table, from when an epoch was pinned.
-spec data FullCopy<V: Plain> { readers: Int, heads: SpecMap<u32, Head<V>> }
+spec data FullCopy<V: Owned + Copy> { readers: Int, heads: SpecMap<u32, Head<V>> }
 
-spec fn with_slot<V: Plain>(
+spec fn with_slot<V: Owned + Copy>(
   heads: SpecMap<u32, Head<V>>,
   slot: Version<V>,
 ) -> SpecMap<u32, Head<V>> {
@@ -24,7 +24,7 @@ spec fn with_slot<V: Plain>(
   })
 }
 
-spec fn with_readers<V: Plain>(
+spec fn with_readers<V: Owned + Copy>(
   copies: SpecMap<Epoch, FullCopy<V>>,
   pin: Pin,
 ) -> SpecMap<Epoch, FullCopy<V>> {
@@ -35,7 +35,7 @@ spec fn with_readers<V: Plain>(
 spec fn is_live(spans: [Span], link: Int) -> Bool { 0 <= link < spans.size and spans[link].is_live }
 
 // The version at `newer` ends its chain, or has an older one of its key that links back to it.
-spec fn is_linked<V: Plain>(
+spec fn is_linked<V: Owned + Copy>(
   versions: [Version<V>],
   spans: [Span],
   key: u32,
@@ -58,7 +58,7 @@ spec fn epoch_after(pins: [Pin], now: Epoch, at: Int) -> Epoch {
   if 0 <= at + 1 < pins.size { pins[at + 1].epoch } else { now }
 }
 
-spec fn renumbered_heads<V: Plain>(
+spec fn renumbered_heads<V: Owned + Copy>(
   heads: SpecMap<u32, Head<V>>,
   pins: [Pin],
   key_count: Int,
@@ -82,7 +82,7 @@ spec fn renumbered_heads<V: Plain>(
   rest.with_entry(last, Head { ..was, born: rank(pins, was.born), first: rank(pins, was.first) })
 }
 
-spec fn renumbered_copies<V: Plain>(
+spec fn renumbered_copies<V: Owned + Copy>(
   copies: SpecMap<Epoch, FullCopy<V>>,
   pins: [Pin],
   pin_count: Int,
@@ -114,7 +114,7 @@ proof fn count_renumbered(listed: [Kept], pins: [Pin], kept: Kept, born: Epoch) 
 }
 
 // If each reader renumbers their own epoch, the pins still have just those readers.
-pub proof fn renumbering_keeps_readers<V: Plain, R: Exact>(
+pub proof fn renumbering_keeps_readers<V: Owned + Copy, R: Exact>(
   before: History<V>,
   after: History<V>,
   was: [R],
@@ -141,14 +141,14 @@ pub proof fn renumbering_keeps_readers<V: Plain, R: Exact>(
   }
 }
 
-pub proof fn seen_value_is_held<V: Plain>(history: History<V>, epoch: Epoch, key: u32) {
+pub proof fn seen_value_is_held<V: Owned + Copy>(history: History<V>, epoch: Epoch, key: u32) {
   claim if history.value_in(epoch, key) is some(value) {
     identical(history.newest(key), some(value))
       or any link: Link { identical(history.stored_at(link), some((key, value))) }
   }
 }
 
-proof fn replaced_are_the_changes<V: Plain>(
+proof fn replaced_are_the_changes<V: Owned + Copy>(
   history: History<V>,
   earlier: Epoch,
   later: Epoch,
@@ -174,7 +174,7 @@ proof fn replaced_are_the_changes<V: Plain>(
   }
 }
 
-pub proof fn held_value_is_seen<V: Plain>(history: History<V>) {
+pub proof fn held_value_is_seen<V: Owned + Copy>(history: History<V>) {
   require history.unseen.is_empty()
   claim every link: Link {
     if history.stored_at(link) is some((key, value)) {
