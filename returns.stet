@@ -7,6 +7,7 @@ pub module
 
 part proofs/returns
 
+import ./definitions
 import ./history { Epoch, renumbering_keeps_readers }
 import ./precincts {
   Precincts, are_in_order, is_change, is_summary_of, is_total_of, place_is_for_a_reader,
@@ -29,6 +30,9 @@ pub type CandidateTotal = tallies.CandidateTotal
 pub type PrecinctTotal = precincts.PrecinctTotal
 pub type Summary = precincts.Summary
 pub type Change = precincts.Change
+pub type AreaId = definitions.AreaId
+pub type AreaDefinition = definitions.AreaDefinition
+pub type RepeatedPrecinct = definitions.RepeatedPrecinct
 
 // It's unique because a copy would take the original's snapshots for its own. To share one between
 // tasks or cores, make a port of it, as in `locked port Night = Results`.
