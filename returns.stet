@@ -7,6 +7,7 @@ pub module
 
 part proofs/returns
 
+import ./areas
 import ./definitions
 import ./history { Epoch, renumbering_keeps_readers }
 import ./precincts {
@@ -33,6 +34,7 @@ pub type Change = precincts.Change
 pub type AreaId = definitions.AreaId
 pub type AreaDefinition = definitions.AreaDefinition
 pub type RepeatedPrecinct = definitions.RepeatedPrecinct
+pub type AreaSummary = areas.AreaSummary
 
 // It's unique because a copy would take the original's snapshots for its own. To share one between
 // tasks or cores, make a port of it, as in `locked port Night = Results`.
