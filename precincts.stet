@@ -1,12 +1,15 @@
 // Each precinct's report, with the newest one in its hash slot and older ones in a side array. A
 // whole report is one version, so reading any of it takes one cache miss, and it can't be torn.
 //
-// Every change to a count is also made to the Tallies that's passed in.
+// Every change to a count is also made to the Tallies and the Atlas that are passed in.
 
 part changes, proofs/precincts
 
 import sorted/numbers { sort_u64s }
+import ./areas { Area }
+import ./atlas { Atlas }
 import ./ballots { Ballots, ballot_has_places, ballot_is_in_use, place_has_user }
+import ./definitions { AreaDefinition }
 import ./flat_table { FlatTable }
 import ./history { Epoch, History, Kept, Link, held_value_is_seen, seen_value_is_held, unwritten }
 import ./ordered_ids {
@@ -123,7 +126,12 @@ pub fn Precincts.new(seed: u64) -> Precincts {
   Precincts { newest: FlatTable.new(Row.blank(), seed), ballots: Ballots.new(seed) }
 }
 
-pub simd fn Precincts.apply(edit self, batch: [Report], edit tallies: Tallies) -> List<Outcome> {
+pub simd fn Precincts.apply(
+  edit self,
+  batch: [Report],
+  edit tallies: Tallies,
+  edit atlas: Atlas,
+) -> List<Outcome> {
   proved require @agrees_with(tallies)
   claim @agrees_with(tallies) and tallies.history.has_pins_of(old tallies.history)
   claim result.size == batch.size
@@ -152,7 +160,13 @@ pub simd fn Precincts.apply(edit self, batch: [Report], edit tallies: Tallies) -
       @ballots.prefetch(slot.value.ballot)
     }
 
-    outcomes.push(@apply_report(report, edit tallies))
+    replaced = if atlas.is_empty() { none } else { some(@newest_counts(report.precinct)) }
+    outcome = @apply_report(report, edit tallies)
+    if outcome is :applied and replaced is some(counts) {
+      atlas.recount(report.precinct, counts, report.counts)
+    }
+
+    outcomes.push(outcome)
   }
 
   @order.tidy(batch.size)
@@ -718,12 +732,30 @@ fn Precincts.spilled_report(self, precinct: PrecinctId, row: Row) -> Report {
     and row.report.precinct == precinct
   claim result == row.report
 
+  Report.new(precinct, row.revision(), @counts(row)) catch _ {
+    panic("a ballot's candidates differ")
+  }
+}
+
+fn Precincts.counts(self, row: Row) -> List<Count> {
   candidates = @ballots.candidates(row.ballot)
-  counts = List.filled_by(candidates.size, i => {
+  List.filled_by(candidates.size, i => {
     Count { candidate: candidates[i], votes: @spill.votes_at(row, i) }
   })
+}
 
-  Report.new(precinct, row.revision(), counts) catch _ { panic("a ballot's candidates differ") }
+fn Precincts.newest_counts(self, precinct: PrecinctId) -> List<Count> {
+  at = @newest.find(u32(precinct)) else return []
+  @counts(@newest.slots[at].value)
+}
+
+// Returns an area with the reports that stand now counted in it, or none if it has no precincts.
+pub fn Precincts.area_of(self, definition: AreaDefinition) -> Area? {
+  if definition.precincts.is_empty() { return none }
+
+  var area = Area.new(definition)
+  for precinct in definition.precincts { area.recount([], @newest_counts(precinct)) }
+  area
 }
 
 pub simd fn Precincts.totals(self, epoch: Epoch) -> List<PrecinctTotal> {

@@ -1,13 +1,14 @@
 // Election returns by precinct and candidate, with snapshots that never change.
 //
-// A writer calls `apply` with batches of reports. A reader calls `open`, asks its questions of that
-// snapshot, and calls `close`.
+// A writer calls `apply` with batches of reports, and `define_areas` to group precincts. A reader
+// calls `open`, asks its questions of that snapshot, and calls `close`.
 
 pub module
 
 part proofs/returns
 
 import ./areas
+import ./atlas { Atlas }
 import ./definitions
 import ./history { Epoch, renumbering_keeps_readers }
 import ./precincts {
@@ -41,6 +42,7 @@ pub type AreaSummary = areas.AreaSummary
 pub unique port type Results {
   precincts: Precincts,
   tallies: Tallies = Tallies.new(),
+  atlas: Atlas = Atlas.new(),
   readers: Readers<View>,
   last_epoch: Epoch = Epoch.max_value(),  // A test lowers this.
 }
@@ -85,7 +87,13 @@ spec fn Results.seen_by(self, snapshot: Snapshot) -> Standings? {
 }
 
 // The epochs that a snapshot has pinned, and the summary and the reports as they were then.
-data View { precincts: Epoch, tallies: Epoch, summary: Summary, standings: ProofOnly<Standings> }
+data View {
+  precincts: Epoch,
+  tallies: Epoch,
+  atlas: Epoch,
+  summary: Summary,
+  standings: ProofOnly<Standings>,
+}
 
 // Pass a random number for each table. It's how a table knows its own snapshots, and it keeps a
 // feed from choosing ids that collide in the hash table. Two tables with the same seed would read
@@ -130,7 +138,13 @@ pub fn Results.apply(edit self, batch: [Report]) -> List<Outcome> {
     }
   }
 
-  @precincts.apply(batch, edit @tallies)
+  @precincts.apply(batch, edit @tallies, edit @atlas)
+}
+
+// Gives each area its new list of precincts, in order, and counts the reports that already stand.
+// An empty list removes its area. A snapshot sees all that a batch changed or none of it.
+pub fn Results.define_areas(edit self, batch: [AreaDefinition]) {
+  for definition in batch { @atlas.set(definition.area, @precincts.area_of(definition)) }
 }
 
 // Opens a snapshot of the results as they are now, in constant time. Until it's closed, the table
@@ -138,10 +152,11 @@ pub fn Results.apply(edit self, batch: [Report]) -> List<Outcome> {
 pub fn Results.open(edit self) -> Snapshot {
   claim (old self).seen_by(result) is none and identical(@seen_by(result), some(@latest()))
 
-  if max(@precincts.now(), @tallies.now()) >= @last_epoch { @renumber() }
+  if max(max(@precincts.now(), @tallies.now()), @atlas.now()) >= @last_epoch { @renumber() }
   @readers.open(View {
     precincts: @precincts.pin(),
     tallies: @tallies.pin(),
+    atlas: @atlas.pin(),
     summary: @precincts.summary,
     standings: @precincts.standings,
   })
@@ -156,10 +171,12 @@ fn Results.renumber(edit self) {
     ..view,
     precincts: @precincts.renumbered(view.precincts),
     tallies: @tallies.renumbered(view.tallies),
+    atlas: @atlas.renumbered(view.atlas),
   })
 
   @precincts.renumber()
   @tallies.renumber()
+  @atlas.renumber()
   proof {
     (was, now) = (before.readers.values(), @readers.values())
     renumbering_keeps_readers(
@@ -192,6 +209,7 @@ pub fn Results.close(edit self, snapshot: Snapshot) fails NotOpen {
   proof one_reader_leaves(before.readers.values(), @readers.values(), view)
   @precincts.unpin(view.precincts, edit @tallies)
   @tallies.unpin(view.tallies)
+  @atlas.unpin(view.atlas)
   prove every other in @readers.values() {
     any held in before.readers.values() { identical(held, other) }
   }
@@ -321,6 +339,29 @@ pub fn Results.changes(self, from: Snapshot, to: Snapshot) -> List<Change> fails
   }
 
   @precincts.changes(@view(from).precincts, @view(to).precincts)
+}
+
+// An area's sums are kept up to date, so this and the next two don't visit its precincts. Each read
+// of one area returns none if the snapshot doesn't have it.
+pub fn Results.area_summary(self, snapshot: Snapshot, area: AreaId) -> AreaSummary? fails NotOpen {
+  @atlas.area(area, @view(snapshot).atlas)?.summary
+}
+
+// Returns a candidate's votes in an area, which are 0 if no report there lists them.
+pub fn Results.area_total(self, snapshot: Snapshot, area: AreaId, candidate: CandidateId) -> Int?
+    fails NotOpen {
+  found = try @atlas.area(area, @view(snapshot).atlas)
+  found.total(candidate)
+}
+
+// Returns a total for each candidate that some report in the area lists, in order of id.
+pub fn Results.area_candidate_totals(
+  self,
+  snapshot: Snapshot,
+  area: AreaId,
+) -> List<CandidateTotal>? fails NotOpen {
+  found = try @atlas.area(area, @view(snapshot).atlas)
+  found.candidate_totals()
 }
 
 pub fn Results.open_snapshot_count(self) -> Int { @readers.size() }
