@@ -9,6 +9,10 @@ import ./reports { Count, PrecinctId }
 
 type SlotNumber = u32
 
+// The epoch before the first area. It stays pinned and its readers aren't counted, so that a table
+// without areas opens and closes snapshots as fast as it can.
+pub const blank_epoch: Epoch = 0
+
 // A slot holds none while its area is removed. A History never forgets a key, so a slot that has no
 // versions left is given to the next new area.
 pub type Atlas {
@@ -21,7 +25,11 @@ pub type Atlas {
   members: SortedMap<(PrecinctId, SlotNumber), ()> = SortedMap.new(),
 }
 
-pub fn Atlas.new() -> Atlas { Atlas {} }
+pub fn Atlas.new() -> Atlas {
+  var atlas = Atlas {}
+  _ = atlas.history.pin()
+  atlas
+}
 
 // Says whether there are no areas now, though a pin may see some.
 pub inline fn Atlas.is_empty(self) -> Bool { @members.is_empty() }
@@ -79,9 +87,15 @@ pub fn Atlas.recount(edit self, precinct: PrecinctId, before: [Count], after: [C
   }
 }
 
-pub fn Atlas.pin(edit self) -> Epoch { @history.pin() }
+pub inline fn Atlas.pin(edit self) -> Epoch {
+  if @slots.is_empty() { blank_epoch } else { @history.pin() }
+}
 
-pub fn Atlas.unpin(edit self, epoch: Epoch) {
+pub inline fn Atlas.unpin(edit self, epoch: Epoch) {
+  if epoch != blank_epoch { @reclaim(epoch) }
+}
+
+fn Atlas.reclaim(edit self, epoch: Epoch) {
   for kept in @history.unpin(epoch) {
     @history.discard(edit @slots[kept.key], kept)
     @history.clear(kept.link, none)
