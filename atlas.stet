@@ -2,7 +2,7 @@
 // is a whole Area, so its list and its sums can't disagree.
 
 import sorted { SortedMap }
-import ./areas { Area }
+import ./areas { Area, AreaSummary }
 import ./definitions { AreaId }
 import ./history { Epoch, History, Version, unwritten }
 import ./reports { Count, PrecinctId }
@@ -117,4 +117,14 @@ pub fn Atlas.area(self, id: AreaId, epoch: Epoch) -> read Area? {
 fn Atlas.seen(self, number: SlotNumber, epoch: Epoch) -> read Area? {
   version = try @history.seen(@slots[number], epoch)
   if version.value is some(area) { area } else { none }
+}
+
+// Returns the summary of each area that a pinned epoch sees, in order of id.
+pub fn Atlas.summaries(self, epoch: Epoch) -> List<AreaSummary> {
+  var summaries = List<AreaSummary>()
+  for entry in @numbers.iter() {
+    if @seen(entry.value, epoch) is some(area) { summaries.push(area.summary) }
+  }
+
+  summaries
 }

@@ -35,6 +35,8 @@ pub spec fn is_summary_of(summary: Summary, standings: Standings) -> Bool {
     and summary.precincts_reporting == standings.precincts_reporting()
 }
 
+pub data PrecinctStatus { precinct: PrecinctId, is_reporting: Bool }
+
 // A count is none on the side where the precinct's report doesn't list the candidate.
 pub data Change { precinct: PrecinctId, candidate: CandidateId, before: u32?, after: u32? }
 
@@ -756,6 +758,13 @@ pub fn Precincts.area_of(self, definition: AreaDefinition) -> Area? {
   var area = Area.new(definition)
   for precinct in definition.precincts { area.recount([], @newest_counts(precinct)) }
   area
+}
+
+pub fn Precincts.status(self, precinct: PrecinctId, epoch: Epoch) -> PrecinctStatus {
+  proved require @history.is_pinned(epoch)
+
+  is_reporting = @row(precinct, epoch) is some(row) and not @candidates(row).is_empty()
+  PrecinctStatus { precinct, is_reporting }
 }
 
 pub simd fn Precincts.totals(self, epoch: Epoch) -> List<PrecinctTotal> {

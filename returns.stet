@@ -36,6 +36,7 @@ pub type AreaId = definitions.AreaId
 pub type AreaDefinition = definitions.AreaDefinition
 pub type RepeatedPrecinct = definitions.RepeatedPrecinct
 pub type AreaSummary = areas.AreaSummary
+pub type PrecinctStatus = precincts.PrecinctStatus
 
 // It's unique because a copy would take the original's snapshots for its own. To share one between
 // tasks or cores, make a port of it, as in `locked port Night = Results`.
@@ -362,6 +363,19 @@ pub fn Results.area_candidate_totals(
 ) -> List<CandidateTotal>? fails NotOpen {
   found = try @atlas.area(area, @view(snapshot).atlas)
   found.candidate_totals()
+}
+
+// Returns an area's precincts in order of id, each with whether it's reporting.
+pub fn Results.area_precincts(self, snapshot: Snapshot, area: AreaId) -> List<PrecinctStatus>?
+    fails NotOpen {
+  view = @view(snapshot)
+  found = try @atlas.area(area, view.atlas)
+  found.precincts.map(precinct => @precincts.status(precinct, view.precincts))
+}
+
+// Returns every area's summary, in order of id.
+pub fn Results.area_summaries(self, snapshot: Snapshot) -> List<AreaSummary> fails NotOpen {
+  @atlas.summaries(@view(snapshot).atlas)
 }
 
 pub fn Results.open_snapshot_count(self) -> Int { @readers.size() }

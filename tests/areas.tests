@@ -1,5 +1,5 @@
 import returns { AreaDefinition, AreaId, AreaSummary, CandidateId, CandidateTotal, NotOpen }
-import returns { PrecinctId, Results, Snapshot }
+import returns { PrecinctId, PrecinctStatus, Results, Snapshot }
 import ./helpers { report }
 
 fn define(edit results: Results, lists: [(AreaId, List<PrecinctId>)]) {
@@ -13,6 +13,10 @@ fn summary(area: AreaId, votes: Int, precincts_reporting: Int, precincts: Int) -
 // Each triple is a candidate, their votes and how many precincts list them.
 fn totals(triples: [(CandidateId, Int, Int)]) -> List<CandidateTotal> {
   triples.map(((candidate, votes, precincts)) => CandidateTotal { candidate, votes, precincts })
+}
+
+fn statuses(pairs: [(PrecinctId, Bool)]) -> List<PrecinctStatus> {
+  pairs.map(((precinct, is_reporting)) => PrecinctStatus { precinct, is_reporting })
 }
 
 // A short night, with a snapshot after each of its five steps.
@@ -50,7 +54,10 @@ fn expect_first_answers(results: Results, a: Snapshot) {
   expect results.area_total(a, 10, 1) == 130 and results.area_total(a, 10, 3) == 0
   expect results.area_candidate_totals(a, 20) == totals([]) and results.area_total(a, 20, 1) == 0
   expect results.area_summary(a, 7) is none and results.area_total(a, 7, 1) is none
-  expect results.area_candidate_totals(a, 7) is none
+  expect results.area_candidate_totals(a, 7) is none and results.area_precincts(a, 7) is none
+  expect results.area_precincts(a, 10) == statuses([(1, true), (2, true), (3, false)])
+  expect results.area_summaries(a)
+    == [summary(10, 250, 2, 3), summary(20, 0, 0, 1), summary(99, 250, 2, 4)]
 }
 
 test "overlapping areas each add up their own precincts, whatever happens later" {
@@ -62,6 +69,7 @@ test "a precinct that moves takes its counts with it" {
   Night { results, b, .. } = short_night()
   expect results.area_summary(b, 10) == summary(10, 150, 1, 2)
   expect results.area_summary(b, 20) == summary(20, 100, 1, 2)
+  expect results.area_precincts(b, 20) == statuses([(2, true), (4, false)])
 }
 
 test "areas follow corrections, and not a stale report" {
@@ -74,6 +82,7 @@ test "a precinct that withdraws its counts stops reporting in its areas" {
   Night { results, d, .. } = short_night()
   expect results.area_summary(d, 20) == summary(20, 0, 0, 2)
   expect results.area_candidate_totals(d, 20) == totals([])
+  expect results.area_precincts(d, 20) == statuses([(2, false), (4, false)])
   expect results.area_summary(d, 99) == summary(99, 140, 1, 4)
   expect results.area_candidate_totals(d, 99) == totals([(1, 90, 1), (2, 50, 1)])
 }
@@ -81,6 +90,7 @@ test "a precinct that withdraws its counts stops reporting in its areas" {
 test "an empty definition removes its area, and the later of two stands" {
   Night { results, d, e, .. } = short_night()
   expect results.area_summary(e, 20) is none and results.area_summary(e, 30) == summary(30, 7, 1, 1)
+  expect results.area_summaries(e).map(listed => listed.area) == [10, 30, 99]
   expect results.area_summary(d, 20) is not none and results.area_summary(d, 30) is none
 }
 
@@ -92,6 +102,8 @@ test "every read of areas fails with a closed snapshot, and the others stay as t
   expect results.area_summary(b, area) fails NotOpen {}
   expect results.area_total(b, area, 1) fails NotOpen {}
   expect results.area_candidate_totals(b, area) fails NotOpen {}
+  expect results.area_precincts(b, area) fails NotOpen {}
+  expect results.area_summaries(b) fails NotOpen {}
   expect_first_answers(results, a)
 }
 
@@ -103,5 +115,5 @@ test "the largest ids and counts fit, and reports that already stand are counted
   define(edit results, [(0xffff_ffff, [0, 0xffff_ffff])])
   g = results.open()
   expect results.area_summary(g, 0xffff_ffff) == summary(0xffff_ffff, 8_589_934_590, 2, 2)
-  expect results.area_summary(f, 0xffff_ffff) is none
+  expect results.area_summary(f, 0xffff_ffff) is none and results.area_summaries(f).is_empty()
 }
