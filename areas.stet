@@ -62,3 +62,8 @@ pub fn Area.candidate_totals(self) -> List<CandidateTotal> {
     CandidateTotal { candidate, votes: tally.votes, precincts: tally.precincts }
   })
 }
+
+// Says whether a reader who has drawn one of these has to draw the other again.
+pub fn Area.differs_from(self, other: Area) -> Bool {
+  @summary != other.summary or @candidate_totals() != other.candidate_totals()
+}

@@ -128,3 +128,25 @@ pub fn Atlas.summaries(self, epoch: Epoch) -> List<AreaSummary> {
 
   summaries
 }
+
+// Returns the areas whose sums differ between two pinned epochs, or that only one of them has, in
+// order of id. It visits only the slots that were written in between.
+pub fn Atlas.changed(self, earlier: Epoch, later: Epoch) -> List<AreaId> {
+  proved require earlier <= later
+
+  var ids = List<AreaId>()
+  for kept in @history.replaced_between(earlier, later) {
+    if @has_changed(kept.key, earlier, later) {
+      ids.push(@holders[kept.key] else panic("a slot that a pin sees an area in has a holder"))
+    }
+  }
+
+  ids.sort_by_int(id => Int(id))
+  ids
+}
+
+fn Atlas.has_changed(self, number: SlotNumber, earlier: Epoch, later: Epoch) -> Bool {
+  before = @seen(number, earlier) else return @seen(number, later) is not none
+  after = @seen(number, later) else return true
+  before.differs_from(after)
+}

@@ -378,6 +378,14 @@ pub fn Results.area_summaries(self, snapshot: Snapshot) -> List<AreaSummary> fai
   @atlas.summaries(@view(snapshot).atlas)
 }
 
+// Returns the areas whose summary or candidate totals differ between two snapshots, or that only
+// one of them has, in order of id. Either may be the later. Areas that nothing touched in between
+// take no time.
+pub fn Results.changed_areas(self, from: Snapshot, to: Snapshot) -> List<AreaId> fails NotOpen {
+  (a, b) = (@view(from).atlas, @view(to).atlas)
+  @atlas.changed(min(a, b), max(a, b))
+}
+
 pub fn Results.open_snapshot_count(self) -> Int { @readers.size() }
 
 // Returns how many replaced reports are being kept for open snapshots. "No report yet" counts as

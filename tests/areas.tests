@@ -94,6 +94,26 @@ test "an empty definition removes its area, and the later of two stands" {
   expect results.area_summary(d, 20) is not none and results.area_summary(d, 30) is none
 }
 
+test "the changed areas are just those that look different, in either order" {
+  Night { results, a, b, c, d, e } = short_night()
+  expect results.changed_areas(a, b) == [10, 20] and results.changed_areas(b, a) == [10, 20]
+  expect results.changed_areas(b, c) == [10, 20]  // The corrections cancel out in area 99.
+  expect results.changed_areas(c, d) == [20, 99]
+  expect results.changed_areas(d, e) == [20, 30]  // Area 10 was given the list that it had.
+  expect results.changed_areas(e, e).is_empty()
+}
+
+test "votes that move between candidates change an area, and a swap of silent precincts doesn't" {
+  var results = Results.new(1)
+  define(edit results, [(1, [1]), (2, [2])])
+  _ = results.apply([report(1, 1, [(1, 9), (2, 1)])])
+  before = results.open()
+  _ = results.apply([report(1, 2, [(1, 1), (2, 9)])])
+  define(edit results, [(2, [3]), (3, [1]), (3, []), (4, [])])
+  after = results.open()
+  expect results.changed_areas(before, after) == [1]
+}
+
 test "every read of areas fails with a closed snapshot, and the others stay as they were" {
   var night = short_night()
   night.results.close(night.b)
@@ -104,6 +124,8 @@ test "every read of areas fails with a closed snapshot, and the others stay as t
   expect results.area_candidate_totals(b, area) fails NotOpen {}
   expect results.area_precincts(b, area) fails NotOpen {}
   expect results.area_summaries(b) fails NotOpen {}
+  expect results.changed_areas(a, b) fails NotOpen {}
+  expect results.changed_areas(b, a) fails NotOpen {}
   expect_first_answers(results, a)
 }
 
@@ -116,4 +138,5 @@ test "the largest ids and counts fit, and reports that already stand are counted
   g = results.open()
   expect results.area_summary(g, 0xffff_ffff) == summary(0xffff_ffff, 8_589_934_590, 2, 2)
   expect results.area_summary(f, 0xffff_ffff) is none and results.area_summaries(f).is_empty()
+  expect results.changed_areas(g, f) == [0xffff_ffff]
 }
