@@ -1,4 +1,5 @@
 import random
+import ./atlas { audit_atlas }
 import ./precincts { audit_precincts }
 import ./tallies { audit_tallies }
 import ./tests/full_copies { compare_run, pick, random_world }
@@ -44,11 +45,40 @@ test "candidates who come and go behind an open snapshot leave nothing behind" {
   expect results.tallies.holders.size == 2 and results.candidate_totals(first).is_empty()
 }
 
+test "areas that come and go behind an open snapshot leave nothing behind" {
+  var results = Results.new(1)
+  results.define_areas([AreaDefinition.new(0, [0])])
+  first = results.open()
+  for n in u32(0)..100 {
+    results.define_areas([
+      AreaDefinition.new(AreaId(n + 1), [PrecinctId(n + 1)]),
+      AreaDefinition.new(AreaId(n), []),
+    ])
+  }
+
+  audit(results, [first])
+  expect results.atlas.slots.size == 3 and results.atlas.history.versions.size == 1
+  expect results.area_summaries(first).map(summary => summary.area) == [0]
+}
+
+test "the areas' epochs start again too, in a table where only they run out" {
+  var results = Results.new(1)
+  results.last_epoch = 8
+  var earlier = results.open()
+  for n in u32(0)..60 {
+    results.define_areas([AreaDefinition.new(AreaId(n), [7])])
+    later = results.open()
+    expect results.changed_areas(earlier, later) == [AreaId(n)] and results.atlas.now() <= 8
+    results.close(replace(edit earlier, later))
+  }
+}
+
 // Checks the room that's really held, which `old_version_count` doesn't look at.
 fn audit(results: Results, snapshots: [Snapshot]) {
   views = snapshots.map(snapshot => results.readers.get(snapshot) else panic("it's open"))
   places = audit_precincts(results.precincts, views.map(view => view.precincts))
   audit_tallies(results.tallies, places, views.map(view => view.tallies))
+  audit_atlas(results.atlas, views.map(view => view.atlas))
 }
 
 test "room is held only for what an open snapshot or a new one can see" (seed: Int) {

@@ -2,10 +2,13 @@
 // package with it.
 
 import random { Rng }
-import returns { CandidateId, CandidateTotal, Change, Count, Outcome, PrecinctId, PrecinctTotal }
-import returns { Report, Results, Snapshot }
+import returns { AreaDefinition, AreaId, AreaSummary, CandidateId, CandidateTotal, Change, Count }
+import returns { Outcome, PrecinctId, PrecinctStatus, PrecinctTotal, Report, Results, Snapshot }
 
-type Model { reports: Map<PrecinctId, Report> = Map() }
+type Model {
+  reports: Map<PrecinctId, Report> = Map(),
+  areas: Map<AreaId, List<PrecinctId>> = Map(),
+}
 
 fn Model.counts(self, precinct: PrecinctId) -> List<Count> {
   @reports.get(precinct)?.counts else []
@@ -27,6 +30,32 @@ fn Model.apply(edit self, report: Report) -> Outcome {
 
   @reports[report.precinct] = report
   :applied
+}
+
+fn Model.define(edit self, area: AreaId, precincts: [PrecinctId]) {
+  if precincts.is_empty() {
+    _ = @areas.swap_remove(area)
+  } else {
+    @areas[area] = precincts.sorted()
+  }
+}
+
+fn Model.area_summary(self, area: AreaId) -> AreaSummary? {
+  precincts = try @areas.get(area)
+  AreaSummary {
+    area,
+    votes: precincts.sum(precinct => @counts(precinct).sum(count => Int(count.votes))),
+    precincts_reporting: precincts.count(precinct => @counts(precinct).size > 0),
+    precincts: precincts.size,
+  }
+}
+
+fn Model.area_totals(self, area: AreaId) -> List<CandidateTotal>? {
+  counts = (try @areas.get(area)).flat_map(precinct => @counts(precinct))
+  candidates_in(counts, []).map(candidate => {
+    own = counts.filter(count => count.candidate == candidate)
+    CandidateTotal { candidate, votes: own.sum(count => Int(count.votes)), precincts: own.size }
+  })
 }
 
 type Reader { snapshot: Snapshot, seen: Model }
@@ -86,10 +115,40 @@ fn expect_changes(results: Results, from: Reader, to: Reader, world: World) {
   expect results.changes(from.snapshot, to.snapshot) == expected
 }
 
-// What one run's reports are made of. The ids are in order.
+fn expect_areas(results: Results, reader: Reader, world: World) {
+  Reader { snapshot, seen } = reader
+  expect results.area_summaries(snapshot) == world.areas.filter_map(area => seen.area_summary(area))
+  for area in world.areas {
+    totals = seen.area_totals(area)
+    expect results.area_summary(snapshot, area) == seen.area_summary(area)
+    expect results.area_candidate_totals(snapshot, area) == totals
+    expect results.area_precincts(snapshot, area) == seen.areas.get(area).map(precincts => {
+      precincts.map(precinct => PrecinctStatus {
+        precinct,
+        is_reporting: seen.counts(precinct).size > 0,
+      })
+    })
+
+    for candidate in world.candidates {
+      expect results.area_total(snapshot, area, candidate) == totals.map(listed => {
+        listed.first_where(total => total.candidate == candidate)?.votes else 0
+      })
+    }
+  }
+}
+
+fn expect_changed_areas(results: Results, from: Reader, to: Reader, world: World) {
+  expect results.changed_areas(from.snapshot, to.snapshot) == world.areas.filter(area => {
+    from.seen.area_summary(area) != to.seen.area_summary(area)
+      or from.seen.area_totals(area) != to.seen.area_totals(area)
+  })
+}
+
+// What one run's reports and areas are made of. The ids are in order.
 pub data World {
   precincts: List<PrecinctId>,
   candidates: List<CandidateId>,
+  areas: List<AreaId>,
   votes: List<u32>,
   first_revision: Int,
 }
@@ -108,6 +167,7 @@ pub fn random_world(edit rng: Rng, candidate_count: Int) -> World {
   World {
     precincts: random_ids(edit rng, pick(edit rng, [2, 4, 20])).map(id => PrecinctId(id)),
     candidates: random_ids(edit rng, candidate_count).map(id => CandidateId(id)),
+    areas: if rng.chance(0.25) { [] } else { random_ids(edit rng, 5).map(id => AreaId(id)) },
     votes: [0, 0, 0, 1, 1, 1, 2, 2, largest],
     first_revision: pick(edit rng, [0, 0, -10, (1 << 31) - 10, (1 << 32) - 10, 1 << 62]),
   }
@@ -138,6 +198,24 @@ fn random_report(edit rng: Rng, world: World, model: Model, step: Int) -> Report
   Report.new(precinct, world.first_revision + step / 2 + rng.below(3), counts)
 }
 
+// Many definitions remove their area, or give it the list that it or another area has.
+fn define_at_random(edit results: Results, edit model: Model, edit rng: Rng, world: World) {
+  var batch = List<AreaDefinition>()
+  for _ in 0..rng.below(4) {
+    (area, share) = (pick(edit rng, world.areas), pick(edit rng, [0.0, 0.0, 0.2, 0.5, 1.0]))
+    var precincts = world.precincts.filter(_ => rng.chance(share))
+    if rng.chance(0.2) {
+      precincts = model.areas.get(pick(edit rng, world.areas)) else []
+    }
+
+    rng.shuffle(edit precincts)
+    model.define(area, precincts)
+    batch.push(AreaDefinition.new(area, precincts))
+  }
+
+  results.define_areas(batch)
+}
+
 // The table has to be empty. After each step, `inspect` is given it and its open snapshots.
 pub fn compare_run(
   take results: Results,
@@ -149,6 +227,10 @@ pub fn compare_run(
 ) {
   var model = Model {}, readers = List<Reader>()
   for step in 0..steps {
+    if world.areas.size > 0 and rng.chance(0.3) {
+      define_at_random(edit results, edit model, edit rng, world)
+    }
+
     match rng.below(10) {
       0..=2 => readers.push(Reader { snapshot: results.open(), seen: model })
       3 | 4 => if readers.size > 0 {
@@ -172,6 +254,8 @@ pub fn compare_run(
       reader = readers[rng.below(readers.size)]
       expect_answers(results, reader, world)
       expect_changes(results, reader, readers[rng.below(readers.size)], world)
+      expect_areas(results, reader, world)
+      expect_changed_areas(results, reader, readers[rng.below(readers.size)], world)
     }
   }
 

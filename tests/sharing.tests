@@ -1,5 +1,5 @@
 import cores
-import returns { PrecinctId, Results, Snapshot }
+import returns { AreaDefinition, PrecinctId, Results, Snapshot }
 import sim
 import tasks
 import ./helpers { report }
@@ -44,6 +44,39 @@ test "readers on several cores each see one moment while two writers race" {
 
       expect read_page() == 6
       expect Night.old_version_count() == 0 and Night.open_snapshot_count() == 0
+    }
+  })
+}
+
+// Precinct 2 is in area 1 or in area 2, and never in both or neither.
+fn move_precinct(is_in_first: Bool) {
+  Night.define_areas([
+    AreaDefinition.new(1, if is_in_first { [1, 2] } else { [1] }),
+    AreaDefinition.new(2, if is_in_first { [] } else { [2] }),
+  ])
+}
+
+fn read_map() {
+  snapshot = Night.open()
+  summaries = Night.area_summaries(snapshot)
+  expect summaries.sum(summary => summary.precincts) == 2
+  expect summaries.sum(summary => summary.votes) == 200
+  expect (Night.area_total(snapshot, 1, 1) else 0) + (Night.area_total(snapshot, 2, 1) else 0)
+    == 100
+  expect Night.area_summaries(snapshot) == summaries
+  Night.close(snapshot)
+}
+
+test "nobody sees a precinct halfway between two areas, while reports arrive on another core" {
+  simulate(only: [], () => {
+    with Night = Results.new(1) {
+      write([0])
+      move_precinct(true)
+      cores.each(4, core => match core {
+        0 => write([1, 2, 3])
+        1 => for is_in_first in [false, true, false] { move_precinct(is_in_first) }
+        else => for _ in 0..2 { read_map() }
+      })
     }
   })
 }
