@@ -61,6 +61,20 @@ test "areas that come and go behind an open snapshot leave nothing behind" {
   expect results.area_summaries(first).map(summary => summary.area) == [0]
 }
 
+test "an area that keeps being redrawn holds just its newest list and the one that's seen" {
+  var results = Results.new(1)
+  results.define_areas([AreaDefinition.new(1, [1])])
+  first = results.open()
+  for n in 1..100 {
+    results.define_areas([AreaDefinition.new(1, List.filled_by(6, i => PrecinctId(n * 6 + i)))])
+  }
+
+  audit(results, [first])
+  expect results.atlas.history.versions.size == 1 and results.atlas.members.size == 6
+  results.close(first)
+  audit(results, [])
+}
+
 test "the areas' epochs start again too, in a table where only they run out" {
   var results = Results.new(1)
   results.last_epoch = 8

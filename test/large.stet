@@ -1,8 +1,12 @@
 // Tries sizes that the generated tests never reach: a large table that grows under its readers, a
-// crowd of readers who leave in any order, a very long report, and corrections without end.
+// crowd of readers who leave in any order, a very long report, corrections without end, and the
+// same for areas.
 
 import random
-import returns { CandidateId, Count, PrecinctId, Report, Results }
+import returns {
+  AreaDefinition, AreaId, AreaSummary, CandidateId, Count, PrecinctId, PrecinctStatus,
+}
+import returns { Report, Results }
 
 // Each candidate gets as many votes as the report's revision.
 fn report_of(precinct: Int, revision: Int, candidate_count: Int) -> Report {
@@ -95,10 +99,104 @@ fn correct_behind_reader(first_size: Int, candidate_of: fn(Int) -> Int) {
   verify(results.report(early, 7) == first, "a report changed")
 }
 
+fn area_of(area: Int, first: Int, size: Int) -> AreaDefinition {
+  AreaDefinition.new(AreaId(area), List.filled_by(size, i => PrecinctId(first + i)))
+}
+
+// Each of the rest takes about a second at most, and minutes if a step goes through what it
+// shouldn't.
+fn repeat_quickly<E>(times: Int, problem: Str, step: fn(Int) fails E) fails E {
+  start = Clock.monotonic()
+  for n in 0..times {
+    step(n)
+    verify(Clock.monotonic() - start < 15s, problem)
+  }
+}
+
+fn redraw_behind_reader() {
+  var results = Results.new(5)
+  results.define_areas([area_of(1, 1, 1)])
+  early = results.open()
+  repeat_quickly(400_000, "definitions slow down", n => {
+    results.define_areas([area_of(1, 2 + n * 6, 6)])
+  })
+
+  repeat_quickly(400_000, "areas that are gone slow the rest down", n => {
+    results.define_areas([area_of(n + 3, n, 6), area_of(n + 2, 0, 0)])
+    verify(results.area_summaries(early).size == 1, "a later area shows")
+  })
+
+  only = PrecinctStatus { precinct: 1, is_reporting: false }
+  verify(results.area_precincts(early, 1) == [only].list(), "an area's list changed")
+}
+
+// Neither a read nor the version that's kept for it may go through an area's precincts.
+fn correct_in_large_area() {
+  size = 200_000
+  var results = Results.new(6)
+  _ = results.apply(List.filled_by(size, precinct => report_of(precinct, 1, 10)))
+  results.define_areas([area_of(1, 0, size)])
+  repeat_quickly(size, "a large area is slow", n => {
+    snapshot = results.open()
+    _ = results.apply([report_of(n, 2, 10)])
+    expected = AreaSummary {
+      area: 1,
+      votes: (size + n) * 10,
+      precincts_reporting: size,
+      precincts: size,
+    }
+
+    verify(results.area_summary(snapshot, 1) == expected, "a summary is wrong")
+    verify(results.area_total(snapshot, 1, 9) == size + n, "a total is wrong")
+    verify(results.area_candidate_totals(snapshot, 1)?.size == 10, "a total is missing")
+    results.close(snapshot)
+  })
+}
+
+// Area n has precincts 0 and n. A reader keeps old versions of them all, which have to be skipped.
+fn change_one_of_many_areas() {
+  size = 200_000
+  var results = Results.new(7)
+  results.define_areas(List.filled_by(size, n => AreaDefinition.new(AreaId(n + 1), [
+    0,
+    PrecinctId(n + 1),
+  ])))
+  early = results.open()
+  _ = results.apply([report_of(0, 1, 2)])
+  var before = results.open()
+  repeat_quickly(size, "untouched areas take time", n => {
+    results.define_areas([area_of(n + 1, n + 1, 1)])
+    after = results.open()
+    verify(results.changed_areas(before, after) == [AreaId(n + 1)], "the wrong areas changed")
+    results.close(replace(edit before, after))
+  })
+
+  verify(results.changed_areas(early, before).size == size, "a changed area is missing")
+}
+
+// Each correction's version of the area mustn't have room for the candidates who have gone.
+fn correct_after_long_report() {
+  var results = Results.new(8)
+  results.define_areas([area_of(1, 7, 1)])
+  _ = results.apply([report_of(7, 1, 200_000)])
+  early = results.open()
+  repeat_quickly(400_000, "a long report slows its area for good", n => {
+    snapshot = results.open()
+    _ = results.apply([report_of(7, n + 2, 1)])
+    results.close(snapshot)
+  })
+
+  verify(results.area_candidate_totals(early, 1)?.size == 200_000, "a total is missing")
+}
+
 fn main() {
   grow_under_readers()
   leave_in_any_order()
   withdraw_long_report()
   correct_behind_reader(200_000, _ => 0)
   correct_behind_reader(1, revision => revision)
+  redraw_behind_reader()
+  correct_in_large_area()
+  change_one_of_many_areas()
+  correct_after_long_report()
 }
