@@ -1,9 +1,9 @@
-// Times a national election night, as the desk that runs it would call the package. The argument is
-// how many nights to run. Times go to the log, and a checksum of every answer to standard output,
-// so that two builds can be compared.
+// Times a national election night, as the desk that runs it would call the package. The arguments
+// are how many nights to run, and then `areas` for a table that has those. Times go to the log, and
+// a checksum of every answer to standard output, so that two builds can be compared.
 
 import random { Rng }
-import returns { CandidateId, Count, PrecinctId, Report, Results, Snapshot }
+import returns { AreaDefinition, AreaId, CandidateId, Count, PrecinctId, Report, Results, Snapshot }
 
 const precinct_count = 180_000
 const district_size = 400
@@ -15,6 +15,8 @@ const reads_per_batch = 1000
 const batches_per_map = 50
 const passing_snapshots = 50
 const lasting_snapshots = 10
+const area_counts = [3000, 435, 50]  // Counties, districts and states.
+const area_reads_per_batch = 100
 
 fn precinct_id(precinct: Int) -> PrecinctId {
   county_code = 1001 + precinct / county_size * 17
@@ -61,6 +63,20 @@ fn is_listed(precinct: Int, place: Int, revision: Int) -> Bool {
   }
 }
 
+// Each kind of area divides the precincts into even runs. The ids count up from 0.
+fn area_definitions() -> List<AreaDefinition> {
+  var definitions = List<AreaDefinition>()
+  for count in area_counts {
+    for n in 0..count {
+      (first, end) = (n * precinct_count / count, (n + 1) * precinct_count / count)
+      precincts = List.filled_by(end - first, i => precinct_id(first + i))
+      definitions.push(AreaDefinition.new(AreaId(definitions.size), precincts))
+    }
+  }
+
+  definitions
+}
+
 data Delivery { precinct: u32, revision: u8 }
 
 fn Delivery.counts(self) -> List<Count> {
@@ -104,6 +120,10 @@ type Job =
   | lookups
   | whole_reports
   | precinct_totals
+  | define_areas
+  | changed_areas
+  | area_summaries
+  | area_candidate_totals
 
 // Only the calls are timed, and not making up their arguments.
 type Meter { spent: List<Duration> = List.filled(Job.all.size, 0s), checksum: u64 = 0 }
@@ -153,6 +173,29 @@ fn read_map(results: Results, now: Snapshot, edit meter: Meter) {
   }
 }
 
+fn read_areas(results: Results, before: Snapshot, now: Snapshot, edit meter: Meter) {
+  for area in meter.time(:changed_areas, () => results.changed_areas(before, now)) {
+    meter.note([Int(area)])
+  }
+
+  for summary in meter.time(:area_summaries, () => results.area_summaries(now)) {
+    meter.note([Int(summary.area), summary.votes, summary.precincts_reporting, summary.precincts])
+  }
+}
+
+fn read_areas_at_random(results: Results, snapshots: [Snapshot], edit rng: Rng, edit meter: Meter) {
+  wanted = List.filled_by(area_reads_per_batch, _ => {
+    (snapshots[rng.below(snapshots.size)], AreaId(rng.below(area_counts.sum())))
+  })
+
+  votes = meter.time(:area_candidate_totals, () => wanted.sum(((snapshot, area)) => {
+    totals = results.area_candidate_totals(snapshot, area) else panic("every snapshot has it")
+    totals.sum(total => total.votes)
+  }))
+
+  meter.note([votes])
+}
+
 data Question { snapshot: Snapshot, precinct: PrecinctId, candidate: CandidateId }
 
 fn questions(edit rng: Rng, snapshots: [Snapshot]) -> List<Question> {
@@ -181,14 +224,23 @@ fn read_at_random(results: Results, snapshots: [Snapshot], edit rng: Rng, edit m
   meter.note([looked_up, reported])
 }
 
-fn run_night(deliveries: [Delivery], edit rng: Rng, edit meter: Meter) {
+fn run_night(deliveries: [Delivery], has_areas: Bool, edit rng: Rng, edit meter: Meter) {
   var results = Results.new(Random.below(Int.max_value()))
+  if has_areas {
+    meter.time(:define_areas, () => results.define_areas(area_definitions()))
+  }
+
   var passing = [results.open()].list(), lasting = List<Snapshot>()
   batches_per_lasting = deliveries.size / batch_size / (lasting_snapshots + 1) + 1
   for index, batch in deliveries.chunks(batch_size) {
     deliver(edit results, batch, edit meter)
     now = meter.time(:open_and_close, () => results.open())
     read_headline(results, passing[passing.size - 1], now, edit meter)
+    if has_areas {
+      read_areas(results, passing[passing.size - 1], now, edit meter)
+      read_areas_at_random(results, (copy passing) + (copy lasting), edit rng, edit meter)
+    }
+
     if (index + 1) % batches_per_map == 0 { read_map(results, now, edit meter) }
     if (index + 1) % batches_per_lasting == 0 { lasting.push(results.open()) }
     if passing.size == passing_snapshots {
@@ -207,9 +259,10 @@ fn run_night(deliveries: [Delivery], edit rng: Rng, edit meter: Meter) {
 
 fn main() {
   nights = Env.args().first()?.to_int() else 5
+  has_areas = Env.args().get(1) == "areas"
   var rng = random.new(1), meter = Meter {}
   deliveries = schedule(edit rng)
-  for _ in 0..nights { run_night(deliveries, edit rng, edit meter) }
+  for _ in 0..nights { run_night(deliveries, has_areas, edit rng, edit meter) }
 
   for job in Job.all {
     Log.line("{meter.spent[Int(job)].ms() / nights} ms {job.name}")
