@@ -1,10 +1,11 @@
 // An invented election night. A correction arrives while the front page is being drawn, and the
-// page's headline, map and table still agree.
+// page's headline, map, counties and table still agree.
 
-import returns { CandidateId, Count, PrecinctId, Report, Results, Snapshot }
+import returns { AreaDefinition, CandidateId, Count, PrecinctId, Report, Results, Snapshot }
 
 const candidates: List<Text> = ["Alder", "Birch"]
 const precincts: List<Text> = ["Docks", "Hilltop", "Market", "Orchard"]
+const counties: List<Text> = ["Coast", "Upland"]
 
 // `votes` has a count for each of the candidates.
 fn report_of(precinct: PrecinctId, revision: Int, votes: [u32]) -> Report {
@@ -42,6 +43,15 @@ fn print_map(results: Results, snapshot: Snapshot) {
   Console.print("  {tiles.join(" ")}")
 }
 
+fn print_counties(results: Results, snapshot: Snapshot) {
+  for county in results.area_summaries(snapshot) {
+    totals = results.area_candidate_totals(snapshot, county.area) else panic("it was just listed")
+    votes = totals.map(total => "{candidates[Int(total.candidate)]} {total.votes.with_commas()}")
+    progress = "{county.precincts_reporting} of {county.precincts} precincts in"
+    Console.print("  {counties[Int(county.area)]}, {progress}: {votes.join(", ")}")
+  }
+}
+
 fn print_table(results: Results, snapshot: Snapshot) {
   for total in results.candidate_totals(snapshot) {
     Console.print("  {candidates[Int(total.candidate)]} {total.votes.with_commas().pad_start(6)}")
@@ -53,6 +63,9 @@ fn print_changes(results: Results, from: Snapshot, to: Snapshot) {
     place = "{precincts[Int(change.precinct)]}, {candidates[Int(change.candidate)]}"
     Console.print("  {place}: {count_text(change.before)} -> {count_text(change.after)}")
   }
+
+  redrawn = results.changed_areas(from, to).map(area => counties[Int(area)])
+  Console.print("  Counties to redraw: {redrawn.join(", ")}")
 }
 
 fn count_text(votes: u32?) -> Text {
@@ -61,6 +74,7 @@ fn count_text(votes: u32?) -> Text {
 
 fn main() {
   var results = Results.new(Random.below(Int.max_value()))
+  results.define_areas([AreaDefinition.new(0, [0, 2]), AreaDefinition.new(1, [1, 3])])
   receive(edit results, [report_of(0, 1, [910, 190]), report_of(1, 1, [340, 520])])
 
   first = results.open()
@@ -71,12 +85,14 @@ fn main() {
   receive(edit results, [report_of(0, 1, [910, 190])])
 
   print_map(results, first)
+  print_counties(results, first)
   print_table(results, first)
 
   Console.print("")
   second = results.open()
   print_headline(results, second)
   print_map(results, second)
+  print_counties(results, second)
   print_table(results, second)
 
   Console.print("\nSince the first page:")
