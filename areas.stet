@@ -1,8 +1,11 @@
 // One area at one moment: its precincts, and the sums of their counts.
 
+part proofs/areas
+
 import sorted { SortedMap }
 import ./definitions { AreaDefinition, AreaId }
-import ./reports { CandidateId, Count, PrecinctId }
+import ./reports { CandidateId, Count, PrecinctId, Report }
+import ./standings { Standings, votes_in }
 import ./tallies { CandidateTotal, Tally }
 
 // `precincts` is how many the area has, whether or not they're reporting.
@@ -14,9 +17,41 @@ pub type Area {
   pub readonly summary: AreaSummary,
   totals: SortedMap<CandidateId, Tally> = SortedMap.new(),
 }
+  claim @precincts.size > 0 and @summary.precincts == @precincts.size
+  claim every i in 1..@precincts.size { @precincts[i - 1] < @precincts[i] }
+  claim @totals.is_valid()
+  // A candidate who has left the area takes up no room.
+  claim every candidate: CandidateId { @totals.get(candidate) != Tally {} }
+  claim every method { @has_precincts_of(old self) }
+
+pub spec fn Area.has_precincts_of(self, other: Area) -> Bool {
+  identical(@precincts, other.precincts) and @summary.area == other.summary.area
+}
+
+spec fn Area.tally(self, candidate: CandidateId) -> Tally { @totals.get(candidate) else Tally {} }
+
+// Its sums are those of these precincts' reports.
+pub spec fn Area.has_counted(self, precincts: [PrecinctId], standings: Standings) -> Bool {
+  opaque
+
+  @summary.votes == standings.all_votes_in(precincts)
+    and @summary.precincts_reporting == standings.reporting_in(precincts)
+    and every candidate: CandidateId {
+      @tally(candidate).votes == standings.total_in(precincts, candidate)
+        and @tally(candidate).precincts == standings.listing_in(precincts, candidate)
+    }
+}
+
+pub spec fn Area.adds_up(self, standings: Standings) -> Bool {
+  @has_counted(@precincts.value, standings)
+}
 
 // Returns the area with none of its precincts counted yet.
 pub fn Area.new(definition: AreaDefinition) -> Area {
+  require not definition.precincts.is_empty()
+  claim result.summary.area == definition.area and result.precincts.value == definition.precincts
+  claim result.is_blank()
+
   Area {
     precincts: Frozen.of(definition.precincts),
     summary: AreaSummary {
@@ -31,16 +66,17 @@ pub fn Area.new(definition: AreaDefinition) -> Area {
 // Brings the sums from one precinct's earlier counts to its new ones. A correction usually lists
 // the same candidates in the same positions, and then each count takes at most one search.
 pub fn Area.recount(edit self, before: [Count], after: [Count]) {
-  for i, count in after {
-    if before.get(i) is some(was) and was.candidate == count.candidate {
-      if was.votes != count.votes { @add(count.candidate, Int(count.votes) - was.votes, 0) }
-    } else {
-      @add(count.candidate, count.votes, 1)
-    }
-  }
+  claim @is_recount_of(old self, before, after)
 
-  for i, count in before {
-    if after.get(i)?.candidate != count.candidate { @add(count.candidate, -Int(count.votes), -1) }
+  for i in 0..max(before.size, after.size) {
+    invariant @has_tallies_of(old self, before[..min(i, before.size)], after[..min(i, after.size)])
+
+    if before.get(i) is some(was) and after.get(i) is some(now) and was.candidate == now.candidate {
+      if was.votes != now.votes { @add(now.candidate, Int(now.votes) - was.votes, 0) }
+    } else {
+      if after.get(i) is some(now) { @add(now.candidate, now.votes, 1) }
+      if before.get(i) is some(was) { @add(was.candidate, -Int(was.votes), -1) }
+    }
   }
 
   @summary.votes += after.sum(count => Int(count.votes)) - before.sum(count => Int(count.votes))
@@ -48,22 +84,54 @@ pub fn Area.recount(edit self, before: [Count], after: [Count]) {
 }
 
 inline fn Area.add(edit self, candidate: CandidateId, votes: Int, precincts: Int) {
+  claim @tally(candidate).votes == (old self).tally(candidate).votes + votes
+  claim @tally(candidate).precincts == (old self).tally(candidate).precincts + precincts
+  claim every other: CandidateId {
+    other == candidate or @tally(other) == (old self).tally(other)
+  }
+
+  claim @summary == old @summary
+
   edit tally = @totals.get_or_insert(candidate, Tally {})
   tally.votes += votes
   tally.precincts += precincts
   if tally == Tally {} { _ = @totals.remove(candidate) }
 }
 
-pub fn Area.total(self, candidate: CandidateId) -> Int { @totals.get(candidate)?.votes else 0 }
+pub fn Area.total(self, candidate: CandidateId) -> Int {
+  claim result == @tally(candidate).votes
+
+  @totals.get(candidate)?.votes else 0
+}
+
+pub spec fn Area.has_total(self, total: CandidateTotal) -> Bool {
+  @totals.get(total.candidate) == Tally { votes: total.votes, precincts: total.precincts }
+}
 
 // Returns a total for each candidate that some report here lists, in order of id.
 pub fn Area.candidate_totals(self) -> List<CandidateTotal> {
+  claim every i in 1..result.size { result[i - 1].candidate < result[i].candidate }
+  claim every total: CandidateTotal { result.has(total) == @has_total(total) }
+
   @totals.iter().map((candidate, tally) => {
     CandidateTotal { candidate, votes: tally.votes, precincts: tally.precincts }
   })
 }
 
+pub spec fn Area.looks_like(self, other: Area) -> Bool {
+  @summary == other.summary
+    and every candidate: CandidateId { @tally(candidate) == other.tally(candidate) }
+}
+
 // Says whether a reader who has drawn one of these has to draw the other again.
 pub fn Area.differs_from(self, other: Area) -> Bool {
-  @summary != other.summary or @candidate_totals() != other.candidate_totals()
+  claim result == not @looks_like(other)
+
+  @summary != other.summary or @has_total_outside(other) or other.has_total_outside(self)
+}
+
+fn Area.has_total_outside(self, other: Area) -> Bool {
+  claim result == any entry in @totals.entries() { other.totals.get(entry.key) != entry.value }
+
+  @totals.iter().any((candidate, tally) => other.totals.get(candidate) != tally)
 }

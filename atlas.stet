@@ -1,11 +1,15 @@
 // Every area, with its newest version in a numbered slot and older ones in a side array. A version
 // is a whole Area, so its list and its sums can't disagree.
 
+part proofs/atlas
+
 import sorted { SortedMap }
-import ./areas { Area, AreaSummary }
+import ./areas { Area, AreaSummary, area_follows_report }
 import ./definitions { AreaId }
-import ./history { Epoch, History, Version, unwritten }
+import ./history { Epoch, History, Kept, Link, Version, held_value_is_seen, pins_see_only_head }
+import ./history { unwritten, unwritten_key_is_unseen }
 import ./reports { Count, PrecinctId }
+import ./standings { Borders, Standings }
 
 type SlotNumber = u32
 
@@ -17,46 +21,190 @@ pub const blank_epoch: Epoch = 0
 // versions left is given to the next new area.
 pub type Atlas {
   slots: List<Version<Area?>> = [],
-  pub readonly history: History<Area?> = History.new(),
+  pub readonly history: History<Area?>,
   numbers: SortedMap<AreaId, SlotNumber> = SortedMap.new(),
   holders: List<AreaId?> = [],  // By slot.
   free: List<SlotNumber> = [],
   // Which of the newest areas each precinct is in. One sorted map stays quick however many that is.
-  members: SortedMap<(PrecinctId, SlotNumber), ()> = SortedMap.new(),
+  members: Members = SortedMap.new(),
+}
+  claim every number, slot in @slots { slot.owner == number and @history.is_head(slot) }
+  claim every number: SlotNumber { number < @slots.size or @history.newest(number) is none }
+  claim @history.is_pinned(blank_epoch)
+  claim every number: SlotNumber { @history.value_in(blank_epoch, number) is none }
+  // Areas and the slots that are in use match one to one, and the other slots are free.
+  claim @numbers.is_valid() and @holders.size == @slots.size
+  claim every id: AreaId {
+    if @numbers.get(id) is some(number) { @holder_of(number) == id }
+  }
+  claim every number: SlotNumber {
+    if @holder_of(number) is some(id) { @numbers.get(id) == number }
+  }
+  claim every number: SlotNumber {
+    @free.count_of(number) == Int(number < @slots.size and @holder_of(number) is none)
+  }
+  // An area keeps its slot for as long as anyone can see it.
+  claim every number: SlotNumber {
+    if @newest_at(number) is some(area) { @holder_of(number) == area.summary.area }
+  }
+  claim every epoch: Epoch {
+    every number: SlotNumber {
+      if @seen_at(epoch, number) is some(area) { @holder_of(number) == area.summary.area }
+    }
+  }
+  claim @members.is_valid() and every precinct: PrecinctId {
+    every number: SlotNumber {
+      @members.has((precinct, number)) == has_precinct(@newest_at(number), precinct)
+    }
+  }
+  // A discarded version's list and totals have been freed.
+  claim every link: Link {
+    @history.stored_at(link) is not none or unwrapped(@history.value_at(link)) is none
+  }
+  claim every method except [unpin, reclaim, discard] { @history.unseen == old @history.unseen }
+
+type Members = SortedMap<(PrecinctId, SlotNumber), ()>
+
+pub spec fn Atlas.newest(self, id: AreaId) -> Area? { @newest_at(try @numbers.get(id)) }
+
+// The area as it was when an epoch was pinned.
+pub spec fn Atlas.area_in(self, epoch: Epoch, id: AreaId) -> Area? {
+  @seen_at(epoch, try @numbers.get(id))
+}
+
+// Each of the newest areas has the sums of these reports.
+pub spec fn Atlas.adds_up(self, standings: Standings) -> Bool {
+  every id: AreaId {
+    if @newest(id) is some(area) { area.adds_up(standings) }
+  }
+}
+
+// The newest areas are just these.
+pub spec fn Atlas.has_borders(self, borders: Borders) -> Bool {
+  every id: AreaId { list_of(@newest(id)) == borders.lists.get(id) }
+}
+
+// The epoch is pinned, and sees just these areas, with the sums of these reports.
+pub spec fn Atlas.shows(self, epoch: Epoch, borders: Borders, standings: Standings) -> Bool {
+  @history.is_pinned(epoch)
+    and (every id: AreaId { list_of(@area_in(epoch, id)) == borders.lists.get(id) })
+    and every id: AreaId {
+      if @area_in(epoch, id) is some(area) { area.adds_up(standings) }
+    }
+}
+
+pub spec fn list_of(area: Area?) -> List<PrecinctId>? {
+  if area is some(found) { some(found.precincts.value) } else { none }
+}
+
+pub spec fn Atlas.has_newest_of(self, other: Atlas) -> Bool {
+  every id: AreaId { identical(@newest(id), other.newest(id)) }
+}
+
+// Each epoch that's pinned in both sees the same areas.
+pub spec fn Atlas.shows_same_as(self, other: Atlas) -> Bool {
+  every epoch: Epoch {
+    every id: AreaId {
+      if @history.is_pinned(epoch) and other.history.is_pinned(epoch) {
+        identical(@area_in(epoch, id), other.area_in(epoch, id))
+      }
+    }
+  }
+}
+
+pub spec fn Atlas.has_pins_of(self, other: Atlas) -> Bool {
+  @history.has_pins_of(other.history) and @shows_same_as(other)
+}
+
+// Only the newest areas' sums may have changed.
+pub spec fn Atlas.is_only_recounted(self, before: Atlas) -> Bool {
+  @has_pins_of(before)
+    and @history.unseen == before.history.unseen
+    and every id: AreaId { list_of(@newest(id)) == list_of(before.newest(id)) }
 }
 
 pub fn Atlas.new() -> Atlas {
-  var atlas = Atlas {}
-  _ = atlas.history.pin()
-  atlas
+  claim result.history.unseen.is_empty() and every id: AreaId { result.newest(id) is none }
+  claim every epoch: Epoch {
+    result.history.readers_of(epoch) == Int(epoch == blank_epoch)
+  }
+
+  var history = History<Area?>.new()
+  _ = history.pin()
+  Atlas { history }
 }
 
 // Says whether there are no areas now, though a pin may see some.
-pub inline fn Atlas.is_empty(self) -> Bool { @members.is_empty() }
+pub inline fn Atlas.is_empty(self) -> Bool {
+  claim every id: AreaId { not result or @newest(id) is none } by {
+    if @newest(id) is some(area) and @numbers.get(id) is some(number) {
+      prove @members.has((area.precincts[0], number))
+    }
+  }
+
+  @members.is_empty()
+}
 
 // Replaces an area, or removes it if given none.
 pub fn Atlas.set(edit self, id: AreaId, take area: Area?) {
+  proved require if area is some(added) { added.summary.area == id }
+  claim identical(@newest(id), old area) and @has_pins_of(old self)
+  claim every other: AreaId {
+    other == id or identical(@newest(other), (old self).newest(other))
+  }
+
   if area is none and not @numbers.has(id) { return }
 
   number = @numbers.get(id) else @acquire_slot(id)
-  edit slot = @slots[number]
-  if slot.value is some(replaced) {
-    for precinct in replaced.precincts { _ = @members.remove((precinct, number)) }
-  }
-
-  if area is some(added) {
-    for precinct in added.precincts { _ = @members.put((precinct, number), ()) }
-  }
-
-  _ = @history.prepare_write(edit slot)
-  slot.value = area
-  @history.finish_write(slot)
+  @overwrite(number, area)
   @release_if_unused(number)
 }
 
+fn Atlas.overwrite(edit self, number: SlotNumber, take area: Area?) {
+  proved require number < @slots.size
+  proved require if area is some(added) { @holder_of(number) == added.summary.area }
+  claim identical(@newest_at(number), old area) and @has_only_written(old self, number)
+
+  edit slot = @slots[number]
+  if slot.value is some(replaced) {
+    remove_members(edit @members, replaced.precincts.value, number)
+  }
+
+  if area is some(added) { add_members(edit @members, added.precincts.value, number) }
+  _ = @history.prepare_write(edit slot)
+  slot.value = area
+  @history.finish_write(slot)
+}
+
+fn add_members(edit members: Members, precincts: [PrecinctId], number: SlotNumber) {
+  proved require members.is_valid()
+  claim have_moved(old members, members, precincts, number, true)
+
+  for i, precinct in precincts {
+    invariant have_moved(old members, members, precincts[..i], number, true)
+
+    _ = members.put((precinct, number), ())
+  }
+}
+
+fn remove_members(edit members: Members, precincts: [PrecinctId], number: SlotNumber) {
+  proved require members.is_valid()
+  claim have_moved(old members, members, precincts, number, false)
+
+  for i, precinct in precincts {
+    invariant have_moved(old members, members, precincts[..i], number, false)
+
+    _ = members.remove((precinct, number))
+  }
+}
+
 fn Atlas.acquire_slot(edit self, id: AreaId) -> SlotNumber {
+  proved require @numbers.get(id) is none
+  claim @numbers.get(id) == result and @has_newest_of(old self) and @has_pins_of(old self)
+
   number = @free.pop() else SlotNumber(@slots.size)
   if number == @slots.size {
+    proof unwritten_key_is_unseen(@history, number)
     @slots.push(@history.first_version(number, none))
     @holders.push(none)
   }
@@ -67,8 +215,11 @@ fn Atlas.acquire_slot(edit self, id: AreaId) -> SlotNumber {
 }
 
 fn Atlas.release_if_unused(edit self, number: SlotNumber) {
+  claim @has_newest_of(old self) and @has_pins_of(old self)
+
   if @slots[number].value is not none or @slots[number].older < unwritten { return }
 
+  proof pins_see_only_head(@history, @slots[number])
   id = @holders[number].take() else return
   _ = @numbers.remove(id)
   @free.push(number)
@@ -76,66 +227,204 @@ fn Atlas.release_if_unused(edit self, number: SlotNumber) {
 
 // Brings each of a precinct's areas from its earlier counts to its new ones.
 pub fn Atlas.recount(edit self, precinct: PrecinctId, before: [Count], after: [Count]) {
-  for member in @members.iter().at_least((precinct, 0)) {
-    if member.key.0 != precinct { break }
+  claim @is_recount_of(old self, precinct, before, after) and @has_pins_of(old self)
 
-    edit slot = @slots[member.key.1]
-    _ = @history.prepare_write(edit slot)
-    edit area = slot.value else panic("an area with a precinct hasn't been removed")
-    area.recount(before, after)
-    @history.finish_write(slot)
+  numbers = slots_with(@members, precinct)
+  for i, number in numbers {
+    invariant identical(@numbers, old @numbers) and @history.has_pins_of(old @history)
+    invariant @history.unseen == old @history.unseen
+    invariant every other: SlotNumber {
+      if numbers[..i].has(other) {
+        is_recounted((old self).newest_at(other), @newest_at(other), before, after)
+      } else {
+        identical(@newest_at(other), (old self).newest_at(other))
+      }
+    }
+
+    prove numbers.count_of(number) == 1 and not numbers[..i].has(number)
+    @recount_slot(number, before, after)
   }
 }
 
+fn slots_with(members: Members, precinct: PrecinctId) -> List<SlotNumber> {
+  proved require members.is_valid()
+  claim every number: SlotNumber { result.has(number) == members.has((precinct, number)) }
+  claim every i in 1..result.size { result[i - 1] < result[i] }
+
+  own = members.iter().at_least((precinct, 0)).at_most((precinct, SlotNumber.max_value()))
+  own.map((member, _) => member.1)
+}
+
+fn Atlas.recount_slot(edit self, number: SlotNumber, before: [Count], after: [Count]) {
+  claim is_recounted((old self).newest_at(number), @newest_at(number), before, after)
+  claim @has_only_written(old self, number)
+
+  edit slot = @slots[number]
+  _ = @history.prepare_write(edit slot)
+  edit area = slot.value else panic("an area with a precinct hasn't been removed")
+  area.recount(before, after)
+  @history.finish_write(slot)
+}
+
 pub inline fn Atlas.pin(edit self) -> Epoch {
-  if @slots.is_empty() { blank_epoch } else { @history.pin() }
+  claim @history.is_pinned(result) and @has_newest_of(old self) and @shows_same_as(old self)
+  claim every id: AreaId { identical(@area_in(result, id), @newest(id)) }
+  claim every epoch: Epoch {
+    @history.readers_of(epoch)
+      == (old @history).readers_of(epoch) + Int(epoch == result and epoch != blank_epoch)
+  }
+
+  if @slots.is_empty() { return blank_epoch }
+
+  epoch = @history.pin()
+  prove @history.value_in(epoch, 0) is not none and epoch != blank_epoch
+  epoch
 }
 
 pub inline fn Atlas.unpin(edit self, epoch: Epoch) {
+  proved require @history.unseen.is_empty()
+  claim @history.unseen.is_empty() and @has_newest_of(old self) and @shows_same_as(old self)
+  claim every other: Epoch {
+    @history.readers_of(other)
+      == (old @history).readers_of(other) - Int(other == epoch and epoch != blank_epoch)
+  }
+
   if epoch != blank_epoch { @reclaim(epoch) }
 }
 
 fn Atlas.reclaim(edit self, epoch: Epoch) {
-  for kept in @history.unpin(epoch) {
-    @history.discard(edit @slots[kept.key], kept)
-    @history.clear(kept.link, none)
+  proved require @history.unseen.is_empty() and epoch != blank_epoch
+  claim @history.unseen.is_empty() and @has_newest_of(old self) and @shows_same_as(old self)
+  claim @history.removes_reader_from(old @history, epoch)
+
+  unseen = @history.unpin(epoch)
+  spec unpinned = self
+  for i, kept in unseen {
+    invariant @history.unseen == unseen[i..]
+    invariant @has_newest_of(unpinned) and @has_pins_of(unpinned)
+
+    @discard(kept)
     @release_if_unused(kept.key)
   }
 }
 
+fn Atlas.discard(edit self, kept: Kept) {
+  proved require @history.unseen.first() == kept
+  claim @history.unseen == (old @history.unseen)[1..]
+  claim @has_newest_of(old self) and @has_pins_of(old self)
+
+  @history.discard(edit @slots[kept.key], kept)
+  @history.clear(kept.link, none)
+}
+
 pub fn Atlas.now(self) -> Epoch { @history.now }
 
-pub fn Atlas.renumbered(self, epoch: Epoch) -> Epoch { @history.renumbered(epoch) }
+pub fn Atlas.renumbered(self, epoch: Epoch) -> Epoch {
+  claim result == @history.rank_of(epoch)
 
-pub fn Atlas.renumber(edit self) { @history.renumber(edit @slots) }
+  @history.renumbered(epoch)
+}
+
+pub fn Atlas.renumber(edit self) {
+  spec before = old self
+
+  proved require @history.unseen.is_empty()
+  claim @history.is_renumbering_of(before.history) and @has_newest_of(before)
+  claim before.history.rank_of(blank_epoch) == blank_epoch
+  claim every epoch: Epoch {
+    every id: AreaId {
+      if before.history.is_pinned(epoch) {
+        identical(@area_in(before.history.rank_of(epoch), id), before.area_in(epoch, id))
+      }
+    }
+  }
+
+  @history.renumber(edit @slots)
+}
 
 // Returns the area that a pinned epoch sees.
 pub fn Atlas.area(self, id: AreaId, epoch: Epoch) -> read Area? {
+  proved require @history.is_pinned(epoch)
+  claim identical(result, @area_in(epoch, id))
+  claim if result is some(area) { area.summary.area == id }
+
   @seen(try @numbers.get(id), epoch)
 }
 
 fn Atlas.seen(self, number: SlotNumber, epoch: Epoch) -> read Area? {
+  proved require @history.is_pinned(epoch)
+  claim identical(result, @seen_at(epoch, number))
+
   version = try @history.seen(@slots[number], epoch)
   if version.value is some(area) { area } else { none }
 }
 
 // Returns the summary of each area that a pinned epoch sees, in order of id.
 pub fn Atlas.summaries(self, epoch: Epoch) -> List<AreaSummary> {
+  proved require @history.is_pinned(epoch)
+  claim every i in 1..result.size { result[i - 1].area < result[i].area }
+  claim every summary: AreaSummary {
+    result.has(summary) == (@area_in(epoch, summary.area)?.summary == summary)
+  }
+
   var summaries = List<AreaSummary>()
+  spec entries = @numbers.entries()
+  prove every j in 0..entries.size {
+    every i in 0..j { entries[i].key < entries[j].key }
+  }
+
+  spec var at = 0
   for entry in @numbers.iter() {
+    invariant 0 <= at <= entries.size and _rest.entries() == entries[at..]
+    invariant every i in 1..summaries.size { summaries[i - 1].area < summaries[i].area }
+    invariant every summary: AreaSummary {
+      summaries.has(summary)
+        == (@area_in(epoch, summary.area)?.summary == summary
+          and (at == entries.size or summary.area < entries[at].key))
+    }
+
+    prove entry == entries[at] and @numbers.get(entry.key) == entry.value
+    prove every id: AreaId {
+      if @numbers.has(id) and id > entry.key { at + 1 < entries.size and id >= entries[at + 1].key }
+    }
+
+    spec at += 1
     if @seen(entry.value, epoch) is some(area) { summaries.push(area.summary) }
   }
 
   summaries
 }
 
+pub spec fn look_different(a: Area?, b: Area?) -> Bool {
+  if a is some(one) and b is some(other) {
+    not one.looks_like(other)
+  } else {
+    a is not none or b is not none
+  }
+}
+
 // Returns the areas whose sums differ between two pinned epochs, or that only one of them has, in
 // order of id. It visits only the slots that were written in between.
 pub fn Atlas.changed(self, earlier: Epoch, later: Epoch) -> List<AreaId> {
-  proved require earlier <= later
+  proved require @history.is_pinned(earlier) and @history.is_pinned(later) and earlier <= later
+  claim result.is_sorted()
+  claim every id: AreaId {
+    result.count_of(id) == Int(look_different(@area_in(earlier, id), @area_in(later, id)))
+  }
 
+  written = @history.replaced_between(earlier, later)
   var ids = List<AreaId>()
-  for kept in @history.replaced_between(earlier, later) {
+  for i, kept in written {
+    invariant every id: AreaId {
+      ids.count_of(id)
+        == if @numbers.get(id) is some(number)
+            and look_different(@seen_at(earlier, number), @seen_at(later, number)) {
+              written[..i].count(done => done.key == number)
+            } else {
+              0
+            }
+    }
+
     if @has_changed(kept.key, earlier, later) {
       ids.push(@holders[kept.key] else panic("a slot that a pin sees an area in has a holder"))
     }
@@ -146,6 +435,9 @@ pub fn Atlas.changed(self, earlier: Epoch, later: Epoch) -> List<AreaId> {
 }
 
 fn Atlas.has_changed(self, number: SlotNumber, earlier: Epoch, later: Epoch) -> Bool {
+  proved require @history.is_pinned(earlier) and @history.is_pinned(later)
+  claim result == look_different(@seen_at(earlier, number), @seen_at(later, number))
+
   before = @seen(number, earlier) else return @seen(number, later) is not none
   after = @seen(number, later) else return true
   before.differs_from(after)

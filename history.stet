@@ -220,6 +220,17 @@ pub spec fn History.has_versions_of(self, other: History<V>) -> Bool {
   identical(@heads, other.heads) and @spans == other.spans and identical(@versions, other.versions)
 }
 
+// The value at a link, even if it has been discarded.
+pub spec fn History.value_at(self, link: Link) -> V? { @versions.get(link)?.value }
+
+// No free room has a value that wasn't there, and free, before.
+pub spec fn History.adds_no_leftovers_to(self, before: History<V>) -> Bool {
+  every at: Link {
+    @stored_at(at) is not none
+      or (before.stored_at(at) is none and identical(@value_at(at), before.value_at(at)))
+  }
+}
+
 // The key and the value at a link, or none if that room is free.
 pub spec fn History.stored_at(self, link: Link) -> (u32, V)? {
   if is_live(@spans, link) and link < @versions.size {
@@ -258,7 +269,7 @@ pub spec fn History.kept_at(self, link: Link) -> Kept? {
 }
 
 pub fn History.new() -> History<V> {
-  claim result.unseen.is_empty()
+  claim result.unseen.is_empty() and result.versions.is_empty() and result.now == 0
   claim every key: u32 { result.newest(key) is none }
   claim every link: Link { result.stored_at(link) is none }
   claim every epoch: Epoch { not result.is_pinned(epoch) }
@@ -299,7 +310,7 @@ pub inline fn History.seen(self, slot: Version<V>, epoch: Epoch) -> read Version
 pub inline fn History.first_version(edit self, key: u32, value: V) -> Version<V> {
   proved require @newest(key) is none
   claim @is_head(result) and result.owner == key and identical(result.value, value)
-  claim @has_other_heads_of(old self, key)
+  claim @has_other_heads_of(old self, key) and identical(@versions, old @versions)
   claim every at: Link { identical(@stored_at(at), (old self).stored_at(at)) }
 
   older = if @has_pins() { unwritten } else { no_link }
@@ -322,6 +333,8 @@ pub inline fn History.prepare_write(edit self, edit slot: Version<V>) -> Bool {
     }
   }
 
+  claim @adds_no_leftovers_to(old self)
+
   is_seen = @pins.last() is some(pin) and pin.epoch >= slot.born
   if is_seen {
     @keep_copy(edit slot)
@@ -338,6 +351,7 @@ pub inline fn History.finish_write(edit self, slot: Version<V>) {
   proved require slot.born == @now
   proved require @newest(slot.owner) is some(value) and @is_head(Version { ..slot, value })
   claim @is_head(slot) and @has_other_heads_of(old self, slot.owner)
+  claim identical(@versions, old @versions)
   claim every at: Link { identical(@stored_at(at), (old self).stored_at(at)) }
 
   @heads = proof_only(with_slot(@heads, slot))
@@ -352,6 +366,8 @@ inline fn History.keep_copy(edit self, edit slot: Version<V>) {
   claim every at: Link {
     at == slot.older or identical(@stored_at(at), (old self).stored_at(at))
   }
+
+  claim @adds_no_leftovers_to(old self)
 
   spec before = self
   link = store(edit @versions, edit @free, slot)
@@ -413,7 +429,7 @@ inline fn store<V: Owned + Copy>(
 
 // Returns an epoch that has the present values, and keeps them until `unpin` is called with it.
 pub fn History.pin(edit self) -> Epoch {
-  claim @adds_reader_to(old self, result) and @has_versions_of(old self)
+  claim @adds_reader_to(old self, result) and @has_versions_of(old self) and result <= old @now
 
   // Any write since the newest pin would have given it a version to keep.
   if edit @pins.last() is some(pin) and pin.latest.is_empty() {
@@ -494,6 +510,8 @@ pub inline fn History.discard(edit self, edit slot: Version<V>, kept: Kept) {
     at == kept.link or identical(@stored_at(at), (old self).stored_at(at))
   }
 
+  claim every at: Link { identical(@value_at(at), (old self).value_at(at)) }
+
   spec before = self
   link = kept.link
   prove @unseen == [kept] + @unseen[1..] and @unseen.count_of(kept) > 0
@@ -530,6 +548,11 @@ pub inline fn History.discard(edit self, edit slot: Version<V>, kept: Kept) {
 pub fn History.clear(edit self, link: Link, take blank: V) {
   proved require @stored_at(link) is none
   claim identical(@heads, old @heads)
+  claim @value_at(link) is none or identical(@value_at(link), some(old blank))
+  claim every at: Link {
+    at == link or identical(@value_at(at), (old self).value_at(at))
+  }
+
   claim every at: Link { identical(@stored_at(at), (old self).stored_at(at)) }
 
   if link < unwritten { @versions[link].value = blank }
@@ -616,6 +639,7 @@ pub fn History.renumber(edit self, edit slots: [Version<V>]) {
 
   claim every key: u32 { identical(@newest(key), (old self).newest(key)) }
   claim every at: Link { identical(@stored_at(at), (old self).stored_at(at)) }
+  claim every at: Link { identical(@value_at(at), (old self).value_at(at)) }
 
   renumber_versions(edit slots, @pins)
   renumber_versions(edit @versions, @pins)

@@ -6,8 +6,8 @@
 part changes, proofs/precincts
 
 import sorted/numbers { sort_u64s }
-import ./areas { Area }
-import ./atlas { Atlas }
+import ./areas { Area, area_counts_one_more, blank_area_has_counted_none }
+import ./atlas { Atlas, areas_follow_report }
 import ./ballots { Ballots, ballot_has_places, ballot_is_in_use, place_has_user }
 import ./definitions { AreaDefinition }
 import ./flat_table { FlatTable }
@@ -134,8 +134,9 @@ pub simd fn Precincts.apply(
   edit tallies: Tallies,
   edit atlas: Atlas,
 ) -> List<Outcome> {
-  proved require @agrees_with(tallies)
+  proved require @agrees_with(tallies) and atlas.adds_up(@standings)
   claim @agrees_with(tallies) and tallies.history.has_pins_of(old tallies.history)
+  claim atlas.adds_up(@standings) and atlas.is_only_recounted(old atlas)
   claim result.size == batch.size
   claim every i, report in batch {
     result[i] == outcome_of(report, (old @standings).report_after(batch[..i], report.precinct))
@@ -149,6 +150,7 @@ pub simd fn Precincts.apply(
   outcomes.reserve_exact(batch.size)
   for i, report in batch {
     invariant @agrees_with(tallies) and outcomes.size == i
+    invariant atlas.adds_up(@standings) and atlas.is_only_recounted(old atlas)
 
     invariant every precinct: PrecinctId {
       identical(@standings.report(precinct), (old @standings).report_after(batch[..i], precinct))
@@ -162,13 +164,7 @@ pub simd fn Precincts.apply(
       @ballots.prefetch(slot.value.ballot)
     }
 
-    replaced = if atlas.is_empty() { none } else { some(@newest_counts(report.precinct)) }
-    outcome = @apply_report(report, edit tallies)
-    if outcome is :applied and replaced is some(counts) {
-      atlas.recount(report.precinct, counts, report.counts)
-    }
-
-    outcomes.push(outcome)
+    outcomes.push(@apply_with_areas(report, edit tallies, edit atlas))
   }
 
   @order.tidy(batch.size)
@@ -177,6 +173,28 @@ pub simd fn Precincts.apply(
 }
 
 inline fn Precincts.prefetch(self, key: u32) { @newest.slots.prefetch(@newest.guess(key)) }
+
+inline fn Precincts.apply_with_areas(
+  edit self,
+  report: Report,
+  edit tallies: Tallies,
+  edit atlas: Atlas,
+) -> Outcome {
+  proved require @agrees_with(tallies) and atlas.adds_up(@standings)
+  claim @agrees_with(tallies) and tallies.history.has_pins_of(old tallies.history)
+  claim atlas.adds_up(@standings) and atlas.is_only_recounted(old atlas)
+  claim result == outcome_of(report, (old @standings).report(report.precinct))
+  claim if result is :applied { @has_applied(report, old self) } else { identical(self, old self) }
+
+  replaced = if atlas.is_empty() { none } else { some(@newest_counts(report.precinct)) }
+  outcome = @apply_report(report, edit tallies)
+  if outcome is :applied and replaced is some(counts) {
+    atlas.recount(report.precinct, counts, report.counts)
+    proof areas_follow_report(old atlas, atlas, report.precinct, old @standings, @standings)
+  }
+
+  outcome
+}
 
 inline fn Precincts.apply_report(edit self, report: Report, edit tallies: Tallies) -> Outcome {
   proved require @agrees_with(tallies)
@@ -740,6 +758,9 @@ fn Precincts.spilled_report(self, precinct: PrecinctId, row: Row) -> Report {
 }
 
 fn Precincts.counts(self, row: Row) -> List<Count> {
+  proved require is_whole(row, @ballots, @spill) and @ballots.is_valid()
+  claim result == row.report.counts
+
   candidates = @ballots.candidates(row.ballot)
   List.filled_by(candidates.size, i => {
     Count { candidate: candidates[i], votes: @spill.votes_at(row, i) }
@@ -747,21 +768,45 @@ fn Precincts.counts(self, row: Row) -> List<Count> {
 }
 
 fn Precincts.newest_counts(self, precinct: PrecinctId) -> List<Count> {
+  claim result == @standings.counts(precinct)
+
   at = @newest.find(u32(precinct)) else return []
+  prove identical(@newest.slot_of(u32(precinct)), some(@newest.slots[at]))
+    and @owns(@newest.slots[at].value)
   @counts(@newest.slots[at].value)
 }
 
 // Returns an area with the reports that stand now counted in it, or none if it has no precincts.
 pub fn Precincts.area_of(self, definition: AreaDefinition) -> Area? {
+  claim (result is none) == definition.precincts.is_empty()
+  claim if result is some(area) {
+    area.summary.area == definition.area
+      and area.precincts.value == definition.precincts
+      and area.adds_up(@standings)
+  }
+
   if definition.precincts.is_empty() { return none }
 
   var area = Area.new(definition)
-  for precinct in definition.precincts { area.recount([], @newest_counts(precinct)) }
+  proof blank_area_has_counted_none(area, @standings)
+  for i, precinct in definition.precincts {
+    invariant area.has_counted(definition.precincts[..i], @standings)
+    invariant area.summary.area == definition.area and area.precincts.value == definition.precincts
+
+    spec was = area
+    area.recount([], @newest_counts(precinct))
+    proof area_counts_one_more(was, area, definition.precincts[..i], precinct, @standings)
+    prove definition.precincts[..i] + [precinct] == definition.precincts[..i + 1]
+  }
+
   area
 }
 
 pub fn Precincts.status(self, precinct: PrecinctId, epoch: Epoch) -> PrecinctStatus {
   proved require @history.is_pinned(epoch)
+  claim result.precinct == precinct
+  claim result.is_reporting
+    == (@report_in(epoch, precinct) is some(report) and report.counts.size > 0)
 
   is_reporting = @row(precinct, epoch) is some(row) and not @candidates(row).is_empty()
   PrecinctStatus { precinct, is_reporting }

@@ -7,17 +7,17 @@ pub module
 
 part proofs/returns
 
-import ./areas
-import ./atlas { Atlas }
+import ./areas { Area, area_has_the_totals, same_sums_look_alike }
+import ./atlas { Atlas, blank_epoch, kept_area_is_seen, list_of, look_different }
 import ./definitions
-import ./history { Epoch, renumbering_keeps_readers }
+import ./history { Epoch, Link, renumbering_keeps_readers }
 import ./precincts {
   Precincts, are_in_order, is_change, is_summary_of, is_total_of, place_is_for_a_reader,
   total_is_at_place,
 }
 import ./readers { Readers }
 import ./reports
-import ./standings { Standings, outcome_of, votes_in }
+import ./standings { Borders, Standings, outcome_of, votes_in }
 import ./tallies { Place, Tallies }
 
 pub type PrecinctId = reports.PrecinctId
@@ -46,15 +46,23 @@ pub unique port type Results {
   atlas: Atlas = Atlas.new(),
   readers: Readers<View>,
   last_epoch: Epoch = Epoch.max_value(),  // A test lowers this.
+  borders: ProofOnly<Borders> = proof_only(Borders {}),
 }
   // The totals are those of the newest reports, and no older one is held that no pin needs.
   claim @precincts.agrees_with(@tallies)
+  // The newest areas are as they were last defined, and have the sums of the newest reports.
+  claim @atlas.has_borders(@borders) and @atlas.adds_up(@latest())
+  claim @atlas.history.unseen.is_empty()
   // An epoch is pinned once for each open snapshot of it, and so only while there is one.
   claim every epoch: Epoch {
     @precincts.history.readers_of(epoch) == precinct_readers(@readers.values(), epoch)
   }
   claim every epoch: Epoch {
     @tallies.history.readers_of(epoch) == tally_readers(@readers.values(), epoch)
+  }
+  claim every epoch: Epoch {
+    epoch == blank_epoch
+      or @atlas.history.readers_of(epoch) == atlas_readers(@readers.values(), epoch)
   }
   // Its pins show each open snapshot the reports that stood when it was opened, and their totals.
   claim every view in @readers.values() { @precincts.shows(view.precincts, view.standings) }
@@ -65,10 +73,18 @@ pub unique port type Results {
     }
   }
   claim every view in @readers.values() { @tallies.history.is_pinned(view.tallies) }
+  claim every view in @readers.values() { @atlas.shows(view.atlas, view.borders, view.standings) }
   // What a snapshot sees never changes, and only `close` can end it.
   claim every method except [close] {
     every snapshot: Snapshot {
       if (old self).seen_by(snapshot) is some(seen) { identical(@seen_by(snapshot), some(seen)) }
+    }
+  }
+  claim every method except [close] {
+    every snapshot: Snapshot {
+      if (old self).borders_in(snapshot) is some(seen) {
+        identical(@borders_in(snapshot), some(seen))
+      }
     }
   }
   // Only a snapshot with the table's own seed can be open in it.
@@ -76,6 +92,8 @@ pub unique port type Results {
   claim every method { @seed() == (old self).seed() }
   // Only `apply` changes which reports stand.
   claim every method except [apply] { identical(@latest(), (old self).latest()) }
+  // Only `define_areas` changes which precincts an area has.
+  claim every method except [define_areas] { identical(@borders, old @borders) }
 
 spec fn Results.seed(self) -> Int { Int.wrap(@readers.table) }
 
@@ -87,13 +105,24 @@ spec fn Results.seen_by(self, snapshot: Snapshot) -> Standings? {
   if @readers.get(snapshot) is some(view) { some(view.standings) } else { none }
 }
 
-// The epochs that a snapshot has pinned, and the summary and the reports as they were then.
+// The areas' lists when a snapshot was opened, or none if it isn't open.
+spec fn Results.borders_in(self, snapshot: Snapshot) -> Borders? {
+  if @readers.get(snapshot) is some(view) { some(view.borders) } else { none }
+}
+
+// The precincts that an area has in a snapshot.
+spec fn Results.list_in(self, snapshot: Snapshot, area: AreaId) -> List<PrecinctId>? {
+  (try @borders_in(snapshot)).lists.get(area)
+}
+
+// The epochs that a snapshot has pinned, and the summary, reports and borders as they were then.
 data View {
   precincts: Epoch,
   tallies: Epoch,
   atlas: Epoch,
   summary: Summary,
   standings: ProofOnly<Standings>,
+  borders: ProofOnly<Borders>,
 }
 
 // Pass a random number for each table. It's how a table knows its own snapshots, and it keeps a
@@ -102,6 +131,7 @@ data View {
 pub fn Results.new(seed: Int) -> Results {
   claim result.seed() == seed and every snapshot: Snapshot { result.seen_by(snapshot) is none }
   claim every precinct: PrecinctId { result.latest().report(precinct) is none }
+  claim every area: AreaId { result.borders.lists.get(area) is none }
 
   bits = u64.wrap(seed)
   Results { precincts: Precincts.new(bits), readers: Readers.new(bits) }
@@ -145,13 +175,28 @@ pub fn Results.apply(edit self, batch: [Report]) -> List<Outcome> {
 // Gives each area its new list of precincts, in order, and counts the reports that already stand.
 // An empty list removes its area. A snapshot sees all that a batch changed or none of it.
 pub fn Results.define_areas(edit self, batch: [AreaDefinition]) {
-  for definition in batch { @atlas.set(definition.area, @precincts.area_of(definition)) }
+  claim every area: AreaId {
+    @borders.lists.get(area) == (old @borders).list_after(batch, area)
+  }
+
+  for i, definition in batch {
+    invariant every area: AreaId {
+      @borders.lists.get(area) == (old @borders).list_after(batch[..i], area)
+    }
+
+    invariant @atlas.has_borders(@borders) and @atlas.adds_up(@precincts.standings)
+    invariant @atlas.has_pins_of(old @atlas) and @atlas.history.unseen.is_empty()
+
+    @atlas.set(definition.area, @precincts.area_of(definition))
+    @borders = proof_only(@borders.with_definition(definition))
+  }
 }
 
 // Opens a snapshot of the results as they are now, in constant time. Until it's closed, the table
 // keeps each value that it can see.
 pub fn Results.open(edit self) -> Snapshot {
   claim (old self).seen_by(result) is none and identical(@seen_by(result), some(@latest()))
+  claim @borders_in(result) is some(borders) and identical(borders, @borders)
 
   if max(max(@precincts.now(), @tallies.now()), @atlas.now()) >= @last_epoch { @renumber() }
   @readers.open(View {
@@ -160,12 +205,16 @@ pub fn Results.open(edit self) -> Snapshot {
     atlas: @atlas.pin(),
     summary: @precincts.summary,
     standings: @precincts.standings,
+    borders: @borders,
   })
 }
 
 // Epochs run out after some four billion snapshots, and this starts them again.
 fn Results.renumber(edit self) {
   claim every snapshot: Snapshot { identical(@seen_by(snapshot), (old self).seen_by(snapshot)) }
+  claim every snapshot: Snapshot {
+    identical(@borders_in(snapshot), (old self).borders_in(snapshot))
+  }
 
   spec before = self
   @readers.edit_each(view => View {
@@ -194,6 +243,7 @@ fn Results.renumber(edit self) {
       now,
       view => view.tallies,
     )
+    renumbering_keeps_atlas_readers(before.atlas, @atlas, was, now)
   }
 }
 
@@ -203,6 +253,10 @@ pub fn Results.close(edit self, snapshot: Snapshot) fails NotOpen {
   claim @seen_by(snapshot) is none
   claim every other: Snapshot {
     other == snapshot or identical(@seen_by(other), (old self).seen_by(other))
+  }
+
+  claim every other: Snapshot {
+    other == snapshot or identical(@borders_in(other), (old self).borders_in(other))
   }
 
   spec before = self
@@ -218,6 +272,7 @@ pub fn Results.close(edit self, snapshot: Snapshot) fails NotOpen {
   prove every other in @readers.values() {
     @precincts.history.readers_of(other.precincts) > 0
       and @tallies.history.readers_of(other.tallies) > 0
+      and @atlas.history.is_pinned(other.atlas)
   }
 
   prove every epoch: Epoch {
@@ -345,13 +400,31 @@ pub fn Results.changes(self, from: Snapshot, to: Snapshot) -> List<Change> fails
 // An area's sums are kept up to date, so this and the next two don't visit its precincts. Each read
 // of one area returns none if the snapshot doesn't have it.
 pub fn Results.area_summary(self, snapshot: Snapshot, area: AreaId) -> AreaSummary? fails NotOpen {
-  @atlas.area(area, @view(snapshot).atlas)?.summary
+  claim fails == (@seen_by(snapshot) is none)
+  claim if succeeds { (result is none) == (@list_in(snapshot, area) is none) }
+  claim if succeeds and result is some(summary) {
+    summary.area == area and @has_area_summary(snapshot, summary)
+  }
+
+  @area(snapshot, area)?.summary
+}
+
+spec fn Results.has_area_summary(self, snapshot: Snapshot, summary: AreaSummary) -> Bool {
+  @seen_by(snapshot) is some(seen)
+    and @list_in(snapshot, summary.area) is some(precincts)
+    and seen.has_summary_in(precincts, summary)
 }
 
 // Returns a candidate's votes in an area, which are 0 if no report there lists them.
 pub fn Results.area_total(self, snapshot: Snapshot, area: AreaId, candidate: CandidateId) -> Int?
     fails NotOpen {
-  found = try @atlas.area(area, @view(snapshot).atlas)
+  claim fails == (@seen_by(snapshot) is none)
+  claim if succeeds { (result is none) == (@list_in(snapshot, area) is none) }
+  claim if @seen_by(snapshot) is some(seen) and @list_in(snapshot, area) is some(precincts) {
+    succeeds and result is some(votes) and votes == seen.total_in(precincts, candidate)
+  }
+
+  found = try @area(snapshot, area)
   found.total(candidate)
 }
 
@@ -361,29 +434,102 @@ pub fn Results.area_candidate_totals(
   snapshot: Snapshot,
   area: AreaId,
 ) -> List<CandidateTotal>? fails NotOpen {
-  found = try @atlas.area(area, @view(snapshot).atlas)
+  claim fails == (@seen_by(snapshot) is none)
+  claim if succeeds { (result is none) == (@list_in(snapshot, area) is none) }
+  claim if succeeds and result is some(totals) {
+    every i in 1..totals.size { totals[i - 1].candidate < totals[i].candidate }
+  }
+
+  claim if succeeds and result is some(totals) {
+    every total: CandidateTotal { totals.has(total) == @has_area_total(snapshot, area, total) }
+  }
+
+  found = try @area(snapshot, area)
   found.candidate_totals()
+}
+
+spec fn Results.has_area_total(
+  self,
+  snapshot: Snapshot,
+  area: AreaId,
+  total: CandidateTotal,
+) -> Bool {
+  @seen_by(snapshot) is some(seen)
+    and @list_in(snapshot, area) is some(precincts)
+    and seen.has_total_in(precincts, total)
 }
 
 // Returns an area's precincts in order of id, each with whether it's reporting.
 pub fn Results.area_precincts(self, snapshot: Snapshot, area: AreaId) -> List<PrecinctStatus>?
     fails NotOpen {
-  view = @view(snapshot)
-  found = try @atlas.area(area, view.atlas)
-  found.precincts.map(precinct => @precincts.status(precinct, view.precincts))
+  claim fails == (@seen_by(snapshot) is none)
+  claim if succeeds { (result is none) == (@list_in(snapshot, area) is none) }
+  claim if @seen_by(snapshot) is some(seen) and @list_in(snapshot, area) is some(precincts) {
+    succeeds
+      and result is some(statuses)
+      and statuses.size == precincts.size
+      and every i, precinct in precincts {
+        statuses[i] == PrecinctStatus { precinct, is_reporting: seen.counts(precinct).size > 0 }
+      }
+  }
+
+  claim if succeeds and result is some(statuses) {
+    every i in 1..statuses.size { statuses[i - 1].precinct < statuses[i].precinct }
+  }
+
+  epoch = @view(snapshot).precincts
+  found = try @area(snapshot, area)
+  found.precincts.map(precinct => @precincts.status(precinct, epoch))
 }
 
 // Returns every area's summary, in order of id.
 pub fn Results.area_summaries(self, snapshot: Snapshot) -> List<AreaSummary> fails NotOpen {
-  @atlas.summaries(@view(snapshot).atlas)
+  claim fails == (@seen_by(snapshot) is none)
+  claim if succeeds {
+    every i in 1..result.size { result[i - 1].area < result[i].area }
+  }
+
+  claim if succeeds {
+    every summary: AreaSummary { result.has(summary) == @has_area_summary(snapshot, summary) }
+  }
+
+  view = @view(snapshot)
+  proof view_has_its_areas(self, snapshot)
+  @atlas.summaries(view.atlas)
 }
 
 // Returns the areas whose summary or candidate totals differ between two snapshots, or that only
 // one of them has, in order of id. Either may be the later. Areas that nothing touched in between
 // take no time.
 pub fn Results.changed_areas(self, from: Snapshot, to: Snapshot) -> List<AreaId> fails NotOpen {
+  claim fails == (@seen_by(from) is none or @seen_by(to) is none)
+  claim if succeeds { result.is_sorted() }
+  claim if succeeds {
+    every area: AreaId {
+      result.count_of(area) == Int(@has_area_changed(area, from, to))
+    }
+  }
+
   (a, b) = (@view(from).atlas, @view(to).atlas)
+  prove every area: AreaId {
+    look_different(@atlas.area_in(min(a, b), area), @atlas.area_in(max(a, b), area))
+      == @has_area_changed(area, from, to)
+  } by {
+    changed_areas_look_different(self, area, from, to)
+  }
+
   @atlas.changed(min(a, b), max(a, b))
+}
+
+spec fn Results.has_area_changed(self, area: AreaId, from: Snapshot, to: Snapshot) -> Bool {
+  if @seen_by(from) is some(before)
+      and @list_in(from, area) is some(old_list)
+      and @seen_by(to) is some(after)
+      and @list_in(to, area) is some(new_list) {
+    not before.has_same_sums(old_list, after, new_list)
+  } else {
+    @list_in(from, area) is not none or @list_in(to, area) is not none
+  }
 }
 
 pub fn Results.open_snapshot_count(self) -> Int { @readers.size() }
@@ -393,6 +539,18 @@ pub fn Results.open_snapshot_count(self) -> Int { @readers.size() }
 pub fn Results.old_version_count(self) -> Int { @precincts.old_version_count }
 
 fn Results.view(self, snapshot: Snapshot) -> View { @readers.get(snapshot) else fail NotOpen {} }
+
+fn Results.area(self, snapshot: Snapshot, id: AreaId) -> read Area? fails NotOpen {
+  claim fails == (@seen_by(snapshot) is none)
+  claim if succeeds { list_of(result) == @list_in(snapshot, id) }
+  claim if succeeds and result is some(area) and @seen_by(snapshot) is some(seen) {
+    area.summary.area == id and area.is_sum_of(seen)
+  }
+
+  view = @view(snapshot)
+  proof view_has_its_areas(self, snapshot)
+  @atlas.area(id, view.atlas)
+}
 
 // A candidate takes up room only while the newest reports, or an open snapshot's, list them.
 internal proof fn unseen_candidates_take_no_room(results: Results, candidate: CandidateId) {
@@ -407,5 +565,23 @@ internal proof fn unseen_candidates_take_no_room(results: Results, candidate: Ca
     }
   } by {
     prove precinct_readers(results.readers.values(), epoch) > 0
+  }
+}
+
+// An old version of an area, with its list and totals, is held only while an open snapshot sees it.
+internal proof fn unseen_areas_take_no_room(results: Results, link: Link) {
+  claim if results.atlas.history.value_at(link) is some(some(area)) {
+    any view in results.readers.values() {
+      identical(results.atlas.area_in(view.atlas, area.summary.area), some(area))
+    }
+  }
+
+  kept_area_is_seen(results.atlas, link)
+  prove every epoch: Epoch {
+    if results.atlas.history.is_pinned(epoch) and epoch != blank_epoch {
+      any view in results.readers.values() { view.atlas == epoch }
+    }
+  } by {
+    prove atlas_readers(results.readers.values(), epoch) > 0
   }
 }

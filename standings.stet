@@ -1,6 +1,8 @@
 // What the table's answers mean, said plainly. Only claims use this, and none of it is built.
 
-import ./reports { CandidateId, Outcome, PrecinctId, Report }
+import ./areas { AreaSummary }
+import ./definitions { AreaDefinition, AreaId }
+import ./reports { CandidateId, Count, Outcome, PrecinctId, Report }
 import ./rows { Row }
 import ./tallies { CandidateTotal, Place, Tally }
 
@@ -113,4 +115,77 @@ pub spec fn Standings.report_after(self, batch: [Report], precinct: PrecinctId) 
   last = batch.last() else return @report(precinct)
   standing = @report_after(batch[..batch.size - 1], precinct)
   if last.precinct == precinct and outcome_of(last, standing) is :applied { last } else { standing }
+}
+
+// The precincts that each area has at one moment, in order.
+pub spec data Borders {
+  lists: SpecMap<AreaId, List<PrecinctId>> = SpecMap<AreaId, List<PrecinctId>>(),
+}
+
+pub spec fn Borders.with_definition(self, definition: AreaDefinition) -> Borders {
+  if definition.precincts.is_empty() { return Borders { lists: @lists.without(definition.area) } }
+  Borders { lists: @lists.with_entry(definition.area, definition.precincts) }
+}
+
+// An area's precincts once a batch of definitions has been made, in order.
+pub spec fn Borders.list_after(self, batch: [AreaDefinition], area: AreaId) -> List<PrecinctId>? {
+  last = batch.last() else return @lists.get(area)
+  if last.area != area { return @list_after(batch[..batch.size - 1], area) }
+  if last.precincts.is_empty() { none } else { last.precincts }
+}
+
+pub spec fn Standings.counts(self, precinct: PrecinctId) -> [Count] {
+  if @report(precinct) is some(report) { report.counts } else { [] }
+}
+
+pub spec fn Standings.total_in(self, precincts: [PrecinctId], candidate: CandidateId) -> Int {
+  precincts.sum(precinct => Int(votes_in(@report(precinct), candidate) else 0))
+}
+
+pub spec fn Standings.listing_in(self, precincts: [PrecinctId], candidate: CandidateId) -> Int {
+  precincts.count(precinct => votes_in(@report(precinct), candidate) is not none)
+}
+
+pub spec fn Standings.has_total_in(self, precincts: [PrecinctId], total: CandidateTotal) -> Bool {
+  total.votes == @total_in(precincts, total.candidate)
+    and total.precincts == @listing_in(precincts, total.candidate)
+    and total.precincts > 0
+}
+
+pub spec fn Standings.all_votes_in(self, precincts: [PrecinctId]) -> Int {
+  precincts.sum(precinct => @counts(precinct).sum(count => Int(count.votes)))
+}
+
+pub spec fn Standings.reporting_in(self, precincts: [PrecinctId]) -> Int {
+  precincts.count(precinct => @counts(precinct).size > 0)
+}
+
+pub spec fn Standings.has_summary_in(self, precincts: [PrecinctId], summary: AreaSummary) -> Bool {
+  summary.votes == @all_votes_in(precincts)
+    and summary.precincts_reporting == @reporting_in(precincts)
+    and summary.precincts == precincts.size
+}
+
+// An area has the same summary and candidate totals at two moments, with the list that it had at
+// each.
+pub spec fn Standings.has_same_sums(
+  self,
+  own: [PrecinctId],
+  other: Standings,
+  others: [PrecinctId],
+) -> Bool {
+  own.size == others.size
+    and @all_votes_in(own) == other.all_votes_in(others)
+    and @reporting_in(own) == other.reporting_in(others)
+    and every candidate: CandidateId {
+      @total_in(own, candidate) == other.total_in(others, candidate)
+        and @listing_in(own, candidate) == other.listing_in(others, candidate)
+    }
+}
+
+// The two may differ only in one precinct's report.
+pub spec fn Standings.has_others_of(self, other: Standings, changed: PrecinctId) -> Bool {
+  every precinct: PrecinctId {
+    precinct == changed or identical(@report(precinct), other.report(precinct))
+  }
 }

@@ -182,3 +182,17 @@ pub proof fn held_value_is_seen<V: Owned + Copy>(history: History<V>) {
     }
   }
 }
+
+// If a key has no older versions, no pin sees any value but its newest.
+pub proof fn pins_see_only_head<V: Owned + Copy>(history: History<V>, slot: Version<V>) {
+  require history.is_head(slot), slot.older >= unwritten
+  claim every epoch: Epoch {
+    history.value_in(epoch, slot.owner) is none
+      or identical(history.value_in(epoch, slot.owner), some(slot.value))
+  }
+}
+
+pub proof fn unwritten_key_is_unseen<V: Owned + Copy>(history: History<V>, key: u32) {
+  require history.newest(key) is none
+  claim every epoch: Epoch { history.value_in(epoch, key) is none }
+}

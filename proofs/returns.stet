@@ -1,4 +1,4 @@
-// Counts the open snapshots of each epoch, for the claims that tie them to the pins.
+// Ties the open snapshots to the pins of their epochs, and to the areas that those see.
 
 part of returns
 
@@ -8,6 +8,10 @@ spec fn precinct_readers(views: [View], epoch: Epoch) -> Int {
 
 spec fn tally_readers(views: [View], epoch: Epoch) -> Int {
   views.count(view => view.tallies == epoch)
+}
+
+spec fn atlas_readers(views: [View], epoch: Epoch) -> Int {
+  views.count(view => view.atlas == epoch)
 }
 
 proof fn one_reader_leaves(was: [View], now: [View], gone: View) {
@@ -20,7 +24,63 @@ proof fn one_reader_leaves(was: [View], now: [View], gone: View) {
     tally_readers(now, epoch) == tally_readers(was, epoch) - Int(gone.tallies == epoch)
   }
 
+  claim every epoch: Epoch {
+    atlas_readers(now, epoch) == atlas_readers(was, epoch) - Int(gone.atlas == epoch)
+  }
+
+  claim every view in now { atlas_readers(now, view.atlas) > 0 }
   claim every view in now {
     precinct_readers(now, view.precincts) > 0 and tally_readers(now, view.tallies) > 0
+  }
+}
+
+proof fn renumbering_keeps_atlas_readers(before: Atlas, after: Atlas, was: [View], now: [View]) {
+  require after.history.is_renumbering_of(before.history)
+  require before.history.rank_of(blank_epoch) == blank_epoch
+  require every epoch: Epoch {
+    epoch == blank_epoch or before.history.readers_of(epoch) == atlas_readers(was, epoch)
+  }
+
+  require now.size == was.size,
+    every i, view in was {
+      before.history.is_pinned(view.atlas) and now[i].atlas == before.history.rank_of(view.atlas)
+    }
+
+  claim every at: Epoch {
+    at == blank_epoch or after.history.readers_of(at) == atlas_readers(now, at)
+  } by {
+    prove every i, view in was {
+      (now[i].atlas == at) == (before.history.epoch_of_rank(at) == view.atlas)
+    }
+  }
+}
+
+proof fn view_has_its_areas(results: Results, snapshot: Snapshot) {
+  claim every id: AreaId {
+    if results.readers.get(snapshot) is some(view) {
+      seen = results.atlas.area_in(view.atlas, id)
+      list_of(seen) == view.borders.lists.get(id)
+        and if seen is some(area) { area.summary.area == id and area.is_sum_of(view.standings) }
+    }
+  } by {
+    if results.readers.get(snapshot) is some(view)
+        and results.atlas.area_in(view.atlas, id) is some(area) {
+      area_has_the_totals(area, view.standings)
+    }
+  }
+}
+
+proof fn changed_areas_look_different(results: Results, id: AreaId, from: Snapshot, to: Snapshot) {
+  claim if results.readers.get(from) is some(a) and results.readers.get(to) is some(b) {
+    (before, after) = (results.atlas.area_in(a.atlas, id), results.atlas.area_in(b.atlas, id))
+    look_different(before, after) == results.has_area_changed(id, from, to)
+      and look_different(after, before) == look_different(before, after)
+  }
+
+  if results.readers.get(from) is some(a)
+      and results.readers.get(to) is some(b)
+      and results.atlas.area_in(a.atlas, id) is some(before)
+      and results.atlas.area_in(b.atlas, id) is some(after) {
+    same_sums_look_alike(before, after, a.standings, b.standings)
   }
 }
