@@ -232,7 +232,6 @@ pub fn Atlas.recount(edit self, precinct: PrecinctId, before: [Count], after: [C
   numbers = slots_with(@members, precinct)
   for i, number in numbers {
     invariant identical(@numbers, old @numbers) and @history.has_pins_of(old @history)
-    invariant @history.unseen == old @history.unseen
     invariant every other: SlotNumber {
       if numbers[..i].has(other) {
         is_recounted((old self).newest_at(other), @newest_at(other), before, after)
@@ -274,11 +273,7 @@ pub inline fn Atlas.pin(edit self) -> Epoch {
       == (old @history).readers_of(epoch) + Int(epoch == result and epoch != blank_epoch)
   }
 
-  if @slots.is_empty() { return blank_epoch }
-
-  epoch = @history.pin()
-  prove @history.value_in(epoch, 0) is not none and epoch != blank_epoch
-  epoch
+  if @slots.is_empty() { blank_epoch } else { @history.pin() }
 }
 
 pub inline fn Atlas.unpin(edit self, epoch: Epoch) {
@@ -298,10 +293,9 @@ fn Atlas.reclaim(edit self, epoch: Epoch) {
   claim @history.removes_reader_from(old @history, epoch)
 
   unseen = @history.unpin(epoch)
-  spec unpinned = self
   for i, kept in unseen {
+    // These are discarded in order, so none is left at the end.
     invariant @history.unseen == unseen[i..]
-    invariant @has_newest_of(unpinned) and @has_pins_of(unpinned)
 
     @discard(kept)
     @release_if_unused(kept.key)
@@ -376,7 +370,6 @@ pub fn Atlas.summaries(self, epoch: Epoch) -> List<AreaSummary> {
   spec var at = 0
   for entry in @numbers.iter() {
     invariant 0 <= at <= entries.size and _rest.entries() == entries[at..]
-    invariant every i in 1..summaries.size { summaries[i - 1].area < summaries[i].area }
     invariant every summary: AreaSummary {
       summaries.has(summary)
         == (@area_in(epoch, summary.area)?.summary == summary
@@ -384,10 +377,6 @@ pub fn Atlas.summaries(self, epoch: Epoch) -> List<AreaSummary> {
     }
 
     prove entry == entries[at] and @numbers.get(entry.key) == entry.value
-    prove every id: AreaId {
-      if @numbers.has(id) and id > entry.key { at + 1 < entries.size and id >= entries[at + 1].key }
-    }
-
     spec at += 1
     if @seen(entry.value, epoch) is some(area) { summaries.push(area.summary) }
   }

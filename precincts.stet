@@ -6,7 +6,7 @@
 part changes, proofs/precincts
 
 import sorted/numbers { sort_u64s }
-import ./areas { Area, area_counts_one_more, blank_area_has_counted_none }
+import ./areas { Area, area_counts_one_more }
 import ./atlas { Atlas, areas_follow_report }
 import ./ballots { Ballots, ballot_has_places, ballot_is_in_use, place_has_user }
 import ./definitions { AreaDefinition }
@@ -150,7 +150,6 @@ pub simd fn Precincts.apply(
   outcomes.reserve_exact(batch.size)
   for i, report in batch {
     invariant @agrees_with(tallies) and outcomes.size == i
-    invariant atlas.adds_up(@standings) and atlas.is_only_recounted(old atlas)
 
     invariant every precinct: PrecinctId {
       identical(@standings.report(precinct), (old @standings).report_after(batch[..i], precinct))
@@ -771,8 +770,6 @@ fn Precincts.newest_counts(self, precinct: PrecinctId) -> List<Count> {
   claim result == @standings.counts(precinct)
 
   at = @newest.find(u32(precinct)) else return []
-  prove identical(@newest.slot_of(u32(precinct)), some(@newest.slots[at]))
-    and @owns(@newest.slots[at].value)
   @counts(@newest.slots[at].value)
 }
 
@@ -788,15 +785,13 @@ pub fn Precincts.area_of(self, definition: AreaDefinition) -> Area? {
   if definition.precincts.is_empty() { return none }
 
   var area = Area.new(definition)
-  proof blank_area_has_counted_none(area, @standings)
   for i, precinct in definition.precincts {
+    // The sums are those of the precincts so far.
     invariant area.has_counted(definition.precincts[..i], @standings)
-    invariant area.summary.area == definition.area and area.precincts.value == definition.precincts
 
     spec was = area
     area.recount([], @newest_counts(precinct))
     proof area_counts_one_more(was, area, definition.precincts[..i], precinct, @standings)
-    prove definition.precincts[..i] + [precinct] == definition.precincts[..i + 1]
   }
 
   area

@@ -185,7 +185,6 @@ pub fn Results.define_areas(edit self, batch: [AreaDefinition]) {
     }
 
     invariant @atlas.has_borders(@borders) and @atlas.adds_up(@precincts.standings)
-    invariant @atlas.has_pins_of(old @atlas) and @atlas.history.unseen.is_empty()
 
     @atlas.set(definition.area, @precincts.area_of(definition))
     @borders = proof_only(@borders.with_definition(definition))
@@ -581,7 +580,5 @@ internal proof fn unseen_areas_take_no_room(results: Results, link: Link) {
     if results.atlas.history.is_pinned(epoch) and epoch != blank_epoch {
       any view in results.readers.values() { view.atlas == epoch }
     }
-  } by {
-    prove atlas_readers(results.readers.values(), epoch) > 0
   }
 }

@@ -43,11 +43,6 @@ proof fn counts_are_the_votes(standings: Standings, precinct: PrecinctId, candid
   claim times_among(standings.counts(precinct), candidate) == Int(votes is not none)
 }
 
-pub proof fn blank_area_has_counted_none(area: Area, standings: Standings) {
-  require area.is_blank()
-  claim area.has_counted([], standings)
-}
-
 pub proof fn area_counts_one_more(
   was: Area,
   now: Area,
@@ -144,9 +139,6 @@ pub proof fn area_has_the_totals(area: Area, standings: Standings) {
 
   prove every total: CandidateTotal {
     area.has_total(total) == standings.has_total_in(precincts, total)
-  } by {
-    prove standings.listing_in(precincts, total.candidate) > 0
-      or standings.total_in(precincts, total.candidate) == 0
   }
 }
 
