@@ -185,9 +185,9 @@ inline fn Precincts.apply_with_areas(
   claim result == outcome_of(report, (old @standings).report(report.precinct))
   claim if result is :applied { @has_applied(report, old self) } else { identical(self, old self) }
 
-  replaced = if atlas.is_empty() { none } else { some(@newest_counts(report.precinct)) }
+  replaced = if atlas.is_empty() { none } else { @counts_replaced_by(report) }
   outcome = @apply_report(report, edit tallies)
-  if outcome is :applied and replaced is some(counts) {
+  if replaced is some(counts) {
     atlas.recount(report.precinct, counts, report.counts)
     proof areas_follow_report(old atlas, atlas, report.precinct, old @standings, @standings)
   }
@@ -771,6 +771,19 @@ fn Precincts.newest_counts(self, precinct: PrecinctId) -> List<Count> {
 
   at = @newest.find(u32(precinct)) else return []
   @counts(@newest.slots[at].value)
+}
+
+// Returns none if the report will be left out, so that it takes no time for the one that stands.
+fn Precincts.counts_replaced_by(self, report: Report) -> List<Count>? {
+  claim (result is not none) == (outcome_of(report, @standings.report(report.precinct)) is :applied)
+  claim if result is some(counts) { counts == @standings.counts(report.precinct) }
+
+  if @newest.find(u32(report.precinct)) is some(at)
+      and report.revision <= @newest.slots[at].value.revision() {
+    return none
+  }
+
+  @newest_counts(report.precinct)
 }
 
 // Returns an area with the reports that stand now counted in it, or none if it has no precincts.

@@ -174,11 +174,16 @@ fn change_one_of_many_areas() {
   verify(results.changed_areas(early, before).size == size, "a changed area is missing")
 }
 
-// Each correction's version of the area mustn't have room for the candidates who have gone.
+// A stale report mustn't go through the long one that stands, and a correction's version of the
+// area mustn't have room for the candidates who have gone.
 fn correct_after_long_report() {
   var results = Results.new(8)
   results.define_areas([area_of(1, 7, 1)])
   _ = results.apply([report_of(7, 1, 200_000)])
+  repeat_quickly(400_000, "stale reports are slow", _ => {
+    verify(results.apply([report_of(7, 0, 1)]) == [:stale], "a stale report was applied")
+  })
+
   early = results.open()
   repeat_quickly(400_000, "a long report slows its area for good", n => {
     snapshot = results.open()
