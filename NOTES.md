@@ -1,7 +1,10 @@
 # Notes
 
 ## Open questions
-None.
+- **May a large area be slower to read in an old snapshot, just because it has changed more often?**
+  No read goes through an area's precincts. But as with reports, it takes a step for each newer
+  version that's kept, and a state changes between more snapshots than a county does. Here that's
+  taken to come under the settled rule about open moments, below. README.md has the times.
 
 ## Rules that must always hold
 1. My snapshot's answers never change, whatever is reported later, however the table grows, and even

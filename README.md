@@ -2,6 +2,7 @@
 
 A table of election returns, by precinct and candidate, whose readers each see one consistent
 moment. A page can draw its headline, map and tables from one snapshot while corrections arrive.
+Precincts can be grouped into areas, such as counties, districts and states, which have totals too.
 
 It's a flat hash table. A precinct's newest counts are in its hash slot, and older ones stay in a
 side array only while an open snapshot can see them. Opening a snapshot copies no counts.
@@ -10,11 +11,14 @@ side array only while an open snapshot can see them. Opening a snapshot copies n
 Add it to your project with `stet add PATH/TO/THIS/FOLDER desk/returns`. It needs no grants.
 
 ```stet
-import desk/returns { Count, Report, Results }
+import desk/returns { AreaDefinition, Count, Report, Results }
 
 fn main() {
   // Give each table its own random seed, by which it knows its snapshots.
   var results = Results.new(Random.below(Int.max_value()))
+
+  // Area 100 is precincts 7 and 8.
+  results.define_areas([AreaDefinition.new(100, [7, 8])])
 
   // This is revision 1 from precinct 7.
   first = Report.new(7, 1, [Count { candidate: 1, votes: 910 }, Count { candidate: 2, votes: 190 }])
@@ -27,6 +31,12 @@ fn main() {
 
   Console.print("{results.total(early, 1)}, then {results.total(late, 1)}")  // 910, then 190
   Console.print("{results.changes(early, late).size} counts changed")  // 2 counts changed
+
+  // This prints "100: 1 of 2 in".
+  for area in results.changed_areas(early, late) {
+    summary = results.area_summary(late, area) else continue  // It's none if the area was removed.
+    Console.print("{area}: {summary.precincts_reporting} of {summary.precincts} in")
+  }
 
   results.close(early)
   results.close(late)
@@ -47,11 +57,20 @@ demo/main.stet draws a front page while a correction arrives. Build it with
 | `candidate_totals(snapshot)`, `precinct_totals(snapshot)` | Every total, in order of id. |
 | `summary(snapshot)` | All votes, and the number of precincts reporting. |
 | `changes(from, to)` | The counts that differ between two open snapshots, found without scanning the table. |
+| `AreaDefinition.new(area, precincts)` | Makes an area's whole list, of precincts that needn't have reported. It fails if one is listed twice, and names the lowest. |
+| `define_areas(batch)` | Replaces those areas' lists as one moment, and counts the reports that already stand. An empty list removes its area, and the later of two definitions stands. Areas may overlap. |
+| `area_summary(snapshot, area)` | An area's votes, how many of its precincts are reporting, and how many it has. |
+| `area_total(snapshot, area, candidate)`, `area_candidate_totals(snapshot, area)` | A candidate's votes in an area, or every candidate's in order of id. |
+| `area_precincts(snapshot, area)` | An area's precincts in order of id, each with whether it's reporting. |
+| `area_summaries(snapshot)` | Every area's summary, which has its id, in order of id. |
+| `changed_areas(from, to)` | The ids of the areas whose summary or candidate totals differ, or that only one snapshot has, in order. Untouched areas take no time. |
 | `open_snapshot_count()`, `old_version_count()` | How many snapshots are open, and how many replaced reports are kept for them, so that you can spot one that was never closed. |
 
 A report replaces its precinct's earlier one entirely, so a candidate whom it leaves out loses their
-count there. A call with a snapshot that's closed, or is another table's, fails with `NotOpen`.
-But two tables with the same seed can't tell their snapshots apart, so never reuse one.
+count there. A read of one area gives none if the snapshot doesn't have that area.
+
+A call with a snapshot that's closed, or is another table's, fails with `NotOpen`. But two tables
+with the same seed can't tell their snapshots apart, so never reuse one.
 
 To share a table between tasks or cores, declare `locked port Night = Results`. Each call then takes
 the lock, and a snapshot stays open between calls. tests/sharing.tests shows that, and a cleanup
@@ -75,6 +94,21 @@ benchmark's own data.
 | Read a whole report, in any open snapshot | 490 ms | 105 ns |
 | All of it | 1.15 s | |
 
+`tmp/night 5 areas` runs the same night with each precinct in one of 3,000 counties, one of 435
+districts and one of 50 states. It peaks at 145 MB. These times were taken when the night without
+areas took 0.7 s, and that's what it took before the package had areas.
+
+| Job | A night | Each |
+|-|-|-|
+| Make and define 3,485 areas | 27 ms | 50 ns for each precinct listed |
+| Make and apply 945,000 reports | 1,290 ms | 1.4 µs |
+| Open and close 4,700 snapshots, and reclaim their versions | 240 ms | 50 µs |
+| List all 3,485 areas' summaries, after every batch | 25 ms | 5 µs |
+| List the areas that a batch of 200 reports changed | 26 ms | 6 µs |
+| List an area's candidate totals, in any open snapshot | 350 ms | 750 ns |
+| The other reads, as above | 800 ms | |
+| All of it | 2.8 s | |
+
 bench/main.stet times each call alone, and bench/unusual.stet times tables of other shapes.
 
 - A slot is one cache line. It holds a report of up to 20 counts, if each is below 65,536 and the
@@ -83,8 +117,15 @@ bench/main.stet times each call alone, and bench/unusual.stet times tables of ot
 - Precincts that list the same candidates share that list.
 - A version is a precinct's whole report, or a page of 32 candidates' totals. So a snapshot that sees
   one replaced count keeps its whole report, which matters if reports have thousands of counts.
-- Reading a replaced report or total takes a step for each newer version of it that's kept, and
-  closing takes time for each version that the snapshot was the newest to see.
+- A report takes time for each area that its precinct is in, and a definition for each precinct in
+  the old list and each count in the new one. 400,000 definitions of six new precincts, behind an
+  open snapshot, take 60 ms and 1.4 MB, and ten times as many take no more memory.
+- An area's version is all of its totals, and shares its list of precincts with the one before. So
+  the first change to an area after a snapshot is opened takes time for each of its candidates.
+- Reading a replaced report, total or area takes a step for each newer version of it that's kept,
+  and closing takes time for each version that the snapshot was the newest to see. An area's size
+  doesn't matter to a read, but a large one changes more often: a total takes 9 ns in the newest
+  snapshot, 110 ns behind 60 kept versions, and 6 µs behind 3,000.
 - Closing also takes a short step for each later moment that's open. Closing 10,000 snapshots of
   different moments, oldest first, takes 50 ms in all, and closing 100,000 takes 8 s.
 - Reclaimed room is reused, and most of it isn't given back to the system.
@@ -100,6 +141,16 @@ standings.stet defines, and those about versions are in history.stet.
   the sums of that snapshot's counts. Both lists are complete, and in order of id.
 - **`changes` lists each count that differs, once, and nothing else,** in order of precinct and then
   candidate.
+- **An area's figures are the sums of its snapshot's counts,** over the precincts that it had when
+  the snapshot was opened, however it's redrawn or removed later. That covers `area_summary`,
+  `area_total`, `area_candidate_totals`, `area_precincts` and `area_summaries`, when they give none,
+  and that their lists are complete and in order of id.
+- **`changed_areas` lists each area whose sums differ, or that only one snapshot has, once, and
+  nothing else,** in order.
+- **Only `define_areas` changes an area's list,** to the last one that the batch gives it, and it
+  changes no report.
+- **An area's old list and totals are held only while an open snapshot sees them.** That a removed
+  area's slot is used again is only tested.
 - **A report appears whole or not at all, and an older one never replaces a newer one.** A report is
   `applied` if it's the precinct's first or has a higher revision, and `stale` if it has a lower one.
   Otherwise it's a `repeat` if its counts are the same, and a `conflict` if they aren't. Only an
@@ -112,6 +163,8 @@ standings.stet defines, and those about versions are in history.stet.
   others are opened is only tested.
 - A report can be made exactly when no candidate is listed twice, and it has just the counts that it
   was given, in order of candidate.
+- A definition can be made exactly when no precinct is listed twice. It has just the precincts that
+  it was given, and a failure names the lowest that's repeated.
 - No two precincts share a slot. Once the hash table has grown, it has at most 16 slots for every 7
   precincts, and until it has 2^32 slots, at least an eighth of them are vacant.
 
@@ -119,15 +172,16 @@ The proofs are about calls that return or fail. That every call ends, and doesn'
 tested, and indexes and sums are checked at run time. The proofs also assume the claims of Stet's
 own libraries.
 
-`stet prove` in a program that imports this package proves many of these again, which takes about 40
-seconds on four cores the first time. slow/import.sh tries that, so run it after changing a proof.
+`stet prove` in a program that imports this package proves many of these again, which takes about a
+minute on four cores the first time. slow/import.sh tries that, so run it after changing a proof.
 
 ## What's only tested
 | Rule | Tested by |
 |-|-|
 | Calls end without a panic. | Random runs against a plain log of reports (tests/model.tests) and against full copies (tests/copies.tests), the same with epochs that keep running out (returns.tests), 2,000,000 counts that grow under open snapshots (test/large.stet), and a checksum of a whole night's answers (test/night.sh) |
 | A closed snapshot stays closed, and `open_snapshot_count` is right. | tests/model.tests, and for the first, over 2^32 snapshots of one table (slow/billions.stet, which is run by hand) |
-| A batch appears whole to readers on other cores, and they don't disturb each other. | Readers and writers on several simulated cores (tests/sharing.tests) |
-| No room is lost. Each block of votes outside a slot, list of candidates and place for a total is either in use or free to be used again. | An audit after each step of a random run (returns.tests, with each module's part in its .fakes file) |
-| `old_version_count` is the number of replaced reports that open snapshots can see. | Random runs against full copies (tests/copies.tests), and 5,000 readers who leave in any order (test/large.stet) |
+| A batch of reports or of definitions appears whole to readers on other cores, and they don't disturb each other. | Readers and writers on several simulated cores (tests/sharing.tests) |
+| No room is lost. Each block of votes outside a slot, list of candidates, place for a total and slot for an area is either in use or free to be used again. | An audit after each step of a random run (returns.tests, with each module's part in its .fakes file) |
+| `old_version_count` is the number of replaced reports that open snapshots can see, whatever happens to areas. | Random runs against full copies (tests/copies.tests), and 5,000 readers who leave in any order (test/large.stet) |
 | A correction's time doesn't depend on the reports that came before the one it replaces. | 400,000 corrections behind an open snapshot (test/large.stet) |
+| An area's summary and totals don't go through its precincts, `changed_areas` skips untouched areas, and definitions don't slow down or pile up. | An area of 200,000 precincts, 200,000 areas of which one changes at a time, and 400,000 definitions behind an open snapshot (test/large.stet), and the room that such definitions leave (returns.tests) |

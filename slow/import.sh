@@ -13,5 +13,6 @@ stet add "$package" desk/returns
 sed -n '/^```stet/,/^```$/p' "$package/README.md" | grep -v '^```' > src/main.stet
 test "$(stet run src/main.stet)" = "[applied, stale]
 910, then 190
-2 counts changed"
+2 counts changed
+100: 1 of 2 in"
 stet prove --fresh
