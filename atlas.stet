@@ -324,7 +324,6 @@ pub fn Atlas.renumber(edit self) {
 
   proved require @history.unseen.is_empty()
   claim @history.is_renumbering_of(before.history) and @has_newest_of(before)
-  claim before.history.rank_of(blank_epoch) == blank_epoch
   claim every epoch: Epoch {
     every id: AreaId {
       if before.history.is_pinned(epoch) {

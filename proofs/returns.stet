@@ -36,7 +36,6 @@ proof fn one_reader_leaves(was: [View], now: [View], gone: View) {
 
 proof fn renumbering_keeps_atlas_readers(before: Atlas, after: Atlas, was: [View], now: [View]) {
   require after.history.is_renumbering_of(before.history)
-  require before.history.rank_of(blank_epoch) == blank_epoch
   require every epoch: Epoch {
     epoch == blank_epoch or before.history.readers_of(epoch) == atlas_readers(was, epoch)
   }
