@@ -1,10 +1,10 @@
 # Notes
 
 ## Open questions
-- **May a large area be slower to read in an old snapshot, just because it has changed more often?**
-  No read goes through an area's precincts. But as with reports, it takes a step for each newer
-  version that's kept, and a state changes between more snapshots than a county does. Here that's
-  taken to come under the settled rule about open moments, below. README.md has the times.
+- **Should a link still work once every snapshot of its moment has been closed?** The ticket doesn't
+  say which past moments can be opened, and keeping them all would break rules 6 and 9. So here it
+  fails, unless that moment is still the newest. Whoever hands out a number has to keep a snapshot of
+  it open for as long as the links should work.
 
 ## Rules that must always hold
 1. My snapshot's answers never change, whatever is reported later, however the table grows, and even
@@ -20,12 +20,14 @@
 8. In any snapshot, an area's figures are exactly the sums of that snapshot's counts over the
    precincts that the area had at that moment.
 9. An area's old lists and totals are kept only while an open snapshot can see them.
+10. Two snapshots of one table that have the same moment number give the same answers.
 
 ## Other rules
-The owner has settled these seven:
+The owner has settled these eight:
 - The package needs no grants, so it knows a table only by the seed that the caller gives it.
 - A few thousand different moments open at once are enough. Closing the oldest, or reading it, may
   take a step for each newer one.
+- A large area may be slower to read in an old snapshot, because it has changed more often.
 - `old_version_count` counts replaced reports, and not single counts.
 - Each report carries a revision number from its precinct, and the higher one is newer, whenever it
   arrives. So after too high a revision, a precinct's corrections have to go higher still.
@@ -49,6 +51,16 @@ Reports and snapshots:
 - `old_version_count` includes the "no report yet" that a snapshot sees for a precinct that first
   reported after it. It leaves out old totals, and old versions of areas.
 - The side array holds 2^32 - 2 reports, which is over 250 GB. One more panics.
+
+Moments:
+- A new table is at moment 0. A batch of reports adds 1 if any of them is applied, and a batch of
+  definitions adds 1 unless it's empty, even if it changes nothing. Nothing else moves the number.
+- A number can be opened just if it's the newest, or an open snapshot has it. That's so even for a
+  past moment whose answers are the same as those of one that can be opened.
+- Any other number fails, changes nothing, and is named in the failure.
+- A snapshot that was opened by number is like any other, so it keeps its moment available too.
+- Opening by number copies no counts. It may take a step for each different moment that's open, but
+  not for each snapshot.
 
 Areas:
 - An area has a 32-bit id and a list of precincts, which needn't have reported. A precinct may be in
