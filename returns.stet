@@ -45,6 +45,7 @@ pub unique port type Results {
   tallies: Tallies = Tallies.new(),
   atlas: Atlas = Atlas.new(),
   readers: Readers<View>,
+  latest_moment: Int = 0,
   last_epoch: Epoch = Epoch.max_value(),  // A test lowers this.
   borders: ProofOnly<Borders> = proof_only(Borders {}),
 }
@@ -117,6 +118,7 @@ spec fn Results.list_in(self, snapshot: Snapshot, area: AreaId) -> List<Precinct
 
 // The epochs that a snapshot has pinned, and the summary, reports and borders as they were then.
 data View {
+  moment: Int,
   precincts: Epoch,
   tallies: Epoch,
   atlas: Epoch,
@@ -138,7 +140,7 @@ pub fn Results.new(seed: Int) -> Results {
 }
 
 // Applies the reports in order, and returns what became of each. A snapshot sees all that a batch
-// changed or none of it.
+// changed or none of it. The batch begins a new moment if any of its reports is applied.
 pub fn Results.apply(edit self, batch: [Report]) -> List<Outcome> {
   spec before = (old self).latest()
 
@@ -169,11 +171,14 @@ pub fn Results.apply(edit self, batch: [Report]) -> List<Outcome> {
     }
   }
 
-  @precincts.apply(batch, edit @tallies, edit @atlas)
+  outcomes = @precincts.apply(batch, edit @tallies, edit @atlas)
+  if outcomes.has(:applied) { @latest_moment += 1 }
+  outcomes
 }
 
 // Gives each area its new list of precincts, in order, and counts the reports that already stand.
-// An empty list removes its area. A snapshot sees all that a batch changed or none of it.
+// An empty list removes its area. A snapshot sees all that a batch changed or none of it. The batch
+// begins a new moment unless it's empty, even if it changes nothing.
 pub fn Results.define_areas(edit self, batch: [AreaDefinition]) {
   claim every area: AreaId {
     @borders.lists.get(area) == (old @borders).list_after(batch, area)
@@ -189,6 +194,8 @@ pub fn Results.define_areas(edit self, batch: [AreaDefinition]) {
     @atlas.set(definition.area, @precincts.area_of(definition))
     @borders = proof_only(@borders.with_definition(definition))
   }
+
+  if not batch.is_empty() { @latest_moment += 1 }
 }
 
 // Opens a snapshot of the results as they are now, in constant time. Until it's closed, the table
@@ -199,6 +206,7 @@ pub fn Results.open(edit self) -> Snapshot {
 
   if max(max(@precincts.now(), @tallies.now()), @atlas.now()) >= @last_epoch { @renumber() }
   @readers.open(View {
+    moment: @latest_moment,
     precincts: @precincts.pin(),
     tallies: @tallies.pin(),
     atlas: @atlas.pin(),
@@ -282,6 +290,9 @@ pub fn Results.close(edit self, snapshot: Snapshot) fails NotOpen {
     }
   }
 }
+
+// Returns the number of a snapshot's moment. A new table is at moment 0.
+pub fn Results.moment(self, snapshot: Snapshot) -> Int fails NotOpen { @view(snapshot).moment }
 
 // Returns none if the precinct hasn't reported, or its report doesn't list the candidate.
 pub simd fn Results.votes(

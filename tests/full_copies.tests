@@ -6,6 +6,7 @@ import returns { AreaDefinition, AreaId, AreaSummary, CandidateId, CandidateTota
 import returns { Outcome, PrecinctId, PrecinctStatus, PrecinctTotal, Report, Results, Snapshot }
 
 type Model {
+  moment: Int = 0,
   reports: Map<PrecinctId, Report> = Map(),
   areas: Map<AreaId, List<PrecinctId>> = Map(),
 }
@@ -93,6 +94,7 @@ fn expect_answers(results: Results, reader: Reader, world: World) {
     }
   }
 
+  expect results.moment(reader.snapshot) == reader.seen.moment
   expect results.precinct_totals(reader.snapshot) == by_precinct
   expect results.summary(reader.snapshot).votes == by_precinct.sum(total => total.votes)
   expect results.candidate_totals(reader.snapshot)
@@ -214,6 +216,7 @@ fn define_at_random(edit results: Results, edit model: Model, edit rng: Rng, wor
   }
 
   results.define_areas(batch)
+  if batch.size > 0 { model.moment += 1 }
 }
 
 // The table has to be empty. After each step, `inspect` is given it and its open snapshots.
@@ -245,6 +248,7 @@ pub fn compare_run(
         }
 
         expect results.apply(batch) == expected
+        if expected.any(outcome => outcome is :applied) { model.moment += 1 }
       }
     }
 

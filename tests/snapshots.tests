@@ -44,6 +44,7 @@ test "every question refuses a snapshot that's closed or another table's" {
   own = results.open()
   results.close(own)
   bad = each(own, other.open())
+  expect results.moment(bad) fails NotOpen {}
   expect results.votes(bad, 7, 1) fails NotOpen {}
   expect results.report(bad, 7) fails NotOpen {}
   expect results.total(bad, 1) fails NotOpen {}
