@@ -1,6 +1,8 @@
-// Which snapshots of one table are open, and what each of them holds.
+// Which snapshots of one table are open, and what each of them holds. Those of one moment hold the
+// same value.
 
 import idmap { Id, IdMap }
+import ./moments { Moments }
 
 // Copies of a Snapshot are the same snapshot, so closing one closes them all.
 pub type Snapshot { table: u64, id: u64 }
@@ -16,16 +18,19 @@ NotOpen is Shown {
   fn text(self) -> Text { "the snapshot is closed, or belongs to another table" }
 }
 
-pub type Readers<T: Plain> { pub readonly table: u64, held: IdMap<T> }
+// It has a copy of its moment's value, so that a read takes just one lookup.
+data Reader<T: Plain> { moment: Int, value: T }
+
+pub type Readers<T: Plain> { pub readonly table: u64, held: IdMap<Reader<T>>, moments: Moments<T> }
   claim every method { @table == old @table }
 
-// What the open snapshots hold, in no particular order.
-pub spec fn Readers.values(self) -> [T] { @held.values }
+// What the open snapshots hold, once for each moment, and in no particular order.
+pub spec fn Readers.values(self) -> [T] { @moments.values() }
 
 pub fn Readers.new(table: u64) -> Readers<T> {
   claim result.table == table and result.values().is_empty()
 
-  Readers { table, held: IdMap.new() }
+  Readers { table, held: IdMap.new(), moments: Moments.new() }
 }
 
 pub fn Readers.size(self) -> Size { @held.size() }
@@ -37,18 +42,32 @@ pub fn Readers.get(self, snapshot: Snapshot) -> T? {
 
   claim if snapshot.table != @table { result is none }
 
+  @reader(snapshot)?.value
+}
+
+pub fn Readers.moment_of(self, snapshot: Snapshot) -> Int? { @reader(snapshot)?.moment }
+
+inline fn Readers.reader(self, snapshot: Snapshot) -> read Reader<T>? {
   if snapshot.table != @table { return none }
   @held.get(Id.from_number(snapshot.id))
 }
 
-pub fn Readers.open(edit self, value: T) -> Snapshot {
+// Opens a snapshot of the newest moment, which has none yet.
+pub inline fn Readers.open(edit self, moment: Int, value: T) -> Snapshot {
   claim identical(@values(), (old self).values() + [value])
   claim (old self).get(result) is none and identical(@get(result), some(value))
   claim every other: Snapshot {
     other == result or identical(@get(other), (old self).get(other))
   }
 
-  Snapshot { table: @table, id: @held.add(value).number() }
+  @moments.add(moment, value)
+  Snapshot { table: @table, id: @held.add(Reader { moment, value }).number() }
+}
+
+// Opens another snapshot of a moment, or returns none if it has no open one.
+pub inline fn Readers.join(edit self, moment: Int) -> Snapshot? {
+  value = try @moments.retain(moment)
+  Snapshot { table: @table, id: @held.add(Reader { moment, value }).number() }
 }
 
 pub fn Readers.edit_each(edit self, edited: pure fn(T) -> T) {
@@ -64,16 +83,17 @@ pub fn Readers.edit_each(edit self, edited: pure fn(T) -> T) {
   claim @values().size == (old self).values().size
   claim every i, value in (old self).values() { identical(@values()[i], edited(value)) }
 
-  @held.each((_, edit value) => value = edited(value))
+  @held.each((_, edit reader) => reader.value = edited(reader.value))
+  @moments.edit_each(edited)
 }
 
-// Returns what the snapshot held.
-pub fn Readers.close(edit self, snapshot: Snapshot) -> T fails NotOpen {
+// Returns what the snapshot held, if it was the last of its moment.
+pub inline fn Readers.close(edit self, snapshot: Snapshot) -> T? fails NotOpen {
   claim fails == ((old self).get(snapshot) is none)
-  claim if succeeds { identical(some(result), (old self).get(snapshot)) }
+  claim if succeeds and result is not none { identical(result, (old self).get(snapshot)) }
   claim @get(snapshot) is none
-  claim if succeeds {
-    is_permutation(@values() + [result], (old self).values())
+  claim if succeeds and result is some(value) {
+    is_permutation(@values() + [value], (old self).values())
   } else {
     identical(@values(), (old self).values())
   }
@@ -83,5 +103,6 @@ pub fn Readers.close(edit self, snapshot: Snapshot) -> T fails NotOpen {
   }
 
   if snapshot.table != @table { fail NotOpen {} }
-  @held.remove(Id.from_number(snapshot.id)) else fail NotOpen {}
+  reader = @held.remove(Id.from_number(snapshot.id)) else fail NotOpen {}
+  if @moments.release(reader.moment) { reader.value } else { none }
 }

@@ -54,7 +54,7 @@ pub unique port type Results {
   // The newest areas are as they were last defined, and have the sums of the newest reports.
   claim @atlas.has_borders(@borders) and @atlas.adds_up(@latest())
   claim @atlas.history.unseen.is_empty()
-  // An epoch is pinned once for each open snapshot of it, and so only while there is one.
+  // An epoch is pinned once for each open moment that sees it, and so only while there is one.
   claim every epoch: Epoch {
     @precincts.history.readers_of(epoch) == precinct_readers(@readers.values(), epoch)
   }
@@ -116,9 +116,8 @@ spec fn Results.list_in(self, snapshot: Snapshot, area: AreaId) -> List<Precinct
   (try @borders_in(snapshot)).lists.get(area)
 }
 
-// The epochs that a snapshot has pinned, and the summary, reports and borders as they were then.
+// The epochs that a moment has pinned, and the summary, reports and borders as they were then.
 data View {
-  moment: Int,
   precincts: Epoch,
   tallies: Epoch,
   atlas: Epoch,
@@ -205,8 +204,12 @@ pub fn Results.open(edit self) -> Snapshot {
   claim @borders_in(result) is some(borders) and identical(borders, @borders)
 
   if max(max(@precincts.now(), @tallies.now()), @atlas.now()) >= @last_epoch { @renumber() }
-  @readers.open(View {
-    moment: @latest_moment,
+  @readers.join(@latest_moment) else @open_first()
+}
+
+// A moment's first snapshot takes the pins, and the last one to close gives them up.
+inline fn Results.open_first(edit self) -> Snapshot {
+  @readers.open(@latest_moment, View {
     precincts: @precincts.pin(),
     tallies: @tallies.pin(),
     atlas: @atlas.pin(),
@@ -267,7 +270,7 @@ pub fn Results.close(edit self, snapshot: Snapshot) fails NotOpen {
   }
 
   spec before = self
-  view = @readers.close(snapshot)
+  view = @readers.close(snapshot) else return
   proof one_reader_leaves(before.readers.values(), @readers.values(), view)
   @precincts.unpin(view.precincts, edit @tallies)
   @tallies.unpin(view.tallies)
@@ -292,7 +295,9 @@ pub fn Results.close(edit self, snapshot: Snapshot) fails NotOpen {
 }
 
 // Returns the number of a snapshot's moment. A new table is at moment 0.
-pub fn Results.moment(self, snapshot: Snapshot) -> Int fails NotOpen { @view(snapshot).moment }
+pub fn Results.moment(self, snapshot: Snapshot) -> Int fails NotOpen {
+  @readers.moment_of(snapshot) else fail NotOpen {}
+}
 
 // Returns none if the precinct hasn't reported, or its report doesn't list the candidate.
 pub simd fn Results.votes(

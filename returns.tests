@@ -89,7 +89,16 @@ test "the areas' epochs start again too, in a table where only they run out" {
 
 // Checks the room that's really held, which `old_version_count` doesn't look at.
 fn audit(results: Results, snapshots: [Snapshot]) {
-  views = snapshots.map(snapshot => results.readers.get(snapshot) else panic("it's open"))
+  // The snapshots of one moment share a view, which is pinned once.
+  var by_moment = Map<Int, View>()
+  for snapshot in snapshots {
+    moment = results.readers.moment_of(snapshot) else panic("it's open")
+    view = results.readers.get(snapshot) else panic("it's open")
+    View { precincts, tallies, atlas, .. } = by_moment.get_or_insert(moment, view)
+    expect (view.precincts, view.tallies, view.atlas) == (precincts, tallies, atlas)
+  }
+
+  views = by_moment.values()
   places = audit_precincts(results.precincts, views.map(view => view.precincts))
   audit_tallies(results.tallies, places, views.map(view => view.tallies))
   audit_atlas(results.atlas, views.map(view => view.atlas))
