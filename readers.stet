@@ -18,6 +18,15 @@ NotOpen is Shown {
   fn text(self) -> Text { "the snapshot is closed, or belongs to another table" }
 }
 
+// The moment isn't the table's latest, and no open snapshot has it.
+pub data MomentUnavailable { moment: Int }
+
+MomentUnavailable is Shown {
+  fn text(self) -> Text {
+    "moment {@moment} isn't the latest, and no open snapshot has it"
+  }
+}
+
 // It has a copy of its moment's value, so that a read takes just one lookup.
 data Reader<T: Plain> { moment: Int, value: T }
 

@@ -1,7 +1,7 @@
 // Election returns by precinct and candidate, with snapshots that never change.
 //
 // A writer calls `apply` with batches of reports, and `define_areas` to group precincts. A reader
-// calls `open`, asks its questions of that snapshot, and calls `close`.
+// calls `open` or `open_at`, asks its questions of that snapshot, and calls `close`.
 
 pub module
 
@@ -28,6 +28,7 @@ pub type RepeatedCandidate = reports.RepeatedCandidate
 pub type Outcome = reports.Outcome
 pub type Snapshot = readers.Snapshot
 pub type NotOpen = readers.NotOpen
+pub type MomentUnavailable = readers.MomentUnavailable
 pub type CandidateTotal = tallies.CandidateTotal
 pub type PrecinctTotal = precincts.PrecinctTotal
 pub type Summary = precincts.Summary
@@ -207,6 +208,13 @@ pub fn Results.open(edit self) -> Snapshot {
   @readers.join(@latest_moment) else @open_first()
 }
 
+// Opens a snapshot by its moment's number, in constant time. That has to be the latest moment, or
+// one that an open snapshot has, since the table keeps no other.
+pub fn Results.open_at(edit self, moment: Int) -> Snapshot fails MomentUnavailable {
+  if moment == @latest_moment { return @open() }
+  @readers.join(moment) else fail MomentUnavailable { moment }
+}
+
 // A moment's first snapshot takes the pins, and the last one to close gives them up.
 inline fn Results.open_first(edit self) -> Snapshot {
   @readers.open(@latest_moment, View {
@@ -294,7 +302,7 @@ pub fn Results.close(edit self, snapshot: Snapshot) fails NotOpen {
   }
 }
 
-// Returns the number of a snapshot's moment. A new table is at moment 0.
+// Returns the number of a snapshot's moment, for `open_at`. A new table is at moment 0.
 pub fn Results.moment(self, snapshot: Snapshot) -> Int fails NotOpen {
   @readers.moment_of(snapshot) else fail NotOpen {}
 }

@@ -219,6 +219,21 @@ fn define_at_random(edit results: Results, edit model: Model, edit rng: Rng, wor
   if batch.size > 0 { model.moment += 1 }
 }
 
+// Tries an open snapshot's number, or one near the latest.
+fn open_by_number(edit results: Results, edit readers: List<Reader>, edit rng: Rng, model: Model) {
+  var moment = model.moment + 1 - rng.below(5)
+  if readers.size > 0 and rng.chance(0.5) { moment = readers[rng.below(readers.size)].seen.moment }
+
+  copies = readers.map(reader => reader.seen) + [model]
+  expected = copies.first_where(seen => seen.moment == moment)
+  snapshot = results.open_at(moment) catch e {
+    expect expected is none and e.moment == moment
+    return
+  }
+
+  readers.push(Reader { snapshot, seen: expected else panic("nobody has moment {moment}") })
+}
+
 // The table has to be empty. After each step, `inspect` is given it and its open snapshots.
 pub fn compare_run(
   take results: Results,
@@ -234,9 +249,10 @@ pub fn compare_run(
       define_at_random(edit results, edit model, edit rng, world)
     }
 
-    match rng.below(10) {
+    match rng.below(13) {
       0..=2 => readers.push(Reader { snapshot: results.open(), seen: model })
-      3 | 4 => if readers.size > 0 {
+      3 | 4 => open_by_number(edit results, edit readers, edit rng, model)
+      5..=7 => if readers.size > 0 {
         results.close(readers.remove(rng.below(readers.size)).snapshot)
       }
       else => {
@@ -253,6 +269,7 @@ pub fn compare_run(
     }
 
     inspect(results, readers.map(reader => reader.snapshot))
+    expect results.open_snapshot_count() == readers.size
     expect results.old_version_count() == versions_needed(readers, model)
     if readers.size > 0 {
       reader = readers[rng.below(readers.size)]
