@@ -81,6 +81,35 @@ test "nobody sees a precinct halfway between two areas, while reports arrive on 
   })
 }
 
+// Returns whether the link still worked. Moment n + 1 is the one that revision n began.
+fn follow_link(moment: Int) -> Bool {
+  snapshot = Night.open_at(moment) catch _ { return false }
+  expect Night.moment(snapshot) == moment
+  expect Night.votes(snapshot, 2, 1) == u32(moment - 1) and Night.total(snapshot, 1) == 100
+  Night.close(snapshot)
+  true
+}
+
+test "requests on several cores get their link's moment, and are refused only once it's let go" {
+  is_let_go = each(false, true)
+  simulate(only: [], () => {
+    with Night = Results.new(1) {
+      write([0, 1])
+      page = Night.open()
+      link = Night.moment(page)
+      cores.each(4, core => match core {
+        0 => write([2, 3, 4])
+        1 => if is_let_go { Night.close(page) } else { _ = read_page() }
+        else => for _ in 0..2 { expect follow_link(link) or is_let_go }
+      })
+
+      if not is_let_go { Night.close(page) }
+      expect not follow_link(link) and follow_link(5)
+      expect Night.old_version_count() == 0 and Night.open_snapshot_count() == 0
+    }
+  })
+}
+
 unique type Lease { snapshot: Snapshot } cleanup release(snapshot)
 
 fn release(snapshot: Snapshot) {
