@@ -126,6 +126,12 @@ inline fn remove_and_pass_on(edit pins: List<Pin>, at: Int) -> List<Kept> {
           == before[at - 1].kept.count_of(kept) + (if is_passed_on { count } else { 0 }))
   }
 
+  // A snapshot that closes before the next write leaves nothing to pass on.
+  if at == pins.size - 1 and pins[at].latest.is_empty() {
+    pins.truncate(at)
+    return []
+  }
+
   gone = pins.remove(at)
   if at > 0 { return gone.pass_on(edit pins[at - 1]) }
 
