@@ -138,6 +138,7 @@ pub simd fn Precincts.apply(
   claim @agrees_with(tallies) and tallies.history.has_pins_of(old tallies.history)
   claim atlas.adds_up(@standings) and atlas.is_only_recounted(old atlas)
   claim result.size == batch.size
+  claim result.has(:applied) or identical(@standings, old @standings)
   claim every i, report in batch {
     result[i] == outcome_of(report, (old @standings).report_after(batch[..i], report.precinct))
   }
@@ -150,6 +151,7 @@ pub simd fn Precincts.apply(
   outcomes.reserve_exact(batch.size)
   for i, report in batch {
     invariant @agrees_with(tallies) and outcomes.size == i
+    invariant outcomes.has(:applied) or identical(@standings, old @standings)
 
     invariant every precinct: PrecinctId {
       identical(@standings.report(precinct), (old @standings).report_after(batch[..i], precinct))

@@ -2,7 +2,7 @@
 // same value.
 
 import idmap { Id, IdMap }
-import ./moments { Moments }
+import ./moments { Moments, each_value_has_a_number }
 
 // Copies of a Snapshot are the same snapshot, so closing one closes them all.
 pub type Snapshot { table: u64, id: u64 }
@@ -32,12 +32,34 @@ data Reader<T: Plain> { moment: Int, value: T }
 
 pub type Readers<T: Plain> { pub readonly table: u64, held: IdMap<Reader<T>>, moments: Moments<T> }
   claim every method { @table == old @table }
+  claim every method except [open] { @newest_moment() == (old self).newest_moment() }
+  // A moment counts just its open snapshots, and they all have its value.
+  claim every moment: Int {
+    @moments.snapshots_of(moment) == @held.values.count(reader => reader.moment == moment)
+  }
+  claim every reader in @held.values { identical(@at(reader.moment), some(reader.value)) }
+
+// No later moment has been opened.
+pub spec fn Readers.newest_moment(self) -> Int { @moments.newest_number }
+
+// What a moment's snapshots hold, or none if it has no open one.
+pub spec fn Readers.at(self, moment: Int) -> T? { @moments.get(moment) }
+
+// Only this snapshot may have been opened or closed.
+pub spec fn Readers.has_others_of(self, before: Readers<T>, changed: Snapshot) -> Bool {
+  every other: Snapshot {
+    other == changed
+      or (identical(@get(other), before.get(other))
+        and @moment_of(other) == before.moment_of(other))
+  }
+}
 
 // What the open snapshots hold, once for each moment, and in no particular order.
 pub spec fn Readers.values(self) -> [T] { @moments.values() }
 
 pub fn Readers.new(table: u64) -> Readers<T> {
-  claim result.table == table and result.values().is_empty()
+  claim result.table == table and result.values().is_empty() and result.newest_moment() == 0
+  claim every moment: Int { result.at(moment) is none }
 
   Readers { table, held: IdMap.new(), moments: Moments.new() }
 }
@@ -54,7 +76,12 @@ pub fn Readers.get(self, snapshot: Snapshot) -> T? {
   @reader(snapshot)?.value
 }
 
-pub fn Readers.moment_of(self, snapshot: Snapshot) -> Int? { @reader(snapshot)?.moment }
+pub fn Readers.moment_of(self, snapshot: Snapshot) -> Int? {
+  claim (result is none) == (@get(snapshot) is none)
+  claim if result is some(moment) { identical(@get(snapshot), @at(moment)) }
+
+  @reader(snapshot)?.moment
+}
 
 inline fn Readers.reader(self, snapshot: Snapshot) -> read Reader<T>? {
   if snapshot.table != @table { return none }
@@ -63,10 +90,12 @@ inline fn Readers.reader(self, snapshot: Snapshot) -> read Reader<T>? {
 
 // Opens a snapshot of the newest moment, which has none yet.
 pub inline fn Readers.open(edit self, moment: Int, value: T) -> Snapshot {
-  claim identical(@values(), (old self).values() + [value])
+  proved require moment >= @newest_moment() and @at(moment) is none
+  claim identical(@values(), (old self).values() + [value]) and @newest_moment() == moment
   claim (old self).get(result) is none and identical(@get(result), some(value))
-  claim every other: Snapshot {
-    other == result or identical(@get(other), (old self).get(other))
+  claim @moment_of(result) == moment and @has_others_of(old self, result)
+  claim every other: Int {
+    identical(@at(other), if other == moment { some(value) } else { (old self).at(other) })
   }
 
   @moments.add(moment, value)
@@ -75,6 +104,16 @@ pub inline fn Readers.open(edit self, moment: Int, value: T) -> Snapshot {
 
 // Opens another snapshot of a moment, or returns none if it has no open one.
 pub inline fn Readers.join(edit self, moment: Int) -> Snapshot? {
+  claim (result is none) == (@at(moment) is none) and identical(@values(), (old self).values())
+  claim every other: Int { identical(@at(other), (old self).at(other)) }
+  claim if result is some(snapshot) {
+    (old self).get(snapshot) is none
+      and @moment_of(snapshot) == moment
+      and @has_others_of(old self, snapshot)
+  } else {
+    identical(self, old self)
+  }
+
   value = try @moments.retain(moment)
   Snapshot { table: @table, id: @held.add(Reader { moment, value }).number() }
 }
@@ -86,6 +125,15 @@ pub fn Readers.edit_each(edit self, edited: pure fn(T) -> T) {
       identical(@get(snapshot), some(edited(value)))
     } else {
       @get(snapshot) is none
+    }
+  }
+
+  claim every snapshot: Snapshot { @moment_of(snapshot) == (old self).moment_of(snapshot) }
+  claim every moment: Int {
+    if (old self).at(moment) is some(value) {
+      identical(@at(moment), some(edited(value)))
+    } else {
+      @at(moment) is none
     }
   }
 
@@ -107,11 +155,42 @@ pub inline fn Readers.close(edit self, snapshot: Snapshot) -> T? fails NotOpen {
     identical(@values(), (old self).values())
   }
 
-  claim every other: Snapshot {
-    other == snapshot or identical(@get(other), (old self).get(other))
+  claim @has_others_of(old self, snapshot)
+  claim every moment: Int {
+    @at(moment) is none or identical(@at(moment), (old self).at(moment))
   }
 
   if snapshot.table != @table { fail NotOpen {} }
   reader = @held.remove(Id.from_number(snapshot.id)) else fail NotOpen {}
   if @moments.release(reader.moment) { reader.value } else { none }
+}
+
+pub proof fn open_moment_has_a_snapshot<T: Plain>(readers: Readers<T>, moment: Int) {
+  claim (readers.at(moment) is not none)
+    == any snapshot: Snapshot { readers.moment_of(snapshot) == moment }
+
+  prove (readers.at(moment) is not none) == (readers.moments.snapshots_of(moment) > 0)
+  prove readers.at(moment) is none
+    or readers.held.values.count(reader => reader.moment == moment) > 0
+
+  if readers.held.values.find_where(reader => reader.moment == moment) is some(position) {
+    snapshot = Snapshot { table: readers.table, id: readers.held.id_at(position).number() }
+    prove readers.moment_of(snapshot) == moment
+  }
+}
+
+// Nothing is held for a moment once its snapshots have closed.
+pub proof fn each_value_has_a_snapshot<T: Plain>(readers: Readers<T>) {
+  claim every value in readers.values() {
+    any snapshot: Snapshot { identical(readers.get(snapshot), some(value)) }
+  }
+
+  each_value_has_a_number(readers.moments)
+  prove every moment: Int {
+    if readers.at(moment) is not none {
+      any snapshot: Snapshot { identical(readers.get(snapshot), readers.at(moment)) }
+    }
+  } by {
+    open_moment_has_a_snapshot(readers, moment)
+  }
 }

@@ -15,9 +15,9 @@ import ./precincts {
   Precincts, are_in_order, is_change, is_summary_of, is_total_of, place_is_for_a_reader,
   total_is_at_place,
 }
-import ./readers { Readers }
+import ./readers { Readers, each_value_has_a_snapshot, open_moment_has_a_snapshot }
 import ./reports
-import ./standings { Borders, Standings, outcome_of, votes_in }
+import ./standings { Borders, Contents, Standings, outcome_of, votes_in }
 import ./tallies { Place, Tallies }
 
 pub type PrecinctId = reports.PrecinctId
@@ -49,6 +49,7 @@ pub unique port type Results {
   latest_moment: Int = 0,
   last_epoch: Epoch = Epoch.max_value(),  // A test lowers this.
   borders: ProofOnly<Borders> = proof_only(Borders {}),
+  timeline: ProofOnly<List<Contents>>,  // By moment.
 }
   // The totals are those of the newest reports, and no older one is held that no pin needs.
   claim @precincts.agrees_with(@tallies)
@@ -89,6 +90,26 @@ pub unique port type Results {
       }
     }
   }
+  // A number stands for the same reports and areas for good, and each snapshot that has it sees
+  // them.
+  claim @timeline.size == @latest_moment + 1 and 0 <= @readers.newest_moment() <= @latest_moment
+  claim @is_numbered(@latest_moment, Contents { standings: @latest(), borders: @borders })
+  claim every method {
+    every moment, was in old @timeline { identical(@timeline.get(moment), some(was)) }
+  }
+  claim every moment: Int {
+    if @readers.at(moment) is some(view) {
+      @is_numbered(moment, Contents { standings: view.standings, borders: view.borders })
+    }
+  }
+  claim every method {
+    every snapshot: Snapshot {
+      if (old self).moment_of(snapshot) is some(was) and @moment_of(snapshot) is some(now) {
+        now == was
+      }
+    }
+  }
+  claim every method except [apply, define_areas] { @latest_moment == old @latest_moment }
   // Only a snapshot with the table's own seed can be open in it.
   claim every snapshot: Snapshot { @seen_by(snapshot) is none or snapshot.seed() == @seed() }
   claim every method { @seed() == (old self).seed() }
@@ -110,6 +131,20 @@ spec fn Results.seen_by(self, snapshot: Snapshot) -> Standings? {
 // The areas' lists when a snapshot was opened, or none if it isn't open.
 spec fn Results.borders_in(self, snapshot: Snapshot) -> Borders? {
   if @readers.get(snapshot) is some(view) { some(view.borders) } else { none }
+}
+
+spec fn Results.moment_of(self, snapshot: Snapshot) -> Int? { @readers.moment_of(snapshot) }
+
+spec fn Results.is_numbered(self, moment: Int, contents: Contents) -> Bool {
+  identical(@timeline.get(moment), some(contents))
+}
+
+// The snapshot has this number, and sees the reports and areas that stood at that moment.
+spec fn Results.is_open_at(self, snapshot: Snapshot, moment: Int) -> Bool {
+  @moment_of(snapshot) == moment
+    and @seen_by(snapshot) is some(standings)
+    and @borders_in(snapshot) is some(borders)
+    and @is_numbered(moment, Contents { standings, borders })
 }
 
 // The precincts that an area has in a snapshot.
@@ -134,9 +169,15 @@ pub fn Results.new(seed: Int) -> Results {
   claim result.seed() == seed and every snapshot: Snapshot { result.seen_by(snapshot) is none }
   claim every precinct: PrecinctId { result.latest().report(precinct) is none }
   claim every area: AreaId { result.borders.lists.get(area) is none }
+  claim result.latest_moment == 0
 
   bits = u64.wrap(seed)
-  Results { precincts: Precincts.new(bits), readers: Readers.new(bits) }
+  empty = Precincts.new(bits)
+  Results {
+    timeline: proof_only([Contents { standings: empty.standings, borders: Borders {} }]),
+    precincts: empty,
+    readers: Readers.new(bits),
+  }
 }
 
 // Applies the reports in order, and returns what became of each. A snapshot sees all that a batch
@@ -171,8 +212,15 @@ pub fn Results.apply(edit self, batch: [Report]) -> List<Outcome> {
     }
   }
 
+  claim @latest_moment == old @latest_moment + Int(result.has(:applied))
+
   outcomes = @precincts.apply(batch, edit @tallies, edit @atlas)
-  if outcomes.has(:applied) { @latest_moment += 1 }
+  if outcomes.has(:applied) {
+    @latest_moment += 1
+    @timeline =
+      proof_only(@timeline + [Contents { standings: @precincts.standings, borders: @borders }])
+  }
+
   outcomes
 }
 
@@ -183,6 +231,10 @@ pub fn Results.define_areas(edit self, batch: [AreaDefinition]) {
   claim every area: AreaId {
     @borders.lists.get(area) == (old @borders).list_after(batch, area)
   }
+
+  claim @latest_moment == old @latest_moment + Int(batch.size > 0)
+
+  if batch.is_empty() { return }
 
   for i, definition in batch {
     invariant every area: AreaId {
@@ -195,7 +247,9 @@ pub fn Results.define_areas(edit self, batch: [AreaDefinition]) {
     @borders = proof_only(@borders.with_definition(definition))
   }
 
-  if not batch.is_empty() { @latest_moment += 1 }
+  @latest_moment += 1
+  @timeline =
+    proof_only(@timeline + [Contents { standings: @precincts.standings, borders: @borders }])
 }
 
 // Opens a snapshot of the results as they are now, in constant time. Until it's closed, the table
@@ -203,6 +257,7 @@ pub fn Results.define_areas(edit self, batch: [AreaDefinition]) {
 pub fn Results.open(edit self) -> Snapshot {
   claim (old self).seen_by(result) is none and identical(@seen_by(result), some(@latest()))
   claim @borders_in(result) is some(borders) and identical(borders, @borders)
+  claim @is_open_at(result, @latest_moment)
 
   if max(max(@precincts.now(), @tallies.now()), @atlas.now()) >= @last_epoch { @renumber() }
   @readers.join(@latest_moment) else @open_first()
@@ -211,12 +266,24 @@ pub fn Results.open(edit self) -> Snapshot {
 // Opens a snapshot by its moment's number, in constant time. That has to be the latest moment, or
 // one that an open snapshot has, since the table keeps no other.
 pub fn Results.open_at(edit self, moment: Int) -> Snapshot fails MomentUnavailable {
+  claim succeeds
+    == (moment == @latest_moment or any other: Snapshot { (old self).moment_of(other) == moment })
+  claim if succeeds {
+    (old self).seen_by(result) is none and @is_open_at(result, moment)
+  } else {
+    fails MomentUnavailable { moment: named } and named == moment and identical(self, old self)
+  }
+
+  proof open_moment_has_a_snapshot(@readers, moment)
   if moment == @latest_moment { return @open() }
   @readers.join(moment) else fail MomentUnavailable { moment }
 }
 
 // A moment's first snapshot takes the pins, and the last one to close gives them up.
 inline fn Results.open_first(edit self) -> Snapshot {
+  proved require @readers.at(@latest_moment) is none
+  claim (old self).seen_by(result) is none and @is_open_at(result, @latest_moment)
+
   @readers.open(@latest_moment, View {
     precincts: @precincts.pin(),
     tallies: @tallies.pin(),
@@ -304,6 +371,9 @@ pub fn Results.close(edit self, snapshot: Snapshot) fails NotOpen {
 
 // Returns the number of a snapshot's moment, for `open_at`. A new table is at moment 0.
 pub fn Results.moment(self, snapshot: Snapshot) -> Int fails NotOpen {
+  claim fails == (@seen_by(snapshot) is none)
+  claim if succeeds { @is_open_at(snapshot, result) }
+
   @readers.moment_of(snapshot) else fail NotOpen {}
 }
 
@@ -573,6 +643,22 @@ fn Results.area(self, snapshot: Snapshot, id: AreaId) -> read Area? fails NotOpe
   view = @view(snapshot)
   proof view_has_its_areas(self, snapshot)
   @atlas.area(id, view.atlas)
+}
+
+// Two snapshots with the same number see the same reports and areas, which decide every answer.
+internal proof fn same_moment_looks_the_same(results: Results, a: Snapshot, b: Snapshot) {
+  require results.moment_of(a) == results.moment_of(b)
+  claim identical(results.seen_by(a), results.seen_by(b))
+  claim identical(results.borders_in(a), results.borders_in(b))
+}
+
+// The views that hold pins, and that the next two speak of, are just those of open snapshots.
+internal proof fn closed_moments_have_no_view(results: Results) {
+  claim every view in results.readers.values() {
+    any snapshot: Snapshot { identical(results.readers.get(snapshot), some(view)) }
+  }
+
+  each_value_has_a_snapshot(results.readers)
 }
 
 // A candidate takes up room only while the newest reports, or an open snapshot's, list them.

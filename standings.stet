@@ -189,3 +189,6 @@ pub spec fn Standings.has_others_of(self, other: Standings, changed: PrecinctId)
     precinct == changed or identical(@report(precinct), other.report(precinct))
   }
 }
+
+// All that a snapshot's answers depend on.
+pub spec data Contents { standings: Standings, borders: Borders }
