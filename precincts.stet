@@ -151,7 +151,6 @@ pub simd fn Precincts.apply(
   outcomes.reserve_exact(batch.size)
   for i, report in batch {
     invariant @agrees_with(tallies) and outcomes.size == i
-    invariant outcomes.has(:applied) or identical(@standings, old @standings)
 
     invariant every precinct: PrecinctId {
       identical(@standings.report(precinct), (old @standings).report_after(batch[..i], precinct))

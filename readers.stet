@@ -34,10 +34,12 @@ pub type Readers<T: Plain> { pub readonly table: u64, held: IdMap<Reader<T>>, mo
   claim every method { @table == old @table }
   claim every method except [open] { @newest_moment() == (old self).newest_moment() }
   // A moment counts just its open snapshots, and they all have its value.
-  claim every moment: Int {
-    @moments.snapshots_of(moment) == @held.values.count(reader => reader.moment == moment)
-  }
+  claim every moment: Int { @moments.snapshots_of(moment) == count_at(@held, moment) }
   claim every reader in @held.values { identical(@at(reader.moment), some(reader.value)) }
+
+spec fn count_at<T: Plain>(held: IdMap<Reader<T>>, moment: Int) -> Int {
+  held.values.count(reader => reader.moment == moment)
+}
 
 // No later moment has been opened.
 pub spec fn Readers.newest_moment(self) -> Int { @moments.newest_number }
@@ -161,8 +163,37 @@ pub inline fn Readers.close(edit self, snapshot: Snapshot) -> T? fails NotOpen {
   }
 
   if snapshot.table != @table { fail NotOpen {} }
-  reader = @held.remove(Id.from_number(snapshot.id)) else fail NotOpen {}
+  reader = remove_reader(edit @held, snapshot.id) else fail NotOpen {}
   if @moments.release(reader.moment) { reader.value } else { none }
+}
+
+// This is apart from `close`, whose proof is otherwise too long for a program that imports it.
+inline fn remove_reader<T: Plain>(edit held: IdMap<Reader<T>>, id: u64) -> Reader<T>? {
+  claim identical(result, (old held).get(Id.from_number(id)))
+  claim held.get(Id.from_number(id)) is none
+  claim every other: u64 {
+    other == id or identical(held.get(Id.from_number(other)), (old held).get(Id.from_number(other)))
+  }
+
+  claim every reader in held.values {
+    any was in old held.values { identical(was, reader) }
+  }
+
+  claim every moment: Int {
+    count_at(held, moment) == count_at(old held, moment) - Int(result?.moment == moment)
+  }
+
+  spec before = held
+  removed = held.remove(Id.from_number(id))
+
+  // The last one fills the gap. An importer can't prove the counts without this step.
+  prove if removed is some(gone) {
+    (at, last) = (before.position_of(Id.from_number(id)), held.values.size)
+    identical(before.values[at], gone)
+      and identical(held.values, before.values.with_item_at(at, before.values[last])[..last])
+  }
+
+  removed
 }
 
 pub proof fn open_moment_has_a_snapshot<T: Plain>(readers: Readers<T>, moment: Int) {
@@ -170,8 +201,7 @@ pub proof fn open_moment_has_a_snapshot<T: Plain>(readers: Readers<T>, moment: I
     == any snapshot: Snapshot { readers.moment_of(snapshot) == moment }
 
   prove (readers.at(moment) is not none) == (readers.moments.snapshots_of(moment) > 0)
-  prove readers.at(moment) is none
-    or readers.held.values.count(reader => reader.moment == moment) > 0
+  prove readers.at(moment) is none or count_at(readers.held, moment) > 0
 
   if readers.held.values.find_where(reader => reader.moment == moment) is some(position) {
     snapshot = Snapshot { table: readers.table, id: readers.held.id_at(position).number() }

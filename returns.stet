@@ -675,6 +675,15 @@ internal proof fn unseen_candidates_take_no_room(results: Results, candidate: Ca
   } by {
     prove precinct_readers(results.readers.values(), epoch) > 0
   }
+
+  // Without this step, the proof needs the longer search.
+  prove every view in results.readers.values() {
+    every precinct: PrecinctId {
+      if votes_in(results.precincts.report_in(view.precincts, precinct), candidate) is not none {
+        view.standings.lists(candidate)
+      }
+    }
+  }
 }
 
 // An old version of an area, with its list and totals, is held only while an open snapshot sees it.
