@@ -672,8 +672,6 @@ internal proof fn unseen_candidates_take_no_room(results: Results, candidate: Ca
     if results.precincts.history.is_pinned(epoch) {
       any view in results.readers.values() { view.precincts == epoch }
     }
-  } by {
-    prove precinct_readers(results.readers.values(), epoch) > 0
   }
 
   // Without this step, the proof needs the longer search.
