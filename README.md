@@ -3,6 +3,7 @@
 A table of election returns, by precinct and candidate, whose readers each see one consistent
 moment. A page can draw its headline, map and tables from one snapshot while corrections arrive.
 Precincts can be grouped into areas, such as counties, districts and states, which have totals too.
+Each moment has a number, so a page's separate requests can all open the same one.
 
 It's a flat hash table. A precinct's newest counts are in its hash slot, and older ones stay in a
 side array only while an open snapshot can see them. Opening a snapshot copies no counts.
@@ -38,8 +39,12 @@ fn main() {
     Console.print("{area}: {summary.precincts_reporting} of {summary.precincts} in")
   }
 
-  results.close(early)
-  results.close(late)
+  // A page puts this number in its links. They work while some snapshot of that moment is open.
+  link = results.moment(early)
+  again = results.open_at(link)
+  Console.print("{results.total(again, 1)} at moment {link}")  // 910 at moment 2
+
+  for snapshot in [early, late, again] { results.close(snapshot) }
 }
 ```
 
@@ -51,6 +56,8 @@ demo/main.stet draws a front page while a correction arrives. Build it with
 | `Report.new(precinct, revision, counts)` | Makes a precinct's whole report. It fails if a candidate is listed twice. Ids and counts have 32 bits. |
 | `apply(batch)` | Applies reports as one moment, and says of each whether it was `applied`, or was left out as `stale`, a `repeat` or a `conflict` (the same revision with other counts). |
 | `open()`, `close(snapshot)` | Begin and end a snapshot. Closing reclaims the versions that only it could see. |
+| `moment(snapshot)` | The number of its moment. A new table is at 0. A batch adds 1 if any of its reports is applied, or if it has any definition. |
+| `open_at(moment)` | Begins a snapshot of the latest moment, or of one that an open snapshot has. Any other number fails with `MomentUnavailable`, which names it. |
 | `votes(snapshot, precinct, candidate)` | One count, or none. |
 | `report(snapshot, precinct)` | The report that stands for a precinct, or none. |
 | `total(snapshot, candidate)` | A candidate's votes in all precincts, in one lookup. |
@@ -71,6 +78,10 @@ count there. A read of one area gives none if the snapshot doesn't have that are
 
 A call with a snapshot that's closed, or is another table's, fails with `NotOpen`. But two tables
 with the same seed can't tell their snapshots apart, so never reuse one.
+
+A number doesn't keep its moment. So keep a page's snapshot open for as long as its links should
+work, and have a request that gets `MomentUnavailable` load the whole page again. Every table counts
+from 0, so a link that may outlive its table, as in a restart, has to say which table it's for.
 
 To share a table between tasks or cores, declare `locked port Night = Results`. Each call then takes
 the lock, and a snapshot stays open between calls. tests/sharing.tests shows that, and a cleanup
@@ -126,6 +137,8 @@ bench/main.stet times each call alone, and bench/unusual.stet times tables of ot
   and closing takes time for each version that the snapshot was the newest to see. An area's size
   doesn't matter to a read, but a large one changes more often: a total takes 9 ns in the newest
   snapshot, 110 ns behind 60 kept versions, and 6 µs behind 3,000.
+- Opening by number takes one lookup, however many snapshots or moments are open. bench/crowd.stet
+  opens 1,000,000 snapshots of 5,000 moments in 15 to 60 ms.
 - Closing also takes a short step for each later moment that's open. Closing 10,000 snapshots of
   different moments, oldest first, takes 50 ms in all, and closing 100,000 takes 8 s.
 - Reclaimed room is reused, and most of it isn't given back to the system.
@@ -137,6 +150,12 @@ standings.stet defines, and those about versions are in history.stet.
 
 - **A snapshot's answers never change.** `votes` and `report` give exactly what stood when it was
   opened.
+- **Two snapshots of a table with the same moment number give the same answers,** areas included,
+  even if they're never open together. The number starts at 0, and goes up by 1 just for a batch
+  with an applied report or with a definition.
+- **`open_at` succeeds exactly when its moment is the latest, or an open snapshot has it.** It gives
+  a new snapshot of the reports and areas that stood then. A failure names the number, and changes
+  nothing.
 - **Totals agree with the counts.** `total`, `candidate_totals`, `precinct_totals` and `summary` give
   the sums of that snapshot's counts. Both lists are complete, and in order of id.
 - **`changes` lists each count that differs, once, and nothing else,** in order of precinct and then
@@ -179,8 +198,9 @@ minute on four cores the first time. slow/import.sh tries that, so run it after 
 | Rule | Tested by |
 |-|-|
 | Calls end without a panic. | Random runs against a plain log of reports (tests/model.tests) and against full copies (tests/copies.tests), the same with epochs that keep running out (returns.tests), 2,000,000 counts that grow under open snapshots (test/large.stet), and a checksum of a whole night's answers (test/night.sh) |
-| A closed snapshot stays closed, and `open_snapshot_count` is right. | tests/model.tests, and for the first, over 2^32 snapshots of one table (slow/billions.stet, which is run by hand) |
+| A closed snapshot stays closed, and `open_snapshot_count` is right. | tests/model.tests and tests/copies.tests, and for the first, over 2^32 snapshots of one table (slow/billions.stet, which is run by hand) |
 | A batch of reports or of definitions appears whole to readers on other cores, and they don't disturb each other. | Readers and writers on several simulated cores (tests/sharing.tests) |
+| Requests on several cores get their link's moment, and opening by number doesn't go through the open snapshots. | Simulated cores (tests/sharing.tests), and 1,000,000 open snapshots (test/crowd.sh) |
 | No room is lost. Each block of votes outside a slot, list of candidates, place for a total and slot for an area is either in use or free to be used again. | An audit after each step of a random run (returns.tests, with each module's part in its .fakes file) |
 | `old_version_count` is the number of replaced reports that open snapshots can see, whatever happens to areas. | Random runs against full copies (tests/copies.tests), and 5,000 readers who leave in any order (test/large.stet) |
 | A correction's time doesn't depend on the reports that came before the one it replaces. | 400,000 corrections behind an open snapshot (test/large.stet) |

@@ -14,5 +14,6 @@ sed -n '/^```stet/,/^```$/p' "$package/README.md" | grep -v '^```' > src/main.st
 test "$(stet run src/main.stet)" = "[applied, stale]
 910, then 190
 2 counts changed
-100: 1 of 2 in"
+100: 1 of 2 in
+910 at moment 2"
 stet prove --fresh
