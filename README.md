@@ -144,9 +144,9 @@ bench/main.stet times each call alone, and bench/unusual.stet times tables of ot
 - Reclaimed room is reused, and most of it isn't given back to the system.
 
 ## What's proved
-These hold after any sequence of calls, however the table grows, and through the renumbering that
-happens after about four billion snapshots. The claims are in returns.stet, in terms that
-standings.stet defines, and those about versions are in history.stet.
+These hold after any sequence of calls, however the table grows and however many snapshots it has
+had. Most of the claims are in returns.stet, in terms that standings.stet defines, and those about
+old versions are in history.stet.
 
 - **A snapshot's answers never change.** `votes` and `report` give exactly what stood when it was
   opened.
@@ -162,24 +162,26 @@ standings.stet defines, and those about versions are in history.stet.
   candidate.
 - **An area's figures are the sums of its snapshot's counts,** over the precincts that it had when
   the snapshot was opened, however it's redrawn or removed later. That covers `area_summary`,
-  `area_total`, `area_candidate_totals`, `area_precincts` and `area_summaries`, when they give none,
-  and that their lists are complete and in order of id.
+  `area_total`, `area_candidate_totals`, `area_precincts` and `area_summaries`. Their lists are
+  complete and in order of id, and a read gives none just if the snapshot doesn't have that area.
 - **`changed_areas` lists each area whose sums differ, or that only one snapshot has, once, and
   nothing else,** in order.
-- **Only `define_areas` changes an area's list,** to the last one that the batch gives it, and it
-  changes no report.
-- **An area's old list and totals are held only while an open snapshot sees them.** That a removed
-  area's slot is used again is only tested.
+- **Only `define_areas` changes an area's list.** The area gets the last list that the batch gives
+  it, and no report changes.
+- **An area's old list and totals are held only while an open snapshot sees them.** That doesn't
+  cover the other room that a removed area takes. Removals can pile up while many moments are open,
+  even of areas that no snapshot saw (see REVIEWS.md).
 - **A report appears whole or not at all, and an older one never replaces a newer one.** A report is
   `applied` if it's the precinct's first or has a higher revision, and `stale` if it has a lower one.
   Otherwise it's a `repeat` if its counts are the same, and a `conflict` if they aren't. Only an
   applied one changes what stands, and only for its own precinct.
 - **A version is discarded only when no open snapshot needs it,** and the `close` that ends the need
-  discards it. A candidate has a place among the totals only while the newest reports, or an open
-  snapshot's, list them. That a version's other room outside its slot is freed is only tested.
-- **Only its own `close` ends a snapshot.** A call fails with `NotOpen` exactly when its snapshot
-  isn't open, and one from a table with another seed never is. That a closed one stays closed as
-  others are opened is only tested.
+  discards it. A candidate's total is kept only while the newest reports, or an open snapshot's,
+  list them. That all of a discarded report's memory can be used again is only tested.
+- **Only its own `close` ends a snapshot, so long as each table has its own seed.** A call fails with
+  `NotOpen` exactly when its snapshot isn't open, and always if it's from a table with another seed.
+  It's only tested that a closed snapshot stays closed as others are opened, so that closing it
+  again can't end someone else's.
 - A report can be made exactly when no candidate is listed twice, and it has just the counts that it
   was given, in order of candidate.
 - A definition can be made exactly when no precinct is listed twice. It has just the precincts that
@@ -187,9 +189,9 @@ standings.stet defines, and those about versions are in history.stet.
 - No two precincts share a slot. Once the hash table has grown, it has at most 16 slots for every 7
   precincts, and until it has 2^32 slots, at least an eighth of them are vacant.
 
-The proofs are about calls that return or fail. That every call ends, and doesn't panic, is only
-tested, and indexes and sums are checked at run time. The proofs also assume the claims of Stet's
-own libraries.
+The proofs are about one call at a time, which returns or fails. That every call ends without a panic
+is only tested, as are its speed and the sharing of a table between cores. Indexes and sums are
+checked at run time. The proofs also assume the claims of Stet's own libraries.
 
 `stet prove` in a program that imports this package proves many of these again, which takes about a
 minute on four cores the first time. slow/import.sh tries that, so run it after changing a proof.
@@ -204,4 +206,4 @@ minute on four cores the first time. slow/import.sh tries that, so run it after 
 | No room is lost. Each block of votes outside a slot, list of candidates, place for a total and slot for an area is either in use or free to be used again. | An audit after each step of a random run (returns.tests, with each module's part in its .fakes file) |
 | `old_version_count` is the number of replaced reports that open snapshots can see, whatever happens to areas. | Random runs against full copies (tests/copies.tests), and 5,000 readers who leave in any order (test/large.stet) |
 | A correction's time doesn't depend on the reports that came before the one it replaces. | 400,000 corrections behind an open snapshot (test/large.stet) |
-| An area's summary and totals don't go through its precincts, `changed_areas` skips untouched areas, and definitions don't slow down or pile up. | An area of 200,000 precincts, 200,000 areas of which one changes at a time, and 400,000 definitions behind an open snapshot (test/large.stet), and the room that such definitions leave (returns.tests) |
+| An area's summary and totals don't go through its precincts, `changed_areas` skips untouched areas, and definitions don't slow down or pile up behind a single open snapshot. | An area of 200,000 precincts, 200,000 areas of which one changes at a time, and 400,000 definitions behind an open snapshot (test/large.stet), and the room that such definitions leave (returns.tests) |
