@@ -59,3 +59,61 @@ The owner has already settled these, and they behave as described:
 - 1,000,000 precincts with dense and with evenly spaced ids, a report of 1,000,000 counts that's then
   withdrawn, and national nights with 3,000 moments closed from either end.
 - README.md's example, run and proved in a project of its own (slow/import.sh).
+
+## 2027-01-08, a second review, at e1f0d01
+One more bug of memory and time, which needs no areas. No wrong answer, lost count or panic was
+found. The code hasn't changed since the review above, so that bug stands too.
+
+### Bug: candidates whom no snapshot saw take room, and slow `candidate_totals`
+**Input.** A precinct lists all of the nation's 24,000 candidates, and withdraws that report before
+the next snapshot, so no snapshot ever has a candidate.
+
+```stet
+var results = Results.new(1), pages = List<Snapshot>()
+everyone = List.filled_by(24_000, i => Count { candidate: CandidateId(i), votes: 1 })
+for round in 0..3000 {
+  _ = results.apply([Report.new(7, 2 * round, everyone)])
+  _ = results.apply([Report.new(7, 2 * round + 1, [])])
+  pages.push(results.open())
+}
+
+for page in pages { _ = results.candidate_totals(page) }
+```
+
+**Right answer.** A few megabytes, and 3,000 empty lists at once. SPEC.md keeps older values "only
+while a reader needs them", and README.md says that "a candidate's total is kept only while the
+newest reports, or an open snapshot's, list them". If `everyone` is empty, the snapshots see just the
+same, and the run takes 1.8 MB and under 0.01 s.
+
+**What it did.** The lists are empty, as they should be, but the run takes **1.2 GB and 61 s**, of
+which 58 s is the listing. `old_version_count` is 2,999 either way, so it gives no sign of this.
+1,000 rounds take 410 MB and 7 s, and 3,000 rounds of 3,600 candidates take 185 MB and 6 s. It needs
+a feed that keeps doing this while many moments are open: 60 rounds take only 29 MB.
+
+### For the owner to decide
+1. **Resending unchanged definitions costs a full copy of them for each open moment.** Case 6 of the
+   ticket resends one. Here 180,000 precincts had reported, each in 3 of 3,500 areas, and the same
+   definitions were sent before each of 300 one-report corrections and snapshots. That took 1.2 GB
+   and 56 s, against 41 MB and 0.1 s if they're sent once. 60 moments took 260 MB. Each resend takes
+   180 ms, which a shared table's readers would wait for. README.md says what a definition's time
+   depends on, but of memory only that a version "shares its list of precincts with the one before".
+   Should a definition that changes nothing be cheap?
+2. **Reports that grow leave room that isn't used again.** With no snapshot open, 180,000 precincts
+   each sent 10 counts, then 20, and so on up to 200, as more contests were counted. That took 870 MB,
+   against 180 MB for the last reports alone. README.md says that "reclaimed room is reused", though
+   also that most isn't given back. Is five times the live data acceptable?
+
+### What else was tried
+All of these were from a project that imports the package, and were fine.
+- Over 2^32 moments in one table, with an area removed and defined again, and 96 snapshots kept from
+  both sides of where the epochs run out. Each was opened by number, and its answers were right.
+- Real stops on a shared table: 200 readers stopped by limits on CPU time or memory left no snapshot
+  open, given the cleanup in tests/sharing.tests, and 20 stopped writers left no batch half applied.
+- A writer against three cores that keep listing 180,000 precincts. It never waited over 14 ms.
+- JavaScript and WebAssembly builds. 100 random runs of 300 steps, with extreme ids, counts, seeds
+  and revisions, gave the same checksums of their answers as the native build.
+- 2,000,000 rounds with new candidate and area ids in each, 60 snapshots that come and go, and two
+  that are never closed. It stayed under 7 MB, and didn't slow down.
+- 500,000 precincts, candidates and areas in eight orders of id, with every count at 2^32 - 1.
+- One report of up to 1,000,000 counts, corrected at once. Later corrections in its areas are no
+  slower. `candidate_totals` of two candidates then takes 35 µs, where it took about 10 ns.
