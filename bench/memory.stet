@@ -1,0 +1,71 @@
+// Runs one feed that could make a table hold memory for nothing, and checks its answers, its time
+// and the program's peak memory. The argument names the feed. With none, it lists their names.
+
+import returns { AreaDefinition, AreaId, CandidateId, Count, PrecinctId, Report, Results }
+import unix { Process }
+
+table Feed           | limit_mb: Int {
+  resent_definitions | 80
+}
+
+const precinct_count = 180_000
+
+fn verify(is_right: Bool, problem: Str) {
+  if not is_right { panic("{problem}") }
+}
+
+// A run of candidates, who each have the same votes.
+fn counts_of(first: Int, size: Int, votes: Int) -> List<Count> {
+  List.filled_by(size, i => Count { candidate: CandidateId(first + i), votes: u32(votes) })
+}
+
+fn send(edit results: Results, precinct: Int, revision: Int, take counts: List<Count>) {
+  outcomes = results.apply([Report.new(PrecinctId(precinct), revision, counts)])
+  verify(outcomes == [:applied], "a report was refused")
+}
+
+fn area_of(area: Int, first: Int, size: Int) -> AreaDefinition {
+  AreaDefinition.new(AreaId(area), List.filled_by(size, i => PrecinctId(first + i)))
+}
+
+fn resend_definitions() {
+  var results = Results.new(1), definitions = List<AreaDefinition>()
+  for size in [60, 400, 3600] {
+    for n in 0..precinct_count / size {
+      definitions.push(area_of(definitions.size, n * size, size))
+    }
+  }
+
+  results.define_areas(definitions)
+  for precinct in 0..precinct_count { send(edit results, precinct, 1, counts_of(1, 4, 10)) }
+  pages = List.filled_by(300, precinct => {
+    results.define_areas(definitions)
+    send(edit results, precinct, 2, counts_of(1, 4, 11))
+    results.open()
+  })
+
+  (first, last) = (pages[0], pages[299])
+  verify(results.moment(first) == 180_003 and results.moment(last) == 180_601, "a moment is wrong")
+  verify(results.summary(first).votes == 7_200_004, "the first summary is wrong")
+  verify(results.summary(last).votes == 7_201_200, "the last summary is wrong")
+  verify(results.changed_areas(first, last) == [0, 1, 2, 3, 4, 3000, 3450], "a change is wrong")
+}
+
+fn main() {
+  [name] = Env.args() else {
+    for feed in Feed.all { Console.print(feed.name) }
+    return
+  }
+
+  feed = Feed.all.first_where(known => name == known.name) else panic("there's no such feed")
+  start = Clock.monotonic()
+  match feed {
+    :resent_definitions => resend_definitions()
+  }
+
+  spent = Clock.monotonic() - start
+  :ok(_, _, peak) = Process.resource_usage() else panic("the peak memory isn't known")
+  Console.print("{feed.name}: {peak / 1_000_000} MB and {spent.ms()} ms")
+  verify(peak < feed.limit_mb * 1_000_000, "it took too much memory")
+  verify(spent < 10s, "it took too long")
+}
