@@ -234,6 +234,9 @@ pub fn Results.define_areas(edit self, batch: [AreaDefinition]) {
 
   claim @latest_moment == old @latest_moment + Int(batch.size > 0)
 
+  // Definitions that change nothing take no room, whichever snapshots are open.
+  claim if (old @borders).already_has(batch) { identical(@atlas, old @atlas) }
+
   if batch.is_empty() { return }
 
   for i, definition in batch {
@@ -242,6 +245,7 @@ pub fn Results.define_areas(edit self, batch: [AreaDefinition]) {
     }
 
     invariant @atlas.has_borders(@borders) and @atlas.adds_up(@precincts.standings)
+    invariant if (old @borders).already_has(batch) { identical(@atlas, old @atlas) }
 
     @atlas.set(definition.area, @precincts.area_of(definition))
     @borders = proof_only(@borders.with_definition(definition))

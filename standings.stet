@@ -127,6 +127,11 @@ pub spec fn Borders.with_definition(self, definition: AreaDefinition) -> Borders
   Borders { lists: @lists.with_entry(definition.area, definition.precincts) }
 }
 
+// Each definition gives its area the precincts that it has, or removes one that isn't there.
+pub spec fn Borders.already_has(self, batch: [AreaDefinition]) -> Bool {
+  every definition in batch { (@lists.get(definition.area) else []) == definition.precincts }
+}
+
 // An area's precincts once a batch of definitions has been made, in order.
 pub spec fn Borders.list_after(self, batch: [AreaDefinition], area: AreaId) -> List<PrecinctId>? {
   last = batch.last() else return @lists.get(area)
