@@ -5,7 +5,7 @@ part proofs/atlas
 
 import sorted { SortedMap }
 import ./areas { Area, AreaSummary, area_follows_report }
-import ./definitions { AreaId }
+import ./definitions { AreaDefinition, AreaId }
 import ./history { Epoch, History, Kept, Link, Version, held_value_is_seen, pins_see_only_head }
 import ./history { unwritten, unwritten_key_is_unseen }
 import ./reports { Count, PrecinctId }
@@ -145,6 +145,22 @@ pub inline fn Atlas.is_empty(self) -> Bool {
   @members.is_empty()
 }
 
+// Says whether a definition would change nothing, in the time that it takes to read its list.
+pub fn Atlas.already_has(self, definition: AreaDefinition) -> Bool {
+  claim result
+    == if @newest(definition.area) is some(area) {
+      area.precincts.value == definition.precincts
+    } else {
+      definition.precincts.is_empty()
+    }
+
+  if @numbers.get(definition.area) is some(number) and @slots[number].value is some(area) {
+    area.precincts.value == definition.precincts
+  } else {
+    definition.precincts.is_empty()
+  }
+}
+
 // Replaces an area, or removes it if given none.
 pub fn Atlas.set(edit self, id: AreaId, take area: Area?) {
   proved require if area is some(added) { added.summary.area == id }
@@ -152,8 +168,6 @@ pub fn Atlas.set(edit self, id: AreaId, take area: Area?) {
   claim every other: AreaId {
     other == id or identical(@newest(other), (old self).newest(other))
   }
-
-  if area is none and not @numbers.has(id) { return }
 
   number = @numbers.get(id) else @acquire_slot(id)
   @overwrite(number, area)

@@ -247,7 +247,10 @@ pub fn Results.define_areas(edit self, batch: [AreaDefinition]) {
     invariant @atlas.has_borders(@borders) and @atlas.adds_up(@precincts.standings)
     invariant if (old @borders).already_has(batch) { identical(@atlas, old @atlas) }
 
-    @atlas.set(definition.area, @precincts.area_of(definition))
+    if not @atlas.already_has(definition) {
+      @atlas.set(definition.area, @precincts.area_of(definition))
+    }
+
     @borders = proof_only(@borders.with_definition(definition))
   }
 

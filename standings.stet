@@ -129,7 +129,9 @@ pub spec fn Borders.with_definition(self, definition: AreaDefinition) -> Borders
 
 // Each definition gives its area the precincts that it has, or removes one that isn't there.
 pub spec fn Borders.already_has(self, batch: [AreaDefinition]) -> Bool {
-  every definition in batch { (@lists.get(definition.area) else []) == definition.precincts }
+  every definition in batch {
+    (@lists.get(definition.area) else []) == definition.precincts
+  }
 }
 
 // An area's precincts once a batch of definitions has been made, in order.

@@ -140,3 +140,31 @@ test "the largest ids and counts fit, and reports that already stand are counted
   expect results.area_summary(f, 0xffff_ffff) is none and results.area_summaries(f).is_empty()
   expect results.changed_areas(g, f) == [0xffff_ffff]
 }
+
+test "a definition that changes nothing still begins a moment, and its area follows later reports" {
+  var results = Results.new(1)
+  define(edit results, [(10, [1, 2, 3])])
+  _ = results.apply([report(1, 1, [(1, 100)]), report(2, 1, [(1, 30)])])
+  a = results.open()
+  define(edit results, [(10, [1]), (10, [3, 2, 1])])
+  b = results.open()
+  define(edit results, [(10, [1, 2, 3])])
+  _ = results.apply([report(3, 1, [(1, 8)])])
+  c = results.open()
+  define(edit results, [(10, [1, 2, 4])])
+  d = results.open()
+
+  expect [a, b, c, d].map(snapshot => results.moment(snapshot)) == [2, 3, 5, 6]
+  expect results.changed_areas(a, b).is_empty()
+  expect results.area_summary(c, 10) == summary(10, 138, 3, 3)
+  for snapshot in [a, b, d] {
+    expect results.area_summary(snapshot, 10) == summary(10, 130, 2, 3)
+  }
+
+  for snapshot in [a, b, c] {
+    expect results.area_precincts(snapshot, 10)
+      == statuses([(1, true), (2, true), (3, snapshot == c)])
+  }
+
+  expect results.area_precincts(d, 10) == statuses([(1, true), (2, true), (4, false)])
+}
