@@ -1,14 +1,22 @@
 // Runs one feed that could make a table hold memory for nothing, and checks its answers, its time
 // and the program's peak memory. The argument names the feed. With none, it lists their names.
 
-import returns { AreaDefinition, AreaId, CandidateId, Count, PrecinctId, Report, Results }
+import returns { AreaDefinition, AreaId, AreaSummary, CandidateId, Count, PrecinctId, Report }
+import returns { Results, Snapshot }
 import unix { Process }
 
 table Feed           | limit_mb: Int {
   resent_definitions | 80
+  passing_areas      | 20
+  passing_new_areas  | 20
+  resent_removals    | 20
+  glimpsed_areas     | 20
+  restored_areas     | 20
 }
 
 const precinct_count = 180_000
+const area_count = 3000
+const round_count = 1000
 
 fn verify(is_right: Bool, problem: Str) {
   if not is_right { panic("{problem}") }
@@ -51,6 +59,77 @@ fn resend_definitions() {
   verify(results.changed_areas(first, last) == [0, 1, 2, 3, 4, 3000, 3450], "a change is wrong")
 }
 
+fn define_areas(edit results: Results, first: Int, precincts: [PrecinctId]) {
+  results.define_areas(List.filled_by(area_count, i => {
+    AreaDefinition.new(AreaId(first + i), precincts)
+  }))
+}
+
+fn verify_no_areas(results: Results, pages: [Snapshot]) {
+  for page in pages {
+    verify(results.area_summaries(page).is_empty(), "a removed area shows")
+  }
+}
+
+fn verify_all_areas(results: Results, page: Snapshot) {
+  expected = List.filled_by(area_count, i => {
+    AreaSummary { area: AreaId(i), votes: 0, precincts_reporting: 0, precincts: 1 }
+  })
+
+  verify(results.area_summaries(page) == expected, "an area is wrong")
+}
+
+fn pass_areas(id_step: Int) {
+  var results = Results.new(1)
+  pages = List.filled_by(round_count, round => {
+    define_areas(edit results, round * id_step, [7])
+    define_areas(edit results, round * id_step, [])
+    results.open()
+  })
+
+  verify_no_areas(results, pages)
+  verify(results.moment(pages[round_count - 1]) == 2000, "a moment is wrong")
+}
+
+fn resend_removals() {
+  var results = Results.new(1)
+  define_areas(edit results, 0, [7])
+  early = results.open()
+  pages = List.filled_by(round_count, _ => {
+    define_areas(edit results, 0, [])
+    results.open()
+  })
+
+  verify_all_areas(results, early)
+  verify_no_areas(results, pages)
+}
+
+// Each round's areas are seen by a snapshot that closes two rounds later.
+fn glimpse_areas() {
+  var results = Results.new(1), glimpses = List<Snapshot>()
+  pages = List.filled_by(round_count, round => {
+    define_areas(edit results, 0, [7])
+    glimpses.push(results.open())
+    define_areas(edit results, 0, [])
+    if round >= 2 { results.close(glimpses[round - 2]) }
+    results.open()
+  })
+
+  verify_no_areas(results, pages)
+}
+
+// A feed clears its areas before it sends them again.
+fn restore_areas() {
+  var results = Results.new(1)
+  pages = List.filled_by(round_count, _ => {
+    define_areas(edit results, 0, [])
+    define_areas(edit results, 0, [7])
+    results.open()
+  })
+
+  for page in pages { verify_all_areas(results, page) }
+}
+
 fn main() {
   [name] = Env.args() else {
     for feed in Feed.all { Console.print(feed.name) }
@@ -61,6 +140,11 @@ fn main() {
   start = Clock.monotonic()
   match feed {
     :resent_definitions => resend_definitions()
+    :passing_areas => pass_areas(id_step: 0)
+    :passing_new_areas => pass_areas(id_step: area_count)
+    :resent_removals => resend_removals()
+    :glimpsed_areas => glimpse_areas()
+    :restored_areas => restore_areas()
   }
 
   spent = Clock.monotonic() - start
