@@ -23,3 +23,16 @@ pub fn audit_history<V: Owned + Copy>(
   expect history.pins.all(pin => pin.readers > 0)
   held.map(link => history.versions[link])
 }
+
+// Checks that a key has another old version only where its readers see a difference.
+pub fn expect_no_repeats<V: Owned + Copy>(
+  history: History<V>,
+  held: [Version<V>],
+  look_same: fn(V, V) -> Bool,
+) {
+  for version in held {
+    if history.versions.get(version.older) is some(older) {
+      expect not look_same(version.value, older.value)
+    }
+  }
+}
