@@ -4,6 +4,8 @@
 // older. A write moves the old version here only if a pin sees it, and the newest such pin then
 // keeps it. When that pin goes, the version passes to the pin before if that one sees it too, and
 // is discarded otherwise. No later pin can need it, since a new pin sees only the newest values.
+//
+// A value that changes and changes back leaves two like versions in a row, which `merge` makes one.
 
 part pins, proofs/history
 
@@ -29,6 +31,7 @@ pub type History<V: Owned + Copy> {
   pub readonly versions: List<Version<V>> = [],
   free: List<Link> = [],
   pins: List<Pin> = [],         // Oldest first.
+  positions: List<u32> = [],    // For `Pin.forget`.
   pub readonly now: Epoch = 0,  // The epoch that writes belong to, which is later than every pin.
   heads: ProofOnly<SpecMap<u32, Head<V>>> = proof_only(SpecMap<u32, Head<V>>()),
   pub readonly unseen: ProofOnly<List<Kept>> = proof_only([]),  // Those yet to be discarded.
@@ -137,25 +140,18 @@ pub type History<V: Owned + Copy> {
         == Int(kept.born <= pin.epoch < @until(kept) <= epoch_after(@pins, @now, at))
     }
   }
-  // If it keeps none, there's been no write since.
-  claim every at, pin in @pins {
-    if pin.kept.is_empty() { at == @pins.size - 1 }
-  }
-  claim every pin in @pins {
-    every key: u32 {
-      if pin.kept.is_empty() and @heads.get(key) is some(head) { head.born <= pin.epoch }
-    }
-  }
   // A version is held only if a pin needs it, or it's about to be discarded, and never both.
   claim every link: Link {
     if @kept_at(link) is some(kept) { @is_needed(kept) or @unseen.count_of(kept) > 0 }
   }
   claim every kept: Kept {
-    @unseen.count_of(kept) <= Int(@until(kept) > 0 and not @is_needed(kept))
+    @unseen.count_of(kept)
+      <= Int((@until(kept) > 0 or @kept_at(kept.link) == kept) and not @is_needed(kept))
   }
-  claim every method except [unpin, remove_pin, discard] { @unseen == old @unseen }
-  // What a pinned epoch sees never changes.
-  claim every pub method except [pin, unpin, renumber] { @has_pins_of(old self) }
+  claim every method except [unpin, remove_pin, discard, hand_over] { @unseen == old @unseen }
+  // What a pinned epoch sees never changes, unless the caller merges versions that aren't
+  // identical.
+  claim every pub method except [pin, unpin, renumber, merge] { @has_pins_of(old self) }
 
 // The value that's in a key's slot.
 pub spec fn History.newest(self, key: u32) -> V? { @heads.get(key)?.value }
@@ -431,7 +427,7 @@ inline fn store<V: Owned + Copy>(
 pub fn History.pin(edit self) -> Epoch {
   claim @adds_reader_to(old self, result) and @has_versions_of(old self) and result <= old @now
 
-  // Any write since the newest pin would have given it a version to keep.
+  // If the newest pin didn't see some newest value, it would be keeping an older one.
   if edit @pins.last() is some(pin) and pin.latest.is_empty() {
     pin.readers += 1
     @copies = proof_only(with_readers(@copies, pin))
@@ -541,6 +537,40 @@ pub inline fn History.discard(edit self, edit slot: Version<V>, kept: Kept) {
   prove every other: Kept {
     @until(other) == if other == kept and link != unwritten { 0 } else { before.until(other) }
   }
+}
+
+// Returns the value that came after the old version at a link, which has to be in the slot's chain.
+pub inline fn History.successor(self, slot: Version<V>, link: Link) -> read V {
+  newer = @versions[link].owner
+  if newer == no_link { slot.value } else { @versions[newer].value }
+}
+
+// Discards the old version at a link, and has those who saw it see its successor. So the two
+// mustn't differ in any way that a reader could tell.
+pub fn History.merge(edit self, edit slot: Version<V>, link: Link) {
+  kept = Kept { key: slot.owner, born: @versions[link].born, link }
+  @hand_over(edit slot, kept)
+  @discard(edit slot, kept)
+}
+
+// Dates a version's successor from that version's birth, which leaves it unseen.
+fn History.hand_over(edit self, edit slot: Version<V>, kept: Kept) {
+  @pins[@keeper_of(slot, kept.link)].forget(kept, edit @positions)
+  link = @versions[kept.link].owner
+  if link == no_link {
+    slot.born = kept.born
+  } else {
+    edit pin = @pins[@keeper_of(slot, link)]
+    pin.forget(Kept { ..kept, born: @versions[link].born, link }, edit @positions)
+    pin.keep(Kept { ..kept, link })
+    @versions[link].born = kept.born
+  }
+}
+
+// Returns the position of the newest pin that sees an old version.
+fn History.keeper_of(self, slot: Version<V>, link: Link) -> Int {
+  newer = @versions[link].owner
+  Int(count_older(@pins, if newer == no_link { slot.born } else { @versions[newer].born })) - 1
 }
 
 // A value that owns memory has to be cleared once it's discarded, or it lasts until its room is

@@ -122,3 +122,65 @@ test "each pin reads as a full copy would, and exactly what they need is kept" (
   expect table.stored() == 0 and not table.history.has_pins()
   expect table.slots.all(slot => slot.older == no_link)
 }
+
+fn Table.merge_repeats(edit self, key: Int) {
+  var link = @slots[key].older
+  while link < unwritten {
+    Version { value, older, .. } = @history.versions[link]
+    if value == @history.successor(@slots[key], link) { @history.merge(edit @slots[key], link) }
+    link = older
+  }
+}
+
+test "merging like versions changes nothing that a pin sees, and leaves one for each difference" (
+  seed: u64,
+) {
+  var rng = random.new(seed), table = Table {}, readers = List<Reader>(), newest = List.filled(4, 0)
+  for key, value in newest { table.put(key, value) }
+  for _ in 0..100 {
+    key = rng.below(newest.size)
+    match rng.below(12) {
+      0..=2 => readers.push(Reader { epoch: table.history.pin(), seen: newest })
+      3 | 4 => if readers.size > 0 { table.unpin(readers.remove(rng.below(readers.size)).epoch) }
+      5 => {
+        for edit reader in readers { reader.epoch = table.history.renumbered(reader.epoch) }
+        table.history.renumber(edit table.slots)
+      }
+      6 | 7 => {
+        table.merge_repeats(key)
+        var values = readers.map(reader => reader.seen[key]) + [newest[key]]
+        values.dedup()
+        expect table.chain(key).reversed() == values
+      }
+      else => {
+        newest[key] = rng.below(2)
+        table.put(key, newest[key])
+      }
+    }
+
+    _ = audit_history(table.history, table.slots, readers.map(reader => reader.epoch))
+    for reader in readers { expect table.get(key, reader.epoch) == reader.seen[key] }
+  }
+}
+
+// A key's values, newest first.
+fn Table.chain(self, key: Int) -> List<Int> {
+  var values = [@slots[key].value].list(), link = @slots[key].older
+  while @history.versions.get(link) is some(version) {
+    values.push(version.value)
+    link = version.older
+  }
+
+  values
+}
+
+test "a pin forgets thousands of versions in any order, and is then shared again" {
+  var table = Table {}, keys = List.filled_by(2 * chunk_size + 1, key => key), rng = random.new(1)
+  for key in keys { table.put(key, key) }
+  epoch = table.history.pin()
+  for key in keys { table.put(key, key) }
+  rng.shuffle(edit keys)
+  for key in keys { table.merge_repeats(key) }
+  expect table.stored() == 0 and table.history.pin() == epoch
+  expect keys.all(key => table.get(key, epoch) == key)
+}

@@ -11,6 +11,7 @@ const chunk_size = 1024
 
 type Pin {
   epoch: Epoch,
+  noted: u32 = 0,  // How many of its first versions `forget` knows the positions of.
   readers: Int = 1,
   full_chunks: List<List<Kept>> = [],
   latest: List<Kept> = [],
@@ -18,6 +19,7 @@ type Pin {
 }
   claim @kept == @full_chunks.flat_map(chunk => chunk) + @latest
   claim @kept.is_empty() == @latest.is_empty()
+  claim every chunk in @full_chunks { chunk.size == chunk_size }
 
 inline fn Pin.keep(edit self, version: Kept) {
   claim @kept == old @kept + [version] and @epoch == old @epoch and @readers == old @readers
@@ -29,6 +31,67 @@ inline fn Pin.keep(edit self, version: Kept) {
 
   @latest.push(version)
   @kept = proof_only(@kept + [version])
+}
+
+// Takes out a version, and fills its gap with the last one. `positions` says where each link is in
+// its pin. It's only brought up to date here, so a table that never forgets one doesn't pay for it.
+fn Pin.forget(edit self, version: Kept, edit positions: List<u32>) {
+  claim @epoch == old @epoch and @readers == old @readers
+  claim every kept: Kept {
+    @kept.count_of(kept) == (old @kept).count_of(kept) - Int(kept == version)
+  }
+
+  last = @pop()
+  size = u32(@full_chunks.size * chunk_size + @latest.size)
+  for at in @noted..size { note_position(edit positions, @kept_at(at), at) }
+  @noted = size
+  if last == version { return }
+
+  at = positions[version.link]
+  if @replace_at(at, last) != version { panic("the pin keeps the version at its noted position") }
+  note_position(edit positions, last, at)
+}
+
+fn note_position(edit positions: List<u32>, version: Kept, at: u32) {
+  if version.link == unwritten { return }
+
+  positions.grow_to(Int(version.link) + 1, 0)
+  positions[version.link] = at
+}
+
+fn Pin.kept_at(self, at: Int) -> Kept {
+  if @full_chunks.get(at / chunk_size) is some(chunk) { return chunk[at % chunk_size] }
+  @latest[at % chunk_size]
+}
+
+// Returns the version that was there.
+fn Pin.replace_at(edit self, at: u32, version: Kept) -> Kept {
+  claim @epoch == old @epoch and @readers == old @readers
+  claim every kept: Kept {
+    @kept.count_of(kept) + Int(kept == result) == (old @kept).count_of(kept) + Int(kept == version)
+  }
+
+  number = at / chunk_size
+  edit chunk = if number < @full_chunks.size { @full_chunks[number] } else { @latest }
+  replaced = replace(edit chunk[at % chunk_size], version)
+  @kept = proof_only(@full_chunks.flat_map(full => full) + @latest)
+  replaced
+}
+
+fn Pin.pop(edit self) -> Kept {
+  claim @kept + [result] == old @kept and @epoch == old @epoch and @readers == old @readers
+
+  last = pop_and_shrink(edit @latest) else panic("the pin keeps a version")
+  if @latest.is_empty() { @latest = pop_and_shrink(edit @full_chunks) else [] }
+  @kept = proof_only(@kept[..@kept.size - 1])
+  last
+}
+
+// Room that each pin's lists no longer need would add up, over many open moments.
+fn pop_and_shrink<T: Owned>(edit items: List<T>) -> T? {
+  last = items.pop()
+  if items.is_empty() or items.size.is_power_of_two() { items.shrink_to_fit() }
+  last
 }
 
 // `visited` is how the caller's invariant says which versions are done.
