@@ -135,3 +135,28 @@ fn Area.has_total_outside(self, other: Area) -> Bool {
 
   @totals.iter().any((candidate, tally) => other.totals.get(candidate) != tally)
 }
+
+// No read can tell the two apart.
+pub spec fn Area.is_same_as(self, other: Area) -> Bool {
+  @summary == other.summary
+    and @precincts.value == other.precincts.value
+    and @totals.entries() == other.totals.entries()
+}
+
+pub inline fn Area.repeats(self, other: Area) -> Bool {
+  claim result == @is_same_as(other)
+
+  // A list that they share is known to be equal without being read.
+  @summary == other.summary and @precincts == other.precincts and @has_totals_of(other)
+}
+
+fn Area.has_totals_of(self, other: Area) -> Bool {
+  claim result == (@totals.entries() == other.totals.entries())
+
+  var others = other.totals.iter()
+  for entry in @totals.iter() {
+    if others.next() != entry { return false }
+  }
+
+  others.next() is none
+}

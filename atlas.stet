@@ -1,5 +1,9 @@
 // Every area, with its newest version in a numbered slot and older ones in a side array. A version
 // is a whole Area, so its list and its sums can't disagree.
+//
+// An area that goes back to what it was would leave a version for each open moment. So a version is
+// merged with a like one before it when it's defined, when it's about to be replaced, and when one
+// between them is discarded.
 
 part proofs/atlas
 
@@ -170,7 +174,9 @@ pub fn Atlas.set(edit self, id: AreaId, take area: Area?) {
   }
 
   number = @numbers.get(id) else @acquire_slot(id)
+  @merge_if_repeated(number, @slots[number].older)
   @overwrite(number, area)
+  @merge_if_repeated(number, @slots[number].older)
   @release_if_unused(number)
 }
 
@@ -255,6 +261,7 @@ pub fn Atlas.recount(edit self, precinct: PrecinctId, before: [Count], after: [C
     }
 
     prove numbers.count_of(number) == 1 and not numbers[..i].has(number)
+    if @slots[number].born != @history.now { @merge_if_repeated(number, @slots[number].older) }
     @recount_slot(number, before, after)
   }
 }
@@ -311,7 +318,9 @@ fn Atlas.reclaim(edit self, epoch: Epoch) {
     // These are discarded in order, so none is left at the end.
     invariant @history.unseen == unseen[i..]
 
+    older = @history.older_than(kept.link)
     @discard(kept)
+    @merge_if_repeated(kept.key, older)
     @release_if_unused(kept.key)
   }
 }
@@ -323,6 +332,18 @@ fn Atlas.discard(edit self, kept: Kept) {
 
   @history.discard(edit @slots[kept.key], kept)
   @history.clear(kept.link, none)
+}
+
+inline fn Atlas.merge_if_repeated(edit self, number: SlotNumber, link: Link) {
+  if link < unwritten
+      and is_repeat(@history.successor(@slots[number], link), @history.versions[link].value) {
+    @history.merge(edit @slots[number], link)
+    @history.clear(link, none)
+  }
+}
+
+inline fn is_repeat(newer: Area?, older: Area?) -> Bool {
+  if newer is some(area) { older is some(other) and area.repeats(other) } else { older is none }
 }
 
 pub fn Atlas.now(self) -> Epoch { @history.now }

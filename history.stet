@@ -539,6 +539,10 @@ pub inline fn History.discard(edit self, edit slot: Version<V>, kept: Kept) {
   }
 }
 
+pub inline fn History.older_than(self, link: Link) -> Link {
+  @versions.get(link)?.older else no_link
+}
+
 // Returns the value that came after the old version at a link, which has to be in the slot's chain.
 pub inline fn History.successor(self, slot: Version<V>, link: Link) -> read V {
   newer = @versions[link].owner
