@@ -2,20 +2,25 @@
 // and the program's peak memory. The argument names the feed. With none, it lists their names.
 
 import returns { AreaDefinition, AreaId, AreaSummary, CandidateId, Count, PrecinctId, Report }
-import returns { Results, Snapshot }
+import returns { CandidateTotal, Results, Snapshot }
 import unix { Process }
 
-table Feed           | limit_mb: Int {
-  resent_definitions | 80
-  passing_areas      | 20
-  passing_new_areas  | 20
-  resent_removals    | 20
-  glimpsed_areas     | 20
-  restored_areas     | 20
+table Feed             | limit_mb: Int {
+  resent_definitions   | 80
+  passing_areas        | 20
+  passing_new_areas    | 20
+  resent_removals      | 20
+  glimpsed_areas       | 20
+  restored_areas       | 20
+  passing_candidates   | 20
+  once_seen_candidates | 20
+  glimpsed_candidates  | 20
+  misplaced_candidates | 20
 }
 
 const precinct_count = 180_000
 const area_count = 3000
+const candidate_count = 24_000
 const round_count = 1000
 
 fn verify(is_right: Bool, problem: Str) {
@@ -130,6 +135,65 @@ fn restore_areas() {
   for page in pages { verify_all_areas(results, page) }
 }
 
+fn verify_no_candidates(results: Results, pages: [Snapshot]) {
+  lists = pages.map(page => results.candidate_totals(page))
+  verify(lists.all(totals => totals.is_empty()), "a withdrawn count is in the totals")
+}
+
+fn one_vote_each() -> List<CandidateTotal> {
+  List.filled_by(candidate_count, i => {
+    CandidateTotal { candidate: CandidateId(i), votes: 1, precincts: 1 }
+  })
+}
+
+fn pass_candidates(seen_rounds: Int) {
+  var results = Results.new(1), witnesses = List<Snapshot>()
+  pages = List.filled_by(round_count, round => {
+    send(edit results, 7, 2 * round, counts_of(0, candidate_count, 1))
+    if round < seen_rounds { witnesses.push(results.open()) }
+    send(edit results, 7, 2 * round + 1, [])
+    results.open()
+  })
+
+  verify_no_candidates(results, pages)
+  for page in witnesses {
+    verify(results.candidate_totals(page) == one_vote_each(), "a total changed")
+  }
+
+  verify(results.old_version_count() == 999 + seen_rounds, "the wrong versions are kept")
+}
+
+// Each round's candidates are seen by a snapshot that closes two rounds later.
+fn glimpse_candidates() {
+  var results = Results.new(1), glimpses = List<Snapshot>()
+  pages = List.filled_by(round_count, round => {
+    send(edit results, 7, 2 * round, counts_of(0, candidate_count, 1))
+    glimpses.push(results.open())
+    send(edit results, 7, 2 * round + 1, [])
+    if round >= 2 { results.close(glimpses[round - 2]) }
+    results.open()
+  })
+
+  verify_no_candidates(results, pages)
+}
+
+// The candidates stay in precinct 8, so the totals that come back aren't blank, in an area or out.
+fn misplace_candidates() {
+  var results = Results.new(1)
+  results.define_areas([area_of(1, 7, 2)])
+  send(edit results, 8, 0, counts_of(0, candidate_count, 1))
+  pages = List.filled_by(round_count / 4, round => {
+    send(edit results, 7, 2 * round, counts_of(0, candidate_count, 1))
+    send(edit results, 7, 2 * round + 1, [])
+    results.open()
+  })
+
+  for page in pages {
+    verify(results.candidate_totals(page) == one_vote_each(), "a total is wrong")
+    verify(results.area_candidate_totals(page, 1) == one_vote_each(), "an area's total is wrong")
+  }
+}
+
 fn main() {
   [name] = Env.args() else {
     for feed in Feed.all { Console.print(feed.name) }
@@ -145,6 +209,10 @@ fn main() {
     :resent_removals => resend_removals()
     :glimpsed_areas => glimpse_areas()
     :restored_areas => restore_areas()
+    :passing_candidates => pass_candidates(seen_rounds: 0)
+    :once_seen_candidates => pass_candidates(seen_rounds: 1)
+    :glimpsed_candidates => glimpse_candidates()
+    :misplaced_candidates => misplace_candidates()
   }
 
   spent = Clock.monotonic() - start
