@@ -1,7 +1,7 @@
-import ./history { audit_history }
+import ./history { audit_history, expect_no_repeats }
 
 // Checks that the places have just these uses, that the rest are free, and that old pages are kept
-// only for readers with these epochs.
+// only for readers with these epochs, and never twice running.
 pub fn audit_tallies(tallies: Tallies, uses: [Place], epochs: [Epoch]) {
   var users = List.filled(tallies.holders.size, 0), entries = List<u64>()
   for place in uses { users[place] += 1 }
@@ -16,5 +16,6 @@ pub fn audit_tallies(tallies: Tallies, uses: [Place], epochs: [Epoch]) {
 
   expect tallies.places.size == entries.size
   expect tallies.order.with_sorted(sorted => sorted.list()) == entries.sorted()
-  _ = audit_history(tallies.history, tallies.pages, epochs)
+  held = audit_history(tallies.history, tallies.pages, epochs)
+  expect_no_repeats(tallies.history, held, (a, b) => a == b)
 }

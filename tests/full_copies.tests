@@ -200,6 +200,16 @@ fn random_report(edit rng: Rng, world: World, model: Model, step: Int) -> Report
   Report.new(precinct, world.first_revision + step / 2 + rng.below(3), counts)
 }
 
+// A precinct sends a report by mistake, and then its earlier counts again.
+fn report_and_undo(edit results: Results, edit model: Model, mistake: Report) {
+  undoing = Report.new(mistake.precinct, mistake.revision + 1, model.counts(mistake.precinct))
+  for report in [mistake, undoing] {
+    outcome = model.apply(report)
+    expect results.apply([report]) == [outcome]
+    if outcome is :applied { model.moment += 1 }
+  }
+}
+
 // Many definitions remove their area, or give it the list that it or another area has.
 fn define_at_random(edit results: Results, edit model: Model, edit rng: Rng, world: World) {
   var batch = List<AreaDefinition>()
@@ -247,6 +257,10 @@ pub fn compare_run(
   for step in 0..steps {
     if world.areas.size > 0 and rng.chance(0.3) {
       define_at_random(edit results, edit model, edit rng, world)
+    }
+
+    if rng.chance(0.15) {
+      report_and_undo(edit results, edit model, random_report(edit rng, world, model, step))
     }
 
     match rng.below(13) {
