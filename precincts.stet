@@ -862,5 +862,7 @@ inline fn Precincts.list_totals(self, entries: [u64], epoch: Epoch) -> List<Prec
     totals.push(PrecinctTotal { precinct, revision: row.revision(), votes: row.total() })
   }
 
+  // Most of the precincts may have reported since, and the caller may keep this list.
+  if totals.size < entries.size / 2 { totals.shrink_to_fit() }
   totals
 }

@@ -17,5 +17,5 @@ pub fn audit_tallies(tallies: Tallies, uses: [Place], epochs: [Epoch]) {
   expect tallies.places.size == entries.size
   expect tallies.order.with_sorted(sorted => sorted.list()) == entries.sorted()
   held = audit_history(tallies.history, tallies.pages, epochs)
-  expect_no_repeats(tallies.history, held, (a, b) => a == b)
+  expect_no_repeats(tallies.history, held, (a, b) => a.tallies == b.tallies)
 }

@@ -1,7 +1,11 @@
 // Each candidate's total. A batch changes a good part of them, so they're versioned a page at a
 // time. A candidate has a numbered place in the pages, so that adding to a total needs no search.
+//
+// Totals that go back to what they were would leave a page for each open moment. So a page is
+// merged with a like one before it when it's about to be replaced, and when one between them is
+// discarded.
 
-import ./history { Epoch, History, Link, Version }
+import ./history { Epoch, History, Link, Version, unwritten }
 import ./ordered_ids { OrderedIds, high_half, low_half, pair, pairs_sort_by_halves }
 import ./reports { CandidateId }
 
@@ -14,7 +18,12 @@ pub data Tally { votes: Int = 0, precincts: Int = 0 }
 
 const page_size = 32
 
-pub data Page { tallies: [Tally; page_size] = [Tally {}; page_size] }
+pub type Page { all_votes: Int = 0, tallies: [Tally; page_size] = [Tally {}; page_size] }
+
+// The sum is beside a version's links, so most pages are told apart without another cache miss.
+inline fn Page.repeats(self, other: Page) -> Bool {
+  @all_votes == other.all_votes and @tallies == other.tallies
+}
 
 data Holder { candidate: CandidateId, users: Int }
 
@@ -210,6 +219,7 @@ pub inline fn Tallies.add(edit self, place: Place, votes: Int, precincts: Int) {
   if @pages[place / page_size].born != @history.now { @start_version(place / page_size) }
 
   edit page = @pages[place / page_size]
+  page.value.all_votes += votes
   edit tally = page.value.tallies[place % page_size]
   tally.votes += votes
   tally.precincts += precincts
@@ -219,7 +229,15 @@ pub inline fn Tallies.add(edit self, place: Place, votes: Int, precincts: Int) {
 fn Tallies.start_version(edit self, number: Int) {
   claim 0 <= number < @pages.size and @pages[number].born == @history.now
 
+  @merge_if_repeated(number, @pages[number].older)
   _ = @history.prepare_write(edit @pages[number])
+}
+
+inline fn Tallies.merge_if_repeated(edit self, number: Int, link: Link) {
+  edit page = @pages[number]
+  if link < unwritten and @history.successor(page, link).repeats(@history.versions[link].value) {
+    @history.merge(edit page, link)
+  }
 }
 
 pub fn Tallies.pin(edit self) -> Epoch {
@@ -245,7 +263,9 @@ pub fn Tallies.unpin(edit self, epoch: Epoch) {
   for i, kept in unseen {
     invariant @history.unseen == unseen[i..]
 
+    older = @history.older_than(kept.link)
     @history.discard(edit @pages[kept.key], kept)
+    @merge_if_repeated(kept.key, older)
   }
 
   // Closing a snapshot may have released the last use of many candidates.
@@ -358,5 +378,7 @@ inline fn Tallies.list_totals(self, entries: [u64], epoch: Epoch) -> List<Candid
     if precincts > 0 { totals.push(CandidateTotal { candidate, votes, precincts }) }
   }
 
+  // Most of the candidates may be another snapshot's, and the caller may keep this list.
+  if totals.size < entries.size / 2 { totals.shrink_to_fit() }
   totals
 }
