@@ -155,6 +155,8 @@ fn Area.has_totals_of(self, other: Area) -> Bool {
 
   var others = other.totals.iter()
   for entry in @totals.iter() {
+    invariant (_rest.entries() == others.entries()) == (@totals.entries() == other.totals.entries())
+
     if others.next() != entry { return false }
   }
 

@@ -8,7 +8,7 @@
 part proofs/atlas
 
 import sorted { SortedMap }
-import ./areas { Area, AreaSummary, area_follows_report }
+import ./areas { Area, AreaSummary, area_follows_report, same_area_adds_up }
 import ./definitions { AreaDefinition, AreaId }
 import ./history { Epoch, History, Kept, Link, Version, held_value_is_seen, pins_see_only_head }
 import ./history { unwritten, unwritten_key_is_unseen }
@@ -62,9 +62,7 @@ pub type Atlas {
     }
   }
   // A discarded version's list and totals have been freed.
-  claim every link: Link {
-    @history.stored_at(link) is not none or unwrapped(@history.value_at(link)) is none
-  }
+  claim has_no_leftovers(@history)
   claim every method except [unpin, reclaim, discard] { @history.unseen == old @history.unseen }
 
 type Members = SortedMap<(PrecinctId, SlotNumber), ()>
@@ -76,9 +74,10 @@ pub spec fn Atlas.area_in(self, epoch: Epoch, id: AreaId) -> Area? {
   @seen_at(epoch, try @numbers.get(id))
 }
 
-// Each of the newest areas has the sums of these reports.
+// Each of the newest areas has the sums of these reports, and no version is waiting to be
+// discarded.
 pub spec fn Atlas.adds_up(self, standings: Standings) -> Bool {
-  every id: AreaId {
+  @history.unseen.is_empty() and every id: AreaId {
     if @newest(id) is some(area) { area.adds_up(standings) }
   }
 }
@@ -101,6 +100,10 @@ pub spec fn list_of(area: Area?) -> List<PrecinctId>? {
   if area is some(found) { some(found.precincts.value) } else { none }
 }
 
+pub spec fn are_same(a: Area?, b: Area?) -> Bool {
+  if a is some(one) { b is some(other) and one.is_same_as(other) } else { b is none }
+}
+
 pub spec fn Atlas.has_newest_of(self, other: Atlas) -> Bool {
   every id: AreaId { identical(@newest(id), other.newest(id)) }
 }
@@ -110,14 +113,14 @@ pub spec fn Atlas.shows_same_as(self, other: Atlas) -> Bool {
   every epoch: Epoch {
     every id: AreaId {
       if @history.is_pinned(epoch) and other.history.is_pinned(epoch) {
-        identical(@area_in(epoch, id), other.area_in(epoch, id))
+        are_same(@area_in(epoch, id), other.area_in(epoch, id))
       }
     }
   }
 }
 
 pub spec fn Atlas.has_pins_of(self, other: Atlas) -> Bool {
-  @history.has_pins_of(other.history) and @shows_same_as(other)
+  @history.has_readers_of(other.history) and @shows_same_as(other)
 }
 
 // Only the newest areas' sums may have changed.
@@ -167,6 +170,7 @@ pub fn Atlas.already_has(self, definition: AreaDefinition) -> Bool {
 
 // Replaces an area, or removes it if given none.
 pub fn Atlas.set(edit self, id: AreaId, take area: Area?) {
+  proved require @history.unseen.is_empty()
   proved require if area is some(added) { added.summary.area == id }
   claim identical(@newest(id), old area) and @has_pins_of(old self)
   claim every other: AreaId {
@@ -174,14 +178,12 @@ pub fn Atlas.set(edit self, id: AreaId, take area: Area?) {
   }
 
   number = @numbers.get(id) else @acquire_slot(id)
-  @merge_if_repeated(number, @slots[number].older)
   @overwrite(number, area)
-  @merge_if_repeated(number, @slots[number].older)
   @release_if_unused(number)
 }
 
 fn Atlas.overwrite(edit self, number: SlotNumber, take area: Area?) {
-  proved require number < @slots.size
+  proved require number < @slots.size and @history.unseen.is_empty()
   proved require if area is some(added) { @holder_of(number) == added.summary.area }
   claim identical(@newest_at(number), old area) and @has_only_written(old self, number)
 
@@ -191,9 +193,10 @@ fn Atlas.overwrite(edit self, number: SlotNumber, take area: Area?) {
   }
 
   if area is some(added) { add_members(edit @members, added.precincts.value, number) }
-  _ = @history.prepare_write(edit slot)
+  start_write(edit @history, edit slot)
   slot.value = area
   @history.finish_write(slot)
+  merge_if_repeated(edit @history, edit slot, slot.older)
 }
 
 fn add_members(edit members: Members, precincts: [PrecinctId], number: SlotNumber) {
@@ -247,11 +250,12 @@ fn Atlas.release_if_unused(edit self, number: SlotNumber) {
 
 // Brings each of a precinct's areas from its earlier counts to its new ones.
 pub fn Atlas.recount(edit self, precinct: PrecinctId, before: [Count], after: [Count]) {
+  proved require @history.unseen.is_empty()
   claim @is_recount_of(old self, precinct, before, after) and @has_pins_of(old self)
 
   numbers = slots_with(@members, precinct)
   for i, number in numbers {
-    invariant identical(@numbers, old @numbers) and @history.has_pins_of(old @history)
+    invariant identical(@numbers, old @numbers) and look_the_same(@history, old @history)
     invariant every other: SlotNumber {
       if numbers[..i].has(other) {
         is_recounted((old self).newest_at(other), @newest_at(other), before, after)
@@ -261,7 +265,6 @@ pub fn Atlas.recount(edit self, precinct: PrecinctId, before: [Count], after: [C
     }
 
     prove numbers.count_of(number) == 1 and not numbers[..i].has(number)
-    if @slots[number].born != @history.now { @merge_if_repeated(number, @slots[number].older) }
     @recount_slot(number, before, after)
   }
 }
@@ -276,19 +279,28 @@ fn slots_with(members: Members, precinct: PrecinctId) -> List<SlotNumber> {
 }
 
 fn Atlas.recount_slot(edit self, number: SlotNumber, before: [Count], after: [Count]) {
+  proved require @history.unseen.is_empty()
   claim is_recounted((old self).newest_at(number), @newest_at(number), before, after)
   claim @has_only_written(old self, number)
 
   edit slot = @slots[number]
-  _ = @history.prepare_write(edit slot)
+  start_write(edit @history, edit slot)
   edit area = slot.value else panic("an area with a precinct hasn't been removed")
   area.recount(before, after)
   @history.finish_write(slot)
 }
 
 pub inline fn Atlas.pin(edit self) -> Epoch {
-  claim @history.is_pinned(result) and @has_newest_of(old self) and @shows_same_as(old self)
+  claim @history.is_pinned(result) and @has_newest_of(old self)
   claim every id: AreaId { identical(@area_in(result, id), @newest(id)) }
+  claim every epoch: Epoch {
+    every id: AreaId {
+      if (old @history).is_pinned(epoch) {
+        identical(@area_in(epoch, id), (old self).area_in(epoch, id))
+      }
+    }
+  }
+
   claim every epoch: Epoch {
     @history.readers_of(epoch)
       == (old @history).readers_of(epoch) + Int(epoch == result and epoch != blank_epoch)
@@ -311,38 +323,55 @@ pub inline fn Atlas.unpin(edit self, epoch: Epoch) {
 fn Atlas.reclaim(edit self, epoch: Epoch) {
   proved require @history.unseen.is_empty() and epoch != blank_epoch
   claim @history.unseen.is_empty() and @has_newest_of(old self) and @shows_same_as(old self)
-  claim @history.removes_reader_from(old @history, epoch)
+  claim every other: Epoch {
+    @history.readers_of(other) == (old @history).readers_of(other) - Int(other == epoch)
+  }
 
   unseen = @history.unpin(epoch)
   for i, kept in unseen {
     // These are discarded in order, so none is left at the end.
     invariant @history.unseen == unseen[i..]
 
-    older = @history.older_than(kept.link)
     @discard(kept)
-    @merge_if_repeated(kept.key, older)
     @release_if_unused(kept.key)
   }
 }
 
 fn Atlas.discard(edit self, kept: Kept) {
   proved require @history.unseen.first() == kept
+  proved require every other in @history.unseen[1..] { other.key != kept.key }
   claim @history.unseen == (old @history.unseen)[1..]
   claim @has_newest_of(old self) and @has_pins_of(old self)
 
+  older = @history.older_than(kept.link)
   @history.discard(edit @slots[kept.key], kept)
   @history.clear(kept.link, none)
+  merge_if_repeated(edit @history, edit @slots[kept.key], older)
 }
 
-inline fn Atlas.merge_if_repeated(edit self, number: SlotNumber, link: Link) {
-  if link < unwritten
-      and is_repeat(@history.successor(@slots[number], link), @history.versions[link].value) {
-    @history.merge(edit @slots[number], link)
-    @history.clear(link, none)
+inline fn start_write(edit history: History<Area?>, edit slot: Version<Area?>) {
+  proved require can_merge(history, slot)
+  claim is_only_rearranged(old history, old slot, history, slot) and slot.born == history.now
+
+  if slot.born == history.now { return }
+
+  merge_if_repeated(edit history, edit slot, slot.older)
+  _ = history.prepare_write(edit slot)
+}
+
+inline fn merge_if_repeated(edit history: History<Area?>, edit slot: Version<Area?>, link: Link) {
+  proved require can_merge(history, slot)
+  claim is_only_rearranged(old history, old slot, history, slot)
+
+  if link < unwritten and is_repeat(history.successor(slot, link), history.versions[link].value) {
+    history.merge(edit slot, link)
+    history.clear(link, none)
   }
 }
 
 inline fn is_repeat(newer: Area?, older: Area?) -> Bool {
+  claim result == are_same(newer, older)
+
   if newer is some(area) { older is some(other) and area.repeats(other) } else { older is none }
 }
 

@@ -454,6 +454,10 @@ pub fn History.unpin(edit self, epoch: Epoch) -> List<Kept> {
     result.count_of(kept) == Int((old self).is_needed(kept) and not @is_needed(kept))
   }
 
+  claim every j in 0..result.size {
+    every i in 0..j { result[i].key != result[j].key }
+  }
+
   at = @position_of_pin(epoch)
   if @pins[at].readers == 1 { return @remove_pin(at) }
 
@@ -539,6 +543,7 @@ pub inline fn History.discard(edit self, edit slot: Version<V>, kept: Kept) {
   }
 }
 
+// Returns the link that follows this one in its chain.
 pub inline fn History.older_than(self, link: Link) -> Link {
   @versions.get(link)?.older else no_link
 }
@@ -552,29 +557,103 @@ pub inline fn History.successor(self, slot: Version<V>, link: Link) -> read V {
 // Discards the old version at a link, and has those who saw it see its successor. So the two
 // mustn't differ in any way that a reader could tell.
 pub fn History.merge(edit self, edit slot: Version<V>, link: Link) {
+  spec before = old self
+  spec successor = before.successor(old slot, link)
+
+  proved require @is_head(slot) and @is_settled(slot.owner)
+  claim @is_head(slot) and slot.owner == old slot.owner and identical(slot.value, old slot.value)
+  claim @has_other_heads_of(before, slot.owner) and @stored_at(link) is none
+  claim every at: Link {
+    at == link or identical(@stored_at(at), before.stored_at(at))
+  }
+
+  claim every at: Link { identical(@value_at(at), before.value_at(at)) }
+  claim @shows_in_place_of(before, link, successor)
+
   kept = Kept { key: slot.owner, born: @versions[link].born, link }
   @hand_over(edit slot, kept)
   @discard(edit slot, kept)
 }
 
-// Dates a version's successor from that version's birth, which leaves it unseen.
-fn History.hand_over(edit self, edit slot: Version<V>, kept: Kept) {
-  @pins[@keeper_of(slot, kept.link)].forget(kept, edit @positions)
-  link = @versions[kept.link].owner
-  if link == no_link {
-    slot.born = kept.born
-  } else {
-    edit pin = @pins[@keeper_of(slot, link)]
-    pin.forget(Kept { ..kept, born: @versions[link].born, link }, edit @positions)
-    pin.keep(Kept { ..kept, link })
-    @versions[link].born = kept.born
+// None of the key's versions is waiting to be discarded.
+pub spec fn History.is_settled(self, key: u32) -> Bool {
+  every kept in @unseen { kept.key != key }
+}
+
+pub spec fn History.has_readers_of(self, other: History<V>) -> Bool {
+  every epoch: Epoch {
+    @is_pinned(epoch) == other.is_pinned(epoch) and @readers_of(epoch) == other.readers_of(epoch)
   }
 }
 
-// Returns the position of the newest pin that sees an old version.
-fn History.keeper_of(self, slot: Version<V>, link: Link) -> Int {
-  newer = @versions[link].owner
-  Int(count_older(@pins, if newer == no_link { slot.born } else { @versions[newer].born })) - 1
+// The pins see what they did, except that any that saw the value at a link may see this one.
+pub spec fn History.shows_in_place_of(self, before: History<V>, link: Link, value: V) -> Bool {
+  @has_readers_of(before)
+    and (@has_pins_of(before) or not identical(before.value_at(link), some(value)))
+    and every epoch: Epoch {
+      every key: u32 {
+        identical(@value_in(epoch, key), before.value_in(epoch, key))
+          or (identical(@value_in(epoch, key), some(value))
+            and identical(before.value_in(epoch, key), before.value_at(link)))
+      }
+    }
+}
+
+// Dates a version's successor from that version's birth, which leaves it unseen.
+fn History.hand_over(edit self, edit slot: Version<V>, kept: Kept) {
+  spec before = old self
+  spec successor = before.successor(old slot, kept.link)
+
+  proved require @is_head(slot) and kept.key == slot.owner and @is_settled(kept.key)
+  claim @is_head(slot) and identical(slot, Version { ..old slot, born: slot.born })
+  claim @has_other_heads_of(before, slot.owner) and @unseen == [kept] + before.unseen
+  claim every at: Link { identical(@stored_at(at), before.stored_at(at)) }
+  claim every at: Link { identical(@value_at(at), before.value_at(at)) }
+  claim @shows_in_place_of(before, kept.link, successor)
+
+  link = @versions[kept.link].owner
+  if link == no_link {
+    @pins[keeper_of(@pins, slot.born)].forget(kept, edit @positions)
+    slot.born = kept.born
+  } else {
+    Version { owner, born, .. } = @versions[link]
+    @pins[keeper_of(@pins, born)].forget(kept, edit @positions)
+    edit pin = @pins[keeper_of(@pins, @versions.get(owner)?.born else slot.born)]
+    pin.forget(Kept { ..kept, born, link }, edit @positions)
+    pin.keep(Kept { ..kept, link })
+    @versions[link].born = kept.born
+  }
+
+  @heads = proof_only(with_slot(@heads, slot))
+  @spans =
+    proof_only(@spans.with_item_at(kept.link, Span { ..@spans[kept.link], until: kept.born }))
+  @copies = proof_only(
+    if identical(@versions[kept.link].value, successor) {
+      @copies
+    } else {
+      with_value(@copies, kept, successor, before.until(kept))
+    }
+  )
+
+  @unseen = proof_only([kept] + @unseen)
+  spec heir = Kept { ..kept, link }
+  spec was = before.with_own_birth(heir)
+  prove before.kept_at(kept.link) == kept and before.is_needed(kept)
+  prove every other: Kept {
+    other == kept or other.link == link or @until(other) == before.until(other)
+  }
+
+  prove @until(heir) == before.until(was) and @until(kept) == kept.born
+  prove link == no_link or before.until(kept) <= was.born < before.until(was)
+  proof if link != no_link { nothing_is_between(before, kept, was) }
+  prove every epoch: Epoch {
+    every other: Kept {
+      if other.born <= epoch < before.until(other) and (other != kept or link != no_link) {
+        now = if other == kept or other == was { heir } else { other }
+        now.key == other.key and now.born <= epoch < @until(now)
+      }
+    }
+  }
 }
 
 // A value that owns memory has to be cleared once it's discarded, or it lasts until its room is

@@ -75,6 +75,7 @@ fn Pin.replace_at(edit self, at: u32, version: Kept) -> Kept {
   edit chunk = if number < @full_chunks.size { @full_chunks[number] } else { @latest }
   replaced = replace(edit chunk[at % chunk_size], version)
   @kept = proof_only(@full_chunks.flat_map(full => full) + @latest)
+  proof if number < @full_chunks.size { one_chunk_changes(old @full_chunks, @full_chunks, number) }
   replaced
 }
 
@@ -226,6 +227,9 @@ fn count_older(pins: [Pin], epoch: Epoch) -> Epoch {
 
   Epoch(pins.partition_point(pin => pin.epoch < epoch))
 }
+
+// Returns the position of the pin that keeps a version, given when its successor was born.
+fn keeper_of(pins: [Pin], replaced: Epoch) -> Int { Int(count_older(pins, replaced)) - 1 }
 
 // Returns the pin as it is once each epoch is replaced by its rank.
 fn Pin.renumbered(self, pins: [Pin]) -> Pin {

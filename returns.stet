@@ -8,7 +8,9 @@ pub module
 part proofs/returns
 
 import ./areas { Area, area_has_the_totals, same_sums_look_alike }
-import ./atlas { Atlas, blank_epoch, kept_area_is_seen, list_of, look_different }
+import ./atlas {
+  Atlas, blank_epoch, kept_area_is_seen, list_of, look_different, same_areas_show_the_same,
+}
 import ./definitions
 import ./history { Epoch, Link, renumbering_keeps_readers }
 import ./precincts {
@@ -215,6 +217,7 @@ pub fn Results.apply(edit self, batch: [Report]) -> List<Outcome> {
   claim @latest_moment == old @latest_moment + Int(result.has(:applied))
 
   outcomes = @precincts.apply(batch, edit @tallies, edit @atlas)
+  proof views_keep_their_areas(old @atlas, @atlas, @readers.values())
   if outcomes.has(:applied) {
     @latest_moment += 1
     @timeline =
@@ -254,6 +257,7 @@ pub fn Results.define_areas(edit self, batch: [AreaDefinition]) {
     @borders = proof_only(@borders.with_definition(definition))
   }
 
+  proof views_keep_their_areas(old @atlas, @atlas, @readers.values())
   @latest_moment += 1
   @timeline =
     proof_only(@timeline + [Contents { standings: @precincts.standings, borders: @borders }])
@@ -367,6 +371,7 @@ pub fn Results.close(edit self, snapshot: Snapshot) fails NotOpen {
       and @atlas.history.is_pinned(other.atlas)
   }
 
+  proof views_keep_their_areas(old @atlas, @atlas, @readers.values())
   prove every epoch: Epoch {
     every place: Place {
       if @tallies.history.is_pinned(epoch) {

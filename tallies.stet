@@ -229,14 +229,18 @@ pub inline fn Tallies.add(edit self, place: Place, votes: Int, precincts: Int) {
 fn Tallies.start_version(edit self, number: Int) {
   claim 0 <= number < @pages.size and @pages[number].born == @history.now
 
-  @merge_if_repeated(number, @pages[number].older)
+  merge_if_repeated(edit @history, edit @pages[number], @pages[number].older)
   _ = @history.prepare_write(edit @pages[number])
 }
 
-inline fn Tallies.merge_if_repeated(edit self, number: Int, link: Link) {
-  edit page = @pages[number]
-  if link < unwritten and @history.successor(page, link).repeats(@history.versions[link].value) {
-    @history.merge(edit page, link)
+inline fn merge_if_repeated(edit history: History<Page>, edit page: Version<Page>, link: Link) {
+  proved require history.is_head(page) and history.is_settled(page.owner)
+  claim history.is_head(page) and page.owner == old page.owner and page.value == old page.value
+  claim history.has_other_heads_of(old history, page.owner) and history.has_pins_of(old history)
+  claim history.unseen == old history.unseen
+
+  if link < unwritten and history.successor(page, link).repeats(history.versions[link].value) {
+    history.merge(edit page, link)
   }
 }
 
@@ -265,7 +269,7 @@ pub fn Tallies.unpin(edit self, epoch: Epoch) {
 
     older = @history.older_than(kept.link)
     @history.discard(edit @pages[kept.key], kept)
-    @merge_if_repeated(kept.key, older)
+    merge_if_repeated(edit @history, edit @pages[kept.key], older)
   }
 
   // Closing a snapshot may have released the last use of many candidates.

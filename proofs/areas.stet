@@ -147,3 +147,8 @@ pub proof fn same_sums_look_alike(a: Area, b: Area, before: Standings, after: St
   claim a.looks_like(b) == before.has_same_sums(a.precincts.value, after, b.precincts.value)
   claim a.looks_like(b) == b.looks_like(a)
 }
+
+pub proof fn same_area_adds_up(was: Area, now: Area, standings: Standings) {
+  require was.adds_up(standings), now.is_same_as(was)
+  claim now.adds_up(standings)
+}

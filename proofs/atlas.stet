@@ -20,9 +20,45 @@ spec fn has_precinct(area: Area?, precinct: PrecinctId) -> Bool {
   area is some(found) and found.precincts.value.has(precinct)
 }
 
+spec fn has_no_leftovers(history: History<Area?>) -> Bool {
+  every link: Link {
+    history.stored_at(link) is not none or unwrapped(history.value_at(link)) is none
+  }
+}
+
+// They have the same readers, who can't tell their slots apart.
+spec fn look_the_same(a: History<Area?>, b: History<Area?>) -> Bool {
+  a.has_readers_of(b) and every epoch: Epoch {
+    every number: SlotNumber {
+      (one, other) = (a.value_in(epoch, number), b.value_in(epoch, number))
+      (one is none) == (other is none) and are_same(unwrapped(one), unwrapped(other))
+    }
+  }
+}
+
+spec fn can_merge(history: History<Area?>, slot: Version<Area?>) -> Bool {
+  history.is_head(slot) and history.is_settled(slot.owner) and has_no_leftovers(history)
+}
+
+// One slot's chain may have gained or lost a version, but nobody sees a difference.
+spec fn is_only_rearranged(
+  before: History<Area?>,
+  old_slot: Version<Area?>,
+  history: History<Area?>,
+  slot: Version<Area?>,
+) -> Bool {
+  history.is_head(slot)
+    and slot.owner == old_slot.owner
+    and identical(slot.value, old_slot.value)
+    and history.has_other_heads_of(before, slot.owner)
+    and look_the_same(history, before)
+    and history.unseen == before.unseen
+    and has_no_leftovers(history)
+}
+
 spec fn Atlas.has_only_written(self, before: Atlas, number: SlotNumber) -> Bool {
   identical(@numbers, before.numbers)
-    and @history.has_pins_of(before.history)
+    and look_the_same(@history, before.history)
     and every other: SlotNumber {
       other == number or identical(@newest_at(other), before.newest_at(other))
     }
@@ -101,4 +137,24 @@ pub proof fn kept_area_is_seen(atlas: Atlas, link: Link) {
   }
 
   held_value_is_seen(atlas.history)
+}
+
+// Merging versions takes nothing from what an epoch shows.
+pub proof fn same_areas_show_the_same(
+  was: Atlas,
+  now: Atlas,
+  epoch: Epoch,
+  borders: Borders,
+  standings: Standings,
+) {
+  require now.shows_same_as(was), now.history.is_pinned(epoch), was.shows(epoch, borders, standings)
+  claim now.shows(epoch, borders, standings)
+
+  prove every id: AreaId {
+    if now.area_in(epoch, id) is some(area) { area.adds_up(standings) }
+  } by {
+    if was.area_in(epoch, id) is some(earlier) and now.area_in(epoch, id) is some(later) {
+      same_area_adds_up(earlier, later, standings)
+    }
+  }
 }

@@ -32,6 +32,33 @@ spec fn with_readers<V: Owned + Copy>(
   copies.with_entry(pin.epoch, FullCopy { ..full, readers: pin.readers })
 }
 
+// The copies from a version's birth up to `end` have another value for its key.
+spec fn with_value<V: Owned + Copy>(
+  copies: SpecMap<Epoch, FullCopy<V>>,
+  kept: Kept,
+  value: V,
+  end: Epoch,
+) -> SpecMap<Epoch, FullCopy<V>> {
+  claim every epoch: Epoch { result.get(epoch)?.readers == copies.get(epoch)?.readers }
+  claim every epoch: Epoch {
+    every key: u32 {
+      if result.get(epoch) is some(now) and copies.get(epoch) is some(was) {
+        is_changed = key == kept.key and kept.born <= epoch < end
+        identical(
+          now.heads.get(key)?.value,
+          if is_changed { some(value) } else { was.heads.get(key)?.value },
+        )
+      }
+    }
+  }
+
+  if end <= kept.born { return copies }
+  rest = with_value(copies, kept, value, end - 1)
+  last = copies.get(end - 1) else return rest
+  head = Head { born: kept.born, older: no_link, first: 0, value }
+  rest.with_entry(end - 1, FullCopy { ..last, heads: last.heads.with_entry(kept.key, head) })
+}
+
 spec fn is_live(spans: [Span], link: Int) -> Bool { 0 <= link < spans.size and spans[link].is_live }
 
 // The version at `newer` ends its chain, or has an older one of its key that links back to it.
@@ -104,6 +131,37 @@ spec fn renumbered_copies<V: Owned + Copy>(
 
 spec fn History.with_own_birth(self, kept: Kept) -> Kept {
   Kept { ..kept, born: @versions.get(kept.link)?.born else 0 }
+}
+
+proof fn one_chunk_changes(was: [List<Kept>], now: [List<Kept>], at: Int) {
+  require 0 <= at < was.size, now.size == was.size, now == was.with_item_at(at, now[at])
+  claim every kept: Kept {
+    now.flat_map(chunk => chunk).count_of(kept) - was.flat_map(chunk => chunk).count_of(kept)
+      == now[at].count_of(kept) - was[at].count_of(kept)
+  }
+
+  prove was == was[..at] + [was[at]] + was[at + 1..]
+    and now == was[..at] + [now[at]] + was[at + 1..]
+
+  flat_map_join(was[..at] + [was[at]], was[at + 1..], chunk => chunk)
+  flat_map_join(was[..at] + [now[at]], was[at + 1..], chunk => chunk)
+}
+
+// No other version of a key is from between two that are next to each other in its chain.
+proof fn nothing_is_between<V: Owned + Copy>(history: History<V>, older: Kept, newer: Kept) {
+  require history.kept_at(newer.link) == newer, history.kept_at(older.link) == older
+  require history.older_than(newer.link) == older.link, history.is_settled(older.key)
+  require history.is_needed(older), history.is_needed(newer)
+  claim every other: Kept {
+    if other.key == older.key and other != older and other != newer {
+      history.until(other) <= older.born or history.until(newer) <= other.born
+    }
+  } by {
+    prove other.key != older.key
+      or other.link == unwritten
+      or history.until(other) == 0
+      or history.is_needed(other)
+  }
 }
 
 // Renumbering can't make two of a pin's versions the same, since each has its own link.

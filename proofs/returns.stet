@@ -54,6 +54,17 @@ proof fn renumbering_keeps_atlas_readers(before: Atlas, after: Atlas, was: [View
   }
 }
 
+proof fn views_keep_their_areas(was: Atlas, now: Atlas, views: [View]) {
+  require now.shows_same_as(was)
+  require every view in views {
+    was.shows(view.atlas, view.borders, view.standings) and now.history.is_pinned(view.atlas)
+  }
+
+  claim every view in views { now.shows(view.atlas, view.borders, view.standings) } by {
+    same_areas_show_the_same(was, now, view.atlas, view.borders, view.standings)
+  }
+}
+
 proof fn view_has_its_areas(results: Results, snapshot: Snapshot) {
   claim every id: AreaId {
     if results.readers.get(snapshot) is some(view) {
