@@ -11,7 +11,7 @@ import sorted { SortedMap }
 import ./areas { Area, AreaSummary, area_follows_report, same_area_adds_up }
 import ./definitions { AreaDefinition, AreaId }
 import ./history { Epoch, History, Kept, Link, Version, held_value_is_seen, pins_see_only_head }
-import ./history { unwritten, unwritten_key_is_unseen }
+import ./history { no_link, unwritten, unwritten_key_is_unseen }
 import ./reports { Count, PrecinctId }
 import ./standings { Borders, Standings }
 
@@ -63,6 +63,8 @@ pub type Atlas {
   }
   // A discarded version's list and totals have been freed.
   claim has_no_leftovers(@history)
+  // However many moments are open, an old version is followed by another only if they differ.
+  claim has_no_repeats_but(@history, no_link)
   claim every method except [unpin, reclaim, discard] { @history.unseen == old @history.unseen }
 
 type Members = SortedMap<(PrecinctId, SlotNumber), ()>
@@ -102,6 +104,14 @@ pub spec fn list_of(area: Area?) -> List<PrecinctId>? {
 
 pub spec fn are_same(a: Area?, b: Area?) -> Bool {
   if a is some(one) { b is some(other) and one.is_same_as(other) } else { b is none }
+}
+
+spec fn has_no_repeats_but(history: History<Area?>, suspect: Link) -> Bool {
+  every link: Link {
+    if link != suspect and history.old_successor(link) is some(newer) {
+      not are_same(newer, unwrapped(history.value_at(link)))
+    }
+  }
 }
 
 pub spec fn Atlas.has_newest_of(self, other: Atlas) -> Bool {
@@ -350,8 +360,9 @@ fn Atlas.discard(edit self, kept: Kept) {
 }
 
 inline fn start_write(edit history: History<Area?>, edit slot: Version<Area?>) {
-  proved require can_merge(history, slot)
+  proved require can_merge(history, slot) and has_no_repeats_but(history, no_link)
   claim is_only_rearranged(old history, old slot, history, slot) and slot.born == history.now
+  claim has_no_repeats_but(history, no_link)
 
   if slot.born == history.now { return }
 
@@ -360,8 +371,12 @@ inline fn start_write(edit history: History<Area?>, edit slot: Version<Area?>) {
 }
 
 inline fn merge_if_repeated(edit history: History<Area?>, edit slot: Version<Area?>, link: Link) {
-  proved require can_merge(history, slot)
+  proved require can_merge(history, slot) and has_no_repeats_but(history, link)
   claim is_only_rearranged(old history, old slot, history, slot)
+  claim has_no_repeats_but(history, no_link)
+  claim if link == old slot.older and history.value_at(slot.older) is some(older) {
+    not are_same(slot.value, older)
+  }
 
   if link < unwritten and is_repeat(history.successor(slot, link), history.versions[link].value) {
     history.merge(edit slot, link)

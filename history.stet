@@ -149,6 +149,9 @@ pub type History<V: Owned + Copy> {
       <= Int((@until(kept) > 0 or @kept_at(kept.link) == kept) and not @is_needed(kept))
   }
   claim every method except [unpin, remove_pin, discard, hand_over] { @unseen == old @unseen }
+  claim every method except [prepare_write, keep_copy, discard, merge] {
+    @has_successors_of(old self)
+  }
   // What a pinned epoch sees never changes, unless the caller merges versions that aren't
   // identical.
   claim every pub method except [pin, unpin, renumber, merge] { @has_pins_of(old self) }
@@ -233,6 +236,40 @@ pub spec fn History.stored_at(self, link: Link) -> (u32, V)? {
     (@spans[link].key, @versions[link].value)
   } else {
     none
+  }
+}
+
+// The value that came after the old version at a link, unless that one is still in the slot.
+pub spec fn History.old_successor(self, link: Link) -> V? {
+  claim result is none or @stored_at(link) is not none
+
+  if is_live(@spans, link) and link < @versions.size {
+    @value_at(@versions[link].owner)
+  } else {
+    none
+  }
+}
+
+pub spec fn History.has_successors_of(self, other: History<V>) -> Bool {
+  every at: Link { identical(@old_successor(at), other.old_successor(at)) }
+}
+
+// Only the slot's value can have become an old successor, and only of the version before it.
+pub spec fn History.may_extend_chain(self, before: History<V>, slot: Version<V>) -> Bool {
+  every at: Link {
+    identical(@old_successor(at), before.old_successor(at))
+      or (at == slot.older and identical(@old_successor(at), some(slot.value)))
+  }
+}
+
+// The version at a link has left its chain, and its two neighbors now meet.
+pub spec fn History.skips(self, before: History<V>, link: Link) -> Bool {
+  every at: Link {
+    @old_successor(at) is none
+      or identical(
+        @old_successor(at),
+        before.old_successor(if at == before.older_than(link) { link } else { at }),
+      )
   }
 }
 
@@ -329,7 +366,7 @@ pub inline fn History.prepare_write(edit self, edit slot: Version<V>) -> Bool {
     }
   }
 
-  claim @adds_no_leftovers_to(old self)
+  claim @adds_no_leftovers_to(old self) and @may_extend_chain(old self, old slot)
 
   is_seen = @pins.last() is some(pin) and pin.epoch >= slot.born
   if is_seen {
@@ -363,7 +400,7 @@ inline fn History.keep_copy(edit self, edit slot: Version<V>) {
     at == slot.older or identical(@stored_at(at), (old self).stored_at(at))
   }
 
-  claim @adds_no_leftovers_to(old self)
+  claim @adds_no_leftovers_to(old self) and @may_extend_chain(old self, old slot)
 
   spec before = self
   link = store(edit @versions, edit @free, slot)
@@ -504,7 +541,8 @@ pub inline fn History.discard(edit self, edit slot: Version<V>, kept: Kept) {
   claim not (old self).is_needed(kept) and @unseen == (old @unseen)[1..]
   claim @is_head(slot) and identical(slot, Version { ..old slot, older: slot.older })
   claim @has_other_heads_of(old self, slot.owner)
-  claim @stored_at(kept.link) is none
+  claim @stored_at(kept.link) is none and @skips(old self, kept.link)
+  claim if kept.link == old slot.older { slot.older == (old self).older_than(kept.link) }
   claim identical(@versions.get(kept.link)?.value, (old self).stored_at(kept.link)?.1)
   claim every at: Link {
     at == kept.link or identical(@stored_at(at), (old self).stored_at(at))
@@ -558,7 +596,7 @@ pub inline fn History.successor(self, slot: Version<V>, link: Link) -> read V {
 // mustn't differ in any way that a reader could tell.
 pub fn History.merge(edit self, edit slot: Version<V>, link: Link) {
   spec before = old self
-  spec successor = before.successor(old slot, link)
+  spec successor = before.old_successor(link) else old slot.value
 
   proved require @is_head(slot) and @is_settled(slot.owner)
   claim @is_head(slot) and slot.owner == old slot.owner and identical(slot.value, old slot.value)
@@ -568,7 +606,10 @@ pub fn History.merge(edit self, edit slot: Version<V>, link: Link) {
   }
 
   claim every at: Link { identical(@value_at(at), before.value_at(at)) }
-  claim @shows_in_place_of(before, link, successor)
+  claim @shows_in_place_of(before, link, successor) and @skips(before, link)
+  claim if link == old slot.older and slot.older < unwritten {
+    slot.older != link and identical(before.old_successor(slot.older), before.value_at(link))
+  }
 
   kept = Kept { key: slot.owner, born: @versions[link].born, link }
   @hand_over(edit slot, kept)
@@ -602,7 +643,7 @@ pub spec fn History.shows_in_place_of(self, before: History<V>, link: Link, valu
 // Dates a version's successor from that version's birth, which leaves it unseen.
 fn History.hand_over(edit self, edit slot: Version<V>, kept: Kept) {
   spec before = old self
-  spec successor = before.successor(old slot, kept.link)
+  spec successor = before.old_successor(kept.link) else old slot.value
 
   proved require @is_head(slot) and kept.key == slot.owner and @is_settled(kept.key)
   claim @is_head(slot) and identical(slot, Version { ..old slot, born: slot.born })
@@ -610,6 +651,7 @@ fn History.hand_over(edit self, edit slot: Version<V>, kept: Kept) {
   claim every at: Link { identical(@stored_at(at), before.stored_at(at)) }
   claim every at: Link { identical(@value_at(at), before.value_at(at)) }
   claim @shows_in_place_of(before, kept.link, successor)
+  claim @older_than(kept.link) == before.older_than(kept.link)
 
   link = @versions[kept.link].owner
   if link == no_link {

@@ -5,7 +5,7 @@
 // merged with a like one before it when it's about to be replaced, and when one between them is
 // discarded.
 
-import ./history { Epoch, History, Link, Version, unwritten }
+import ./history { Epoch, History, Link, Version, no_link, unwritten }
 import ./ordered_ids { OrderedIds, high_half, low_half, pair, pairs_sort_by_halves }
 import ./reports { CandidateId }
 
@@ -19,9 +19,12 @@ pub data Tally { votes: Int = 0, precincts: Int = 0 }
 const page_size = 32
 
 pub type Page { all_votes: Int = 0, tallies: [Tally; page_size] = [Tally {}; page_size] }
+  claim @all_votes == @tallies.sum(tally => tally.votes)
 
 // The sum is beside a version's links, so most pages are told apart without another cache miss.
 inline fn Page.repeats(self, other: Page) -> Bool {
+  claim result == (@tallies == other.tallies) and result == (self == other)
+
   @all_votes == other.all_votes and @tallies == other.tallies
 }
 
@@ -39,9 +42,19 @@ pub type Tallies {
   claim every number: u32 { number < @pages.size or @history.newest(number) is none }
   // No old page is left that no pin needs.
   claim @history.unseen.is_empty()
+  // However many moments are open, an old page is followed by another only if some total differs.
+  claim has_no_repeats_but(@history, no_link)
   claim every method except [pin, unpin, renumber] { @history.has_pins_of(old @history) }
   claim every method except [add] { @has_totals_of(old self) }
   claim every method except [acquire, retain, release, release_all] { @has_places_of(old self) }
+
+spec fn has_no_repeats_but(history: History<Page>, suspect: Link) -> Bool {
+  every link: Link {
+    if link != suspect and history.old_successor(link) is some(newer) {
+      history.value_at(link)?.tallies != newer.tallies
+    }
+  }
+}
 
 spec fn tally_on(page: Page?, place: Place) -> Tally {
   if page is some(found) { found.tallies[place % page_size] } else { Tally {} }
@@ -235,6 +248,9 @@ fn Tallies.start_version(edit self, number: Int) {
 
 inline fn merge_if_repeated(edit history: History<Page>, edit page: Version<Page>, link: Link) {
   proved require history.is_head(page) and history.is_settled(page.owner)
+  proved require has_no_repeats_but(history, link)
+  claim has_no_repeats_but(history, no_link)
+  claim link != old page.older or history.value_at(page.older)?.tallies != page.value.tallies
   claim history.is_head(page) and page.owner == old page.owner and page.value == old page.value
   claim history.has_other_heads_of(old history, page.owner) and history.has_pins_of(old history)
   claim history.unseen == old history.unseen
