@@ -1,6 +1,7 @@
 // Runs one feed that could make a table hold memory for nothing, and checks its answers, its time
 // and the program's peak memory. The argument names the feed. With none, it lists their names.
 
+import random
 import returns { AreaDefinition, AreaId, AreaSummary, CandidateId, Count, PrecinctId, Report }
 import returns { CandidateTotal, Results, Snapshot }
 import unix { Process }
@@ -16,6 +17,9 @@ table Feed             | limit_mb: Int {
   once_seen_candidates | 20
   glimpsed_candidates  | 20
   misplaced_candidates | 20
+  growing_reports      | 360
+  shrinking_reports    | 360
+  shuffled_reports     | 360
 }
 
 const precinct_count = 180_000
@@ -194,6 +198,24 @@ fn misplace_candidates() {
   }
 }
 
+fn resize_reports(size_of: fn(Int) -> Int, is_shuffled: Bool) {
+  var results = Results.new(1), rng = random.new(1)
+  var precincts = List.filled_by(precinct_count, precinct => precinct)
+  for revision in 1..=20 {
+    if is_shuffled { rng.shuffle(edit precincts) }
+    counts = counts_of(1, size_of(revision), revision)
+    for precinct in precincts { send(edit results, precinct, revision, counts) }
+  }
+
+  page = results.open()
+  expected = List.filled_by(size_of(20), i => {
+    CandidateTotal { candidate: CandidateId(i + 1), votes: 3_600_000, precincts: precinct_count }
+  })
+
+  verify(results.summary(page).votes == size_of(20) * 3_600_000, "the summary is wrong")
+  verify(results.candidate_totals(page) == expected, "a total is wrong")
+}
+
 fn main() {
   [name] = Env.args() else {
     for feed in Feed.all { Console.print(feed.name) }
@@ -213,6 +235,9 @@ fn main() {
     :once_seen_candidates => pass_candidates(seen_rounds: 1)
     :glimpsed_candidates => glimpse_candidates()
     :misplaced_candidates => misplace_candidates()
+    :growing_reports => resize_reports(revision => 10 * revision, is_shuffled: false)
+    :shrinking_reports => resize_reports(revision => 210 - 10 * revision, is_shuffled: false)
+    :shuffled_reports => resize_reports(revision => 10 * revision, is_shuffled: true)
   }
 
   spent = Clock.monotonic() - start
