@@ -1,4 +1,5 @@
-// Checks that each spilled vote is in exactly one block, which is either a row's or free.
+// Checks that each spilled vote is in exactly one block, which is either a row's or free, and that
+// the room depends on these rows alone, and not on those that came before them.
 pub fn audit_spill(spill: Spill, rows: [Row]) {
   var blocks = rows
     .filter(row => not row.is_compact())
@@ -14,4 +15,5 @@ pub fn audit_spill(spill: Spill, rows: [Row]) {
   }
 
   expect end == spill.votes.size
+  expect end <= 2 * rows.filter(row => not row.is_compact()).sum(row => row.field(:size))
 }
