@@ -46,7 +46,7 @@ pub type Precincts {
   newest: FlatTable<Row>,
   pub readonly history: History<Row> = History.new(),
   ballots: Ballots,
-  spill: Spill = Spill.new(),
+  pub readonly spill: Spill = Spill.new(),
   order: OrderedIds = OrderedIds.new(),
   pub readonly old_version_count: Int = 0,
   pub readonly summary: Summary = Summary { votes: 0, precincts_reporting: 0 },
@@ -598,7 +598,7 @@ inline fn Precincts.drop_row(edit self, row: Row, edit tallies: Tallies) {
   claim @has_versions_of(old self) and @summary == old @summary
 
   spec before = self
-  prove is_whole(row, @ballots, @spill) and @spill.is_valid() and @ballots.is_backed_by(tallies)
+  prove is_whole(row, @ballots, @spill) and @ballots.is_backed_by(tallies)
   @spill.release(row)
   @ballots.release(row.ballot, row.report, edit tallies)
   prove every id: ReportId {

@@ -15,7 +15,7 @@ import ./definitions
 import ./history { Epoch, Link, renumbering_keeps_readers }
 import ./precincts {
   Precincts, are_in_order, is_change, is_summary_of, is_total_of, place_is_for_a_reader,
-  total_is_at_place,
+  total_is_at_place, votes_are_for_a_reader,
 }
 import ./readers { Readers, each_value_has_a_snapshot, open_moment_has_a_snapshot }
 import ./reports
@@ -708,6 +708,27 @@ internal proof fn unseen_areas_take_no_room(results: Results, link: Link) {
   prove every epoch: Epoch {
     if results.atlas.history.is_pinned(epoch) and epoch != blank_epoch {
       any view in results.readers.values() { view.atlas == epoch }
+    }
+  }
+}
+
+// The votes outside the slots are just those of the newest reports, and of open snapshots' reports.
+internal proof fn unseen_votes_take_no_room(results: Results, number: Int) {
+  spec spill = results.precincts.spill
+
+  claim if spill.owner_of(number) is some(id) {
+    spill.has_votes(number, results.latest().report(id.precinct))
+      or any view in results.readers.values() {
+        spill.has_votes(number, view.standings.report(id.precinct))
+      }
+  } else {
+    spill.votes_in(number).is_empty()
+  }
+
+  votes_are_for_a_reader(results.precincts, number)
+  prove every epoch: Epoch {
+    if results.precincts.history.is_pinned(epoch) {
+      any view in results.readers.values() { view.precincts == epoch }
     }
   }
 }

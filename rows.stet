@@ -19,9 +19,7 @@ pub type Row {
   claim if @short_revision != spilled {
     @short_revision == @report.revision and are_lanes_of(@lanes, @report)
   } else {
-    field_of(@lanes, :revision) == @report.revision
-      and field_of(@lanes, :size) == @report.counts.size
-      and field_of(@lanes, :total) == @report.total()
+    field_of(@lanes, :revision) == @report.revision and field_of(@lanes, :total) == @report.total()
   }
 
 spec fn are_lanes_of(lanes: Lanes, report: Report) -> Bool {
@@ -33,7 +31,7 @@ spec fn are_lanes_of(lanes: Lanes, report: Report) -> Bool {
 // A row with this for its revision has spilled, and each four of its lanes hold one Field.
 const spilled: u32 = 0xffff_ffff
 
-type Field = start | size | revision | total
+type Field = list | revision | total
 
 pub spec fn Row.position_of(self, place: Place) -> Int? { @places.find(place) }
 
@@ -134,72 +132,67 @@ fn set_field(edit lanes: Lanes, field: Field, value: Int) {
   for i in 0..4 { lanes[4 * Int(field) + i] = parts[i] }
 }
 
-// Each spilled vote belongs to one report, or to the block at one position in one free list.
-type Use = held(ReportId) | unused(Int, Int)
-
-spec fn with_block(uses: [Use], start: Int, size: Int, use: Use) -> [Use] {
-  opaque
-
-  claim result.size == max(uses.size, start + size)
-  claim every at in 0..result.size {
-    result[at] == if start <= at < start + size or at >= uses.size { use } else { uses[at] }
-  }
-
-  range_list(0, max(uses.size, start + size))
-    .map(at => if start <= at < start + size { use } else { uses.get(at) else use })
-}
-
-spec fn is_block(uses: [Use], start: Int, size: Int, use: Use) -> Bool {
-  0 <= start <= uses.size
-    and start + size <= uses.size
-    and every at in start..start + size { uses[at] == use }
-}
-
+// Each spilled report has a list of its own. So once it's released, the heap can give that room to
+// a report of any size.
 pub type Spill {
-  votes: List<u32> = [],
-  free: Map<Int, List<Int>> = Map(),  // The starts of unused blocks, by their size.
-  uses: ProofOnly<List<Use>> = proof_only([]),
+  lists: List<List<u32>> = [],
+  free: List<Int> = [],
+  owners: ProofOnly<List<ReportId?>> = proof_only([]),
+}
+  claim @owners.size == @lists.size
+  claim every number: Int {
+    @free.count_of(number) == Int(0 <= number < @lists.size and @owner_of(number) is none)
+  }
+  // No votes are left from a report that has been released.
+  claim every number: Int {
+    @owner_of(number) is not none or @votes_in(number).is_empty()
+  }
+
+pub spec fn Spill.owner_of(self, number: Int) -> ReportId? {
+  if 0 <= number < @owners.size { @owners[number] } else { none }
 }
 
-// No two free blocks overlap.
-pub spec fn Spill.is_valid(self) -> Bool {
-  opaque
+pub spec fn Spill.votes_in(self, number: Int) -> [u32] {
+  if 0 <= number < @lists.size { @lists[number] } else { [] }
+}
 
-  @uses.size == @votes.size and every size: Int {
-    if @free.get(size) is some(starts) {
-      every i, start in starts { is_block(@uses, start, size, :unused(size, i)) }
-    }
-  }
+pub spec fn Row.has_spilled_into(self, number: Int) -> Bool {
+  not @is_compact() and @field(:list) == number
 }
 
 // The row's votes are still here, if it spilled.
 pub spec fn Spill.holds(self, row: Row) -> Bool {
   opaque
 
-  row.is_compact() or @has_votes(row.field(:start), row.report)
+  row.is_compact() or @has_votes(row.field(:list), row.report)
 }
 
-spec fn Spill.has_votes(self, start: Int, report: Report) -> Bool {
-  opaque
-
-  is_block(@uses, start, block_size(report.counts.size), :held(report.id()))
-    and start + report.counts.size <= @votes.size
-    and every i, count in report.counts { @votes[start + i] == count.votes }
+// The list is the report's, and has its votes and nothing else.
+pub spec fn Spill.has_votes(self, number: Int, sent: Report?) -> Bool {
+  sent is some(report)
+    and @owner_of(number) == report.id()
+    and @votes_in(number) == report.counts.map(count => count.votes)
 }
 
 pub fn Spill.new() -> Spill {
-  claim result.is_valid()
+  claim every number: Int { result.owner_of(number) is none }
 
   Spill {}
+}
+
+// The row has a list of its own if it spilled, and the other rows still have theirs.
+pub spec fn Spill.adds_row_to(self, before: Spill, row: Row) -> Bool {
+  @holds(row)
+    and (every other: Row { @holds(other) or not before.holds(other) })
+    and every number: Int {
+      row.has_spilled_into(number) or @owner_of(number) == before.owner_of(number)
+    }
 }
 
 // The row has to be given to `release` when it's no longer needed.
 pub inline fn Spill.pack(edit self, report: Report, ballot: BallotId) -> Row {
   claim identical(result.report, report) and result.ballot == ballot
-  claim if (old self).is_valid() { @is_valid() and @holds(result) }
-  claim every other: Row {
-    if (old self).is_valid() and (old self).holds(other) { @holds(other) }
-  }
+  claim @adds_row_to(old self, result)
 
   if report.counts.size <= lineup_capacity and 0 <= report.revision < spilled {
     var lanes = [u16(0); lineup_capacity], all_bits: u32 = 0
@@ -218,75 +211,57 @@ pub inline fn Spill.pack(edit self, report: Report, ballot: BallotId) -> Row {
 
 fn Spill.spill(edit self, report: Report, ballot: BallotId) -> Row {
   claim identical(result.report, report) and result.ballot == ballot
-  claim if (old self).is_valid() { @is_valid() and @holds(result) }
-  claim every other: Row {
-    if (old self).is_valid() and (old self).holds(other) { @holds(other) }
-  }
+  claim @adds_row_to(old self, result)
 
-  start = @store(report)
   var lanes = [u16(0); lineup_capacity]
-  set_field(edit lanes, :start, start)
-  set_field(edit lanes, :size, report.counts.size)
+  set_field(edit lanes, :list, @store(report))
   set_field(edit lanes, :revision, report.revision)
   set_field(edit lanes, :total, report.counts.sum(count => Int(count.votes)))
   Row { ballot, short_revision: spilled, lanes, report: proof_only(report) }
 }
 
-// Copies the votes to a block of their own, and returns its start.
+// Copies the votes to a list of their own, and returns its number.
 inline fn Spill.store(edit self, report: Report) -> Int {
-  claim if (old self).is_valid() { @is_valid() and @has_votes(result, report) }
-  claim every other: Report {
-    every from: Int {
-      if (old self).is_valid() and (old self).has_votes(from, other) { @has_votes(from, other) }
-    }
+  claim (old self).owner_of(result) is none and @has_votes(result, report)
+  claim every other: Int {
+    other == result
+      or (@owner_of(other) == (old self).owner_of(other)
+        and @votes_in(other) == (old self).votes_in(other))
   }
 
-  spec before = self
-  size = block_size(report.counts.size)
-  start = @free.get_or_insert(size, []).pop() else @votes.size
-  @votes.grow_to(start + size, 0)
-  copy_votes(report, edit @votes[start..start + report.counts.size])
-  @uses = proof_only(with_block(@uses, start, size, :held(report.id())))
-  prove every at, use in before.uses {
-    if before.is_valid() and use is :held(_) { @uses[at] == use and @votes[at] == before.votes[at] }
+  number = @free.pop() else @lists.size
+  if number == @lists.size {
+    @lists.push([])
+    @owners = proof_only(@owners + [none])
   }
 
-  start
-}
-
-inline fn copy_votes(report: Report, edit votes: [u32]) {
-  require votes.size == report.counts.size
-  claim every i, count in report.counts { votes[i] == count.votes }
-
-  for i, count in report.counts { votes[i] = count.votes }
+  @lists[number] = report.counts.map(count => count.votes)
+  @owners = proof_only(@owners.with_item_at(number, some(report.id())))
+  number
 }
 
 pub inline fn Spill.release(edit self, row: Row) {
-  claim if (old self).is_valid() and (old self).holds(row) { @is_valid() }
+  proved require @holds(row)
   claim every other: Row {
-    if (old self).holds(row) and (old self).holds(other) and other.report.id() != row.report.id() {
-      @holds(other)
-    }
+    if (old self).holds(other) and other.report.id() != row.report.id() { @holds(other) }
+  }
+
+  claim every number: Int {
+    @owner_of(number)
+      == if row.has_spilled_into(number) { none } else { (old self).owner_of(number) }
   }
 
   if row.is_compact() { return }
 
-  (start, size) = (row.field(:start), block_size(row.field(:size)))
-  edit starts = @free[size]
-  @uses = proof_only(with_block(@uses, start, size, :unused(size, starts.size)))
-  starts.push(start)
-}
-
-// Sizes are rounded up by at most a quarter, so that a block suits other reports when it's free.
-fn block_size(size: Size) -> Int {
-  claim result >= size
-
-  size.round_up(1 << max(0, u64(size).bit_width() - 3))
+  number = row.field(:list)
+  @lists[number] = []
+  @free.push(number)
+  @owners = proof_only(@owners.with_item_at(number, none))
 }
 
 // Returns the votes of the candidate at a position in the row's ballot.
 pub inline fn Spill.votes_at(self, row: Row, position: Int) -> u32 {
   claim if @holds(row) and row.report.counts.get(position) is some(count) { result == count.votes }
 
-  if row.is_compact() { row.lanes[position] } else { @votes[row.field(:start) + position] }
+  if row.is_compact() { row.lanes[position] } else { @lists[row.field(:list)][position] }
 }

@@ -21,8 +21,8 @@ test "a row gives back its report, on both sides of each limit" {
   for i, count in report.counts { expect spill.votes_at(row, i) == count.votes }
 }
 
-test "a report that grows by one count at a time reuses most of its room" {
+test "a report that grows by one count at a time leaves no room behind" {
   var spill = Spill.new()
   for size in 0..=512 { spill.release(spill.pack(report_of(-1, size, 1), 0)) }
-  expect spill.votes.size < 7 * 512
+  expect spill.lists.map(votes => votes.size) == [0]
 }

@@ -2,15 +2,23 @@
 
 part of precincts
 
-// Each row has its ballot and its spilled votes, and no ballot is in use by anything else.
+// Each row has its ballot and its spilled votes, and nothing else uses a ballot or a list of votes.
 spec fn are_whole(rows: SpecMap<ReportId, Row>, ballots: Ballots, spill: Spill) -> Bool {
   opaque
 
-  ballots.is_valid() and spill.is_valid() and every id: ReportId {
+  ballots.is_valid() and are_the_owners(rows, spill) and every id: ReportId {
     if rows.get(id) is some(row) {
       row.report.id() == id and is_whole(row, ballots, spill)
     } else {
       not ballots.is_used_by(id)
+    }
+  }
+}
+
+spec fn are_the_owners(rows: SpecMap<ReportId, Row>, spill: Spill) -> Bool {
+  every number: Int {
+    if spill.owner_of(number) is some(id) {
+      rows.get(id) is some(row) and row.has_spilled_into(number)
     }
   }
 }
@@ -205,6 +213,26 @@ pub proof fn place_is_for_a_reader(precincts: Precincts, tallies: Tallies, candi
       prove precincts.standings.report(id.precinct) == row.report
         or any epoch: Epoch { precincts.report_in(epoch, id.precinct) == row.report }
     }
+  }
+}
+
+// A list of votes is empty, or has those of a precinct's newest report, or of one that a pin sees.
+pub proof fn votes_are_for_a_reader(precincts: Precincts, number: Int) {
+  spec spill = precincts.spill
+
+  require precincts.is_tidy()
+
+  claim if spill.owner_of(number) is some(id) {
+    spill.has_votes(number, precincts.standings.report(id.precinct)) or any epoch: Epoch {
+      spill.has_votes(number, precincts.report_in(epoch, id.precinct))
+    }
+  }
+
+  if spill.owner_of(number) is some(id) and precincts.rows.get(id) is some(row) {
+    held_value_is_seen(precincts.history)
+    prove spill.has_votes(number, row.report) and is_held(precincts.history, id)
+    prove precincts.standings.report(id.precinct) == row.report
+      or any epoch: Epoch { precincts.report_in(epoch, id.precinct) == row.report }
   }
 }
 
