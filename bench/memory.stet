@@ -13,6 +13,8 @@ table Feed             | limit_mb: Int {
   resent_removals      | 20
   glimpsed_areas       | 20
   restored_areas       | 20
+  restored_state       | 20
+  one_area_stays       | 8
   passing_candidates   | 20
   once_seen_candidates | 20
   glimpsed_candidates  | 20
@@ -139,6 +141,35 @@ fn restore_areas() {
   for page in pages { verify_all_areas(results, page) }
 }
 
+// Each page needs a version of the state, but they all have the same list.
+fn restore_state() {
+  var results = Results.new(1)
+  pages = List.filled_by(150, round => {
+    results.define_areas([area_of(1, 0, 0), area_of(1, 0, 50_000)])
+    send(edit results, 7, round, counts_of(1, 1, round))
+    results.open()
+  })
+
+  for round, page in pages {
+    verify(results.area_total(page, 1, 1) == round, "a total is wrong")
+  }
+}
+
+// Each page needs a version of one area, and nothing for the others that came and went.
+fn keep_one_area() {
+  var results = Results.new(1)
+  pages = List.filled_by(round_count, round => {
+    define_areas(edit results, 1, [7])
+    results.define_areas([area_of(0, round, 1)])
+    define_areas(edit results, 1, [])
+    results.open()
+  })
+
+  for page in pages {
+    verify(results.area_summaries(page).size == 1, "a removed area shows")
+  }
+}
+
 fn verify_no_candidates(results: Results, pages: [Snapshot]) {
   lists = pages.map(page => results.candidate_totals(page))
   verify(lists.all(totals => totals.is_empty()), "a withdrawn count is in the totals")
@@ -231,6 +262,8 @@ fn main() {
     :resent_removals => resend_removals()
     :glimpsed_areas => glimpse_areas()
     :restored_areas => restore_areas()
+    :restored_state => restore_state()
+    :one_area_stays => keep_one_area()
     :passing_candidates => pass_candidates(seen_rounds: 0)
     :once_seen_candidates => pass_candidates(seen_rounds: 1)
     :glimpsed_candidates => glimpse_candidates()
