@@ -63,6 +63,13 @@ pub fn Area.new(definition: AreaDefinition) -> Area {
   }
 }
 
+// An area that gets its old list back needn't hold another copy of it.
+pub fn Area.share_list_with(edit self, earlier: Area) {
+  claim identical(self, old self)
+
+  if @precincts == earlier.precincts { @precincts = earlier.precincts }
+}
+
 // Brings the sums from one precinct's earlier counts to its new ones. A correction usually lists
 // the same candidates in the same positions, and then each count takes at most one search.
 pub fn Area.recount(edit self, before: [Count], after: [Count]) {

@@ -204,6 +204,12 @@ fn Atlas.overwrite(edit self, number: SlotNumber, take area: Area?) {
 
   if area is some(added) { add_members(edit @members, added.precincts.value, number) }
   start_write(edit @history, edit slot)
+  if edit area is some(added)
+      and @history.versions.get(slot.older) is some(older)
+      and older.value is some(earlier) {
+    added.share_list_with(earlier)
+  }
+
   slot.value = area
   @history.finish_write(slot)
   merge_if_repeated(edit @history, edit slot, slot.older)
