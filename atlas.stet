@@ -11,7 +11,7 @@ import sorted { SortedMap }
 import ./areas { Area, AreaSummary, area_follows_report, same_area_adds_up }
 import ./definitions { AreaDefinition, AreaId }
 import ./history { Epoch, History, Kept, Link, Version, held_value_is_seen, pins_see_only_head }
-import ./history { no_link, unwritten, unwritten_key_is_unseen }
+import ./history { no_link, unwritten, unwritten_key_is_unseen, version_succeeds_its_older }
 import ./reports { Count, PrecinctId }
 import ./standings { Borders, Standings }
 
@@ -76,10 +76,9 @@ pub spec fn Atlas.area_in(self, epoch: Epoch, id: AreaId) -> Area? {
   @seen_at(epoch, try @numbers.get(id))
 }
 
-// Each of the newest areas has the sums of these reports, and no version is waiting to be
-// discarded.
+// Each of the newest areas has the sums of these reports.
 pub spec fn Atlas.adds_up(self, standings: Standings) -> Bool {
-  @history.unseen.is_empty() and every id: AreaId {
+  every id: AreaId {
     if @newest(id) is some(area) { area.adds_up(standings) }
   }
 }
@@ -106,7 +105,10 @@ pub spec fn are_same(a: Area?, b: Area?) -> Bool {
   if a is some(one) { b is some(other) and one.is_same_as(other) } else { b is none }
 }
 
+// `suspect` is a version that's about to be checked, or else `no_link`.
 spec fn has_no_repeats_but(history: History<Area?>, suspect: Link) -> Bool {
+  opaque
+
   every link: Link {
     if link != suspect and history.old_successor(link) is some(newer) {
       not are_same(newer, unwrapped(history.value_at(link)))
@@ -365,6 +367,7 @@ fn Atlas.discard(edit self, kept: Kept) {
   merge_if_repeated(edit @history, edit @slots[kept.key], older)
 }
 
+// Call this in place of `prepare_write`, which could keep the same version twice.
 inline fn start_write(edit history: History<Area?>, edit slot: Version<Area?>) {
   proved require can_merge(history, slot) and has_no_repeats_but(history, no_link)
   claim is_only_rearranged(old history, old slot, history, slot) and slot.born == history.now
@@ -387,6 +390,7 @@ inline fn merge_if_repeated(edit history: History<Area?>, edit slot: Version<Are
   if link < unwritten and is_repeat(history.successor(slot, link), history.versions[link].value) {
     history.merge(edit slot, link)
     history.clear(link, none)
+    proof merging_leaves_no_repeats(old history, history, link)
   }
 }
 

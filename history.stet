@@ -241,6 +241,8 @@ pub spec fn History.stored_at(self, link: Link) -> (u32, V)? {
 
 // The value that came after the old version at a link, unless that one is still in the slot.
 pub spec fn History.old_successor(self, link: Link) -> V? {
+  opaque
+
   claim result is none or @stored_at(link) is not none
 
   if is_live(@spans, link) and link < @versions.size {
@@ -542,7 +544,10 @@ pub inline fn History.discard(edit self, edit slot: Version<V>, kept: Kept) {
   claim @is_head(slot) and identical(slot, Version { ..old slot, older: slot.older })
   claim @has_other_heads_of(old self, slot.owner)
   claim @stored_at(kept.link) is none and @skips(old self, kept.link)
-  claim if kept.link == old slot.older { slot.older == (old self).older_than(kept.link) }
+  claim if kept.link < unwritten and kept.link == old slot.older {
+    slot.older == (old self).older_than(kept.link)
+  }
+
   claim identical(@versions.get(kept.link)?.value, (old self).stored_at(kept.link)?.1)
   claim every at: Link {
     at == kept.link or identical(@stored_at(at), (old self).stored_at(at))
@@ -588,6 +593,9 @@ pub inline fn History.older_than(self, link: Link) -> Link {
 
 // Returns the value that came after the old version at a link, which has to be in the slot's chain.
 pub inline fn History.successor(self, slot: Version<V>, link: Link) -> read V {
+  claim if @stored_at(link) is not none { identical(result, @old_successor(link) else slot.value) }
+  claim if @is_head(slot) and link == slot.older { identical(result, slot.value) }
+
   newer = @versions[link].owner
   if newer == no_link { slot.value } else { @versions[newer].value }
 }
@@ -600,7 +608,8 @@ pub fn History.merge(edit self, edit slot: Version<V>, link: Link) {
 
   proved require @is_head(slot) and @is_settled(slot.owner)
   claim @is_head(slot) and slot.owner == old slot.owner and identical(slot.value, old slot.value)
-  claim @has_other_heads_of(before, slot.owner) and @stored_at(link) is none
+  claim @has_other_heads_of(before, slot.owner)
+  claim before.stored_at(link) is not none and @stored_at(link) is none
   claim every at: Link {
     at == link or identical(@stored_at(at), before.stored_at(at))
   }

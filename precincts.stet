@@ -135,6 +135,7 @@ pub simd fn Precincts.apply(
   edit atlas: Atlas,
 ) -> List<Outcome> {
   proved require @agrees_with(tallies) and atlas.adds_up(@standings)
+  proved require atlas.history.unseen.is_empty()
   claim @agrees_with(tallies) and tallies.history.has_pins_of(old tallies.history)
   claim atlas.adds_up(@standings) and atlas.is_only_recounted(old atlas)
   claim result.size == batch.size
@@ -181,6 +182,7 @@ inline fn Precincts.apply_with_areas(
   edit atlas: Atlas,
 ) -> Outcome {
   proved require @agrees_with(tallies) and atlas.adds_up(@standings)
+  proved require atlas.history.unseen.is_empty()
   claim @agrees_with(tallies) and tallies.history.has_pins_of(old tallies.history)
   claim atlas.adds_up(@standings) and atlas.is_only_recounted(old atlas)
   claim result == outcome_of(report, (old @standings).report(report.precinct))

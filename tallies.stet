@@ -5,7 +5,7 @@
 // merged with a like one before it when it's about to be replaced, and when one between them is
 // discarded.
 
-import ./history { Epoch, History, Link, Version, no_link, unwritten }
+import ./history { Epoch, History, Kept, Link, Version, no_link, unwritten }
 import ./ordered_ids { OrderedIds, high_half, low_half, pair, pairs_sort_by_halves }
 import ./reports { CandidateId }
 
@@ -48,7 +48,10 @@ pub type Tallies {
   claim every method except [add] { @has_totals_of(old self) }
   claim every method except [acquire, retain, release, release_all] { @has_places_of(old self) }
 
+// `suspect` is a version that's about to be checked, or else `no_link`.
 spec fn has_no_repeats_but(history: History<Page>, suspect: Link) -> Bool {
+  opaque
+
   every link: Link {
     if link != suspect and history.old_successor(link) is some(newer) {
       history.value_at(link)?.tallies != newer.tallies
@@ -246,14 +249,27 @@ fn Tallies.start_version(edit self, number: Int) {
   _ = @history.prepare_write(edit @pages[number])
 }
 
+// One page's chain may have lost versions. It has no repeats, and nobody sees a difference.
+spec fn is_only_pruned(
+  before: History<Page>,
+  old_page: Version<Page>,
+  history: History<Page>,
+  page: Version<Page>,
+) -> Bool {
+  history.is_head(page)
+    and page.owner == old_page.owner
+    and identical(page.value, old_page.value)
+    and history.has_other_heads_of(before, page.owner)
+    and history.has_pins_of(before)
+    and has_no_repeats_but(history, no_link)
+}
+
 inline fn merge_if_repeated(edit history: History<Page>, edit page: Version<Page>, link: Link) {
   proved require history.is_head(page) and history.is_settled(page.owner)
   proved require has_no_repeats_but(history, link)
-  claim has_no_repeats_but(history, no_link)
+  claim is_only_pruned(old history, old page, history, page)
+    and history.unseen == old history.unseen
   claim link != old page.older or history.value_at(page.older)?.tallies != page.value.tallies
-  claim history.is_head(page) and page.owner == old page.owner and page.value == old page.value
-  claim history.has_other_heads_of(old history, page.owner) and history.has_pins_of(old history)
-  claim history.unseen == old history.unseen
 
   if link < unwritten and history.successor(page, link).repeats(history.versions[link].value) {
     history.merge(edit page, link)
@@ -283,13 +299,23 @@ pub fn Tallies.unpin(edit self, epoch: Epoch) {
   for i, kept in unseen {
     invariant @history.unseen == unseen[i..]
 
-    older = @history.older_than(kept.link)
-    @history.discard(edit @pages[kept.key], kept)
-    merge_if_repeated(edit @history, edit @pages[kept.key], older)
+    discard(edit @history, edit @pages[kept.key], kept)
   }
 
   // Closing a snapshot may have released the last use of many candidates.
   @order.tidy(0)
+}
+
+inline fn discard(edit history: History<Page>, edit page: Version<Page>, kept: Kept) {
+  proved require history.is_head(page) and kept.key == page.owner and history.unseen.first() == kept
+  proved require every other in history.unseen[1..] { other.key != kept.key }
+  proved require has_no_repeats_but(history, no_link)
+  claim is_only_pruned(old history, old page, history, page)
+  claim history.unseen == (old history.unseen)[1..]
+
+  older = history.older_than(kept.link)
+  history.discard(edit page, kept)
+  merge_if_repeated(edit history, edit page, older)
 }
 
 // Starts loading just the top of a page, which is where its links are.

@@ -86,6 +86,14 @@ proof fn sums_follow_report(
   }
 }
 
+proof fn precinct_is_listed_once(precincts: [PrecinctId], wanted: PrecinctId) {
+  require every i in 1..precincts.size { precincts[i - 1] < precincts[i] }
+  claim precincts.filter(precinct => precinct == wanted)
+    == if precincts.has(wanted) { [wanted] } else { [] }
+
+  prove precincts.count_of(wanted) <= 1
+}
+
 // If an area is recounted just when it has the precinct that reported, its sums stay right.
 pub proof fn area_follows_report(
   was: Area,
@@ -106,9 +114,7 @@ pub proof fn area_follows_report(
   claim now.adds_up(after)
 
   sums_follow_report(precincts, changed, before, after)
-  prove precincts.count_of(changed) <= 1
-  prove precincts.filter(precinct => precinct == changed)
-    == if precincts.has(changed) { [changed] } else { [] }
+  precinct_is_listed_once(precincts, changed)
   prove every candidate: CandidateId {
     now.tally(candidate).votes == after.total_in(precincts, candidate)
       and now.tally(candidate).precincts == after.listing_in(precincts, candidate)

@@ -139,6 +139,19 @@ pub proof fn kept_area_is_seen(atlas: Atlas, link: Link) {
   held_value_is_seen(atlas.history)
 }
 
+// The version that went was like its successor, so that differs from its new neighbor too.
+proof fn merging_leaves_no_repeats(was: History<Area?>, now: History<Area?>, link: Link) {
+  require has_no_repeats_but(was, link), now.skips(was, link), now.old_successor(link) is none
+  require if was.old_successor(link) is some(newer) {
+    are_same(newer, unwrapped(was.value_at(link)))
+  }
+
+  require every at: Link { at == link or identical(now.value_at(at), was.value_at(at)) }
+  claim has_no_repeats_but(now, no_link)
+
+  version_succeeds_its_older(was, link)
+}
+
 // Merging versions takes nothing from what an epoch shows.
 pub proof fn same_areas_show_the_same(
   was: Atlas,

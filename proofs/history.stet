@@ -147,6 +147,14 @@ proof fn one_chunk_changes(was: [List<Kept>], now: [List<Kept>], at: Int) {
   flat_map_join(was[..at] + [now[at]], was[at + 1..], chunk => chunk)
 }
 
+pub proof fn version_succeeds_its_older<V: Owned + Copy>(history: History<V>, link: Link) {
+  spec successor = history.old_successor(history.older_than(link))
+
+  claim if history.stored_at(link) is not none and successor is not none {
+    identical(successor, history.value_at(link))
+  }
+}
+
 // No other version of a key is from between two that are next to each other in its chain.
 proof fn nothing_is_between<V: Owned + Copy>(history: History<V>, older: Kept, newer: Kept) {
   require history.kept_at(newer.link) == newer, history.kept_at(older.link) == older
