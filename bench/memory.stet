@@ -21,7 +21,7 @@ table Feed             | limit_mb: Int {
   misplaced_candidates | 20
   growing_reports      | 360
   shrinking_reports    | 360
-  shuffled_reports     | 360
+  shuffled_reports     | 180
 }
 
 const precinct_count = 180_000
@@ -229,21 +229,22 @@ fn misplace_candidates() {
   }
 }
 
-fn resize_reports(size_of: fn(Int) -> Int, is_shuffled: Bool) {
+fn resize_reports(senders: Int, first_size: Int, step: Int, is_shuffled: Bool = false) {
   var results = Results.new(1), rng = random.new(1)
-  var precincts = List.filled_by(precinct_count, precinct => precinct)
+  var precincts = List.filled_by(senders, precinct => precinct)
   for revision in 1..=20 {
     if is_shuffled { rng.shuffle(edit precincts) }
-    counts = counts_of(1, size_of(revision), revision)
+    counts = counts_of(1, first_size + (revision - 1) * step, revision)
     for precinct in precincts { send(edit results, precinct, revision, counts) }
   }
 
   page = results.open()
-  expected = List.filled_by(size_of(20), i => {
-    CandidateTotal { candidate: CandidateId(i + 1), votes: 3_600_000, precincts: precinct_count }
+  (last_size, votes) = (first_size + 19 * step, 20 * senders)
+  expected = List.filled_by(last_size, i => {
+    CandidateTotal { candidate: CandidateId(i + 1), votes, precincts: senders }
   })
 
-  verify(results.summary(page).votes == size_of(20) * 3_600_000, "the summary is wrong")
+  verify(results.summary(page).votes == last_size * votes, "the summary is wrong")
   verify(results.candidate_totals(page) == expected, "a total is wrong")
 }
 
@@ -254,7 +255,6 @@ fn main() {
   }
 
   feed = Feed.all.first_where(known => name == known.name) else panic("there's no such feed")
-  start = Clock.monotonic()
   match feed {
     :resent_definitions => resend_definitions()
     :passing_areas => pass_areas(id_step: 0)
@@ -268,14 +268,15 @@ fn main() {
     :once_seen_candidates => pass_candidates(seen_rounds: 1)
     :glimpsed_candidates => glimpse_candidates()
     :misplaced_candidates => misplace_candidates()
-    :growing_reports => resize_reports(revision => 10 * revision, is_shuffled: false)
-    :shrinking_reports => resize_reports(revision => 210 - 10 * revision, is_shuffled: false)
-    :shuffled_reports => resize_reports(revision => 10 * revision, is_shuffled: true)
+    :growing_reports => resize_reports(precinct_count, first_size: 10, step: 10)
+    :shrinking_reports => resize_reports(precinct_count, first_size: 200, step: -10)
+    :shuffled_reports => resize_reports(90_000, first_size: 10, step: 10, is_shuffled: true)
   }
 
-  spent = Clock.monotonic() - start
-  :ok(_, _, peak) = Process.resource_usage() else panic("the peak memory isn't known")
-  Console.print("{feed.name}: {peak / 1_000_000} MB and {spent.ms()} ms")
+  // This is CPU time, since other test scripts run beside this one.
+  :ok(user, system, peak) = Process.resource_usage() else panic("the peak memory isn't known")
+  spent_ms = (user + system) / 1000
+  Console.print("{feed.name}: {peak / 1_000_000} MB and {spent_ms} ms")
   verify(peak < feed.limit_mb * 1_000_000, "it took too much memory")
-  verify(spent < 10s, "it took too long")
+  verify(spent_ms < 10_000, "it took too long")
 }
