@@ -11,7 +11,7 @@ import sorted { SortedMap }
 import ./areas { Area, AreaSummary, area_follows_report, same_area_adds_up }
 import ./definitions { AreaDefinition, AreaId }
 import ./history { Epoch, History, Kept, Link, Version, held_value_is_seen, pins_see_only_head }
-import ./history { no_link, unwritten, unwritten_key_is_unseen, version_succeeds_its_older }
+import ./history { no_link, unwritten, unwritten_key_is_unseen }
 import ./reports { Count, PrecinctId }
 import ./standings { Borders, Standings }
 

@@ -90,8 +90,6 @@ proof fn precinct_is_listed_once(precincts: [PrecinctId], wanted: PrecinctId) {
   require every i in 1..precincts.size { precincts[i - 1] < precincts[i] }
   claim precincts.filter(precinct => precinct == wanted)
     == if precincts.has(wanted) { [wanted] } else { [] }
-
-  prove precincts.count_of(wanted) <= 1
 }
 
 // If an area is recounted just when it has the precinct that reported, its sums stay right.

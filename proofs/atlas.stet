@@ -148,8 +148,6 @@ proof fn merging_leaves_no_repeats(was: History<Area?>, now: History<Area?>, lin
 
   require every at: Link { at == link or identical(now.value_at(at), was.value_at(at)) }
   claim has_no_repeats_but(now, no_link)
-
-  version_succeeds_its_older(was, link)
 }
 
 // Merging versions takes nothing from what an epoch shows.

@@ -142,17 +142,6 @@ proof fn one_chunk_changes(was: [List<Kept>], now: [List<Kept>], at: Int) {
 
   prove was == was[..at] + [was[at]] + was[at + 1..]
     and now == was[..at] + [now[at]] + was[at + 1..]
-
-  flat_map_join(was[..at] + [was[at]], was[at + 1..], chunk => chunk)
-  flat_map_join(was[..at] + [now[at]], was[at + 1..], chunk => chunk)
-}
-
-pub proof fn version_succeeds_its_older<V: Owned + Copy>(history: History<V>, link: Link) {
-  spec successor = history.old_successor(history.older_than(link))
-
-  claim if history.stored_at(link) is not none and successor is not none {
-    identical(successor, history.value_at(link))
-  }
 }
 
 // No other version of a key is from between two that are next to each other in its chain.
@@ -164,11 +153,6 @@ proof fn nothing_is_between<V: Owned + Copy>(history: History<V>, older: Kept, n
     if other.key == older.key and other != older and other != newer {
       history.until(other) <= older.born or history.until(newer) <= other.born
     }
-  } by {
-    prove other.key != older.key
-      or other.link == unwritten
-      or history.until(other) == 0
-      or history.is_needed(other)
   }
 }
 
@@ -233,7 +217,6 @@ proof fn replaced_are_the_changes<V: Owned + Copy>(
   } by {
     if replaced.first_where(kept => kept.key == key) is some(found) {
       prove every kept in replaced { (kept.key == key) == (kept == found) }
-      prove replaced.count(kept => kept.key == key) == replaced.count_of(found)
     } else {
       prove every kept: Kept { kept.key != key or replaced.count_of(kept) == 0 }
     }
