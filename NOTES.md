@@ -1,10 +1,7 @@
 # Notes
 
 ## Open questions
-- **Should a link still work once every snapshot of its moment has been closed?** The ticket doesn't
-  say which past moments can be opened, and keeping them all would break rules 6 and 9. So here it
-  fails, unless that moment is still the newest. Whoever hands out a number has to keep a snapshot of
-  it open for as long as the links should work.
+None.
 
 ## Rules that must always hold
 1. My snapshot's answers never change, whatever is reported later, however the table grows, and even
@@ -21,9 +18,13 @@
    precincts that the area had at that moment.
 9. An area's old lists and totals are kept only while an open snapshot can see them.
 10. Two snapshots of one table that have the same moment number give the same answers.
+11. A definition that changes nothing takes no room, however many moments are open.
+12. Areas and candidates that come and go between one snapshot and the next don't pile up, in memory
+    or in a read's time, as more moments stay open.
+13. Saving room never changes what an open snapshot answers.
 
 ## Other rules
-The owner has settled these eight:
+The owner has settled these eleven:
 - The package needs no grants, so it knows a table only by the seed that the caller gives it.
 - A few thousand different moments open at once are enough. Closing the oldest, or reading it, may
   take a step for each newer one.
@@ -36,6 +37,10 @@ The owner has settled these eight:
   conflict.
 - "The newest value in the hash slot" is a precinct's whole report, which is also what the side array
   keeps. A report that's too large for a slot has its votes in a list that the slot points to.
+- A link stops working once its moment is past and its last snapshot is closed.
+- Every table counts its moments from 0, so a link that may outlive its table has to say which table
+  it's for.
+- The first change to an area after a snapshot may take time for each of its candidates.
 
 Reports and snapshots:
 - A report that's left out doesn't hold up the rest of its batch.
@@ -77,5 +82,8 @@ Areas:
   of its precincts for another with the same counts, or with none.
 - An area's summary and totals take no longer to read for having more precincts, and finding the
   changed areas takes no time for those that nothing touched in between.
-- A table without areas pays nothing for them, and definitions that no snapshot saw leave nothing
-  behind.
+- A definition that gives an area the precincts that it has, or removes one that isn't there, takes
+  about the time to read its list. Each is judged in its turn, so one that undoes an earlier one
+  takes the full time.
+- A table without areas pays nothing for them, and definitions that no open snapshot sees leave
+  nothing behind but room to be used again.

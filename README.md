@@ -83,6 +83,9 @@ A number doesn't keep its moment. So keep a page's snapshot open for as long as 
 work, and have a request that gets `MomentUnavailable` load the whole page again. Every table counts
 from 0, so a link that may outlive its table, as in a restart, has to say which table it's for.
 
+For the whole nation's figures, use `summary`, `total` and `candidate_totals` in place of an area
+with every precinct. The first report after each snapshot would copy all of that area's totals.
+
 To share a table between tasks or cores, declare `locked port Night = Results`. Each call then takes
 the lock, and a snapshot stays open between calls. tests/sharing.tests shows that, and a cleanup
 that closes a snapshot even if its reader panics.
@@ -130,7 +133,8 @@ bench/main.stet times each call alone, and bench/unusual.stet times tables of ot
   one replaced count keeps its whole report, which matters if reports have thousands of counts.
 - A report takes time for each area that its precinct is in, and a definition for each precinct in
   the old list and each count in the new one. 400,000 definitions of six new precincts, behind an
-  open snapshot, take 60 ms and 1.4 MB, and ten times as many take no more memory.
+  open snapshot, take 60 ms and 1.4 MB, and ten times as many take no more memory. A definition that
+  changes nothing only has its list compared.
 - An area's version is all of its totals, and shares its list of precincts with the one before. So
   the first change to an area after a snapshot is opened takes time for each of its candidates.
 - Reading a replaced report, total or area takes a step for each newer version of it that's kept,
@@ -141,7 +145,29 @@ bench/main.stet times each call alone, and bench/unusual.stet times tables of ot
   opens 1,000,000 snapshots of 5,000 moments in 15 to 60 ms.
 - Closing also takes a short step for each later moment that's open. Closing 10,000 snapshots of
   different moments, oldest first, takes 50 ms in all, and closing 100,000 takes 8 s.
-- Reclaimed room is reused, and most of it isn't given back to the system.
+
+## Memory
+The table holds its newest values, and the older ones that open snapshots see.
+
+- A definition that changes nothing takes no room, so a feed can resend them all.
+- Open moments in a row that see the same area, or the same page of totals, share one version of it,
+  even if it changed and changed back between them. So areas and candidates that come and go don't
+  pile up or slow a read, and nor do those that only a closed snapshot saw. Each area or page may
+  have one spare copy of its newest version, until it next changes.
+- An open moment does keep each report, area and page that's different by the next one. A report
+  with a higher revision is different, even if its counts aren't.
+- A long report's votes go back to the heap once nobody can see it, for reports of any size to use.
+- Other reclaimed room is reused by the table, and most of it isn't given back to the system.
+
+test/memory.sh runs these feeds and others from bench/memory.stet. Memory is the whole program's
+peak.
+
+| Feed | Open moments | Memory | Time |
+|-|-|-|-|
+| A nation's 3,500 areas are resent before each correction | 300 | 41 MB | 0.3 s |
+| 3,000 areas are defined and removed before each snapshot | 1,000 | 2 MB | 0.7 s |
+| 24,000 candidates are listed and withdrawn before each snapshot | 1,000 | 5 MB | 1.5 s |
+| 180,000 precincts' reports grow from 10 counts to 200, or shrink from 200 to 10 | 0 | 180 MB | 5 s |
 
 ## What's proved
 These hold after any sequence of calls, however the table grows and however many snapshots it has
@@ -168,16 +194,21 @@ old versions are in history.stet.
   nothing else,** in order.
 - **Only `define_areas` changes an area's list.** The area gets the last list that the batch gives
   it, and no report changes.
-- **An area's old list and totals are held only while an open snapshot sees them.** That doesn't
-  cover the other room that a removed area takes. Removals can pile up while many moments are open,
-  even of areas that no snapshot saw (see REVIEWS.md).
+- **An area's old list and totals are held only while an open snapshot sees them.** That its slot is
+  freed once nobody sees the area, and that its versions share their list, is only tested.
+- **A batch of definitions that each change nothing leaves the areas' storage exactly as it was.**
+- **No two old versions in a row are the same,** of an area or of a page of totals, and an open
+  snapshot sees each of them. "No such area" counts as a version. So what comes and goes unseen
+  can't leave a version for each open moment. These claims are in atlas.stet and tallies.stet.
+- **The only votes outside the slots are those of the newest reports, and of open snapshots'.**
 - **A report appears whole or not at all, and an older one never replaces a newer one.** A report is
   `applied` if it's the precinct's first or has a higher revision, and `stale` if it has a lower one.
   Otherwise it's a `repeat` if its counts are the same, and a `conflict` if they aren't. Only an
   applied one changes what stands, and only for its own precinct.
 - **A version is discarded only when no open snapshot needs it,** and the `close` that ends the need
-  discards it. A candidate's total is kept only while the newest reports, or an open snapshot's,
-  list them. That all of a discarded report's memory can be used again is only tested.
+  discards it. A candidate has a place in the pages of totals only while the newest reports, or an
+  open snapshot's, list them. That the rest of a discarded report's room can be used again is only
+  tested.
 - **Only its own `close` ends a snapshot, so long as each table has its own seed.** A call fails with
   `NotOpen` exactly when its snapshot isn't open, and always if it's from a table with another seed.
   It's only tested that a closed snapshot stays closed as others are opened, so that closing it
@@ -190,11 +221,12 @@ old versions are in history.stet.
   precincts, and until it has 2^32 slots, at least an eighth of them are vacant.
 
 The proofs are about one call at a time, which returns or fails. That every call ends without a panic
-is only tested, as are its speed and the sharing of a table between cores. Indexes and sums are
+is only tested, as are its speed and the sharing of a table between cores. The proofs about memory
+say which values are held, and how many bytes those take is only measured. Indexes and sums are
 checked at run time. The proofs also assume the claims of Stet's own libraries.
 
-`stet prove` in a program that imports this package proves many of these again, which takes about a
-minute on four cores the first time. slow/import.sh tries that, so run it after changing a proof.
+`stet prove` in a program that imports this package proves many of these again, which takes about two
+minutes on four cores the first time. slow/import.sh tries that, so run it after changing a proof.
 
 ## What's only tested
 | Rule | Tested by |
@@ -203,7 +235,8 @@ minute on four cores the first time. slow/import.sh tries that, so run it after 
 | A closed snapshot stays closed, and `open_snapshot_count` is right. | tests/model.tests and tests/copies.tests, and for the first, over 2^32 snapshots of one table (slow/billions.stet, which is run by hand) |
 | A batch of reports or of definitions appears whole to readers on other cores, and they don't disturb each other. | Readers and writers on several simulated cores (tests/sharing.tests) |
 | Requests on several cores get their link's moment, and opening by number doesn't go through the open snapshots. | Simulated cores (tests/sharing.tests), and 1,000,000 open snapshots (test/crowd.sh) |
-| No room is lost. Each block of votes outside a slot, list of candidates, place for a total and slot for an area is either in use or free to be used again. | An audit after each step of a random run (returns.tests, with each module's part in its .fakes file) |
+| No room is lost. Each list of votes outside a slot, list of candidates, place for a total and slot for an area is either in use or free to be used again. | An audit after each step of a random run (returns.tests, with each module's part in its .fakes file) |
+| The feeds under Memory each take under 10 s, reads included, and under 80, 20, 20 and 360 MB. The last is twice what its largest reports take alone. | The peak memory and time of 15 feeds (test/memory.sh) |
 | `old_version_count` is the number of replaced reports that open snapshots can see, whatever happens to areas. | Random runs against full copies (tests/copies.tests), and 5,000 readers who leave in any order (test/large.stet) |
 | A correction's time doesn't depend on the reports that came before the one it replaces. | 400,000 corrections behind an open snapshot (test/large.stet) |
 | An area's summary and totals don't go through its precincts, `changed_areas` skips untouched areas, and definitions don't slow down or pile up behind a single open snapshot. | An area of 200,000 precincts, 200,000 areas of which one changes at a time, and 400,000 definitions behind an open snapshot (test/large.stet), and the room that such definitions leave (returns.tests) |
