@@ -1,5 +1,5 @@
-import returns { AreaDefinition, AreaId, AreaSummary, CandidateId, CandidateTotal, NotOpen }
-import returns { PrecinctId, PrecinctStatus, Results, Snapshot }
+import returns { AreaDefinition, AreaId, AreaSummary, CandidateId, CandidateTotal, Change }
+import returns { MomentUnavailable, NotOpen, PrecinctId, PrecinctStatus, Results, Snapshot }
 import ./helpers { report }
 
 fn define(edit results: Results, lists: [(AreaId, List<PrecinctId>)]) {
@@ -114,18 +114,21 @@ test "votes that move between candidates change an area, and a swap of silent pr
   expect results.changed_areas(before, after) == [1]
 }
 
+fn expect_refused(results: Results, area: AreaId, good: Snapshot, bad: Snapshot) {
+  expect results.area_summary(bad, area) fails NotOpen {}
+  expect results.area_total(bad, area, 1) fails NotOpen {}
+  expect results.area_candidate_totals(bad, area) fails NotOpen {}
+  expect results.area_precincts(bad, area) fails NotOpen {}
+  expect results.area_summaries(bad) fails NotOpen {}
+  expect results.changed_areas(good, bad) fails NotOpen {}
+  expect results.changed_areas(bad, good) fails NotOpen {}
+}
+
 test "every read of areas fails with a closed snapshot, and the others stay as they were" {
   var night = short_night()
   night.results.close(night.b)
   Night { results, a, b, .. } = night
-  area: AreaId = each(10, 7)
-  expect results.area_summary(b, area) fails NotOpen {}
-  expect results.area_total(b, area, 1) fails NotOpen {}
-  expect results.area_candidate_totals(b, area) fails NotOpen {}
-  expect results.area_precincts(b, area) fails NotOpen {}
-  expect results.area_summaries(b) fails NotOpen {}
-  expect results.changed_areas(a, b) fails NotOpen {}
-  expect results.changed_areas(b, a) fails NotOpen {}
+  expect_refused(results, each(10, 7), good: a, bad: b)
   expect_first_answers(results, a)
 }
 
@@ -167,4 +170,100 @@ test "a definition that changes nothing still begins a moment, and its area foll
   }
 
   expect results.area_precincts(d, 10) == statuses([(1, true), (2, true), (4, false)])
+}
+
+test "an area that's removed and defined again is unchanged, and follows later reports" {
+  var results = Results.new(1)
+  define(edit results, [(10, [1, 2])])
+  _ = results.apply([report(1, 1, [(1, 100)])])
+  a = results.open()
+  define(edit results, [(10, [])])
+  b = results.open()
+  define(edit results, [(10, [1, 2])])
+  c = results.open()
+  _ = results.apply([report(2, 1, [(1, 30)])])
+  d = results.open()
+  expect [a, b, c, d].map(snapshot => results.moment(snapshot)) == [2, 3, 4, 5]
+  expect results.area_summary(b, 10) is none and results.changed_areas(a, b) == [10]
+
+  results.close(b)
+  expect results.open_at(3) fails MomentUnavailable { moment: 3 }
+  expect results.changed_areas(a, c).is_empty()
+  for snapshot in [a, c] {
+    expect results.area_summary(snapshot, 10) == summary(10, 100, 1, 2)
+  }
+
+  results.close(a)
+  expect results.area_summary(c, 10) == summary(10, 100, 1, 2)
+  expect results.area_summary(d, 10) == summary(10, 130, 2, 2)
+}
+
+test "an area follows a report that outgrows its slot, and then fits again" {
+  var results = Results.new(1)
+  define(edit results, [(10, [7])])
+  full_slot = List.filled_by(20, i => (CandidateId(i + 1), u32(65_535)))
+  _ = results.apply([report(7, 1, full_slot)])
+  a = results.open()
+  _ = results.apply([report(7, 2, full_slot + [(21, 65_536)])])
+  b = results.open()
+  _ = results.apply([report(7, 3, full_slot)])
+  c = results.open()
+
+  for snapshot in [a, c] {
+    expect results.area_summary(snapshot, 10)?.votes == 1_310_700
+  }
+
+  expect results.area_summary(b, 10)?.votes == 1_376_236
+  expect results.changes(a, b)
+    == [Change { precinct: 7, candidate: 21, before: none, after: 65_536 }]
+  expect results.changes(a, c).is_empty() and results.changed_areas(a, c).is_empty()
+}
+
+test "one more count of zero changes an area, though its summary is the same" {
+  var results = Results.new(1)
+  define(edit results, [(10, [1, 2])])
+  _ = results.apply([report(1, 1, [(1, 5), (2, 0)]), report(2, 1, [(1, 5)])])
+  a = results.open()
+  _ = results.apply([report(2, 2, [(1, 5), (2, 0)])])
+  b = results.open()
+
+  for snapshot in [a, b] {
+    expect results.area_summary(snapshot, 10) == summary(10, 10, 2, 2)
+  }
+
+  expect results.area_candidate_totals(a, 10) == totals([(1, 10, 2), (2, 0, 1)])
+  expect results.area_candidate_totals(b, 10) == totals([(1, 10, 2), (2, 0, 2)])
+  expect results.changed_areas(a, b) == [10]
+}
+
+test "an area that swaps a precinct for a like one is unchanged, but follows only the new one" {
+  var results = Results.new(1)
+  _ = results.apply([report(1, 1, [(1, 40)]), report(2, 1, [(1, 40)])])
+  define(edit results, [(10, [1])])
+  a = results.open()
+  define(edit results, [(10, [2])])
+  b = results.open()
+  _ = results.apply([report(1, 2, [(1, 41)])])
+  c = results.open()
+  _ = results.apply([report(2, 2, [(1, 42)])])
+  d = results.open()
+
+  expect results.area_precincts(a, 10) == statuses([(1, true)])
+  expect results.area_precincts(b, 10) == statuses([(2, true)])
+  expect results.changed_areas(a, b).is_empty() and results.changed_areas(a, c).is_empty()
+  expect results.area_summary(c, 10)?.votes == 40 and results.area_summary(d, 10)?.votes == 42
+  expect results.changed_areas(c, d) == [10]
+}
+
+test "every read of areas refuses another table's snapshot, but its number opens this table's own" {
+  var results = Results.new(1), other = Results.new(2)
+  define(edit results, [(10, [1])])
+  a = results.open()
+  define(edit other, [(10, [1, 2])])
+  b = other.open()
+
+  expect_refused(results, 10, good: a, bad: b)
+  expect other.moment(b) == 1
+  own = results.open_at(1)
+  expect results.area_summary(own, 10) == summary(10, 0, 0, 1)
 }

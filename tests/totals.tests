@@ -39,3 +39,22 @@ test "a total can be larger than any count" {
   now = results.open()
   expect results.total(now, 1) == 8_589_934_590 and results.summary(now).votes == 12_884_901_885
 }
+
+test "totals that change and change back are the same in two snapshots, whose reports differ" {
+  var results = Results.new(1)
+  _ = results.apply([report(7, 1, [(1, 10)])])
+  a = results.open()
+  _ = results.apply([report(7, 2, [(1, 10), (2, 5)])])
+  _ = results.apply([report(7, 3, [(1, 10)])])
+  b = results.open()
+  _ = results.apply([report(7, 4, [(1, 11)])])
+
+  only = CandidateTotal { candidate: 1, votes: 10, precincts: 1 }
+  expect results.candidate_totals(a) == [only] and results.candidate_totals(b) == [only]
+  expect results.precinct_totals(a) == [PrecinctTotal { precinct: 7, revision: 1, votes: 10 }]
+  expect results.precinct_totals(b) == [PrecinctTotal { precinct: 7, revision: 3, votes: 10 }]
+  expect results.old_version_count() == 2
+
+  results.close(a)
+  expect results.old_version_count() == 1 and results.candidate_totals(b) == [only]
+}
