@@ -17,8 +17,8 @@ import ./standings { Borders, Standings }
 
 type SlotNumber = u32
 
-// The epoch before the first area. It stays pinned and its readers aren't counted, so that a table
-// without areas opens and closes snapshots as fast as it can.
+// The epoch before the first area. It's pinned once for good, and not by each moment that sees it,
+// so that a table without areas opens and closes snapshots as fast as it can.
 pub const blank_epoch: Epoch = 0
 
 // A slot holds none while its area is removed. A History never forgets a key, so a slot that has no
@@ -132,7 +132,7 @@ pub spec fn Atlas.shows_same_as(self, other: Atlas) -> Bool {
 }
 
 pub spec fn Atlas.has_pins_of(self, other: Atlas) -> Bool {
-  @history.has_readers_of(other.history) and @shows_same_as(other)
+  @history.has_same_moment_counts(other.history) and @shows_same_as(other)
 }
 
 // Only the newest areas' sums may have changed.
@@ -145,7 +145,7 @@ pub spec fn Atlas.is_only_recounted(self, before: Atlas) -> Bool {
 pub fn Atlas.new() -> Atlas {
   claim result.history.unseen.is_empty() and every id: AreaId { result.newest(id) is none }
   claim every epoch: Epoch {
-    result.history.readers_of(epoch) == Int(epoch == blank_epoch)
+    result.history.moment_count(epoch) == Int(epoch == blank_epoch)
   }
 
   var history = History<Area?>.new()
@@ -320,8 +320,8 @@ pub inline fn Atlas.pin(edit self) -> Epoch {
   }
 
   claim every epoch: Epoch {
-    @history.readers_of(epoch)
-      == (old @history).readers_of(epoch) + Int(epoch == result and epoch != blank_epoch)
+    @history.moment_count(epoch)
+      == (old @history).moment_count(epoch) + Int(epoch == result and epoch != blank_epoch)
   }
 
   if @slots.is_empty() { blank_epoch } else { @history.pin() }
@@ -331,8 +331,8 @@ pub inline fn Atlas.unpin(edit self, epoch: Epoch) {
   proved require @history.unseen.is_empty()
   claim @history.unseen.is_empty() and @has_newest_of(old self) and @shows_same_as(old self)
   claim every other: Epoch {
-    @history.readers_of(other)
-      == (old @history).readers_of(other) - Int(other == epoch and epoch != blank_epoch)
+    @history.moment_count(other)
+      == (old @history).moment_count(other) - Int(other == epoch and epoch != blank_epoch)
   }
 
   if epoch != blank_epoch { @reclaim(epoch) }
@@ -342,7 +342,7 @@ fn Atlas.reclaim(edit self, epoch: Epoch) {
   proved require @history.unseen.is_empty() and epoch != blank_epoch
   claim @history.unseen.is_empty() and @has_newest_of(old self) and @shows_same_as(old self)
   claim every other: Epoch {
-    @history.readers_of(other) == (old @history).readers_of(other) - Int(other == epoch)
+    @history.moment_count(other) == (old @history).moment_count(other) - Int(other == epoch)
   }
 
   unseen = @history.unpin(epoch)

@@ -1,5 +1,5 @@
 // Returns the versions in the side array, after checking its room: each one is in a slot's chain
-// and is seen by one of the readers' epochs, and all the rest of the room is free.
+// and is seen by one of the open moments' epochs, and all the rest of the room is free.
 pub fn audit_history<V: Owned + Copy>(
   history: History<V>,
   slots: [Version<V>],
@@ -19,8 +19,8 @@ pub fn audit_history<V: Owned + Copy>(
   }
 
   expect (held + history.free).sorted() == List.filled_by(history.versions.size, link => Link(link))
-  expect history.pins.flat_map(pin => List.filled(pin.readers, pin.epoch)) == epochs.sorted()
-  expect history.pins.all(pin => pin.readers > 0)
+  expect history.pins.flat_map(pin => List.filled(pin.moment_count, pin.epoch)) == epochs.sorted()
+  expect history.pins.all(pin => pin.moment_count > 0)
   held.map(link => history.versions[link])
 }
 

@@ -71,7 +71,7 @@ pub type History<V: Owned + Copy> {
   // Each pin has a copy.
   claim are_in_order(@pins) and @pins.size <= @now
   claim every pin in @pins {
-    pin.epoch < @now and pin.readers > 0 and @readers_of(pin.epoch) == pin.readers
+    pin.epoch < @now and pin.moment_count > 0 and @moment_count(pin.epoch) == pin.moment_count
   }
   claim every epoch: Epoch {
     if @is_pinned(epoch) {
@@ -166,28 +166,29 @@ pub spec fn History.value_in(self, epoch: Epoch, key: u32) -> V? {
 
 pub spec fn History.is_pinned(self, epoch: Epoch) -> Bool { @copies.get(epoch) is not none }
 
-pub spec fn History.readers_of(self, epoch: Epoch) -> Int {
-  if @copies.get(epoch) is some(full) { full.readers } else { 0 }
+// How many open moments see an epoch. Each pins it once, however many snapshots it has.
+pub spec fn History.moment_count(self, epoch: Epoch) -> Int {
+  if @copies.get(epoch) is some(full) { full.moment_count } else { 0 }
 }
 
-// The same epochs are pinned, by as many readers, and they see the same values.
+// The same epochs are pinned, by as many moments, and they see the same values.
 pub spec fn History.has_pins_of(self, other: History<V>) -> Bool {
   identical(@copies, other.copies) and @now == other.now
 }
 
-// The epoch has one more reader and sees the newest values, and all others are as they were.
-pub spec fn History.adds_reader_to(self, before: History<V>, epoch: Epoch) -> Bool {
+// The epoch has one more moment and sees the newest values, and all others are as they were.
+pub spec fn History.adds_moment_to(self, before: History<V>, epoch: Epoch) -> Bool {
   @is_pinned(epoch)
     and @shows_same_as(before)
     and (every key: u32 { identical(@value_in(epoch, key), @newest(key)) })
     and every other: Epoch {
-      @readers_of(other) == before.readers_of(other) + Int(other == epoch)
+      @moment_count(other) == before.moment_count(other) + Int(other == epoch)
     }
 }
 
-pub spec fn History.removes_reader_from(self, before: History<V>, epoch: Epoch) -> Bool {
+pub spec fn History.removes_moment_from(self, before: History<V>, epoch: Epoch) -> Bool {
   @shows_same_as(before) and every other: Epoch {
-    @readers_of(other) == before.readers_of(other) - Int(other == epoch)
+    @moment_count(other) == before.moment_count(other) - Int(other == epoch)
   }
 }
 
@@ -464,19 +465,19 @@ inline fn store<V: Owned + Copy>(
 
 // Returns an epoch that has the present values, and keeps them until `unpin` is called with it.
 pub fn History.pin(edit self) -> Epoch {
-  claim @adds_reader_to(old self, result) and @has_versions_of(old self) and result <= old @now
+  claim @adds_moment_to(old self, result) and @has_versions_of(old self) and result <= old @now
 
   // If the newest pin didn't see some newest value, it would be keeping an older one.
   if edit @pins.last() is some(pin) and pin.latest.is_empty() {
-    pin.readers += 1
-    @copies = proof_only(with_readers(@copies, pin))
+    pin.moment_count += 1
+    @copies = proof_only(with_moment_count(@copies, pin))
     return pin.epoch
   }
 
   epoch = @now
   @now += 1
   @pins.push(Pin { epoch })
-  @copies = proof_only(@copies.with_entry(epoch, FullCopy { readers: 1, heads: @heads }))
+  @copies = proof_only(@copies.with_entry(epoch, FullCopy { moment_count: 1, heads: @heads }))
   epoch
 }
 
@@ -486,7 +487,7 @@ pub fn History.unpin(edit self, epoch: Epoch) -> List<Kept> {
   proved require @unseen.is_empty()
   claim @unseen == result
   claim @has_versions_of(old self)
-  claim @removes_reader_from(old self, epoch)
+  claim @removes_moment_from(old self, epoch)
 
   // It lists, once each, exactly the versions that were needed and no longer are.
   claim every kept: Kept {
@@ -498,10 +499,10 @@ pub fn History.unpin(edit self, epoch: Epoch) -> List<Kept> {
   }
 
   at = @position_of_pin(epoch)
-  if @pins[at].readers == 1 { return @remove_pin(at) }
+  if @pins[at].moment_count == 1 { return @remove_pin(at) }
 
-  @pins[at].readers -= 1
-  @copies = proof_only(with_readers(@copies, @pins[at]))
+  @pins[at].moment_count -= 1
+  @copies = proof_only(with_moment_count(@copies, @pins[at]))
   []
 }
 
@@ -630,15 +631,16 @@ pub spec fn History.is_settled(self, key: u32) -> Bool {
   every kept in @unseen { kept.key != key }
 }
 
-pub spec fn History.has_readers_of(self, other: History<V>) -> Bool {
+pub spec fn History.has_same_moment_counts(self, other: History<V>) -> Bool {
   every epoch: Epoch {
-    @is_pinned(epoch) == other.is_pinned(epoch) and @readers_of(epoch) == other.readers_of(epoch)
+    @is_pinned(epoch) == other.is_pinned(epoch)
+      and @moment_count(epoch) == other.moment_count(epoch)
   }
 }
 
 // The pins see what they did, except that any that saw the value at a link may see this one.
 pub spec fn History.shows_in_place_of(self, before: History<V>, link: Link, value: V) -> Bool {
-  @has_readers_of(before)
+  @has_same_moment_counts(before)
     and (@has_pins_of(before) or not identical(before.value_at(link), some(value)))
     and every epoch: Epoch {
       every key: u32 {
@@ -794,7 +796,7 @@ pub fn History.renumber(edit self, edit slots: [Version<V>]) {
 
   proved require @unseen.is_empty()
 
-  // Each pinned epoch gets a number of its own, with the same readers and the same values.
+  // Each pinned epoch gets a number of its own, with the same moments and the same values.
   claim @is_renumbering_of(before)
   claim every i, was in old slots {
     identical(slots[i], Version { ..was, born: slots[i].born })
@@ -858,9 +860,9 @@ pub spec fn History.is_renumbering_of(self, before: History<V>) -> Bool {
   })
     and every at: Epoch {
       if before.epoch_of_rank(at) is some(epoch) {
-        before.rank_of(epoch) == at and @readers_of(at) == before.readers_of(epoch)
+        before.rank_of(epoch) == at and @moment_count(at) == before.moment_count(epoch)
       } else {
-        @readers_of(at) == 0
+        @moment_count(at) == 0
       }
     }
 }

@@ -42,7 +42,7 @@ test "a version between two pins goes without waiting for the older pin" {
   expect table.stored() == 1 and table.get(0, first) == 10
 }
 
-test "readers with no write between them share a pin" {
+test "moments with no write between them share a pin" {
   var history = History<Int>.new()
   first = history.pin()
   expect history.pin() == first and history.pins.size == 1

@@ -1,4 +1,5 @@
-// A pin stands for the readers of one epoch, and lists the versions that it's the newest to see.
+// A pin stands for the open moments that see one epoch, and lists the versions that it's the newest
+// to see.
 
 part of history
 
@@ -12,7 +13,7 @@ const chunk_size = 1024
 type Pin {
   epoch: Epoch,
   noted: u32 = 0,  // How many of its first versions `forget` knows the positions of.
-  readers: Int = 1,
+  moment_count: Int = 1,
   full_chunks: List<List<Kept>> = [],
   latest: List<Kept> = [],
   kept: ProofOnly<List<Kept>> = proof_only([]),
@@ -22,7 +23,9 @@ type Pin {
   claim every chunk in @full_chunks { chunk.size == chunk_size }
 
 inline fn Pin.keep(edit self, version: Kept) {
-  claim @kept == old @kept + [version] and @epoch == old @epoch and @readers == old @readers
+  claim @kept == old @kept + [version]
+    and @epoch == old @epoch
+    and @moment_count == old @moment_count
 
   if @latest.size == chunk_size {
     @full_chunks.push(@latest.take())
@@ -36,7 +39,7 @@ inline fn Pin.keep(edit self, version: Kept) {
 // Takes out a version, and fills its gap with the last one. `positions` says where each link is in
 // its pin. It's only brought up to date here, so a table that never forgets one doesn't pay for it.
 fn Pin.forget(edit self, version: Kept, edit positions: List<u32>) {
-  claim @epoch == old @epoch and @readers == old @readers
+  claim @epoch == old @epoch and @moment_count == old @moment_count
   claim every kept: Kept {
     @kept.count_of(kept) == (old @kept).count_of(kept) - Int(kept == version)
   }
@@ -66,7 +69,7 @@ fn Pin.kept_at(self, at: Int) -> Kept {
 
 // Returns the version that was there.
 fn Pin.replace_at(edit self, at: u32, version: Kept) -> Kept {
-  claim @epoch == old @epoch and @readers == old @readers
+  claim @epoch == old @epoch and @moment_count == old @moment_count
   claim every kept: Kept {
     @kept.count_of(kept) + Int(kept == result) == (old @kept).count_of(kept) + Int(kept == version)
   }
@@ -80,7 +83,9 @@ fn Pin.replace_at(edit self, at: u32, version: Kept) -> Kept {
 }
 
 fn Pin.pop(edit self) -> Kept {
-  claim @kept + [result] == old @kept and @epoch == old @epoch and @readers == old @readers
+  claim @kept + [result] == old @kept
+    and @epoch == old @epoch
+    and @moment_count == old @moment_count
 
   last = pop_and_shrink(edit @latest) else panic("the pin keeps a version")
   if @latest.is_empty() { @latest = pop_and_shrink(edit @full_chunks) else [] }
@@ -121,7 +126,7 @@ inline fn Pin.each_kept(self, edit visited: ProofOnly<List<Kept>>, visit: fn(Kep
 
 // Gives the pin before this one the versions that it sees too, and returns the rest.
 inline fn Pin.pass_on(self, edit heir: Pin) -> List<Kept> {
-  claim heir.epoch == old heir.epoch and heir.readers == old heir.readers
+  claim heir.epoch == old heir.epoch and heir.moment_count == old heir.moment_count
   claim heir.kept.size >= old heir.kept.size
   claim every kept: Kept {
     heir.kept.count_of(kept)
@@ -136,7 +141,7 @@ inline fn Pin.pass_on(self, edit heir: Pin) -> List<Kept> {
   spec before = heir
   var unseen = List<Kept>(), visited: ProofOnly<List<Kept>> = proof_only([])
   @each_kept(edit visited, version => {
-    invariant heir.epoch == before.epoch and heir.readers == before.readers
+    invariant heir.epoch == before.epoch and heir.moment_count == before.moment_count
     invariant heir.kept == before.kept + visited.filter(kept => kept.born <= before.epoch)
     invariant unseen == visited.filter(kept => kept.born > before.epoch)
 
@@ -177,7 +182,7 @@ inline fn remove_and_pass_on(edit pins: List<Pin>, at: Int) -> List<Kept> {
   }
 
   claim if at > 0 {
-    pins[at - 1].readers == before[at - 1].readers
+    pins[at - 1].moment_count == before[at - 1].moment_count
       and pins[at - 1].kept.size >= before[at - 1].kept.size
   }
 
@@ -233,14 +238,15 @@ fn keeper_of(pins: [Pin], replaced: Epoch) -> Int { Int(count_older(pins, replac
 
 // Returns the pin as it is once each epoch is replaced by its rank.
 fn Pin.renumbered(self, pins: [Pin]) -> Pin {
-  claim result.readers == @readers
+  claim result.moment_count == @moment_count
   claim if are_in_order(pins) {
     result.epoch == rank(pins, @epoch)
       and result.kept == @kept.map(kept => Kept { ..kept, born: rank(pins, kept.born) })
   }
 
   epoch = count_older(pins, @epoch)
-  var pin = Pin { epoch, readers: @readers }, visited: ProofOnly<List<Kept>> = proof_only([])
+  var pin = Pin { epoch, moment_count: @moment_count }
+  var visited: ProofOnly<List<Kept>> = proof_only([])
   @each_kept(edit visited, version => {
     invariant if are_in_order(pins) {
       pin.kept == visited.map(kept => Kept { ..kept, born: rank(pins, kept.born) })

@@ -619,7 +619,7 @@ pub fn Precincts.pin(edit self) -> Epoch {
     if (old self).agrees_with(tallies) { @agrees_with(tallies) }
   }
 
-  claim identical(@standings, old @standings) and @history.adds_reader_to(old @history, result)
+  claim identical(@standings, old @standings) and @history.adds_moment_to(old @history, result)
 
   @history.pin()
 }
@@ -627,7 +627,7 @@ pub fn Precincts.pin(edit self) -> Epoch {
 pub simd fn Precincts.unpin(edit self, epoch: Epoch, edit tallies: Tallies) {
   proved require @agrees_with(tallies)
   claim @agrees_with(tallies) and tallies.shows_same_as(old tallies)
-  claim identical(@standings, old @standings) and @history.removes_reader_from(old @history, epoch)
+  claim identical(@standings, old @standings) and @history.removes_moment_from(old @history, epoch)
 
   unseen = @history.unpin(epoch)
   for i, kept in unseen {

@@ -12,7 +12,7 @@ import ./atlas {
   Atlas, blank_epoch, kept_area_is_seen, list_of, look_different, same_areas_show_the_same,
 }
 import ./definitions
-import ./history { Epoch, Link, renumbering_keeps_readers }
+import ./history { Epoch, Link, renumbering_keeps_moments }
 import ./precincts {
   Precincts, are_in_order, is_change, is_summary_of, is_total_of, place_is_for_a_reader,
   total_is_at_place, votes_are_for_a_reader,
@@ -60,14 +60,14 @@ pub unique port type Results {
   claim @atlas.history.unseen.is_empty()
   // An epoch is pinned once for each open moment that sees it, and so only while there is one.
   claim every epoch: Epoch {
-    @precincts.history.readers_of(epoch) == precinct_readers(@readers.values(), epoch)
+    @precincts.history.moment_count(epoch) == precinct_moments(@readers.values(), epoch)
   }
   claim every epoch: Epoch {
-    @tallies.history.readers_of(epoch) == tally_readers(@readers.values(), epoch)
+    @tallies.history.moment_count(epoch) == tally_moments(@readers.values(), epoch)
   }
   claim every epoch: Epoch {
     epoch == blank_epoch
-      or @atlas.history.readers_of(epoch) == atlas_readers(@readers.values(), epoch)
+      or @atlas.history.moment_count(epoch) == atlas_moments(@readers.values(), epoch)
   }
   // Its pins show each open snapshot the reports that stood when it was opened, and their totals.
   claim every view in @readers.values() { @precincts.shows(view.precincts, view.standings) }
@@ -325,21 +325,21 @@ fn Results.renumber(edit self) {
   @atlas.renumber()
   proof {
     (was, now) = (before.readers.values(), @readers.values())
-    renumbering_keeps_readers(
+    renumbering_keeps_moments(
       before.precincts.history,
       @precincts.history,
       was,
       now,
       view => view.precincts,
     )
-    renumbering_keeps_readers(
+    renumbering_keeps_moments(
       before.tallies.history,
       @tallies.history,
       was,
       now,
       view => view.tallies,
     )
-    renumbering_keeps_atlas_readers(before.atlas, @atlas, was, now)
+    renumbering_keeps_atlas_moments(before.atlas, @atlas, was, now)
   }
 }
 
@@ -357,7 +357,7 @@ pub fn Results.close(edit self, snapshot: Snapshot) fails NotOpen {
 
   spec before = self
   view = @readers.close(snapshot) else return
-  proof one_reader_leaves(before.readers.values(), @readers.values(), view)
+  proof one_moment_closes(before.readers.values(), @readers.values(), view)
   @precincts.unpin(view.precincts, edit @tallies)
   @tallies.unpin(view.tallies)
   @atlas.unpin(view.atlas)
@@ -366,8 +366,8 @@ pub fn Results.close(edit self, snapshot: Snapshot) fails NotOpen {
   }
 
   prove every other in @readers.values() {
-    @precincts.history.readers_of(other.precincts) > 0
-      and @tallies.history.readers_of(other.tallies) > 0
+    @precincts.history.moment_count(other.precincts) > 0
+      and @tallies.history.moment_count(other.tallies) > 0
       and @atlas.history.is_pinned(other.atlas)
   }
 

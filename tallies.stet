@@ -277,13 +277,13 @@ inline fn merge_if_repeated(edit history: History<Page>, edit page: Version<Page
 }
 
 pub fn Tallies.pin(edit self) -> Epoch {
-  claim @history.adds_reader_to(old @history, result)
+  claim @history.adds_moment_to(old @history, result)
 
   @history.pin()
 }
 
 pub fn Tallies.unpin(edit self, epoch: Epoch) {
-  claim @history.removes_reader_from(old @history, epoch)
+  claim @history.removes_moment_from(old @history, epoch)
 
   unseen = @history.unpin(epoch)
 

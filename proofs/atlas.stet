@@ -26,9 +26,9 @@ spec fn has_no_leftovers(history: History<Area?>) -> Bool {
   }
 }
 
-// They have the same readers, who can't tell their slots apart.
+// They have the same open moments, which can't tell their slots apart.
 spec fn look_the_same(a: History<Area?>, b: History<Area?>) -> Bool {
-  a.has_readers_of(b) and every epoch: Epoch {
+  a.has_same_moment_counts(b) and every epoch: Epoch {
     every number: SlotNumber {
       (one, other) = (a.value_in(epoch, number), b.value_in(epoch, number))
       (one is none) == (other is none) and are_same(unwrapped(one), unwrapped(other))

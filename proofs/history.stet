@@ -9,7 +9,7 @@ data Head<V: Owned + Copy> { born: Epoch, older: Link, first: Epoch, value: V }
 data Span { key: u32, until: Epoch, is_live: Bool }
 
 // A full copy of the table, from when an epoch was pinned.
-spec data FullCopy<V: Owned + Copy> { readers: Int, heads: SpecMap<u32, Head<V>> }
+spec data FullCopy<V: Owned + Copy> { moment_count: Int, heads: SpecMap<u32, Head<V>> }
 
 spec fn with_slot<V: Owned + Copy>(
   heads: SpecMap<u32, Head<V>>,
@@ -24,12 +24,12 @@ spec fn with_slot<V: Owned + Copy>(
   })
 }
 
-spec fn with_readers<V: Owned + Copy>(
+spec fn with_moment_count<V: Owned + Copy>(
   copies: SpecMap<Epoch, FullCopy<V>>,
   pin: Pin,
 ) -> SpecMap<Epoch, FullCopy<V>> {
   full = copies.get(pin.epoch) else return copies
-  copies.with_entry(pin.epoch, FullCopy { ..full, readers: pin.readers })
+  copies.with_entry(pin.epoch, FullCopy { ..full, moment_count: pin.moment_count })
 }
 
 // The copies from a version's birth up to `end` have another value for its key.
@@ -39,7 +39,10 @@ spec fn with_value<V: Owned + Copy>(
   value: V,
   end: Epoch,
 ) -> SpecMap<Epoch, FullCopy<V>> {
-  claim every epoch: Epoch { result.get(epoch)?.readers == copies.get(epoch)?.readers }
+  claim every epoch: Epoch {
+    result.get(epoch)?.moment_count == copies.get(epoch)?.moment_count
+  }
+
   claim every epoch: Epoch {
     every key: u32 {
       if result.get(epoch) is some(now) and copies.get(epoch) is some(was) {
@@ -163,8 +166,8 @@ proof fn count_renumbered(listed: [Kept], pins: [Pin], kept: Kept, born: Epoch) 
     == if rank(pins, born) == kept.born { listed.count_of(Kept { ..kept, born }) } else { 0 }
 }
 
-// If each reader renumbers their own epoch, the pins still have just those readers.
-pub proof fn renumbering_keeps_readers<V: Owned + Copy, R: Exact>(
+// If each open moment renumbers its own epoch, the pins still count just those moments.
+pub proof fn renumbering_keeps_moments<V: Owned + Copy, R: Exact>(
   before: History<V>,
   after: History<V>,
   was: [R],
@@ -173,20 +176,20 @@ pub proof fn renumbering_keeps_readers<V: Owned + Copy, R: Exact>(
 ) {
   require after.is_renumbering_of(before)
   require every epoch: Epoch {
-    before.readers_of(epoch) == was.count(reader => epoch_of(reader) == epoch)
+    before.moment_count(epoch) == was.count(view => epoch_of(view) == epoch)
   }
 
   require now.size == was.size,
-    every i, reader in was { epoch_of(now[i]) == before.rank_of(epoch_of(reader)) }
+    every i, view in was { epoch_of(now[i]) == before.rank_of(epoch_of(view)) }
   claim every at: Epoch {
-    after.readers_of(at) == now.count(reader => epoch_of(reader) == at)
+    after.moment_count(at) == now.count(view => epoch_of(view) == at)
   }
 
   prove every at: Epoch {
-    after.readers_of(at) == now.count(reader => epoch_of(reader) == at)
+    after.moment_count(at) == now.count(view => epoch_of(view) == at)
   } by {
-    prove every i, reader in was {
-      (epoch_of(now[i]) == at) == (before.epoch_of_rank(at) == epoch_of(reader))
+    prove every i, view in was {
+      (epoch_of(now[i]) == at) == (before.epoch_of_rank(at) == epoch_of(view))
     }
   }
 }

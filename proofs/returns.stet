@@ -2,42 +2,43 @@
 
 part of returns
 
-spec fn precinct_readers(views: [View], epoch: Epoch) -> Int {
+// Each open moment has one view, so these count the moments that see an epoch of each history.
+spec fn precinct_moments(views: [View], epoch: Epoch) -> Int {
   views.count(view => view.precincts == epoch)
 }
 
-spec fn tally_readers(views: [View], epoch: Epoch) -> Int {
+spec fn tally_moments(views: [View], epoch: Epoch) -> Int {
   views.count(view => view.tallies == epoch)
 }
 
-spec fn atlas_readers(views: [View], epoch: Epoch) -> Int {
+spec fn atlas_moments(views: [View], epoch: Epoch) -> Int {
   views.count(view => view.atlas == epoch)
 }
 
-proof fn one_reader_leaves(was: [View], now: [View], gone: View) {
+proof fn one_moment_closes(was: [View], now: [View], gone: View) {
   require is_permutation(now + [gone], was)
   claim every epoch: Epoch {
-    precinct_readers(now, epoch) == precinct_readers(was, epoch) - Int(gone.precincts == epoch)
+    precinct_moments(now, epoch) == precinct_moments(was, epoch) - Int(gone.precincts == epoch)
   }
 
   claim every epoch: Epoch {
-    tally_readers(now, epoch) == tally_readers(was, epoch) - Int(gone.tallies == epoch)
+    tally_moments(now, epoch) == tally_moments(was, epoch) - Int(gone.tallies == epoch)
   }
 
   claim every epoch: Epoch {
-    atlas_readers(now, epoch) == atlas_readers(was, epoch) - Int(gone.atlas == epoch)
+    atlas_moments(now, epoch) == atlas_moments(was, epoch) - Int(gone.atlas == epoch)
   }
 
-  claim every view in now { atlas_readers(now, view.atlas) > 0 }
+  claim every view in now { atlas_moments(now, view.atlas) > 0 }
   claim every view in now {
-    precinct_readers(now, view.precincts) > 0 and tally_readers(now, view.tallies) > 0
+    precinct_moments(now, view.precincts) > 0 and tally_moments(now, view.tallies) > 0
   }
 }
 
-proof fn renumbering_keeps_atlas_readers(before: Atlas, after: Atlas, was: [View], now: [View]) {
+proof fn renumbering_keeps_atlas_moments(before: Atlas, after: Atlas, was: [View], now: [View]) {
   require after.history.is_renumbering_of(before.history)
   require every epoch: Epoch {
-    epoch == blank_epoch or before.history.readers_of(epoch) == atlas_readers(was, epoch)
+    epoch == blank_epoch or before.history.moment_count(epoch) == atlas_moments(was, epoch)
   }
 
   require now.size == was.size,
@@ -46,7 +47,7 @@ proof fn renumbering_keeps_atlas_readers(before: Atlas, after: Atlas, was: [View
     }
 
   claim every at: Epoch {
-    at == blank_epoch or after.history.readers_of(at) == atlas_readers(now, at)
+    at == blank_epoch or after.history.moment_count(at) == atlas_moments(now, at)
   } by {
     prove every i, view in was {
       (now[i].atlas == at) == (before.history.epoch_of_rank(at) == view.atlas)
