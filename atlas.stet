@@ -120,8 +120,9 @@ pub spec fn Atlas.has_newest_of(self, other: Atlas) -> Bool {
   every id: AreaId { identical(@newest(id), other.newest(id)) }
 }
 
-// Each epoch that's pinned in both sees the same areas.
-pub spec fn Atlas.shows_same_as(self, other: Atlas) -> Bool {
+// Each epoch that's pinned in both sees like areas. No read can tell them apart, though they may
+// not be identical.
+pub spec fn Atlas.shows_like_areas(self, other: Atlas) -> Bool {
   every epoch: Epoch {
     every id: AreaId {
       if @history.is_pinned(epoch) and other.history.is_pinned(epoch) {
@@ -131,13 +132,13 @@ pub spec fn Atlas.shows_same_as(self, other: Atlas) -> Bool {
   }
 }
 
-pub spec fn Atlas.has_pins_of(self, other: Atlas) -> Bool {
-  @history.has_same_moment_counts(other.history) and @shows_same_as(other)
+pub spec fn Atlas.has_like_pins(self, other: Atlas) -> Bool {
+  @history.has_same_moment_counts(other.history) and @shows_like_areas(other)
 }
 
 // Only the newest areas' sums may have changed.
 pub spec fn Atlas.is_only_recounted(self, before: Atlas) -> Bool {
-  @has_pins_of(before)
+  @has_like_pins(before)
     and @history.unseen == before.history.unseen
     and every id: AreaId { list_of(@newest(id)) == list_of(before.newest(id)) }
 }
@@ -184,7 +185,7 @@ pub fn Atlas.already_has(self, definition: AreaDefinition) -> Bool {
 pub fn Atlas.set(edit self, id: AreaId, take area: Area?) {
   proved require @history.unseen.is_empty()
   proved require if area is some(added) { added.summary.area == id }
-  claim identical(@newest(id), old area) and @has_pins_of(old self)
+  claim identical(@newest(id), old area) and @has_like_pins(old self)
   claim every other: AreaId {
     other == id or identical(@newest(other), (old self).newest(other))
   }
@@ -241,7 +242,7 @@ fn remove_members(edit members: Members, precincts: [PrecinctId], number: SlotNu
 
 fn Atlas.acquire_slot(edit self, id: AreaId) -> SlotNumber {
   proved require @numbers.get(id) is none
-  claim @numbers.get(id) == result and @has_newest_of(old self) and @has_pins_of(old self)
+  claim @numbers.get(id) == result and @has_newest_of(old self) and @has_like_pins(old self)
 
   number = @free.pop() else SlotNumber(@slots.size)
   if number == @slots.size {
@@ -256,7 +257,7 @@ fn Atlas.acquire_slot(edit self, id: AreaId) -> SlotNumber {
 }
 
 fn Atlas.release_if_unused(edit self, number: SlotNumber) {
-  claim @has_newest_of(old self) and @has_pins_of(old self)
+  claim @has_newest_of(old self) and @has_like_pins(old self)
 
   if @slots[number].value is not none or @slots[number].older < unwritten { return }
 
@@ -269,7 +270,7 @@ fn Atlas.release_if_unused(edit self, number: SlotNumber) {
 // Brings each of a precinct's areas from its earlier counts to its new ones.
 pub fn Atlas.recount(edit self, precinct: PrecinctId, before: [Count], after: [Count]) {
   proved require @history.unseen.is_empty()
-  claim @is_recount_of(old self, precinct, before, after) and @has_pins_of(old self)
+  claim @is_recount_of(old self, precinct, before, after) and @has_like_pins(old self)
 
   numbers = slots_with(@members, precinct)
   for i, number in numbers {
@@ -329,7 +330,7 @@ pub inline fn Atlas.pin(edit self) -> Epoch {
 
 pub inline fn Atlas.unpin(edit self, epoch: Epoch) {
   proved require @history.unseen.is_empty()
-  claim @history.unseen.is_empty() and @has_newest_of(old self) and @shows_same_as(old self)
+  claim @history.unseen.is_empty() and @has_newest_of(old self) and @shows_like_areas(old self)
   claim every other: Epoch {
     @history.moment_count(other)
       == (old @history).moment_count(other) - Int(other == epoch and epoch != blank_epoch)
@@ -340,7 +341,7 @@ pub inline fn Atlas.unpin(edit self, epoch: Epoch) {
 
 fn Atlas.reclaim(edit self, epoch: Epoch) {
   proved require @history.unseen.is_empty() and epoch != blank_epoch
-  claim @history.unseen.is_empty() and @has_newest_of(old self) and @shows_same_as(old self)
+  claim @history.unseen.is_empty() and @has_newest_of(old self) and @shows_like_areas(old self)
   claim every other: Epoch {
     @history.moment_count(other) == (old @history).moment_count(other) - Int(other == epoch)
   }
@@ -359,7 +360,7 @@ fn Atlas.discard(edit self, kept: Kept) {
   proved require @history.unseen.first() == kept
   proved require every other in @history.unseen[1..] { other.key != kept.key }
   claim @history.unseen == (old @history.unseen)[1..]
-  claim @has_newest_of(old self) and @has_pins_of(old self)
+  claim @has_newest_of(old self) and @has_like_pins(old self)
 
   older = @history.older_than(kept.link)
   @history.discard(edit @slots[kept.key], kept)

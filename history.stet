@@ -142,11 +142,11 @@ pub type History<V: Owned + Copy> {
   }
   // A version is held only if a pin needs it, or it's about to be discarded, and never both.
   claim every link: Link {
-    if @kept_at(link) is some(kept) { @is_needed(kept) or @unseen.count_of(kept) > 0 }
+    if @kept_at_link(link) is some(kept) { @is_needed(kept) or @unseen.count_of(kept) > 0 }
   }
   claim every kept: Kept {
     @unseen.count_of(kept)
-      <= Int((@until(kept) > 0 or @kept_at(kept.link) == kept) and not @is_needed(kept))
+      <= Int((@until(kept) > 0 or @kept_at_link(kept.link) == kept) and not @is_needed(kept))
   }
   claim every method except [unpin, remove_pin, discard, hand_over] { @unseen == old @unseen }
   claim every method except [prepare_write, keep_copy, discard, merge] {
@@ -154,7 +154,7 @@ pub type History<V: Owned + Copy> {
   }
   // What a pinned epoch sees never changes, unless the caller merges versions that aren't
   // identical.
-  claim every pub method except [pin, unpin, renumber, merge] { @has_pins_of(old self) }
+  claim every pub method except [pin, unpin, renumber, merge] { @has_identical_pins(old self) }
 
 // The value that's in a key's slot.
 pub spec fn History.newest(self, key: u32) -> V? { @heads.get(key)?.value }
@@ -171,8 +171,8 @@ pub spec fn History.moment_count(self, epoch: Epoch) -> Int {
   if @copies.get(epoch) is some(full) { full.moment_count } else { 0 }
 }
 
-// The same epochs are pinned, by as many moments, and they see the same values.
-pub spec fn History.has_pins_of(self, other: History<V>) -> Bool {
+// The same epochs are pinned, by as many moments, and they see identical values.
+pub spec fn History.has_identical_pins(self, other: History<V>) -> Bool {
   identical(@copies, other.copies) and @now == other.now
 }
 
@@ -296,7 +296,7 @@ pub spec fn History.is_needed(self, kept: Kept) -> Bool {
 }
 
 // The version at a link, or none if that room is free.
-pub spec fn History.kept_at(self, link: Link) -> Kept? {
+pub spec fn History.kept_at_link(self, link: Link) -> Kept? {
   if @stored_at(link) is some((key, _)) {
     Kept { key, born: @versions[link].born, link }
   } else {
@@ -396,7 +396,7 @@ pub inline fn History.finish_write(edit self, slot: Version<V>) {
 inline fn History.keep_copy(edit self, edit slot: Version<V>) {
   proved require @is_head(slot) and @pins.last() is some(pin) and pin.epoch >= slot.born
   claim @is_head(slot) and identical(slot, Version { ..old slot, born: @now, older: slot.older })
-  claim @has_other_heads_of(old self, slot.owner) and @has_pins_of(old self)
+  claim @has_other_heads_of(old self, slot.owner) and @has_identical_pins(old self)
   claim (old self).stored_at(slot.older) is none
   claim identical(@stored_at(slot.older), some((slot.owner, slot.value)))
   claim every at: Link {
@@ -641,7 +641,7 @@ pub spec fn History.has_same_moment_counts(self, other: History<V>) -> Bool {
 // The pins see what they did, except that any that saw the value at a link may see this one.
 pub spec fn History.shows_in_place_of(self, before: History<V>, link: Link, value: V) -> Bool {
   @has_same_moment_counts(before)
-    and (@has_pins_of(before) or not identical(before.value_at(link), some(value)))
+    and (@has_identical_pins(before) or not identical(before.value_at(link), some(value)))
     and every epoch: Epoch {
       every key: u32 {
         identical(@value_in(epoch, key), before.value_in(epoch, key))
@@ -691,7 +691,7 @@ fn History.hand_over(edit self, edit slot: Version<V>, kept: Kept) {
   @unseen = proof_only([kept] + @unseen)
   spec heir = Kept { ..kept, link }
   spec was = before.with_own_birth(heir)
-  prove before.kept_at(kept.link) == kept and before.is_needed(kept)
+  prove before.kept_at_link(kept.link) == kept and before.is_needed(kept)
   prove every other: Kept {
     other == kept or other.link == link or @until(other) == before.until(other)
   }

@@ -2,16 +2,16 @@
 
 data OpenMoment<T: Plain> { snapshots: Int, value: T }
 
-// Most snapshots are of the moment that was added last. It's kept out of the map, since hashing
+// Most snapshots are of the moment with the highest number. It's kept out of the map, since hashing
 // would make opening and closing one a third slower.
 pub type Moments<T: Plain> {
-  pub readonly newest_number: Int = 0,
-  newest: OpenMoment<T>? = none,
+  pub readonly highest_number: Int = 0,
+  highest: OpenMoment<T>? = none,
   older: Map<Int, OpenMoment<T>> = Map(),
 }
-  claim every number, moment in @older { number < @newest_number and moment.snapshots > 0 }
-  claim if @newest is some(moment) { moment.snapshots > 0 }
-  claim every method except [add, find] { @newest_number == old @newest_number }
+  claim every number, moment in @older { number < @highest_number and moment.snapshots > 0 }
+  claim if @highest is some(moment) { moment.snapshots > 0 }
+  claim every method except [add, find] { @highest_number == old @highest_number }
 
 pub spec fn Moments.get(self, number: Int) -> T? { @find(number)?.value }
 
@@ -20,11 +20,11 @@ pub spec fn Moments.snapshots_of(self, number: Int) -> Int { @find(number)?.snap
 // Each open moment's value, in no particular order.
 pub spec fn Moments.values(self) -> [T] {
   older = @older.entry_list().map(entry => entry.value.value)
-  if @newest is some(moment) { older + [moment.value] } else { older }
+  if @highest is some(moment) { older + [moment.value] } else { older }
 }
 
 pub fn Moments.new() -> Moments<T> {
-  claim result.newest_number == 0 and result.values().is_empty()
+  claim result.highest_number == 0 and result.values().is_empty()
   claim every number: Int { result.get(number) is none }
 
   Moments {}
@@ -32,16 +32,16 @@ pub fn Moments.new() -> Moments<T> {
 
 // Adds a moment that has one snapshot.
 pub inline fn Moments.add(edit self, number: Int, value: T) {
-  proved require number >= @newest_number and @get(number) is none
-  claim @newest_number == number and identical(@values(), (old self).values() + [value])
+  proved require number >= @highest_number and @get(number) is none
+  claim @highest_number == number and identical(@values(), (old self).values() + [value])
   claim every other: Int {
     identical(@get(other), if other == number { some(value) } else { (old self).get(other) })
       and @snapshots_of(other) == (old self).snapshots_of(other) + Int(other == number)
   }
 
-  if @newest is some(moment) { @older[@newest_number] = moment }
-  @newest_number = number
-  @newest = OpenMoment { snapshots: 1, value }
+  if @highest is some(moment) { @older[@highest_number] = moment }
+  @highest_number = number
+  @highest = OpenMoment { snapshots: 1, value }
 }
 
 // Counts one more snapshot of a moment and returns its value, or returns none if it isn't open.
@@ -79,7 +79,7 @@ pub inline fn Moments.release(edit self, number: Int) -> Bool {
     return false
   }
 
-  if number == @newest_number { @newest = none } else { _ = @older.swap_remove(number) }
+  if number == @highest_number { @highest = none } else { _ = @older.swap_remove(number) }
   true
 }
 
@@ -92,13 +92,13 @@ pub fn Moments.edit_each(edit self, edited: pure fn(T) -> T) {
   claim @values().size == (old self).values().size
   claim every i, value in (old self).values() { identical(@values()[i], edited(value)) }
 
-  if edit @newest is some(moment) { moment.value = edited(moment.value) }
+  if edit @highest is some(moment) { moment.value = edited(moment.value) }
   for _, edit moment in @older { moment.value = edited(moment.value) }
 }
 
 inline fn Moments.find(self, number: Int) -> edit OpenMoment<T>? {
-  if number < @newest_number { return @older.get(number) }
-  if number == @newest_number and edit @newest is some(moment) { moment } else { none }
+  if number < @highest_number { return @older.get(number) }
+  if number == @highest_number and edit @highest is some(moment) { moment } else { none }
 }
 
 pub proof fn each_value_has_a_number<T: Plain>(moments: Moments<T>) {
@@ -107,7 +107,7 @@ pub proof fn each_value_has_a_number<T: Plain>(moments: Moments<T>) {
   }
 
   prove every i, value in moments.values() {
-    number = moments.older.entry_list().get(i)?.key else moments.newest_number
+    number = moments.older.entry_list().get(i)?.key else moments.highest_number
     identical(moments.get(number), some(value))
   }
 }

@@ -46,12 +46,15 @@ fn Pin.forget(edit self, version: Kept, edit positions: List<u32>) {
 
   last = @pop()
   size = u32(@full_chunks.size * chunk_size + @latest.size)
-  for at in @noted..size { note_position(edit positions, @kept_at(at), at) }
+  for at in @noted..size { note_position(edit positions, @kept_at_position(at), at) }
   @noted = size
   if last == version { return }
 
   at = positions[version.link]
-  if @replace_at(at, last) != version { panic("the pin keeps the version at its noted position") }
+  if @replace_at_position(at, last) != version {
+    panic("the pin keeps the version at its noted position")
+  }
+
   note_position(edit positions, last, at)
 }
 
@@ -62,13 +65,13 @@ fn note_position(edit positions: List<u32>, version: Kept, at: u32) {
   positions[version.link] = at
 }
 
-fn Pin.kept_at(self, at: Int) -> Kept {
+fn Pin.kept_at_position(self, at: Int) -> Kept {
   if @full_chunks.get(at / chunk_size) is some(chunk) { return chunk[at % chunk_size] }
   @latest[at % chunk_size]
 }
 
 // Returns the version that was there.
-fn Pin.replace_at(edit self, at: u32, version: Kept) -> Kept {
+fn Pin.replace_at_position(edit self, at: u32, version: Kept) -> Kept {
   claim @epoch == old @epoch and @moment_count == old @moment_count
   claim every kept: Kept {
     @kept.count_of(kept) + Int(kept == result) == (old @kept).count_of(kept) + Int(kept == version)

@@ -83,7 +83,7 @@ pub type Precincts {
       }
     }
   }
-  claim every method except [pin, unpin, renumber] { @history.has_pins_of(old @history) }
+  claim every method except [pin, unpin, renumber] { @history.has_identical_pins(old @history) }
   claim every method except [unpin, discard, unlink] { @history.unseen == old @history.unseen }
 
 spec fn Precincts.is_backed_by(self, tallies: Tallies) -> Bool { are_backed(@ballots, tallies) }
@@ -136,7 +136,7 @@ pub simd fn Precincts.apply(
 ) -> List<Outcome> {
   proved require @agrees_with(tallies) and atlas.adds_up(@standings)
   proved require atlas.history.unseen.is_empty()
-  claim @agrees_with(tallies) and tallies.history.has_pins_of(old tallies.history)
+  claim @agrees_with(tallies) and tallies.history.has_identical_pins(old tallies.history)
   claim atlas.adds_up(@standings) and atlas.is_only_recounted(old atlas)
   claim result.size == batch.size
   claim result.has(:applied) or identical(@standings, old @standings)
@@ -183,7 +183,7 @@ inline fn Precincts.apply_with_areas(
 ) -> Outcome {
   proved require @agrees_with(tallies) and atlas.adds_up(@standings)
   proved require atlas.history.unseen.is_empty()
-  claim @agrees_with(tallies) and tallies.history.has_pins_of(old tallies.history)
+  claim @agrees_with(tallies) and tallies.history.has_identical_pins(old tallies.history)
   claim atlas.adds_up(@standings) and atlas.is_only_recounted(old atlas)
   claim result == outcome_of(report, (old @standings).report(report.precinct))
   claim if result is :applied { @has_applied(report, old self) } else { identical(self, old self) }
@@ -200,7 +200,7 @@ inline fn Precincts.apply_with_areas(
 
 inline fn Precincts.apply_report(edit self, report: Report, edit tallies: Tallies) -> Outcome {
   proved require @agrees_with(tallies)
-  claim @agrees_with(tallies) and tallies.history.has_pins_of(old tallies.history)
+  claim @agrees_with(tallies) and tallies.history.has_identical_pins(old tallies.history)
   claim result == outcome_of(report, (old @standings).report(report.precinct))
   claim if result is :applied {
     @has_applied(report, old self)
@@ -242,7 +242,7 @@ inline fn Precincts.correct(
     and standing.revision < report.revision
     and has_same_candidates == (standing.candidates() == report.candidates())
   proved require @agrees_with(tallies)
-  claim @agrees_with(tallies) and tallies.history.has_pins_of(old tallies.history)
+  claim @agrees_with(tallies) and tallies.history.has_identical_pins(old tallies.history)
   claim @has_applied(report, old self)
 
   replaced = @newest.slots[at]
@@ -338,7 +338,7 @@ fn Precincts.has_votes(self, row: Row, counts: [Count]) -> Bool {
 inline fn Precincts.add_first(edit self, report: Report, edit tallies: Tallies) {
   proved require @standings.report(report.precinct) is none
   proved require @agrees_with(tallies)
-  claim @agrees_with(tallies) and tallies.history.has_pins_of(old tallies.history)
+  claim @agrees_with(tallies) and tallies.history.has_identical_pins(old tallies.history)
   claim @has_applied(report, old self)
 
   row = @make_row(report, edit tallies)
@@ -464,7 +464,8 @@ inline fn Precincts.tally_changes(edit self, before: Row, after: Row, edit talli
       )
     }
 
-    invariant tallies.has_places_of(at_first) and tallies.history.has_pins_of(at_first.history)
+    invariant tallies.has_places_of(at_first)
+      and tallies.history.has_identical_pins(at_first.history)
 
     tallies.add(places[i], Int(after.lanes[i]) - Int(before.lanes[i]), precincts: 0)
   })
@@ -491,7 +492,8 @@ fn Precincts.tally_any_changes(edit self, before: Row, after: Row, edit tallies:
 inline fn Precincts.tally_pairs(self, before: Row, after: Row, edit tallies: Tallies) {
   proved require @is_backed_by(tallies) and @owns(before) and @owns(after)
   claim totals_follow(old tallies, tallies, before, after)
-  claim tallies.has_places_of(old tallies) and tallies.history.has_pins_of(old tallies.history)
+  claim tallies.has_places_of(old tallies)
+    and tallies.history.has_identical_pins(old tallies.history)
 
   (old_places, new_places) = (@ballots.places(before.ballot), @ballots.places(after.ballot))
   var next: ProofOnly<Int> = proof_only(0)
@@ -508,7 +510,8 @@ inline fn Precincts.tally_pairs(self, before: Row, after: Row, edit tallies: Tal
       follows(at_first.newest(at), tallies.newest(at), before.share_of(at), share)
     }
 
-    invariant tallies.has_places_of(at_first) and tallies.history.has_pins_of(at_first.history)
+    invariant tallies.has_places_of(at_first)
+      and tallies.history.has_identical_pins(at_first.history)
 
     (old_votes, new_votes) = (@votes_at(before, i), @votes_at(after, j))
     place = if j is some(at) {

@@ -32,7 +32,7 @@ data Reader<T: Plain> { moment: Int, value: T }
 
 pub type Readers<T: Plain> { pub readonly table: u64, held: IdMap<Reader<T>>, moments: Moments<T> }
   claim every method { @table == old @table }
-  claim every method except [open] { @newest_moment() == (old self).newest_moment() }
+  claim every method except [open] { @highest_opened() == (old self).highest_opened() }
   // A moment counts just its open snapshots, and they all have its value.
   claim every moment: Int { @moments.snapshots_of(moment) == count_at(@held, moment) }
   claim every reader in @held.values { identical(@at(reader.moment), some(reader.value)) }
@@ -41,8 +41,8 @@ spec fn count_at<T: Plain>(held: IdMap<Reader<T>>, moment: Int) -> Int {
   held.values.count(reader => reader.moment == moment)
 }
 
-// No later moment has been opened.
-pub spec fn Readers.newest_moment(self) -> Int { @moments.newest_number }
+// The highest moment that has ever been opened. The table's latest moment may be higher still.
+pub spec fn Readers.highest_opened(self) -> Int { @moments.highest_number }
 
 // What a moment's snapshots hold, or none if it has no open one.
 pub spec fn Readers.at(self, moment: Int) -> T? { @moments.get(moment) }
@@ -60,7 +60,7 @@ pub spec fn Readers.has_others_of(self, before: Readers<T>, changed: Snapshot) -
 pub spec fn Readers.values(self) -> [T] { @moments.values() }
 
 pub fn Readers.new(table: u64) -> Readers<T> {
-  claim result.table == table and result.values().is_empty() and result.newest_moment() == 0
+  claim result.table == table and result.values().is_empty() and result.highest_opened() == 0
   claim every moment: Int { result.at(moment) is none }
 
   Readers { table, held: IdMap.new(), moments: Moments.new() }
@@ -90,10 +90,10 @@ inline fn Readers.reader(self, snapshot: Snapshot) -> read Reader<T>? {
   @held.get(Id.from_number(snapshot.id))
 }
 
-// Opens a snapshot of the newest moment, which has none yet.
+// Opens a snapshot of the table's latest moment, which has none open.
 pub inline fn Readers.open(edit self, moment: Int, value: T) -> Snapshot {
-  proved require moment >= @newest_moment() and @at(moment) is none
-  claim identical(@values(), (old self).values() + [value]) and @newest_moment() == moment
+  proved require moment >= @highest_opened() and @at(moment) is none
+  claim identical(@values(), (old self).values() + [value]) and @highest_opened() == moment
   claim (old self).get(result) is none and identical(@get(result), some(value))
   claim @moment_of(result) == moment and @has_others_of(old self, result)
   claim every other: Int {

@@ -48,7 +48,7 @@ pub unique port type Results {
   tallies: Tallies = Tallies.new(),
   atlas: Atlas = Atlas.new(),
   readers: Readers<View>,
-  latest_moment: Int = 0,
+  latest_moment: Int = 0,  // The one that `open` gives, whether or not anyone has opened it.
   last_epoch: Epoch = Epoch.max_value(),  // A test lowers this.
   borders: ProofOnly<Borders> = proof_only(Borders {}),
   timeline: ProofOnly<List<Contents>>,  // By moment.
@@ -94,7 +94,7 @@ pub unique port type Results {
   }
   // A number stands for the same reports and areas for good, and each snapshot that has it sees
   // them.
-  claim @timeline.size == @latest_moment + 1 and 0 <= @readers.newest_moment() <= @latest_moment
+  claim @timeline.size == @latest_moment + 1 and 0 <= @readers.highest_opened() <= @latest_moment
   claim @is_numbered(@latest_moment, Contents { standings: @latest(), borders: @borders })
   claim every method {
     every moment, was in old @timeline { identical(@timeline.get(moment), some(was)) }
@@ -664,7 +664,8 @@ internal proof fn same_moment_looks_the_same(results: Results, a: Snapshot, b: S
   claim identical(results.borders_in(a), results.borders_in(b))
 }
 
-// The views that hold pins, and that the next two speak of, are just those of open snapshots.
+// Every view is an open snapshot's. So where a claim about room says that some view sees a value,
+// an open snapshot does.
 internal proof fn closed_moments_have_no_view(results: Results) {
   claim every view in results.readers.values() {
     any snapshot: Snapshot { identical(results.readers.get(snapshot), some(view)) }

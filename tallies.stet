@@ -44,7 +44,7 @@ pub type Tallies {
   claim @history.unseen.is_empty()
   // However many moments are open, an old page is followed by another only if some total differs.
   claim has_no_repeats_but(@history, no_link)
-  claim every method except [pin, unpin, renumber] { @history.has_pins_of(old @history) }
+  claim every method except [pin, unpin, renumber] { @history.has_identical_pins(old @history) }
   claim every method except [add] { @has_totals_of(old self) }
   claim every method except [acquire, retain, release, release_all] { @has_places_of(old self) }
 
@@ -78,7 +78,7 @@ pub spec fn Tallies.has_totals_of(self, other: Tallies) -> Bool {
 
 // No total has changed, now or in any pinned epoch.
 pub spec fn Tallies.shows_same_as(self, other: Tallies) -> Bool {
-  @has_totals_of(other) and @history.has_pins_of(other.history)
+  @has_totals_of(other) and @history.has_identical_pins(other.history)
 }
 
 pub spec fn Tallies.users_of(self, place: Place) -> Int { @holders.get(place)?.users else 0 }
@@ -260,7 +260,7 @@ spec fn is_only_pruned(
     and page.owner == old_page.owner
     and identical(page.value, old_page.value)
     and history.has_other_heads_of(before, page.owner)
-    and history.has_pins_of(before)
+    and history.has_identical_pins(before)
     and has_no_repeats_but(history, no_link)
 }
 

@@ -158,7 +158,9 @@ pub proof fn same_areas_show_the_same(
   borders: Borders,
   standings: Standings,
 ) {
-  require now.shows_same_as(was), now.history.is_pinned(epoch), was.shows(epoch, borders, standings)
+  require now.shows_like_areas(was),
+    now.history.is_pinned(epoch),
+    was.shows(epoch, borders, standings)
   claim now.shows(epoch, borders, standings)
 
   prove every id: AreaId {

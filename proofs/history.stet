@@ -149,7 +149,7 @@ proof fn one_chunk_changes(was: [List<Kept>], now: [List<Kept>], at: Int) {
 
 // No other version of a key is from between two that are next to each other in its chain.
 proof fn nothing_is_between<V: Owned + Copy>(history: History<V>, older: Kept, newer: Kept) {
-  require history.kept_at(newer.link) == newer, history.kept_at(older.link) == older
+  require history.kept_at_link(newer.link) == newer, history.kept_at_link(older.link) == older
   require history.older_than(newer.link) == older.link, history.is_settled(older.key)
   require history.is_needed(older), history.is_needed(newer)
   claim every other: Kept {

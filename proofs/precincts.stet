@@ -101,7 +101,7 @@ spec fn Precincts.has_only_tallied(
   tallies_before: Tallies,
 ) -> Bool {
   @is_backed_by(tallies)
-    and tallies.history.has_pins_of(tallies_before.history)
+    and tallies.history.has_identical_pins(tallies_before.history)
     and @has_versions_of(before)
     and identical(@rows, before.rows)
 }

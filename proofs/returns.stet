@@ -56,7 +56,7 @@ proof fn renumbering_keeps_atlas_moments(before: Atlas, after: Atlas, was: [View
 }
 
 proof fn views_keep_their_areas(was: Atlas, now: Atlas, views: [View]) {
-  require now.shows_same_as(was)
+  require now.shows_like_areas(was)
   require every view in views {
     was.shows(view.atlas, view.borders, view.standings) and now.history.is_pinned(view.atlas)
   }
