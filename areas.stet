@@ -125,40 +125,31 @@ pub fn Area.candidate_totals(self) -> List<CandidateTotal> {
   })
 }
 
-pub spec fn Area.looks_like(self, other: Area) -> Bool {
-  @summary == other.summary
-    and every candidate: CandidateId { @tally(candidate) == other.tally(candidate) }
+pub spec fn list_of(area: Area?) -> List<PrecinctId>? {
+  if area is some(found) { some(found.precincts.value) } else { none }
 }
 
-// Says whether a reader who has drawn one of these has to draw the other again.
-pub fn Area.differs_from(self, other: Area) -> Bool {
-  claim result == not @looks_like(other)
-
-  @summary != other.summary or @has_total_outside(other) or other.has_total_outside(self)
+// There are two ways to compare areas. The first asks whether their figures match, which are the
+// summary and the candidates' totals. If so, a reader who has drawn one needn't draw the other.
+pub spec fn figures_match(a: Area?, b: Area?) -> Bool {
+  if a is some(one) {
+    b is some(other)
+      and one.summary == other.summary
+      and one.totals.entries() == other.totals.entries()
+  } else {
+    b is none
+  }
 }
 
-fn Area.has_total_outside(self, other: Area) -> Bool {
-  claim result == any entry in @totals.entries() { other.totals.get(entry.key) != entry.value }
-
-  @totals.iter().any((candidate, tally) => other.totals.get(candidate) != tally)
+// The second asks whether their lists of precincts match too. If so, no read can tell them apart.
+pub spec fn figures_and_lists_match(a: Area?, b: Area?) -> Bool {
+  figures_match(a, b) and list_of(a) == list_of(b)
 }
 
-// No read can tell the two apart.
-pub spec fn Area.is_same_as(self, other: Area) -> Bool {
-  @summary == other.summary
-    and @precincts.value == other.precincts.value
-    and @totals.entries() == other.totals.entries()
-}
+pub inline fn Area.has_same_figures(self, other: Area) -> Bool {
+  claim result == figures_match(self, other)
 
-pub inline fn Area.repeats(self, other: Area) -> Bool {
-  claim result == @is_same_as(other)
-
-  // A list that they share is known to be equal without being read.
-  @summary == other.summary and @precincts == other.precincts and @has_totals_of(other)
-}
-
-fn Area.has_totals_of(self, other: Area) -> Bool {
-  claim result == (@totals.entries() == other.totals.entries())
+  if @summary != other.summary { return false }
 
   var others = other.totals.iter()
   for entry in @totals.iter() {
@@ -168,4 +159,11 @@ fn Area.has_totals_of(self, other: Area) -> Bool {
   }
 
   others.next() is none
+}
+
+pub inline fn Area.has_same_figures_and_list(self, other: Area) -> Bool {
+  claim result == figures_and_lists_match(self, other)
+
+  // A list that they share is known to be equal without being read.
+  @has_same_figures(other) and @precincts == other.precincts
 }

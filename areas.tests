@@ -38,3 +38,24 @@ test "withdrawn counts leave nothing behind" {
   expect area.summary == AreaSummary { area: 10, votes: 0, precincts_reporting: 0, precincts: 3 }
   expect area.totals.is_empty()
 }
+
+fn area_of_one_report(precinct: PrecinctId, pairs: [(CandidateId, u32)]) -> Area {
+  var area = Area.new(AreaDefinition.new(10, [precinct]))
+  area.recount([], counts(pairs))
+  area
+}
+
+test "areas can have the same figures without the same list" {
+  area = area_of_one_report(1, [(1, 40)])
+  precinct: PrecinctId = each(1, 2)
+  other = area_of_one_report(precinct, [(1, 40)])
+  expect area.has_same_figures(other)
+  expect area.has_same_figures_and_list(other) == (precinct == 1)
+}
+
+test "a candidate with no votes is part of the figures, at either end of either area's totals" {
+  area = area_of_one_report(1, [(1, 40)])
+  other = area_of_one_report(1, [(1, 40), (each(0, 2), 0)])
+  expect not area.has_same_figures(other) and not other.has_same_figures(area)
+  expect not area.has_same_figures_and_list(other)
+}

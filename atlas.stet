@@ -8,7 +8,8 @@
 part proofs/atlas
 
 import sorted { SortedMap }
-import ./areas { Area, AreaSummary, area_follows_report, same_area_adds_up }
+import ./areas { Area, AreaSummary, area_follows_report, figures_and_lists_match, figures_match }
+import ./areas { list_of, same_area_adds_up }
 import ./definitions { AreaDefinition, AreaId }
 import ./history { Epoch, History, Kept, Link, Version, held_value_is_seen, pins_see_only_head }
 import ./history { no_link, unwritten, unwritten_key_is_unseen }
@@ -97,21 +98,13 @@ pub spec fn Atlas.shows(self, epoch: Epoch, borders: Borders, standings: Standin
     }
 }
 
-pub spec fn list_of(area: Area?) -> List<PrecinctId>? {
-  if area is some(found) { some(found.precincts.value) } else { none }
-}
-
-pub spec fn are_same(a: Area?, b: Area?) -> Bool {
-  if a is some(one) { b is some(other) and one.is_same_as(other) } else { b is none }
-}
-
 // `suspect` is a version that's about to be checked, or else `no_link`.
 spec fn has_no_repeats_but(history: History<Area?>, suspect: Link) -> Bool {
   opaque
 
   every link: Link {
     if link != suspect and history.old_successor(link) is some(newer) {
-      not are_same(newer, unwrapped(history.value_at(link)))
+      not figures_and_lists_match(newer, unwrapped(history.value_at(link)))
     }
   }
 }
@@ -120,13 +113,12 @@ pub spec fn Atlas.has_newest_of(self, other: Atlas) -> Bool {
   every id: AreaId { identical(@newest(id), other.newest(id)) }
 }
 
-// Each epoch that's pinned in both sees like areas. No read can tell them apart, though they may
-// not be identical.
+// Each epoch that's pinned in both sees areas that no read can tell apart.
 pub spec fn Atlas.shows_like_areas(self, other: Atlas) -> Bool {
   every epoch: Epoch {
     every id: AreaId {
       if @history.is_pinned(epoch) and other.history.is_pinned(epoch) {
-        are_same(@area_in(epoch, id), other.area_in(epoch, id))
+        figures_and_lists_match(@area_in(epoch, id), other.area_in(epoch, id))
       }
     }
   }
@@ -274,7 +266,7 @@ pub fn Atlas.recount(edit self, precinct: PrecinctId, before: [Count], after: [C
 
   numbers = slots_with(@members, precinct)
   for i, number in numbers {
-    invariant identical(@numbers, old @numbers) and look_the_same(@history, old @history)
+    invariant identical(@numbers, old @numbers) and have_like_pins(@history, old @history)
     invariant every other: SlotNumber {
       if numbers[..i].has(other) {
         is_recounted((old self).newest_at(other), @newest_at(other), before, after)
@@ -385,7 +377,7 @@ inline fn merge_if_repeated(edit history: History<Area?>, edit slot: Version<Are
   claim is_only_rearranged(old history, old slot, history, slot)
   claim has_no_repeats_but(history, no_link)
   claim if link == old slot.older and history.value_at(slot.older) is some(older) {
-    not are_same(slot.value, older)
+    not figures_and_lists_match(slot.value, older)
   }
 
   if link < unwritten and is_repeat(history.successor(slot, link), history.versions[link].value) {
@@ -396,9 +388,13 @@ inline fn merge_if_repeated(edit history: History<Area?>, edit slot: Version<Are
 }
 
 inline fn is_repeat(newer: Area?, older: Area?) -> Bool {
-  claim result == are_same(newer, older)
+  claim result == figures_and_lists_match(newer, older)
 
-  if newer is some(area) { older is some(other) and area.repeats(other) } else { older is none }
+  if newer is some(area) {
+    older is some(other) and area.has_same_figures_and_list(other)
+  } else {
+    older is none
+  }
 }
 
 pub fn Atlas.now(self) -> Epoch { @history.now }
@@ -473,21 +469,13 @@ pub fn Atlas.summaries(self, epoch: Epoch) -> List<AreaSummary> {
   summaries
 }
 
-pub spec fn look_different(a: Area?, b: Area?) -> Bool {
-  if a is some(one) and b is some(other) {
-    not one.looks_like(other)
-  } else {
-    a is not none or b is not none
-  }
-}
-
 // Returns the areas whose sums differ between two pinned epochs, or that only one of them has, in
 // order of id. It visits only the slots that were written in between.
 pub fn Atlas.changed(self, earlier: Epoch, later: Epoch) -> List<AreaId> {
   proved require @history.is_pinned(earlier) and @history.is_pinned(later) and earlier <= later
   claim result.is_sorted()
   claim every id: AreaId {
-    result.count_of(id) == Int(look_different(@area_in(earlier, id), @area_in(later, id)))
+    result.count_of(id) == Int(not figures_match(@area_in(earlier, id), @area_in(later, id)))
   }
 
   written = @history.replaced_between(earlier, later)
@@ -496,7 +484,7 @@ pub fn Atlas.changed(self, earlier: Epoch, later: Epoch) -> List<AreaId> {
     invariant every id: AreaId {
       ids.count_of(id)
         == if @numbers.get(id) is some(number)
-            and look_different(@seen_at(earlier, number), @seen_at(later, number)) {
+            and not figures_match(@seen_at(earlier, number), @seen_at(later, number)) {
               written[..i].count(done => done.key == number)
             } else {
               0
@@ -514,9 +502,9 @@ pub fn Atlas.changed(self, earlier: Epoch, later: Epoch) -> List<AreaId> {
 
 fn Atlas.has_changed(self, number: SlotNumber, earlier: Epoch, later: Epoch) -> Bool {
   proved require @history.is_pinned(earlier) and @history.is_pinned(later)
-  claim result == look_different(@seen_at(earlier, number), @seen_at(later, number))
+  claim result == not figures_match(@seen_at(earlier, number), @seen_at(later, number))
 
   before = @seen(number, earlier) else return @seen(number, later) is not none
   after = @seen(number, later) else return true
-  before.differs_from(after)
+  not before.has_same_figures(after)
 }

@@ -7,10 +7,8 @@ pub module
 
 part proofs/returns
 
-import ./areas { Area, area_has_the_totals, same_sums_look_alike }
-import ./atlas {
-  Atlas, blank_epoch, kept_area_is_seen, list_of, look_different, same_areas_show_the_same,
-}
+import ./areas { Area, area_has_the_totals, figures_match, list_of, sums_decide_figures }
+import ./atlas { Atlas, blank_epoch, kept_area_is_seen, same_areas_show_the_same }
 import ./definitions
 import ./history { Epoch, Link, renumbering_keeps_moments }
 import ./precincts {
@@ -617,10 +615,10 @@ pub fn Results.changed_areas(self, from: Snapshot, to: Snapshot) -> List<AreaId>
 
   (a, b) = (@view(from).atlas, @view(to).atlas)
   prove every area: AreaId {
-    look_different(@atlas.area_in(min(a, b), area), @atlas.area_in(max(a, b), area))
-      == @has_area_changed(area, from, to)
+    figures_match(@atlas.area_in(min(a, b), area), @atlas.area_in(max(a, b), area))
+      != @has_area_changed(area, from, to)
   } by {
-    changed_areas_look_different(self, area, from, to)
+    changed_areas_have_other_figures(self, area, from, to)
   }
 
   @atlas.changed(min(a, b), max(a, b))

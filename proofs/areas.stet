@@ -146,13 +146,33 @@ pub proof fn area_has_the_totals(area: Area, standings: Standings) {
   }
 }
 
-pub proof fn same_sums_look_alike(a: Area, b: Area, before: Standings, after: Standings) {
+pub proof fn sums_decide_figures(a: Area, b: Area, before: Standings, after: Standings) {
   require a.adds_up(before), b.adds_up(after), a.summary.area == b.summary.area
-  claim a.looks_like(b) == before.has_same_sums(a.precincts.value, after, b.precincts.value)
-  claim a.looks_like(b) == b.looks_like(a)
+  claim figures_match(a, b) == before.has_same_sums(a.precincts.value, after, b.precincts.value)
+  claim figures_match(a, b) == figures_match(b, a)
+
+  tallies_decide_totals(a, b)
+}
+
+// The totals are in order of candidate and have no blank ones, so there's one way to list them.
+proof fn tallies_decide_totals(a: Area, b: Area) {
+  claim (a.totals.entries() == b.totals.entries())
+    == every candidate: CandidateId { a.tally(candidate) == b.tally(candidate) }
+
+  if every candidate: CandidateId { a.tally(candidate) == b.tally(candidate) } {
+    prove every entry in a.totals.entries() {
+      a.tally(entry.key) == entry.value and b.totals.get(entry.key) == entry.value
+    }
+
+    prove every entry in b.totals.entries() {
+      b.tally(entry.key) == entry.value and a.totals.get(entry.key) == entry.value
+    }
+
+    same_members_sorted(a.totals.entries(), b.totals.entries(), (x, y) => x.key < y.key)
+  }
 }
 
 pub proof fn same_area_adds_up(was: Area, now: Area, standings: Standings) {
-  require was.adds_up(standings), now.is_same_as(was)
+  require was.adds_up(standings), figures_and_lists_match(now, was)
   claim now.adds_up(standings)
 }

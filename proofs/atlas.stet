@@ -27,11 +27,11 @@ spec fn has_no_leftovers(history: History<Area?>) -> Bool {
 }
 
 // They have the same open moments, which can't tell their slots apart.
-spec fn look_the_same(a: History<Area?>, b: History<Area?>) -> Bool {
+spec fn have_like_pins(a: History<Area?>, b: History<Area?>) -> Bool {
   a.has_same_moment_counts(b) and every epoch: Epoch {
     every number: SlotNumber {
       (one, other) = (a.value_in(epoch, number), b.value_in(epoch, number))
-      (one is none) == (other is none) and are_same(unwrapped(one), unwrapped(other))
+      (one is none) == (other is none) and figures_and_lists_match(unwrapped(one), unwrapped(other))
     }
   }
 }
@@ -51,14 +51,14 @@ spec fn is_only_rearranged(
     and slot.owner == old_slot.owner
     and identical(slot.value, old_slot.value)
     and history.has_other_heads_of(before, slot.owner)
-    and look_the_same(history, before)
+    and have_like_pins(history, before)
     and history.unseen == before.unseen
     and has_no_leftovers(history)
 }
 
 spec fn Atlas.has_only_written(self, before: Atlas, number: SlotNumber) -> Bool {
   identical(@numbers, before.numbers)
-    and look_the_same(@history, before.history)
+    and have_like_pins(@history, before.history)
     and every other: SlotNumber {
       other == number or identical(@newest_at(other), before.newest_at(other))
     }
@@ -143,7 +143,7 @@ pub proof fn kept_area_is_seen(atlas: Atlas, link: Link) {
 proof fn merging_leaves_no_repeats(was: History<Area?>, now: History<Area?>, link: Link) {
   require has_no_repeats_but(was, link), now.skips(was, link), now.old_successor(link) is none
   require if was.old_successor(link) is some(newer) {
-    are_same(newer, unwrapped(was.value_at(link)))
+    figures_and_lists_match(newer, unwrapped(was.value_at(link)))
   }
 
   require every at: Link { at == link or identical(now.value_at(at), was.value_at(at)) }

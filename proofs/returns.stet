@@ -81,17 +81,22 @@ proof fn view_has_its_areas(results: Results, snapshot: Snapshot) {
   }
 }
 
-proof fn changed_areas_look_different(results: Results, id: AreaId, from: Snapshot, to: Snapshot) {
+proof fn changed_areas_have_other_figures(
+  results: Results,
+  id: AreaId,
+  from: Snapshot,
+  to: Snapshot,
+) {
   claim if results.readers.get(from) is some(a) and results.readers.get(to) is some(b) {
     (before, after) = (results.atlas.area_in(a.atlas, id), results.atlas.area_in(b.atlas, id))
-    look_different(before, after) == results.has_area_changed(id, from, to)
-      and look_different(after, before) == look_different(before, after)
+    figures_match(before, after) != results.has_area_changed(id, from, to)
+      and figures_match(after, before) == figures_match(before, after)
   }
 
   if results.readers.get(from) is some(a)
       and results.readers.get(to) is some(b)
       and results.atlas.area_in(a.atlas, id) is some(before)
       and results.atlas.area_in(b.atlas, id) is some(after) {
-    same_sums_look_alike(before, after, a.standings, b.standings)
+    sums_decide_figures(before, after, a.standings, b.standings)
   }
 }
