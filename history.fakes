@@ -19,8 +19,9 @@ pub fn audit_history<V: Owned + Copy>(
   }
 
   expect (held + history.free).sorted() == List.filled_by(history.versions.size, link => Link(link))
-  expect history.pins.flat_map(pin => List.filled(pin.moment_count, pin.epoch)) == epochs.sorted()
-  expect history.pins.all(pin => pin.moment_count > 0)
+  expect history.pins.list.flat_map(pin => List.filled(pin.moment_count, pin.epoch))
+    == epochs.sorted()
+  expect history.pins.list.all(pin => pin.moment_count > 0)
   held.map(link => history.versions[link])
 }
 

@@ -31,8 +31,7 @@ pub data Version<V: Owned + Copy> {
 pub type History<V: Owned + Copy> {
   pub readonly versions: List<Version<V>> = [],
   free: List<Link> = [],
-  pins: List<Pin> = [],         // Oldest first.
-  positions: List<u32> = [],    // For `Pin.forget`.
+  pins: Pins = Pins {},
   pub readonly now: Epoch = 0,  // The epoch that writes belong to, which is later than every pin.
   heads: ProofOnly<SpecMap<u32, Head<V>>> = proof_only(SpecMap<u32, Head<V>>()),
   pub readonly unseen: ProofOnly<List<Kept>> = proof_only([]),  // Those yet to be discarded.
@@ -70,13 +69,13 @@ pub type History<V: Owned + Copy> {
     }
   }
   // Each pin has a copy.
-  claim are_in_order(@pins) and @pins.size <= @now
-  claim every pin in @pins {
+  claim are_in_order(@pins.list) and @pins.list.size <= @now
+  claim every pin in @pins.list {
     pin.epoch < @now and pin.moment_count > 0 and @moment_count(pin.epoch) == pin.moment_count
   }
   claim every epoch: Epoch {
     if @is_pinned(epoch) {
-      any pin in @pins { pin.epoch == epoch }
+      any pin in @pins.list { pin.epoch == epoch }
     }
   }
   // No pin is in a gap that a discarded version left.
@@ -135,10 +134,10 @@ pub type History<V: Owned + Copy> {
     }
   }
   // A pin keeps just the replaced versions that it's the newest to see, and each of those once.
-  claim every at, pin in @pins {
+  claim every at, pin in @pins.list {
     every kept: Kept {
       pin.kept.count_of(kept)
-        == Int(kept.born <= pin.epoch < @until(kept) <= epoch_after(@pins, @now, at))
+        == Int(kept.born <= pin.epoch < @until(kept) <= epoch_after(@pins.list, @now, at))
     }
   }
   // A version is held only if a pin needs it, or it's about to be discarded, and never both.
@@ -166,7 +165,7 @@ pub fn History.new() -> History<V> {
   History {}
 }
 
-pub fn History.has_pins(self) -> Bool { not @pins.is_empty() }
+pub fn History.has_pins(self) -> Bool { not @pins.list.is_empty() }
 
 // Returns the version that a pinned epoch sees, or none if the key had no value yet.
 pub inline fn History.seen(self, slot: Version<V>, epoch: Epoch) -> read Version<V>? {
@@ -212,11 +211,11 @@ pub fn History.replaced_between(self, earlier: Epoch, later: Epoch) -> List<Kept
   var replaced = List<Kept>()
   (first, end) = (@position_of_pin(earlier), @position_of_pin(later))
   for at in first..end {
-    invariant at < @pins.size and every kept: Kept {
-      replaced.count_of(kept) == Int(kept.born <= earlier < @until(kept) <= @pins[at].epoch)
+    invariant at < @pins.list.size and every kept: Kept {
+      replaced.count_of(kept) == Int(kept.born <= earlier < @until(kept) <= @pins.list[at].epoch)
     }
 
-    @pins[at].list_born_by(earlier, edit replaced)
+    @pins.list[at].list_born_by(earlier, edit replaced)
   }
 
   proof replaced_are_the_changes(self, earlier, later, replaced)

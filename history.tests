@@ -45,7 +45,7 @@ test "a version between two pins goes without waiting for the older pin" {
 test "moments with no write between them share a pin" {
   var history = History<Int>.new()
   first = history.pin()
-  expect history.pin() == first and history.pins.size == 1
+  expect history.pin() == first and history.pins.list.size == 1
 }
 
 test "overlapping readers reuse the side array's room" {

@@ -41,7 +41,15 @@ pub fn History.merge(edit self, edit slot: Version<V>, link: Link) {
   @discard(edit slot, kept)
 }
 
-// Dates a version's successor from that version's birth, which leaves it unseen.
+// Dates a version's successor from that version's birth. The pins that saw the version then see the
+// successor, which leaves the version unseen and ready to be discarded.
+//
+// Each old version still has to be kept by the newest pin that sees it, and by no other:
+// - The pin that kept the version forgets it, or it would be discarded again when that pin went.
+// - If the successor is in the slot, no pin keeps it, as before.
+// - If the successor is old too, it stays with its own pin, since those that have come to see it
+//   are all older. But that pin has to list it with its new birth. That's how it knows, when it
+//   goes, to pass the successor on to them and not discard it.
 fn History.hand_over(edit self, edit slot: Version<V>, kept: Kept) {
   spec before = old self
   spec successor = before.old_successor(kept.link) else old slot.value
@@ -56,14 +64,13 @@ fn History.hand_over(edit self, edit slot: Version<V>, kept: Kept) {
 
   link = @versions[kept.link].owner
   if link == no_link {
-    @pins[keeper_of(@pins, slot.born)].forget(kept, edit @positions)
+    @pins.forget(kept, replaced: slot.born)
     slot.born = kept.born
   } else {
     Version { owner, born, .. } = @versions[link]
-    @pins[keeper_of(@pins, born)].forget(kept, edit @positions)
-    edit pin = @pins[keeper_of(@pins, @versions.get(owner)?.born else slot.born)]
-    pin.forget(Kept { ..kept, born, link }, edit @positions)
-    pin.keep(Kept { ..kept, link })
+    replaced = @versions.get(owner)?.born else slot.born
+    @pins.forget(kept, replaced: born)
+    @pins.redate(Kept { ..kept, born, link }, replaced, born: kept.born)
     @versions[link].born = kept.born
   }
 

@@ -7,7 +7,7 @@ pub fn History.pin(edit self) -> Epoch {
   claim @adds_moment_to(old self, result) and @has_versions_of(old self) and result <= old @now
 
   // If the newest pin didn't see some newest value, it would be keeping an older one.
-  if edit @pins.last() is some(pin) and pin.latest.is_empty() {
+  if edit @pins.list.last() is some(pin) and pin.latest.is_empty() {
     pin.moment_count += 1
     @copies = proof_only(with_moment_count(@copies, pin))
     return pin.epoch
@@ -15,7 +15,7 @@ pub fn History.pin(edit self) -> Epoch {
 
   epoch = @now
   @now += 1
-  @pins.push(Pin { epoch })
+  @pins.list.push(Pin { epoch })
   @copies = proof_only(@copies.with_entry(epoch, FullCopy { moment_count: 1, heads: @heads }))
   epoch
 }
@@ -38,36 +38,36 @@ pub fn History.unpin(edit self, epoch: Epoch) -> List<Kept> {
   }
 
   at = @position_of_pin(epoch)
-  if @pins[at].moment_count == 1 { return @remove_pin(at) }
+  if @pins.list[at].moment_count == 1 { return @remove_pin(at) }
 
-  @pins[at].moment_count -= 1
-  @copies = proof_only(with_moment_count(@copies, @pins[at]))
+  @pins.list[at].moment_count -= 1
+  @copies = proof_only(with_moment_count(@copies, @pins.list[at]))
   []
 }
 
 inline fn History.remove_pin(edit self, at: Int) -> List<Kept> {
-  proved require 0 <= at < @pins.size and @unseen.is_empty()
+  proved require 0 <= at < @pins.list.size and @unseen.is_empty()
   claim @unseen == result
   claim @has_versions_of(old self)
-    and identical(@copies, (old @copies).without((old @pins)[at].epoch))
+    and identical(@copies, (old @copies).without((old @pins.list)[at].epoch))
   claim every kept: Kept {
     result.count_of(kept) == Int((old self).is_needed(kept) and not @is_needed(kept))
   }
 
   spec before = self
-  spec gone = @pins[at]
-  unseen = remove_and_pass_on(edit @pins, at)
+  spec gone = @pins.list[at]
+  unseen = remove_and_pass_on(edit @pins.list, at)
   @copies = proof_only(@copies.without(gone.epoch))
   @unseen = proof_only(unseen)
 
   // A version that this pin saw is still needed just if one of its two neighbors sees it.
   prove before.is_pinned(gone.epoch)
-  prove at == 0 or @is_pinned(before.pins[at - 1].epoch)
-  prove at == @pins.size or @is_pinned(before.pins[at + 1].epoch)
+  prove at == 0 or @is_pinned(before.pins.list[at - 1].epoch)
+  prove at == @pins.list.size or @is_pinned(before.pins.list[at + 1].epoch)
   prove every epoch: Epoch {
     if @is_pinned(epoch) {
-      (at > 0 and epoch <= before.pins[at - 1].epoch)
-        or (at < @pins.size and epoch >= before.pins[at + 1].epoch)
+      (at > 0 and epoch <= before.pins.list[at - 1].epoch)
+        or (at < @pins.list.size and epoch >= before.pins.list[at + 1].epoch)
     }
   }
 
@@ -76,10 +76,10 @@ inline fn History.remove_pin(edit self, at: Int) -> List<Kept> {
 }
 
 fn History.position_of_pin(self, epoch: Epoch) -> Int {
-  claim 0 <= result < @pins.size and @pins[result].epoch == epoch
+  claim 0 <= result < @pins.list.size and @pins.list[result].epoch == epoch
 
-  at = count_older(@pins, epoch)
-  if @pins.get(at)?.epoch != epoch { panic("the epoch isn't pinned") }
+  at = count_older(@pins.list, epoch)
+  if @pins.list.get(at)?.epoch != epoch { panic("the epoch isn't pinned") }
   at
 }
 

@@ -10,9 +10,17 @@ pub data Kept { key: u32, born: Epoch, link: Link }
 // of its room unused, and leave a hole in the heap each time that it grew.
 const chunk_size = 1024
 
+// A merge takes a version out of the middle of a pin, and a search for it would be slow. So
+// `positions` says where each link is in its pin. To spare a table that never merges, only `forget`
+// fills it in, and it's only right for the first `noted` versions of each pin.
+type Pins {
+  list: List<Pin> = [],       // Oldest first.
+  positions: List<u32> = [],  // By link.
+}
+
 type Pin {
   epoch: Epoch,
-  noted: u32 = 0,  // How many of its first versions `forget` knows the positions of.
+  noted: u32 = 0,  // How many of its versions are in `positions`.
   moment_count: Int = 1,
   full_chunks: List<List<Kept>> = [],
   latest: List<Kept> = [],
@@ -21,6 +29,20 @@ type Pin {
   claim @kept == @full_chunks.flat_map(chunk => chunk) + @latest
   claim @kept.is_empty() == @latest.is_empty()
   claim every chunk in @full_chunks { chunk.size == chunk_size }
+
+// A version's keeper is the last pin before the epoch in which it was replaced.
+fn Pins.position_of_keeper(self, replaced: Epoch) -> Int { Int(count_older(@list, replaced)) - 1 }
+
+// Has a version's keeper list it with another birth.
+inline fn Pins.redate(edit self, version: Kept, replaced: Epoch, born: Epoch) {
+  edit pin = @list[@position_of_keeper(replaced)]
+  pin.forget(version, edit @positions)
+  pin.keep(Kept { ..version, born })
+}
+
+inline fn Pins.forget(edit self, version: Kept, replaced: Epoch) {
+  @list[@position_of_keeper(replaced)].forget(version, edit @positions)
+}
 
 inline fn Pin.keep(edit self, version: Kept) {
   claim @kept == old @kept + [version]
@@ -36,8 +58,8 @@ inline fn Pin.keep(edit self, version: Kept) {
   @kept = proof_only(@kept + [version])
 }
 
-// Takes out a version, and fills its gap with the last one. `positions` says where each link is in
-// its pin. It's only brought up to date here, so a table that never forgets one doesn't pay for it.
+// Takes out a version, and fills its gap with the last one. It first notes the positions of those
+// that have been added since the last call.
 fn Pin.forget(edit self, version: Kept, edit positions: List<u32>) {
   claim @epoch == old @epoch and @moment_count == old @moment_count
   claim every kept: Kept {
@@ -235,9 +257,6 @@ fn count_older(pins: [Pin], epoch: Epoch) -> Epoch {
 
   Epoch(pins.partition_point(pin => pin.epoch < epoch))
 }
-
-// Returns the position of the pin that keeps a version, given when its successor was born.
-fn keeper_of(pins: [Pin], replaced: Epoch) -> Int { Int(count_older(pins, replaced)) - 1 }
 
 // Returns the pin as it is once each epoch is replaced by its rank.
 fn Pin.renumbered(self, pins: [Pin]) -> Pin {

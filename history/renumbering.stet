@@ -6,7 +6,7 @@ part of history
 pub fn History.renumbered(self, epoch: Epoch) -> Epoch {
   claim result == @rank_of(epoch)
 
-  count_older(@pins, epoch)
+  count_older(@pins.list, epoch)
 }
 
 // Numbers the pins from 0 again, which has to be done before `now` outgrows an Epoch.
@@ -26,15 +26,18 @@ pub fn History.renumber(edit self, edit slots: [Version<V>]) {
   claim every at: Link { identical(@stored_at(at), (old self).stored_at(at)) }
   claim every at: Link { identical(@value_at(at), (old self).value_at(at)) }
 
-  renumber_versions(edit slots, @pins)
-  renumber_versions(edit @versions, @pins)
-  @heads = proof_only(renumbered_heads(@heads, @pins, 1 << 32))
-  @spans = proof_only(@spans.map(span => Span { ..span, until: rank(@pins, span.until) }))
-  @copies = proof_only(renumbered_copies(@copies, @pins, @pins.size))
-  @pins = @pins.map(pin => pin.renumbered(@pins))
-  @now = Epoch(@pins.size)
-  prove every at, pin in before.pins { before.rank_of(pin.epoch) == at }
-  prove every at, pin in @pins { pin.epoch == at and before.is_pinned(before.pins[at].epoch) }
+  renumber_versions(edit slots, @pins.list)
+  renumber_versions(edit @versions, @pins.list)
+  @heads = proof_only(renumbered_heads(@heads, @pins.list, 1 << 32))
+  @spans = proof_only(@spans.map(span => Span { ..span, until: rank(@pins.list, span.until) }))
+  @copies = proof_only(renumbered_copies(@copies, @pins.list, @pins.list.size))
+  @pins.list = @pins.list.map(pin => pin.renumbered(@pins.list))
+  @now = Epoch(@pins.list.size)
+  prove every at, pin in before.pins.list { before.rank_of(pin.epoch) == at }
+  prove every at, pin in @pins.list {
+    pin.epoch == at and before.is_pinned(before.pins.list[at].epoch)
+  }
+
   prove every a: Epoch {
     every b: Epoch {
       if a <= b { before.rank_of(a) <= before.rank_of(b) }
@@ -53,16 +56,16 @@ pub fn History.renumber(edit self, edit slots: [Version<V>]) {
     }
   }
 
-  prove every at, pin in @pins {
+  prove every at, pin in @pins.list {
     every kept: Kept {
       pin.kept.count_of(kept)
-        == Int(kept.born <= pin.epoch < @until(kept) <= epoch_after(@pins, @now, at))
+        == Int(kept.born <= pin.epoch < @until(kept) <= epoch_after(@pins.list, @now, at))
     }
   } by {
     was = before.with_own_birth(kept)
-    listed = before.pins[at].kept
+    listed = before.pins.list[at].kept
     prove every other in listed { listed.count_of(other) > 0 and before.until(other) > 0 }
-    count_renumbered(listed, before.pins, kept, was.born)
+    count_renumbered(listed, before.pins.list, kept, was.born)
     prove @until(kept)
       == if before.rank_of(was.born) == kept.born { before.rank_of(before.until(was)) } else { 0 }
   }

@@ -94,9 +94,9 @@ pub spec fn History.is_settled(self, key: u32) -> Bool {
   every kept in @unseen { kept.key != key }
 }
 
-pub spec fn History.rank_of(self, epoch: Epoch) -> Epoch { rank(@pins, epoch) }
+pub spec fn History.rank_of(self, epoch: Epoch) -> Epoch { rank(@pins.list, epoch) }
 
-pub spec fn History.epoch_of_rank(self, at: Epoch) -> Epoch? { @pins.get(at)?.epoch }
+pub spec fn History.epoch_of_rank(self, at: Epoch) -> Epoch? { @pins.list.get(at)?.epoch }
 
 // The same epochs are pinned, by as many moments, and they see identical values.
 pub spec fn History.has_identical_pins(self, other: History<V>) -> Bool {

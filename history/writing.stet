@@ -10,7 +10,7 @@ pub inline fn History.first_version(edit self, key: u32, value: V) -> Version<V>
   claim every at: Link { identical(@stored_at(at), (old self).stored_at(at)) }
 
   older = if @has_pins() { unwritten } else { no_link }
-  if edit @pins.last() is some(pin) { pin.keep(Kept { key, born: 0, link: unwritten }) }
+  if edit @pins.list.last() is some(pin) { pin.keep(Kept { key, born: 0, link: unwritten }) }
   @heads = proof_only(@heads.with_entry(key, Head { born: @now, older, first: @now, value }))
   Version { owner: key, born: @now, older, value }
 }
@@ -31,7 +31,7 @@ pub inline fn History.prepare_write(edit self, edit slot: Version<V>) -> Bool {
 
   claim @adds_no_leftovers_to(old self) and @may_extend_chain(old self, old slot)
 
-  is_seen = @pins.last() is some(pin) and pin.epoch >= slot.born
+  is_seen = @pins.list.last() is some(pin) and pin.epoch >= slot.born
   if is_seen {
     @keep_copy(edit slot)
   } else {
@@ -54,7 +54,7 @@ pub inline fn History.finish_write(edit self, slot: Version<V>) {
 }
 
 inline fn History.keep_copy(edit self, edit slot: Version<V>) {
-  proved require @is_head(slot) and @pins.last() is some(pin) and pin.epoch >= slot.born
+  proved require @is_head(slot) and @pins.list.last() is some(pin) and pin.epoch >= slot.born
   claim @is_head(slot) and identical(slot, Version { ..old slot, born: @now, older: slot.older })
   claim @has_other_heads_of(old self, slot.owner) and @has_identical_pins(old self)
   claim (old self).stored_at(slot.older) is none
@@ -69,7 +69,7 @@ inline fn History.keep_copy(edit self, edit slot: Version<V>) {
   link = store(edit @versions, edit @free, slot)
   prove not is_live(@spans, link)
   version = Kept { key: slot.owner, born: slot.born, link }
-  @pins[@pins.size - 1].keep(version)
+  @pins.list[@pins.list.size - 1].keep(version)
   (slot.born, slot.older) = (@now, link)
 
   spec span = Span { key: slot.owner, until: @now, is_live: true }
