@@ -4,6 +4,7 @@ part proofs/areas
 
 import sorted { SortedMap }
 import ./definitions { AreaDefinition, AreaId }
+import ./repeats { Mergeable }
 import ./reports { CandidateId, Count, PrecinctId, Report }
 import ./standings { Standings, votes_in }
 import ./tallies { CandidateTotal, Tally }
@@ -166,4 +167,12 @@ pub inline fn Area.has_same_figures_and_list(self, other: Area) -> Bool {
 
   // A list that they share is known to be equal without being read.
   @has_same_figures(other) and @precincts == other.precincts
+}
+
+pub Area is Mergeable {
+  is_exact = false  // Two sorted maps can lay out the same totals differently.
+
+  spec fn is_like(self, other: Area) -> Bool { figures_and_lists_match(self, other) }
+
+  inline fn repeats(self, other: Area) -> Bool { @has_same_figures_and_list(other) }
 }

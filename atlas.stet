@@ -1,9 +1,6 @@
 // Every area, with its newest version in a numbered slot and older ones in a side array. A version
-// is a whole Area, so its list and its sums can't disagree.
-//
-// An area that goes back to what it was would leave a version for each open moment. So a version is
-// merged with a like one before it when it's defined, when it's about to be replaced, and when one
-// between them is discarded.
+// is a whole Area, so its list and its sums can't disagree. Like versions are merged by
+// repeats.stet.
 
 part proofs/atlas
 
@@ -13,6 +10,8 @@ import ./areas { list_of, same_area_adds_up }
 import ./definitions { AreaDefinition, AreaId }
 import ./history { Epoch, History, Kept, Link, Version, held_value_is_seen, pins_see_only_head }
 import ./history { no_link, unwritten, unwritten_key_is_unseen }
+import ./repeats { discard_and_merge, has_no_repeats_but, have_like_pins }
+import ./repeats { merge_if_repeated, start_write }
 import ./reports { Count, PrecinctId }
 import ./standings { Borders, Standings }
 
@@ -63,7 +62,9 @@ pub type Atlas {
     }
   }
   // A discarded version's list and totals have been freed.
-  claim has_no_leftovers(@history)
+  claim every link: Link {
+    @history.stored_at(link) is not none or unwrapped(@history.value_at(link)) is none
+  }
   // However many moments are open, an old version is followed by another only if they differ.
   claim has_no_repeats_but(@history, no_link)
   claim every method except [unpin, reclaim, discard] { @history.unseen == old @history.unseen }
@@ -96,17 +97,6 @@ pub spec fn Atlas.shows(self, epoch: Epoch, borders: Borders, standings: Standin
     and every id: AreaId {
       if @area_in(epoch, id) is some(area) { area.adds_up(standings) }
     }
-}
-
-// `suspect` is a version that's about to be checked, or else `no_link`.
-spec fn has_no_repeats_but(history: History<Area?>, suspect: Link) -> Bool {
-  opaque
-
-  every link: Link {
-    if link != suspect and history.old_successor(link) is some(newer) {
-      not figures_and_lists_match(newer, unwrapped(history.value_at(link)))
-    }
-  }
 }
 
 pub spec fn Atlas.has_newest_of(self, other: Atlas) -> Bool {
@@ -207,6 +197,9 @@ fn Atlas.overwrite(edit self, number: SlotNumber, take area: Area?) {
 
   slot.value = area
   @history.finish_write(slot)
+
+  // A definition is merged at once, and not at the next write, so that an area that came and went
+  // unseen can give up its slot.
   merge_if_repeated(edit @history, edit slot, slot.older)
 }
 
@@ -354,47 +347,7 @@ fn Atlas.discard(edit self, kept: Kept) {
   claim @history.unseen == (old @history.unseen)[1..]
   claim @has_newest_of(old self) and @has_like_pins(old self)
 
-  older = @history.older_than(kept.link)
-  @history.discard(edit @slots[kept.key], kept)
-  @history.clear(kept.link, none)
-  merge_if_repeated(edit @history, edit @slots[kept.key], older)
-}
-
-// Call this in place of `prepare_write`, which could keep the same version twice.
-inline fn start_write(edit history: History<Area?>, edit slot: Version<Area?>) {
-  proved require can_merge(history, slot) and has_no_repeats_but(history, no_link)
-  claim is_only_rearranged(old history, old slot, history, slot) and slot.born == history.now
-  claim has_no_repeats_but(history, no_link)
-
-  if slot.born == history.now { return }
-
-  merge_if_repeated(edit history, edit slot, slot.older)
-  _ = history.prepare_write(edit slot)
-}
-
-inline fn merge_if_repeated(edit history: History<Area?>, edit slot: Version<Area?>, link: Link) {
-  proved require can_merge(history, slot) and has_no_repeats_but(history, link)
-  claim is_only_rearranged(old history, old slot, history, slot)
-  claim has_no_repeats_but(history, no_link)
-  claim if link == old slot.older and history.value_at(slot.older) is some(older) {
-    not figures_and_lists_match(slot.value, older)
-  }
-
-  if link < unwritten and is_repeat(history.successor(slot, link), history.versions[link].value) {
-    history.merge(edit slot, link)
-    history.clear(link, none)
-    proof merging_leaves_no_repeats(old history, history, link)
-  }
-}
-
-inline fn is_repeat(newer: Area?, older: Area?) -> Bool {
-  claim result == figures_and_lists_match(newer, older)
-
-  if newer is some(area) {
-    older is some(other) and area.has_same_figures_and_list(other)
-  } else {
-    older is none
-  }
+  discard_and_merge(edit @history, edit @slots[kept.key], kept)
 }
 
 pub fn Atlas.now(self) -> Epoch { @history.now }

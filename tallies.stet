@@ -1,12 +1,10 @@
 // Each candidate's total. A batch changes a good part of them, so they're versioned a page at a
 // time. A candidate has a numbered place in the pages, so that adding to a total needs no search.
-//
-// Totals that go back to what they were would leave a page for each open moment. So a page is
-// merged with a like one before it when it's about to be replaced, and when one between them is
-// discarded.
+// Like versions of a page are merged by repeats.stet.
 
 import ./history { Epoch, History, Kept, Link, Version, no_link, unwritten }
 import ./ordered_ids { OrderedIds, high_half, low_half, pair, pairs_sort_by_halves }
+import ./repeats { Mergeable, discard_and_merge, has_no_repeats_but, start_write }
 import ./reports { CandidateId }
 
 pub type Place = u32
@@ -21,11 +19,17 @@ const page_size = 32
 pub type Page { all_votes: Int = 0, tallies: [Tally; page_size] = [Tally {}; page_size] }
   claim @all_votes == @tallies.sum(tally => tally.votes)
 
-// The sum is beside a version's links, so most pages are told apart without another cache miss.
-inline fn Page.repeats(self, other: Page) -> Bool {
-  claim result == (@tallies == other.tallies) and result == (self == other)
+pub Page is Mergeable {
+  is_exact = true
 
-  @all_votes == other.all_votes and @tallies == other.tallies
+  spec fn is_like(self, other: Page) -> Bool { @tallies == other.tallies }
+
+  // The sum is beside a version's links, so most pages are told apart without another cache miss.
+  inline fn repeats(self, other: Page) -> Bool {
+    claim result == (self == other)
+
+    @all_votes == other.all_votes and @tallies == other.tallies
+  }
 }
 
 data Holder { candidate: CandidateId, users: Int }
@@ -47,17 +51,6 @@ pub type Tallies {
   claim every method except [pin, unpin, renumber] { @history.has_identical_pins(old @history) }
   claim every method except [add] { @has_totals_of(old self) }
   claim every method except [acquire, retain, release, release_all] { @has_places_of(old self) }
-
-// `suspect` is a version that's about to be checked, or else `no_link`.
-spec fn has_no_repeats_but(history: History<Page>, suspect: Link) -> Bool {
-  opaque
-
-  every link: Link {
-    if link != suspect and history.old_successor(link) is some(newer) {
-      history.value_at(link)?.tallies != newer.tallies
-    }
-  }
-}
 
 spec fn tally_on(page: Page?, place: Place) -> Tally {
   if page is some(found) { found.tallies[place % page_size] } else { Tally {} }
@@ -232,48 +225,13 @@ pub inline fn Tallies.add(edit self, place: Place, votes: Int, precincts: Int) {
   claim @newest(place).precincts == (old self).newest(place).precincts + precincts
   claim every other: Place { other == place or @newest(other) == (old self).newest(other) }
 
-  if @pages[place / page_size].born != @history.now { @start_version(place / page_size) }
-
   edit page = @pages[place / page_size]
+  start_write(edit @history, edit page)
   page.value.all_votes += votes
   edit tally = page.value.tallies[place % page_size]
   tally.votes += votes
   tally.precincts += precincts
   @history.finish_write(page)
-}
-
-fn Tallies.start_version(edit self, number: Int) {
-  claim 0 <= number < @pages.size and @pages[number].born == @history.now
-
-  merge_if_repeated(edit @history, edit @pages[number], @pages[number].older)
-  _ = @history.prepare_write(edit @pages[number])
-}
-
-// One page's chain may have lost versions. It has no repeats, and nobody sees a difference.
-spec fn is_only_pruned(
-  before: History<Page>,
-  old_page: Version<Page>,
-  history: History<Page>,
-  page: Version<Page>,
-) -> Bool {
-  history.is_head(page)
-    and page.owner == old_page.owner
-    and identical(page.value, old_page.value)
-    and history.has_other_heads_of(before, page.owner)
-    and history.has_identical_pins(before)
-    and has_no_repeats_but(history, no_link)
-}
-
-inline fn merge_if_repeated(edit history: History<Page>, edit page: Version<Page>, link: Link) {
-  proved require history.is_head(page) and history.is_settled(page.owner)
-  proved require has_no_repeats_but(history, link)
-  claim is_only_pruned(old history, old page, history, page)
-    and history.unseen == old history.unseen
-  claim link != old page.older or history.value_at(page.older)?.tallies != page.value.tallies
-
-  if link < unwritten and history.successor(page, link).repeats(history.versions[link].value) {
-    history.merge(edit page, link)
-  }
 }
 
 pub fn Tallies.pin(edit self) -> Epoch {
@@ -299,23 +257,11 @@ pub fn Tallies.unpin(edit self, epoch: Epoch) {
   for i, kept in unseen {
     invariant @history.unseen == unseen[i..]
 
-    discard(edit @history, edit @pages[kept.key], kept)
+    discard_and_merge(edit @history, edit @pages[kept.key], kept)
   }
 
   // Closing a snapshot may have released the last use of many candidates.
   @order.tidy(0)
-}
-
-inline fn discard(edit history: History<Page>, edit page: Version<Page>, kept: Kept) {
-  proved require history.is_head(page) and kept.key == page.owner and history.unseen.first() == kept
-  proved require every other in history.unseen[1..] { other.key != kept.key }
-  proved require has_no_repeats_but(history, no_link)
-  claim is_only_pruned(old history, old page, history, page)
-  claim history.unseen == (old history.unseen)[1..]
-
-  older = history.older_than(kept.link)
-  history.discard(edit page, kept)
-  merge_if_repeated(edit history, edit page, older)
 }
 
 // Starts loading just the top of a page, which is where its links are.

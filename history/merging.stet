@@ -1,4 +1,5 @@
 // A value that changes and changes back leaves two like versions in a row, which `merge` makes one.
+// repeats.stet decides when to call it.
 
 part of history
 

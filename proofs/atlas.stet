@@ -20,42 +20,6 @@ spec fn has_precinct(area: Area?, precinct: PrecinctId) -> Bool {
   area is some(found) and found.precincts.value.has(precinct)
 }
 
-spec fn has_no_leftovers(history: History<Area?>) -> Bool {
-  every link: Link {
-    history.stored_at(link) is not none or unwrapped(history.value_at(link)) is none
-  }
-}
-
-// They have the same open moments, which can't tell their slots apart.
-spec fn have_like_pins(a: History<Area?>, b: History<Area?>) -> Bool {
-  a.has_same_moment_counts(b) and every epoch: Epoch {
-    every number: SlotNumber {
-      (one, other) = (a.value_in(epoch, number), b.value_in(epoch, number))
-      (one is none) == (other is none) and figures_and_lists_match(unwrapped(one), unwrapped(other))
-    }
-  }
-}
-
-spec fn can_merge(history: History<Area?>, slot: Version<Area?>) -> Bool {
-  history.is_head(slot) and history.is_settled(slot.owner) and has_no_leftovers(history)
-}
-
-// One slot's chain may have gained or lost a version, but nobody sees a difference.
-spec fn is_only_rearranged(
-  before: History<Area?>,
-  old_slot: Version<Area?>,
-  history: History<Area?>,
-  slot: Version<Area?>,
-) -> Bool {
-  history.is_head(slot)
-    and slot.owner == old_slot.owner
-    and identical(slot.value, old_slot.value)
-    and history.has_other_heads_of(before, slot.owner)
-    and have_like_pins(history, before)
-    and history.unseen == before.unseen
-    and has_no_leftovers(history)
-}
-
 spec fn Atlas.has_only_written(self, before: Atlas, number: SlotNumber) -> Bool {
   identical(@numbers, before.numbers)
     and have_like_pins(@history, before.history)
@@ -137,17 +101,6 @@ pub proof fn kept_area_is_seen(atlas: Atlas, link: Link) {
   }
 
   held_value_is_seen(atlas.history)
-}
-
-// The version that went was like its successor, so that differs from its new neighbor too.
-proof fn merging_leaves_no_repeats(was: History<Area?>, now: History<Area?>, link: Link) {
-  require has_no_repeats_but(was, link), now.skips(was, link), now.old_successor(link) is none
-  require if was.old_successor(link) is some(newer) {
-    figures_and_lists_match(newer, unwrapped(was.value_at(link)))
-  }
-
-  require every at: Link { at == link or identical(now.value_at(at), was.value_at(at)) }
-  claim has_no_repeats_but(now, no_link)
 }
 
 // Merging versions takes nothing from what an epoch shows.
