@@ -165,7 +165,7 @@ pub simd fn Precincts.apply(
       @ballots.prefetch(slot.value.ballot)
     }
 
-    outcomes.push(@apply_with_areas(report, edit tallies, edit atlas))
+    outcomes.push(@apply_report(report, edit tallies, edit atlas))
   }
 
   @order.tidy(batch.size)
@@ -175,7 +175,7 @@ pub simd fn Precincts.apply(
 
 inline fn Precincts.prefetch(self, key: u32) { @newest.slots.prefetch(@newest.guess(key)) }
 
-inline fn Precincts.apply_with_areas(
+inline fn Precincts.apply_report(
   edit self,
   report: Report,
   edit tallies: Tallies,
@@ -186,68 +186,68 @@ inline fn Precincts.apply_with_areas(
   claim @agrees_with(tallies) and tallies.history.has_identical_pins(old tallies.history)
   claim atlas.adds_up(@standings) and atlas.is_only_recounted(old atlas)
   claim result == outcome_of(report, (old @standings).report(report.precinct))
-  claim if result is :applied { @has_applied(report, old self) } else { identical(self, old self) }
-
-  replaced = if atlas.is_empty() { none } else { @counts_replaced_by(report) }
-  outcome = @apply_report(report, edit tallies)
-  if replaced is some(counts) {
-    atlas.recount(report.precinct, counts, report.counts)
-    proof areas_follow_report(old atlas, atlas, report.precinct, old @standings, @standings)
-  }
-
-  outcome
-}
-
-inline fn Precincts.apply_report(edit self, report: Report, edit tallies: Tallies) -> Outcome {
-  proved require @agrees_with(tallies)
-  claim @agrees_with(tallies) and tallies.history.has_identical_pins(old tallies.history)
-  claim result == outcome_of(report, (old @standings).report(report.precinct))
   claim if result is :applied {
     @has_applied(report, old self)
   } else {
     identical(self, old self) and identical(tallies, old tallies)
   }
 
-  at = @newest.find(u32(report.precinct)) else {
+  position = @newest.find(u32(report.precinct))
+  outcome = @judge(report, position)
+  if outcome is not :applied { return outcome }
+
+  if not atlas.is_empty() {
+    atlas.recount(report.precinct, @newest_counts(report.precinct), report.counts)
+  }
+
+  if position is some(at) {
+    @correct(at, report, edit tallies)
+  } else {
     @add_first(report, edit tallies)
-    return :applied
   }
 
-  standing = @newest.slots[at].value
-  proof row_has_places(standing, self, tallies)
-  if report.revision < standing.revision() { return :stale }
-
-  has_same_candidates = @ballots.fits(standing.ballot, report.counts)
-  if report.revision == standing.revision() {
-    return if has_same_candidates and @has_votes(standing, report.counts) {
-      :repeat
-    } else {
-      :conflict
-    }
-  }
-
-  @correct(at, report, has_same_candidates, edit tallies)
-  :applied
+  proof areas_follow_report(old atlas, atlas, report.precinct, old @standings, @standings)
+  outcome
 }
 
-inline fn Precincts.correct(
-  edit self,
-  at: Int,
-  report: Report,
-  has_same_candidates: Bool,
-  edit tallies: Tallies,
-) {
+// `position` is that of the precinct's slot, or none if this is its first report.
+inline fn Precincts.judge(self, report: Report, position: Int?) -> Outcome {
+  proved require @newest.positions.get(u32(report.precinct)) == position
+  claim result == outcome_of(report, @standings.report(report.precinct))
+
+  at = position else return :applied
+  standing = @newest.slots[at].value
+  prove identical(@newest.slot_of(u32(report.precinct)), some(@newest.slots[at]))
+    and @owns(standing)
+  if report.revision > standing.revision() { return :applied }
+  if report.revision < standing.revision() { return :stale }
+  if @has_candidates(standing, report) and @has_votes(standing, report.counts) {
+    :repeat
+  } else {
+    :conflict
+  }
+}
+
+inline fn Precincts.has_candidates(self, row: Row, report: Report) -> Bool {
+  proved require @owns(row)
+  claim result == (row.report.candidates() == report.candidates())
+
+  prove is_whole(row, @ballots, @spill) and @ballots.is_valid()
+  proof ballot_is_in_use(@ballots, row.ballot, row.report)
+  @ballots.fits(row.ballot, report.counts)
+}
+
+inline fn Precincts.correct(edit self, at: Int, report: Report, edit tallies: Tallies) {
   proved require @newest.positions.get(u32(report.precinct)) == at
   proved require @standings.report(report.precinct) is some(standing)
     and standing.revision < report.revision
-    and has_same_candidates == (standing.candidates() == report.candidates())
   proved require @agrees_with(tallies)
   claim @agrees_with(tallies) and tallies.history.has_identical_pins(old tallies.history)
   claim @has_applied(report, old self)
 
   replaced = @newest.slots[at]
   prove identical(@newest.slot_of(u32(report.precinct)), some(replaced)) and @owns(replaced.value)
-  row = if has_same_candidates {
+  row = if @has_candidates(replaced.value, report) {
     @make_row_like(replaced.value, report)
   } else {
     @make_row(report, edit tallies)
@@ -777,19 +777,6 @@ fn Precincts.newest_counts(self, precinct: PrecinctId) -> List<Count> {
 
   at = @newest.find(u32(precinct)) else return []
   @counts(@newest.slots[at].value)
-}
-
-// Returns none if the report will be left out, so that it takes no time for the one that stands.
-fn Precincts.counts_replaced_by(self, report: Report) -> List<Count>? {
-  claim (result is not none) == (outcome_of(report, @standings.report(report.precinct)) is :applied)
-  claim if result is some(counts) { counts == @standings.counts(report.precinct) }
-
-  if @newest.find(u32(report.precinct)) is some(at)
-      and report.revision <= @newest.slots[at].value.revision() {
-    return none
-  }
-
-  @newest_counts(report.precinct)
 }
 
 // Returns an area with the reports that stand now counted in it, or none if it has no precincts.
