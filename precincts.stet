@@ -30,6 +30,8 @@ pub spec fn is_total_of(total: PrecinctTotal, standing: Report?) -> Bool {
 // A precinct is reporting if its report has at least one count.
 pub data Summary { votes: Int, precincts_reporting: Int }
 
+const blank_summary = Summary { votes: 0, precincts_reporting: 0 }
+
 pub spec fn is_summary_of(summary: Summary, standings: Standings) -> Bool {
   summary.votes == standings.all_votes()
     and summary.precincts_reporting == standings.precincts_reporting()
@@ -49,7 +51,7 @@ pub type Precincts {
   pub readonly spill: Spill = Spill.new(),
   order: OrderedIds = OrderedIds.new(),
   pub readonly old_version_count: Int = 0,
-  pub readonly summary: Summary = Summary { votes: 0, precincts_reporting: 0 },
+  pub readonly summary: Summary = blank_summary,
   pub readonly standings: ProofOnly<Standings> = proof_only(Standings {}),
   rows: ProofOnly<SpecMap<ReportId, Row>> = proof_only(SpecMap<ReportId, Row>()),
 }
@@ -255,7 +257,7 @@ inline fn Precincts.correct(edit self, at: Int, report: Report, edit tallies: Ta
 
   @tally_changes(replaced.value, row, edit tallies)
   proof totals_stay_right(@standings, row, old tallies, tallies)
-  @summary.votes += row.total() - replaced.value.total()
+  @summary.recount(@summary_of(replaced.value), @summary_of(row))
 
   if @overwrite(at, row) {
     @old_version_count += 1
@@ -344,18 +346,17 @@ inline fn Precincts.add_first(edit self, report: Report, edit tallies: Tallies) 
   row = @make_row(report, edit tallies)
   @tally_first(row, report, edit tallies)
   proof totals_stay_right(@standings, row, old tallies, tallies)
+  @summary.recount(blank_summary, @summary_of(row))
   @insert(u32(report.precinct), row)
   @old_version_count += Int(@history.has_pins())
 }
 
 // Adds a precinct's first report to the totals.
-inline fn Precincts.tally_first(edit self, row: Row, report: Report, edit tallies: Tallies) {
+inline fn Precincts.tally_first(self, row: Row, report: Report, edit tallies: Tallies) {
   proved require @is_backed_by(tallies) and @owns(row) and identical(row.report, report)
-  claim @has_only_tallied(tallies, old self, old tallies)
   claim totals_follow(old tallies, tallies, none, row)
-  claim @summary.votes == old @summary.votes + report.total()
-  claim @summary.precincts_reporting
-    == old @summary.precincts_reporting + Int(report.counts.size > 0)
+  claim tallies.has_places_of(old tallies)
+    and tallies.history.has_identical_pins(old tallies.history)
 
   proof row_has_places(row, self, tallies)
   places = @ballots.places(row.ballot)
@@ -367,9 +368,21 @@ inline fn Precincts.tally_first(edit self, row: Row, report: Report, edit tallie
 
     tallies.add(places[i], count.votes, precincts: 1)
   }
+}
 
-  @summary.votes += row.total()
-  @summary.precincts_reporting += Int(places.size > 0)
+// Returns what one row adds to the summary.
+inline fn Precincts.summary_of(self, row: Row) -> Summary {
+  proved require @owns(row)
+  claim result.votes == row.report.total()
+  claim result.precincts_reporting == Int(row.report.counts.size > 0)
+
+  Summary { votes: row.total(), precincts_reporting: Int(not @candidates(row).is_empty()) }
+}
+
+// Brings the summary from what a precinct added to it before to what it adds now.
+inline fn Summary.recount(edit self, before: Summary, after: Summary) {
+  @votes += after.votes - before.votes
+  @precincts_reporting += after.precincts_reporting - before.precincts_reporting
 }
 
 inline fn Precincts.insert(edit self, key: u32, row: Row) {
@@ -432,12 +445,11 @@ fn order_entry(key: u32, position: Int) -> u64 {
 }
 
 // Brings the totals from one of a precinct's rows to the next.
-inline fn Precincts.tally_changes(edit self, before: Row, after: Row, edit tallies: Tallies) {
+inline fn Precincts.tally_changes(self, before: Row, after: Row, edit tallies: Tallies) {
   proved require @is_backed_by(tallies) and @owns(before) and @owns(after)
-  claim totals_follow(old tallies, tallies, before, after) and @summary.votes == old @summary.votes
-  claim @summary.precincts_reporting - old @summary.precincts_reporting
-    == Int(after.report.counts.size > 0) - Int(before.report.counts.size > 0)
-  claim @has_only_tallied(tallies, old self, old tallies)
+  claim totals_follow(old tallies, tallies, before, after)
+  claim tallies.has_places_of(old tallies)
+    and tallies.history.has_identical_pins(old tallies.history)
 
   if not are_alike(before, after) {
     @tally_any_changes(before, after, edit tallies)
@@ -474,22 +486,7 @@ inline fn Precincts.tally_changes(edit self, before: Row, after: Row, edit talli
 // Says whether two rows can be compared lane by lane.
 fn are_alike(a: Row, b: Row) -> Bool { a.ballot == b.ballot and a.is_compact() and b.is_compact() }
 
-fn Precincts.tally_any_changes(edit self, before: Row, after: Row, edit tallies: Tallies) {
-  proved require @is_backed_by(tallies) and @owns(before) and @owns(after)
-  claim totals_follow(old tallies, tallies, before, after) and @summary.votes == old @summary.votes
-  claim @summary.precincts_reporting - old @summary.precincts_reporting
-    == Int(after.report.counts.size > 0) - Int(before.report.counts.size > 0)
-  claim @has_only_tallied(tallies, old self, old tallies)
-
-  proof row_has_places(before, self, tallies)
-
-  @tally_pairs(before, after, edit tallies)
-  (old_places, new_places) = (@ballots.places(before.ballot), @ballots.places(after.ballot))
-  @summary.precincts_reporting += Int(new_places.size > 0) - Int(old_places.size > 0)
-  prove @is_backed_by(tallies)  // Without this, the proof needs a long search.
-}
-
-inline fn Precincts.tally_pairs(self, before: Row, after: Row, edit tallies: Tallies) {
+fn Precincts.tally_any_changes(self, before: Row, after: Row, edit tallies: Tallies) {
   proved require @is_backed_by(tallies) and @owns(before) and @owns(after)
   claim totals_follow(old tallies, tallies, before, after)
   claim tallies.has_places_of(old tallies)

@@ -94,18 +94,6 @@ spec fn Precincts.has_made(self, row: Row, report: Report, before: Precincts) ->
     and @summary == before.summary
 }
 
-spec fn Precincts.has_only_tallied(
-  self,
-  tallies: Tallies,
-  before: Precincts,
-  tallies_before: Tallies,
-) -> Bool {
-  @is_backed_by(tallies)
-    and tallies.history.has_identical_pins(tallies_before.history)
-    and @has_versions_of(before)
-    and identical(@rows, before.rows)
-}
-
 // This report is now its precinct's, and every other precinct has the one that it had.
 spec fn Precincts.has_applied(self, report: Report, before: Precincts) -> Bool {
   every precinct: PrecinctId {
