@@ -22,32 +22,49 @@ pub simd fn Precincts.unpin(edit self, epoch: Epoch, edit tallies: Tallies) {
     // These are discarded in order, so none is left at the end.
     invariant @history.unseen == unseen[i..]
 
-    if unseen.get(i + 24) is some(upcoming) {
-      @prefetch(upcoming.key)
-      @history.prefetch(upcoming.link)
-    }
-
-    if unseen.get(i + 16) is some(upcoming) { @prefetch_for_discard(upcoming, 0) }
-    if unseen.get(i + 10) is some(upcoming) and upcoming.link == unwritten {
-      @prefetch_for_discard(upcoming, 1)
-    }
-
-    if unseen.get(i + 5) is some(upcoming) and upcoming.link == unwritten {
-      @prefetch_for_discard(upcoming, 2)
-    }
-
+    @prefetch_for_discards(unseen, i)
     @discard(kept, edit tallies)
   }
 
   @old_version_count -= unseen.size
 }
 
-inline fn Precincts.prefetch_for_discard(self, kept: Kept, steps: Int) {
-  if kept.link == unwritten {
-    @history.prefetch_down(@newest.slots[@newest.guess(kept.key)].older, steps)
-  } else {
-    @history.prefetch_neighbors(kept.link)
+// A discard follows links, and each can only be read once the load before it has arrived. So the
+// loads start in stages, this many discards ahead. The exact numbers only affect speed. What
+// matters is that the five or more discards between two stages give a cache miss time to finish.
+const slot_lookahead = 24
+const first_link_lookahead = 16
+const second_link_lookahead = 10
+const third_link_lookahead = 5
+
+// Starts loading what the discards after this one will need. Most need a slot, a version and its
+// two neighbors. But "no report yet" is at the end of its chain, so discarding it walks down from
+// the slot.
+inline fn Precincts.prefetch_for_discards(self, unseen: [Kept], at: Int) {
+  if unseen.get(at + slot_lookahead) is some(kept) {
+    @prefetch(kept.key)
+    @history.prefetch(kept.link)
   }
+
+  if unseen.get(at + first_link_lookahead) is some(kept) {
+    if kept.link == unwritten {
+      @prefetch_down(kept.key, 0)
+    } else {
+      @history.prefetch_neighbors(kept.link)
+    }
+  }
+
+  if unseen.get(at + second_link_lookahead) is some(kept) and kept.link == unwritten {
+    @prefetch_down(kept.key, 1)
+  }
+
+  if unseen.get(at + third_link_lookahead) is some(kept) and kept.link == unwritten {
+    @prefetch_down(kept.key, 2)
+  }
+}
+
+inline fn Precincts.prefetch_down(self, key: u32, steps: Int) {
+  @history.prefetch_down(@newest.slots[@newest.guess(key)].older, steps)
 }
 
 inline fn Precincts.discard(edit self, kept: Kept, edit tallies: Tallies) {
