@@ -151,10 +151,3 @@ fn Precincts.counts(self, row: Row) -> List<Count> {
     Count { candidate: candidates[i], votes: @spill.votes_at(row, i) }
   })
 }
-
-fn Precincts.newest_counts(self, precinct: PrecinctId) -> List<Count> {
-  claim result == @standings.counts(precinct)
-
-  at = @newest.find(u32(precinct)) else return []
-  @counts(@newest.slots[at].value)
-}

@@ -136,7 +136,7 @@ pub inline fn History.discard(edit self, edit slot: Version<V>, kept: Kept) {
 
 // A value that owns memory has to be cleared once it's discarded, or it lasts until its room is
 // used again.
-pub fn History.clear(edit self, link: Link, take blank: V) {
+pub inline fn History.clear(edit self, link: Link, take blank: V) {
   proved require @stored_at(link) is none
   claim identical(@heads, old @heads)
   claim @value_at(link) is none or identical(@value_at(link), some(old blank))

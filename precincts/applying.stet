@@ -69,7 +69,8 @@ inline fn Precincts.apply_report(
   if outcome is not :applied { return outcome }
 
   if not atlas.is_empty() {
-    atlas.recount(report.precinct, @newest_counts(report.precinct), report.counts)
+    replaced = if position is some(at) { @counts(@newest.slots[at].value) } else { [] }
+    atlas.recount(report.precinct, replaced, report.counts)
   }
 
   if position is some(at) {

@@ -151,3 +151,10 @@ pub fn Precincts.area_of(self, definition: AreaDefinition) -> Area? {
 
   area
 }
+
+fn Precincts.newest_counts(self, precinct: PrecinctId) -> List<Count> {
+  claim result == @standings.counts(precinct)
+
+  at = @newest.find(u32(precinct)) else return []
+  @counts(@newest.slots[at].value)
+}
