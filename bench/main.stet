@@ -2,6 +2,7 @@
 
 import random { Rng }
 import returns { CandidateId, Count, PrecinctId, Report, Results }
+import /test/support { verify }
 
 const precinct_count = 200_000
 const candidate_count = 10
@@ -29,10 +30,6 @@ fn apply_all(edit results: Results, reports: [Report]) {
   for batch in reports.chunks(batch_size) {
     verify(results.apply(batch).all(outcome => outcome == :applied), "a report was refused")
   }
-}
-
-fn verify(is_right: Bool, problem: Str) {
-  if not is_right { panic("{problem}") }
 }
 
 fn time<E>(label: Str, items: Int, work: fn() fails E) fails E {

@@ -7,6 +7,7 @@ import returns {
   AreaDefinition, AreaId, AreaSummary, CandidateId, Count, PrecinctId, PrecinctStatus,
 }
 import returns { Report, Results }
+import ./support { area_of, verify }
 
 // Each candidate gets as many votes as the report's revision.
 fn report_of(precinct: Int, revision: Int, candidate_count: Int) -> Report {
@@ -15,8 +16,14 @@ fn report_of(precinct: Int, revision: Int, candidate_count: Int) -> Report {
   Report.new(PrecinctId(precinct), revision, counts)
 }
 
-fn verify(is_right: Bool, problem: Str) {
-  if not is_right { panic("{problem}") }
+// Each use of this takes about a second at most, and minutes if a step goes through what it
+// shouldn't.
+fn repeat_quickly<E>(times: Int, problem: Str, step: fn(Int) fails E) fails E {
+  start = Clock.monotonic()
+  for n in 0..times {
+    step(n)
+    verify(Clock.monotonic() - start < 15s, problem)
+  }
 }
 
 // 200,000 precincts of 10 candidates report in 20 waves, and each wave corrects the one before.
@@ -89,28 +96,13 @@ fn correct_behind_reader(first_size: Int, candidate_of: fn(Int) -> Int) {
   first = report_of(7, 0, first_size)
   _ = results.apply([first])
   early = results.open()
-  start = Clock.monotonic()
-  for revision in 1..400_000 {
+  repeat_quickly(400_000, "corrections are slow while a snapshot is open", n => {
+    revision = n + 1
     count = Count { candidate: CandidateId(candidate_of(revision)), votes: u32(revision) }
     _ = results.apply([Report.new(7, revision, [count])])
-    verify(Clock.monotonic() - start < 15s, "corrections are slow while a snapshot is open")
-  }
+  })
 
   verify(results.report(early, 7) == first, "a report changed")
-}
-
-fn area_of(area: Int, first: Int, size: Int) -> AreaDefinition {
-  AreaDefinition.new(AreaId(area), List.filled_by(size, i => PrecinctId(first + i)))
-}
-
-// Each of the rest takes about a second at most, and minutes if a step goes through what it
-// shouldn't.
-fn repeat_quickly<E>(times: Int, problem: Str, step: fn(Int) fails E) fails E {
-  start = Clock.monotonic()
-  for n in 0..times {
-    step(n)
-    verify(Clock.monotonic() - start < 15s, problem)
-  }
 }
 
 fn redraw_behind_reader() {

@@ -5,6 +5,7 @@ import random
 import returns { AreaDefinition, AreaId, AreaSummary, CandidateId, Count, PrecinctId, Report }
 import returns { CandidateTotal, Results, Snapshot }
 import unix { Process }
+import /test/support { area_of, verify }
 
 table Feed             | limit_mb: Int {
   resent_definitions   | 80
@@ -29,10 +30,6 @@ const area_count = 3000
 const candidate_count = 24_000
 const round_count = 1000
 
-fn verify(is_right: Bool, problem: Str) {
-  if not is_right { panic("{problem}") }
-}
-
 // A run of candidates, who each have the same votes.
 fn counts_of(first: Int, size: Int, votes: Int) -> List<Count> {
   List.filled_by(size, i => Count { candidate: CandidateId(first + i), votes: u32(votes) })
@@ -41,10 +38,6 @@ fn counts_of(first: Int, size: Int, votes: Int) -> List<Count> {
 fn send(edit results: Results, precinct: Int, revision: Int, take counts: List<Count>) {
   outcomes = results.apply([Report.new(PrecinctId(precinct), revision, counts)])
   verify(outcomes == [:applied], "a report was refused")
-}
-
-fn area_of(area: Int, first: Int, size: Int) -> AreaDefinition {
-  AreaDefinition.new(AreaId(area), List.filled_by(size, i => PrecinctId(first + i)))
 }
 
 fn resend_definitions() {
