@@ -231,12 +231,12 @@ minutes on four cores the first time. slow/import.sh tries that, so run it after
 ## What's only tested
 | Rule | Tested by |
 |-|-|
-| Calls end without a panic. | Random runs against a plain log of reports (tests/model.tests) and against full copies (tests/copies.tests), the same with epochs that keep running out (returns.tests), 2,000,000 counts that grow under open snapshots (test/large.stet), and a checksum of a whole night's answers (test/night.sh) |
-| A closed snapshot stays closed, and `open_snapshot_count` is right. | tests/model.tests and tests/copies.tests, and for the first, over 2^32 snapshots of one table (slow/billions.stet, which is run by hand) |
+| Calls end without a panic. | Random runs against a plain log of reports (tests/report_log_model.tests) and against full copies (tests/full_copy_model.tests), the same with epochs that keep running out (returns.tests), 2,000,000 counts that grow under open snapshots (test/large.stet), and a checksum of a whole night's answers (test/night.sh) |
+| A closed snapshot stays closed, and `open_snapshot_count` is right. | tests/report_log_model.tests and tests/full_copy_model.tests, and for the first, over 2^32 snapshots of one table (slow/billions.stet, which is run by hand) |
 | A batch of reports or of definitions appears whole to readers on other cores, and they don't disturb each other. | Readers and writers on several simulated cores (tests/sharing.tests) |
 | Requests on several cores get their link's moment, and opening by number doesn't go through the open snapshots. | Simulated cores (tests/sharing.tests), and 1,000,000 open snapshots (test/crowd.sh) |
 | No room is lost. Each list of votes outside a slot, list of candidates, place for a total and slot for an area is either in use or free to be used again. | An audit after each step of a random run (returns.tests, with each module's part in its .fakes file) |
 | The feeds under Memory each take under 10 s, reads included, and under 80, 20, 20 and 360 MB. The last is twice what its largest reports take alone. | The peak memory and time of 15 feeds (test/memory.sh) |
-| `old_version_count` is the number of replaced reports that open snapshots can see, whatever happens to areas. | Random runs against full copies (tests/copies.tests), and 5,000 readers who leave in any order (test/large.stet) |
+| `old_version_count` is the number of replaced reports that open snapshots can see, whatever happens to areas. | Random runs against full copies (tests/full_copy_model.tests), and 5,000 readers who leave in any order (test/large.stet) |
 | A correction's time doesn't depend on the reports that came before the one it replaces. | 400,000 corrections behind an open snapshot (test/large.stet) |
 | An area's summary and totals don't go through its precincts, `changed_areas` skips untouched areas, and definitions don't slow down or pile up behind a single open snapshot. | An area of 200,000 precincts, 200,000 areas of which one changes at a time, and 400,000 definitions behind an open snapshot (test/large.stet), and the room that such definitions leave (returns.tests) |

@@ -2,9 +2,10 @@ import random
 import ./atlas { audit_atlas }
 import ./precincts { audit_precincts }
 import ./tallies { audit_tallies }
-import ./tests/full_copies { compare_run, pick, random_world }
+import ./tests/full_copy_model { compare_run, pick, random_world }
 
-fn report_of(precinct: Int, revision: Int) -> Report {
+// No other precinct lists its one candidate, who gets as many votes as the revision.
+fn report_with_own_candidate(precinct: Int, revision: Int) -> Report {
   count = Count { candidate: CandidateId(precinct * 40), votes: u32(revision) }
   Report.new(PrecinctId(precinct), revision, [count])
 }
@@ -14,7 +15,7 @@ test "answers are the same in a table that keeps running out of epochs" (seed: I
   hasty.last_epoch = 8
   var snapshots = List<(Snapshot, Snapshot)>()
   for revision in 0..60 {
-    batch = [report_of(rng.below(6), revision)]
+    batch = [report_with_own_candidate(rng.below(6), revision)]
     expect hasty.apply(batch) == steady.apply(batch)
     snapshots.push((hasty.open(), steady.open()))
     if snapshots.size > 5 {
@@ -127,7 +128,7 @@ test "renumbering reaches a reader's thousands of versions, in a table that has 
   var results = Results.new(1)
   results.last_epoch = 0
   batches = [1, 2, 3].map(revision => {
-    List.filled_by(1200 * revision, precinct => report_of(precinct, revision))
+    List.filled_by(1200 * revision, precinct => report_with_own_candidate(precinct, revision))
   })
 
   var snapshots = batches.map(batch => {

@@ -3,7 +3,12 @@
 import random
 import returns { CandidateId, Count, PrecinctId, Report, Results }
 
-fn report_of(precinct: Int, revision: Int, size: Int, count: fn(Int) -> (Int, Int)) -> Report {
+fn report_filled_by(
+  precinct: Int,
+  revision: Int,
+  size: Int,
+  count: fn(Int) -> (Int, Int),
+) -> Report {
   Report.new(PrecinctId(precinct), revision, List.filled_by(size, place => {
     (candidate, votes) = count(place)
     Count { candidate: CandidateId(candidate), votes: u32(votes) }
@@ -45,7 +50,7 @@ fn time<E>(label: LogLine, work: fn() -> Int fails E) fails E {
 }
 
 fn main() {
-  tiny = List.filled_by(2, n => report_of(7, n, 2, place => (place, n)))
+  tiny = List.filled_by(2, n => report_filled_by(7, n, 2, place => (place, n)))
   time("for 200,000 tables of one precinct", () => {
     var sum = 0
     for _ in 0..200_000 { sum += follow(tiny, 1, 2) }
@@ -53,20 +58,26 @@ fn main() {
   })
 
   long = List.filled_by(100_000, n => {
-    report_of(n % 20_000, 1_800_000_000_000 + n, 60, place => (place, 100_000 + n / (place + 1)))
+    report_filled_by(
+      n % 20_000,
+      1_800_000_000_000 + n,
+      60,
+      place => (place, 100_000 + n / (place + 1)),
+    )
   })
 
   time("with 60 candidates, large counts and times for revisions", () => follow(long, 200, 50))
 
   restless = List.filled_by(300_000, n => {
-    report_of(n % 60_000, n, 6, place => (n * 2 + place * 60_000, n % 500))
+    report_filled_by(n % 60_000, n, 6, place => (n * 2 + place * 60_000, n % 500))
   })
 
   time("when no two reports list the same candidates", () => follow(restless, 200, 50))
 
-  trickle = List.filled_by(200_000, n => report_of(n % 1000, n, 2, place => (n % 1000 + place, n)))
+  trickle =
+    List.filled_by(200_000, n => report_filled_by(n % 1000, n, 2, place => (n % 1000 + place, n)))
   time("for one report at a time, under 2,000 snapshots", () => follow(trickle, 1, 2000))
 
-  huge = List.filled_by(50, n => report_of(7, n, 100_000, place => (place, Int(place == n))))
+  huge = List.filled_by(50, n => report_filled_by(7, n, 100_000, place => (place, Int(place == n))))
   time("for small corrections to a report of 100,000 counts", () => follow(huge, 1, 10))
 }

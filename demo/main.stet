@@ -8,7 +8,7 @@ const precincts: List<Text> = ["Docks", "Hilltop", "Market", "Orchard"]
 const counties: List<Text> = ["Coast", "Upland"]
 
 // `votes` has a count for each of the candidates.
-fn report_of(precinct: PrecinctId, revision: Int, votes: [u32]) -> Report {
+fn report_for_all_candidates(precinct: PrecinctId, revision: Int, votes: [u32]) -> Report {
   counts = List.filled_by(votes.size, i => Count { candidate: CandidateId(i), votes: votes[i] })
   Report.new(precinct, revision, counts)
 }
@@ -75,14 +75,20 @@ fn count_text(votes: u32?) -> Text {
 fn main() {
   var results = Results.new(Random.below(Int.max_value()))
   results.define_areas([AreaDefinition.new(0, [0, 2]), AreaDefinition.new(1, [1, 3])])
-  receive(edit results, [report_of(0, 1, [910, 190]), report_of(1, 1, [340, 520])])
+  receive(edit results, [
+    report_for_all_candidates(0, 1, [910, 190]),
+    report_for_all_candidates(1, 1, [340, 520]),
+  ])
 
   first = results.open()
   print_headline(results, first)
 
   // The Docks had its columns swapped. Its first report is then delivered again, late.
-  receive(edit results, [report_of(0, 2, [190, 910]), report_of(2, 1, [405, 388])])
-  receive(edit results, [report_of(0, 1, [910, 190])])
+  receive(edit results, [
+    report_for_all_candidates(0, 2, [190, 910]),
+    report_for_all_candidates(2, 1, [405, 388]),
+  ])
+  receive(edit results, [report_for_all_candidates(0, 1, [910, 190])])
 
   print_map(results, first)
   print_counties(results, first)

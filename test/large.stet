@@ -10,7 +10,7 @@ import returns { Report, Results }
 import ./support { area_of, verify }
 
 // Each candidate gets as many votes as the report's revision.
-fn report_of(precinct: Int, revision: Int, candidate_count: Int) -> Report {
+fn tied_report(precinct: Int, revision: Int, candidate_count: Int) -> Report {
   counts =
     List.filled_by(candidate_count, i => Count { candidate: CandidateId(i), votes: u32(revision) })
   Report.new(PrecinctId(precinct), revision, counts)
@@ -32,9 +32,9 @@ fn grow_under_readers() {
   var results = Results.new(1)
   snapshots = List.filled_by(20, wave => {
     start = wave * wave_size
-    _ = results.apply(List.filled_by(wave_size, i => report_of(start + i, 1, 10)))
+    _ = results.apply(List.filled_by(wave_size, i => tied_report(start + i, 1, 10)))
     if wave > 0 {
-      _ = results.apply(List.filled_by(wave_size, i => report_of(start - 1 - i, 2, 10)))
+      _ = results.apply(List.filled_by(wave_size, i => tied_report(start - 1 - i, 2, 10)))
     }
 
     results.open()
@@ -45,7 +45,7 @@ fn grow_under_readers() {
     verify(results.total(snapshot, 9) == 2 * start + wave_size, "a total is wrong")
     for precinct in start..start + wave_size {
       verify(
-        results.report(snapshot, PrecinctId(precinct)) == report_of(precinct, 1, 10),
+        results.report(snapshot, PrecinctId(precinct)) == tied_report(precinct, 1, 10),
         "a report changed",
       )
     }
@@ -62,14 +62,14 @@ fn grow_under_readers() {
 fn leave_in_any_order() {
   var results = Results.new(2), rng = random.new(2)
   var readers = List.filled_by(5000, revision => {
-    _ = results.apply([report_of(7, revision, 2)])
+    _ = results.apply([tied_report(7, revision, 2)])
     (results.open(), revision)
   })
 
-  _ = results.apply([report_of(7, 5000, 2)])
+  _ = results.apply([tied_report(7, 5000, 2)])
   rng.shuffle(edit readers)
   while readers.pop() is some((snapshot, revision)) {
-    verify(results.report(snapshot, 7) == report_of(7, revision, 2), "a report changed")
+    verify(results.report(snapshot, 7) == tied_report(7, revision, 2), "a report changed")
     results.close(snapshot)
     verify(results.old_version_count() == readers.size, "the wrong versions are kept")
   }
@@ -77,10 +77,10 @@ fn leave_in_any_order() {
 
 fn withdraw_long_report() {
   var results = Results.new(3)
-  long = report_of(7, 1, 200_000)
+  long = tied_report(7, 1, 200_000)
   _ = results.apply([long])
   before = results.open()
-  _ = results.apply([report_of(7, 2, 0)])
+  _ = results.apply([tied_report(7, 2, 0)])
   after = results.open()
   verify(results.report(before, 7) == long, "a report changed")
   verify(results.changes(before, after).size == 200_000, "a change is missing")
@@ -93,7 +93,7 @@ fn withdraw_long_report() {
 // minutes if each one goes through the long report or the earlier corrections.
 fn correct_behind_reader(first_size: Int, candidate_of: fn(Int) -> Int) {
   var results = Results.new(4)
-  first = report_of(7, 0, first_size)
+  first = tied_report(7, 0, first_size)
   _ = results.apply([first])
   early = results.open()
   repeat_quickly(400_000, "corrections are slow while a snapshot is open", n => {
@@ -126,11 +126,11 @@ fn redraw_behind_reader() {
 fn correct_in_large_area() {
   size = 200_000
   var results = Results.new(6)
-  _ = results.apply(List.filled_by(size, precinct => report_of(precinct, 1, 10)))
+  _ = results.apply(List.filled_by(size, precinct => tied_report(precinct, 1, 10)))
   results.define_areas([area_of(1, 0, size)])
   repeat_quickly(size, "a large area is slow", n => {
     snapshot = results.open()
-    _ = results.apply([report_of(n, 2, 10)])
+    _ = results.apply([tied_report(n, 2, 10)])
     expected = AreaSummary {
       area: 1,
       votes: (size + n) * 10,
@@ -154,7 +154,7 @@ fn change_one_of_many_areas() {
     PrecinctId(n + 1),
   ])))
   early = results.open()
-  _ = results.apply([report_of(0, 1, 2)])
+  _ = results.apply([tied_report(0, 1, 2)])
   var before = results.open()
   repeat_quickly(size, "untouched areas take time", n => {
     results.define_areas([area_of(n + 1, n + 1, 1)])
@@ -171,15 +171,15 @@ fn change_one_of_many_areas() {
 fn correct_after_long_report() {
   var results = Results.new(8)
   results.define_areas([area_of(1, 7, 1)])
-  _ = results.apply([report_of(7, 1, 200_000)])
+  _ = results.apply([tied_report(7, 1, 200_000)])
   repeat_quickly(400_000, "stale reports are slow", _ => {
-    verify(results.apply([report_of(7, 0, 1)]) == [:stale], "a stale report was applied")
+    verify(results.apply([tied_report(7, 0, 1)]) == [:stale], "a stale report was applied")
   })
 
   early = results.open()
   repeat_quickly(400_000, "a long report slows its area for good", n => {
     snapshot = results.open()
-    _ = results.apply([report_of(7, n + 2, 1)])
+    _ = results.apply([tied_report(7, n + 2, 1)])
     results.close(snapshot)
   })
 

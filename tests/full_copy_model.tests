@@ -1,5 +1,6 @@
 // A plain version that copies everything for each snapshot, and random runs that compare the
-// package with it.
+// package with it. They reach the sizes and edges that report_log_model.tests doesn't, and check
+// `old_version_count` exactly.
 
 import random { Rng }
 import returns { AreaDefinition, AreaId, AreaSummary, CandidateId, CandidateTotal, Change, Count }
@@ -297,4 +298,21 @@ pub fn compare_run(
   for reader in readers { results.close(reader.snapshot) }
   inspect(results, [])
   expect results.old_version_count() == 0
+}
+
+test "every answer is what a full copy would give, and just what's needed is kept" (seed: Int) {
+  set_time_limit(120s)
+  var rng = random.new(seed)
+  world = random_world(edit rng, pick(edit rng, [2, 3, 6, 20, 21, 31, 33, 70]))
+  results = Results.new(rng.below(1 << 62))
+  compare_run(results, edit rng, world, steps: 60, max_batch: 3, inspect: (_, _) => {})
+}
+
+test "that holds for long batches too, and a table that grows under its readers" {
+  set_time_limit(120s)
+  var rng = random.new(each(1, 2))
+  precincts = random_ids(edit rng, 2000).map(id => PrecinctId(id))
+  world = World { ..random_world(edit rng, 5), precincts, first_revision: 0 }
+  results = Results.new(rng.below(1 << 62))
+  compare_run(results, edit rng, world, steps: 30, max_batch: 1000, inspect: (_, _) => {})
 }
