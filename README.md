@@ -159,7 +159,7 @@ The table holds its newest values, and the older ones that open snapshots see.
 - A long report's votes go back to the heap once nobody can see it, for reports of any size to use.
 - Other reclaimed room is reused by the table, and most of it isn't given back to the system.
 
-test/memory.sh runs these feeds and others from test/memory/. Memory is the whole program's
+test/memory.sh runs these feeds and others from tests/memory_feeds.stet. Memory is the whole program's
 peak.
 
 | Feed | Open moments | Memory | Time |

@@ -1,5 +1,4 @@
-// Helpers for the programs that check or time the built package. Those for tests/ are in that
-// folder.
+// Helpers for the programs that check or time the built package.
 
 import returns { AreaDefinition, AreaId, PrecinctId }
 

@@ -1,5 +1,6 @@
 // Runs one feed that could make a table hold memory for nothing, and checks its answers, its time
 // and the program's peak memory. The argument names the feed. With none, it lists their names.
+// test/memory.sh runs them all.
 
 import random
 import returns { AreaDefinition, AreaId, AreaSummary, CandidateId, Count, PrecinctId, Report }
