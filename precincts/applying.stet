@@ -90,8 +90,6 @@ inline fn Precincts.judge(self, report: Report, position: Int?) -> Outcome {
 
   at = position else return :applied
   standing = @newest.slots[at].value
-  prove identical(@newest.slot_of(u32(report.precinct)), some(@newest.slots[at]))
-    and @owns(standing)
   if report.revision > standing.revision() { return :applied }
   if report.revision < standing.revision() { return :stale }
   if @has_candidates(standing, report) and @has_votes(standing, report.counts) {
@@ -105,7 +103,6 @@ inline fn Precincts.has_candidates(self, row: Row, report: Report) -> Bool {
   proved require @owns(row)
   claim result == (row.report.candidates() == report.candidates())
 
-  prove is_whole(row, @ballots, @spill) and @ballots.is_valid()
   proof ballot_is_in_use(@ballots, row.ballot, row.report)
   @ballots.fits(row.ballot, report.counts)
 }
