@@ -150,16 +150,7 @@ pub spec fn figures_and_lists_match(a: Area?, b: Area?) -> Bool {
 pub inline fn Area.has_same_figures(self, other: Area) -> Bool {
   claim result == figures_match(self, other)
 
-  if @summary != other.summary { return false }
-
-  var others = other.totals.iter()
-  for entry in @totals.iter() {
-    invariant (_rest.entries() == others.entries()) == (@totals.entries() == other.totals.entries())
-
-    if others.next() != entry { return false }
-  }
-
-  others.next() is none
+  @summary == other.summary and have_same_entries(@totals, other.totals)
 }
 
 pub inline fn Area.has_same_figures_and_list(self, other: Area) -> Bool {
@@ -167,6 +158,21 @@ pub inline fn Area.has_same_figures_and_list(self, other: Area) -> Bool {
 
   // A list that they share is known to be equal without being read.
   @has_same_figures(other) and @precincts == other.precincts
+}
+
+// This is apart from its caller, whose proof is otherwise too long for a program that imports it.
+fn have_same_entries(a: SortedMap<CandidateId, Tally>, b: SortedMap<CandidateId, Tally>) -> Bool {
+  proved require a.is_valid() and b.is_valid()
+  claim result == (a.entries() == b.entries())
+
+  var others = b.iter()
+  for entry in a.iter() {
+    invariant (_rest.entries() == others.entries()) == (a.entries() == b.entries())
+
+    if others.next() != entry { return false }
+  }
+
+  others.next() is none
 }
 
 pub Area is Mergeable {
